@@ -1,0 +1,98 @@
+const small = Raster { visible_lines: 40, blank_lines: 10 }
+
+type SmallLimit = Int where 0 <= it <= 9
+
+// A plain beam, which counts off every line. It shares only the loop with the real one.
+type SlowBeam { line_number: Int, into_line: Int = 0, blank_lines: Int = 10, pll: Pll }
+
+// Returns how many lines ended before the next pulse.
+fn SlowBeam.run_to_pulse(edit self, error: Ppm, limit: Limit, edit blanks: List<Int>) -> Int {
+  var lines = 0
+  @into_line += 50 * (1_000_000 + error)
+  while @into_line >= 1_000_000 {
+    @into_line -= 1_000_000
+    @line_number += 1
+    lines += 1
+    if @line_number == 40 {
+      @blank_lines = 10 + @pll.stretch(48_000_000, limit)
+      blanks.push(@blank_lines)
+    } else if @line_number == 40 + @blank_lines {
+      @pll.end_frame(@line_number * 1_000_000)
+      @line_number = 0
+    }
+  }
+
+  @pll.observe(@line_number * 1_000_000 + @into_line / 1000 * 1000)
+  lines
+}
+
+test "jumping between events matches scanning every line" (
+  error: Ppm,
+  limit: SmallLimit,
+  head_start: i8,
+) {
+  first_line = (48 + Int(head_start)).floor_mod(50)
+  var slow = SlowBeam { line_number: first_line, pll: Pll.new(50 * line, first_line * line) }
+  var beam = Beam.new(small, error, limit, head_start), blanks = List<Int>()
+  for _ in 0..120 {
+    expect beam.run_to_pulse() == slow.run_to_pulse(error, limit, edit blanks)
+    expect beam.position == slow.line_number * line + slow.into_line
+  }
+
+  expect blanks.all(lines => 10 - limit <= lines <= 10 + limit)
+  expect beam.stretches == Stretches {
+    added: blanks.sum(lines => max(lines - 10, 0)),
+    dropped: blanks.sum(lines => max(10 - lines, 0)),
+    largest: blanks.map(lines => (lines - 10).abs()).max() else panic("no frame ended"),
+  }
+}
+
+test "a beam whose limit covers its drift locks from anywhere, and stays locked" (
+  error: Ppm,
+  head_start: i8,
+) {
+  // This leaves a quarter of a line or more in each frame, for the 25 lines that it may be out by.
+  limit = (50 * error.abs() + line / 4).ceil_div(line)
+  var beam = Beam.new(small, error, limit, head_start)
+  expect beam.can_lock()
+  for _ in 0..120 { _ = beam.run_to_pulse() }
+  for _ in 0..500 {
+    _ = beam.run_to_pulse()
+    expect beam.is_in_step() and beam.skew().abs() < line
+  }
+
+  expect (beam.learned_error() - error).abs() <= 1
+}
+
+test "a fast crystal adds lines, and a slow one drops them" {
+  // In 1,000 frames of 50 lines, 200 parts per million come to 10 lines.
+  var fast = Beam.new(small, 200, 2, 0), slow = Beam.new(small, -200, 2, 0)
+  for _ in 0..1000 {
+    _ = fast.run_to_pulse()
+    _ = slow.run_to_pulse()
+    expect fast.is_in_step() and slow.is_in_step()
+  }
+
+  expect fast.stretches == Stretches { added: 10, largest: 1 }
+  expect slow.stretches == Stretches { dropped: 10, largest: 1 }
+}
+
+test "a beam that may not stretch drifts out of step" {
+  // It gains a tenth of a line in each frame, so it comes around again after 500.
+  var beam = Beam.new(small, 2000, 0, 0)
+  expect not beam.can_lock()
+  for frame in 1..=500 {
+    _ = beam.run_to_pulse()
+    expect beam.is_in_step() == (frame <= 10 or frame >= 490)
+  }
+
+  expect beam.stretches == Stretches {}
+}
+
+test "the largest frames and errors lock too" {
+  raster = Raster { visible_lines: max_lines, blank_lines: max_lines }
+  head_start = each(0, 30_000, Int.min_value(), Int.max_value())
+  var beam = Beam.new(raster, each(-100_000, 100_000), max_lines - 1, head_start)
+  for _ in 0..10 { _ = beam.run_to_pulse() }
+  expect beam.is_in_step() and beam.skew().abs() < line
+}
