@@ -1,0 +1,75 @@
+// The moving shapes. Where each one is follows from the scene number alone, so a console that has
+// fallen behind can skip straight to any scene.
+import json { Json }
+import ./area { Area, Coordinate, Extent, max_extent }
+import ./color { Color }
+
+pub type PulseRate = Int where 1 <= it <= 1000  // In pulses a second.
+pub type WallExtent = Int where 1 <= it <= 2 * max_extent
+
+// In pixels a second, while the wall shows a new scene at every pulse.
+pub type Speed = Int where -max_extent <= it <= max_extent
+
+pub type Form = rectangle | ellipse | diamond | triangle
+
+// What a shape does at the wall's edge.
+pub type Edge =
+  | wrap    // It goes all the way out, and comes in from the other side.
+  | bounce  // It turns back as it touches the edge.
+
+pub data Shape is Json {
+  form: Form,
+  color: Color,
+  x: Coordinate,
+  y: Coordinate,
+  width: Extent,
+  height: Extent,
+  speed_x: Speed = 0,
+  speed_y: Speed = 0,
+  edge: Edge = :wrap,
+}
+
+pub data Stage { width: WallExtent, height: WallExtent, rate: PulseRate, shapes: List<Shape> }
+
+// A shape can only bounce between two edges if it starts between them.
+pub fn Stage.has_room_for(self, shape: Shape) -> Bool {
+  shape.edge == :wrap
+    or ((shape.speed_x == 0 or 0 <= shape.x <= @width - shape.width)
+      and (shape.speed_y == 0 or 0 <= shape.y <= @height - shape.height))
+}
+
+// Replaces `boxes` with the bounding box of each shape in this scene.
+pub fn Stage.place(self, scene: Int, edit boxes: List<Area>) {
+  boxes.clear()
+  for shape in @shapes {
+    x = Axis { start: shape.x, size: shape.width, speed: shape.speed_x, wall: @width }
+    y = Axis { start: shape.y, size: shape.height, speed: shape.speed_y, wall: @height }
+    boxes.push(Area {
+      x: x.position(shape.edge, scene, @rate),
+      y: y.position(shape.edge, scene, @rate),
+      width: shape.width,
+      height: shape.height,
+    })
+  }
+}
+
+// A shape's motion across or down the wall.
+data Axis { start: Coordinate, size: Extent, speed: Speed, wall: WallExtent }
+
+fn Axis.position(self, edge: Edge, scene: Int, rate: PulseRate) -> Coordinate {
+  if @speed == 0 { return @start }
+  unbounded = @start + @speed * scene / rate
+  match edge {
+    :wrap => (unbounded + @size).floor_mod(@wall + @size) - @size
+    :bounce => {
+      room = @wall - @size
+      if room == 0 { 0 } else { room - (unbounded.floor_mod(2 * room) - room).abs() }
+    }
+  }
+}
+
+// How many pixels a console writes for one scene. It clears its screen, and then copies in the part
+// of each shape's box that falls on it.
+pub fn drawing_work(screen: Area, boxes: [Area]) -> Int {
+  screen.width * screen.height + boxes.sum(box => screen.shared_pixels(box))
+}

@@ -1,0 +1,51 @@
+import ./color { black }
+
+const dot = Shape { form: :rectangle, color: black, x: 1, y: 0, width: 2, height: 1 }
+
+// Returns the shape's box in this scene, on a wall of 5 by 5 pixels with 10 pulses a second.
+fn box_at(shape: Shape, scene: Int) -> Area {
+  var boxes = List<Area>()
+  Stage { width: 5, height: 5, rate: 10, shapes: [shape] }.place(scene, edit boxes)
+  boxes[0]
+}
+
+fn columns(shape: Shape) -> List<Int> { List.filled_by(9, scene => Int(box_at(shape, scene).x)) }
+
+test "a shape that wraps leaves the wall before it comes back" {
+  expect columns(Shape { ..dot, speed_x: 10 }) == [1, 2, 3, 4, -2, -1, 0, 1, 2]
+  expect columns(Shape { ..dot, speed_x: -10 }) == [1, 0, -1, -2, 4, 3, 2, 1, 0]
+}
+
+test "a shape that bounces turns back at the edges" {
+  expect columns(Shape { ..dot, speed_x: 10, edge: :bounce }) == [1, 2, 3, 2, 1, 0, 1, 2, 3]
+  expect columns(Shape { ..dot, speed_x: -10, edge: :bounce }) == [1, 0, 1, 2, 3, 2, 1, 0, 1]
+  expect box_at(Shape { ..dot, x: 0, width: 5, speed_x: 10, edge: :bounce }, 7).x == 0
+  expect box_at(Shape { ..dot, speed_y: 10, edge: :bounce }, 5).y == 3
+}
+
+test "a slow shape moves every few scenes, and a still one stays wherever it's put" {
+  expect columns(Shape { ..dot, speed_x: 3 }) == [1, 1, 1, 1, 2, 2, 2, 3, 3]
+  expect box_at(Shape { ..dot, x: -50, edge: each(Edge.all) }, 1000).x == -50
+}
+
+test "a bouncing shape never leaves the wall or jumps" (speed: Speed, scene: u32) {
+  shape = Shape { ..dot, speed_x: speed, edge: :bounce }
+  x = box_at(shape, scene).x
+  expect 0 <= x <= 3
+  expect (box_at(shape, Int(scene) + 1).x - x).abs() <= speed.abs().ceil_div(10)
+}
+
+test "a shape has to start inside the edges that it bounces between" {
+  stage = Stage { width: 5, height: 5, rate: 10, shapes: [] }
+  bouncing = Shape { ..dot, speed_x: 1, edge: :bounce }
+  expect stage.has_room_for(Shape { ..bouncing, x: each(0, 3), y: -9 })
+  expect not stage.has_room_for(Shape { ..bouncing, x: each(-1, 4) })
+  expect not stage.has_room_for(Shape { ..bouncing, y: 5, speed_y: -1 })
+  expect stage.has_room_for(Shape { ..bouncing, x: 4, edge: :wrap })
+}
+
+test "a console's work is its screen and the parts of the boxes that are on it" {
+  screen = Area { x: 10, y: 0, width: 10, height: 10 }
+  expect drawing_work(screen, []) == 100
+  expect drawing_work(screen, [Area { ..screen, x: 3 }, screen, Area { ..screen, x: 20 }]) == 230
+}
