@@ -1,0 +1,132 @@
+// The show file, which describes the consoles and the shapes in JSON.
+import json { Json }
+import ./area { Area, Extent, max_extent }
+import ./beam { BlankLines, Limit, Ppm, Raster }
+import ./color { Color, black }
+import ./ready { Patience }
+import ./stage { PulseRate, Shape, Stage }
+
+pub type Name = Text where not it.is_blank(), "can't be blank"
+pub type Position = Int where 0 <= it <= max_extent
+pub type DrawingSpeed = Int where 1 <= it <= 1 << 32
+
+// Every console has the same kind of screen, with a visible line for each row of pixels.
+pub data Screen { width: Extent, height: Extent, blank_lines: BlankLines }
+
+pub data Unit {
+  name: Name,
+  x: Position,
+  y: Position,
+  clock_error_ppm: Ppm,
+  pixels_per_line: DrawingSpeed,
+  max_stretch: Limit = 2,
+  head_start_lines: Int = 0,
+}
+
+pub data Show is Json {
+  screen: Screen,
+  consoles: List<Unit>,
+  shapes: List<Shape>,
+  pulse_hz: PulseRate = 50,
+  patience: Patience = 3,
+  background: Color = Color { red: 0x10, green: 0x18, blue: 0x40 },
+}
+
+pub fn Screen.raster(self) -> Raster {
+  Raster { visible_lines: @height, blank_lines: @blank_lines }
+}
+
+// The part of the wall that a console shows.
+pub fn Show.area_of(self, unit: Unit) -> Area {
+  claim result.x == unit.x and result.width == @screen.width
+  claim result.y == unit.y and result.height == @screen.height
+
+  Area { x: unit.x, y: unit.y, width: @screen.width, height: @screen.height }
+}
+
+// The wall reaches from the origin to the far edges of the screens.
+pub fn Show.stage(self) -> Stage {
+  var right: Position = 0, bottom: Position = 0
+  for unit in @consoles {
+    right = max(right, unit.x)
+    bottom = max(bottom, unit.y)
+  }
+
+  Stage {
+    width: right + @screen.width,
+    height: bottom + @screen.height,
+    rate: @pulse_hz,
+    shapes: @shapes,
+  }
+}
+
+pub type Mistake =
+  | no_consoles
+  | same_name(Text)
+  | overlap(Text, Text)
+  | limit_too_large(Text)
+  | crystal_too_slow(Text)
+  | no_room_to_bounce(Int)
+
+pub Mistake is Shown {
+  fn text(self) -> LogLine {
+    match self {
+      :no_consoles => "there has to be at least one console"
+      :same_name(name) => "two consoles are named {name}"
+      :overlap(first, second) =>
+        "consoles {first} and {second} overlap, and would show the same pixels twice"
+      :limit_too_large(name) => "console {name} needs a max_stretch that's less than blank_lines"
+      :crystal_too_slow(name) => "console {name} is too slow to scan a picture between two pulses, unless there are more blank_lines"
+      :no_room_to_bounce(index) => "shapes[{index}] bounces, so it has to start inside the wall"
+    }
+  }
+}
+
+pub fn parse(source: [u8]) -> Show {
+  // No pixel of the wall is on two screens.
+  claim if succeeds { result.has_no_overlap() }
+
+  show = json.decode_strict<Show>(source)
+  if show.consoles.is_empty() { fail Mistake.no_consoles }
+
+  raster = show.screen.raster()
+  var names = Set<Text>()
+  for unit in show.consoles {
+    if names.has(unit.name) { fail Mistake.same_name(unit.name) }
+    names.add(unit.name)
+    if not raster.has_lines_to_drop(unit.max_stretch) { fail Mistake.limit_too_large(unit.name) }
+    if not raster.has_time_for_picture(unit.clock_error_ppm) {
+      fail Mistake.crystal_too_slow(unit.name)
+    }
+  }
+
+  stage = show.stage()
+  for index, shape in show.shapes {
+    if not stage.has_room_for(shape) { fail Mistake.no_room_to_bounce(index) }
+  }
+
+  show.check_overlap()
+  show
+}
+
+spec fn Show.are_apart(self, a: Unit, b: Unit) -> Bool {
+  (a.x - b.x).abs() >= @screen.width or (a.y - b.y).abs() >= @screen.height
+}
+
+spec fn Show.has_no_overlap(self) -> Bool {
+  every i in 0..@consoles.size {
+    every j in 0..i { @are_apart(@consoles[j], @consoles[i]) }
+  }
+}
+
+fn Show.check_overlap(self) {
+  claim succeeds == @has_no_overlap()
+
+  for i, unit in @consoles {
+    for earlier in @consoles[..i] {
+      if @area_of(earlier).shared_pixels(@area_of(unit)) > 0 {
+        fail Mistake.overlap(earlier.name, unit.name)
+      }
+    }
+  }
+}
