@@ -1,0 +1,81 @@
+// What happened in a run, added up frame by frame in a fixed amount of memory.
+import ./wall { Wall }
+
+pub table Cause | text: Str {
+  late          | "late"
+  out_of_step   | "out of step"
+}
+
+// A time when a screen that had been lit was blanked. `until` is the frame in which it came back.
+pub data Outage { console: Int, cause: Cause, from: Int, until: Int? = none }
+
+// One console's totals. Skews are in millionths of a line, and the rest are in frames.
+pub data Totals {
+  first_lit: Int? = none,
+  worst_skew: Int = 0,
+  held_wall: Int = 0,
+  blanked_late: Int = 0,
+  blanked_out_of_step: Int = 0,
+  is_lit: Bool = false,
+  open_outage: Int? = none,  // While it is blanked, which of the kept outages that is.
+}
+
+pub type Timing {
+  pub readonly totals: List<Totals>,
+  pub readonly frames: Int = 0,
+
+  // The most time that there was between the first and the last lit screen starting one picture.
+  pub readonly worst_spread: Int = 0,
+
+  pub readonly outage_count: Int = 0,
+  pub readonly outages: List<Outage> = [],  // Only the first ones are kept.
+  outages_to_keep: Size,
+}
+
+pub fn Timing.new(consoles: Size, outages_to_keep: Size) -> Timing {
+  Timing { totals: List.filled(consoles, Totals {}), outages_to_keep }
+}
+
+// Adds the frame that the wall has just reached.
+pub fn Timing.record(edit self, wall: Wall) {
+  var earliest = Int.max_value(), latest = Int.min_value()
+  for console, member in wall.signal.members {
+    status = wall.statuses[console]
+    cause: Cause = if status.is_in_step { :late } else { :out_of_step }
+    if member.is_lit() != @totals[console].is_lit { @switch(console, cause) }
+
+    edit totals = @totals[console]
+    if member.is_lit() {
+      skew = wall.machines[console].beam.skew()
+      earliest = min(earliest, skew)
+      latest = max(latest, skew)
+      totals.worst_skew = max(totals.worst_skew, skew.abs())
+      if wall.signal.waited > 0 and member.holds_wire(status) { totals.held_wall += 1 }
+    } else {
+      match cause {
+        :late => totals.blanked_late += 1
+        :out_of_step => totals.blanked_out_of_step += 1
+      }
+    }
+  }
+
+  if earliest <= latest { @worst_spread = max(@worst_spread, latest - earliest) }
+  @frames += 1
+}
+
+// Notes that a screen has just been lit, or blanked for this cause.
+fn Timing.switch(edit self, console: Int, cause: Cause) {
+  edit totals = @totals[console]
+  totals.is_lit = not totals.is_lit
+  if not totals.is_lit {
+    @outage_count += 1
+    if @outages.size < @outages_to_keep {
+      totals.open_outage = @outages.size
+      @outages.push(Outage { console, cause, from: @frames })
+    }
+  } else if totals.first_lit is none {
+    totals.first_lit = @frames
+  } else if totals.open_outage.take() is some(index) {
+    @outages[index].until = @frames
+  }
+}
