@@ -21,7 +21,7 @@ expect_text() {
 here=$(dirname "$0")
 
 expect_exit 0 "$PROGRAM" "$here/shows/pair.json"
-expect_text out '2 consoles'
+expect_text out '180,000 frames at 50 Hz'
 
 expect_exit 2 "$PROGRAM" missing
 expect_text err 'no such file or folder'

@@ -1,0 +1,134 @@
+// The timing report, as text.
+import printf
+import unicode { Align, format_table }
+import ./pll { line }
+import ./show { Show, Unit }
+import ./stage { PulseRate }
+import ./timing { Outage, Timing }
+import ./wall { Wall }
+
+pub fn text(show: Show, wall: Wall, timing: Timing) -> Text {
+  sections = [
+    summary(show, wall, timing),
+    "Clocks\n" + clock_table(show, wall, timing),
+    "Pictures\n" + picture_table(show, timing),
+    outage_table(show, timing),
+    advice(show, wall, timing),
+  ]
+
+  sections.filter(section => not section.is_empty()).join("\n")
+}
+
+fn summary(show: Show, wall: Wall, timing: Timing) -> Text {
+  scenes = wall.signal.scene + 1
+  lines_per_second = show.screen.raster().total_lines() * show.pulse_hz
+  microseconds = F64(timing.worst_spread) / F64(lines_per_second)
+  """
+    Wall     {count(show.consoles.size, "screen")}, {wall.stage.width} by {wall.stage.height} pixels in all
+    Run      {clock(timing.frames, show.pulse_hz)}, {count(timing.frames, "frame")} at {show.pulse_hz} Hz
+    Scenes   {scenes.with_commas()}, and {count(timing.frames - scenes, "frame")} spent waiting for the ready signal
+    Spread   lit screens started a picture at most {in_lines(timing.worst_spread)} lines apart ({microseconds.to_fixed(0)} us)
+    Outages  {timing.outage_count.with_commas()}
+
+    """
+}
+
+fn clock_table(show: Show, wall: Wall, timing: Timing) -> Text {
+  var rows: List<List<Text>> = [
+    ["console", "error ppm", "learned", "lines added", "dropped", "most/limit", "worst skew"],
+  ]
+
+  for i, unit in show.consoles {
+    beam = wall.machines[i].beam
+    totals = timing.totals[i]
+    rows.push([
+      unit.name,
+      signed(unit.clock_error_ppm),
+      signed(beam.learned_error()),
+      beam.stretches.added.with_commas(),
+      beam.stretches.dropped.with_commas(),
+      "{beam.stretches.largest}/{unit.max_stretch}",
+      if totals.first_lit is none { "-" } else { in_lines(totals.worst_skew) },
+    ])
+  }
+
+  numbers_table(rows)
+}
+
+fn picture_table(show: Show, timing: Timing) -> Text {
+  var rows: List<List<Text>> = [
+    ["console", "first lit", "held the wall", "blanked: late", "out of step"],
+  ]
+
+  for i, totals in timing.totals {
+    rows.push([
+      show.consoles[i].name,
+      totals.first_lit.map(frame => clock(frame, show.pulse_hz)) else "never",
+      totals.held_wall.with_commas(),
+      totals.blanked_late.with_commas(),
+      totals.blanked_out_of_step.with_commas(),
+    ])
+  }
+
+  numbers_table(rows)
+}
+
+fn outage_table(show: Show, timing: Timing) -> Text {
+  if timing.outages.is_empty() { return "" }
+
+  var rows: List<List<Text>> = [["console", "blanked at", "back at", "cause"]]
+  for outage in timing.outages {
+    rows.push([
+      show.consoles[outage.console].name,
+      clock(outage.from, show.pulse_hz),
+      outage.until.map(frame => clock(frame, show.pulse_hz)) else "not yet",
+      outage.cause.text,
+    ])
+  }
+
+  left_out = timing.outage_count - timing.outages.size
+  ending = if left_out > 0 { "and {left_out.with_commas()} more\n" } else { "" }
+  "Outages\n" + format_table(rows, [:left, :right, :right]) + ending
+}
+
+// Names the consoles whose limits are too small for their crystals.
+fn advice(show: Show, wall: Wall, timing: Timing) -> Text {
+  var advice = ""
+  for i, unit in show.consoles {
+    if wall.machines[i].beam.can_lock() or timing.totals[i].blanked_out_of_step == 0 { continue }
+    drift = show.screen.raster().total_lines() * unit.clock_error_ppm.abs()
+    name = printf.replace_control_chars(unit.name)
+    advice.add("{name} drifts {in_lines(drift)} lines in a frame. ")
+    advice.add("To lock, it needs a max_stretch of {drift / line + 1} or more.\n")
+  }
+
+  advice
+}
+
+// Lines up a column of names, and then columns of numbers.
+fn numbers_table(rows: [List<Text>]) -> Text {
+  format_table(rows, List.filled_by(rows[0].size, i => if i == 0 { Align.left } else { :right }))
+}
+
+fn count(number: Int, noun: Str) -> Text {
+  "{number.with_commas()} {noun}{if number == 1 { "" } else { "s" }}"
+}
+
+fn signed(number: Int) -> Text {
+  if number > 0 { "+{number}" } else { "{number}" }
+}
+
+fn in_lines(time: Int) -> Text { (F64(time) / F64(line)).to_fixed(2) }
+
+// When a frame starts, as hours, minutes, seconds and milliseconds.
+fn clock(frame: Int, rate: PulseRate) -> Text {
+  seconds = frame / rate
+  ms = frame % rate * 1000 / rate
+  "{seconds / 3600}:{(seconds / 60 % 60).zero_pad(2)}:{(seconds % 60).zero_pad(2)}.{ms.zero_pad(3)}"
+}
+
+test clock {
+  0, 50         => "0:00:00.000"
+  61, 60        => "0:00:01.016"
+  5_000_001, 50 => "27:46:40.020"
+}
