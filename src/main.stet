@@ -1,6 +1,7 @@
 // The command line. This is the only module that reads or writes anything.
 import cli
 import io
+import ./film { Film }
 import ./report
 import ./show { Show }
 import ./stage { PulseRate }
@@ -10,40 +11,86 @@ import ./wall { Wall }
 // A century keeps the distance that the fastest shape travels within an Int.
 const longest_run = 100 * 365 * 24h
 
-type RunLength = Duration where 0s < it <= longest_run, "must be more than 0s and at most 876000h"
+type Time = Duration where 0s <= it <= longest_run, "must be from 0s to 876000h"
+type Count = Int where it >= 1
 
 // Simulates a wall of consoles that stay in step by stretching their blank intervals, and prints a
 // timing report.
 data Options {
-  show: cli.File,          // the consoles and the shapes, in JSON
-  length: RunLength = 1h,  // how long the wall runs
-  outages: Size = 10,      // how many outages the report lists
-}
+  show: cli.File,       // the consoles and the shapes, in JSON
+  length: Time = 1h,    // how long the wall runs
+  outages: Size = 10,   // how many outages the report lists
+  out: cli.File?,       // save the combined frames as an animated GIF
+  from: Time = 0s,      // when the GIF starts
+  frames: Count = 500,  // the most frames that the GIF has
+  interval: Count = 1,  // film one frame in every N, for a time lapse
+} where length > 0s, "--for has to be more than 0s"
 
 Options is cli.Cli {
-  show as "SHOW", length as "--for TIME", outages as "--outages N"
+  show as "SHOW"
+  length as "--for TIME"
+  outages as "--outages N"
+  out as "-o --out FILE"
+  from as "--from TIME"
+  frames as "--frames N"
+  interval as "--every N"
 }
 
 // How many frames start before this time, which is also the number of the first that doesn't.
-fn frames_before(time: Duration, rate: PulseRate) -> Int {
-  (time.micros() * rate).ceil_div(1_000_000)
-}
+fn frames_before(time: Time, rate: PulseRate) -> Int { (time.micros() * rate).ceil_div(1_000_000) }
 
-fn run(plan: Show, options: Options) -> Text {
+// Runs the wall, calls `on_frame` with each frame's number, and returns the report.
+fn run<E>(plan: Show, options: Options, on_frame: fn(Int, Wall) fails E) -> Text {
   var wall = Wall.new(plan), timing = Timing.new(plan.consoles.size, options.outages)
-  for _ in 0..frames_before(options.length, plan.pulse_hz) {
+  for frame in 0..frames_before(options.length, plan.pulse_hz) {
     wall.next_frame()
     timing.record(wall)
+    on_frame(frame, wall)
   }
 
   report.text(plan, wall, timing)
+}
+
+fn run_and_film(plan: Show, options: Options, out: Path) -> Text {
+  first = frames_before(options.from, plan.pulse_hz)
+  if first >= frames_before(options.length, plan.pulse_hz) {
+    fail cli.invalid("wall", "the run ends before --from, so give a longer --for")
+  }
+
+  if io.is_same_file(out, options.show.path()) { fail cli.invalid("wall", "--out is the show") }
+
+  var movie = Film.new(plan.stage(), plan.background), text = ""
+  io.save_with(out, write => {
+    text = run(plan, options, (frame, wall) => {
+      if movie.frames < options.frames
+          and frame >= first
+          and (frame - first) % options.interval == 0 {
+        movie.shoot(wall, write)
+      }
+    })
+
+    movie.finish(write)
+  })
+
+  "{text}\nThe GIF has {report.count(movie.frames, "frame")}.\n"
 }
 
 fn main() -> u8 {
   options = cli.read<Options>("wall") catch e { return cli.report(e) }
   source = io.read(options.show.path()) catch e { return io.report(2, "wall: {e}") }
   plan = show.parse(source) catch e { return io.report(1, "wall: {options.show}: {e}") }
-  text = run(plan, options)
+  text = if options.out is some(out) {
+    run_and_film(plan, options, out.path()) catch e {
+      return match e {
+        cli.Error(misuse) => cli.report(misuse)
+        film.TooManyColors(problem) => io.report(1, "wall: {options.show}: {problem}")
+        io.Error(problem) => io.report(3, "wall: {problem}")
+      }
+    }
+  } else {
+    run(plan, options, (_, _) => {})
+  }
+
   io.with_stdout(add => add(text)) catch e { return io.report(3, "wall: the report was lost: {e}") }
   0
 }

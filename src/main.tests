@@ -1,5 +1,6 @@
 // These tests run the real main on a simulated machine.
-import server/scenarios { CommandResult, run_command, write_file }
+import server/scenarios { CommandResult, read_file, read_file_bytes, run_command, write_file }
+import ./gif_reader
 
 const pair: Str = embed "../test/shows/pair.json"
 
@@ -9,7 +10,7 @@ fn with_tool(scene: fn()) {
 
 // In 500 frames of 10 lines, 1,000 parts per million come to 5 lines.
 test "the report of a wall that stays in step" with scenarios {
-  report = """
+  printed = """
     Wall     2 screens, 8 by 2 pixels in all
     Run      0:00:10.000, 500 frames at 50 Hz
     Scenes   500, and 0 frames spent waiting for the ready signal
@@ -29,7 +30,7 @@ test "the report of a wall that stays in step" with scenarios {
     """
 
   with_tool(() => {
-    expect run_command("pair.json --for 10s") == CommandResult { stdout: report }
+    expect run_command("pair.json --for 10s") == CommandResult { stdout: printed }
   })
 }
 
@@ -54,9 +55,9 @@ test "the report lists outages, and says what limit a drifting console needs" wi
 test "a wall that's never lit still gets a report" with scenarios {
   with_tool(() => {
     write_file("dark.json", pair.replace(`"height": 2`, `"height": 500`).replace(": 4,", ": 400,"))
-    report = run_command("dark.json --for 1us").stdout
-    expect report.contains("1 frame at 50 Hz") and report.count("never") == 2
-    expect report.contains("at most 0.00 lines apart")
+    printed = run_command("dark.json --for 1us").stdout
+    expect printed.contains("1 frame at 50 Hz") and printed.count("never") == 2
+    expect printed.contains("at most 0.00 lines apart")
   })
 }
 
@@ -84,5 +85,48 @@ test "a missing file or a wrong option exits with 2" with scenarios {
     expect run_command("pair.json --for 0s").exit_code == 2
     expect run_command("pair.json --for 876001h").exit_code == 2
     expect run_command("--help").stdout.contains("usage")
+  })
+}
+
+// Returns where the bar's left end is in each frame that these options film.
+fn bar_positions(options: Str) -> List<Int> {
+  result = run_command("pair.json -o out.gif {options}")
+  animation = gif_reader.decode(read_file_bytes("out.gif") else panic("nothing was saved"))
+  expect result.exit_code == 0 and result.stdout.contains("The GIF has {animation.frames.size} ")
+  animation.frames.map(frame => {
+    frame.inks.find_where(ink => animation.palette[ink].red == 255) else -1
+  })
+}
+
+test "the options choose which frames are filmed" with scenarios {
+  with_tool(() => {
+    expect bar_positions("--for 1s --frames 3") == [1, 2, 3]
+    expect bar_positions("--for 1s --frames 3 --from 40ms") == [3, 4, 5]
+    expect bar_positions("--for 1s --frames 3 --from 1ms --every 2") == [2, 4, 6]
+    expect bar_positions("--for 80ms --from 40ms") == [3, 4]
+  })
+}
+
+test "filming doesn't change the report" with scenarios {
+  with_tool(() => {
+    printed = run_command("pair.json --for 2s").stdout
+    expect run_command("pair.json --for 2s -o out.gif").stdout
+      == "{printed}\nThe GIF has 100 frames.\n"
+  })
+}
+
+test "a GIF that would be empty, or would replace the show, is refused" with scenarios {
+  with_tool(() => {
+    expect run_command("pair.json --for 1s --from 990ms -o out.gif").exit_code == 2
+    expect run_command("pair.json --for 1s --frames 0 -o out.gif").exit_code == 2
+    expect run_command("pair.json --for 1s -o ./pair.json").exit_code == 2
+    expect read_file("out.gif") is none and read_file("pair.json") == pair
+  })
+}
+
+test "a GIF that can't be saved exits with 3" with scenarios {
+  with_tool(() => {
+    result = run_command("pair.json --for 1s -o missing/out.gif")
+    expect result.exit_code == 3 and result.stdout == ""
   })
 }

@@ -110,7 +110,7 @@ fn numbers_table(rows: [List<Text>]) -> Text {
   format_table(rows, List.filled_by(rows[0].size, i => if i == 0 { Align.left } else { :right }))
 }
 
-fn count(number: Int, noun: Str) -> Text {
+pub fn count(number: Int, noun: Str) -> Text {
   "{number.with_commas()} {noun}{if number == 1 { "" } else { "s" }}"
 }
 

@@ -1,0 +1,79 @@
+import ./gif_reader { Animation, decode }
+import ./show { Show }
+import ./stage { Shape }
+
+const pair: Str = embed "../test/shows/pair.json"
+
+fn film_of(plan: Show, frames: Int) -> Animation {
+  var wall = Wall.new(plan), file = List<u8>()
+  var film = Film.new(wall.stage, plan.background)
+  for _ in 0..frames {
+    wall.next_frame()
+    film.shoot(wall, bytes => file.extend(bytes))
+  }
+
+  film.finish(bytes => file.extend(bytes))
+  decode(file)
+}
+
+table symbol(color: Str) -> Text {
+  "#000000" => "_"
+  "#383838" => "|"
+  "#101840" => "."
+  "#ff0000" => "#"
+  else      => "?"
+}
+
+// Returns one row of each frame.
+fn rows(source: Str, frames: Int, y: Int = 0) -> List<Text> {
+  Animation { width, palette, frames: shots, .. } = film_of(show.parse(source), frames)
+  shots.map(shot => {
+    shot.inks[y * width..(y + 1) * width].map(ink => symbol("{palette[ink]}")).join("")
+  })
+}
+
+test "a shape keeps its width as it crosses a seam" {
+  expect rows(pair, 5) == [".###....", "..###...", "...###..", "....###.", ".....###"]
+  expect rows(pair, 1, y: 1) == ["........"]
+}
+
+test "a shape passes behind a gap between screens" {
+  expect rows(pair.replace(`"x": 4`, `"x": 5`), 4)
+    == [".###|....", "..##|....", "...#|#...", "....|##.."]
+}
+
+test "a screen that's lower down shows its own part of the picture" {
+  lower =
+    pair.replace(`"x": 4, "y": 0`, `"x": 4, "y": 1`).replace(`"x": 1, "y": 0`, `"x": 2, "y": 1`)
+  expect rows(lower, 1, y: 0) == ["....||||"]
+  expect rows(lower, 1, y: 1) == ["..###..."]
+  expect rows(lower, 1, y: 2) == ["||||...."]
+}
+
+test "a late screen holds the picture, or is black if the wall won't wait" {
+  slow = pair.replace(`"pixels_per_line": 5`, `"pixels_per_line": 1`).replace("-2000", "0")
+  expect rows(slow, 5)[2..] == ["...###..", "...###..", "....###."]
+  expect rows(slow.replace(`"shapes"`, `"patience": 0, "shapes"`), 6)[2..]
+    == ["...###..", "....____", "....____", "......##"]
+}
+
+fn delays(rate: PulseRate) -> List<Int> {
+  film_of(Show { ..show.parse(pair), pulse_hz: rate }, 3).frames.map(frame => frame.delay)
+}
+
+test "the animation keeps time, up to 50 frames a second" {
+  expect delays(1) == [100, 100, 100] and delays(30) == [3, 3, 4]
+  expect delays(each(50, 60, 1000)) == [2, 2, 2]
+}
+
+test "the palette holds 254 of the show's colors" {
+  // The left screen has to be quick enough to draw all of these shapes, or it would be blanked.
+  plan = show.parse(pair.replace(`"pixels_per_line": 9`, `"pixels_per_line": 900`))
+  shapes = List.filled_by(254, i => {
+    Shape { ..plan.shapes[0], color: Color { red: u8(i), green: 9, blue: 9 } }
+  })
+
+  animation = film_of(Show { ..plan, shapes: shapes[..253] + shapes[..253] }, 1)
+  expect animation.palette[animation.frames[0].inks[1]] == shapes[252].color
+  expect film_of(Show { ..plan, shapes }, 1) fails TooManyColors {}
+}
