@@ -52,12 +52,7 @@ pub fn Show.stage(self) -> Stage {
     bottom = max(bottom, unit.y)
   }
 
-  Stage {
-    width: right + @screen.width,
-    height: bottom + @screen.height,
-    rate: @pulse_hz,
-    shapes: @shapes,
-  }
+  Stage.new(right + @screen.width, bottom + @screen.height, @pulse_hz, @shapes)
 }
 
 pub type Mistake =

@@ -29,7 +29,33 @@ pub data Shape is Json {
   edge: Edge = :wrap,
 }
 
-pub data Stage { width: WallExtent, height: WallExtent, rate: PulseRate, shapes: List<Shape> }
+pub type Stage {
+  pub readonly width: WallExtent,
+  pub readonly height: WallExtent,
+  pub readonly rate: PulseRate,
+  pub readonly shapes: List<Shape>,
+
+  // The room out of sight for shapes that wrap. It's the same for all of them, so that the parts of
+  // a figure come around together.
+  margin_x: Extent,
+  margin_y: Extent,
+}
+
+pub fn Stage.new(
+  width: WallExtent,
+  height: WallExtent,
+  rate: PulseRate,
+  take shapes: List<Shape>,
+) -> Stage {
+  var margin_x: Extent = 1, margin_y: Extent = 1
+  for shape in shapes {
+    if shape.edge != :wrap { continue }
+    if shape.speed_x != 0 { margin_x = max(margin_x, shape.width) }
+    if shape.speed_y != 0 { margin_y = max(margin_y, shape.height) }
+  }
+
+  Stage { width, height, rate, shapes, margin_x, margin_y }
+}
 
 // A shape can only bounce between two edges if it starts between them.
 pub fn Stage.has_room_for(self, shape: Shape) -> Bool {
@@ -42,8 +68,22 @@ pub fn Stage.has_room_for(self, shape: Shape) -> Bool {
 pub fn Stage.place(self, scene: Int, edit boxes: List<Area>) {
   boxes.clear()
   for shape in @shapes {
-    x = Axis { start: shape.x, size: shape.width, speed: shape.speed_x, wall: @width }
-    y = Axis { start: shape.y, size: shape.height, speed: shape.speed_y, wall: @height }
+    x = Axis {
+      start: shape.x,
+      size: shape.width,
+      speed: shape.speed_x,
+      wall: @width,
+      margin: @margin_x,
+    }
+
+    y = Axis {
+      start: shape.y,
+      size: shape.height,
+      speed: shape.speed_y,
+      wall: @height,
+      margin: @margin_y,
+    }
+
     boxes.push(Area {
       x: x.position(shape.edge, scene, @rate),
       y: y.position(shape.edge, scene, @rate),
@@ -54,13 +94,13 @@ pub fn Stage.place(self, scene: Int, edit boxes: List<Area>) {
 }
 
 // A shape's motion across or down the wall.
-data Axis { start: Coordinate, size: Extent, speed: Speed, wall: WallExtent }
+data Axis { start: Coordinate, size: Extent, speed: Speed, wall: WallExtent, margin: Extent }
 
 fn Axis.position(self, edge: Edge, scene: Int, rate: PulseRate) -> Coordinate {
   if @speed == 0 { return @start }
   unbounded = @start + @speed * scene / rate
   match edge {
-    :wrap => (unbounded + @size).floor_mod(@wall + @size) - @size
+    :wrap => (unbounded + @margin).floor_mod(@wall + @margin) - @margin
     :bounce => {
       room = @wall - @size
       if room == 0 { 0 } else { room - (unbounded.floor_mod(2 * room) - room).abs() }

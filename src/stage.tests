@@ -5,7 +5,7 @@ const dot = Shape { form: :rectangle, color: black, x: 1, y: 0, width: 2, height
 // Returns the shape's box in this scene, on a wall of 5 by 5 pixels with 10 pulses a second.
 fn box_at(shape: Shape, scene: Int) -> Area {
   var boxes = List<Area>()
-  Stage { width: 5, height: 5, rate: 10, shapes: [shape] }.place(scene, edit boxes)
+  Stage.new(5, 5, 10, [shape]).place(scene, edit boxes)
   boxes[0]
 }
 
@@ -14,6 +14,14 @@ fn columns(shape: Shape) -> List<Int> { List.filled_by(9, scene => Int(box_at(sh
 test "a shape that wraps leaves the wall before it comes back" {
   expect columns(Shape { ..dot, speed_x: 10 }) == [1, 2, 3, 4, -2, -1, 0, 1, 2]
   expect columns(Shape { ..dot, speed_x: -10 }) == [1, 0, -1, -2, 4, 3, 2, 1, 0]
+}
+
+test "shapes with the same speed stay together as they wrap" (laps: u16) {
+  small = Shape { ..dot, speed_x: 10, speed_y: -10 }
+  stage = Stage.new(5, 5, 10, [small, Shape { ..small, x: 2, y: 1, width: 3, height: 3 }])
+  var boxes = List<Area>()
+  stage.place(8 * Int(laps), edit boxes)
+  expect boxes.map(box => (box.x, box.y)) == [(1, 0), (2, 1)]
 }
 
 test "a shape that bounces turns back at the edges" {
@@ -36,7 +44,7 @@ test "a bouncing shape never leaves the wall or jumps" (speed: Speed, scene: u32
 }
 
 test "a shape has to start inside the edges that it bounces between" {
-  stage = Stage { width: 5, height: 5, rate: 10, shapes: [] }
+  stage = Stage.new(5, 5, 10, [])
   bouncing = Shape { ..dot, speed_x: 1, edge: :bounce }
   expect stage.has_room_for(Shape { ..bouncing, x: each(0, 3), y: -9 })
   expect not stage.has_room_for(Shape { ..bouncing, x: each(-1, 4) })
