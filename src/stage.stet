@@ -107,9 +107,3 @@ fn Axis.position(self, edge: Edge, scene: Int, rate: PulseRate) -> Coordinate {
     }
   }
 }
-
-// How many pixels a console writes for one scene. It clears its screen, and then copies in the part
-// of each shape's box that falls on it.
-pub fn drawing_work(screen: Area, boxes: [Area]) -> Int {
-  screen.width * screen.height + boxes.sum(box => screen.shared_pixels(box))
-}

@@ -51,9 +51,3 @@ test "a shape has to start inside the edges that it bounces between" {
   expect not stage.has_room_for(Shape { ..bouncing, y: 5, speed_y: -1 })
   expect stage.has_room_for(Shape { ..bouncing, x: 4, edge: :wrap })
 }
-
-test "a console's work is its screen and the parts of the boxes that are on it" {
-  screen = Area { x: 10, y: 0, width: 10, height: 10 }
-  expect drawing_work(screen, []) == 100
-  expect drawing_work(screen, [Area { ..screen, x: 3 }, screen, Area { ..screen, x: 20 }]) == 230
-}

@@ -6,7 +6,8 @@ import ./area { Area }
 import ./beam { Beam }
 import ./ready { Signal, Status }
 import ./show { DrawingSpeed, Show }
-import ./stage { Stage, drawing_work }
+import ./stage { Stage }
+import ./work { Workload }
 
 pub type Machine {
   pub readonly screen: Area,
@@ -28,7 +29,10 @@ pub type Wall {
   pub readonly machines: List<Machine>,
   pub readonly signal: Signal,
   pub readonly statuses: List<Status> = [],  // As of the latest pulse.
-  boxes: List<Area> = [],                    // Scratch space for a scene's shapes.
+
+  // Scratch space for a scene's shapes.
+  boxes: List<Area> = [],
+  workload: Workload = Workload.new(),
 }
 
 // Switches the consoles on, one pulse before the first frame.
@@ -65,10 +69,11 @@ fn Wall.start_drawings(edit self) {
     if scene == machine.drawing { continue }
     if placed != scene {
       @stage.place(scene, edit @boxes)
+      @workload.load(@boxes)
       placed = scene
     }
 
     machine.drawing = scene
-    machine.pixels_left = drawing_work(machine.screen, @boxes)
+    machine.pixels_left = @workload.pixels_for(machine.screen)
   }
 }
