@@ -75,11 +75,17 @@ fn Beam.frame_end(self) -> Int { (@raster.total_lines() + @stretch) * line }
 
 // Runs until the next pulse, and returns how many lines ended on the way.
 pub fn Beam.run_to_pulse(edit self) -> Int {
+  claim terminates
   claim @raster == old @raster and @limit == old @limit
 
   var time_left = @raster.pulse_period(@error)
   lines = (@position % line + time_left) / line
-  while time_left > 0 { time_left -= @jump(time_left) }
+  while time_left > 0 {
+    decreases time_left
+
+    time_left -= @jump(time_left)
+  }
+
   @pll.observe(@measured_position())
   lines
 }
