@@ -96,3 +96,17 @@ test "the largest frames and errors lock too" {
   for _ in 0..10 { _ = beam.run_to_pulse() }
   expect beam.is_in_step() and beam.skew().abs() < line
 }
+
+test "a limit that only just covers the drift is enough, even with the shortest blank interval" {
+  // A frame has 100 lines, so the beam drifts by 0.99 of one, and may have 99 to make up.
+  raster = Raster { visible_lines: 96, blank_lines: 4 }
+  var beam = Beam.new(raster, each(-9900, 9900), 1, each(0, 3, 49, 50, 51, 97))
+  expect beam.can_lock()
+  for _ in 0..10_000 { _ = beam.run_to_pulse() }
+  for _ in 0..1000 {
+    _ = beam.run_to_pulse()
+    expect beam.is_in_step() and beam.skew().abs() < line
+  }
+
+  expect not Beam.new(raster, 10_000, 1, 0).can_lock()
+}
