@@ -5,7 +5,7 @@
   "background": "#1b1646",
   "consoles": [
     {"name": "A1", "x": 0, "y": 0, "clock_error_ppm": 42, "pixels_per_line": 640, "max_stretch": 2, "head_start_lines": 0},
-    {"name": "A2", "x": 164, "y": 0, "clock_error_ppm": -87, "pixels_per_line": 290, "max_stretch": 2, "head_start_lines": 12},
+    {"name": "A2", "x": 164, "y": 0, "clock_error_ppm": -87, "pixels_per_line": 255, "max_stretch": 2, "head_start_lines": 12},
     {"name": "A3", "x": 328, "y": 0, "clock_error_ppm": 130, "pixels_per_line": 700, "max_stretch": 1, "head_start_lines": -9},
     {"name": "A4", "x": 492, "y": 0, "clock_error_ppm": -15, "pixels_per_line": 580, "max_stretch": 3, "head_start_lines": 31},
     {"name": "B1", "x": 0, "y": 124, "clock_error_ppm": -210, "pixels_per_line": 620, "max_stretch": 2, "head_start_lines": -22},
