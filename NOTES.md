@@ -17,3 +17,21 @@
 6. A screen whose limit covers its crystal's error gets within a line of the pulse, and stays there
    for as long as the show runs.
 7. Jumping between line events gives just what scanning every line would.
+
+## Other rules
+- The consoles are switched on one pulse before frame 0, blanked, and drawing scene 0.
+- The pulse is exact, and a crystal's error doesn't change during a run.
+- The scenes go on while every screen is blanked, since nothing holds the ready signal.
+- A screen that needs more than `patience` + 1 frames for a scene stays blanked, so that it doesn't
+  stall the wall again and again. Any other slows the whole wall to its own pace.
+- A blanked frame counts as "out of step" if the beam was, and otherwise as "late".
+- A show is refused if it has an unknown field or no console, two consoles have one name, a
+  `max_stretch` could drop every blank line, a crystal is too slow to scan a picture between two
+  pulses, or a shape starts outside the edges that it bounces between.
+- Shapes that wrap all do so around the wall plus the size of the largest of them that moves that
+  way, so shapes with the same speed stay together.
+- A blanked screen is black in the GIF, and the wall between screens is gray. A show can have 254
+  other colors if it's filmed.
+- The GIF loops, and plays at most 50 frames a second, so a faster pulse looks slowed down.
+- The GIF ends early if the run does. It's refused if it would have no frame, or replace the show.
+- To keep the arithmetic exact, a run is at most a century, and the pulse at most 1,000 Hz.
