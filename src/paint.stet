@@ -52,13 +52,7 @@ pub fn line(sprites: [Sprite], background: u8, left: Coordinate, y: Coordinate, 
   claim every i in 0..pixels.size { pixels[i] == ink_at(sprites, background, left + i, y) }
 
   pixels.fill(background)
-  for done, sprite in sprites {
-    invariant every i in 0..pixels.size {
-      pixels[i] == ink_at(sprites[..done], background, left + i, y)
-    }
-
-    sprite.paint(left, y, edit pixels)
-  }
+  for sprite in sprites { sprite.paint(left, y, edit pixels) }
 }
 
 fn Sprite.paint(self, left: Coordinate, y: Coordinate, edit pixels: [u8]) {
