@@ -1,7 +1,8 @@
 // Combines the screens into one picture for each frame, and saves those as an animation.
 import ./area { Area, Coordinate }
 import ./color { Color, black }
-import ./gif { Encoder, max_colors }
+import ./gif { Encoder, Format, max_colors }
+import ./lzw { Change }
 import ./paint { Sprite }
 import ./stage { PulseRate, Stage }
 import ./wall { Wall }
@@ -24,6 +25,7 @@ pub TooManyColors is Shown {
 
 pub type Film {
   pub readonly frames: Int = 0,
+  format: Format,
   encoder: Encoder,
   background: u8,
   inks: List<u8>,  // One for each shape.
@@ -34,8 +36,8 @@ pub fn Film.new(stage: Stage, background: Color) -> Film {
   background_ink = ink_for(background, edit palette)
   var inks = List<u8>()
   for shape in stage.shapes { inks.push(ink_for(shape.color, edit palette)) }
-  encoder = Encoder.new(u16(stage.width), u16(stage.height), palette)
-  Film { encoder, background: background_ink, inks }
+  format = Format { width: u16(stage.width), height: u16(stage.height), palette }
+  Film { format, encoder: Encoder.new(format), background: background_ink, inks }
 }
 
 fn ink_for(color: Color, edit palette: List<Color>) -> u8 {
@@ -54,22 +56,24 @@ pub fn Film.shoot<E>(edit self, wall: Wall, write: fn([u8]) fails E) {
     Sprite { form: wall.stage.shapes[i].form, box: boxes[i], ink: @inks[i] }
   })
 
-  @encoder.start_frame(delay(@frames, wall.stage.rate))
-  var row = List.filled(wall.stage.width, gap_ink)
+  if @frames == 0 { write(@format.file_start()) }
+  var out = @format.frame_start(delay(@frames, wall.stage.rate))
+  var row = List.filled(wall.stage.width, gap_ink), changes = List<Change>()
   for y in 0..wall.stage.height {
     combine_lines(wall, sprites, @background, y, edit row)
-    @encoder.add_row(row)
-    @encoder.drain(write)
+    changes.clear()
+    lzw.find_changes(row, 0, edit changes)
+    @encoder.add(changes, row.size, edit out)
+    write(out)
+    out.clear()
   }
 
-  @encoder.end_frame()
+  @encoder.end_picture(edit out)
+  write(out)
   @frames += 1
 }
 
-pub fn Film.finish<E>(edit self, write: fn([u8]) fails E) {
-  @encoder.end_file()
-  @encoder.drain(write)
-}
+pub fn Film.finish<E>(self, write: fn([u8]) fails E) { write(gif.file_end) }
 
 // Has each screen that this row of the wall crosses paint its own line of it.
 fn combine_lines(wall: Wall, sprites: [Sprite], background: u8, y: Coordinate, edit row: [u8]) {

@@ -1,146 +1,76 @@
-// Writes an animated GIF a row at a time, so that no whole frame has to be in memory.
+// The parts of an animated GIF. Each frame is compressed by itself, a strip at a time, so frames
+// can be made side by side, and no whole one has to be in memory.
 import ./color { Color, black }
+import ./lzw { Change, Compressor, InkBits }
 
 pub const max_colors = 256
 
 pub type Palette = List<Color> where 1 <= it.size <= max_colors
 
-const max_code_bits = 12
-const code_count = 1 << max_code_bits
 const max_block_bytes = 255
 
-type Code = Int where 0 <= it < code_count
+// What all the frames of a file have in common.
+pub data Format { width: u16, height: u16, palette: Palette }
 
-pub type Encoder {
-  width: u16,
-  height: u16,
-  ink_bits: Int,
-  output: List<u8> = [],
-
-  // LZW's dictionary. A key is an ink and the code of the pixels before it, and `codes` has a slot
-  // for every key. A slot only counts if it holds a code that's in use and `keys` agrees, so
-  // resetting `next_code` empties the dictionary without a pass over it.
-  codes: List<u16>,
-  keys: List<u32>,
-  next_code: Int = 0,
-  code_bits: Int = 0,
-  matched: Code? = none,  // The code for the pixels that haven't been written yet.
-
-  // Codes are packed into bytes, lowest bit first, and the bytes into blocks.
-  pending: Int = 0,
-  pending_bits: Int = 0,
-  block: List<u8> = [],
-}
+// The format has no codes that are smaller than two bits.
+fn Format.ink_bits(self) -> InkBits { max(u64(@palette.size - 1).bit_width(), 2) }
 
 // Starts an animation that loops forever.
-pub fn Encoder.new(width: u16, height: u16, palette: Palette) -> Encoder {
-  ink_bits = max(u64(palette.size - 1).bit_width(), 2)  // The format has no smaller codes.
-  var output = copy "GIF89a".bytes
-  output.put_le16(width)
-  output.put_le16(height)
-  output.extend([u8(0xf0 + ink_bits - 1), 0, 0])  // One palette follows, for all the frames.
-  for ink in 0..1 << ink_bits {
-    color = if ink < palette.size { palette[ink] } else { black }
-    output.extend([color.red, color.green, color.blue])
+pub fn Format.file_start(self) -> List<u8> {
+  var out = copy "GIF89a".bytes
+  out.put_le16(@width)
+  out.put_le16(@height)
+  out.extend([u8(0xf0 + @ink_bits() - 1), 0, 0])  // One palette follows, for all the frames.
+  for ink in 0..1 << @ink_bits() {
+    color = if ink < @palette.size { @palette[ink] } else { black }
+    out.extend([color.red, color.green, color.blue])
   }
 
-  output.extend(concat([[0x21, 0xff, 11], "NETSCAPE2.0", [3, 1, 0, 0, 0]]))
-  Encoder {
-    width,
-    height,
-    ink_bits,
-    output,
-    codes: List.filled(code_count << ink_bits, u16(0)),
-    keys: List.filled(code_count, u32(0)),
+  out.extend(concat([[0x21, 0xff, 11], "NETSCAPE2.0", [3, 1, 0, 0, 0]]))
+  out
+}
+
+// Starts a frame that's shown for this many hundredths of a second. Its picture comes next.
+pub fn Format.frame_start(self, delay: u16) -> List<u8> {
+  var out: List<u8> = [0x21, 0xf9, 4, 0]
+  out.put_le16(delay)
+  out.extend([0, 0, 0x2c, 0, 0, 0, 0])  // The frame's picture starts at the top left.
+  out.put_le16(@width)
+  out.put_le16(@height)
+  out.extend([0, u8(@ink_bits())])
+  out
+}
+
+pub const file_end = [u8(0x3b)]
+
+// Writes pictures, one after another.
+pub type Encoder {
+  compressor: Compressor,
+  packed: List<u8> = [],  // What the compressor has written since the last full block.
+}
+
+pub fn Encoder.new(format: Format) -> Encoder {
+  Encoder { compressor: Compressor.new(format.ink_bits()) }
+}
+
+// Adds the next strip of the picture, and appends the bytes that are ready.
+pub fn Encoder.add(edit self, changes: [Change], pixels: Size, edit out: List<u8>) {
+  @compressor.add(changes, pixels, edit @packed)
+  @put_blocks(@packed.size - @packed.size % max_block_bytes, edit out)
+}
+
+pub fn Encoder.end_picture(edit self, edit out: List<u8>) {
+  @compressor.finish(edit @packed)
+  @put_blocks(@packed.size, edit out)
+  out.push(0)
+}
+
+fn Encoder.put_blocks(edit self, bytes: Size, edit out: List<u8>) {
+  if bytes == 0 { return }
+  for block in @packed[..bytes].chunks(max_block_bytes) {
+    out.push(u8(block.size))
+    out.extend(block)
   }
-}
 
-// Starts a frame that's shown for this many hundredths of a second.
-pub fn Encoder.start_frame(edit self, delay: u16) {
-  @output.extend([0x21, 0xf9, 4, 0])
-  @output.put_le16(delay)
-  @output.extend([0, 0, 0x2c, 0, 0, 0, 0])  // The frame's picture starts at the top left.
-  @output.put_le16(@width)
-  @output.put_le16(@height)
-  @output.extend([0, u8(@ink_bits)])
-  @code_bits = @ink_bits + 1
-  @clear_dictionary()
-}
-
-pub fn Encoder.add_row(edit self, inks: [u8]) {
-  require inks.size == @width, inks.size > 0
-
-  var matched: Code = @matched else inks[0]
-  for ink in inks[Int(@matched is none)..] {
-    key = (Int(ink) << max_code_bits) + matched
-    code = @codes[key]
-    if @end_code() < code < @next_code and @keys[code] == key {
-      matched = code
-    } else {
-      @put_match(matched)
-      @learn(key)
-      matched = ink
-    }
-  }
-
-  @matched = matched
-}
-
-pub fn Encoder.end_frame(edit self) {
-  @put_match(@matched.take() else panic("a frame has at least one row"))
-  @put_code(@end_code())
-  if @pending_bits > 0 { @put_bits(0, 8 - @pending_bits) }
-  if not @block.is_empty() { @end_block() }
-  @output.push(0)
-}
-
-pub fn Encoder.end_file(edit self) { @output.push(0x3b) }
-
-// Passes on the bytes that are ready, and forgets them.
-pub fn Encoder.drain<E>(edit self, write: fn([u8]) fails E) {
-  write(@output)
-  @output.clear()
-}
-
-fn Encoder.clear_code(self) -> Int { 1 << @ink_bits }
-
-fn Encoder.end_code(self) -> Int { @clear_code() + 1 }
-
-fn Encoder.clear_dictionary(edit self) {
-  @put_code(@clear_code())
-  @next_code = @end_code() + 1
-  @code_bits = @ink_bits + 1
-}
-
-// A decoder adds to its dictionary after every match, even a frame's last, and may then expect
-// wider codes.
-fn Encoder.put_match(edit self, code: Code) {
-  @put_code(code)
-  if @next_code == 1 << @code_bits and @code_bits < max_code_bits { @code_bits += 1 }
-}
-
-fn Encoder.learn(edit self, key: Int) {
-  if @next_code == code_count { return @clear_dictionary() }
-  @codes[key] = u16(@next_code)
-  @keys[@next_code] = u32(key)
-  @next_code += 1
-}
-
-fn Encoder.put_code(edit self, code: Code) { @put_bits(code, @code_bits) }
-
-fn Encoder.put_bits(edit self, value: Int, bits: Int) {
-  @pending += value << @pending_bits
-  @pending_bits += bits
-  while @pending_bits >= 8 {
-    @block.push(u8.wrap(@pending))
-    @pending >>= 8
-    @pending_bits -= 8
-    if @block.size == max_block_bytes { @end_block() }
-  }
-}
-
-fn Encoder.end_block(edit self) {
-  @output.push(u8(@block.size))
-  @output.extend(@block)
-  @block.clear()
+  @packed.remove_range(0, bytes)
 }

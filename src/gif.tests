@@ -1,16 +1,34 @@
 import random
 import ./gif_reader { Frame, decode }
+import ./plain_gif
 
+// Every file that these tests make is also compared with the plain encoder's.
 fn encode(width: u16, colors: Size, frames: [Frame]) -> List<u8> {
   palette = List.filled_by(colors, i => Color { red: u8(i), green: 1, blue: 2 })
-  var encoder = Encoder.new(width, u16(frames[0].inks.size / width), palette), file = List<u8>()
+  format = Format { width, height: u16(frames[0].inks.size / width), palette }
+  var encoder = Encoder.new(format), file = format.file_start()
   for frame in frames {
-    encoder.start_frame(u16(frame.delay))
+    file.extend(format.frame_start(u16(frame.delay)))
     for row in frame.inks.chunks(width) {
-      encoder.add_row(row)
-      encoder.drain(bytes => file.extend(bytes))
+      var changes = List<Change>()
+      lzw.find_changes(row, 0, edit changes)
+      encoder.add(changes, row.size, edit file)
     }
 
+    encoder.end_picture(edit file)
+  }
+
+  file.extend(file_end)
+  expect file == encode_plainly(format, frames)
+  file
+}
+
+fn encode_plainly(format: Format, frames: [Frame]) -> List<u8> {
+  var encoder = plain_gif.Encoder.new(format.width, format.height, format.palette)
+  var file = List<u8>()
+  for frame in frames {
+    encoder.start_frame(u16(frame.delay))
+    for row in frame.inks.chunks(format.width) { encoder.add_row(row) }
     encoder.end_frame()
   }
 
@@ -54,4 +72,33 @@ test "the dictionary starts again when it's full" {
   colors = each(2, 5, 256)
   frames = [noise(1, colors, 100_000), Frame { delay: 0, inks: List.filled(100_000, u8(0)) }]
   expect decode(encode(250, colors, frames)).frames == frames
+}
+
+fn runs(seed: Int, colors: Int, longest: Int, size: Size) -> Frame {
+  var rng = random.new(seed), inks = List<u8>()
+  while inks.size < size { inks.grow_by(1 + rng.below(longest), u8(rng.below(colors))) }
+  inks.truncate(size)
+  Frame { delay: 2, inks }
+}
+
+type Scale = Int where 0 <= it <= 8
+
+test "runs of any length read back" (seed: u8, color_scale: Scale, length_scale: Scale) {
+  colors = 1 << color_scale
+  frames = [runs(seed, colors, 2 << length_scale, 30_000)]
+  expect decode(encode(200, colors, frames)).frames == frames
+}
+
+test "the dictionary may fill up in the middle of a long run" {
+  (colors, longest) = each((2, 12), (3, 300), (40, 150), (256, 3000))
+  _ = encode(1000, colors, [runs(1, colors, longest, 1_000_000)])
+}
+
+test "a picture may end just as the dictionary fills" {
+  frames = [noise(1, 256, each(3930..3990))]
+  expect decode(encode(1, 256, frames)).frames == frames
+}
+
+test "one ink may fill the whole dictionary" {
+  _ = encode(3000, 256, [Frame { delay: 0, inks: List.filled(7_500_000, u8(255)) }])
 }

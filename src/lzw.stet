@@ -1,0 +1,270 @@
+// GIF's compression, done a run of one ink at a time. It writes the very codes that looking up each
+// pixel would, in a time that depends on how many runs there are, and not on how long they are.
+//
+// LZW's dictionary is a tree of strings. Here it's cut into chains, each of which adds one ink
+// again and again, so a run can go to the end of a chain in one step. An ink's *solid* chain starts
+// from nothing, and a *branch* starts from a string that ends in another ink. A run nearly always
+// goes to the end of a branch, writes that code, and then stops somewhere along its solid chain.
+import hint
+import masks
+
+pub type InkBits = Int where 2 <= it <= 8
+
+// Where an ink begins in a strip of pixels: its place times 256, plus the ink.
+pub type Change = u32
+
+pub fn change(place: Int, ink: u8) -> Change { u32(place << 8) + ink }
+
+// Appends the changes in a row of pixels that starts at this place.
+pub simd fn find_changes(row: [u8], place: Size, edit changes: List<Change>) {
+  require row.size > 0
+
+  changes.push(change(place, row[0]))
+  var at: Size = 1
+  while at + 64 <= row.size {
+    (here, before) = (row[at..at + 64], row[at - 1..at + 63])
+    var differing = masks.bitmask_x64(k => here[k] != before[k])
+    while differing != 0 {
+      x = at + masks.first_set_bit(differing)
+      changes.push(change(place + x, row[x]))
+      differing = masks.clear_first_set_bit(differing)
+    }
+
+    at += 64
+  }
+
+  for x in at..row.size {
+    if row[x] != row[x - 1] { changes.push(change(place + x, row[x])) }
+  }
+}
+
+const max_code_bits = 12
+const code_count = 1 << max_code_bits
+
+// A dictionary has fewer than `code_count` branches, so the table is never half full.
+const slot_count = 2 * code_count
+const probe_step = 1031
+
+// A solid chain moves to twice the room when it fills up, so all that it has ever had is less than
+// four times its length.
+const first_room = 32
+const solid_space = 1 << 15
+
+data Solid { start: u16, length: u16, room: u16 }
+
+pub type Compressor {
+  ink_bits: InkBits,
+
+  // The branches, by hash. A slot has the code that its branch starts from, the ink and the length,
+  // in 12, 8 and 12 bits, or is 0 if it's free. `tips` has the code for the branch's end.
+  slots: [u32; slot_count] = [0; slot_count],
+  tips: [u16; slot_count] = [0; slot_count],
+
+  // The code for n pixels of an ink is `solid_codes[solids[ink].start + n]`.
+  solids: [Solid; 256] = [Solid { start: 0, length: 0, room: 0 }; 256],
+  solid_codes: [u16; solid_space] = [0; solid_space],
+  solid_used: Int = 0,
+
+  // Each code that's written defines a new one, which is a pixel longer. This has the first at the
+  // index of the second, so it's both the output and each string's parent.
+  written: [u16; code_count + 1] = [0; code_count + 1],
+  first_written: Int = 0,
+  next_code: Int = 0,
+
+  // The string that hasn't been written yet. Its hash doesn't have to wait for its code.
+  matched: u16 = 0,
+  matched_hash: Int = 0,
+
+  // The run after that string, which may go on in the next strip, and so starts at 0 or before.
+  ink: u8? = none,
+  run_start: Int = 0,
+
+  bits: Bits = Bits {},
+}
+
+pub fn Compressor.new(ink_bits: InkBits) -> Compressor { Compressor { ink_bits } }
+
+fn Compressor.clear_code(self) -> Int { 1 << @ink_bits }
+
+fn Compressor.end_code(self) -> Int { @clear_code() + 1 }
+
+// Adds a strip of this many pixels. The changes are in order, and a picture's first is at 0.
+pub fn Compressor.add(edit self, changes: [Change], pixels: Size, edit out: List<u8>) {
+  if @ink is none { @start_picture(u8.wrap(changes[0])) }
+  @add_changes(changes, edit out)
+  @run_start -= pixels
+}
+
+// Ends the picture. The next strip starts another.
+pub fn Compressor.finish(edit self, edit out: List<u8>) {
+  last_ink = @ink else panic("a picture has at least one pixel")
+  @add_changes([change(0, last_ink ^ 1)], edit out)
+  @written[@next_code] = @matched
+  @next_code += 1
+  @pack_written(edit out)
+  @bits.put([u16(@end_code())], code_bits(@next_code), edit out)
+  @bits.finish(edit out)
+  @ink = none
+}
+
+// A picture begins with the clear code. No branch starts from that, so the first run writes it.
+fn Compressor.start_picture(edit self, ink: u8) {
+  @empty_dictionary()
+  (@first_written, @next_code) = (@end_code(), @end_code())
+  (@matched, @matched_hash) = (u16(@clear_code()), 0)
+  (@ink, @run_start) = (ink, 0)
+}
+
+fn Compressor.empty_dictionary(edit self) {
+  @slots.fill(0)
+  for ink in 0..@clear_code() {
+    @solids[ink] = Solid { start: u16(ink * first_room), length: 1, room: first_room - 1 }
+    @solid_codes[ink * first_room + 1] = u16(ink)
+  }
+
+  @solid_used = @clear_code() * first_room
+  (@first_written, @next_code) = (@end_code() + 1, @end_code() + 1)
+}
+
+simd fn Compressor.add_changes(edit self, changes: [Change], edit out: List<u8>) {
+  var ink = @ink else panic("the picture has started"), start = @run_start
+  var matched = @matched, hash = @matched_hash, next = @next_code
+  for next_change in changes {
+    if u8.wrap(next_change) == ink { continue }
+    end = Int(next_change >> 8)
+    var left = end - start
+
+    ink_hash = Int(ink) * 1237
+    key = (u32(matched) <<% 20) | (u32(ink) << 12)
+    var at = (hash +% ink_hash) & (slot_count - 1)
+    while min(@slots[at], @slots[at] ^ key) >= code_count {
+      hint.cold_path()
+      at = (at + probe_step) & (slot_count - 1)
+    }
+
+    length = @slots[at] & (code_count - 1)
+    tip = @tips[at]
+    if left <= length {
+      hint.cold_path()
+      matched = tip
+      for _ in left..Int(length) { matched = @written[matched] }
+      hash = Int(matched) * 2909
+    } else {
+      @written[next] = if length == 0 { matched } else { tip }
+      @slots[at] = key + length + 1
+      @tips[at] = u16(next)
+      next += 1
+      left -= length
+
+      // About one run in three is longer than its solid chain, which a branch couldn't predict. So
+      // this always writes the chain's end and extends it, and only keeps that if it was needed.
+      solid = @solids[ink]
+      var origin = Int(solid.start)
+      if next < code_count and solid.length < solid.room and left <= 2 * Int(solid.length) + 1 {
+        is_longer = Int(left > solid.length)
+        @written[next] = @solid_codes[origin + solid.length]
+        @solid_codes[origin + solid.length + 1] = u16(next)
+        @solids[ink].length = solid.length + u16(is_longer)
+        left -= Int(solid.length) & -is_longer
+        next += is_longer
+      } else {
+        hint.cold_path()
+        @next_code = next
+        left = @add_solid(ink, left, edit out)
+        (next, origin) = (@next_code, @solids[ink].start)
+      }
+
+      matched = @solid_codes[origin + left]
+      hash = 5 * ink_hash +% left
+    }
+
+    (ink, start) = (u8.wrap(next_change), end)
+  }
+
+  (@ink, @run_start) = (ink, start)
+  (@matched, @matched_hash, @next_code) = (matched, hash, next)
+}
+
+// Writes codes for a run of an ink until its solid chain has the rest, and returns how long that
+// is.
+fn Compressor.add_solid(edit self, ink: u8, pixels: Int, edit out: List<u8>) -> Int {
+  var left = pixels
+  loop {
+    if @next_code > code_count { @restart(edit out) }
+    if @solids[ink].length == @solids[ink].room { @make_room(ink) }
+    Solid { start, length, .. } = @solids[ink]
+    if left <= length { return left }
+
+    @written[@next_code] = @solid_codes[start + length]
+    @solid_codes[start + length + 1] = u16(@next_code)
+    @solids[ink].length += 1
+    @next_code += 1
+    left -= length
+  }
+}
+
+fn Compressor.make_room(edit self, ink: u8) {
+  hint.no_inline()
+  Solid { start, length, .. } = @solids[ink]
+  size = Int(length) + 1
+  @solid_codes.copy_items(start, @solid_used, size)
+  @solids[ink] = Solid { start: u16(@solid_used), length, room: 2 * length + 1 }
+  @solid_used += 2 * size
+}
+
+fn Compressor.restart(edit self, edit out: List<u8>) {
+  hint.no_inline()
+  @pack_written(edit out)
+  @bits.put([u16(@clear_code())], max_code_bits, edit out)
+  @empty_dictionary()
+}
+
+// How wide a decoder expects the code to be that defines this one.
+fn code_bits(defined: Int) -> Int { min((defined - 1).bit_width(), max_code_bits) }
+
+fn Compressor.pack_written(edit self, edit out: List<u8>) {
+  var from = @first_written
+  while from < @next_code {
+    width = code_bits(from)
+    to = min((1 << width) + 1, @next_code)
+    @bits.put(@written[from..to], width, edit out)
+    from = to
+  }
+}
+
+// Codes are packed into bytes, lowest bit first. This is what's left over of the last byte.
+type Bits { pending: u64 = 0, count: Int where 0 <= it < 8 = 0 }
+
+simd fn Bits.put(edit self, codes: [u16], width: Int, edit out: List<u8>) {
+  require 0 < width <= max_code_bits
+
+  var at = out.size, pending = @pending, count = @count
+  out.grow_by(codes.size * width / 8 + 9, 0)
+
+  // Each group of four codes is stored as a whole word, and the next store mends the spare bytes.
+  groups = codes.size / 4
+  for group in 0..groups {
+    four = codes[4 * group..4 * group + 4]
+    low = u64(four[0]) | (u64(four[1]) << width)
+    high = u64(four[2]) | (u64(four[3]) << width)
+    pending |= (low | (high << (2 * width))) << count
+    out.store_le64(at, pending)
+    total = count + 4 * width
+    (at, pending, count) = (at + (total >> 3), pending >> (total & ~7), total & 7)
+  }
+
+  for code in codes[4 * groups..] {
+    pending |= u64(code) << count
+    out.store_le64(at, pending)
+    total = count + width
+    (at, pending, count) = (at + (total >> 3), pending >> (total & ~7), total & 7)
+  }
+
+  out.truncate(at)
+  (@pending, @count) = (pending, count)
+}
+
+fn Bits.finish(edit self, edit out: List<u8>) {
+  if @count > 0 { out.push(u8(@pending)) }
+  (@pending, @count) = (0, 0)
+}
