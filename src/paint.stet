@@ -10,7 +10,7 @@ pub data Sprite { form: Form, box: Area, ink: u8 }
 
 // How many pixels at each end of a box's row are outside its shape. A pixel belongs to the shape if
 // its center does.
-fn inset(form: Form, width: Extent, height: Extent, row: Int) -> Int {
+pub fn inset(form: Form, width: Extent, height: Extent, row: Int) -> Int {
   require 0 <= row < height
   claim 0 <= result <= width / 2
 

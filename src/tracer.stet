@@ -1,0 +1,210 @@
+// Finds where the ink changes in a picture of overlapping layers, without painting any pixels.
+//
+// The ink can only change at the left or right edge of a layer. So this takes a band of rows, one
+// in each lane, works out which edges no layer in front hides, and sorts those.
+import masks
+import ./lzw { Change }
+import ./sorting { Row, lanes, sort_lanes }
+
+pub const band_rows = lanes
+
+// The most layers in a band. The work grows as their square, so more are quicker to paint.
+const max_layers = 256
+
+// This is both the ink of an edge that doesn't show and its change, which sorts last.
+const hidden = u32.max_value()
+
+// How far each row of some layers is set in from both sides of its box.
+pub type Outlines { insets: List<u16> }
+
+// The inset of a layer's row is at `start + step * row`.
+pub data Outline { start: u32, step: u8 }
+
+pub const rectangle = Outline { start: 0, step: 0 }
+
+// A band may reach past a layer's top or bottom, so the list has spare rows at both ends.
+pub fn Outlines.new() -> Outlines { Outlines { insets: List.filled(2 * band_rows, u16(0)) } }
+
+pub fn Outlines.add(edit self, height: Size, inset_of: fn(Int) -> Int) -> Outline {
+  start = @insets.size - band_rows
+  @insets.grow_by(height, 0)
+  for row in 0..height { @insets[start + row] = u16(inset_of(row)) }
+  Outline { start: u32(start), step: 1 }
+}
+
+type Side = i32 where -(1 << 17) <= it <= 1 << 17
+
+pub data Layer { left: Side, right: Side, top: Side, bottom: Side, ink: u8, outline: Outline }
+
+pub type Tracer {
+  width: u16,
+
+  // The picture, from back to front. The tops and bottoms are padded to a multiple of 64.
+  layers: List<Layer> = [],
+  tops: List<i32> = [],
+  bottoms: List<i32> = [],
+
+  // The layers in this band: their boxes' sides, their inks, and the span of each row.
+  lefts: [i32; max_layers] = [0; max_layers],
+  rights: [i32; max_layers] = [0; max_layers],
+  inks: [u8; max_layers] = [0; max_layers],
+  starts: [Row; max_layers] = [[0; lanes]; max_layers],
+  widths: [Row; max_layers] = [[0; lanes]; max_layers],
+
+  // What each of those does to an edge that's on it. See `find_edges`.
+  effects: [u32; max_layers] = [0; max_layers],
+
+  edges: [Row; 256] = [[0; lanes]; 256],
+}
+
+pub fn Tracer.new(width: u16) -> Tracer { Tracer { width } }
+
+// Starts a picture. Its first layer has to cover all of it.
+pub fn Tracer.load(edit self, take layers: List<Layer>) {
+  @layers = layers
+  @layers.retain(layer => layer.right > 0 and layer.left < @width)
+  padded = @layers.size.round_up(64)
+  @tops = List.filled_by(padded, i => if i < @layers.size { @layers[i].top } else { i32(0) })
+  @bottoms = List.filled_by(padded, i => if i < @layers.size { @layers[i].bottom } else { i32(0) })
+}
+
+// Replaces `changes` with those in these rows, taken as one strip. Returns false if the band is too
+// crowded to trace.
+pub simd fn Tracer.trace(
+  edit self,
+  outlines: Outlines,
+  top: u16,
+  rows: Size,
+  edit changes: List<Change>,
+) -> Bool {
+  require rows <= band_rows
+
+  layer_count = @find_spans(outlines, top) else return false
+  var counts: Row = [0; lanes]
+  edge_count = @find_edges(layer_count, edit counts) else return false
+  sort_lanes(edit @edges, edge_count)
+  @join_rows(counts, rows, edit changes)
+  true
+}
+
+// Fills in the layers of the band that starts at this row, and returns how many there are.
+inline fn Tracer.find_spans(edit self, outlines: Outlines, top: u16) -> Size? {
+  (y, width) = (i32(top), i32(@width))
+  var count: Size = 0
+  for first in 0..@tops.size by 64 {
+    (tops, bottoms) = (@tops[first..first + 64], @bottoms[first..first + 64])
+    var crossing = masks.bitmask_x64(i => (tops[i] < y + band_rows) & (bottoms[i] > y))
+    while crossing != 0 {
+      if count >= max_layers { return none }
+      layer = @layers[first + masks.first_set_bit(crossing)]
+      crossing = masks.clear_first_set_bit(crossing)
+
+      at = Int(layer.outline.start) + Int(layer.outline.step) * (y - layer.top)
+      insets = outlines.insets[at..at + lanes]
+      var starts: Row = [0; lanes], widths: Row = [0; lanes]
+      for k in 0..lanes {
+        from = max(layer.left + i32(insets[k]), 0)
+        to = min(layer.right - i32(insets[k]), width)
+        is_there = (layer.top <= y + i32(k)) & (y + i32(k) < layer.bottom) & (from < to)
+        starts[k] = u32(from)
+        widths[k] = if is_there { u32.wrap(to - from + 1) } else { 0 }
+      }
+
+      (@starts[count], @widths[count], @effects[count]) = (starts, widths, hidden)
+      (@lefts[count], @rights[count], @inks[count]) = (layer.left, layer.right, layer.ink)
+      count += 1
+    }
+  }
+
+  count
+}
+
+// Lists the changes that the layers' edges make, and counts those that show in each lane. Returns
+// how many rows of `edges` it has filled.
+//
+// It goes from back to front. A layer in front hides an edge, even one that its span only touches,
+// since it makes the change at that place itself. So until its turn, a layer is a pixel too wide.
+// After its turn it's behind the rest, and lends its ink to their right edges.
+inline fn Tracer.find_edges(edit self, layer_count: Size, edit counts: Row) -> Size? {
+  require layer_count <= max_layers
+
+  width = u32(@width)
+  var count: Size = 0
+  for i in 0..layer_count {
+    if count > sorting.max_items { return none }
+    (starts, ink) = (@starts[i], u32(@inks[i]))
+    var widths = @widths[i], ends: Row = [0; lanes]
+    for k in 0..lanes { widths[k] = max(widths[k], 1) - 1 }
+    for k in 0..lanes { ends[k] = starts[k] +% widths[k] }
+    (@widths[i], @effects[i]) = (widths, ink)
+
+    // The layer is among its own neighbors, which gives its left edge its ink.
+    var at_start: Row = [0; lanes], at_end: Row = [0; lanes]
+    (left, right) = (@lefts[i], @rights[i])
+    for group in 0..layer_count.ceil_div(32) {
+      first = 32 * group
+      (lefts, rights) = (@lefts[first..first + 32], @rights[first..first + 32])
+      near = masks.bitmask_x32(j => (lefts[j] <= right) & (rights[j] >= left))
+      var others = u64(near) & ((u64(1) << min(layer_count - first, 32)) - 1)
+      while others != 0 {
+        j = first + masks.first_set_bit(others)
+        others = masks.clear_first_set_bit(others)
+        (from, span, effect) = (@starts[j], @widths[j], @effects[j])
+        for k in 0..lanes {
+          at_start[k] = if starts[k] -% from[k] < span[k] { effect } else { at_start[k] }
+          at_end[k] = if ends[k] -% from[k] < span[k] { effect } else { at_end[k] }
+        }
+      }
+    }
+
+    for k in 0..lanes {
+      at_start[k] = if widths[k] == 0 { hidden } else { at_start[k] | (starts[k] <<% 8) }
+      at_end[k] = if (widths[k] == 0) | (ends[k] == width) {
+        hidden
+      } else {
+        at_end[k] | (ends[k] <<% 8)
+      }
+    }
+
+    count += @keep_edge(at_start, count, edit counts)
+    count += @keep_edge(at_end, count, edit counts)
+  }
+
+  if count <= sorting.max_items { count } else { none }
+}
+
+// Stores an edge, and returns 1 if it shows in any row, or 0 if the next may overwrite it.
+inline fn Tracer.keep_edge(edit self, edge: Row, index: Size, edit counts: Row) -> Size {
+  require index < 256
+
+  @edges[index] = edge
+  for k in 0..lanes {
+    counts[k] = counts[k] +% (if edge[k] != hidden { u32(1) } else { 0 })
+  }
+
+  Int(masks.bitmask_x16(k => edge[k] != hidden) != 0)
+}
+
+// Puts the rows end to end. One that starts in the ink that the last ended with makes no change.
+inline fn Tracer.join_rows(self, counts: Row, rows: Size, edit changes: List<Change>) {
+  require rows <= lanes
+
+  // Each row is copied as if it were the longest, so that the loop's end can be predicted.
+  var longest: u32 = 0
+  for k in 0..lanes { longest = max(longest, counts[k]) }
+  groups = Int(longest).ceil_div(4)
+  changes.grow_to(rows * 4 * groups, 0)
+
+  var size: Size = 0, ink = -1
+  for k in 0..rows {
+    skipped = Int(Int(@edges[0][k] & 255) == ink)
+    from = @edges[skipped..skipped + 4 * groups]
+    edit to = changes[size..size + 4 * groups]
+    place = u32(k * Int(@width)) << 8
+    for i in 0..4 * groups { to[i] = from[i][k] +% place }
+    size += Int(counts[k]) - skipped
+    ink = Int(@edges[Int(counts[k]) - 1][k] & 255)
+  }
+
+  changes.truncate(size)
+}
