@@ -1,18 +1,13 @@
 import ./gif_reader { Animation, decode }
-import ./show { Show }
+import ./run { Run, Schedule }
 import ./stage { Shape }
 
 const pair: Str = embed "../test/shows/pair.json"
 
 fn film_of(plan: Show, frames: Int) -> Animation {
-  var wall = Wall.new(plan), file = List<u8>()
-  var film = Film.new(wall.stage, plan.background)
-  for _ in 0..frames {
-    wall.next_frame()
-    film.shoot(wall, bytes => file.extend(bytes))
-  }
-
-  film.finish(bytes => file.extend(bytes))
+  var run = Run.new(plan, frames, 0), file = List<u8>()
+  var schedule = Schedule { next: 0, interval: 1, left: frames }
+  Film.new(plan).write(() => run.next_shot(edit schedule), bytes => file.extend(bytes))
   decode(file)
 }
 

@@ -11,7 +11,7 @@ fn encode(width: u16, colors: Size, frames: [Frame]) -> List<u8> {
     file.extend(format.frame_start(u16(frame.delay)))
     for row in frame.inks.chunks(width) {
       var changes = List<Change>()
-      lzw.find_changes(row, 0, edit changes)
+      lzw.find_changes(row, edit changes)
       encoder.add(changes, row.size, edit file)
     }
 

@@ -15,26 +15,26 @@ pub type Change = u32
 
 pub fn change(place: Int, ink: u8) -> Change { u32(place << 8) + ink }
 
-// Appends the changes in a row of pixels that starts at this place.
-pub simd fn find_changes(row: [u8], place: Size, edit changes: List<Change>) {
-  require row.size > 0
+// Appends the changes in a strip of pixels.
+pub simd fn find_changes(strip: [u8], edit changes: List<Change>) {
+  require strip.size > 0
 
-  changes.push(change(place, row[0]))
+  changes.push(change(0, strip[0]))
   var at: Size = 1
-  while at + 64 <= row.size {
-    (here, before) = (row[at..at + 64], row[at - 1..at + 63])
+  while at + 64 <= strip.size {
+    (here, before) = (strip[at..at + 64], strip[at - 1..at + 63])
     var differing = masks.bitmask_x64(k => here[k] != before[k])
     while differing != 0 {
       x = at + masks.first_set_bit(differing)
-      changes.push(change(place + x, row[x]))
+      changes.push(change(x, strip[x]))
       differing = masks.clear_first_set_bit(differing)
     }
 
     at += 64
   }
 
-  for x in at..row.size {
-    if row[x] != row[x - 1] { changes.push(change(place + x, row[x])) }
+  for x in at..strip.size {
+    if strip[x] != strip[x - 1] { changes.push(change(x, strip[x])) }
   }
 }
 

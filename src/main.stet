@@ -3,10 +3,9 @@ import cli
 import io
 import ./film { Film }
 import ./report
+import ./run { Run, Schedule }
 import ./show { Show }
 import ./stage { PulseRate }
-import ./timing { Timing }
-import ./wall { Wall }
 
 // A century keeps the distance that the fastest shape travels within an Int.
 const longest_run = 100 * 365 * 24h
@@ -39,16 +38,8 @@ Options is cli.Cli {
 // How many frames start before this time, which is also the number of the first that doesn't.
 fn frames_before(time: Time, rate: PulseRate) -> Int { (time.micros() * rate).ceil_div(1_000_000) }
 
-// Runs the wall, calls `on_frame` with each frame's number, and returns the report.
-fn run<E>(plan: Show, options: Options, on_frame: fn(Int, Wall) fails E) -> Text {
-  var wall = Wall.new(plan), timing = Timing.new(plan.consoles.size, options.outages)
-  for frame in 0..frames_before(options.length, plan.pulse_hz) {
-    wall.next_frame()
-    timing.record(wall)
-    on_frame(frame, wall)
-  }
-
-  report.text(plan, wall, timing)
+fn start(plan: Show, options: Options) -> Run {
+  Run.new(plan, frames_before(options.length, plan.pulse_hz), options.outages)
 }
 
 fn run_and_film(plan: Show, options: Options, out: Path) -> Text {
@@ -59,20 +50,11 @@ fn run_and_film(plan: Show, options: Options, out: Path) -> Text {
 
   if io.is_same_file(out, options.show.path()) { fail cli.invalid("wall", "--out is the show") }
 
-  var movie = Film.new(plan.stage(), plan.background), text = ""
-  io.save_with(out, write => {
-    text = run(plan, options, (frame, wall) => {
-      if movie.frames < options.frames
-          and frame >= first
-          and (frame - first) % options.interval == 0 {
-        movie.shoot(wall, write)
-      }
-    })
-
-    movie.finish(write)
-  })
-
-  "{text}\nThe GIF has {report.count(movie.frames, "frame")}.\n"
+  movie = Film.new(plan)
+  var run = start(plan, options)
+  var schedule = Schedule { next: first, interval: options.interval, left: options.frames }
+  io.save_with(out, write => movie.write(() => run.next_shot(edit schedule), write))
+  "{run.finish()}\nThe GIF has {report.count(options.frames - schedule.left, "frame")}.\n"
 }
 
 fn main() -> u8 {
@@ -88,7 +70,7 @@ fn main() -> u8 {
       }
     }
   } else {
-    run(plan, options, (_, _) => {})
+    start(plan, options).finish()
   }
 
   io.with_stdout(add => add(text)) catch e { return io.report(3, "wall: the report was lost: {e}") }

@@ -1,0 +1,163 @@
+// The wall as it looks in one frame, a band of rows at a time.
+//
+// The lit screens are all windows on one picture, so that's traced once for the whole wall, with
+// the gaps and the blanked screens laid over it. What's too crowded to trace is painted screen by
+// screen.
+import ./area { Area, Coordinate }
+import ./lzw { Change }
+import ./paint { Sprite }
+import ./stage { Stage }
+import ./tracer { Layer, Outline, Outlines, Tracer, band_rows, rectangle }
+
+// Every palette starts with the colors of a blanked screen and of the wall between the screens.
+pub const blanked_ink = u8(0)
+pub const gap_ink = u8(1)
+
+// Past these, the tracer's tables would take a lot of memory, and the painter needs none.
+const most_traced_screens = 256
+const most_traced_rows = 1 << 20
+
+// All that a frame's picture depends on. The ready signal keeps every lit screen on the one scene.
+pub data Shot { scene: Int, is_lit: List<Bool> }
+
+// What the tracer needs that's the same in every frame.
+type Stencils { outlines: Outlines, shapes: List<Outline>, gaps: List<Layer> }
+
+pub type Scenery {
+  pub readonly stage: Stage,
+  screens: List<Area>,
+  background: u8,
+  inks: List<u8>,  // One for each shape.
+  stencils: Stencils?,
+}
+
+pub fn Scenery.new(
+  take stage: Stage,
+  take screens: List<Area>,
+  background: u8,
+  take inks: List<u8>,
+) -> Scenery {
+  stencils = cut_stencils(stage, screens)
+  Scenery { stage, screens, background, inks, stencils }
+}
+
+fn cut_stencils(stage: Stage, screens: [Area]) -> Stencils? {
+  rows = stage.shapes.sum(shape => if shape.form == :rectangle { 0 } else { Int(shape.height) })
+  if screens.size > most_traced_screens or rows > most_traced_rows { return none }
+
+  var outlines = Outlines.new(), shapes = List<Outline>()
+  for shape in stage.shapes {
+    shapes.push(
+      if shape.form == :rectangle {
+        rectangle
+      } else {
+        outlines.add(shape.height, row => paint.inset(shape.form, shape.width, shape.height, row))
+      }
+    )
+  }
+
+  Stencils { outlines, shapes, gaps: gaps_between(screens, stage.width) }
+}
+
+// Covers the wall around the screens, in a row of patches from each top or bottom edge to the next.
+fn gaps_between(screens: [Area], width: Int) -> List<Layer> {
+  var levels: List<Int> = [0], gaps = List<Layer>()
+  for screen in screens { levels.extend([Int(screen.y), screen.y + screen.height]) }
+  levels.sort()
+  levels.dedup()
+
+  from_left = screens.sorted_by(screen => screen.x)
+  for i in 1..levels.size {
+    (top, bottom) = (levels[i - 1], levels[i])
+    var left = 0
+    for screen in from_left {
+      if not (screen.y <= top < screen.y + screen.height) { continue }
+      if left < screen.x { gaps.push(patch(left, screen.x, top, bottom, gap_ink)) }
+      left = screen.x + screen.width
+    }
+
+    if left < width { gaps.push(patch(left, width, top, bottom, gap_ink)) }
+  }
+
+  gaps
+}
+
+fn patch(left: Int, right: Int, top: Int, bottom: Int, ink: u8) -> Layer {
+  Layer {
+    left: i32(left),
+    right: i32(right),
+    top: i32(top),
+    bottom: i32(bottom),
+    ink,
+    outline: rectangle,
+  }
+}
+
+fn layer_in(box: Area, ink: u8, outline: Outline) -> Layer {
+  Layer { ..patch(box.x, box.x + box.width, box.y, box.y + box.height, ink), outline }
+}
+
+// Passes each band of the picture to `add`, as its changes and its number of pixels.
+pub fn Scenery.scan<E>(self, shot: Shot, edit tracer: Tracer, add: fn([Change], Size) fails E) {
+  var boxes = List<Area>(), changes = List<Change>()
+  @stage.place(shot.scene, edit boxes)
+  if @stencils is some(stencils) { tracer.load(@layers(stencils, shot, boxes)) }
+  for top in 0..@stage.height by band_rows {
+    rows = min(@stage.height - top, band_rows)
+    is_traced =
+      @stencils is some(stencils) and tracer.trace(stencils.outlines, u16(top), rows, edit changes)
+    if not is_traced { @paint_band(shot, boxes, top, rows, edit changes) }
+    add(changes, rows * @stage.width)
+  }
+}
+
+fn Scenery.layers(self, stencils: Stencils, shot: Shot, boxes: [Area]) -> List<Layer> {
+  var layers = List<Layer>()
+  layers.reserve(1 + boxes.size + stencils.gaps.size + @screens.size)
+  layers.push(patch(0, @stage.width, 0, @stage.height, @background))
+  for i, box in boxes { layers.push(layer_in(box, @inks[i], stencils.shapes[i])) }
+  layers.extend(stencils.gaps)
+  for i, screen in @screens {
+    if not shot.is_lit[i] { layers.push(layer_in(screen, blanked_ink, rectangle)) }
+  }
+
+  layers
+}
+
+// Has each screen that these rows cross paint its own lines of them.
+fn Scenery.paint_band(
+  self,
+  shot: Shot,
+  boxes: [Area],
+  top: Coordinate,
+  rows: Size,
+  edit changes: List<Change>,
+) {
+  width = Int(@stage.width)
+  var band = List.filled(rows * width, gap_ink), sprites = List<Sprite>()
+  for i, screen in @screens {
+    (from, to) = (max(screen.y, top), min(screen.y + screen.height, top + rows))
+    if from >= to { continue }
+
+    part = Area { ..screen, y: from, height: to - from }
+    sprites.clear()
+    for j, box in boxes {
+      if part.shared_pixels(box) > 0 {
+        sprites.push(Sprite { form: @stage.shapes[j].form, box, ink: @inks[j] })
+      }
+    }
+
+    for y in from..to {
+      start = (y - top) * width + screen.x
+      edit pixels = band[start..start + screen.width]
+      if shot.is_lit[i] {
+        paint.line(sprites, @background, screen.x, y, edit pixels)
+      } else {
+        pixels.fill(blanked_ink)
+      }
+    }
+  }
+
+  changes.clear()
+  lzw.find_changes(band, edit changes)
+}
