@@ -26,7 +26,7 @@ pub data Raster { visible_lines: VisibleLines, blank_lines: BlankLines }
 pub fn Raster.total_lines(self) -> Int { @visible_lines + @blank_lines }
 
 // The true time between two pulses, as a crystal with this error counts it.
-fn Raster.pulse_period(self, error: Ppm) -> Int { @total_lines() * (line + error) }
+pub fn Raster.pulse_period(self, error: Ppm) -> Int { @total_lines() * (line + error) }
 
 // Whether this crystal is fast enough to scan a whole picture between two pulses.
 pub fn Raster.has_time_for_picture(self, error: Ppm) -> Bool {

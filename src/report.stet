@@ -20,11 +20,12 @@ pub fn text(show: Show, wall: Wall, timing: Timing) -> Text {
 }
 
 fn summary(show: Show, wall: Wall, timing: Timing) -> Text {
+  stage = show.stage()
   scenes = wall.signal.scene + 1
   lines_per_second = show.screen.raster().total_lines() * show.pulse_hz
   microseconds = F64(timing.worst_spread) / F64(lines_per_second)
   """
-    Wall     {count(show.consoles.size, "screen")}, {wall.stage.width} by {wall.stage.height} pixels in all
+    Wall     {count(show.consoles.size, "screen")}, {stage.width} by {stage.height} pixels in all
     Run      {clock(timing.frames, show.pulse_hz)}, {count(timing.frames, "frame")} at {show.pulse_hz} Hz
     Scenes   {scenes.with_commas()}, and {count(timing.frames - scenes, "frame")} spent waiting for the ready signal
     Spread   lit screens started a picture at most {in_lines(timing.worst_spread)} lines apart ({microseconds.to_fixed(0)} us)

@@ -1,4 +1,5 @@
 // One run of a show, from its first frame to its report.
+import ./forecast { Forecast }
 import ./picture { Shot }
 import ./report
 import ./show { Show }
@@ -8,13 +9,14 @@ import ./wall { Wall }
 // Which frames are still to be filmed.
 pub data Schedule { next: Int, interval: Int, left: Int }
 
-pub type Run { show: Show, length: Int, wall: Wall, timing: Timing }
+pub type Run { show: Show, length: Int, forecast: Forecast, wall: Wall, timing: Timing }
 
 // Starts a run of this many frames.
 pub fn Run.new(show: Show, length: Int, outages_to_keep: Size) -> Run {
   Run {
     show,
     length,
+    forecast: Forecast.new(show, length + 1),
     wall: Wall.new(show),
     timing: Timing.new(show.consoles.size, outages_to_keep),
   }
@@ -23,7 +25,8 @@ pub fn Run.new(show: Show, length: Int, outages_to_keep: Size) -> Run {
 // Runs until this many frames have started.
 fn Run.advance(edit self, frames: Int) {
   while @timing.frames < frames {
-    @wall.next_frame()
+    @forecast.advance(@wall.signal.scene + 1, _ => {})
+    @wall.next_frame((console, screen, scene) => @forecast.pixels_for(console, screen, scene))
     @timing.record(@wall)
   }
 }

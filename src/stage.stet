@@ -68,38 +68,51 @@ pub fn Stage.has_room_for(self, shape: Shape) -> Bool {
 pub fn Stage.place(self, scene: Int, edit boxes: List<Area>) {
   boxes.clear()
   for shape in @shapes {
-    x = Axis {
-      start: shape.x,
-      size: shape.width,
-      speed: shape.speed_x,
-      wall: @width,
-      margin: @margin_x,
-    }
-
-    y = Axis {
-      start: shape.y,
-      size: shape.height,
-      speed: shape.speed_y,
-      wall: @height,
-      margin: @margin_y,
-    }
-
-    boxes.push(Area {
-      x: x.position(shape.edge, scene, @rate),
-      y: y.position(shape.edge, scene, @rate),
-      width: shape.width,
-      height: shape.height,
-    })
+    (x, y) = @axes(shape)
+    boxes.push(Area { x: x.position(scene), y: y.position(scene), width: x.size, height: y.size })
   }
 }
 
 // A shape's motion across or down the wall.
-data Axis { start: Coordinate, size: Extent, speed: Speed, wall: WallExtent, margin: Extent }
+pub data Axis {
+  start: Coordinate,
+  size: Extent,
+  speed: Speed,
+  edge: Edge,
+  wall: WallExtent,
+  margin: Extent,
+  rate: PulseRate,
+}
 
-fn Axis.position(self, edge: Edge, scene: Int, rate: PulseRate) -> Coordinate {
+pub fn Stage.axes(self, shape: Shape) -> (Axis, Axis) {
+  x = Axis {
+    start: shape.x,
+    size: shape.width,
+    speed: shape.speed_x,
+    edge: shape.edge,
+    wall: @width,
+    margin: @margin_x,
+    rate: @rate,
+  }
+
+  y = Axis {
+    ..x,
+    start: shape.y,
+    size: shape.height,
+    speed: shape.speed_y,
+    wall: @height,
+    margin: @margin_y,
+  }
+
+  (x, y)
+}
+
+pub fn Axis.travel(self, scene: Int) -> Int { @speed * scene / @rate }
+
+pub fn Axis.position(self, scene: Int) -> Coordinate {
   if @speed == 0 { return @start }
-  unbounded = @start + @speed * scene / rate
-  match edge {
+  unbounded = @start + @travel(scene)
+  match @edge {
     :wrap => (unbounded + @margin).floor_mod(@wall + @margin) - @margin
     :bounce => {
       room = @wall - @size

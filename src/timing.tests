@@ -1,11 +1,14 @@
 import ./show
+import ./work { Workload }
 
 const pair: Str = embed "../test/shows/pair.json"
 
 fn timing_of(source: Str, frames: Int, outages_to_keep: Size = 10) -> Timing {
-  var wall = Wall.new(show.parse(source)), timing = Timing.new(2, outages_to_keep)
+  plan = show.parse(source)
+  var wall = Wall.new(plan), work = Workload.new(plan.stage())
+  var timing = Timing.new(2, outages_to_keep)
   for _ in 0..frames {
-    wall.next_frame()
+    wall.next_frame((_, screen, scene) => work.pixels_for(screen, scene))
     timing.record(wall)
   }
 

@@ -6,8 +6,6 @@ import ./area { Area }
 import ./beam { Beam }
 import ./ready { Signal, Status }
 import ./show { DrawingSpeed, Show }
-import ./stage { Stage }
-import ./work { Workload }
 
 pub type Machine {
   pub readonly screen: Area,
@@ -25,21 +23,15 @@ fn Machine.run_to_pulse(edit self) -> Status {
 }
 
 pub type Wall {
-  pub readonly stage: Stage,
   pub readonly machines: List<Machine>,
   pub readonly signal: Signal,
   pub readonly statuses: List<Status> = [],  // As of the latest pulse.
-
-  // Scratch space for a scene's shapes.
-  boxes: List<Area> = [],
-  workload: Workload = Workload.new(),
 }
 
 // Switches the consoles on, one pulse before the first frame.
 pub fn Wall.new(show: Show) -> Wall {
   raster = show.screen.raster()
-  var wall = Wall {
-    stage: show.stage(),
+  Wall {
     machines: show.consoles.map(unit => Machine {
       screen: show.area_of(unit),
       beam: Beam.new(raster, unit.clock_error_ppm, unit.max_stretch, unit.head_start_lines),
@@ -47,33 +39,21 @@ pub fn Wall.new(show: Show) -> Wall {
     }),
     signal: Signal.new(show.consoles.size, show.patience),
   }
-
-  wall.start_drawings()
-  wall
 }
 
 // Runs to the next pulse, which settles what each screen shows in the frame that follows it.
-pub fn Wall.next_frame(edit self) {
+// `pixels_for` gives the work for a console, its screen and a scene.
+pub fn Wall.next_frame(edit self, pixels_for: fn(Int, Area, Int) -> Int) {
   @statuses.clear()
-  for edit machine in @machines { @statuses.push(machine.run_to_pulse()) }
-  @signal.pulse(@statuses)
-  @start_drawings()
-}
-
-// Sets each console to work on its next scene, if it isn't already.
-fn Wall.start_drawings(edit self) {
-  // Nearly always they all want the same scene, whose shapes are then placed just once.
-  var placed: Int? = none
   for i, edit machine in @machines {
     scene = @signal.members[i].drawing
-    if scene == machine.drawing { continue }
-    if placed != scene {
-      @stage.place(scene, edit @boxes)
-      @workload.load(@boxes)
-      placed = scene
+    if scene != machine.drawing {
+      machine.drawing = scene
+      machine.pixels_left = pixels_for(i, machine.screen, scene)
     }
 
-    machine.drawing = scene
-    machine.pixels_left = @workload.pixels_for(machine.screen)
+    @statuses.push(machine.run_to_pulse())
   }
+
+  @signal.pulse(@statuses)
 }

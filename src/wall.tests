@@ -2,6 +2,7 @@ import ./beam { Ppm }
 import ./color { black }
 import ./show { Screen, Unit }
 import ./stage { Shape }
+import ./work { Workload }
 
 // A row of screens of 10 by 10 pixels, whose frames have 20 lines.
 fn row_of(units: [Unit], shapes: [Shape], patience: Int) -> Show {
@@ -28,9 +29,9 @@ const block = Shape {
 
 // Returns what the screens show in each frame, with a dash for a blanked one.
 fn frames(show: Show, count: Size) -> Text {
-  var wall = Wall.new(show), shown = List<Text>()
+  var wall = Wall.new(show), work = Workload.new(show.stage()), shown = List<Text>()
   for _ in 0..count {
-    wall.next_frame()
+    wall.next_frame((_, screen, scene) => work.pixels_for(screen, scene))
     shown.push(wall.signal.members.map(member => member.shown.map(n => "{n}") else "-").join("/"))
   }
 
@@ -71,9 +72,10 @@ test "in true time, every lit picture lies between its own two pulses" (
     head_start_lines: each.head_start,
   })
 
-  var wall = Wall.new(row_of([quick] + units, [block], patience))
+  show = row_of([quick] + units, [block], patience)
+  var wall = Wall.new(show), work = Workload.new(show.stage())
   for _ in 0..150 {
-    wall.next_frame()
+    wall.next_frame((_, screen, scene) => work.pixels_for(screen, scene))
     expect wall.signal.members[0].shown == wall.signal.scene
     for i, unit in units {
       if wall.signal.members[i + 1].shown is some(scene) {

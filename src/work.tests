@@ -1,5 +1,5 @@
 fn work(screen: Area, boxes: [Area]) -> Int {
-  var workload = Workload.new()
+  var workload = Boxes {}
   workload.load([screen])  // Nothing of an earlier scene may be left behind.
   workload.load(boxes)
   workload.pixels_for(screen)

@@ -1,0 +1,65 @@
+// How many frames a console takes to draw a scene.
+//
+// That doesn't depend on its blank intervals, since it draws in every line and a frame is a whole
+// number of lines. It only depends on how far into a line the beam is when the drawing starts.
+import ./pll { line }
+import ./ready { Patience }
+import ./show { DrawingSpeed, Show, Unit }
+
+pub data Pace {
+  // The console is done after this many frames, or one sooner if it starts `short` or more into a
+  // line. That can only happen if `short` is less than a line.
+  frames: Int,
+  short: Int,
+
+  // Any work from `least` to `most` pixels would look the same to the ready signal.
+  least: Int,
+  most: Int,
+}
+
+pub fn Pace.is_sure(self) -> Bool { @short >= line }
+
+pub fn Pace.fewest_frames(self) -> Int { @frames - Int(not @is_sure()) }
+
+pub type Drawer { pulse_period: Int, pixels_per_line: DrawingSpeed, patience: Patience }
+
+pub fn Drawer.new(show: Show, unit: Unit) -> Drawer {
+  Drawer {
+    pulse_period: show.screen.raster().pulse_period(unit.clock_error_ppm),
+    pixels_per_line: unit.pixels_per_line,
+    patience: show.patience,
+  }
+}
+
+pub fn Drawer.pace(self, pixels: Int) -> Pace {
+  require pixels > 0
+
+  // The time is `lines * line`, which is divided in two steps so that it can't overflow.
+  lines = pixels.ceil_div(@pixels_per_line)
+  rest = lines % @pulse_period * line
+  frames = lines / @pulse_period * line + rest.ceil_div(@pulse_period)
+  spare = rest.round_up(@pulse_period) - rest
+  short = @pulse_period - spare
+  (fewest_lines, most_lines) = if short < line {
+    (lines, lines)
+  } else {
+    (lines - short / line + 1, lines + spare / line)
+  }
+
+  // A blanked console aims at most patience + 1 scenes ahead, and each lasts at most as many
+  // frames. So past this, it makes no difference how slow it is.
+  is_hopeless = frames - 1 > (@patience + 1) * (@patience + 1)
+  Pace {
+    frames,
+    short,
+    least: (fewest_lines - 1) * @pixels_per_line + 1,
+    most: if is_hopeless { Int.max_value() } else { most_lines * @pixels_per_line },
+  }
+}
+
+// The frames for a drawing that starts this many pulses after the console was switched on.
+pub fn Drawer.frames_needed(self, pace: Pace, pulses: Size) -> Int {
+  if pace.is_sure() { return pace.frames }
+  into_line = pulses % line * (@pulse_period % line) % line
+  pace.frames - Int(into_line >= pace.short)
+}
