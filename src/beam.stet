@@ -46,12 +46,12 @@ fn Stretches.record(edit self, stretch: Int) {
 }
 
 pub type Beam {
-  raster: Raster,
-  error: Ppm,
-  limit: Limit,
-  position: Int,     // The time since the top of this frame.
+  pub readonly raster: Raster,
+  pub readonly error: Ppm,
+  pub readonly limit: Limit,
+  pub readonly position: Int,  // The time since the top of this frame.
   stretch: Int = 0,  // The lines added to the latest blank interval, or dropped if it's negative.
-  pll: Pll,
+  pub readonly pll: Pll,
   pub readonly stretches: Stretches = Stretches {},
 }
   // A frame is never stretched past the limit, and never cut so short that it loses a visible line.
@@ -123,7 +123,10 @@ fn Beam.jump(edit self, time: Int) -> Int {
   distance
 }
 
-fn Beam.measured_position(self) -> Int { @position - @position % cycle }
+// A time as the console's counter reads it.
+pub fn measured(time: Int) -> Int { time - time % cycle }
+
+fn Beam.measured_position(self) -> Int { measured(@position) }
 
 // Whether the console, at a pulse, may show the picture that it's about to scan.
 pub fn Beam.is_in_step(self) -> Bool {
@@ -137,10 +140,16 @@ pub fn Beam.is_in_step(self) -> Bool {
   @position >= @picture_end() and (wait - lead_lines * line).abs() <= tolerance_lines * line
 }
 
+// The time until this frame ends.
+pub fn Beam.wait(self) -> Int { @frame_end() - @position }
+
 // For a beam that's in step at a pulse, how late its picture starts, in millionths of a true line.
-pub fn Beam.skew(self) -> Int {
-  (@frame_end() - @position) * line / (line + @error) - lead_lines * line
-}
+pub fn Beam.skew(self) -> Int { @skew_of(@wait()) }
+
+pub fn Beam.skew_of(self, wait: Int) -> Int { wait * line / (line + @error) - lead_lines * line }
+
+// The time that the crystal gains in a frame.
+pub fn Beam.drift(self) -> Int { @raster.total_lines() * @error }
 
 // The crystal's error as the loop has learned it, to the nearest part per million.
 pub fn Beam.learned_error(self) -> Int {
@@ -150,4 +159,4 @@ pub fn Beam.learned_error(self) -> Int {
 
 // Whether the limit is more than the lines that the crystal gains or loses in a frame. If it isn't,
 // the loop has nothing left to pull the beam into step with.
-pub fn Beam.can_lock(self) -> Bool { @raster.total_lines() * @error.abs() < @limit * line }
+pub fn Beam.can_lock(self) -> Bool { @drift().abs() < @limit * line }

@@ -15,7 +15,7 @@ type Gear = Int where 0 <= it <= top_gear
 
 pub type Pll {
   pub readonly period: Int,  // The time between two pulses, as far as the loop has learned it.
-  next_pulse: Int,
+  pub readonly next_pulse: Int,
   gear: Gear = 0,
 }
 
