@@ -74,8 +74,8 @@ pub fn Forecast.new(show: Show, scenes_needed: Int) -> Forecast {
   }
 }
 
-// Moves on to this scene, and names each console whose pace may have changed.
-pub fn Forecast.advance(edit self, scene: Int, on_turn: fn(Int)) {
+// Moves on to this scene, and names each console that takes on a pace of more than one frame.
+pub fn Forecast.advance(edit self, scene: Int, on_slow: fn(Int)) {
   require scene >= @scene
 
   @scene = scene
@@ -86,7 +86,7 @@ pub fn Forecast.advance(edit self, scene: Int, on_turn: fn(Int)) {
       Turn { console, pixels, .. } = @turns[@turns_taken]
       @paces[console] = @drawers[console].pace(pixels)
       @turns_taken += 1
-      on_turn(console)
+      if @paces[console].frames > 1 { on_slow(console) }
     }
 
     @next_turn = @turns.get(@turns_taken)?.scene else (@beats_done * @outlook.beat)

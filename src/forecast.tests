@@ -11,7 +11,7 @@ fn check(show: Show, scenes: Int) {
     for i, unit in show.consoles {
       pace = forecast.paces[i]
       expect pace.least <= plain.pixels_for(show.area_of(unit), scene) <= pace.most
-      expect pace == before[i] or named.has(i)
+      expect pace == before[i] or (scene == promised and named.has(i) == (pace.frames > 1))
     }
   }
 }

@@ -54,7 +54,8 @@ fn run_and_film(plan: Show, options: Options, out: Path) -> Text {
   var run = start(plan, options)
   var schedule = Schedule { next: first, interval: options.interval, left: options.frames }
   io.save_with(out, write => movie.write(() => run.next_shot(edit schedule), write))
-  "{run.finish()}\nThe GIF has {report.count(options.frames - schedule.left, "frame")}.\n"
+  text = report.text(plan, run.finish())
+  "{text}\nThe GIF has {report.count(options.frames - schedule.left, "frame")}.\n"
 }
 
 fn main() -> u8 {
@@ -70,7 +71,7 @@ fn main() -> u8 {
       }
     }
   } else {
-    start(plan, options).finish()
+    report.text(plan, start(plan, options).finish())
   }
 
   io.with_stdout(add => add(text)) catch e { return io.report(3, "wall: the report was lost: {e}") }

@@ -18,7 +18,7 @@ const largest_error = 30_000
 const longest_wait = lead_lines * line + line / 2
 
 pub type Orbit {
-  beam: Beam,  // As it was at pulse 0.
+  pub readonly beam: Beam,  // As it was at pulse 0.
 
   // How late the loop expects each pulse, over and over.
   errors: List<i16>,
@@ -27,7 +27,8 @@ pub type Orbit {
   phase: Int,
   step: Int,
 
-  // The skews at its pulses stay within these, and reach both of them in each `period`.
+  // The skews repeat after this many pulses. They stay within these two, and reach both.
+  pub readonly period: Int,
   pub readonly earliest: Int = 0,
   pub readonly latest: Int = 0,
 }
@@ -35,13 +36,10 @@ pub type Orbit {
 // Returns none unless the beam, which is at a pulse, is sure to follow the formula from now on.
 pub fn Orbit.of(beam: Beam) -> Orbit? {
   if not beam.is_in_step() { return none }
-  var orbit = Orbit {
-    beam,
-    errors: try errors_of(beam),
-    phase: (beam.position + longest_wait) % line,
-    step: beam.drift().floor_mod(line),
-  }
-
+  errors = try errors_of(beam)
+  step = beam.drift().floor_mod(line)
+  period = errors.size * (line / (errors.size * step).gcd(line))
+  var orbit = Orbit { beam, errors, phase: (beam.position + longest_wait) % line, step, period }
   if orbit.wait(0) != beam.wait() or not orbit.stretches_freely() { return none }
   (orbit.earliest, orbit.latest) = orbit.skew_range()
   orbit
@@ -93,9 +91,6 @@ fn Orbit.skew_range(self) -> (Int, Int) {
 
   (@beam.skew_of(shortest), @beam.skew_of(longest))
 }
-
-// The waits repeat after this many pulses.
-pub fn Orbit.period(self) -> Int { @errors.size * (line / (@errors.size * @step).gcd(line)) }
 
 fn Orbit.phase_at(self, pulse: Size) -> Int { (@phase + pulse % line * @step) % line }
 

@@ -33,9 +33,7 @@ fn check(take beam: Beam, orbit: Orbit, rounds: Int) {
   }
 
   expect orbit.earliest <= earliest and latest <= orbit.latest
-  if rounds * round >= orbit.period() {
-    expect (earliest, latest) == (orbit.earliest, orbit.latest)
-  }
+  if rounds * round >= orbit.period { expect (earliest, latest) == (orbit.earliest, orbit.latest) }
 }
 
 type Lines = Int where 4 <= it <= 60

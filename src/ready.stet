@@ -13,7 +13,7 @@ pub data Status { is_in_step: Bool, has_drawn: Bool }
 pub type Member {
   pub readonly shown: Int? = none,  // The scene on its screen, or none while it's blanked.
   pub readonly drawing: Int = 0,    // The scene in its back buffer.
-  lead: Int = 1,                    // How far ahead of the wall it aimed when it chose that scene.
+  pub readonly lead: Int = 1,       // How far ahead of the wall it aimed when it chose that scene.
   overdue: Int = 0,                 // How many pulses have found that scene unfinished.
 }
 

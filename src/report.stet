@@ -1,27 +1,32 @@
 // The timing report, as text.
 import printf
 import unicode { Align, format_table }
+import ./beam { Stretches }
 import ./pll { line }
 import ./show { Show, Unit }
 import ./stage { PulseRate }
 import ./timing { Outage, Timing }
-import ./wall { Wall }
 
-pub fn text(show: Show, wall: Wall, timing: Timing) -> Text {
+// What a console's loop has made of its crystal.
+pub data Crystal { learned_error: Int, stretches: Stretches, can_lock: Bool }
+
+pub data Outcome { scenes: Int, crystals: List<Crystal>, timing: Timing }
+
+pub fn text(show: Show, outcome: Outcome) -> Text {
+  Outcome { scenes, crystals, timing } = outcome
   sections = [
-    summary(show, wall, timing),
-    "Clocks\n" + clock_table(show, wall, timing),
+    summary(show, scenes, timing),
+    "Clocks\n" + clock_table(show, crystals, timing),
     "Pictures\n" + picture_table(show, timing),
     outage_table(show, timing),
-    advice(show, wall, timing),
+    advice(show, crystals, timing),
   ]
 
   sections.filter(section => not section.is_empty()).join("\n")
 }
 
-fn summary(show: Show, wall: Wall, timing: Timing) -> Text {
+fn summary(show: Show, scenes: Int, timing: Timing) -> Text {
   stage = show.stage()
-  scenes = wall.signal.scene + 1
   lines_per_second = show.screen.raster().total_lines() * show.pulse_hz
   microseconds = F64(timing.worst_spread) / F64(lines_per_second)
   """
@@ -34,21 +39,21 @@ fn summary(show: Show, wall: Wall, timing: Timing) -> Text {
     """
 }
 
-fn clock_table(show: Show, wall: Wall, timing: Timing) -> Text {
+fn clock_table(show: Show, crystals: [Crystal], timing: Timing) -> Text {
   var rows: List<List<Text>> = [
     ["console", "error ppm", "learned", "lines added", "dropped", "most/limit", "worst skew"],
   ]
 
   for i, unit in show.consoles {
-    beam = wall.machines[i].beam
+    crystal = crystals[i]
     totals = timing.totals[i]
     rows.push([
       unit.name,
       signed(unit.clock_error_ppm),
-      signed(beam.learned_error()),
-      beam.stretches.added.with_commas(),
-      beam.stretches.dropped.with_commas(),
-      "{beam.stretches.largest}/{unit.max_stretch}",
+      signed(crystal.learned_error),
+      crystal.stretches.added.with_commas(),
+      crystal.stretches.dropped.with_commas(),
+      "{crystal.stretches.largest}/{unit.max_stretch}",
       if totals.first_lit is none { "-" } else { in_lines(totals.worst_skew) },
     ])
   }
@@ -93,10 +98,10 @@ fn outage_table(show: Show, timing: Timing) -> Text {
 }
 
 // Names the consoles whose limits are too small for their crystals.
-fn advice(show: Show, wall: Wall, timing: Timing) -> Text {
+fn advice(show: Show, crystals: [Crystal], timing: Timing) -> Text {
   var advice = ""
   for i, unit in show.consoles {
-    if wall.machines[i].beam.can_lock() or timing.totals[i].blanked_out_of_step == 0 { continue }
+    if crystals[i].can_lock or timing.totals[i].blanked_out_of_step == 0 { continue }
     drift = show.screen.raster().total_lines() * unit.clock_error_ppm.abs()
     name = printf.replace_control_chars(unit.name)
     advice.add("{name} drifts {in_lines(drift)} lines in a frame. ")

@@ -1,34 +1,57 @@
 // One run of a show, from its first frame to its report.
+//
+// The wall goes pulse by pulse until its beams have all locked for good, and then cruises.
+import ./cruise { Cruise }
 import ./forecast { Forecast }
+import ./orbit
 import ./picture { Shot }
-import ./report
+import ./report { Crystal, Outcome }
 import ./show { Show }
 import ./timing { Timing }
 import ./wall { Wall }
 
+// Few loops settle sooner than this. After each try the wall waits twice as long for the next.
+const first_try = 256
+
 // Which frames are still to be filmed.
 pub data Schedule { next: Int, interval: Int, left: Int }
 
-pub type Run { show: Show, length: Int, forecast: Forecast, wall: Wall, timing: Timing }
+pub type Run {
+  show: Show,
+  length: Int,
+  forecast: Forecast,
+  timing: Timing,
+  wall: Wall,
+  cruise: Cruise? = none,
+  next_try: Int = first_try,
+}
 
 // Starts a run of this many frames.
 pub fn Run.new(show: Show, length: Int, outages_to_keep: Size) -> Run {
   Run {
     show,
     length,
-    forecast: Forecast.new(show, length + 1),
-    wall: Wall.new(show),
+    forecast: Forecast.new(show, length),
     timing: Timing.new(show.consoles.size, outages_to_keep),
+    wall: Wall.new(show),
   }
 }
 
 // Runs until this many frames have started.
 fn Run.advance(edit self, frames: Int) {
-  while @timing.frames < frames {
+  while @cruise is none and @wall.pulses < frames {
     @forecast.advance(@wall.signal.scene + 1, _ => {})
     @wall.next_frame((console, screen, scene) => @forecast.pixels_for(console, screen, scene))
     @timing.record(@wall)
+
+    // An orbit takes as long to find as some hundreds of frames do to run.
+    if @next_try <= @wall.pulses < @length - orbit.round and @wall.signal.waited == 0 {
+      @cruise = Cruise.of(@wall, @forecast)
+      @next_try = 2 * @wall.pulses
+    }
   }
+
+  if edit @cruise is some(cruise) { cruise.advance(frames, edit @forecast, edit @timing) }
 }
 
 // Runs to the schedule's next frame, unless that or the run is over.
@@ -37,11 +60,34 @@ pub fn Run.next_shot(edit self, edit schedule: Schedule) -> Shot? {
   @advance(schedule.next + 1)
   schedule.next += min(schedule.interval, @length - schedule.next)
   schedule.left -= 1
-  Shot { scene: @wall.signal.scene, is_lit: @wall.signal.members.map(member => member.is_lit()) }
+  if @cruise is some(cruise) {
+    Shot { scene: cruise.scene, is_lit: List.filled_by(@show.consoles.size, i => cruise.is_lit(i)) }
+  } else {
+    Shot { scene: @wall.signal.scene, is_lit: @wall.signal.members.map(member => member.is_lit()) }
+  }
 }
 
-// Runs to the end, and returns the report.
-pub fn Run.finish(take self) -> Text {
+// Runs to the end.
+pub fn Run.finish(take self) -> Outcome {
   @advance(@length)
-  report.text(@show, @wall, @timing)
+  some(cruise) = edit @cruise else return outcome_of(@wall, @timing)
+  cruise.finish(@length, edit @forecast, edit @timing)
+  pulse = @length - 1 - cruise.lockstep.first_frame
+  crystals = cruise.lockstep.orbits.map(orbit => Crystal {
+    learned_error: orbit.learned_error_at(pulse),
+    stretches: orbit.stretches_at(pulse),
+    can_lock: orbit.beam.can_lock(),
+  })
+
+  Outcome { scenes: cruise.scene + 1, crystals, timing: @timing }
+}
+
+fn outcome_of(wall: Wall, timing: Timing) -> Outcome {
+  crystals = wall.machines.map(machine => Crystal {
+    learned_error: machine.beam.learned_error(),
+    stretches: machine.beam.stretches,
+    can_lock: machine.beam.can_lock(),
+  })
+
+  Outcome { scenes: wall.signal.scene + 1, crystals, timing }
 }

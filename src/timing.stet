@@ -1,4 +1,5 @@
-// What happened in a run, added up frame by frame in a fixed amount of memory.
+// What happened in a run, added up as it goes in a fixed amount of memory.
+import ./lockstep { Lockstep }
 import ./wall { Wall }
 
 pub table Cause | text: Str {
@@ -63,8 +64,27 @@ pub fn Timing.record(edit self, wall: Wall) {
   @frames += 1
 }
 
-// Notes that a screen has just been lit, or blanked for this cause.
-fn Timing.switch(edit self, console: Int, cause: Cause) {
+// Adds frames until there are this many. In all of them, every beam is in step and the same screens
+// are lit. The frames that they held the wall for are added separately.
+pub fn Timing.record_until(edit self, frames: Size, edit lockstep: Lockstep) {
+  for console, edit totals in @totals {
+    if totals.is_lit {
+      totals.worst_skew = lockstep.worst_skew(console, @frames, frames, totals.worst_skew)
+    } else {
+      totals.blanked_late += frames - @frames
+    }
+  }
+
+  @worst_spread = lockstep.worst_spread(@frames, frames, @worst_spread, i => @totals[i].is_lit)
+  @frames = frames
+}
+
+pub fn Timing.add_held(edit self, console: Int, frames: Size) {
+  @totals[console].held_wall += frames
+}
+
+// Notes that a screen is lit from the next frame to be added, or blanked for this cause.
+pub fn Timing.switch(edit self, console: Int, cause: Cause) {
   edit totals = @totals[console]
   totals.is_lit = not totals.is_lit
   if not totals.is_lit {

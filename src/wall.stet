@@ -13,6 +13,7 @@ pub type Machine {
   pixels_per_line: DrawingSpeed,
   drawing: Int = -1,  // The scene that `pixels_left` is for.
   pixels_left: Int = 0,
+  started: Int = 0,  // The pulse at which it began that scene.
 }
 
 // Runs until the next pulse. A console draws its share of pixels in each line, visible or blank.
@@ -25,6 +26,7 @@ fn Machine.run_to_pulse(edit self) -> Status {
 pub type Wall {
   pub readonly machines: List<Machine>,
   pub readonly signal: Signal,
+  pub readonly pulses: Int = 0,
   pub readonly statuses: List<Status> = [],  // As of the latest pulse.
 }
 
@@ -48,7 +50,7 @@ pub fn Wall.next_frame(edit self, pixels_for: fn(Int, Area, Int) -> Int) {
   for i, edit machine in @machines {
     scene = @signal.members[i].drawing
     if scene != machine.drawing {
-      machine.drawing = scene
+      (machine.drawing, machine.started) = (scene, @pulses)
       machine.pixels_left = pixels_for(i, machine.screen, scene)
     }
 
@@ -56,4 +58,11 @@ pub fn Wall.next_frame(edit self, pixels_for: fn(Int, Area, Int) -> Int) {
   }
 
   @signal.pulse(@statuses)
+  @pulses += 1
+}
+
+// The pulse at which a console began the scene that it's drawing, which may be the latest.
+pub fn Wall.drawing_started(self, console: Int) -> Int {
+  machine = @machines[console]
+  if machine.drawing == @signal.members[console].drawing { machine.started } else { @pulses }
 }

@@ -14,8 +14,12 @@ show=$here/../examples/dusk.json
 "$PROGRAM" "$show" --for 1h --from 59m --frames 600 --out film.gif > report
 expect_sum report '870796049 2084'
 expect_sum film.gif '2372861971 4736892'
+"$PROGRAM" "$show" --for 24h > report
+expect_sum report '660619280 2091'
 
 show=$here/shows/busy.json
 "$PROGRAM" "$show" --for 1h --from 59m --frames 600 --out film.gif > report
 expect_sum report '563519383 2549'
 expect_sum film.gif '1864548764 23127745'
+"$PROGRAM" "$show" --for 24h > report
+expect_sum report '4258558346 2536'
