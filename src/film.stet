@@ -41,24 +41,73 @@ fn ink_for(color: Color, edit palette: List<Color>) -> u8 {
   u8(palette.size - 1)
 }
 
-// Writes the whole file, with a frame for each shot that `next` returns.
-pub fn Film.write<E>(self, next: fn() -> Shot?, write: fn([u8]) fails E) {
-  var tracer = Tracer.new(@format.width), encoder = Encoder.new(@format)
-  var out = @format.file_start(), frame = 0
-  while next() is some(shot) {
-    out.extend(@format.frame_start(delay(frame, @scenery.stage.rate)))
-    @scenery.scan(shot, edit tracer, (changes, pixels) => {
-      encoder.add(changes, pixels, edit out)
-      write(out)
-      out.clear()
-    })
+// Frames in a row that all look the same, as they do while the wall waits.
+pub data Take { first_frame: Int, frames: Int, shot: Shot }
 
-    encoder.end_picture(edit out)
-    frame += 1
+// A take whose picture has been compressed.
+pub data Print { first_frame: Int, frames: Int, picture: List<u8> }
+
+// Whether a frame is small enough to be kept whole, so that several can be made at once.
+pub fn Film.has_small_frames(self) -> Bool { Int(@format.width) * @format.height <= 1 << 24 }
+
+pub fn Film.file_start(self) -> List<u8> { @format.file_start() }
+
+pub fn Film.develop(self, takes: [Take]) -> List<Print> {
+  var camera = @camera(), prints = List<Print>(), picture = List<u8>()
+  for Take { first_frame, frames, shot } in takes {
+    picture.clear()
+    @shoot(shot, edit camera, edit picture, (edit _) => {})
+    prints.push(Print { first_frame, frames, picture })
   }
 
-  out.extend(gif.file_end)
-  write(out)
+  prints
+}
+
+pub fn Film.write_print<E>(self, print: Print, write: fn([u8]) fails E) {
+  for frame in print.first_frame..print.first_frame + print.frames {
+    write(@frame_start(frame))
+    write(print.picture)
+  }
+}
+
+// Writes a take's frames a band at a time, with no whole one in memory.
+pub fn Film.write_take<E>(self, next: Take, write: fn([u8]) fails E) {
+  var camera = @camera()
+  for frame in next.first_frame..next.first_frame + next.frames {
+    var out = @frame_start(frame)
+    @shoot(next.shot, edit camera, edit out, (edit ready) => {
+      write(ready)
+      ready.clear()
+    })
+
+    write(out)
+  }
+}
+
+type Camera { tracer: Tracer, encoder: Encoder }
+
+fn Film.camera(self) -> Camera {
+  Camera { tracer: Tracer.new(@format.width), encoder: Encoder.new(@format) }
+}
+
+// Appends a picture to `out`, which `after_band` may empty as it goes.
+fn Film.shoot<E>(
+  self,
+  shot: Shot,
+  edit camera: Camera,
+  edit out: List<u8>,
+  after_band: fn(edit List<u8>) fails E,
+) {
+  @scenery.scan(shot, edit camera.tracer, (changes, pixels) => {
+    camera.encoder.add(changes, pixels, edit out)
+    after_band(edit out)
+  })
+
+  camera.encoder.end_picture(edit out)
+}
+
+fn Film.frame_start(self, frame: Int) -> List<u8> {
+  @format.frame_start(delay(frame, @scenery.stage.rate))
 }
 
 // How long to show a frame. A GIF counts hundredths of a second, so the delays vary to keep time.

@@ -1,13 +1,21 @@
 import ./gif_reader { Animation, decode }
-import ./run { Run, Schedule }
+import ./reel { Reel }
+import ./run { Run }
 import ./stage { Shape }
 
 const pair: Str = embed "../test/shows/pair.json"
 
 fn film_of(plan: Show, frames: Int) -> Animation {
-  var run = Run.new(plan, frames, 0), file = List<u8>()
-  var schedule = Schedule { next: 0, interval: 1, left: frames }
-  Film.new(plan).write(() => run.next_shot(edit schedule), bytes => file.extend(bytes))
+  film = Film.new(plan)
+  var reel = Reel.new(Run.new(plan, frames, 0), 0, 1, frames)
+  var file = film.file_start(), streamed = film.file_start()
+  while reel.next_takes(3) is some(takes) {
+    for print in film.develop(takes) { film.write_print(print, bytes => file.extend(bytes)) }
+    for next in takes { film.write_take(next, bytes => streamed.extend(bytes)) }
+  }
+
+  expect streamed == file
+  file.extend(gif.file_end)
   decode(file)
 }
 

@@ -1,14 +1,24 @@
 // The command line. This is the only module that reads or writes anything.
 import cli
+import cores
+import file_changes { Writer }
 import io
 import ./film { Film }
+import ./gif
+import ./reel { Reel }
 import ./report
-import ./run { Run, Schedule }
+import ./run { Run }
 import ./show { Show }
 import ./stage { PulseRate }
 
 // A century keeps the distance that the fastest shape travels within an Int.
 const longest_run = 100 * 365 * 24h
+
+// A core is given this many different frames at a time.
+const takes_per_job = 4
+
+// Syncing as the file grows lets the disk work while the other cores do, and not after them.
+const sync_bytes = 4 << 20
 
 type Time = Duration where 0s <= it <= longest_run, "must be from 0s to 876000h"
 type Count = Int where it >= 1
@@ -51,11 +61,58 @@ fn run_and_film(plan: Show, options: Options, out: Path) -> Text {
   if io.is_same_file(out, options.show.path()) { fail cli.invalid("wall", "--out is the show") }
 
   movie = Film.new(plan)
-  var run = start(plan, options)
-  var schedule = Schedule { next: first, interval: options.interval, left: options.frames }
-  io.save_with(out, write => movie.write(() => run.next_shot(edit schedule), write))
-  text = report.text(plan, run.finish())
-  "{text}\nThe GIF has {report.count(options.frames - schedule.left, "frame")}.\n"
+  var reel = Reel.new(start(plan, options), first, options.interval, options.frames)
+
+  // Only `save_with` can write to /dev/null, which is the one thing besides a file that it takes.
+  if movie.has_small_frames() and not is_special(out) {
+    reel = save_on_all_cores(movie, reel, out)
+  } else {
+    save_as_it_comes(movie, edit reel, out)
+  }
+
+  frames = report.count(reel.frames, "frame")
+  "{report.text(plan, reel.finish())}\nThe GIF has {frames}.\n"
+}
+
+fn is_special(path: Path) -> Bool { io.stat(path) is some(stat) and stat.kind is not :file }
+
+fn save_as_it_comes(movie: Film, edit reel: Reel, out: Path) {
+  io.save_with(out, write => {
+    write(movie.file_start())
+    while reel.next_takes(1) is some([next]) { movie.write_take(next, write) }
+    write(gif.file_end)
+  })
+}
+
+type Saving { writer: Writer, synced: Size = 0 }
+
+// Returns the reel at its end.
+fn save_on_all_cores(movie: Film, take reel: Reel, out: Path) -> Reel {
+  var lent: Reel? = reel
+  file_changes.save_by_writer(out, (edit writer) => {
+    writer.add(movie.file_start())
+    (saved, ended) = cores.fold_stream(
+      lent.take() else panic("the file is only filled once"),
+      (edit source) => source.next_takes(takes_per_job),
+      :in_order,
+      Saving { writer: writer.take() },
+      (take takes) => movie.develop(takes),
+      (edit saving, take prints) => saving.add(movie, prints),
+    )
+
+    (writer, lent) = (take saved.writer, ended)
+    writer.add(gif.file_end)
+  })
+
+  lent else panic("the fold gives the reel back")
+}
+
+fn Saving.add(edit self, movie: Film, prints: [film.Print]) {
+  for print in prints { movie.write_print(print, bytes => @writer.add(bytes)) }
+  if @writer.position() - @synced >= sync_bytes {
+    @writer.sync()
+    @synced = @writer.position()
+  }
 }
 
 fn main() -> u8 {

@@ -92,7 +92,8 @@ test "a missing file or a wrong option exits with 2" with scenarios {
 fn bar_positions(options: Str) -> List<Int> {
   result = run_command("pair.json -o out.gif {options}")
   animation = gif_reader.decode(read_file_bytes("out.gif") else panic("nothing was saved"))
-  expect result.exit_code == 0 and result.stdout.contains("The GIF has {animation.frames.size} ")
+  expect result.exit_code == 0
+    and result.stdout.contains("The GIF has {animation.frames.size.with_commas()} ")
   animation.frames.map(frame => {
     frame.inks.find_where(ink => animation.palette[ink].red == 255) else -1
   })
@@ -104,6 +105,17 @@ test "the options choose which frames are filmed" with scenarios {
     expect bar_positions("--for 1s --frames 3 --from 40ms") == [3, 4, 5]
     expect bar_positions("--for 1s --frames 3 --from 1ms --every 2") == [2, 4, 6]
     expect bar_positions("--for 80ms --from 40ms") == [3, 4]
+  })
+}
+
+test "frames that several cores make are saved in order, with those that the wall waits for"
+    with scenarios {
+  with_tool(() => {
+    // The right screen needs two frames for a scene that has all of the bar on it.
+    slow = pair.replace(`"pixels_per_line": 5`, `"pixels_per_line": 1`).replace("-2000", "0")
+    write_file("pair.json", slow)
+    lap = [1, 2, 3, 3, 4, 4, 5, 6, 7, -1, 0, 0, 0]
+    expect bar_positions("--for 1m --frames 1300") == lap.repeat(100)
   })
 }
 

@@ -13,12 +13,9 @@ import ./wall { Wall }
 // Few loops settle sooner than this. After each try the wall waits twice as long for the next.
 const first_try = 256
 
-// Which frames are still to be filmed.
-pub data Schedule { next: Int, interval: Int, left: Int }
-
 pub type Run {
   show: Show,
-  length: Int,
+  pub readonly length: Int,
   forecast: Forecast,
   timing: Timing,
   wall: Wall,
@@ -54,12 +51,11 @@ fn Run.advance(edit self, frames: Int) {
   if edit @cruise is some(cruise) { cruise.advance(frames, edit @forecast, edit @timing) }
 }
 
-// Runs to the schedule's next frame, unless that or the run is over.
-pub fn Run.next_shot(edit self, edit schedule: Schedule) -> Shot? {
-  if schedule.left == 0 or schedule.next >= @length { return none }
-  @advance(schedule.next + 1)
-  schedule.next += min(schedule.interval, @length - schedule.next)
-  schedule.left -= 1
+// Runs to a frame that's no earlier than the last one, and returns what the screens show in it.
+pub fn Run.shot_at(edit self, frame: Size) -> Shot {
+  require frame < @length
+
+  @advance(frame + 1)
   if @cruise is some(cruise) {
     Shot { scene: cruise.scene, is_lit: List.filled_by(@show.consoles.size, i => cruise.is_lit(i)) }
   } else {

@@ -23,8 +23,8 @@ fn check(plan: Show, length: Int, interval: Int) -> Bool {
   var expected = List<Shot>(), shots = List<Shot>()
   plain = plain_run(plan, length, interval, edit expected)
 
-  var run = Run.new(plan, length, 1000), schedule = Schedule { next: 0, interval, left: length }
-  while run.next_shot(edit schedule) is some(shot) { shots.push(shot) }
+  var run = Run.new(plan, length, 1000)
+  for frame in 0..length by interval { shots.push(run.shot_at(frame)) }
   cruised = run.cruise is not none
   outcome = run.finish()
   expect shots == expected

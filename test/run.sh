@@ -28,3 +28,6 @@ expect_text err 'no such file or folder'
 
 expect_exit 0 "$PROGRAM" --help
 expect_text out usage
+
+expect_exit 0 "$PROGRAM" "$here/shows/pair.json" --for 1s --out /dev/null
+expect_text out 'The GIF has 50 frames'
