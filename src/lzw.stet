@@ -48,9 +48,13 @@ const probe_step = 1031
 // A solid chain moves to twice the room when it fills up, so all that it has ever had is less than
 // four times its length.
 const first_room = 32
-const solid_space = 1 << 15
+const solid_space = 256 * first_room + 4 * code_count
 
-data Solid { start: u16, length: u16, room: u16 }
+type NextCode = Int where 0 <= it <= code_count + 1
+type Length = u16 where it < code_count
+type Place = Int where -(1 << 40) <= it <= 1 << 24
+
+data Solid { start: u16 where it <= solid_space, length: Length, room: Length, hash: u16 }
 
 pub type Compressor {
   ink_bits: InkBits,
@@ -61,15 +65,15 @@ pub type Compressor {
   tips: [u16; slot_count] = [0; slot_count],
 
   // The code for n pixels of an ink is `solid_codes[solids[ink].start + n]`.
-  solids: [Solid; 256] = [Solid { start: 0, length: 0, room: 0 }; 256],
-  solid_codes: [u16; solid_space] = [0; solid_space],
+  solids: [Solid; 256] = [Solid { start: 0, length: 0, room: 0, hash: 0 }; 256],
+  solid_codes: [u16; solid_space + code_count + 1] = [0; solid_space + code_count + 1],
   solid_used: Int = 0,
 
   // Each code that's written defines a new one, which is a pixel longer. This has the first at the
   // index of the second, so it's both the output and each string's parent.
   written: [u16; code_count + 1] = [0; code_count + 1],
   first_written: Int = 0,
-  next_code: Int = 0,
+  next_code: NextCode = 0,
 
   // The string that hasn't been written yet. Its hash doesn't have to wait for its code.
   matched: u16 = 0,
@@ -77,7 +81,7 @@ pub type Compressor {
 
   // The run after that string, which may go on in the next strip, and so starts at 0 or before.
   ink: u8? = none,
-  run_start: Int = 0,
+  run_start: Place = 0,
 
   bits: Bits = Bits {},
 }
@@ -118,7 +122,13 @@ fn Compressor.start_picture(edit self, ink: u8) {
 fn Compressor.empty_dictionary(edit self) {
   @slots.fill(0)
   for ink in 0..@clear_code() {
-    @solids[ink] = Solid { start: u16(ink * first_room), length: 1, room: first_room - 1 }
+    @solids[ink] = Solid {
+      start: u16(ink * first_room),
+      length: 1,
+      room: first_room - 1,
+      hash: u16.wrap(ink * 1237),
+    }
+
     @solid_codes[ink * first_room + 1] = u16(ink)
   }
 
@@ -127,16 +137,15 @@ fn Compressor.empty_dictionary(edit self) {
 }
 
 simd fn Compressor.add_changes(edit self, changes: [Change], edit out: List<u8>) {
-  var ink = @ink else panic("the picture has started"), start = @run_start
-  var matched = @matched, hash = @matched_hash, next = @next_code
+  var ink = @ink else panic("the picture has started"), start: Place = @run_start
+  var matched = @matched, hash = @matched_hash, next: NextCode = @next_code
   for next_change in changes {
     if u8.wrap(next_change) == ink { continue }
     end = Int(next_change >> 8)
-    var left = end - start
+    pixels = end - start
 
-    ink_hash = Int(ink) * 1237
-    key = (u32(matched) <<% 20) | (u32(ink) << 12)
-    var at = (hash +% ink_hash) & (slot_count - 1)
+    key = ((u32(matched) << 8) | u32(ink)) <<% 12
+    var at = (hash +% Int(@solids[ink].hash)) & (slot_count - 1)
     while min(@slots[at], @slots[at] ^ key) >= code_count {
       hint.cold_path()
       at = (at + probe_step) & (slot_count - 1)
@@ -144,38 +153,39 @@ simd fn Compressor.add_changes(edit self, changes: [Change], edit out: List<u8>)
 
     length = @slots[at] & (code_count - 1)
     tip = @tips[at]
-    if left <= length {
+    if pixels <= length {
       hint.cold_path()
       matched = tip
-      for _ in left..Int(length) { matched = @written[matched] }
+      for _ in pixels..Int(length) { matched = @written[matched] }
       hash = Int(matched) * 2909
     } else {
       @written[next] = if length == 0 { matched } else { tip }
-      @slots[at] = key + length + 1
+      @slots[at] = (key | length) +% 1
       @tips[at] = u16(next)
-      next += 1
-      left -= length
+      left = pixels - length
 
       // About one run in three is longer than its solid chain, which a branch couldn't predict. So
       // this always writes the chain's end and extends it, and only keeps that if it was needed.
       solid = @solids[ink]
-      var origin = Int(solid.start)
-      if next < code_count and solid.length < solid.room and left <= 2 * Int(solid.length) + 1 {
-        is_longer = Int(left > solid.length)
-        @written[next] = @solid_codes[origin + solid.length]
-        @solid_codes[origin + solid.length + 1] = u16(next)
+      over = left - Int(solid.length)
+      if next < code_count - 1 and solid.length < solid.room and over <= Int(solid.length) + 1 {
+        codes = Int(solid.start)
+        @written[next + 1] = @solid_codes[codes + solid.length]
+        @solid_codes[codes + solid.length + 1] = u16(next + 1)
+        is_longer = Int(over > 0)
+        rest = if over > 0 { over } else { left }
         @solids[ink].length = solid.length + u16(is_longer)
-        left -= Int(solid.length) & -is_longer
-        next += is_longer
+        next += 1 + is_longer
+        matched = @solid_codes[codes + rest]
+        hash = 5 * Int(solid.hash) + rest
       } else {
         hint.cold_path()
-        @next_code = next
-        left = @add_solid(ink, left, edit out)
-        (next, origin) = (@next_code, @solids[ink].start)
+        @next_code = next + 1
+        rest = @add_solid(ink, left, edit out)
+        next = @next_code
+        matched = @solid_codes[@solids[ink].start + rest]
+        hash = 5 * Int(solid.hash) + rest
       }
-
-      matched = @solid_codes[origin + left]
-      hash = 5 * ink_hash +% left
     }
 
     (ink, start) = (u8.wrap(next_change), end)
@@ -187,19 +197,26 @@ simd fn Compressor.add_changes(edit self, changes: [Change], edit out: List<u8>)
 
 // Writes codes for a run of an ink until its solid chain has the rest, and returns how long that
 // is.
-fn Compressor.add_solid(edit self, ink: u8, pixels: Int, edit out: List<u8>) -> Int {
+inline fn Compressor.add_solid(edit self, ink: u8, pixels: Int, edit out: List<u8>) -> Int {
   var left = pixels
   loop {
     if @next_code > code_count { @restart(edit out) }
     if @solids[ink].length == @solids[ink].room { @make_room(ink) }
-    Solid { start, length, .. } = @solids[ink]
-    if left <= length { return left }
 
-    @written[@next_code] = @solid_codes[start + length]
-    @solid_codes[start + length + 1] = u16(@next_code)
-    @solids[ink].length += 1
-    @next_code += 1
-    left -= length
+    Solid { start, room, .. } = @solids[ink]
+    var length = @solids[ink].length, next = @next_code
+    var tip = @solid_codes[Int(start) + length]
+    while left > length and length < room and next <= code_count {
+      @written[next] = tip
+      tip = u16(next)
+      left -= length
+      length += 1
+      @solid_codes[Int(start) + length] = tip
+      next += 1
+    }
+
+    (@solids[ink].length, @next_code) = (length, next)
+    if left <= length and next <= code_count { return left }
   }
 }
 
@@ -208,7 +225,7 @@ fn Compressor.make_room(edit self, ink: u8) {
   Solid { start, length, .. } = @solids[ink]
   size = Int(length) + 1
   @solid_codes.copy_items(start, @solid_used, size)
-  @solids[ink] = Solid { start: u16(@solid_used), length, room: 2 * length + 1 }
+  @solids[ink] = Solid { ..@solids[ink], start: u16(@solid_used), room: 2 * length + 1 }
   @solid_used += 2 * size
 }
 
