@@ -12,6 +12,9 @@ const fixed_colors = [black, Color { red: 0x38, green: 0x38, blue: 0x38 }]
 // Browsers play a frame that's any shorter than this very slowly.
 const shortest_delay = 2
 
+// Lists that all start with the same room can reuse each other's memory.
+const usual_picture_bytes = 1 << 16
+
 pub type TooManyColors {}
 
 pub TooManyColors is Shown {
@@ -44,29 +47,34 @@ fn ink_for(color: Color, edit palette: List<Color>) -> u8 {
 // Frames in a row that all look the same, as they do while the wall waits.
 pub data Take { first_frame: Int, frames: Int, shot: Shot }
 
-// A take whose picture has been compressed.
-pub data Print { first_frame: Int, frames: Int, picture: List<u8> }
+// Some takes' compressed pictures, end to end.
+pub type Prints { pictures: List<u8> = [], cuts: List<Cut> = [] }
+
+data Cut { first_frame: Int, frames: Int, start: Size, end: Size }
 
 // Whether a frame is small enough to be kept whole, so that several can be made at once.
 pub fn Film.has_small_frames(self) -> Bool { Int(@format.width) * @format.height <= 1 << 24 }
 
 pub fn Film.file_start(self) -> List<u8> { @format.file_start() }
 
-pub fn Film.develop(self, takes: [Take]) -> List<Print> {
-  var camera = @camera(), prints = List<Print>(), picture = List<u8>()
+pub fn Film.develop(self, takes: [Take]) -> Prints {
+  var camera = @camera(), prints = Prints {}
+  prints.pictures.reserve(takes.size * usual_picture_bytes)
   for Take { first_frame, frames, shot } in takes {
-    picture.clear()
-    @shoot(shot, edit camera, edit picture, (edit _) => {})
-    prints.push(Print { first_frame, frames, picture })
+    start = prints.pictures.size
+    @shoot(shot, edit camera, edit prints.pictures, (edit _) => {})
+    prints.cuts.push(Cut { first_frame, frames, start, end: prints.pictures.size })
   }
 
   prints
 }
 
-pub fn Film.write_print<E>(self, print: Print, write: fn([u8]) fails E) {
-  for frame in print.first_frame..print.first_frame + print.frames {
-    write(@frame_start(frame))
-    write(print.picture)
+pub fn Film.write_prints<E>(self, prints: Prints, write: fn([u8]) fails E) {
+  for cut in prints.cuts {
+    for frame in cut.first_frame..cut.first_frame + cut.frames {
+      write(@frame_start(frame))
+      write(prints.pictures[cut.start..cut.end])
+    }
   }
 }
 

@@ -10,7 +10,7 @@ fn film_of(plan: Show, frames: Int) -> Animation {
   var reel = Reel.new(Run.new(plan, frames, 0), 0, 1, frames)
   var file = film.file_start(), streamed = film.file_start()
   while reel.next_takes(3) is some(takes) {
-    for print in film.develop(takes) { film.write_print(print, bytes => file.extend(bytes)) }
+    film.write_prints(film.develop(takes), bytes => file.extend(bytes))
     for next in takes { film.write_take(next, bytes => streamed.extend(bytes)) }
   }
 

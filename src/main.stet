@@ -1,9 +1,10 @@
 // The command line. This is the only module that reads or writes anything.
 import cli
 import cores
-import file_changes { Writer }
+import file_changes
 import io
-import ./film { Film }
+import parallel { Step }
+import ./film { Film, Prints, Take }
 import ./gif
 import ./reel { Reel }
 import ./report
@@ -16,9 +17,6 @@ const longest_run = 100 * 365 * 24h
 
 // A core is given this many different frames at a time.
 const takes_per_job = 4
-
-// Syncing as the file grows lets the disk work while the other cores do, and not after them.
-const sync_bytes = 4 << 20
 
 type Time = Duration where 0s <= it <= longest_run, "must be from 0s to 876000h"
 type Count = Int where it >= 1
@@ -65,7 +63,7 @@ fn run_and_film(plan: Show, options: Options, out: Path) -> Text {
 
   // Only `save_with` can write to /dev/null, which is the one thing besides a file that it takes.
   if movie.has_small_frames() and not is_special(out) {
-    reel = save_on_all_cores(movie, reel, out)
+    save_on_all_cores(movie, edit reel, out)
   } else {
     save_as_it_comes(movie, edit reel, out)
   }
@@ -84,34 +82,33 @@ fn save_as_it_comes(movie: Film, edit reel: Reel, out: Path) {
   })
 }
 
-type Saving { writer: Writer, synced: Size = 0 }
-
-// Returns the reel at its end.
-fn save_on_all_cores(movie: Film, take reel: Reel, out: Path) -> Reel {
-  var lent: Reel? = reel
+fn save_on_all_cores(movie: Film, edit reel: Reel, out: Path) {
+  shared = Frozen.of(movie)
   file_changes.save_by_writer(out, (edit writer) => {
     writer.add(movie.file_start())
-    (saved, ended) = cores.fold_stream(
-      lent.take() else panic("the file is only filled once"),
-      (edit source) => source.next_takes(takes_per_job),
-      :in_order,
-      Saving { writer: writer.take() },
-      (take takes) => movie.develop(takes),
-      (edit saving, take prints) => saving.add(movie, prints),
+    var slots = List<List<Prints>>()
+    _ = parallel.run_ahead(
+      next: (_, _) => reel.next_takes(takes_per_job),
+      planner: shared,
+      plan: (take lent, takes) => (lent, [Job { movie: lent, takes }]),
+      edit slots,
+      parallel.Limits { items: 2 * cores.count() + 2 },
+      total: (),
+      add: (_, prints) => movie.write_prints(prints, bytes => writer.add(bytes)),
     )
 
-    (writer, lent) = (take saved.writer, ended)
     writer.add(gif.file_end)
   })
-
-  lent else panic("the fold gives the reel back")
 }
 
-fn Saving.add(edit self, movie: Film, prints: [film.Print]) {
-  for print in prints { movie.write_print(print, bytes => @writer.add(bytes)) }
-  if @writer.position() - @synced >= sync_bytes {
-    @writer.sync()
-    @synced = @writer.position()
+// Jobs don't depend on each other, so they have no use for slots.
+data Job { movie: Frozen<Film>, takes: List<Take> }
+
+Job is Step {
+  fn reads(self, _stage: Size, _slot: Size, _earlier: [Prints?]) -> Size? { none }
+  fn writes(self, _slot: Size) -> Bool { false }
+  fn run(take self, _stage: Size, take _work: Int?, take _inputs: List<Prints?>) -> (Prints, Int?) {
+    (@movie.develop(@takes), none)
   }
 }
 
