@@ -34,8 +34,9 @@ fn cycle_of(axis: Axis) -> Cycle {
 
 fn Cycle.is_still(self) -> Bool { @period == 1 }
 
-// The same in 16 bits, where the position is always `origin + min(phase, mirror - phase)`.
-data Motion { period: u16, mirror: u16, origin: i16, size: i16 }
+// The same in 16 bits. The phase is folded to `min(phase, mirror - phase)`, and the shape touches a
+// screen at 0 from when that's `enters` until it's `span` more. `most` of it fits on a screen.
+data Motion { period: u16, mirror: u16, enters: i16, span: i16, most: i16 }
 
 // The motions along one axis, with a list for each field so that a vector can take many shapes.
 type Track {
@@ -43,8 +44,8 @@ type Track {
   axes: List<Axis> = [],
   motions: List<Motion> = [],
 
-  // How far a phase has gone in each scene of a beat.
-  steps: List<[u16; lanes]> = [],
+  // For each block of a beat and each shape, how far its phase has gone in each scene.
+  steps: List<List<[u16; lanes]>>,
 
   // These are for the bounds, and are padded with shapes that have no size.
   periods: List<u16> = [],
@@ -78,7 +79,9 @@ pub fn Traffic.new(stage: Stage, screens: [Area]) -> Traffic? {
 
   seconds = max(lanes / stage.rate, 1)
   beat = seconds * stage.rate
-  var across = Track { screen_size: i16(width) }, down = Track { screen_size: i16(height) }
+  steps = List.filled(beat.ceil_div(lanes), List<[u16; lanes]>())
+  var across = Track { screen_size: i16(width), steps }
+  var down = Track { screen_size: i16(height), steps }
   var still = List<Area>(), most_work = 0
 
   // Shapes that move alike are kept together, so that the branches on that can be predicted.
@@ -116,11 +119,18 @@ fn Track.add(edit self, axis: Axis, seconds: Size) -> Bool {
 
   mirror = if bounces { u16(period) } else { u16.max_value() }
   @axes.push(axis)
-  @motions.push(Motion { period: u16(period), mirror, origin: i16(origin), size: i16(axis.size) })
+  @motions.push(Motion {
+    period: u16(period),
+    mirror,
+    enters: i16(-origin - axis.size),
+    span: i16(@screen_size + axis.size),
+    most: i16(min(axis.size, @screen_size)),
+  })
+
   for first in 0..seconds * axis.rate by lanes {
     var steps = [u16(0); lanes]
     for k in 0..lanes { steps[k] = u16(axis.travel(first + k).floor_mod(period)) }
-    @steps.push(steps)
+    @steps[first / lanes].push(steps)
   }
 
   stride = if cycle.is_still() { 0 } else { axis.speed * seconds }
@@ -243,35 +253,66 @@ pub simd fn Traffic.moving_work(self, beat: Beat, screen: Size, block: Size) -> 
   place = @screens[screen]
   (columns, rows) = @bounds(beat, place)
   (left, top) = (i16(@across.strips[place.column]), i16(@down.strips[place.row]))
-  blocks = @beat.ceil_div(lanes)
-  var pixels = [i32(0); lanes]
+  count = @across.motions.size
+  (x_motions, y_motions) = (@across.motions[..count], @down.motions[..count])
+  (x_phases, y_phases) = (beat.across.phases[..count], beat.down.phases[..count])
+  x_steps = @across.steps[block][..count]
+  y_steps = @down.steps[block][..count]
+
+  // One instruction multiplies two neighboring scenes' sides and adds their areas.
+  var pairs = [i32(0); lanes / 2], evens = [i32(0); lanes / 2]
   for first in 0..columns.size by group {
     (widths, heights) = (columns[first..first + group], rows[first..first + group])
     var near = u64(masks.bitmask_x32(k => min(widths[k], heights[k]) > 0))
     while near != 0 {
       i = first + masks.first_set_bit(near)
       near = masks.clear_first_set_bit(near)
-      x = @across.overlap(i, beat.across.phases[i], i * blocks + block, left)
-      y = @down.overlap(i, beat.down.phases[i], i * blocks + block, top)
-      for k in 0..lanes { pixels[k] = pixels[k] +% i32(x[k]) * i32(y[k]) }
+      x = x_motions[i].overlap(x_phases[i], x_steps[i], left)
+      y = y_motions[i].overlap(y_phases[i], y_steps[i], top)
+      var even_x = [i16(0); lanes]
+      for k in 0..lanes { even_x[k] = x[k] & even_lanes[k] }
+      add_pairs(edit pairs, x, y)
+      add_pairs(edit evens, even_x, y)
     }
+  }
+
+  var pixels = [i32(0); lanes]
+  for k in 0..lanes / 2 {
+    pixels[2 * k] = evens[k]
+    pixels[2 * k + 1] = pairs[k] -% evens[k]
   }
 
   pixels
 }
 
+const even_lanes: [i16; lanes] = even_mask()
+
+fn even_mask() -> [i16; lanes] {
+  var mask = [i16(0); lanes]
+  for k in 0..lanes by 2 { mask[k] = -1 }
+  mask
+}
+
+inline fn add_pairs(edit sums: [i32; lanes / 2], x: [i16; lanes], y: [i16; lanes]) {
+  for k in 0..lanes / 2 {
+    sums[k] = sums[k] +% (i32(x[2 * k]) * i32(y[2 * k]) +% i32(x[2 * k + 1]) * i32(y[2 * k + 1]))
+  }
+}
+
 // How much of a shape is on a strip in each scene. `add` has checked that these numbers fit.
-inline fn Track.overlap(self, shape: Size, phase: u16, block: Size, start: i16) -> [i16; lanes] {
-  Motion { period, mirror, origin, size } = @motions[shape]
-  steps = @steps[block]
-  (enters, leaves) = (start -% size -% origin, start +% @screen_size -% origin)
-  most = min(size, @screen_size)
+inline fn Motion.overlap(self, phase: u16, steps: [u16; lanes], start: i16) -> [i16; lanes] {
+  edge = start +% @enters
+  if @period == 1 { return [@overlap_at(0 -% edge); lanes] }
+
   var overlaps = [i16(0); lanes]
   for k in 0..lanes {
-    now = around(phase, steps[k], period)
-    at = i16.wrap(min(now, mirror -% now))
-    overlaps[k] = max(min(min(at -% enters, leaves -% at), most), 0)
+    now = around(phase, steps[k], @period)
+    overlaps[k] = @overlap_at(i16.wrap(min(now, @mirror -% now)) -% edge)
   }
 
   overlaps
+}
+
+inline fn Motion.overlap_at(self, depth: i16) -> i16 {
+  max(min(min(depth, @span -% depth), @most), 0)
 }
