@@ -3,12 +3,17 @@
 // No screen is out of step any more, so the ready signal only depends on how many frames each
 // drawing takes. These are src/ready.stet's rules for that case, put in terms of whole scenes.
 // While no pace changes, the scenes are usually all alike, and the wall jumps over them.
-import ./forecast { Forecast }
+import parallel
+import ./forecast { Forecast, Part }
 import ./lockstep { Lockstep }
 import ./orbit { Orbit }
 import ./ready { Patience }
 import ./timing { Timing }
 import ./wall { Wall }
+
+// Other cores only help with the forecast if there are this many frames to go.
+const least_shared_frames = 10_000
+const parts_ahead = 16
 
 // Times are in pulses since the consoles were switched on, so frame 0 starts at 1.
 data Member {
@@ -62,14 +67,51 @@ pub fn Cruise.is_lit(self, console: Int) -> Bool { @members[console].is_lit }
 
 // Moves on to the scene that's shown from this pulse.
 pub fn Cruise.advance(edit self, pulse: Int, edit forecast: Forecast, edit timing: Timing) {
+  // No scene is shorter than a frame.
+  last_scene = @scene + pulse - @begun
+  if last_scene - @scene >= least_shared_frames and not forecast.covers(last_scene) {
+    var job = forecast.next_job(), slots = List<List<Part>>()
+    _ = parallel.run_ahead(
+      next: (_, has_arrived) => {
+        if has_arrived or job.first_scene() > last_scene { return none }
+        following = job.following()
+        replace(edit job, following)
+      },
+      planner: (),
+      plan: (_, next) => ((), [next]),
+      edit slots,
+      parallel.Limits { items: parts_ahead },
+      total: false,
+      add: (_, part) => {
+        forecast.add(part)
+        @follow(pulse, edit forecast, edit timing, may_work: false)
+      },
+    )
+  }
+
+  _ = @follow(pulse, edit forecast, edit timing, may_work: true)
+}
+
+// Returns whether it got to the pulse. It stops where the forecast does, unless it may work on
+// that.
+fn Cruise.follow(
+  edit self,
+  pulse: Int,
+  edit forecast: Forecast,
+  edit timing: Timing,
+  may_work: Bool,
+) -> Bool {
   while @begun < pulse {
+    if not (may_work or forecast.covers(@scene + 1)) { return false }
     forecast.advance(@scene + 1, console => {
       at = @busy.partition_point(other => other < console)
       if @busy.get(at) != console { @busy.insert(at, console) }
     })
 
-    if not (@jump(pulse, forecast, edit timing) or @step(pulse, forecast, edit timing)) { return }
+    if not (@jump(pulse, forecast, edit timing) or @step(pulse, forecast, edit timing)) { break }
   }
+
+  true
 }
 
 // Adds the frames up to this pulse's to the timing, for a run that ends there.

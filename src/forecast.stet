@@ -1,22 +1,23 @@
 // Each console's pace in the scenes to come.
 //
-// A scene's work follows from its number alone, so that's worked out ahead of the wall, on all
-// cores. A pace changes far less often than the work does, and only the changes are kept.
-import hint
+// A scene's work follows from its number alone, so that's worked out ahead of the wall, a part at
+// a time. A pace changes far less often than the work does, and only the changes are kept.
 import masks
-import parallel
+import parallel { Step }
 import ./area { Area }
 import ./pace { Drawer, Pace }
 import ./show { Show }
 import ./traffic { Beat, Traffic, lanes }
 import ./work { Workload }
 
-// These set how far ahead the forecast goes. Each part is one job for a core.
-const most_parts = 32
+// A part has at most this many beats, and fewer if it has many consoles to follow.
 const most_beats = 128
 const most_console_beats = 2048
 
 data Turn { scene: Int, console: Int, pixels: Int }
+
+// The turns up to the start of a beat.
+pub type Part { turns: List<Turn>, end: Size }
 
 // A console that some scene could make late.
 data Watched { console: Int, screen: Area, drawer: Drawer, quick: Pace }
@@ -29,10 +30,9 @@ pub type Forecast {
   pub readonly next_turn: Int = 0,
   scene: Int = 0,
 
-  outlook: Outlook,
+  outlook: Frozen<Outlook>,
   workload: Workload,
-  turns: List<Turn> = [],
-  turns_taken: Size = 0,
+  turns: Deque<Turn> = Deque(),
   beats_done: Size = 0,
   scenes_needed: Int,
 }
@@ -67,30 +67,44 @@ pub fn Forecast.new(show: Show, scenes_needed: Int) -> Forecast {
   Forecast {
     drawers,
     paces,
-    outlook: Outlook { watched, traffic, workload, beat },
+    outlook: Frozen.of(Outlook { watched, traffic, workload, beat }),
     workload,
     scenes_needed,
     next_turn: if watched.is_empty() { Int.max_value() } else { 0 },
   }
 }
 
-// Moves on to this scene, and names each console that takes on a pace of more than one frame.
+// Whether the parts so far reach this scene.
+pub fn Forecast.covers(self, scene: Int) -> Bool {
+  scene < @beats_done * @outlook.beat or @outlook.watched.is_empty()
+}
+
+// Moves on to this scene, and names each console that takes on a pace of more than one frame. It
+// works out any parts that are missing.
 pub fn Forecast.advance(edit self, scene: Int, on_slow: fn(Int)) {
   require scene >= @scene
 
   @scene = scene
   while @next_turn <= scene {
-    if @turns_taken == @turns.size {
-      @look_ahead()
-    } else {
-      Turn { console, pixels, .. } = @turns[@turns_taken]
+    if @turns.pop_front() is some(Turn { console, pixels, .. }) {
       @paces[console] = @drawers[console].pace(pixels)
-      @turns_taken += 1
       if @paces[console].frames > 1 { on_slow(console) }
+      @find_next_turn()
+    } else {
+      @add(@next_job().part())
     }
-
-    @next_turn = @turns.get(@turns_taken)?.scene else (@beats_done * @outlook.beat)
   }
+}
+
+fn Forecast.find_next_turn(edit self) {
+  @next_turn = @turns.first()?.scene else (@beats_done * @outlook.beat)
+}
+
+// Adds the part that `next_job` makes.
+pub fn Forecast.add(edit self, part: Part) {
+  for turn in part.turns { @turns.push_back(turn) }
+  @beats_done = part.end
+  @find_next_turn()
 }
 
 // Returns work that takes a console just as long as this scene does.
@@ -102,20 +116,33 @@ pub fn Forecast.pixels_for(edit self, console: Int, screen: Area, scene: Int) ->
   }
 }
 
-// The wall may hardly move, so this only goes a few times as far as it has come.
-fn Forecast.look_ahead(edit self) {
-  hint.no_inline()
-  first = @beats_done
-  part = (most_console_beats / @outlook.watched.size).clamp(1, most_beats)
-  needed = (@scenes_needed.ceil_div(@outlook.beat) - first).clamp(1, most_parts * part)
-  end = first + min(needed, 7 * first + 8)
-  parts = parallel.filled_by((end - first).ceil_div(part), i => {
-    @outlook.turns(first + i * part, min(first + (i + 1) * part, end))
-  })
+// The making of one part, which any core can do.
+pub type Job { outlook: Frozen<Outlook>, first: Size, scenes_needed: Int }
 
-  @turns.clear()
-  for turns in parts { @turns.extend(turns) }
-  (@turns_taken, @beats_done) = (0, end)
+pub fn Forecast.next_job(self) -> Job {
+  Job { outlook: @outlook, first: @beats_done, scenes_needed: @scenes_needed }
+}
+
+// The wall may hardly move, so the parts start small.
+fn Job.end(self) -> Size {
+  longest = (most_console_beats / @outlook.watched.size).clamp(1, most_beats)
+  needed = @scenes_needed.ceil_div(@outlook.beat) - @first
+  @first + min(@first / 4, needed).clamp(1, longest)
+}
+
+pub fn Job.first_scene(self) -> Int { @first * @outlook.beat }
+
+pub fn Job.following(self) -> Job { Job { ..self, first: @end() } }
+
+fn Job.part(self) -> Part { Part { turns: @outlook.turns(@first, @end()), end: @end() } }
+
+// Jobs don't depend on each other, so they have no use for slots.
+pub Job is Step {
+  fn reads(self, _stage: Size, _slot: Size, _earlier: [Part?]) -> Size? { none }
+  fn writes(self, _slot: Size) -> Bool { false }
+  fn run(take self, _stage: Size, take _work: Int?, take _inputs: List<Part?>) -> (Part, Int?) {
+    (@part(), none)
+  }
 }
 
 // Lists the turns in these beats in order, starting with one for every console that's watched.
