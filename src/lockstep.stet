@@ -3,7 +3,7 @@
 // The report only wants the worst that a lit screen had, so most frames needn't be looked at.
 // Either a record already stands at the most that the orbits allow, or the same frames have come
 // around before and were no worse with every screen lit.
-import ./orbit { Orbit, round }
+import ./orbit { Orbit, Skews, lanes, round }
 
 pub type Lockstep {
   pub readonly orbits: List<Orbit>,
@@ -70,11 +70,12 @@ fn Lockstep.spread_of_round(edit self, number: Size) -> i32 {
 }
 
 fn Lockstep.spread(self, pulse: Size, count: Size, is_lit: fn(Int) -> Bool) -> i32 {
-  var earliest = [i32.max_value(); round], latest = [i32.min_value(); round]
+  var earliest: Skews = [i32.max_value(); round + lanes]
+  var latest: Skews = [i32.min_value(); round + lanes]
   var is_any_lit = false
   for console, orbit in @orbits {
     if is_lit(console) {
-      orbit.widen(pulse, edit earliest[..count], edit latest[..count])
+      orbit.widen(pulse, count, edit earliest, edit latest)
       is_any_lit = true
     }
   }

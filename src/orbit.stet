@@ -11,6 +11,9 @@ import ./pll { line }
 pub const round = 1000
 const most_rounds = 6
 
+// How many pulses a vector takes.
+pub const lanes = 16
+
 // Real errors are a few thousand. These are small enough to keep the beam in step.
 const largest_error = 30_000
 
@@ -20,12 +23,14 @@ const longest_wait = lead_lines * line + line / 2
 pub type Orbit {
   pub readonly beam: Beam,  // As it was at pulse 0.
 
-  // How late the loop expects each pulse, over and over.
+  // How late the loop expects each pulse of a lap, over and over, and then a row of padding.
+  lap: Size,
   errors: List<i16>,
 
   // How far into a line the latest end for pulse 0's frame is, and how far each pulse moves that.
   phase: Int,
   step: Int,
+  offsets: [u32; lanes],  // From a row's first phase to each of the others.
 
   // The skews repeat after this many pulses. They stay within these two, and reach both.
   pub readonly period: Int,
@@ -36,10 +41,20 @@ pub type Orbit {
 // Returns none unless the beam, which is at a pulse, is sure to follow the formula from now on.
 pub fn Orbit.of(beam: Beam) -> Orbit? {
   if not beam.is_in_step() { return none }
-  errors = try errors_of(beam)
-  step = beam.drift().floor_mod(line)
-  period = errors.size * (line / (errors.size * step).gcd(line))
-  var orbit = Orbit { beam, errors, phase: (beam.position + longest_wait) % line, step, period }
+  var errors = try errors_of(beam), offsets = [u32(0); lanes]
+  (lap, step) = (errors.size, beam.drift().floor_mod(line))
+  errors.grow_by(lanes, 0)
+  for k in 0..lanes { offsets[k] = u32(k * step % line) }
+  var orbit = Orbit {
+    beam,
+    lap,
+    errors,
+    phase: (beam.position + longest_wait) % line,
+    step,
+    offsets,
+    period: lap * (line / (lap * step).gcd(line)),
+  }
+
   if orbit.wait(0) != beam.wait() or not orbit.stretches_freely() { return none }
   (orbit.earliest, orbit.latest) = orbit.skew_range()
   orbit
@@ -68,8 +83,8 @@ fn errors_of(beam: Beam) -> List<i16>? {
 // Whether every stretch is within the limit and leaves the pulse in the blank interval. So that
 // they can be added up, they also have to be one of two neighboring numbers.
 fn Orbit.stretches_freely(self) -> Bool {
-  var least = Int.max_value(), most = Int.min_value(), before = @errors[@errors.size - 1]
-  for error in @errors {
+  var least = Int.max_value(), most = Int.min_value(), before = @errors[@lap - 1]
+  for error in @errors[..@lap] {
     gain = @beam.drift() + error - before
     (least, most, before) = (min(least, gain), max(most, gain), error)
   }
@@ -82,9 +97,9 @@ fn Orbit.stretches_freely(self) -> Bool {
 
 // The pulses that share an error take every phase that's a multiple of some spacing from the first.
 fn Orbit.skew_range(self) -> (Int, Int) {
-  spacing = (@errors.size * @step).gcd(line)
+  spacing = (@lap * @step).gcd(line)
   var shortest = Int.max_value(), longest = Int.min_value()
-  for pulse, error in @errors {
+  for pulse, error in @errors[..@lap] {
     wait = longest_wait + Int(error) - (@phase + pulse * @step + error).floor_mod(spacing)
     (shortest, longest) = (min(shortest, wait - line + spacing), max(longest, wait))
   }
@@ -96,53 +111,73 @@ fn Orbit.phase_at(self, pulse: Size) -> Int { (@phase + pulse % line * @step) % 
 
 // The time from a pulse to the end of its frame.
 fn Orbit.wait(self, pulse: Size) -> Int {
-  error = @errors[pulse % @errors.size]
+  error = @errors[pulse % @lap]
   longest_wait + Int(error) - (@phase_at(pulse) + error).floor_mod(line)
 }
 
-// Calls `visit` with the index and the skew of each pulse from this one on. They have to be within
-// one round. A skew is rounded down to give the beam's own.
-//
-// Floats let a vector do the divisions. The sums are whole numbers below 2^31, so they're exact,
-// and a quotient that isn't whole is at least 1e-7 from the next, which is far more than it can be
-// off.
-inline fn Orbit.visit_skews(self, from: Size, count: Size, visit: fn(Int, F64)) {
+// Calls `visit` with the waits of the pulses from this one on, a row at a time, and how many came
+// before that row. They have to be within one round, and the last row may go past them.
+inline fn Orbit.visit_waits(self, from: Size, count: Size, visit: fn(Size, [i32; lanes])) {
   require count <= round
 
-  first = from % @errors.size
-  errors = @errors[first..first + count]
-  (phase, step) = (F64(@phase_at(from)), F64(@step))
-  to_true_time = F64(line) / F64(line + @beam.error)
-  for k in 0..count {
-    due = phase + F64(i32(k)) * step
-    lines = ((due + F64(errors[k]) + 0.5) * (1.0 / F64(line))).floor()
-    wait = lines * F64(line) + F64(longest_wait) - due
-    visit(k, wait * to_true_time + (1e-7 - F64(lead_lines * line)))
+  errors = @errors[from % @lap..]
+  (first, stride) = (u32(@phase_at(from)), u32(lanes * @step % line))
+  var phases = [u32(0); lanes]
+  for k in 0..lanes { phases[k] = add_phases(first, @offsets[k]) }
+  for done in 0..count by lanes {
+    row = errors[done..done + lanes]
+    var waits = [i32(0); lanes]
+    for k in 0..lanes {
+      expected = i32.wrap(phases[k]) +% i32(row[k])
+      lines: i32 = if expected < 0 { -line } else if expected >= line { line } else { 0 }
+      waits[k] = (lines + longest_wait) -% i32.wrap(phases[k])
+    }
+
+    visit(done, waits)
+    for k in 0..lanes { phases[k] = add_phases(phases[k], stride) }
   }
 }
 
-// Widens each pulse's range of skews to take in this beam's.
-pub simd fn Orbit.widen(self, from: Size, edit earliest: [i32], edit latest: [i32]) {
-  require earliest.size == latest.size
+// The difference wraps around to a large number unless it's the answer.
+inline fn add_phases(a: u32, b: u32) -> u32 { min(a +% b, a +% b -% line) }
 
-  @visit_skews(from, earliest.size, (k, skew) => {
-    whole = whole_skew(skew)
-    (earliest[k], latest[k]) = (min(earliest[k], whole), max(latest[k], whole))
+// A skew for each pulse of a round, with room for the last row.
+pub type Skews = [i32; round + lanes]
+
+// Widens each of `count` pulses' range of skews to take in this beam's.
+pub simd fn Orbit.widen(self, from: Size, count: Size, edit earliest: Skews, edit latest: Skews) {
+  // Floats let a vector divide. A quotient that isn't whole is at least 9e-7 from one that is, and
+  // is off by less than 1e-8, so this nudge makes it round down to the exact answer.
+  to_true_time = F64(line) / F64(line + @beam.error)
+  @visit_waits(from, count, (done, waits) => {
+    for k in 0..lanes {
+      true_wait = (F64(waits[k]) * to_true_time + 1e-7).to_int_clamped(0, 4 * line)
+      skew = i32(true_wait) - lead_lines * line
+      earliest[done + k] = min(earliest[done + k], skew)
+      latest[done + k] = max(latest[done + k], skew)
+    }
   })
 }
 
 pub simd fn Orbit.worst_skew(self, from: Size, count: Size) -> Int {
-  var worst: i32 = 0
-  @visit_skews(from, count, (_, skew) => {
-    whole = whole_skew(skew)
-    worst = max(worst, max(whole, -whole))
+  require 0 < count <= round
+
+  var shortest = [i32.max_value(); lanes], longest = [i32(0); lanes]
+  @visit_waits(from, count, (done, waits) => {
+    for k in 0..lanes {
+      is_wanted = i32(k) < i32(count - done)
+      shortest[k] = if is_wanted { min(shortest[k], waits[k]) } else { shortest[k] }
+      longest[k] = if is_wanted { max(longest[k], waits[k]) } else { longest[k] }
+    }
   })
 
-  worst
-}
+  var least = i32.max_value(), most: i32 = 0
+  for k in 0..lanes {
+    (least, most) = (min(least, shortest[k]), max(most, longest[k]))
+  }
 
-// A beam that's in step is always well within these bounds.
-inline fn whole_skew(skew: F64) -> i32 { i32(skew.floor().to_int_clamped(-2 * line, 2 * line)) }
+  max(-@beam.skew_of(least), @beam.skew_of(most))
+}
 
 pub fn Orbit.stretches_at(self, pulse: Size) -> Stretches {
   if pulse == 0 { return @beam.stretches }
@@ -159,6 +194,6 @@ pub fn Orbit.stretches_at(self, pulse: Size) -> Stretches {
 
 pub fn Orbit.learned_error_at(self, pulse: Size) -> Int {
   var beam = @beam
-  for _ in 0..pulse % @errors.size { _ = beam.run_to_pulse() }
+  for _ in 0..pulse % @lap { _ = beam.run_to_pulse() }
   beam.learned_error()
 }

@@ -10,26 +10,34 @@ fn settle(edit beam: Beam) -> Orbit? {
   none
 }
 
+fn skews_of(orbit: Orbit, from: Size, count: Size) -> List<i32> {
+  var lows = [i32.max_value(); round + lanes], highs = [i32.min_value(); round + lanes]
+  orbit.widen(from, count, edit lows, edit highs)
+  expect lows[..count] == highs[..count]
+  copy lows[..count]
+}
+
 fn check(take beam: Beam, orbit: Orbit, rounds: Int) {
   var earliest = Int.max_value(), latest = Int.min_value()
   for start in 0..rounds * round by round {
-    var lows = [i32.max_value(); round], highs = [i32.min_value(); round], worst = 0
-    orbit.widen(start, edit lows[..300], edit highs[..300])
-    orbit.widen(start + 300, edit lows[300..], edit highs[300..])
+    skews = skews_of(orbit, start, 300) + skews_of(orbit, start + 300, round - 300)
     expect orbit.learned_error_at(start) == beam.learned_error()
     for k in 0..round {
       skew = beam.skew()
-      expect beam.is_in_step() and lows[k] == skew and highs[k] == skew
+      expect beam.is_in_step() and skews[k] == skew
       expect orbit.stretches_at(start + k) == beam.stretches
+      (earliest, latest) = (min(earliest, skew), max(latest, skew))
       if k == 7 {
         expect orbit.learned_error_at(start + k) == beam.learned_error()
       }
 
-      (earliest, latest, worst) = (min(earliest, skew), max(latest, skew), max(worst, skew.abs()))
       _ = beam.run_to_pulse()
     }
 
-    expect orbit.worst_skew(start, round) == worst
+    for (from, count) in [(0, round), (5, 1), (7, 17), (990, 10)] {
+      worst = skews[from..from + count].map(skew => Int(skew).abs()).max()
+      expect orbit.worst_skew(start + from, count) == worst
+    }
   }
 
   expect orbit.earliest <= earliest and latest <= orbit.latest
@@ -66,7 +74,7 @@ test "the errors may take several rounds to repeat" {
   for error in 1..200 {
     var beam = Beam.new(Raster { visible_lines: 120, blank_lines: 11 }, error, 1, 0)
     orbit = settle(edit beam) else panic("it didn't settle")
-    if orbit.errors.size == round { continue }
+    if orbit.lap == round { continue }
     check(beam, orbit, 7)
     longer += 1
   }
