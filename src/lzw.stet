@@ -256,21 +256,35 @@ simd fn Bits.put(edit self, codes: [u16], width: Int, edit out: List<u8>) {
   require 0 < width <= max_code_bits
 
   var at = out.size, pending = @pending, count = @count
-  out.grow_by(codes.size * width / 8 + 9, 0)
+  out.grow_by(codes.size * width / 8 + 64, 0)
 
-  // Each group of four codes is stored as a whole word, and the next store mends the spare bytes.
-  groups = codes.size / 4
-  for group in 0..groups {
-    four = codes[4 * group..4 * group + 4]
-    low = u64(four[0]) | (u64(four[1]) << width)
-    high = u64(four[2]) | (u64(four[3]) << width)
-    pending |= (low | (high << (2 * width))) << count
-    out.store_le64(at, pending)
-    total = count + 4 * width
-    (at, pending, count) = (at + (total >> 3), pending >> (total & ~7), total & 7)
+  // A vector joins the codes in fours. Each four is stored as a whole word, and the next store
+  // mends the spare bytes.
+  rows = codes.size / 32
+  for row in 0..rows {
+    some_codes = codes[32 * row..32 * row + 32]
+    var twos = [u32(0); 16], fours = [u64(0); 8]
+    for k in 0..16 {
+      twos[k] = u32(some_codes[2 * k]) | (u32(some_codes[2 * k + 1]) << width)
+    }
+
+    for k in 0..8 {
+      fours[k] = u64(twos[2 * k]) | (u64(twos[2 * k + 1]) << (2 * width))
+    }
+
+    edit bytes = out[at..at + 64]
+    var size = 0
+    for k in 0..8 {
+      pending |= fours[k] <<% count
+      bytes.store_le64(size, pending)
+      total = count + 4 * width
+      (size, pending, count) = (size + (total >> 3), pending >> (total & ~7), total & 7)
+    }
+
+    at += size
   }
 
-  for code in codes[4 * groups..] {
+  for code in codes[32 * rows..] {
     pending |= u64(code) << count
     out.store_le64(at, pending)
     total = count + width
