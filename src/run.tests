@@ -1,4 +1,4 @@
-import ./show
+import ./show { Unit }
 import ./shows { any_show }
 import ./work { Workload }
 
@@ -47,6 +47,20 @@ test "so it does for many shows, most of which cruise" {
   }
 
   expect cruised > 75
+}
+
+test "so it does in long stretches that are forecast ahead, with skews that repeat many times" {
+  set_time_limit(120s)
+  seed = each(0..24)
+  plan = any_show(seed)
+  consoles = plan.consoles.map(unit => Unit {
+    ..unit,
+    clock_error_ppm: unit.clock_error_ppm % 5000 / 250 * 250,
+    max_stretch: 2,
+    head_start_lines: 0,
+  })
+
+  _ = check(Show { ..plan, consoles }, 36_000 + seed, 15_000)
 }
 
 const dusk: Str = embed "../examples/dusk.json"
