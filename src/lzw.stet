@@ -5,7 +5,6 @@
 // again and again, so a run can go to the end of a chain in one step. An ink's *solid* chain starts
 // from nothing, and a *branch* starts from a string that ends in another ink. A run nearly always
 // goes to the end of a branch, writes that code, and then stops somewhere along its solid chain.
-import hint
 import masks
 
 pub type InkBits = Int where 2 <= it <= 8
@@ -147,18 +146,12 @@ simd fn Compressor.add_changes(edit self, changes: [Change], edit out: List<u8>)
     key = ((u32(matched) << 8) | u32(ink)) <<% 12
     var at = (hash +% Int(@solids[ink].hash)) & (slot_count - 1)
     while min(@slots[at], @slots[at] ^ key) >= code_count {
-      hint.cold_path()
       at = (at + probe_step) & (slot_count - 1)
     }
 
     length = @slots[at] & (code_count - 1)
     tip = @tips[at]
-    if pixels <= length {
-      hint.cold_path()
-      matched = tip
-      for _ in pixels..Int(length) { matched = @written[matched] }
-      hash = Int(matched) * 2909
-    } else {
+    if pixels > length {
       @written[next] = if length == 0 { matched } else { tip }
       @slots[at] = (key | length) +% 1
       @tips[at] = u16(next)
@@ -179,13 +172,15 @@ simd fn Compressor.add_changes(edit self, changes: [Change], edit out: List<u8>)
         matched = @solid_codes[codes + rest]
         hash = 5 * Int(solid.hash) + rest
       } else {
-        hint.cold_path()
         @next_code = next + 1
         rest = @add_solid(ink, left, edit out)
         next = @next_code
         matched = @solid_codes[@solids[ink].start + rest]
         hash = 5 * Int(solid.hash) + rest
       }
+    } else {
+      matched = @shorten(tip, Int(length) - pixels)
+      hash = Int(matched) * 2909
     }
 
     (ink, start) = (u8.wrap(next_change), end)
@@ -193,6 +188,13 @@ simd fn Compressor.add_changes(edit self, changes: [Change], edit out: List<u8>)
 
   (@ink, @run_start) = (ink, start)
   (@matched, @matched_hash, @next_code) = (matched, hash, next)
+}
+
+// The code for a string without its last few pixels.
+fn Compressor.shorten(self, code: u16, pixels: Int) -> u16 {
+  var shorter = code, left = pixels
+  while left > 0 { (shorter, left) = (@written[shorter], left - 1) }
+  shorter
 }
 
 // Writes codes for a run of an ink until its solid chain has the rest, and returns how long that
@@ -221,7 +223,6 @@ inline fn Compressor.add_solid(edit self, ink: u8, pixels: Int, edit out: List<u
 }
 
 fn Compressor.make_room(edit self, ink: u8) {
-  hint.no_inline()
   Solid { start, length, .. } = @solids[ink]
   size = Int(length) + 1
   @solid_codes.copy_items(start, @solid_used, size)
@@ -230,7 +231,6 @@ fn Compressor.make_room(edit self, ink: u8) {
 }
 
 fn Compressor.restart(edit self, edit out: List<u8>) {
-  hint.no_inline()
   @pack_written(edit out)
   @bits.put([u16(@clear_code())], max_code_bits, edit out)
   @empty_dictionary()
