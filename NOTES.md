@@ -5,6 +5,9 @@
   sets it as `patience`, which is 3 frames unless it's given.
 - **Is a screen whose beam has drifted also "late"?** It can't change its picture together with the
   others, so it's blanked at once, with no patience, until its beam is back in step.
+- **May a jump cover more than one frame?** SPEC.md asks for "jumping between line events". That's
+  how a run starts, and how it goes on if a beam never locks. Once each console's own loop has
+  repeated itself exactly, the jumps take in many frames, with the same results.
 
 ## Rules that must always hold
 1. Every line of my picture is scanned in every frame. Only blank lines are added or dropped, and
@@ -16,7 +19,8 @@
 5. A shape crosses a seam with no column shown twice and none lost.
 6. A screen whose limit covers its crystal's error gets within a line of the pulse, and stays there
    for as long as the show runs.
-7. Jumping between line events gives just what scanning every line would.
+7. Jumping between line events, or over many frames, gives just what scanning every line would.
+8. The report and the GIF are the same on any number of cores.
 
 ## Other rules
 - The consoles are switched on one pulse before frame 0, blanked, and drawing scene 0.

@@ -2,8 +2,8 @@
 
 Simulates a wall of toy consoles whose crystals all run at slightly different speeds. Each times a
 shared pulse, and adds or drops blank lines to stay with it. A ready signal makes them change
-pictures together. You get a timing report and the combined frames as an animated GIF. An hour of
-twelve screens takes about a quarter of a second.
+pictures together. You get a timing report and the combined frames as an animated GIF. On four
+cores, a day of twelve screens takes 10 to 30 ms, and a minute of film 60 to 250 ms.
 
     stet build -o tmp/wall
     tmp/wall examples/dusk.json --for 8h
@@ -71,7 +71,23 @@ Under **Clocks**, `learned` is the loop's own estimate of the crystal's error, `
 largest stretch of one frame beside its limit, and `worst skew` is how many lines early or late a lit
 picture started. **Pictures** counts frames. An **outage** is when a lit screen goes blank.
 
+## How it goes fast
+None of this changes a byte of the report or the GIF. test/shows/busy.json is a large show to time.
+
+- **A locked beam follows a formula** (src/orbit.stet). The wall goes *pulse by pulse*, as above, until
+  every loop has settled into a cycle, which takes some hundreds or thousands of frames. After that it
+  *cruises* (src/cruise.stet), jumping from one change in a console's drawing time to the next. If
+  a beam never settles, as when its limit is too small, the whole run goes pulse by pulse, and a
+  day takes about two seconds.
+- **Drawing times are forecast** on all cores, a second of scenes at a time (src/forecast.stet and
+  src/traffic.stet).
+- **Frames are traced,** not painted: only the edges of shapes are found (src/tracer.stet), and the
+  GIF is compressed a run of pixels at a time (src/lzw.stet), several frames at once. Rows with too
+  many shapes to trace, and walls of over 256 screens, are *painted* line by line.
+
 ## What's proved
+The first three hold for the wall as it goes pulse by pulse. Most of a long run is cruised, and that
+the cruise gives the same results is only tested.
 - No frame is stretched past its screen's limit, or cut short enough to lose a visible line. A jump
   of the beam skips and repeats nothing.
 - A console only counts as in step if its whole picture falls between one pulse and the next.
@@ -82,12 +98,16 @@ picture started. **Pictures** counts frames. An **outage** is when a lit screen 
     Otherwise it moves on by exactly one.
   - A lit screen that's in step is only blanked if it's still late when the patience runs out. A
     blanked one that's in step is lit when the wall reaches a scene that it drew within the patience.
-- No two screens of an accepted show share a pixel, and a painted line is an exact window on one
-  picture of the whole wall.
+- No two screens of an accepted show share a pixel.
+- A painted line is an exact window on one picture of the whole wall. Most lines are traced, and
+  that tracing gives the same pixels is only tested.
 
 ## What's only tested
 - That the loop locks and stays within a line, whenever the limit is more than a frame's drift.
 - That jumping gives the same timing as scanning each line, against a plain version that does.
+- Each fast part against a plain one: the formula against its beam, the forecast against adding up each
+  scene, a whole run against going pulse by pulse, tracing against painting, and the compressor
+  against one that looks up every pixel. test/answers.sh pins two shows' reports and GIFs.
 - That the show's numbers reach each console, and each console's state reaches the ready signal.
 - How long drawing takes, and that a screen which can keep up always comes back in the end.
 - The shapes' outlines and motion, putting each screen's lines in their place, the GIF and the report.

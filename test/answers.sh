@@ -23,3 +23,8 @@ expect_sum report '563519383 2549'
 expect_sum film.gif '1864548764 23127745'
 "$PROGRAM" "$show" --for 24h > report
 expect_sum report '4258558346 2536'
+
+# One core gives the same answers.
+STET_CORES=1 "$PROGRAM" "$show" --for 1h --from 59m --frames 600 --out film.gif > report
+expect_sum report '563519383 2549'
+expect_sum film.gif '1864548764 23127745'
