@@ -14,7 +14,7 @@ pub type Member {
   pub readonly shown: Int? = none,  // The scene on its screen, or none while it's blanked.
   pub readonly drawing: Int = 0,    // The scene in its back buffer.
   pub readonly lead: Int = 1,       // How far ahead of the wall it aimed when it chose that scene.
-  overdue: Int = 0,                 // How many pulses have found that scene unfinished.
+  pub readonly overdue: Int = 0,    // How many pulses have found that scene unfinished.
 }
 
 pub fn Member.is_lit(self) -> Bool { @shown is not none }
@@ -45,6 +45,16 @@ fn Member.follow(edit self, status: Status, scene: Int, patience: Patience) {
   @overdue = 0
 }
 
+spec fn Member.has_followed(self, was: Member, status: Status, scene: Int, patience: Int) -> Bool {
+  if was.drawing > scene {
+    missed = if status.has_drawn { 0 } else { 1 }
+    return @drawing == was.drawing and @lead == was.lead and @overdue == was.overdue + missed
+  }
+
+  lead = if status.has_drawn { was.lead } else { min(2 * was.lead, patience + 1) }
+  @lead == (if @is_lit() { 1 } else { lead }) and @drawing == scene + @lead and @overdue == 0
+}
+
 pub type Signal {
   pub readonly members: List<Member>,
   pub readonly scene: Int = -1,  // The scene that the wall shows. The first is 0.
@@ -65,7 +75,7 @@ pub type Signal {
   }
 
   claim every member in @members {
-    if member.is_lit() { member.overdue <= @waited }
+    if member.is_lit() { member.overdue <= @waited and member.lead == 1 }
   }
 
 // Every screen starts blanked, and drawing scene 0.
@@ -115,6 +125,12 @@ pub fn Signal.pulse(edit self, statuses: [Status]) {
           and (old @members)[i].drawing == @scene
           and (old @members)[i].overdue <= @patience)
     }
+  }
+
+  // A console keeps to its drawing until the wall gets there, and counts the pulses that it misses.
+  // Then it starts another, twice as far ahead if it hadn't finished.
+  claim every i in 0..statuses.size {
+    @members[i].has_followed((old @members)[i], statuses[i], @scene, @patience)
   }
 
   var is_held = false
