@@ -31,14 +31,26 @@ pub type Cruise {
   begun: Int,  // When that scene was first shown.
   patience: Patience,
   members: List<Member>,
+  forecast: Forecast,
 
   // The consoles that have ever been blanked or slow, in order. The others can be left out.
   busy: List<Int>,
 }
+  claim @members.size == @forecast.paces.size
+  claim every console in @busy { 0 <= console < @members.size }
+  claim every j in 0..@busy.size {
+    every i in 0..j { @busy[i] < @busy[j] }
+  }
+
+  // A console is only left out if it's lit and draws a scene in one frame.
+  claim every console, member in @members {
+    @busy.has(console) or (member.is_lit and @forecast.paces[console].frames == 1)
+  }
 
 // Takes over from a wall that has just changed its scene, if its beams all have orbits.
 pub fn Cruise.of(wall: Wall, forecast: Forecast) -> Cruise? {
   require wall.pulses > 0, wall.signal.waited == 0
+  require forecast.paces.size == wall.signal.members.size
 
   var orbits = List<Orbit>(), members = List<Member>(), busy = List<Int>()
   for console, member in wall.signal.members {
@@ -59,6 +71,7 @@ pub fn Cruise.of(wall: Wall, forecast: Forecast) -> Cruise? {
     begun: wall.pulses,
     patience: wall.signal.patience,
     members,
+    forecast,
     busy,
   }
 }
@@ -66,11 +79,11 @@ pub fn Cruise.of(wall: Wall, forecast: Forecast) -> Cruise? {
 pub fn Cruise.is_lit(self, console: Int) -> Bool { @members[console].is_lit }
 
 // Moves on to the scene that's shown from this pulse.
-pub fn Cruise.advance(edit self, pulse: Int, edit forecast: Forecast, edit timing: Timing) {
+pub fn Cruise.advance(edit self, pulse: Int, edit timing: Timing) {
   // No scene is shorter than a frame.
   last_scene = @scene + pulse - @begun
-  if last_scene - @scene >= least_shared_frames and not forecast.covers(last_scene) {
-    var job = forecast.next_job(), slots = List<List<Part>>()
+  if last_scene - @scene >= least_shared_frames and not @forecast.covers(last_scene) {
+    var job = @forecast.next_job(), slots = List<List<Part>>()
     _ = parallel.run_ahead(
       next: (_, has_arrived) => {
         if has_arrived or job.first_scene() > last_scene { return none }
@@ -83,62 +96,51 @@ pub fn Cruise.advance(edit self, pulse: Int, edit forecast: Forecast, edit timin
       parallel.Limits { items: parts_ahead },
       total: false,
       add: (_, part) => {
-        forecast.add(part)
-        @follow(pulse, edit forecast, edit timing, may_work: false)
+        @forecast.add(part)
+        @follow(pulse, edit timing, may_work: false)
       },
     )
   }
 
-  _ = @follow(pulse, edit forecast, edit timing, may_work: true)
+  _ = @follow(pulse, edit timing, may_work: true)
 }
 
 // Returns whether it got to the pulse. It stops where the forecast does, unless it may work on
 // that.
-fn Cruise.follow(
-  edit self,
-  pulse: Int,
-  edit forecast: Forecast,
-  edit timing: Timing,
-  may_work: Bool,
-) -> Bool {
+fn Cruise.follow(edit self, pulse: Int, edit timing: Timing, may_work: Bool) -> Bool {
   while @begun < pulse {
-    if not (may_work or forecast.covers(@scene + 1)) { return false }
-    forecast.advance(@scene + 1, console => {
+    if not (may_work or @forecast.covers(@scene + 1)) { return false }
+    @forecast.advance(@scene + 1, console => {
       at = @busy.partition_point(other => other < console)
       if @busy.get(at) != console { @busy.insert(at, console) }
     })
 
-    if not (@jump(pulse, forecast, edit timing) or @step(pulse, forecast, edit timing)) { break }
+    if not (@jump(pulse, edit timing) or @step(pulse, edit timing)) { break }
   }
 
   true
 }
 
 // Adds the frames up to this pulse's to the timing, for a run that ends there.
-pub fn Cruise.finish(edit self, pulse: Int, edit forecast: Forecast, edit timing: Timing) {
-  @advance(pulse, edit forecast, edit timing)
+pub fn Cruise.finish(edit self, pulse: Int, edit timing: Timing) {
+  @advance(pulse, edit timing)
   for console in @busy {
     if @members[console].is_lit {
-      timing.add_held(console, min(@frames_needed(console, forecast) - 1, pulse - @begun))
+      timing.add_held(console, min(@forecast.frames_needed(console, @begun) - 1, pulse - @begun))
     }
   }
 
   timing.record_until(pulse, edit @lockstep)
 }
 
-// How long a console takes over the next scene.
-fn Cruise.frames_needed(self, console: Int, forecast: Forecast) -> Int {
-  member = @members[console]
-  started = if member.is_lit { @begun } else { member.started }
-  forecast.drawers[console].frames_needed(forecast.paces[console], started)
-}
-
 // Moves on by one scene, unless that begins after `pulse`.
-fn Cruise.step(edit self, pulse: Int, forecast: Forecast, edit timing: Timing) -> Bool {
+fn Cruise.step(edit self, pulse: Int, edit timing: Timing) -> Bool {
   longest = @patience + 1
   var frames = 1
   for console in @busy {
-    if @members[console].is_lit { frames = max(frames, @frames_needed(console, forecast)) }
+    if @members[console].is_lit {
+      frames = max(frames, @forecast.frames_needed(console, @begun))
+    }
   }
 
   now = @begun + min(frames, longest)
@@ -148,8 +150,8 @@ fn Cruise.step(edit self, pulse: Int, forecast: Forecast, edit timing: Timing) -
     member = @members[console]
     if not member.is_lit and member.drawing > @scene + 1 { continue }
 
-    needed = @frames_needed(console, forecast)
-    spent = now - (if member.is_lit { @begun } else { member.started })
+    started = if member.is_lit { @begun } else { member.started }
+    (needed, spent) = (@forecast.frames_needed(console, started), now - started)
     is_lit = needed <= min(spent, longest)
     if member.is_lit { timing.add_held(console, min(needed, longest) - 1) }
     if is_lit != member.is_lit {
@@ -173,20 +175,20 @@ fn Cruise.step(edit self, pulse: Int, forecast: Forecast, edit timing: Timing) -
 }
 
 // Moves on over scenes that all last as long and light or blank no screen, if any such are next.
-fn Cruise.jump(edit self, pulse: Int, forecast: Forecast, edit timing: Timing) -> Bool {
+fn Cruise.jump(edit self, pulse: Int, edit timing: Timing) -> Bool {
   var frames = 1
   for console in @busy {
     if not @members[console].is_lit { continue }
-    pace = forecast.paces[console]
+    pace = @forecast.paces[console]
     if not pace.is_sure() or pace.frames > @patience + 1 { return false }
     frames = max(frames, pace.frames)
   }
 
-  var scenes = forecast.next_turn - @scene - 1
+  var scenes = @forecast.next_turn - @scene - 1
   if i128(scenes) * i128(frames) > pulse - @begun { scenes = (pulse - @begun) / frames }
   for console in @busy {
     member = @members[console]
-    if not (member.is_lit or @is_stuck(console, forecast, frames)) {
+    if not (member.is_lit or @is_stuck(console, frames)) {
       scenes = min(scenes, member.drawing - @scene - 1)
     }
   }
@@ -196,7 +198,7 @@ fn Cruise.jump(edit self, pulse: Int, forecast: Forecast, edit timing: Timing) -
   for console in @busy {
     edit member = @members[console]
     if member.is_lit {
-      timing.add_held(console, scenes * (forecast.paces[console].frames - 1))
+      timing.add_held(console, scenes * (@forecast.paces[console].frames - 1))
     } else if member.drawing <= @scene + scenes {
       last_try = @scene + scenes - (@scene + scenes - member.drawing) % member.lead
       member.drawing = last_try + member.lead
@@ -210,9 +212,9 @@ fn Cruise.jump(edit self, pulse: Int, forecast: Forecast, edit timing: Timing) -
 
 // Whether a blanked console would stay so and keep its lead, if every scene lasted this many
 // frames.
-fn Cruise.is_stuck(self, console: Int, forecast: Forecast, frames: Int) -> Bool {
+fn Cruise.is_stuck(self, console: Int, frames: Int) -> Bool {
   Member { drawing, lead, started, .. } = @members[console]
-  pace = forecast.paces[console]
+  pace = @forecast.paces[console]
   pace.fewest_frames() > @patience + 1
     and (lead == @patience + 1
       or pace.frames <= min(lead * frames, @begun + (drawing - @scene) * frames - started))

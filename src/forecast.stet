@@ -36,6 +36,8 @@ pub type Forecast {
   beats_done: Size = 0,
   scenes_needed: Int,
 }
+  claim @paces.size == @drawers.size
+  claim every pace in @paces { pace.takes_time() }
 
 type Outlook { watched: List<Watched>, traffic: Traffic?, workload: Workload, beat: Size }
 
@@ -83,6 +85,7 @@ pub fn Forecast.covers(self, scene: Int) -> Bool {
 // works out any parts that are missing.
 pub fn Forecast.advance(edit self, scene: Int, on_slow: fn(Int)) {
   require scene >= @scene
+  claim scene < @next_turn
 
   @scene = scene
   while @next_turn <= scene {
@@ -105,6 +108,11 @@ pub fn Forecast.add(edit self, part: Part) {
   for turn in part.turns { @turns.push_back(turn) }
   @beats_done = part.end
   @find_next_turn()
+}
+
+// How long a console takes over the scene, if it starts at this pulse.
+pub fn Forecast.frames_needed(self, console: Int, started: Size) -> Int {
+  @drawers[console].frames_needed(@paces[console], started)
 }
 
 // Returns work that takes a console just as long as this scene does.

@@ -21,7 +21,11 @@ pub fn Pace.is_sure(self) -> Bool { @short >= line }
 
 pub fn Pace.fewest_frames(self) -> Int { @frames - Int(not @is_sure()) }
 
-pub type Drawer { pulse_period: Int, pixels_per_line: DrawingSpeed, patience: Patience }
+pub spec fn Pace.takes_time(self) -> Bool { @frames > 1 or (@frames == 1 and @short >= line) }
+
+type PulsePeriod = Int where it > line
+
+pub type Drawer { pulse_period: PulsePeriod, pixels_per_line: DrawingSpeed, patience: Patience }
 
 pub fn Drawer.new(show: Show, unit: Unit) -> Drawer {
   Drawer {
@@ -33,6 +37,7 @@ pub fn Drawer.new(show: Show, unit: Unit) -> Drawer {
 
 pub fn Drawer.pace(self, pixels: Int) -> Pace {
   require pixels > 0
+  claim result.takes_time()
 
   // The time is `lines * line`, which is divided in two steps so that it can't overflow.
   lines = pixels.ceil_div(@pixels_per_line)

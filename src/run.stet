@@ -16,7 +16,7 @@ const first_try = 256
 pub type Run {
   show: Show,
   pub readonly length: Int,
-  forecast: Forecast,
+  forecast: Forecast,  // The cruise goes on with a copy of its own.
   timing: Timing,
   wall: Wall,
   cruise: Cruise? = none,
@@ -48,7 +48,7 @@ fn Run.advance(edit self, frames: Int) {
     }
   }
 
-  if edit @cruise is some(cruise) { cruise.advance(frames, edit @forecast, edit @timing) }
+  if edit @cruise is some(cruise) { cruise.advance(frames, edit @timing) }
 }
 
 // Runs to a frame that's no earlier than the last one, and returns what the screens show in it.
@@ -67,7 +67,7 @@ pub fn Run.shot_at(edit self, frame: Size) -> Shot {
 pub fn Run.finish(take self) -> Outcome {
   @advance(@length)
   some(cruise) = edit @cruise else return outcome_of(@wall, @timing)
-  cruise.finish(@length, edit @forecast, edit @timing)
+  cruise.finish(@length, edit @timing)
   pulse = @length - 1 - cruise.lockstep.first_frame
   crystals = cruise.lockstep.orbits.map(orbit => Crystal {
     learned_error: orbit.learned_error_at(pulse),
