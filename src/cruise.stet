@@ -1,13 +1,18 @@
 // The wall once every beam has locked for good, a scene or many scenes at a time.
 //
 // No screen is out of step any more, so the ready signal only depends on how many frames each
-// drawing takes. These are src/ready.stet's rules for that case, put in terms of whole scenes.
+// drawing takes. It's proved to follow src/scenes.stet, which has the signal's rules for that case.
 // While no pace changes, the scenes are usually all alike, and the wall jumps over them.
+part proofs/cruise
+
 import parallel
 import ./forecast { Forecast, Part }
 import ./lockstep { Lockstep }
 import ./orbit { Orbit }
+import ./pace { Pace }
+import ./pll { line }
 import ./ready { Patience }
+import ./scenes { Seat, Standing }
 import ./timing { Timing }
 import ./wall { Wall }
 
@@ -47,6 +52,41 @@ pub type Cruise {
     @busy.has(console) or (member.is_lit and @forecast.paces[console].frames == 1)
   }
 
+  // A blanked screen gets a chance to come back within one scene more than the patience.
+  claim every member in @members { member.aims_ahead(@scene, @begun, @patience) }
+
+spec fn Member.aims_ahead(self, scene: Int, begun: Int, patience: Int) -> Bool {
+  if @is_lit { return @lead == 1 }
+  1 <= @lead <= patience + 1 and scene < @drawing <= scene + @lead and @started <= begun
+}
+
+spec fn Member.seat(self, scene: Int, begun: Int) -> Seat {
+  if @is_lit {
+    return Seat { is_lit: true, drawing: scene + 1, lead: 1, started: begun }
+  }
+
+  Seat { is_lit: false, drawing: @drawing, lead: @lead, started: @started }
+}
+
+spec fn Cruise.standing(self) -> Standing {
+  seats = @members.map(member => member.seat(@scene, @begun))
+  Standing { scene: @scene, begun: @begun, patience: @patience, seats }
+}
+
+// The frames that each console takes over its drawing, at the forecast's pace.
+spec fn needs_of(standing: Standing, forecast: Forecast) -> [Int] {
+  range_list(0, standing.seats.size).map(i => forecast.need(i, standing.seats[i].started))
+}
+
+// The wall some scenes on, while those paces hold.
+spec fn later(standing: Standing, forecast: Forecast, count: Int) -> Standing {
+  if count <= 0 { return standing }
+  before = later(standing, forecast, count - 1)
+  before.next(needs_of(before, forecast))
+}
+
+spec fn Cruise.needs(self) -> [Int] { needs_of(@standing(), @forecast) }
+
 // Takes over from a wall that has just changed its scene, if its beams all have orbits.
 pub fn Cruise.of(wall: Wall, forecast: Forecast) -> Cruise? {
   require wall.pulses > 0, wall.signal.waited == 0
@@ -80,6 +120,9 @@ pub fn Cruise.is_lit(self, console: Int) -> Bool { @members[console].is_lit }
 
 // Moves on to the scene that's shown from this pulse.
 pub fn Cruise.advance(edit self, pulse: Int, edit timing: Timing) {
+  // However slow a screen is, the scene at any pulse began no longer ago than the patience.
+  claim pulse - @begun <= @patience
+
   // No scene is shorter than a frame.
   last_scene = @scene + pulse - @begun
   if last_scene - @scene >= least_shared_frames and not @forecast.covers(last_scene) {
@@ -108,6 +151,11 @@ pub fn Cruise.advance(edit self, pulse: Int, edit timing: Timing) {
 // Returns whether it got to the pulse. It stops where the forecast does, unless it may work on
 // that.
 fn Cruise.follow(edit self, pulse: Int, edit timing: Timing, may_work: Bool) -> Bool {
+  // If it got there, the wall isn't frozen: its scene began no longer ago than the patience.
+  claim if result { pulse - @begun <= @patience }
+  claim if may_work { result }
+  claim if old @begun <= pulse { @begun <= pulse }
+
   while @begun < pulse {
     if not (may_work or @forecast.covers(@scene + 1)) { return false }
     @forecast.advance(@scene + 1, console => {
@@ -135,18 +183,54 @@ pub fn Cruise.finish(edit self, pulse: Int, edit timing: Timing) {
 
 // Moves on by one scene, unless that begins after `pulse`.
 fn Cruise.step(edit self, pulse: Int, edit timing: Timing) -> Bool {
+  spec was = (old self).standing()
+  spec needs = (old self).needs()
+
+  // It does just what the ready signal would.
+  claim result == (was.begun + was.frames(needs) <= pulse)
+  claim if result { @standing() == was.next(needs) } else { identical(self, old self) }
+
+  // The wall moves on by one scene, and has waited for no longer than the patience.
+  claim if result {
+    @scene == old @scene + 1 and 1 <= @begun - old @begun <= @patience + 1
+  }
+
+  // No screen shows a picture that it hasn't finished, and one that keeps up is never blanked.
+  claim if result {
+    every i, seat in was.seats {
+      (not @members[i].is_lit or (seat.drawing == @scene and seat.started + needs[i] <= @begun))
+        and (not seat.is_lit or @members[i].is_lit == (needs[i] <= @patience + 1))
+    }
+  }
+
   longest = @patience + 1
   var frames = 1
-  for console in @busy {
+  for at, console in @busy {
+    invariant 1 <= frames <= scenes.slowest(was.seats, needs, needs.size)
+    invariant every i in @busy[..at] {
+      if was.seats[i].is_lit { needs[i] <= frames }
+    }
+
     if @members[console].is_lit {
       frames = max(frames, @forecast.frames_needed(console, @begun))
     }
   }
 
   now = @begun + min(frames, longest)
+  prove now == was.begun + was.frames(needs)
   if now > pulse { return false }
 
-  for console in @busy {
+  for at, console in @busy {
+    invariant @members.size == old @members.size
+    invariant every i, member in @members {
+      if @busy[..at].has(i) {
+        member.seat(@scene + 1, now) == was.seats[i].next(needs[i], @scene + 1, now, @patience)
+          and member.aims_ahead(@scene + 1, now, @patience)
+      } else {
+        member == (old @members)[i]
+      }
+    }
+
     member = @members[console]
     if not member.is_lit and member.drawing > @scene + 1 { continue }
 
@@ -176,37 +260,70 @@ fn Cruise.step(edit self, pulse: Int, edit timing: Timing) -> Bool {
 
 // Moves on over scenes that all last as long and light or blank no screen, if any such are next.
 fn Cruise.jump(edit self, pulse: Int, edit timing: Timing) -> Bool {
+  proved require @begun <= pulse and @scene < @forecast.next_turn
+  spec was = (old self).standing()
+
+  // It ends up where going scene by scene would, and passes neither the pulse nor a change of pace.
+  claim @standing() == later(was, @forecast, @scene - old @scene)
+  claim @begun <= pulse and @scene < @forecast.next_turn and result == (@scene > old @scene)
+  claim if not result { identical(self, old self) }
+  claim every i, member in @members { member.is_lit == was.seats[i].is_lit }
+
   var frames = 1
-  for console in @busy {
+  for at, console in @busy {
+    invariant 1 <= frames <= min(@patience + 1, scenes.slowest(was.seats, @needs(), @members.size))
+    invariant every i in @busy[..at] {
+      if @members[i].is_lit { keeps_up(@forecast.paces[i], frames) }
+    }
+
     if not @members[console].is_lit { continue }
     pace = @forecast.paces[console]
     if not pace.is_sure() or pace.frames > @patience + 1 { return false }
     frames = max(frames, pace.frames)
   }
 
-  var scenes = @forecast.next_turn - @scene - 1
-  if i128(scenes) * i128(frames) > pulse - @begun { scenes = (pulse - @begun) / frames }
-  for console in @busy {
+  var count = @forecast.next_turn - @scene - 1
+  if i128(count) * i128(frames) > pulse - @begun { count = (pulse - @begun) / frames }
+  spec most = count
+  for at, console in @busy {
+    invariant 0 <= count <= most
+    invariant every i in @busy[..at] {
+      is_steady(was.seats[i], was, @forecast.paces[i], frames, count)
+    }
+
     member = @members[console]
     if not (member.is_lit or @is_stuck(console, frames)) {
-      scenes = min(scenes, member.drawing - @scene - 1)
+      count = min(count, member.drawing - @scene - 1)
     }
   }
 
-  if scenes == 0 { return false }
+  if count == 0 { return false }
 
-  for console in @busy {
+  prove count * frames <= pulse - @begun
+  proof steady_scenes(was, @forecast, frames, count)
+  for at, console in @busy {
+    invariant @members.size == old @members.size
+    invariant every i, member in @members {
+      if @busy[..at].has(i) {
+        member.seat(@scene + count, @begun + count * frames)
+            == seat_after(was.seats[i], was, frames, count)
+          and member.aims_ahead(@scene + count, @begun + count * frames, @patience)
+      } else {
+        member == (old @members)[i]
+      }
+    }
+
     edit member = @members[console]
     if member.is_lit {
-      timing.add_held(console, scenes * (@forecast.paces[console].frames - 1))
-    } else if member.drawing <= @scene + scenes {
-      last_try = @scene + scenes - (@scene + scenes - member.drawing) % member.lead
+      timing.add_held(console, count * (@forecast.paces[console].frames - 1))
+    } else if member.drawing <= @scene + count {
+      last_try = @scene + count - (@scene + count - member.drawing) % member.lead
       member.drawing = last_try + member.lead
       member.started = @begun + (last_try - @scene) * frames
     }
   }
 
-  (@scene, @begun) = (@scene + scenes, @begun + scenes * frames)
+  (@scene, @begun) = (@scene + count, @begun + count * frames)
   true
 }
 

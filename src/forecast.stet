@@ -111,7 +111,13 @@ pub fn Forecast.add(edit self, part: Part) {
 }
 
 // How long a console takes over the scene, if it starts at this pulse.
+pub spec fn Forecast.need(self, console: Int, started: Int) -> Int {
+  if 0 <= console < @paces.size { @drawers[console].need(@paces[console], started) } else { 1 }
+}
+
 pub fn Forecast.frames_needed(self, console: Int, started: Size) -> Int {
+  claim result == @need(console, started)
+
   @drawers[console].frames_needed(@paces[console], started)
 }
 

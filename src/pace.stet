@@ -63,7 +63,17 @@ pub fn Drawer.pace(self, pixels: Int) -> Pace {
 }
 
 // The frames for a drawing that starts this many pulses after the console was switched on.
+pub spec fn Drawer.need(self, pace: Pace, pulses: Int) -> Int {
+  opaque
+
+  claim result == pace.frames or (result == pace.frames - 1 and pace.short < line)
+
+  pace.frames - if (pulses * @pulse_period).floor_mod(line) >= pace.short { 1 } else { 0 }
+}
+
 pub fn Drawer.frames_needed(self, pace: Pace, pulses: Size) -> Int {
+  claim result == @need(pace, pulses)
+
   if pace.is_sure() { return pace.frames }
   into_line = pulses % line * (@pulse_period % line) % line
   pace.frames - Int(into_line >= pace.short)

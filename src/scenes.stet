@@ -13,7 +13,7 @@ pub spec data Seat { is_lit: Bool, drawing: Int, lead: Int, started: Int }
 pub spec data Standing { scene: Int, begun: Int, patience: Int, seats: List<Seat> }
 
 // The frames that the slowest lit console needs, of the first `count`.
-spec fn slowest(seats: [Seat], needs: [Int], count: Int) -> Int {
+pub spec fn slowest(seats: [Seat], needs: [Int], count: Int) -> Int {
   require 0 <= count <= seats.size, seats.size == needs.size
   claim result >= 1
   claim every i in 0..count {

@@ -29,6 +29,7 @@ pub type Wall {
   pub readonly pulses: Int = 0,
   pub readonly statuses: List<Status> = [],  // As of the latest pulse.
 }
+  claim every machine in @machines { machine.started <= @pulses }
 
 // Switches the consoles on, one pulse before the first frame.
 pub fn Wall.new(show: Show) -> Wall {
