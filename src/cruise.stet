@@ -85,12 +85,31 @@ spec fn later(standing: Standing, forecast: Forecast, count: Int) -> Standing {
   before.next(needs_of(before, forecast))
 }
 
+// Whether the report has just these screens down as lit.
+pub spec fn Cruise.is_noted_in(self, timing: Timing) -> Bool { are_noted(@members, timing) }
+
+spec fn are_noted(members: [Member], timing: Timing) -> Bool {
+  timing.totals.size == members.size
+    and every i, member in members { timing.totals[i].is_lit == member.is_lit }
+}
+
 spec fn Cruise.needs(self) -> [Int] { needs_of(@standing(), @forecast) }
 
 // Takes over from a wall that has just changed its scene, if its beams all have orbits.
 pub fn Cruise.of(wall: Wall, forecast: Forecast) -> Cruise? {
   require wall.pulses > 0, wall.signal.waited == 0
   require forecast.paces.size == wall.signal.members.size
+
+  // The scene and every screen carry on as they were.
+  claim if result is some(cruise) {
+    (cruise.scene, cruise.begun) == (wall.signal.scene, wall.pulses)
+      and cruise.patience == wall.signal.patience
+      and cruise.members.size == wall.signal.members.size
+      and every i, seat in cruise.standing().seats {
+        member = wall.signal.members[i]
+        (seat.is_lit, seat.drawing, seat.lead) == (member.is_lit(), member.drawing, member.lead)
+      }
+  }
 
   var orbits = List<Orbit>(), members = List<Member>(), busy = List<Int>()
   for console, member in wall.signal.members {
@@ -122,6 +141,7 @@ pub fn Cruise.is_lit(self, console: Int) -> Bool { @members[console].is_lit }
 pub fn Cruise.advance(edit self, pulse: Int, edit timing: Timing) {
   // However slow a screen is, the scene at any pulse began no longer ago than the patience.
   claim pulse - @begun <= @patience
+  claim if (old self).is_noted_in(old timing) { @is_noted_in(timing) }
 
   // No scene is shorter than a frame.
   last_scene = @scene + pulse - @begun
@@ -139,6 +159,8 @@ pub fn Cruise.advance(edit self, pulse: Int, edit timing: Timing) {
       parallel.Limits { items: parts_ahead },
       total: false,
       add: (_, part) => {
+        invariant if (old self).is_noted_in(old timing) { @is_noted_in(timing) }
+
         @forecast.add(part)
         @follow(pulse, edit timing, may_work: false)
       },
@@ -155,6 +177,7 @@ fn Cruise.follow(edit self, pulse: Int, edit timing: Timing, may_work: Bool) -> 
   claim if result { pulse - @begun <= @patience }
   claim if may_work { result }
   claim if old @begun <= pulse { @begun <= pulse }
+  claim if (old self).is_noted_in(old timing) { @is_noted_in(timing) }
 
   while @begun < pulse {
     if not (may_work or @forecast.covers(@scene + 1)) { return false }
@@ -203,6 +226,8 @@ fn Cruise.step(edit self, pulse: Int, edit timing: Timing) -> Bool {
     }
   }
 
+  claim if (old self).is_noted_in(old timing) { @is_noted_in(timing) }
+
   longest = @patience + 1
   var frames = 1
   for at, console in @busy {
@@ -222,6 +247,7 @@ fn Cruise.step(edit self, pulse: Int, edit timing: Timing) -> Bool {
 
   for at, console in @busy {
     invariant @members.size == old @members.size
+    invariant if (old self).is_noted_in(old timing) { are_noted(@members, timing) }
     invariant every i, member in @members {
       if @busy[..at].has(i) {
         member.seat(@scene + 1, now) == was.seats[i].next(needs[i], @scene + 1, now, @patience)
@@ -268,6 +294,7 @@ fn Cruise.jump(edit self, pulse: Int, edit timing: Timing) -> Bool {
   claim @begun <= pulse and @scene < @forecast.next_turn and result == (@scene > old @scene)
   claim if not result { identical(self, old self) }
   claim every i, member in @members { member.is_lit == was.seats[i].is_lit }
+  claim if (old self).is_noted_in(old timing) { @is_noted_in(timing) }
 
   var frames = 1
   for at, console in @busy {

@@ -22,6 +22,10 @@ pub type Run {
   cruise: Cruise? = none,
   next_try: Int = first_try,
 }
+  claim @timing.totals.size == @wall.signal.members.size
+
+  // The screens that the report has down as lit are the ones that the cruise has lit.
+  claim if @cruise is some(cruise) { cruise.is_noted_in(@timing) }
 
 // Starts a run of this many frames.
 pub fn Run.new(show: Show, length: Int, outages_to_keep: Size) -> Run {

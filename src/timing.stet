@@ -39,6 +39,9 @@ pub fn Timing.new(consoles: Size, outages_to_keep: Size) -> Timing {
 
 // Adds the frame that the wall has just reached.
 pub fn Timing.record(edit self, wall: Wall) {
+  claim @totals.size == old @totals.size
+  claim every i, member in wall.signal.members { @totals[i].is_lit == member.is_lit() }
+
   var earliest = Int.max_value(), latest = Int.min_value()
   for console, member in wall.signal.members {
     status = wall.statuses[console]
@@ -67,6 +70,9 @@ pub fn Timing.record(edit self, wall: Wall) {
 // Adds frames until there are this many. In all of them, every beam is in step and the same screens
 // are lit. The frames that they held the wall for are added separately.
 pub fn Timing.record_until(edit self, frames: Size, edit lockstep: Lockstep) {
+  claim @totals.size == old @totals.size
+  claim every i, totals in @totals { totals.is_lit == (old @totals)[i].is_lit }
+
   for console, edit totals in @totals {
     if totals.is_lit {
       totals.worst_skew = lockstep.worst_skew(console, @frames, frames, totals.worst_skew)
