@@ -1,3 +1,4 @@
+import ./plain_wall { PlainWall }
 import ./show { Unit }
 import ./shows { any_show }
 import ./work { Workload }
@@ -70,4 +71,53 @@ test "so it does for real shows, past the time when their skews repeat" {
   set_time_limit(120s)
   plan = Show { ..show.parse(each(dusk, busy)), patience: each(0, 3) }
   expect check(plan, 25_000, 997)
+}
+
+// Compares a run with a wall that scans every line, and returns whether it got to cruise.
+fn check_every_line(plan: Show, length: Int, interval: Int) -> Bool {
+  var run = Run.new(plan, length, 1 << 40), plain = PlainWall.new(plan)
+  for frame in 0..length {
+    plain.next_frame()
+    if frame % interval == 0 {
+      is_lit = plain.toys.map(toy => toy.is_lit)
+      expect run.shot_at(frame) == Shot { scene: plain.scene, is_lit }
+    }
+  }
+
+  cruised = run.cruise is not none
+  Outcome { scenes, crystals, timing } = run.finish()
+  expect scenes == plain.scene + 1 and timing.frames == length
+  expect timing.worst_spread == plain.worst_spread
+  expect timing.outages == plain.outages and timing.outage_count == plain.outages.size
+
+  lines = plan.screen.height + plan.screen.blank_lines
+  for i, toy in plain.toys {
+    totals = timing.totals[i]
+    expect crystals[i].stretches == toy.stretches
+    expect crystals[i].learned_error == (2 * toy.pll.period + lines) / (2 * lines) - 1_000_000
+    expect totals.first_lit == toy.first_lit and totals.worst_skew == toy.worst_skew
+    expect totals.held_wall == toy.held_wall and totals.blanked_late == toy.blanked_late
+    expect totals.blanked_out_of_step == toy.blanked_out_of_step
+  }
+
+  cruised
+}
+
+test "a run gives what a wall that scans every line does" (seed: u16, interval: Interval, end: u8) {
+  _ = check_every_line(any_show(seed), 2500 + Int(end), interval)
+}
+
+test "it matches that wall in many shows, both cruising and not" {
+  set_time_limit(120s)
+  var cruised = 0
+  for seed in 200..260 {
+    cruised += Int(check_every_line(any_show(seed), 2500 + seed, 1 + 41 * (seed % 4)))
+  }
+
+  expect 20 < cruised < 55
+}
+
+test "it matches that wall in a real show, with and without patience" {
+  set_time_limit(120s)
+  expect check_every_line(Show { ..show.parse(dusk), patience: each(0, 3) }, 3000, 7)
 }

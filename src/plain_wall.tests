@@ -1,0 +1,161 @@
+// A whole wall in which every console counts off every line, written from README.md. It shares only
+// the phase-locked loop and the shapes' motion with the real one.
+import ./area { Area }
+import ./beam { Stretches }
+import ./pll { Pll }
+import ./show { Screen, Show, Unit }
+import ./stage { Stage }
+import ./timing { Outage }
+
+const line = 1_000_000
+
+pub data Toy {
+  unit: Unit,
+  pll: Pll,
+  line_number: Int,
+  into_line: Int = 0,
+  blank_lines: Int,
+
+  is_lit: Bool = false,
+  drawing: Int = 0,
+  pixels_left: Int,
+  frames_spent: Int = 0,  // On that drawing, until it's finished.
+  lead: Int = 1,
+
+  stretches: Stretches = Stretches {},
+  first_lit: Int? = none,
+  worst_skew: Int = 0,
+  held_wall: Int = 0,
+  blanked_late: Int = 0,
+  blanked_out_of_step: Int = 0,
+}
+
+fn Toy.end_line(edit self, screen: Screen) {
+  @pixels_left -= @unit.pixels_per_line
+  @line_number += 1
+  if @line_number == screen.height {
+    stretch = @pll.stretch((screen.height + screen.blank_lines - 2) * line, @unit.max_stretch)
+    @blank_lines = screen.blank_lines + stretch
+    if stretch > 0 { @stretches.added += stretch } else { @stretches.dropped -= stretch }
+    @stretches.largest = max(@stretches.largest, stretch.abs())
+  } else if @line_number == screen.height + @blank_lines {
+    @pll.end_frame(@line_number * line)
+    @line_number = 0
+  }
+}
+
+fn Toy.scan_to_pulse(edit self, screen: Screen) {
+  if @pixels_left > 0 { @frames_spent += 1 }
+  @into_line += (screen.height + screen.blank_lines) * (line + @unit.clock_error_ppm)
+  while @into_line >= line {
+    @into_line -= line
+    @end_line(screen)
+  }
+
+  @pll.observe(@line_number * line + @into_line / 1000 * 1000)
+}
+
+fn Toy.lines_to_picture(self, screen: Screen) -> Int { screen.height + @blank_lines - @line_number }
+
+fn Toy.is_in_step(self, screen: Screen) -> Bool {
+  thousandths = 1000 * @lines_to_picture(screen) - @into_line / 1000
+  @line_number >= screen.height and 1000 <= thousandths <= 3000
+}
+
+fn Toy.skew(self, screen: Screen) -> Int {
+  (@lines_to_picture(screen) * line - @into_line) * line / (line + @unit.clock_error_ppm) - 2 * line
+}
+
+fn work(stage: Stage, screen: Screen, unit: Unit, scene: Int) -> Int {
+  var boxes = List<Area>()
+  stage.place(scene, edit boxes)
+  screen.width * screen.height + boxes.sum(box => {
+    columns = min(box.x + box.width, unit.x + screen.width) - max(box.x, unit.x)
+    rows = min(box.y + box.height, unit.y + screen.height) - max(box.y, unit.y)
+    max(columns, 0) * max(rows, 0)
+  })
+}
+
+pub data PlainWall {
+  show: Show,
+  stage: Stage,
+  toys: List<Toy>,
+  frame: Int = -1,
+  scene: Int = -1,
+  waited: Int = 0,
+  worst_spread: Int = 0,
+  outages: List<Outage> = [],
+}
+
+pub fn PlainWall.new(show: Show) -> PlainWall {
+  (stage, lines) = (show.stage(), show.screen.height + show.screen.blank_lines)
+  toys = show.consoles.map(unit => {
+    line_number = (unit.head_start_lines - 2).floor_mod(lines)
+    Toy {
+      unit,
+      pll: Pll.new(lines * line, line_number * line),
+      line_number,
+      blank_lines: show.screen.blank_lines,
+      pixels_left: work(stage, show.screen, unit, 0),
+    }
+  })
+
+  PlainWall { show, stage, toys }
+}
+
+pub fn PlainWall.next_frame(edit self) {
+  screen = @show.screen
+  @frame += 1
+  for edit toy in @toys { toy.scan_to_pulse(screen) }
+
+  holds = @toys.map(toy => toy.is_lit and toy.is_in_step(screen) and toy.pixels_left > 0)
+  if holds.has(true) and @waited < @show.patience {
+    @waited += 1
+    for i, edit toy in @toys { toy.held_wall += Int(holds[i]) }
+  } else {
+    (@scene, @waited) = (@scene + 1, 0)
+  }
+
+  for console in 0..@toys.size {
+    was_lit = @toys[console].is_lit
+    @choose_picture(console)
+    @count_frame(console, was_lit)
+  }
+
+  skews = @toys.filter(toy => toy.is_lit).map(toy => toy.skew(screen))
+  @worst_spread = max(@worst_spread, (skews.max() else 0) - (skews.min() else 0))
+}
+
+fn PlainWall.choose_picture(edit self, console: Int) {
+  edit toy = @toys[console]
+  if not toy.is_in_step(@show.screen) { toy.is_lit = false }
+  if toy.drawing != @scene { return }
+
+  has_drawn = toy.pixels_left <= 0
+  toy.is_lit = toy.is_in_step(@show.screen) and has_drawn and toy.frames_spent <= @show.patience + 1
+  if toy.is_lit { toy.lead = 1 }
+  if not has_drawn { toy.lead = min(2 * toy.lead, @show.patience + 1) }
+  (toy.drawing, toy.frames_spent) = (@scene + toy.lead, 0)
+  toy.pixels_left = work(@stage, @show.screen, toy.unit, toy.drawing)
+}
+
+fn PlainWall.count_frame(edit self, console: Int, was_lit: Bool) {
+  edit toy = @toys[console]
+  if toy.is_lit {
+    toy.first_lit = toy.first_lit else @frame
+    toy.worst_skew = max(toy.worst_skew, toy.skew(@show.screen).abs())
+    if not was_lit and @outages.find_last_where(outage => outage.console == console) is some(at) {
+      @outages[at].until = @frame
+    }
+  } else if toy.is_in_step(@show.screen) {
+    toy.blanked_late += 1
+    if was_lit {
+      @outages.push(Outage { console, cause: :late, from: @frame })
+    }
+  } else {
+    toy.blanked_out_of_step += 1
+    if was_lit {
+      @outages.push(Outage { console, cause: :out_of_step, from: @frame })
+    }
+  }
+}
