@@ -57,16 +57,21 @@ pub type Beam {
   // A frame is never stretched past the limit, and never cut so short that it loses a visible line.
   claim -@limit <= @stretch <= @limit and @raster.blank_lines + @stretch >= 1
   claim @raster.has_lines_to_drop(@limit) and @raster.has_time_for_picture(@error)
+  claim 0 <= @stretches.largest <= @limit
   claim 0 <= @position < (@raster.total_lines() + @stretch) * line
 
 // Switches a console on at a pulse, with its beam `head_start` lines ahead of where it should be.
 pub fn Beam.new(raster: Raster, error: Ppm, limit: Limit, head_start: Int) -> Beam {
   require raster.has_lines_to_drop(limit), raster.has_time_for_picture(error)
-  claim result.raster == raster and result.limit == limit
+  claim result.raster == raster and result.error == error and result.limit == limit
 
   total = raster.total_lines()
   position = (head_start.floor_mod(total) - lead_lines).floor_mod(total) * line
   Beam { raster, error, limit, position, pll: Pll.new(total * line, position) }
+}
+
+pub spec fn Beam.is_built_like(self, other: Beam) -> Bool {
+  @raster == other.raster and @error == other.error and @limit == other.limit
 }
 
 fn Beam.picture_end(self) -> Int { @raster.visible_lines * line }
@@ -76,7 +81,7 @@ fn Beam.frame_end(self) -> Int { (@raster.total_lines() + @stretch) * line }
 // Runs until the next pulse, and returns how many lines ended on the way.
 pub fn Beam.run_to_pulse(edit self) -> Int {
   claim terminates
-  claim @raster == old @raster and @limit == old @limit
+  claim @is_built_like(old self)
 
   var time_left = @raster.pulse_period(@error)
   lines = (@position % line + time_left) / line
@@ -95,7 +100,7 @@ pub fn Beam.run_to_pulse(edit self) -> Int {
 fn Beam.jump(edit self, time: Int) -> Int {
   require time > 0
   claim 0 < result <= time
-  claim @raster == old @raster and @limit == old @limit
+  claim @is_built_like(old self)
 
   // The beam skips nothing and repeats nothing. It only goes back to the top from the very end of
   // the blank interval, whose length is settled as that interval begins.

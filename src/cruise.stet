@@ -34,7 +34,7 @@ pub type Cruise {
   pub readonly lockstep: Lockstep,
   pub readonly scene: Int,
   begun: Int,  // When that scene was first shown.
-  patience: Patience,
+  pub readonly patience: Patience,
   members: List<Member>,
   forecast: Forecast,
 
@@ -93,6 +93,10 @@ spec fn are_noted(members: [Member], timing: Timing) -> Bool {
     and every i, member in members { timing.totals[i].is_lit == member.is_lit }
 }
 
+pub spec fn Cruise.is_built_like(self, other: Cruise) -> Bool {
+  @patience == other.patience and @lockstep.orbits == other.lockstep.orbits
+}
+
 spec fn Cruise.needs(self) -> [Int] { needs_of(@standing(), @forecast) }
 
 // Takes over from a wall that has just changed its scene, if its beams all have orbits.
@@ -109,6 +113,10 @@ pub fn Cruise.of(wall: Wall, forecast: Forecast) -> Cruise? {
         member = wall.signal.members[i]
         (seat.is_lit, seat.drawing, seat.lead) == (member.is_lit(), member.drawing, member.lead)
       }
+  }
+
+  claim if result is some(cruise) {
+    cruise.lockstep.orbits.map(orbit => orbit.beam) == wall.machines.map(machine => machine.beam)
   }
 
   var orbits = List<Orbit>(), members = List<Member>(), busy = List<Int>()
@@ -141,6 +149,7 @@ pub fn Cruise.is_lit(self, console: Int) -> Bool { @members[console].is_lit }
 pub fn Cruise.advance(edit self, pulse: Int, edit timing: Timing) {
   // However slow a screen is, the scene at any pulse began no longer ago than the patience.
   claim pulse - @begun <= @patience
+  claim @is_built_like(old self)
   claim if (old self).is_noted_in(old timing) { @is_noted_in(timing) }
 
   // No scene is shorter than a frame.
@@ -159,6 +168,7 @@ pub fn Cruise.advance(edit self, pulse: Int, edit timing: Timing) {
       parallel.Limits { items: parts_ahead },
       total: false,
       add: (_, part) => {
+        invariant @is_built_like(old self)
         invariant if (old self).is_noted_in(old timing) { @is_noted_in(timing) }
 
         @forecast.add(part)
@@ -176,6 +186,7 @@ fn Cruise.follow(edit self, pulse: Int, edit timing: Timing, may_work: Bool) -> 
   // If it got there, the wall isn't frozen: its scene began no longer ago than the patience.
   claim if result { pulse - @begun <= @patience }
   claim if may_work { result }
+  claim @is_built_like(old self)
   claim if old @begun <= pulse { @begun <= pulse }
   claim if (old self).is_noted_in(old timing) { @is_noted_in(timing) }
 

@@ -40,6 +40,8 @@ pub type Orbit {
 
 // Returns none unless the beam, which is at a pulse, is sure to follow the formula from now on.
 pub fn Orbit.of(beam: Beam) -> Orbit? {
+  claim if result is some(orbit) { orbit.beam == beam }
+
   if not beam.is_in_step() { return none }
   var errors = try errors_of(beam), offsets = [u32(0); lanes]
   (lap, step) = (errors.size, beam.drift().floor_mod(line))

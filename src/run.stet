@@ -24,6 +24,14 @@ pub type Run {
 }
   claim @timing.totals.size == @wall.signal.members.size
 
+  // The show's numbers reach the wall and the cruise, and stay as they are.
+  claim @wall.is_built_for(@show)
+  claim if @cruise is some(cruise) {
+    cruise.patience == @show.patience
+      and cruise.lockstep.orbits.size == @show.consoles.size
+      and every i, orbit in cruise.lockstep.orbits { @show.has_beam(@show.consoles[i], orbit.beam) }
+  }
+
   // The screens that the report has down as lit are the ones that the cruise has lit.
   claim if @cruise is some(cruise) { cruise.is_noted_in(@timing) }
 

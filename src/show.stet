@@ -1,7 +1,7 @@
 // The show file, which describes the consoles and the shapes in JSON.
 import json { Json }
 import ./area { Area, Extent, max_extent }
-import ./beam { BlankLines, Limit, Ppm, Raster }
+import ./beam { Beam, BlankLines, Limit, Ppm, Raster }
 import ./color { Color, black }
 import ./ready { Patience }
 import ./stage { PulseRate, Shape, Stage }
@@ -42,6 +42,14 @@ pub fn Show.area_of(self, unit: Unit) -> Area {
   claim result.y == unit.y and result.height == @screen.height
 
   Area { x: unit.x, y: unit.y, width: @screen.width, height: @screen.height }
+}
+
+// Whether a beam has the screen's lines, and this console's crystal and limit.
+pub spec fn Show.has_beam(self, unit: Unit, beam: Beam) -> Bool {
+  beam.raster.visible_lines == @screen.height
+    and beam.raster.blank_lines == @screen.blank_lines
+    and beam.error == unit.clock_error_ppm
+    and beam.limit == unit.max_stretch
 }
 
 // The wall reaches from the origin to the far edges of the screens.

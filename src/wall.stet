@@ -16,8 +16,15 @@ pub type Machine {
   started: Int = 0,  // The pulse at which it began that scene.
 }
 
+spec fn Machine.status(self) -> Status {
+  Status { is_in_step: @beam.is_in_step(), has_drawn: @pixels_left == 0 }
+}
+
 // Runs until the next pulse. A console draws its share of pixels in each line, visible or blank.
 fn Machine.run_to_pulse(edit self) -> Status {
+  claim result == @status() and @beam.is_built_like(old @beam)
+  claim self == Machine { ..old self, beam: @beam, pixels_left: @pixels_left }
+
   lines = @beam.run_to_pulse()
   @pixels_left = max(@pixels_left - lines * @pixels_per_line, 0)
   Status { is_in_step: @beam.is_in_step(), has_drawn: @pixels_left == 0 }
@@ -29,10 +36,29 @@ pub type Wall {
   pub readonly pulses: Int = 0,
   pub readonly statuses: List<Status> = [],  // As of the latest pulse.
 }
+  claim @machines.size == @signal.members.size
   claim every machine in @machines { machine.started <= @pulses }
+
+  // A screen is only lit while its own beam is in step.
+  claim every i, member in @signal.members {
+    if member.is_lit() { @machines[i].beam.is_in_step() }
+  }
+
+// Whether the wall has the show's patience, and each console has its own numbers from the show.
+pub spec fn Wall.is_built_for(self, show: Show) -> Bool {
+  @signal.patience == show.patience
+    and @machines.size == show.consoles.size
+    and every i, unit in show.consoles {
+      show.has_beam(unit, @machines[i].beam)
+        and @machines[i].pixels_per_line == unit.pixels_per_line
+        and @machines[i].screen == show.area_of(unit)
+    }
+}
 
 // Switches the consoles on, one pulse before the first frame.
 pub fn Wall.new(show: Show) -> Wall {
+  claim result.is_built_for(show)
+
   raster = show.screen.raster()
   Wall {
     machines: show.consoles.map(unit => Machine {
@@ -47,6 +73,33 @@ pub fn Wall.new(show: Show) -> Wall {
 // Runs to the next pulse, which settles what each screen shows in the frame that follows it.
 // `pixels_for` gives the work for a console, its screen and a scene.
 pub fn Wall.next_frame(edit self, pixels_for: fn(Int, Area, Int) -> Int) {
+  claim every show: Show {
+    if (old self).is_built_for(show) { @is_built_for(show) }
+  }
+
+  // The signal hears each console's own state, about the scene that it was told to draw.
+  claim @statuses == @machines.map(machine => machine.status())
+  claim every i, machine in @machines { machine.drawing == (old @signal).members[i].drawing }
+
+  // A lit screen only changes to a picture of which its console has drawn every pixel.
+  claim every i, member in @signal.members {
+    if member.is_lit() and member.shown != (old @signal).members[i].shown {
+      member.shown == @machines[i].drawing and @machines[i].pixels_left == 0
+    }
+  }
+
+  // The wall only waits for a lit console that has pixels left, and that's all that blanks one
+  // whose beam is in step, once the patience has run out.
+  claim (@signal.scene == old @signal.scene)
+    == (old @signal.waited < @signal.patience
+      and any i in 0..@machines.size { (old @signal).members[i].holds_wire(@machines[i].status()) })
+  claim every i, machine in @machines {
+    if (old @signal).members[i].is_lit() and machine.beam.is_in_step() {
+      @signal.members[i].is_lit()
+        == (machine.pixels_left == 0 or old @signal.waited < @signal.patience)
+    }
+  }
+
   @statuses.clear()
   for i, edit machine in @machines {
     scene = @signal.members[i].drawing
