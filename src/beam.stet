@@ -3,7 +3,7 @@
 // Time is kept by the console's own crystal, in millionths of a line. A crystal that's off by some
 // parts per million sees exactly that many more of them for each line between two pulses, so the
 // drift has no rounding error to build up.
-import ./pll { Pll, line }
+import ./pll { Guess, Pll, largest_error, line }
 
 // A beam is in step if its picture starts this many lines after the pulse, give or take the
 // tolerance. Adding whole lines can bring it within half a line.
@@ -39,6 +39,12 @@ pub fn Raster.has_lines_to_drop(self, limit: Limit) -> Bool { limit < @blank_lin
 // What a beam has done to its blank intervals so far.
 pub data Stretches { added: Int = 0, dropped: Int = 0, largest: Int = 0 }
 
+pub spec fn Stretches.has_recorded(self, before: Stretches, stretch: Int) -> Bool {
+  @added == before.added + max(stretch, 0)
+    and @dropped == before.dropped + max(-stretch, 0)
+    and @largest == max(before.largest, stretch.abs())
+}
+
 fn Stretches.record(edit self, stretch: Int) {
   @added += max(stretch, 0)
   @dropped += max(-stretch, 0)
@@ -63,6 +69,7 @@ pub type Beam {
 // Switches a console on at a pulse, with its beam `head_start` lines ahead of where it should be.
 pub fn Beam.new(raster: Raster, error: Ppm, limit: Limit, head_start: Int) -> Beam {
   require raster.has_lines_to_drop(limit), raster.has_time_for_picture(error)
+  claim result.is_tracking()
   claim result.raster == raster and result.error == error and result.limit == limit
 
   total = raster.total_lines()
@@ -78,20 +85,83 @@ fn Beam.picture_end(self) -> Int { @raster.visible_lines * line }
 
 fn Beam.frame_end(self) -> Int { (@raster.total_lines() + @stretch) * line }
 
+// How far out the loop is, for a beam that's at a pulse.
+pub spec fn Beam.guess(self) -> Guess {
+  @pll.guess(@position + @raster.pulse_period(@error), @raster.pulse_period(@error))
+}
+
+pub spec fn Beam.is_tracking(self) -> Bool { @guess().is_stable() }
+
+// Whether it's in step, at a pulse after the one that switched it on.
+pub spec fn Beam.has_locked(self) -> Bool { @is_tracking() and @guess().gear > 0 and @is_in_step() }
+
+// What such a beam adds to its next frame, and the wait that this leaves at the next pulse.
+pub spec fn Beam.next_stretch(self) -> Int {
+  wanted = lead_lines * line - @wait() + @drift() + @guess().pulse
+  (wanted + line / 2).floor_div(line).clamp(-@limit, @limit)
+}
+
+pub spec fn Beam.next_wait(self) -> Int { @wait() + @next_stretch() * line - @drift() }
+
+// Whether a wait is as near to `lead_lines` as adding whole lines is sure to bring it.
+pub spec fn is_centered(wait: Int) -> Bool {
+  (wait - lead_lines * line).abs() <= line / 2 + largest_error
+}
+
 // Runs until the next pulse, and returns how many lines ended on the way.
 pub fn Beam.run_to_pulse(edit self) -> Int {
   claim terminates
   claim @is_built_like(old self)
+  spec was = old self
+  spec period = was.raster.pulse_period(was.error)
+
+  // The loop's errors depend on nothing but the rounding, and stay small for good.
+  claim @position % line == (was.position + period) % line
+  claim @guess() == was.guess().next(@position % cycle)
+  claim if was.is_tracking() { @is_tracking() }
+
+  // A locked beam scans one whole picture, and is in the next blank interval at the next pulse.
+  spec is_regular = was.has_locked() and was.next_wait() > 0
+  claim if is_regular {
+    @wait() == was.next_wait()
+      and @position >= @picture_end()
+      and @stretches.has_recorded(was.stretches, was.next_stretch())
+  }
+
+  // If its limit covers its drift, it stays in step. It gains on the pulse by all that the limit
+  // has to spare until it's centered, and so never leaves a true line of it once it's there.
+  spec spare = was.limit * line - was.drift().abs()
+  claim if was.has_locked() and spare >= 0 {
+    @has_locked()
+      and (is_centered(@wait())
+        or (not is_centered(was.wait())
+          and (@wait() - lead_lines * line).abs()
+            <= (was.wait() - lead_lines * line).abs() - spare))
+      and (was.skew().abs() > line or @skew().abs() <= line)
+  }
 
   var time_left = @raster.pulse_period(@error)
   lines = (@position % line + time_left) / line
+  proof if was.has_locked() { aims_at_the_next_pulse(was) }
   while time_left > 0 {
+    invariant time_left >= 0 and (@position + time_left) % line == (was.position + period) % line
+    invariant @pll.guess(@position + time_left, period) == was.guess()
+    invariant if is_regular {
+      (self == was and time_left == period)
+        or (@position == 0 and time_left == period - was.wait() and @stretches == was.stretches)
+        or (@position >= @picture_end()
+          and @position + time_left == period - was.wait()
+          and @stretch == was.next_stretch()
+          and @stretches.has_recorded(was.stretches, @stretch))
+    }
+
     decreases time_left
 
     time_left -= @jump(time_left)
   }
 
   @pll.observe(@measured_position())
+  proof if was.is_tracking() { pll.stays_stable(was.guess(), @position % cycle) }
   lines
 }
 
@@ -149,9 +219,18 @@ pub fn Beam.is_in_step(self) -> Bool {
 pub fn Beam.wait(self) -> Int { @frame_end() - @position }
 
 // For a beam that's in step at a pulse, how late its picture starts, in millionths of a true line.
-pub fn Beam.skew(self) -> Int { @skew_of(@wait()) }
+pub fn Beam.skew(self) -> Int {
+  // In step is within one of the console's own lines, which a slow crystal makes longer.
+  claim if @is_in_step() { 3 * result.abs() <= 4 * line }
 
-pub fn Beam.skew_of(self, wait: Int) -> Int { wait * line / (line + @error) - lead_lines * line }
+  @skew_of(@wait())
+}
+
+pub fn Beam.skew_of(self, wait: Int) -> Int {
+  claim if is_centered(wait) { result.abs() < line }
+
+  wait * line / (line + @error) - lead_lines * line
+}
 
 // The time that the crystal gains in a frame.
 pub fn Beam.drift(self) -> Int { @raster.total_lines() * @error }
@@ -165,3 +244,12 @@ pub fn Beam.learned_error(self) -> Int {
 // Whether the limit is more than the lines that the crystal gains or loses in a frame. If it isn't,
 // the loop has nothing left to pull the beam into step with.
 pub fn Beam.can_lock(self) -> Bool { @drift().abs() < @limit * line }
+
+// A locked beam is never so far out that the loop would take the other way around.
+proof fn aims_at_the_next_pulse(beam: Beam) {
+  require beam.has_locked()
+  claim (lead_lines * line - beam.wait() + beam.drift() + beam.guess().pulse).abs()
+    < beam.pll.period / 2
+
+  prove 10 * beam.drift().abs() <= beam.raster.total_lines() * line
+}

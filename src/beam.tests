@@ -110,3 +110,48 @@ test "a limit that only just covers the drift is enough, even with the shortest 
 
   expect not Beam.new(raster, 10_000, 1, 0).can_lock()
 }
+
+test "a slow crystal can be lit a little over a true line out, until it has been pulled in" {
+  (visible_lines, error, limit, head_start, hundredths) =
+    each((480, -3697, 2, 400, 101), (8, -56_316, 1, 12, 111))
+  var beam = Beam.new(Raster { visible_lines, blank_lines: 8 }, error, limit, head_start)
+  while not beam.is_in_step() { _ = beam.run_to_pulse() }
+  expect (beam.skew() + 5000) / 10_000 == hundredths
+  for _ in 0..2000 {
+    before = beam.skew()
+    _ = beam.run_to_pulse()
+    expect beam.is_in_step() and (beam.skew().abs() <= line or 0 < beam.skew() < before)
+  }
+
+  expect beam.skew().abs() < line
+}
+
+type Visible = Int where 1 <= it <= 600
+type Blank = Int where 4 <= it <= 70
+type Spare = Int where 0 <= it <= 2
+
+test "on any raster, it locks as soon as what its limit has to spare allows" (
+  visible_lines: Visible,
+  blank_lines: Blank,
+  error: Ppm,
+  extra: Spare,
+  head_start: Int,
+) {
+  raster = Raster { visible_lines, blank_lines }
+  var ppm = error
+  while not raster.has_time_for_picture(ppm) { ppm /= 2 }
+  drift = raster.total_lines() * ppm.abs()
+  limit = min(drift / line + 1 + extra, blank_lines - 1)
+  spare = limit * line - drift
+  if spare <= 0 { return }
+
+  // It has at most half a frame to make up.
+  var beam = Beam.new(raster, ppm, limit, head_start)
+  frames = (raster.total_lines() * line / 2).ceil_div(spare)
+  if frames > 200_000 { return }
+  for _ in 0..frames + 4 { _ = beam.run_to_pulse() }
+  for _ in 0..50 {
+    _ = beam.run_to_pulse()
+    expect beam.is_in_step() and beam.skew().abs() < line
+  }
+}

@@ -19,6 +19,49 @@ pub type Pll {
   gear: Gear = 0,
 }
 
+// How far a loop's next pulse and its period are from the true ones.
+pub spec data Guess { pulse: Int, period: Int, gear: Int }
+
+pub spec fn Pll.guess(self, true_pulse: Int, true_period: Int) -> Guess {
+  Guess { pulse: @next_pulse - true_pulse, period: @period - true_period, gear: @gear }
+}
+
+// The next guess, after a pulse whose time was rounded down by this much.
+pub spec fn Guess.next(self, rounding: Int) -> Guess {
+  miss = -rounding - @pulse
+  (to_phase, to_period) = match @gear {
+    0 => (miss, miss)
+    1 => (miss.floor_div(2), miss.floor_div(4))
+    2 => (miss.floor_div(4), miss.floor_div(16))
+    else => (miss.floor_div(8), miss.floor_div(64))
+  }
+
+  period = @period + to_period
+  Guess { pulse: @pulse + to_phase + period, period, gear: min(@gear + 1, top_gear) }
+}
+
+// Once a loop has timed one period, it's never out by more than this. Real errors are a few
+// thousand.
+pub const largest_error = 30_000
+
+// In top gear the two errors spiral inward, and never leave this hexagon.
+pub spec fn Guess.is_stable(self) -> Bool {
+  match @gear {
+    0 => @pulse == @period
+    1 => @pulse.abs() <= 2000 and @period.abs() <= 1000
+    2 => @pulse.abs() <= 4000 and @period.abs() <= 1800
+    else => @gear == top_gear
+      and @pulse.abs() <= largest_error
+      and @period.abs() <= 4000
+      and (8 * @period - @pulse).abs() <= largest_error
+  }
+}
+
+pub proof fn stays_stable(guess: Guess, rounding: Int) {
+  require guess.is_stable(), 0 <= rounding < line / 1000
+  claim guess.next(rounding).is_stable()
+}
+
 // Starts a loop that has just seen its first pulse, and takes its crystal to be exact.
 pub fn Pll.new(nominal_period: Int, first_pulse: Int) -> Pll {
   Pll { period: nominal_period, next_pulse: first_pulse + nominal_period }
@@ -39,6 +82,9 @@ pub fn Pll.end_frame(edit self, length: Int) { @next_pulse -= length }
 // pulse would fall if the frame needed neither.
 pub fn Pll.stretch(self, aim: Int, limit: Size) -> Int {
   claim -limit <= result <= limit
+  claim if (@next_pulse - aim).abs() < @period / 2 {
+    result == (@next_pulse - aim + line / 2).floor_div(line).clamp(-limit, limit)
+  }
 
   // Any pulse will do, so go the shorter way around.
   half = @period / 2

@@ -23,6 +23,7 @@ spec fn Machine.status(self) -> Status {
 // Runs until the next pulse. A console draws its share of pixels in each line, visible or blank.
 fn Machine.run_to_pulse(edit self) -> Status {
   claim result == @status() and @beam.is_built_like(old @beam)
+  claim if (old @beam).is_tracking() { @beam.is_tracking() }
   claim self == Machine { ..old self, beam: @beam, pixels_left: @pixels_left }
 
   lines = @beam.run_to_pulse()
@@ -38,6 +39,7 @@ pub type Wall {
 }
   claim @machines.size == @signal.members.size
   claim every machine in @machines { machine.started <= @pulses }
+  claim every machine in @machines { machine.beam.is_tracking() }
 
   // A screen is only lit while its own beam is in step.
   claim every i, member in @signal.members {
