@@ -4,8 +4,10 @@
 // depends on how the pulse's time is rounded, which repeats, and so in the end the errors do too.
 // Once they're small and the limit never binds, each frame ends on the line that's nearest to
 // `lead_lines` after the predicted pulse, whatever the frames before it did.
-import ./beam { Beam, Stretches, lead_lines, measured }
-import ./pll { line }
+part proofs/orbit
+
+import ./beam { Beam, Stretches, is_centered, lead_lines, measured }
+import ./pll { Guess, largest_error, line }
 
 // The rounding repeats after this many pulses, and the errors within a few such rounds.
 pub const round = 1000
@@ -13,9 +15,6 @@ const most_rounds = 6
 
 // How many pulses a vector takes.
 pub const lanes = 16
-
-// Real errors are a few thousand. These are small enough to keep the beam in step.
-const largest_error = 30_000
 
 // With no error, a pulse is at most this long before its frame ends, and more than a line less.
 const longest_wait = lead_lines * line + line / 2
@@ -32,41 +31,96 @@ pub type Orbit {
   step: Int,
   offsets: [u32; lanes],  // From a row's first phase to each of the others.
 
+  stretch: StretchRange,
+
   // The skews repeat after this many pulses. They stay within these two, and reach both.
   pub readonly period: Int,
   pub readonly earliest: Int = 0,
   pub readonly latest: Int = 0,
 }
+  claim @lap > 0 and @lap % round == 0 and @errors.size == @lap + lanes
+  claim every error in @errors { -largest_error <= error <= largest_error }
+  claim 0 <= @phase < line and @step == @beam.drift().floor_mod(line)
+  claim every k in 0..lanes { @offsets[k] == k * @step % line }
+  claim @beam.has_locked() and @beam.wait() == @wait_at(0)
+  claim is_lap(@beam, @errors[..@lap])
+  claim @stretch.suits(@beam) and @stretch.covers(@beam, @errors[..@lap])
+
+// The lines that a frame may add, or drop if they're negative.
+data StretchRange { fewest: Int, most: Int }
+
+// The formula. The loop aims for this time, and whole lines bring the frame's end as near as they
+// can.
+spec fn Orbit.aim(self, pulse: Int) -> Int { @phase + pulse * @beam.drift() + @error_at(pulse) }
+
+spec fn Orbit.error_at(self, pulse: Int) -> Int { @errors[pulse.floor_mod(@lap)] }
+
+pub spec fn Orbit.wait_at(self, pulse: Int) -> Int {
+  longest_wait + @error_at(pulse) - @aim(pulse).floor_mod(line)
+}
+
+// The lines that are added between two pulses, less those that are dropped.
+pub spec fn Orbit.lines_added(self, from: Int, to: Int) -> Int {
+  @aim(to).floor_div(line) - @aim(from).floor_div(line)
+}
+
+// Rules 1 and 6 hold of the formula at every pulse.
+pub proof fn keeps_the_rules(orbit: Orbit, pulse: Size) {
+  spec stretch = orbit.lines_added(pulse, pulse + 1)
+  claim stretch.abs() <= orbit.beam.limit and orbit.beam.raster.blank_lines + stretch > lead_lines
+  claim is_centered(orbit.wait_at(pulse))
+
+  stretch_is_in_range(orbit, pulse)
+}
 
 // Returns none unless the beam, which is at a pulse, is sure to follow the formula from now on.
 pub fn Orbit.of(beam: Beam) -> Orbit? {
+  proved require beam.is_tracking()
   claim if result is some(orbit) { orbit.beam == beam }
 
   if not beam.is_in_step() { return none }
   var errors = try errors_of(beam), offsets = [u32(0); lanes]
   (lap, step) = (errors.size, beam.drift().floor_mod(line))
+  phase = (beam.position + longest_wait) % line
+  if wait_for(phase, errors[0]) != beam.wait() { return none }
+  stretch = try stretch_range(beam, errors)
+
+  spec one_lap = errors
   errors.grow_by(lanes, 0)
+  prove errors[..lap] == one_lap
   for k in 0..lanes { offsets[k] = u32(k * step % line) }
   var orbit = Orbit {
     beam,
     lap,
     errors,
-    phase: (beam.position + longest_wait) % line,
+    phase,
     step,
     offsets,
+    stretch,
     period: lap * (line / (lap * step).gcd(line)),
   }
 
-  if orbit.wait(0) != beam.wait() or not orbit.stretches_freely() { return none }
   (orbit.earliest, orbit.latest) = orbit.skew_range()
   orbit
 }
 
 // Runs a copy of the loop until it's back as it started, if it ever is.
 fn errors_of(beam: Beam) -> List<i16>? {
+  claim if result is some(errors) {
+    is_lap(beam, errors)
+      and errors.size % round == 0
+      and beam.guess().gear > 0
+      and every error in errors { -largest_error <= error <= largest_error }
+  }
+
   var pll = beam.pll, errors: List<i16> = [0]
   period = beam.raster.pulse_period(beam.error)
   for pulse in 1..=most_rounds * round {
+    invariant errors.size == pulse
+    invariant pll.guess(beam.position + period, period) == guess_at(beam, pulse - 1)
+    invariant every i in 1..pulse { errors[i] == guess_at(beam, i - 1).pulse }
+    invariant every error in errors { -largest_error <= error <= largest_error }
+
     error = pll.next_pulse - (beam.position + period)
     if error.abs() > largest_error { return none }
     errors.push(i16(error))
@@ -82,19 +136,25 @@ fn errors_of(beam: Beam) -> List<i16>? {
   none
 }
 
-// Whether every stretch is within the limit and leaves the pulse in the blank interval. So that
-// they can be added up, they also have to be one of two neighboring numbers.
-fn Orbit.stretches_freely(self) -> Bool {
-  var least = Int.max_value(), most = Int.min_value(), before = @errors[@lap - 1]
-  for error in @errors[..@lap] {
-    gain = @beam.drift() + error - before
+// Returns none unless every stretch is within the limit and leaves the pulse in the blank interval.
+// So that they can be added up, they also have to be one of two neighboring numbers.
+fn stretch_range(beam: Beam, errors: [i16]) -> StretchRange? {
+  claim if result is some(range) { range.suits(beam) and range.covers(beam, errors) }
+
+  var least = Int.max_value(), most = Int.min_value(), before = errors[errors.size - 1]
+  for at, error in errors {
+    invariant before == error_before(errors, at)
+    invariant every i in 0..at { least <= gain_at(beam, errors, i) <= most }
+
+    gain = beam.drift() + error - before
     (least, most, before) = (min(least, gain), max(most, gain), error)
   }
 
-  (fewest_lines, most_lines) = (least.floor_div(line), most.ceil_div(line))
-  most_lines - fewest_lines <= 1
-    and max(-fewest_lines, most_lines) <= @beam.limit
-    and @beam.raster.blank_lines + fewest_lines > lead_lines
+  range = StretchRange { fewest: least.floor_div(line), most: most.ceil_div(line) }
+  is_free = range.most - range.fewest <= 1
+    and max(-range.fewest, range.most) <= beam.limit
+    and beam.raster.blank_lines + range.fewest > lead_lines
+  if is_free { range } else { none }
 }
 
 // The pulses that share an error take every phase that's a multiple of some spacing from the first.
@@ -109,12 +169,21 @@ fn Orbit.skew_range(self) -> (Int, Int) {
   (@beam.skew_of(shortest), @beam.skew_of(longest))
 }
 
-fn Orbit.phase_at(self, pulse: Size) -> Int { (@phase + pulse % line * @step) % line }
+fn Orbit.phase_at(self, pulse: Size) -> Int {
+  claim result == (@phase + pulse * @beam.drift()).floor_mod(line)
+
+  (@phase + pulse % line * @step) % line
+}
+
+fn wait_for(phase: Int, error: i16) -> Int {
+  longest_wait + Int(error) - (phase + error).floor_mod(line)
+}
 
 // The time from a pulse to the end of its frame.
 fn Orbit.wait(self, pulse: Size) -> Int {
-  error = @errors[pulse % @lap]
-  longest_wait + Int(error) - (@phase_at(pulse) + error).floor_mod(line)
+  claim result == @wait_at(pulse)
+
+  wait_for(@phase_at(pulse), @errors[pulse % @lap])
 }
 
 // Calls `visit` with the waits of the pulses from this one on, a row at a time, and how many came
@@ -194,8 +263,20 @@ pub fn Orbit.stretches_at(self, pulse: Size) -> Stretches {
   }
 }
 
-pub fn Orbit.learned_error_at(self, pulse: Size) -> Int {
+pub fn Orbit.learned_error_at(self, pulse: Size) -> Int { @beam_at(pulse % @lap).learned_error() }
+
+// Runs the beam itself to this pulse.
+fn Orbit.beam_at(self, pulse: Size) -> Beam {
+  // However long it runs, it's in step, and just where the formula says.
+  claim result.is_in_step() and result.wait() == @wait_at(pulse)
+
   var beam = @beam
-  for _ in 0..pulse % @lap { _ = beam.run_to_pulse() }
-  beam.learned_error()
+  for done in 0..pulse {
+    invariant @describes(beam, done)
+
+    proof next_pulse(self, beam, done)
+    _ = beam.run_to_pulse()
+  }
+
+  beam
 }
