@@ -70,6 +70,8 @@ fn Lockstep.spread_of_round(edit self, number: Size) -> i32 {
 }
 
 fn Lockstep.spread(self, pulse: Size, count: Size, is_lit: fn(Int) -> Bool) -> i32 {
+  proved require pulse % round + count <= round
+
   var earliest: Skews = [i32.max_value(); round + lanes]
   var latest: Skews = [i32.min_value(); round + lanes]
   var is_any_lit = false

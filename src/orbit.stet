@@ -56,12 +56,34 @@ spec fn Orbit.aim(self, pulse: Int) -> Int { @phase + pulse * @beam.drift() + @e
 spec fn Orbit.error_at(self, pulse: Int) -> Int { @errors[pulse.floor_mod(@lap)] }
 
 pub spec fn Orbit.wait_at(self, pulse: Int) -> Int {
+  opaque
+
+  claim is_centered(result)
+
   longest_wait + @error_at(pulse) - @aim(pulse).floor_mod(line)
+}
+
+pub spec fn Orbit.skew_at(self, pulse: Int) -> Int { @skew_for(@wait_at(pulse)) }
+
+spec fn Orbit.skew_for(self, wait: Int) -> Int {
+  wait * line / (line + @beam.error) - lead_lines * line
 }
 
 // The lines that are added between two pulses, less those that are dropped.
 pub spec fn Orbit.lines_added(self, from: Int, to: Int) -> Int {
   @aim(to).floor_div(line) - @aim(from).floor_div(line)
+}
+
+// The beam's totals at a pulse. It only ever adds lines or only drops them, as evenly as it can.
+pub spec fn Orbit.has_stretched(self, totals: Stretches, pulse: Int) -> Bool {
+  net = @lines_added(0, pulse)
+  totals.added == @beam.stretches.added + max(net, 0)
+    and totals.dropped == @beam.stretches.dropped + max(-net, 0)
+    and totals.largest == max(@beam.stretches.largest, largest_share(net, pulse))
+}
+
+spec fn largest_share(lines: Int, frames: Int) -> Int {
+  if frames > 0 { lines.abs().ceil_div(frames) } else { 0 }
 }
 
 // Rules 1 and 6 hold of the formula at every pulse.
@@ -170,7 +192,7 @@ fn Orbit.skew_range(self) -> (Int, Int) {
 }
 
 fn Orbit.phase_at(self, pulse: Size) -> Int {
-  claim result == (@phase + pulse * @beam.drift()).floor_mod(line)
+  claim result == @phase_of(pulse)
 
   (@phase + pulse % line * @step) % line
 }
@@ -186,16 +208,25 @@ fn Orbit.wait(self, pulse: Size) -> Int {
   wait_for(@phase_at(pulse), @errors[pulse % @lap])
 }
 
+type Waits = [i32; lanes]
+
 // Calls `visit` with the waits of the pulses from this one on, a row at a time, and how many came
 // before that row. They have to be within one round, and the last row may go past them.
-inline fn Orbit.visit_waits(self, from: Size, count: Size, visit: fn(Size, [i32; lanes])) {
+inline fn Orbit.visit_waits(self, from: Size, count: Size, visit: fn(Size, Waits)) {
   require count <= round
+  proved require from % round + count <= round
 
   errors = @errors[from % @lap..]
   (first, stride) = (u32(@phase_at(from)), u32(lanes * @step % line))
   var phases = [u32(0); lanes]
+  prove every k in 0..lanes { @phase_of(from + k) == (first + @offsets[k]) % line } by {
+    later_phase(self, from, k)
+  }
+
   for k in 0..lanes { phases[k] = add_phases(first, @offsets[k]) }
   for done in 0..count by lanes {
+    invariant every k in 0..lanes { phases[k] == @phase_of(from + done + k) }
+
     row = errors[done..done + lanes]
     var waits = [i32(0); lanes]
     for k in 0..lanes {
@@ -204,19 +235,37 @@ inline fn Orbit.visit_waits(self, from: Size, count: Size, visit: fn(Size, [i32;
       waits[k] = (lines + longest_wait) -% i32.wrap(phases[k])
     }
 
+    prove every k in 0..lanes {
+      if done + k < count { waits[k] == @wait_at(from + done + k) }
+    } by {
+      wait_in_row(self, from, done + k)
+    }
+
+    prove every k in 0..lanes {
+      @phase_of(from + done + lanes + k) == (@phase_of(from + done + k) + stride) % line
+    } by {
+      later_phase(self, from + done + k, lanes)
+    }
+
     visit(done, waits)
     for k in 0..lanes { phases[k] = add_phases(phases[k], stride) }
   }
 }
 
 // The difference wraps around to a large number unless it's the answer.
-inline fn add_phases(a: u32, b: u32) -> u32 { min(a +% b, a +% b -% line) }
+inline fn add_phases(a: u32, b: u32) -> u32 {
+  claim if a < line and b < line { result == (a + b) % line }
+
+  min(a +% b, a +% b -% line)
+}
 
 // A skew for each pulse of a round, with room for the last row.
 pub type Skews = [i32; round + lanes]
 
 // Widens each of `count` pulses' range of skews to take in this beam's.
 pub simd fn Orbit.widen(self, from: Size, count: Size, edit earliest: Skews, edit latest: Skews) {
+  proved require from % round + count <= round
+
   // Floats let a vector divide. A quotient that isn't whole is at least 9e-7 from one that is, and
   // is off by less than 1e-8, so this nudge makes it round down to the exact answer.
   to_true_time = F64(line) / F64(line + @beam.error)
@@ -232,30 +281,61 @@ pub simd fn Orbit.widen(self, from: Size, count: Size, edit earliest: Skews, edi
 
 pub simd fn Orbit.worst_skew(self, from: Size, count: Size) -> Int {
   require 0 < count <= round
+  proved require from % round + count <= round
+
+  // It's the worst of these pulses' skews, and is less than a line.
+  claim every pulse in from..from + count { @skew_at(pulse).abs() <= result }
+  claim any pulse in from..from + count { @skew_at(pulse).abs() == result }
+  claim result < line
 
   var shortest = [i32.max_value(); lanes], longest = [i32(0); lanes]
+  spec var seen = 0
   @visit_waits(from, count, (done, waits) => {
-    for k in 0..lanes {
-      is_wanted = i32(k) < i32(count - done)
-      shortest[k] = if is_wanted { min(shortest[k], waits[k]) } else { shortest[k] }
-      longest[k] = if is_wanted { max(longest[k], waits[k]) } else { longest[k] }
-    }
+    invariant @has_extremes(from, min(seen, count), shortest, longest)
+
+    prove seen == done and done < count
+    spec before = (shortest, longest)
+    take_in(waits, count - done, edit shortest, edit longest)
+    proof next_extremes(self, from, done, count, waits, before.0, before.1, shortest, longest)
+    spec seen += lanes
   })
 
   var least = i32.max_value(), most: i32 = 0
   for k in 0..lanes {
+    invariant least == i32.max_value() or any j in 0..k { least == shortest[j] }
+    invariant most == 0 or any j in 0..k { most == longest[j] }
+    invariant every j in 0..k { least <= shortest[j] and longest[j] <= most }
+
     (least, most) = (min(least, shortest[k]), max(most, longest[k]))
   }
 
+  proof all_extremes(self, from, count, shortest, longest, least, most)
+  proof worst_of_waits(self, from, count, least, most)
   max(-@beam.skew_of(least), @beam.skew_of(most))
 }
 
+// Widens the ranges of the first `count` lanes to take in these waits.
+inline fn take_in(waits: Waits, count: Int, edit shortest: Waits, edit longest: Waits) {
+  claim have_taken_in(waits, count, old shortest, old longest, shortest, longest)
+
+  for k in 0..lanes {
+    is_wanted = i32(k) < i32(count)
+    shortest[k] = if is_wanted { min(shortest[k], waits[k]) } else { shortest[k] }
+    longest[k] = if is_wanted { max(longest[k], waits[k]) } else { longest[k] }
+  }
+}
+
 pub fn Orbit.stretches_at(self, pulse: Size) -> Stretches {
+  claim @has_stretched(result, pulse)
+  claim result.largest <= @beam.limit
+
   if pulse == 0 { return @beam.stretches }
 
   // The drift is split into whole lines and the rest, so that the longest run can't overflow.
   whole_lines = @beam.drift().floor_div(line)
   net = pulse * whole_lines + (pulse * @step + @wait(pulse) - @wait(0)) / line
+  prove net == @lines_added(0, pulse)
+  proof adds_up(self, pulse)
   Stretches {
     added: @beam.stretches.added + max(net, 0),
     dropped: @beam.stretches.dropped + max(-net, 0),
@@ -269,12 +349,14 @@ pub fn Orbit.learned_error_at(self, pulse: Size) -> Int { @beam_at(pulse % @lap)
 fn Orbit.beam_at(self, pulse: Size) -> Beam {
   // However long it runs, it's in step, and just where the formula says.
   claim result.is_in_step() and result.wait() == @wait_at(pulse)
+  claim @has_stretched(result.stretches, pulse)
 
   var beam = @beam
   for done in 0..pulse {
-    invariant @describes(beam, done)
+    invariant @describes(beam, done) and @has_stretched(beam.stretches, done)
 
     proof next_pulse(self, beam, done)
+    proof next_stretch(self, done)
     _ = beam.run_to_pulse()
   }
 
