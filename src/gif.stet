@@ -48,6 +48,7 @@ pub type Encoder {
   compressor: Compressor,
   packed: List<u8> = [],  // What the compressor has written since the last full block.
 }
+  claim @compressor.is_sound()
 
 pub fn Encoder.new(format: Format) -> Encoder {
   Encoder { compressor: Compressor.new(format.ink_bits()) }

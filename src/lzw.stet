@@ -5,6 +5,8 @@
 // again and again, so a run can go to the end of a chain in one step. An ink's *solid* chain starts
 // from nothing, and a *branch* starts from a string that ends in another ink. A run nearly always
 // goes to the end of a branch, writes that code, and then stops somewhere along its solid chain.
+part proofs/lzw
+
 import masks
 
 pub type InkBits = Int where 2 <= it <= 8
@@ -85,7 +87,18 @@ pub type Compressor {
   bits: Bits = Bits {},
 }
 
-pub fn Compressor.new(ink_bits: InkBits) -> Compressor { Compressor { ink_bits } }
+pub fn Compressor.new(ink_bits: InkBits) -> Compressor {
+  claim result.is_sound()
+
+  Compressor { ink_bits }
+}
+
+// Whether all the codes that it may go on to write are ones that it has defined.
+pub spec fn Compressor.is_sound(self) -> Bool {
+  @has_sound_tables()
+    and (@ink is none
+      or (@only_has_codes_below(@next_code) and @matched < @next_code <= code_count))
+}
 
 fn Compressor.clear_code(self) -> Int { 1 << @ink_bits }
 
@@ -93,6 +106,9 @@ fn Compressor.end_code(self) -> Int { @clear_code() + 1 }
 
 // Adds a strip of this many pixels. The changes are in order, and a picture's first is at 0.
 pub fn Compressor.add(edit self, changes: [Change], pixels: Size, edit out: List<u8>) {
+  proved require @is_sound()
+  claim @is_sound()
+
   if @ink is none { @start_picture(u8.wrap(changes[0])) }
   @add_changes(changes, edit out)
   @run_start -= pixels
@@ -100,11 +116,15 @@ pub fn Compressor.add(edit self, changes: [Change], pixels: Size, edit out: List
 
 // Ends the picture. The next strip starts another.
 pub fn Compressor.finish(edit self, edit out: List<u8>) {
+  proved require @is_sound()
+  claim @is_sound()
+
   last_ink = @ink else panic("a picture has at least one pixel")
   @add_changes([change(0, last_ink ^ 1)], edit out)
   @written[@next_code] = @matched
   @next_code += 1
   @pack_written(edit out)
+  proof fits_its_width(@end_code(), @next_code)
   @bits.put([u16(@end_code())], code_bits(@next_code), edit out)
   @bits.finish(edit out)
   @ink = none
@@ -112,6 +132,9 @@ pub fn Compressor.finish(edit self, edit out: List<u8>) {
 
 // A picture begins with the clear code. No branch starts from that, so the first run writes it.
 fn Compressor.start_picture(edit self, ink: u8) {
+  proved require @has_sound_tables()
+  claim @is_sound()
+
   @empty_dictionary()
   (@first_written, @next_code) = (@end_code(), @end_code())
   (@matched, @matched_hash) = (u16(@clear_code()), 0)
@@ -119,8 +142,21 @@ fn Compressor.start_picture(edit self, ink: u8) {
 }
 
 fn Compressor.empty_dictionary(edit self) {
+  proved require @has_sound_tables()
+  claim @has_sound_tables() and @only_has_codes_below(@end_code())
+  claim @next_code == @end_code() + 1
+
   @slots.fill(0)
   for ink in 0..@clear_code() {
+    invariant every i in 0..ink {
+      @solids[i].start == i * first_room
+        and @solids[i].length == 1
+        and @solids[i].room == first_room - 1
+        and @solid_codes[i * first_room + 1] == i
+    }
+
+    invariant every i in @clear_code()..256 { @solids[i].room == 0 }
+
     @solids[ink] = Solid {
       start: u16(ink * first_room),
       length: 1,
@@ -136,9 +172,14 @@ fn Compressor.empty_dictionary(edit self) {
 }
 
 simd fn Compressor.add_changes(edit self, changes: [Change], edit out: List<u8>) {
+  proved require @is_sound()
+  claim @is_sound() and @ink is not none
+
   var ink = @ink else panic("the picture has started"), start: Place = @run_start
   var matched = @matched, hash = @matched_hash, next: NextCode = @next_code
   for next_change in changes {
+    invariant @has_sound_tables() and @only_has_codes_below(next) and matched < next <= code_count
+
     if u8.wrap(next_change) == ink { continue }
     end = Int(next_change >> 8)
     pixels = end - start
@@ -179,6 +220,7 @@ simd fn Compressor.add_changes(edit self, changes: [Change], edit out: List<u8>)
         hash = 5 * Int(solid.hash) + rest
       }
     } else {
+      if pixels <= 0 { panic("the changes are in order") }
       matched = @shorten(tip, Int(length) - pixels)
       hash = Int(matched) * 2909
     }
@@ -192,6 +234,9 @@ simd fn Compressor.add_changes(edit self, changes: [Change], edit out: List<u8>)
 
 // The code for a string without its last few pixels.
 fn Compressor.shorten(self, code: u16, pixels: Int) -> u16 {
+  proved require @has_sound_tables()
+  claim result <= code
+
   var shorter = code, left = pixels
   while left > 0 { (shorter, left) = (@written[shorter], left - 1) }
   shorter
@@ -200,8 +245,15 @@ fn Compressor.shorten(self, code: u16, pixels: Int) -> u16 {
 // Writes codes for a run of an ink until its solid chain has the rest, and returns how long that
 // is.
 inline fn Compressor.add_solid(edit self, ink: u8, pixels: Int, edit out: List<u8>) -> Int {
+  require ink < @clear_code()
+  proved require pixels > 0 and @has_sound_tables() and @only_has_codes_below(@next_code)
+  claim @has_sound_tables() and @only_has_codes_below(@next_code) and @next_code <= code_count
+  claim 1 <= result <= @solids[ink].length
+
   var left = pixels
   loop {
+    invariant left > 0 and @has_sound_tables() and @only_has_codes_below(@next_code)
+
     if @next_code > code_count { @restart(edit out) }
     if @solids[ink].length == @solids[ink].room { @make_room(ink) }
 
@@ -209,6 +261,10 @@ inline fn Compressor.add_solid(edit self, ink: u8, pixels: Int, edit out: List<u
     var length = @solids[ink].length, next = @next_code
     var tip = @solid_codes[Int(start) + length]
     while left > length and length < room and next <= code_count {
+      invariant left > 0 and tip < next and @next_code <= next and 1 <= length <= room
+      invariant @has_sound_tables() and @only_has_codes_below(next)
+      invariant every at in start + 1..start + length + 1 { code_at(@solid_codes, at) < next }
+
       @written[next] = tip
       tip = u16(next)
       left -= length
@@ -223,6 +279,9 @@ inline fn Compressor.add_solid(edit self, ink: u8, pixels: Int, edit out: List<u
 }
 
 fn Compressor.make_room(edit self, ink: u8) {
+  proved require ink < @clear_code() and @has_sound_tables() and @only_has_codes_below(@next_code)
+  claim @has_sound_tables() and @only_has_codes_below(@next_code)
+
   Solid { start, length, .. } = @solids[ink]
   size = Int(length) + 1
   @solid_codes.copy_items(start, @solid_used, size)
@@ -231,6 +290,9 @@ fn Compressor.make_room(edit self, ink: u8) {
 }
 
 fn Compressor.restart(edit self, edit out: List<u8>) {
+  proved require @has_sound_tables()
+  claim @has_sound_tables() and @only_has_codes_below(@next_code)
+
   @pack_written(edit out)
   @bits.put([u16(@clear_code())], max_code_bits, edit out)
   @empty_dictionary()
@@ -240,6 +302,8 @@ fn Compressor.restart(edit self, edit out: List<u8>) {
 fn code_bits(defined: Int) -> Int { min((defined - 1).bit_width(), max_code_bits) }
 
 fn Compressor.pack_written(edit self, edit out: List<u8>) {
+  proved require @has_sound_tables()
+
   var from = @first_written
   while from < @next_code {
     width = code_bits(from)
@@ -254,6 +318,9 @@ type Bits { pending: u64 = 0, count: Int where 0 <= it < 8 = 0 }
 
 simd fn Bits.put(edit self, codes: [u16], width: Int, edit out: List<u8>) {
   require 0 < width <= max_code_bits
+
+  // Every code in a GIF is from 0 to 4,095, and none spills into the next.
+  proved require every code in codes { code < code_count and code < 1 << width }
 
   var at = out.size, pending = @pending, count = @count
   out.grow_by(codes.size * width / 8 + 64, 0)
