@@ -14,6 +14,13 @@ pub spec fn Area.has(self, x: Int, y: Int) -> Bool {
   @x <= x < @x + @width and @y <= y < @y + @height
 }
 
+pub spec fn Area.is_apart_from(self, other: Area) -> Bool {
+  @x + @width <= other.x
+    or other.x + other.width <= @x
+    or @y + @height <= other.y
+    or other.y + other.height <= @y
+}
+
 pub fn Area.shared_pixels(self, other: Area) -> Int {
   claim every x: Int, y: Int {
     if @has(x, y) and other.has(x, y) { result > 0 }

@@ -26,6 +26,8 @@ pub TooManyColors is Shown {
 pub type Film { format: Format, scenery: Scenery }
 
 pub fn Film.new(show: Show) -> Film {
+  proved require show.has_no_overlap()
+
   var palette = copy fixed_colors[..]
   background = ink_for(show.background, edit palette)
   var inks = List<u8>()

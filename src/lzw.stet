@@ -16,25 +16,80 @@ pub type Change = u32
 
 pub fn change(place: Int, ink: u8) -> Change { u32(place << 8) + ink }
 
+pub spec fn place_of(change: Change) -> Int { change / 256 }
+
+pub spec fn ink_of(change: Change) -> Int { change % 256 }
+
+// Whether these are the changes of just this strip: they're in order, each has its pixel's ink, and
+// there's one wherever an ink begins.
+pub spec fn marks(changes: [Change], strip: [u8]) -> Bool {
+  (every j in 0..changes.size {
+    every i in 0..j { changes[i] <= changes[j] }
+  })
+    and (every each in changes {
+      place_of(each) < strip.size and ink_of(each) == strip[place_of(each)]
+    })
+    and every place in 0..strip.size {
+      if place == 0 or strip[place] != strip[place - 1] {
+        any each in changes { place_of(each) == place }
+      }
+    }
+}
+
+// So every pixel from one change to the next has that change's ink.
+pub proof fn marks_runs(changes: [Change], strip: [u8], index: Int, place: Int) {
+  require marks(changes, strip), 0 <= index < changes.size
+  require place_of(changes[index]) <= place < strip.size
+  require index + 1 == changes.size or place < place_of(changes[index + 1])
+  claim strip[place] == ink_of(changes[index])
+  decreases place
+
+  if place > place_of(changes[index]) { marks_runs(changes, strip, index, place - 1) }
+}
+
 // Appends the changes in a strip of pixels.
 pub simd fn find_changes(strip: [u8], edit changes: List<Change>) {
   require strip.size > 0
+  claim if (old changes).is_empty() { marks(changes, strip) }
 
+  spec was_empty = changes.is_empty()
   changes.push(change(0, strip[0]))
   var at: Size = 1
   while at + 64 <= strip.size {
+    invariant if was_empty { marks(changes, strip[..at]) }
+
     (here, before) = (strip[at..at + 64], strip[at - 1..at + 63])
     var differing = masks.bitmask_x64(k => here[k] != before[k])
+    spec var done = at
     while differing != 0 {
+      invariant at <= done <= at + 64 and if was_empty { marks(changes, strip[..done]) }
+      invariant every k in 0..64 {
+        has_bit(differing, k) == (at + k >= done and strip[at + k] != strip[at + k - 1])
+      }
+
       x = at + masks.first_set_bit(differing)
+      prove every place in done..x { strip[place] == strip[place - 1] } by {
+        prove not has_bit(differing, place - at)
+      }
+
+      proof if was_empty { same_ink(changes, strip, done, x) }
+      proof if was_empty { new_ink(changes, strip, x, change(x, strip[x])) }
+      spec done = x + 1
       changes.push(change(x, strip[x]))
       differing = masks.clear_first_set_bit(differing)
     }
 
+    prove every place in done..at + 64 { strip[place] == strip[place - 1] } by {
+      prove not has_bit(differing, place - at)
+    }
+
+    proof if was_empty { same_ink(changes, strip, done, at + 64) }
     at += 64
   }
 
   for x in at..strip.size {
+    invariant if was_empty { marks(changes, strip[..x]) }
+
     if strip[x] != strip[x - 1] { changes.push(change(x, strip[x])) }
   }
 }

@@ -51,6 +51,8 @@ fn start(plan: Show, options: Options) -> Run {
 }
 
 fn run_and_film(plan: Show, options: Options, out: Path) -> Text {
+  proved require plan.has_no_overlap()
+
   first = frames_before(options.from, plan.pulse_hz)
   if first >= frames_before(options.length, plan.pulse_hz) {
     fail cli.invalid("wall", "the run ends before --from, so give a longer --for")

@@ -34,7 +34,7 @@ fn leg(hypotenuse: Int, side: Int) -> Int {
   (hypotenuse * hypotenuse - side * side).isqrt()
 }
 
-spec fn Sprite.covers(self, x: Int, y: Int) -> Bool {
+pub spec fn Sprite.covers(self, x: Int, y: Int) -> Bool {
   if not @box.has(x, y) { return false }
   margin = inset(@form, @box.width, @box.height, y - @box.y)
   @box.x + margin <= x < @box.x + @box.width - margin

@@ -3,6 +3,8 @@
 // The lit screens are all windows on one picture, so that's traced once for the whole wall, with
 // the gaps and the blanked screens laid over it. What's too crowded to trace is painted screen by
 // screen.
+part proofs/picture
+
 import ./area { Area, Coordinate }
 import ./lzw { Change }
 import ./paint { Sprite }
@@ -30,6 +32,36 @@ pub type Scenery {
   inks: List<u8>,  // One for each shape.
   stencils: Stencils?,
 }
+  claim are_laid_out(@screens, @stage) and @inks.size == @stage.shapes.size
+
+// Whether the screens are all on the wall, and no two share a pixel.
+spec fn are_laid_out(screens: [Area], stage: Stage) -> Bool {
+  (every screen in screens { screen.x >= 0 and screen.x + screen.width <= stage.width })
+    and every i in 0..screens.size {
+      every j in 0..screens.size { i == j or screens[i].is_apart_from(screens[j]) }
+    }
+}
+
+spec fn Scenery.sprites(self, boxes: [Area]) -> [Sprite] {
+  range_list(0, min(boxes.size, @inks.size))
+    .map(i => Sprite { form: @stage.shapes[i].form, box: boxes[i], ink: @inks[i] })
+}
+
+// What the wall looks like. Every lit screen is a window on the same picture, whatever its place.
+spec fn Scenery.ink_at(self, shot: Shot, boxes: [Area], x: Int, y: Int) -> u8 {
+  if not any screen in @screens { screen.has(x, y) } { return gap_ink }
+  if any i in 0..@screens.size { @screens[i].has(x, y) and shot.is_lit.get(i) == false } {
+    return blanked_ink
+  }
+
+  paint.ink_at(@sprites(boxes), @background, x, y)
+}
+
+// Some of its rows, end to end.
+spec fn Scenery.strip(self, shot: Shot, boxes: [Area], top: Int, rows: Int) -> [u8] {
+  range_list(0, rows * @stage.width)
+    .map(at => @ink_at(shot, boxes, at % @stage.width, top + at / @stage.width))
+}
 
 pub fn Scenery.new(
   take stage: Stage,
@@ -37,6 +69,8 @@ pub fn Scenery.new(
   background: u8,
   take inks: List<u8>,
 ) -> Scenery {
+  proved require are_laid_out(screens, stage) and inks.size == stage.shapes.size
+
   stencils = cut_stencils(stage, screens)
   Scenery { stage, screens, background, inks, stencils }
 }
@@ -133,31 +167,88 @@ fn Scenery.paint_band(
   rows: Size,
   edit changes: List<Change>,
 ) {
+  proved require @stage.has_boxes(boxes)
+  claim lzw.marks(changes, @strip(shot, boxes, top, rows))
+
   width = Int(@stage.width)
   var band = List.filled(rows * width, gap_ink), sprites = List<Sprite>()
   for i, screen in @screens {
+    invariant band.size == rows * width
+    invariant every at, ink in band {
+      (x, y) = (at % width, top + at / width)
+      ink
+        == if any j in 0..i { @screens[j].has(x, y) } {
+          @ink_at(shot, boxes, x, y)
+        } else {
+          gap_ink
+        }
+    }
+
+    prove every at in 0..band.size { 0 <= at / width < rows }
     (from, to) = (max(screen.y, top), min(screen.y + screen.height, top + rows))
     if from >= to { continue }
 
-    part = Area { ..screen, y: from, height: to - from }
-    sprites.clear()
-    for j, box in boxes {
-      if part.shared_pixels(box) > 0 {
-        sprites.push(Sprite { form: @stage.shapes[j].form, box, ink: @inks[j] })
-      }
-    }
-
+    @find_sprites(boxes, Area { ..screen, y: from, height: to - from }, edit sprites)
+    spec before = band
     for y in from..to {
-      start = (y - top) * width + screen.x
-      edit pixels = band[start..start + screen.width]
-      if shot.is_lit[i] {
-        paint.line(sprites, @background, screen.x, y, edit pixels)
-      } else {
-        pixels.fill(blanked_ink)
+      invariant band.size == before.size
+      invariant every at, ink in band {
+        (x, row) = (at % width, top + at / width)
+        ink
+          == if screen.has(x, row) and row < y { @ink_at(shot, boxes, x, row) } else { before[at] }
       }
+
+      start = (y - top) * width + screen.x
+      prove every at in 0..band.size {
+        (start <= at < start + screen.width)
+            == (top + at / width == y and screen.has(at % width, y))
+          and (top + at / width != y or at % width == screen.x + at - start)
+      } by {
+        in_row(at, width, y - top, screen.x, screen.width)
+      }
+
+      @paint_line(shot, proof_only(boxes), sprites, i, y, edit band[start..start + screen.width])
     }
   }
 
+  prove band == @strip(shot, boxes, top, rows)
   changes.clear()
   lzw.find_changes(band, edit changes)
+}
+
+// Replaces `sprites` with those whose boxes are on this part of the wall.
+fn Scenery.find_sprites(self, boxes: [Area], part: Area, edit sprites: List<Sprite>) {
+  proved require @stage.has_boxes(boxes)
+  claim look_alike(sprites, @sprites(boxes), @background, part)
+
+  sprites.clear()
+  for i, box in boxes {
+    invariant look_alike(sprites, @sprites(boxes)[..i], @background, part)
+
+    if part.shared_pixels(box) > 0 {
+      sprites.push(Sprite { form: @stage.shapes[i].form, box, ink: @inks[i] })
+    }
+  }
+}
+
+inline fn Scenery.paint_line(
+  self,
+  shot: Shot,
+  boxes: ProofOnly<List<Area>>,
+  sprites: [Sprite],
+  index: Size,
+  y: Coordinate,
+  edit pixels: [u8],
+) {
+  proved require index < @screens.size and pixels.size == @screens[index].width
+  spec screen = @screens[index]
+  proved require screen.has(screen.x, y)
+  proved require look_alike(sprites, @sprites(boxes), @background, Area { ..screen, y, height: 1 })
+  claim every i, ink in pixels { ink == @ink_at(shot, boxes, screen.x + i, y) }
+
+  if shot.is_lit[index] {
+    paint.line(sprites, @background, @screens[index].x, y, edit pixels)
+  } else {
+    pixels.fill(blanked_ink)
+  }
 }

@@ -54,6 +54,11 @@ pub spec fn Show.has_beam(self, unit: Unit, beam: Beam) -> Bool {
 
 // The wall reaches from the origin to the far edges of the screens.
 pub fn Show.stage(self) -> Stage {
+  claim result.shapes == @shapes
+  claim every unit in @consoles {
+    unit.x + @screen.width <= result.width and unit.y + @screen.height <= result.height
+  }
+
   var right: Position = 0, bottom: Position = 0
   for unit in @consoles {
     right = max(right, unit.x)
@@ -116,7 +121,7 @@ spec fn Show.are_apart(self, a: Unit, b: Unit) -> Bool {
   (a.x - b.x).abs() >= @screen.width or (a.y - b.y).abs() >= @screen.height
 }
 
-spec fn Show.has_no_overlap(self) -> Bool {
+pub spec fn Show.has_no_overlap(self) -> Bool {
   every i in 0..@consoles.size {
     every j in 0..i { @are_apart(@consoles[j], @consoles[i]) }
   }

@@ -64,8 +64,17 @@ pub fn Stage.has_room_for(self, shape: Shape) -> Bool {
       and (shape.speed_y == 0 or 0 <= shape.y <= @height - shape.height))
 }
 
+// Whether there's a box for each shape, of that shape's size.
+pub spec fn Stage.has_boxes(self, boxes: [Area]) -> Bool {
+  boxes.size == @shapes.size and every i, box in boxes {
+    box.width == @shapes[i].width and box.height == @shapes[i].height
+  }
+}
+
 // Replaces `boxes` with the bounding box of each shape in this scene.
 pub fn Stage.place(self, scene: Int, edit boxes: List<Area>) {
+  claim @has_boxes(boxes)
+
   boxes.clear()
   for shape in @shapes {
     (x, y) = @axes(shape)

@@ -1,4 +1,5 @@
-// Why every code fits. Each is less than the code that writing it defines.
+// Why every code fits, which is that each is less than the code that writing it defines, and how a
+// strip's changes grow with it.
 part of lzw
 
 // What holds between pictures too, and of what an earlier dictionary has left behind.
@@ -32,4 +33,16 @@ spec fn Compressor.only_has_codes_below(self, next: Int) -> Bool {
 proof fn fits_its_width(code: Int, defined: NextCode) {
   require 0 <= code < defined, code < code_count
   claim code < 1 << code_bits(defined)
+}
+
+proof fn same_ink(changes: [Change], strip: [u8], from: Int, to: Int) {
+  require 0 < from <= to <= strip.size, marks(changes, strip[..from])
+  require every place in from..to { strip[place] == strip[place - 1] }
+  claim marks(changes, strip[..to])
+}
+
+proof fn new_ink(changes: [Change], strip: [u8], place: Int, next: Change) {
+  require 0 < place < strip.size, marks(changes, strip[..place])
+  require next == 256 * place + strip[place]
+  claim marks(changes + [next], strip[..place + 1])
 }
