@@ -8,8 +8,18 @@ test "each lane is sorted, at every size" {
   }
 
   before = rows
-  sort_lanes(edit rows, count)
+  expect sort_lanes(edit rows, count) == [u32(count); lanes]
   for k in 0..lanes {
     expect rows[..count].map(row => row[k]) == before[..count].map(row => row[k]).sorted()
   }
+}
+
+test "blanks aren't counted, and a lane that's out of order is noticed" {
+  var rows = [[u32(7); lanes]; 256]
+  k = each(0..lanes)
+  rows[each(0, 1)][k] = blank
+  expect count_sorted(rows, 3) is none
+
+  counts = sort_lanes(edit rows, 3) else panic("the network sorts")
+  expect counts[k] == 2 and counts.sum() == 3 * lanes - 1
 }

@@ -12,7 +12,7 @@ pub const band_rows = lanes
 const max_layers = 256
 
 // This is both the ink of an edge that doesn't show and its change, which sorts last.
-const hidden = u32.max_value()
+const hidden = sorting.blank
 
 // How far each row of some layers is set in from both sides of its box.
 pub type Outlines { insets: List<u16> }
@@ -80,9 +80,8 @@ pub simd fn Tracer.trace(
   require rows <= band_rows
 
   layer_count = @find_spans(outlines, top) else return false
-  var counts: Row = [0; lanes]
-  edge_count = @find_edges(layer_count, edit counts) else return false
-  sort_lanes(edit @edges, edge_count)
+  edge_count = @find_edges(layer_count) else return false
+  counts = sort_lanes(edit @edges, edge_count) else return false
   @join_rows(counts, rows, edit changes)
   true
 }
@@ -119,13 +118,13 @@ inline fn Tracer.find_spans(edit self, outlines: Outlines, top: u16) -> Size? {
   count
 }
 
-// Lists the changes that the layers' edges make, and counts those that show in each lane. Returns
-// how many rows of `edges` it has filled.
+// Lists the changes that the layers' edges make, and returns how many rows of `edges` it has
+// filled.
 //
 // It goes from back to front. A layer in front hides an edge, even one that its span only touches,
 // since it makes the change at that place itself. So until its turn, a layer is a pixel too wide.
 // After its turn it's behind the rest, and lends its ink to their right edges.
-inline fn Tracer.find_edges(edit self, layer_count: Size, edit counts: Row) -> Size? {
+inline fn Tracer.find_edges(edit self, layer_count: Size) -> Size? {
   require layer_count <= max_layers
 
   width = u32(@width)
@@ -166,22 +165,18 @@ inline fn Tracer.find_edges(edit self, layer_count: Size, edit counts: Row) -> S
       }
     }
 
-    count += @keep_edge(at_start, count, edit counts)
-    count += @keep_edge(at_end, count, edit counts)
+    count += @keep_edge(at_start, count)
+    count += @keep_edge(at_end, count)
   }
 
   if count <= sorting.max_items { count } else { none }
 }
 
 // Stores an edge, and returns 1 if it shows in any row, or 0 if the next may overwrite it.
-inline fn Tracer.keep_edge(edit self, edge: Row, index: Size, edit counts: Row) -> Size {
+inline fn Tracer.keep_edge(edit self, edge: Row, index: Size) -> Size {
   require index < 256
 
   @edges[index] = edge
-  for k in 0..lanes {
-    counts[k] = counts[k] +% (if edge[k] != hidden { u32(1) } else { 0 })
-  }
-
   Int(masks.bitmask_x16(k => edge[k] != hidden) != 0)
 }
 
