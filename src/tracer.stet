@@ -2,6 +2,8 @@
 //
 // The ink can only change at the left or right edge of a layer. So this takes a band of rows, one
 // in each lane, works out which edges no layer in front hides, and sorts those.
+part proofs/tracer
+
 import masks
 import ./lzw { Change }
 import ./sorting { Row, lanes, sort_lanes }
@@ -16,11 +18,16 @@ const hidden = sorting.blank
 
 // How far each row of some layers is set in from both sides of its box.
 pub type Outlines { insets: List<u16> }
+  claim @insets.size >= 2 * band_rows and every row in 0..band_rows { @insets[row] == 0 }
 
 // The inset of a layer's row is at `start + step * row`.
-pub data Outline { start: u32, step: u8 }
+pub data Outline { start: u32, step: u8 } where step == 1 or (step == 0 and start == 0)
 
 pub const rectangle = Outline { start: 0, step: 0 }
+
+pub spec fn Outlines.inset(self, outline: Outline, row: Int) -> Int {
+  if outline.step == 0 { 0 } else { @insets.get(outline.start + row) else 0 }
+}
 
 // A band may reach past a layer's top or bottom, so the list has spare rows at both ends.
 pub fn Outlines.new() -> Outlines { Outlines { insets: List.filled(2 * band_rows, u16(0)) } }
@@ -36,11 +43,26 @@ type Side = i32 where -(1 << 17) <= it <= 1 << 17
 
 pub data Layer { left: Side, right: Side, top: Side, bottom: Side, ink: u8, outline: Outline }
 
+pub spec fn Layer.covers(self, outlines: Outlines, x: Int, y: Int) -> Bool {
+  inset = outlines.inset(@outline, y - @top)
+  @top <= y < @bottom and @left + inset <= x < @right - inset
+}
+
+// The ink of the last layer that covers a pixel, if any does.
+pub spec fn front_ink(layers: [Layer], outlines: Outlines, x: Int, y: Int) -> u8? {
+  front = layers.last() else return none
+  if front.covers(outlines, x, y) {
+    front.ink
+  } else {
+    front_ink(layers[..layers.size - 1], outlines, x, y)
+  }
+}
+
 pub type Tracer {
-  width: u16,
+  pub readonly width: u16,
 
   // The picture, from back to front. The tops and bottoms are padded to a multiple of 64.
-  layers: List<Layer> = [],
+  pub readonly layers: List<Layer> = [],
   tops: List<i32> = [],
   bottoms: List<i32> = [],
 
@@ -56,16 +78,34 @@ pub type Tracer {
 
   edges: [Row; 256] = [[0; lanes]; 256],
 }
+  claim @layers.size <= @tops.size < @layers.size + 64 and @bottoms.size == @tops.size
+  claim every i, layer in @layers { @tops[i] == layer.top and @bottoms[i] == layer.bottom }
 
 pub fn Tracer.new(width: u16) -> Tracer { Tracer { width } }
 
 // Starts a picture. Its first layer has to cover all of it.
 pub fn Tracer.load(edit self, take layers: List<Layer>) {
+  claim @width == old @width
+  claim every outlines: Outlines, x: Int, y: Int {
+    if 0 <= x < @width {
+      front_ink(@layers, outlines, x, y) == front_ink(old layers, outlines, x, y)
+    }
+  }
+
+  prove every outlines: Outlines, x: Int, y: Int {
+    if 0 <= x < @width {
+      front_ink(layers.filter(layer => layer.right > 0 and layer.left < @width), outlines, x, y)
+        == front_ink(layers, outlines, x, y)
+    }
+  } by {
+    only_those_in_sight(layers, outlines, @width, x, y)
+  }
+
+  layers.retain(layer => layer.right > 0 and layer.left < @width)
+  padded = layers.size.round_up(64)
+  @tops = List.filled_by(padded, i => if i < layers.size { layers[i].top } else { i32(0) })
+  @bottoms = List.filled_by(padded, i => if i < layers.size { layers[i].bottom } else { i32(0) })
   @layers = layers
-  @layers.retain(layer => layer.right > 0 and layer.left < @width)
-  padded = @layers.size.round_up(64)
-  @tops = List.filled_by(padded, i => if i < @layers.size { @layers[i].top } else { i32(0) })
-  @bottoms = List.filled_by(padded, i => if i < @layers.size { @layers[i].bottom } else { i32(0) })
 }
 
 // Replaces `changes` with those in these rows, taken as one strip. Returns false if the band is too
@@ -88,34 +128,80 @@ pub simd fn Tracer.trace(
 
 // Fills in the layers of the band that starts at this row, and returns how many there are.
 inline fn Tracer.find_spans(edit self, outlines: Outlines, top: u16) -> Size? {
-  (y, width) = (i32(top), i32(@width))
+  claim if result is some(count) {
+    @is_fresh(count) and @has_spans_of(@layers, outlines, top, count)
+  }
+
+  y = i32(top)
   var count: Size = 0
   for first in 0..@tops.size by 64 {
+    invariant @is_fresh(count)
+      and @has_spans_of(@layers[..min(first, @layers.size)], outlines, top, count)
+
     (tops, bottoms) = (@tops[first..first + 64], @bottoms[first..first + 64])
     var crossing = masks.bitmask_x64(i => (tops[i] < y + band_rows) & (bottoms[i] > y))
+    spec var done = first
     while crossing != 0 {
-      if count >= max_layers { return none }
-      layer = @layers[first + masks.first_set_bit(crossing)]
-      crossing = masks.clear_first_set_bit(crossing)
-
-      at = Int(layer.outline.start) + Int(layer.outline.step) * (y - layer.top)
-      insets = outlines.insets[at..at + lanes]
-      var starts: Row = [0; lanes], widths: Row = [0; lanes]
-      for k in 0..lanes {
-        from = max(layer.left + i32(insets[k]), 0)
-        to = min(layer.right - i32(insets[k]), width)
-        is_there = (layer.top <= y + i32(k)) & (y + i32(k) < layer.bottom) & (from < to)
-        starts[k] = u32(from)
-        widths[k] = if is_there { u32.wrap(to - from + 1) } else { 0 }
+      invariant first <= done <= min(first + 64, @layers.size)
+      invariant @is_fresh(count) and @has_spans_of(@layers[..done], outlines, top, count)
+      invariant every k in 0..64 {
+        if first + k < @layers.size {
+          has_bit(crossing, k) == (first + k >= done and @layers[first + k].crosses(top))
+        }
       }
 
-      (@starts[count], @widths[count], @effects[count]) = (starts, widths, hidden)
-      (@lefts[count], @rights[count], @inks[count]) = (layer.left, layer.right, layer.ink)
+      if count >= max_layers { return none }
+      index = first + masks.first_set_bit(crossing)
+      layer = @layers[index]
+      prove every i in done..index { not @layers[i].crosses(top) } by {
+        prove not has_bit(crossing, i - first)
+      }
+
+      proof skip_layers(self, outlines, top, count, done, index)
+      crossing = masks.clear_first_set_bit(crossing)
+
+      spec before = self
+      @set_spans(count, layer, outlines, top)
+      proof next_layer(before, self, outlines, top, count, index)
       count += 1
+      spec done = index + 1
     }
+
+    spec end = min(first + 64, @layers.size)
+    prove every i in done..end { not @layers[i].crosses(top) } by {
+      prove not has_bit(crossing, i - first)
+    }
+
+    proof skip_layers(self, outlines, top, count, done, end)
   }
 
   count
+}
+
+// Makes a layer the band's next.
+inline fn Tracer.set_spans(edit self, index: Size, layer: Layer, outlines: Outlines, top: u16) {
+  require index < max_layers
+  proved require @is_fresh(index)
+  claim @is_fresh(index + 1) and @has_added(old self, index, layer, outlines, top)
+
+  (y, width) = (i32(top), i32(@width))
+  at = Int(layer.outline.start) + Int(layer.outline.step) * (y - layer.top)
+  insets = outlines.insets[at..at + lanes]
+  prove every k in 0..lanes {
+    insets[k] == outlines.inset(layer.outline, top + k - layer.top)
+  }
+
+  var starts: Row = [0; lanes], widths: Row = [0; lanes]
+  for k in 0..lanes {
+    from = max(layer.left + i32(insets[k]), 0)
+    to = min(layer.right - i32(insets[k]), width)
+    is_there = (layer.top <= y + i32(k)) & (y + i32(k) < layer.bottom) & (from < to)
+    starts[k] = u32(from)
+    widths[k] = if is_there { u32.wrap(to - from + 1) } else { 0 }
+  }
+
+  (@starts[index], @widths[index], @effects[index]) = (starts, widths, hidden)
+  (@lefts[index], @rights[index], @inks[index]) = (layer.left, layer.right, layer.ink)
 }
 
 // Lists the changes that the layers' edges make, and returns how many rows of `edges` it has
