@@ -6,7 +6,7 @@ part proofs/tracer
 
 import masks
 import ./lzw { Change }
-import ./sorting { Row, lanes, sort_lanes }
+import ./sorting { Row, lane_has, lanes, sort_lanes }
 
 pub const band_rows = lanes
 
@@ -212,57 +212,157 @@ inline fn Tracer.set_spans(edit self, index: Size, layer: Layer, outlines: Outli
 // After its turn it's behind the rest, and lends its ink to their right edges.
 inline fn Tracer.find_edges(edit self, layer_count: Size) -> Size? {
   require layer_count <= max_layers
+  proved require @is_fresh(layer_count)
+  claim if result is some(count) {
+    every k in 0..lanes {
+      lists_edges(@edges, count, k, (old self).spans(layer_count, k), @width, layer_count)
+    }
+  }
 
-  width = u32(@width)
+  spec fresh = old self
   var count: Size = 0
   for i in 0..layer_count {
+    invariant @has_had_turns(fresh, layer_count, i)
+    invariant every k in 0..lanes {
+      lists_edges(@edges, count, k, fresh.spans(layer_count, k), @width, i)
+    }
+
     if count > sorting.max_items { return none }
-    (starts, ink) = (@starts[i], u32(@inks[i]))
-    var widths = @widths[i], ends: Row = [0; lanes]
+    var widths = @widths[i]
     for k in 0..lanes { widths[k] = max(widths[k], 1) - 1 }
-    for k in 0..lanes { ends[k] = starts[k] +% widths[k] }
-    (@widths[i], @effects[i]) = (widths, ink)
+    (@widths[i], @effects[i]) = (widths, u32(@inks[i]))
 
-    // The layer is among its own neighbors, which gives its left edge its ink.
-    var at_start: Row = [0; lanes], at_end: Row = [0; lanes]
-    (left, right) = (@lefts[i], @rights[i])
-    for group in 0..layer_count.ceil_div(32) {
-      first = 32 * group
-      (lefts, rights) = (@lefts[first..first + 32], @rights[first..first + 32])
-      near = masks.bitmask_x32(j => (lefts[j] <= right) & (rights[j] >= left))
-      var others = u64(near) & ((u64(1) << min(layer_count - first, 32)) - 1)
-      while others != 0 {
-        j = first + masks.first_set_bit(others)
-        others = masks.clear_first_set_bit(others)
-        (from, span, effect) = (@starts[j], @widths[j], @effects[j])
-        for k in 0..lanes {
-          at_start[k] = if starts[k] -% from[k] < span[k] { effect } else { at_start[k] }
-          at_end[k] = if ends[k] -% from[k] < span[k] { effect } else { at_end[k] }
-        }
-      }
+    (at_start, at_end) = @edges_of(i, layer_count, proof_only(fresh))
+    spec before = (@edges, count)
+    count += keep_edge(at_start, count, edit @edges)
+    count += keep_edge(at_end, count, edit @edges)
+    prove every k in 0..lanes {
+      lists_edges(@edges, count, k, fresh.spans(layer_count, k), @width, i + 1)
+    } by {
+      next_edges(before.0, before.1, @edges, count, k, fresh.spans(layer_count, k), @width, i)
     }
-
-    for k in 0..lanes {
-      at_start[k] = if widths[k] == 0 { hidden } else { at_start[k] | (starts[k] <<% 8) }
-      at_end[k] = if (widths[k] == 0) | (ends[k] == width) {
-        hidden
-      } else {
-        at_end[k] | (ends[k] <<% 8)
-      }
-    }
-
-    count += @keep_edge(at_start, count)
-    count += @keep_edge(at_end, count)
   }
 
   if count <= sorting.max_items { count } else { none }
 }
 
-// Stores an edge, and returns 1 if it shows in any row, or 0 if the next may overwrite it.
-inline fn Tracer.keep_edge(edit self, edge: Row, index: Size) -> Size {
-  require index < 256
+// The changes that a layer's two edges make in each lane, at that layer's turn.
+inline fn Tracer.edges_of(
+  self,
+  i: Size,
+  layer_count: Size,
+  fresh: ProofOnly<Tracer>,
+) -> (Row, Row) {
+  require i < layer_count <= max_layers
+  proved require fresh.is_fresh(layer_count) and @has_had_turns(fresh, layer_count, i + 1)
+  claim every k in 0..lanes {
+    result.0[k] == edge(fresh.spans(layer_count, k), @width, i, fresh.span(i, k).from)
+      and result.1[k] == edge(fresh.spans(layer_count, k), @width, i, fresh.span(i, k).to)
+  }
 
-  @edges[index] = edge
+  (starts, widths) = (@starts[i], @widths[i])
+  var ends: Row = [0; lanes]
+  for k in 0..lanes { ends[k] = starts[k] +% widths[k] }
+  prove every k in 0..lanes {
+    starts[k] == fresh.span(i, k).from and ends[k] == fresh.span(i, k).to
+  }
+
+  // The layer is among its own neighbors, which gives its left edge its ink.
+  var at_start: Row = [0; lanes], at_end: Row = [0; lanes]
+  (left, right) = (@lefts[i], @rights[i])
+  for group in 0..layer_count.ceil_div(32) {
+    invariant fresh.has_seen(layer_count, i, min(32 * group, layer_count), at_start, at_end)
+
+    first = 32 * group
+    (lefts, rights) = (@lefts[first..first + 32], @rights[first..first + 32])
+    near = masks.bitmask_x32(j => (lefts[j] <= right) & (rights[j] >= left))
+    var others = first_bits(u64(near), min(layer_count - first, 32))
+    spec end = min(first + 32, layer_count)
+    spec var done = first
+    while others != 0 {
+      invariant first <= done <= end and fresh.has_seen(layer_count, i, done, at_start, at_end)
+      invariant every bit in 0..64 {
+        has_bit(others, bit) == (done <= first + bit < end and fresh.is_near(i, first + bit))
+      }
+
+      j = first + masks.first_set_bit(others)
+      prove every other in done..j { not fresh.is_near(i, other) } by {
+        prove not has_bit(others, other - first)
+      }
+
+      proof skip_far_layers(fresh, layer_count, i, done, j, at_start, at_end)
+      others = masks.clear_first_set_bit(others)
+
+      spec before = (at_start, at_end)
+      (from, span, effect) = (@starts[j], @widths[j], @effects[j])
+      apply(effect, from, span, starts, edit at_start)
+      apply(effect, from, span, ends, edit at_end)
+      proof next_neighbor(self, fresh, layer_count, i, j, before.0, before.1, at_start, at_end)
+      spec done = j + 1
+    }
+
+    prove every other in done..end { not fresh.is_near(i, other) } by {
+      prove not has_bit(others, other - first)
+    }
+
+    proof skip_far_layers(fresh, layer_count, i, done, end, at_start, at_end)
+  }
+
+  prove fresh.has_seen(layer_count, i, layer_count, at_start, at_end)
+  (to_changes(at_start, starts, widths, none), to_changes(at_end, ends, widths, @width))
+}
+
+inline fn first_bits(mask: u64, count: Int) -> u64 {
+  require 0 <= count <= 32
+  claim every bit in 0..64 { has_bit(result, bit) == (bit < count and has_bit(mask, bit)) }
+
+  mask & ((u64(1) << count) - 1)
+}
+
+// Gives a layer's effect to each edge that's on its span.
+inline fn apply(effect: u32, from: Row, span: Row, places: Row, edit inks: Row) {
+  claim every k in 0..lanes {
+    inks[k] == if is_on(places[k], from[k], span[k]) { effect } else { (old inks)[k] }
+  }
+
+  for k in 0..lanes {
+    inks[k] = if places[k] -% from[k] < span[k] { effect } else { inks[k] }
+  }
+}
+
+// An empty span has no edges, and one at the end of its row has no right edge.
+inline fn to_changes(inks: Row, places: Row, widths: Row, row_end: u32?) -> Row {
+  claim every k in 0..lanes {
+    if widths[k] == 0 or places[k] == row_end or inks[k] == hidden {
+      result[k] == hidden
+    } else {
+      inks[k] > 255 or places[k] > 65_535 or result[k] == 256 * places[k] + inks[k]
+    }
+  }
+
+  var changes: Row = [0; lanes]
+  for k in 0..lanes {
+    changes[k] = if (widths[k] == 0) | (places[k] == row_end) {
+      hidden
+    } else {
+      inks[k] | (places[k] <<% 8)
+    }
+  }
+
+  changes
+}
+
+// Stores an edge, and returns 1 if it shows in any row, or 0 if the next may overwrite it.
+inline fn keep_edge(edge: Row, index: Size, edit edges: [Row; 256]) -> Size {
+  require index < 256
+  claim result <= 1
+  claim every k in 0..lanes, item: u32 {
+    item == hidden
+      or lane_has(edges, index + result, k, item)
+        == (lane_has(old edges, index, k, item) or item == edge[k])
+  }
+
+  edges[index] = edge
   Int(masks.bitmask_x16(k => edge[k] != hidden) != 0)
 }
 

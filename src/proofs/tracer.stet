@@ -124,3 +124,165 @@ proof fn next_layer(
     after.spans(count + 1, k) == before.spans(count, k) + [after.span(count, k)]
   }
 }
+
+spec fn Span.touches(self, x: Int) -> Bool { @from < @to and @from <= x <= @to }
+
+// What the first `count` spans make of an edge at x, if it belongs to the one whose turn it is.
+spec fn seen(spans: [Span], turn: Int, x: Int, count: Int) -> Int {
+  claim 0 <= result <= 255 or result == hidden
+
+  if not 0 < count <= spans.size { return 0 }
+  span = spans[count - 1]
+  if count - 1 > turn and span.touches(x) { return hidden }
+  if span.covers(x) { span.ink } else { seen(spans, turn, x, count - 1) }
+}
+
+spec fn edge(spans: [Span], width: Int, turn: Int, x: Int) -> Int {
+  ink = seen(spans, turn, x, spans.size)
+  is_there = 0 <= turn < spans.size and spans[turn].from < spans[turn].to and 0 <= x < width
+  if is_there and ink != hidden { 256 * x + ink } else { hidden }
+}
+
+// Whether a lane has just the edges that show of the first `turns` spans.
+spec fn lists_edges(
+  edges: [Row],
+  count: Int,
+  k: Int,
+  spans: [Span],
+  width: Int,
+  turns: Int,
+) -> Bool {
+  opaque
+
+  every item: u32 {
+    if item != hidden {
+      lane_has(edges, count, k, item) == any turn in 0..min(turns, spans.size) {
+        item == edge(spans, width, turn, spans[turn].from)
+          or item == edge(spans, width, turn, spans[turn].to)
+      }
+    }
+  }
+}
+
+spec fn Tracer.has_had_turns(self, fresh: Tracer, count: Int, turns: Int) -> Bool {
+  count <= max_layers
+    and @width == fresh.width
+    and @starts == fresh.starts
+    and @inks == fresh.inks
+    and @lefts == fresh.lefts
+    and @rights == fresh.rights
+    and every i in 0..count {
+      @effects[i] == (if i < turns { u32(@inks[i]) } else { hidden }) and every k in 0..lanes {
+        @widths[i][k] == if i < turns { max(fresh.widths[i][k] - 1, 0) } else { fresh.widths[i][k] }
+      }
+    }
+}
+
+spec fn Tracer.is_near(self, i: Int, j: Int) -> Bool {
+  0 <= i < max_layers
+    and 0 <= j < max_layers
+    and @lefts[j] <= @rights[i]
+    and @rights[j] >= @lefts[i]
+}
+
+// Whether these are what the first `done` layers make of one layer's edges.
+spec fn Tracer.has_seen(
+  self,
+  count: Int,
+  turn: Int,
+  done: Int,
+  at_start: Row,
+  at_end: Row,
+) -> Bool {
+  every k in 0..lanes {
+    span = @span(turn, k)
+    span.from == span.to
+      or (at_start[k] == seen(@spans(count, k), turn, span.from, done)
+        and at_end[k] == seen(@spans(count, k), turn, span.to, done))
+  }
+}
+
+spec fn is_on(place: Int, from: Int, span: Int) -> Bool { (place - from).floor_mod(1 << 32) < span }
+
+proof fn untouched(spans: [Span], turn: Int, x: Int, from: Int, to: Int) {
+  require 0 <= from <= to <= spans.size, every i in from..to { not spans[i].touches(x) }
+  claim seen(spans, turn, x, to) == seen(spans, turn, x, from)
+  decreases to
+
+  if from < to { untouched(spans, turn, x, from, to - 1) }
+}
+
+proof fn skip_far_layers(
+  fresh: Tracer,
+  count: Int,
+  turn: Int,
+  from: Int,
+  to: Int,
+  at_start: Row,
+  at_end: Row,
+) {
+  require fresh.is_fresh(count), 0 <= turn < count, 0 <= from <= to <= count
+  require fresh.has_seen(count, turn, from, at_start, at_end)
+  require every i in from..to { not fresh.is_near(turn, i) }
+  claim fresh.has_seen(count, turn, to, at_start, at_end)
+
+  prove every k in 0..lanes, x: Int {
+    if fresh.span(turn, k).touches(x) {
+      seen(fresh.spans(count, k), turn, x, to) == seen(fresh.spans(count, k), turn, x, from)
+    }
+  } by {
+    untouched(fresh.spans(count, k), turn, x, from, to)
+  }
+}
+
+proof fn next_neighbor(
+  tracer: Tracer,
+  fresh: Tracer,
+  count: Int,
+  turn: Int,
+  j: Int,
+  old_start: Row,
+  old_end: Row,
+  at_start: Row,
+  at_end: Row,
+) {
+  require fresh.is_fresh(count),
+    tracer.has_had_turns(fresh, count, turn + 1),
+    0 <= turn < count,
+    0 <= j < count
+  require fresh.has_seen(count, turn, j, old_start, old_end)
+  require every k in 0..lanes {
+    (span, from, size) = (fresh.span(turn, k), tracer.starts[j][k], tracer.widths[j][k])
+    at_start[k] == (if is_on(span.from, from, size) { tracer.effects[j] } else { old_start[k] })
+      and at_end[k] == (if is_on(span.to, from, size) { tracer.effects[j] } else { old_end[k] })
+  }
+
+  claim fresh.has_seen(count, turn, j + 1, at_start, at_end)
+
+  prove every k in 0..lanes, x in 0..65_536 {
+    is_on(x, tracer.starts[j][k], tracer.widths[j][k])
+      == if j > turn { fresh.span(j, k).touches(x) } else { fresh.span(j, k).covers(x) }
+  }
+}
+
+proof fn next_edges(
+  before: [Row],
+  had: Int,
+  edges: [Row],
+  count: Int,
+  k: Int,
+  spans: [Span],
+  width: Int,
+  turn: Int,
+) {
+  require 0 <= turn < spans.size, lists_edges(before, had, k, spans, width, turn)
+  require every item: u32 {
+    item == hidden
+      or lane_has(edges, count, k, item)
+        == (lane_has(before, had, k, item)
+          or item == edge(spans, width, turn, spans[turn].from)
+          or item == edge(spans, width, turn, spans[turn].to))
+  }
+
+  claim lists_edges(edges, count, k, spans, width, turn + 1)
+}
