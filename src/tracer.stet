@@ -5,7 +5,7 @@
 part proofs/tracer
 
 import masks
-import ./lzw { Change }
+import ./lzw { Change, ink_of, marks, place_of }
 import ./sorting { Row, lane_has, lanes, sort_lanes }
 
 pub const band_rows = lanes
@@ -25,6 +25,8 @@ pub data Outline { start: u32, step: u8 } where step == 1 or (step == 0 and star
 
 pub const rectangle = Outline { start: 0, step: 0 }
 
+pub spec fn Outlines.size(self) -> Int { @insets.size - band_rows }
+
 pub spec fn Outlines.inset(self, outline: Outline, row: Int) -> Int {
   if outline.step == 0 { 0 } else { @insets.get(outline.start + row) else 0 }
 }
@@ -33,6 +35,10 @@ pub spec fn Outlines.inset(self, outline: Outline, row: Int) -> Int {
 pub fn Outlines.new() -> Outlines { Outlines { insets: List.filled(2 * band_rows, u16(0)) } }
 
 pub fn Outlines.add(edit self, height: Size, inset_of: fn(Int) -> Int) -> Outline {
+  claim result.step == 1 and result.start == old @size() and @size() == old @size() + height
+  claim @insets[..old @size()] == (old @insets)[..old @size()]
+  claim every row in 0..height { @inset(result, row) == inset_of(row) }
+
   start = @insets.size - band_rows
   @insets.grow_by(height, 0)
   for row in 0..height { @insets[start + row] = u16(inset_of(row)) }
@@ -56,6 +62,13 @@ pub spec fn front_ink(layers: [Layer], outlines: Outlines, x: Int, y: Int) -> u8
   } else {
     front_ink(layers[..layers.size - 1], outlines, x, y)
   }
+}
+
+// Some rows of the picture, end to end.
+pub spec fn strip_of(layers: [Layer], outlines: Outlines, width: Int, top: Int, rows: Int) -> [u8] {
+  if width <= 0 { return [] }
+  range_list(0, rows * width)
+    .map(at => front_ink(layers, outlines, at % width, top + at / width) else 0)
 }
 
 pub type Tracer {
@@ -118,11 +131,34 @@ pub simd fn Tracer.trace(
   edit changes: List<Change>,
 ) -> Bool {
   require rows <= band_rows
+  proved require @width > 0
+    and every k in 0..rows { front_ink(@layers, outlines, 0, top + k) is not none }
+  claim @width == old @width and @layers == old @layers
+  claim if result {
+    marks(changes, strip_of(@layers, outlines, @width, top, rows))
+  }
 
   layer_count = @find_spans(outlines, top) else return false
+  spec fresh = self
   edge_count = @find_edges(layer_count) else return false
+  spec unsorted = @edges
   counts = sort_lanes(edit @edges, edge_count) else return false
-  @join_rows(counts, rows, edit changes)
+
+  spec strip = strip_of(@layers, outlines, @width, top, rows)
+  prove every k in 0..rows { marks(lane(@edges, counts[k], k), row_of(strip, @width, k)) } by {
+    row_of_strip(@layers, outlines, @width, top, rows, k)
+    sorted_edges(
+      unsorted,
+      edge_count,
+      @edges,
+      counts[k],
+      k,
+      fresh.spans(layer_count, k),
+      row_of(strip, @width, k),
+    )
+  }
+
+  @join_rows(counts, rows, proof_only(strip), edit changes)
   true
 }
 
@@ -367,8 +403,17 @@ inline fn keep_edge(edge: Row, index: Size, edit edges: [Row; 256]) -> Size {
 }
 
 // Puts the rows end to end. One that starts in the ink that the last ended with makes no change.
-inline fn Tracer.join_rows(self, counts: Row, rows: Size, edit changes: List<Change>) {
+inline fn Tracer.join_rows(
+  self,
+  counts: Row,
+  rows: Size,
+  strip: ProofOnly<List<u8>>,
+  edit changes: List<Change>,
+) {
   require rows <= lanes
+  proved require @width > 0 and strip.size == rows * @width
+  proved require every k in 0..rows { marks(lane(@edges, counts[k], k), row_of(strip, @width, k)) }
+  claim marks(changes, strip)
 
   // Each row is copied as if it were the longest, so that the loop's end can be predicted.
   var longest: u32 = 0
@@ -378,12 +423,22 @@ inline fn Tracer.join_rows(self, counts: Row, rows: Size, edit changes: List<Cha
 
   var size: Size = 0, ink = -1
   for k in 0..rows {
+    invariant size <= changes.size and marks(changes[..size], strip[..k * @width])
+    invariant ink == if k == 0 { -1 } else { strip[k * @width - 1] }
+
+    spec done = changes[..size]
+    spec next = lane(@edges, counts[k], k)
+    prove (k + 1) * @width <= strip.size
+      and row_of(strip, @width, k) == strip[k * @width..(k + 1) * @width]
+    proof has_both_ends(next, row_of(strip, @width, k))
+
     skipped = Int(Int(@edges[0][k] & 255) == ink)
     from = @edges[skipped..skipped + 4 * groups]
     edit to = changes[size..size + 4 * groups]
     place = u32(k * Int(@width)) << 8
     for i in 0..4 * groups { to[i] = from[i][k] +% place }
     size += Int(counts[k]) - skipped
+    proof next_row(done, next, changes[..size], strip[..(k + 1) * @width], k * @width, skipped)
     ink = Int(@edges[Int(counts[k]) - 1][k] & 255)
   }
 

@@ -286,3 +286,162 @@ proof fn next_edges(
 
   claim lists_edges(edges, count, k, spans, width, turn + 1)
 }
+
+// An edge that shows has the ink of its pixel.
+proof fn seen_is_ink(spans: [Span], turn: Int, x: Int, count: Int) {
+  require 0 <= count <= spans.size, seen(spans, turn, x, count) != hidden
+  claim seen(spans, turn, x, count) == (span_ink(spans[..count], x) else 0)
+  decreases count
+
+  if count > 0 and not spans[count - 1].covers(x) { seen_is_ink(spans, turn, x, count - 1) }
+}
+
+spec fn last_touching(spans: [Span], x: Int, count: Int) -> Int {
+  if not 0 < count <= spans.size { return -1 }
+  if spans[count - 1].touches(x) { count - 1 } else { last_touching(spans, x, count - 1) }
+}
+
+// Where the ink changes, the last span that touches the place has an edge there, which shows.
+proof fn change_has_edge(spans: [Span], x: Int, count: Int) {
+  require 0 <= count <= spans.size, span_ink(spans[..count], x) != span_ink(spans[..count], x - 1)
+
+  spec turn = last_touching(spans, x, count)
+  claim 0 <= turn < count and spans[turn].from < spans[turn].to
+  claim x == spans[turn].from or x == spans[turn].to
+  claim seen(spans, turn, x, count) != hidden
+
+  decreases count
+
+  if count > 0 and not spans[count - 1].touches(x) {
+    change_has_edge(spans, x, count - 1)
+  } else {
+    never_hidden_from_behind(spans, turn, x, count)
+  }
+}
+
+proof fn never_hidden_from_behind(spans: [Span], turn: Int, x: Int, count: Int) {
+  require count <= turn + 1
+  claim seen(spans, turn, x, count) != hidden
+}
+
+proof fn nothing_before_the_row(spans: [Span]) {
+  require every span in spans { span.from >= 0 }
+  claim span_ink(spans, -1) is none
+}
+
+spec fn lane(edges: [Row], count: Int, k: Int) -> [Change] {
+  if not (0 <= k < lanes and count <= edges.size) { return [] }
+  range_list(0, count).map(i => edges[i][k])
+}
+
+spec fn row_of(strip: [u8], width: Int, k: Int) -> [u8] {
+  if 0 <= k * width <= (k + 1) * width <= strip.size {
+    strip[k * width..(k + 1) * width]
+  } else {
+    []
+  }
+}
+
+proof fn row_of_strip(
+  layers: [Layer],
+  outlines: Outlines,
+  width: Int,
+  top: Int,
+  rows: Int,
+  k: Int,
+) {
+  require width > 0, 0 <= k < rows
+
+  spec row = row_of(strip_of(layers, outlines, width, top, rows), width, k)
+  claim row.size == width
+  claim every x in 0..width { row[x] == (front_ink(layers, outlines, x, top + k) else 0) }
+
+  prove (k + 1) * width <= rows * width
+  prove every x in 0..width {
+    (k * width + x) / width == k and (k * width + x) % width == x
+  }
+}
+
+proof fn sorted_edges(
+  unsorted: [Row],
+  had: Int,
+  edges: [Row],
+  count: Int,
+  k: Int,
+  spans: [Span],
+  row: [u8],
+) {
+  require 0 < row.size <= 65_535, every x, ink in row { ink == (span_ink(spans, x) else 0) }
+  require span_ink(spans, 0) is not none, every span in spans { span.from >= 0 }
+  require lists_edges(unsorted, had, k, spans, row.size, spans.size)
+  require sorting.is_lane_sorted(edges, count, k)
+  require every item: u32 {
+    lane_has(edges, count, k, item) == (item != hidden and lane_has(unsorted, had, k, item))
+  }
+
+  claim marks(lane(edges, count, k), row)
+
+  changes = lane(edges, count, k)
+  prove every turn in 0..spans.size, x in 0..row.size {
+    if seen(spans, turn, x, spans.size) != hidden { seen(spans, turn, x, spans.size) == row[x] }
+  } by {
+    seen_is_ink(spans, turn, x, spans.size)
+  }
+
+  prove every each in changes {
+    place_of(each) < row.size and ink_of(each) == row[place_of(each)]
+  } by {
+    prove lane_has(edges, count, k, each)
+  }
+
+  nothing_before_the_row(spans)
+  prove every x in 0..row.size {
+    if x == 0 or row[x] != row[x - 1] {
+      any each in changes { place_of(each) == x }
+    }
+  } by {
+    change_has_edge(spans, x, spans.size)
+    prove edge(spans, row.size, last_touching(spans, x, spans.size), x) == 256 * x + row[x]
+    prove lane_has(unsorted, had, k, u32(256 * x + row[x]))
+    prove lane_has(edges, count, k, u32(256 * x + row[x]))
+    prove changes.has(u32(256 * x + row[x]))
+  }
+}
+
+proof fn has_both_ends(changes: [Change], row: [u8]) {
+  require row.size > 0, marks(changes, row)
+  claim changes.size > 0 and changes[0] == row[0]
+  claim ink_of(changes[changes.size - 1]) == row[row.size - 1]
+
+  prove changes.size > 0
+
+  lzw.marks_runs(changes, row, changes.size - 1, row.size - 1)
+}
+
+proof fn next_row(
+  done: [Change],
+  next: [Change],
+  all: [Change],
+  strip: [u8],
+  start: Int,
+  skipped: Int,
+) {
+  require 0 <= start < strip.size, marks(done, strip[..start]), marks(next, strip[start..])
+  require skipped == 0 or (skipped == 1 and start > 0 and strip[start] == strip[start - 1])
+  require all.size == done.size + next.size - skipped, next.size > 0, all[..done.size] == done
+  require every i in done.size..all.size { all[i] == next[i - done.size + skipped] + 256 * start }
+  claim marks(all, strip)
+
+  has_both_ends(next, strip[start..])
+  prove every i in skipped..next.size {
+    place_of(all[done.size + i - skipped]) == start + place_of(next[i])
+  }
+
+  prove every place in start..strip.size {
+    if place == 0 or strip[place] != strip[place - 1] {
+      any each in all { place_of(each) == place }
+    }
+  } by {
+    prove any each in next { place_of(each) == place - start }
+  }
+}
