@@ -1,6 +1,10 @@
+import ./area { Area }
 import ./gif_reader { Animation, decode }
+import ./paint { Sprite }
+import ./plain_wall { PlainWall }
 import ./reel { Reel }
 import ./run { Run }
+import ./shows { any_show }
 import ./stage { Shape }
 
 const pair: Str = embed "../test/shows/pair.json"
@@ -79,4 +83,55 @@ test "the palette holds 254 of the show's colors" {
   animation = film_of(Show { ..plan, shapes: shapes[..253] + shapes[..253] }, 1)
   expect animation.palette[animation.frames[0].inks[1]] == shapes[252].color
   expect film_of(Show { ..plan, shapes }, 1) fails TooManyColors {}
+}
+
+// Paints each screen by itself, straight from the show.
+fn plain_frame(wall: PlainWall) -> List<Color> {
+  (plan, stage) = (wall.show, wall.stage)
+  var boxes = List<Area>()
+  var colors = List.filled(stage.width * stage.height, Color { red: 56, green: 56, blue: 56 })
+  stage.place(wall.scene, edit boxes)
+  sprites = List.filled_by(boxes.size, i => Sprite {
+    form: plan.shapes[i].form,
+    box: boxes[i],
+    ink: u8(i + 1),
+  })
+
+  palette = [plan.background] + plan.shapes.map(shape => shape.color)
+  for toy in wall.toys {
+    for y in toy.unit.y..toy.unit.y + plan.screen.height {
+      var inks = List.filled(plan.screen.width, u8(0))
+      paint.line(sprites, 0, toy.unit.x, y, edit inks)
+      for x, ink in inks {
+        colors[y * stage.width + toy.unit.x + x] = if toy.is_lit { palette[ink] } else { black }
+      }
+    }
+  }
+
+  colors
+}
+
+type Interval = Int where 1 <= it <= 200
+
+test "a film reads back as what a wall that scans every line shows" (
+  seed: u16,
+  first: u8,
+  interval: Interval,
+) {
+  plan = any_show(seed)
+  film = Film.new(plan)
+  var reel = Reel.new(Run.new(plan, 5000, 0), first, interval, 12), file = film.file_start()
+  while reel.next_takes(4) is some(takes) {
+    film.write_prints(film.develop(takes), bytes => file.extend(bytes))
+  }
+
+  file.extend(gif.file_end)
+  Animation { palette, frames, .. } = decode(file)
+  expect frames.size == 12
+
+  var wall = PlainWall.new(plan)
+  for i, frame in frames {
+    while wall.frame < first + i * interval { wall.next_frame() }
+    expect frame.inks.map(ink => palette[ink]) == plain_frame(wall)
+  }
 }
