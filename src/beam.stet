@@ -115,6 +115,9 @@ pub fn Beam.run_to_pulse(edit self) -> Int {
   spec was = old self
   spec period = was.raster.pulse_period(was.error)
 
+  // Stretching takes no time from drawing, since every line counts.
+  claim result == (was.position % line + period) / line
+
   // The loop's errors depend on nothing but the rounding, and stay small for good.
   claim @position % line == (was.position + period) % line
   claim @guess() == was.guess().next(@position % cycle)

@@ -35,9 +35,21 @@ pub fn Drawer.new(show: Show, unit: Unit) -> Drawer {
   }
 }
 
+// The pixels that it draws in some frames, one share for each line that ends in them.
+spec fn Drawer.pixels_in(self, start: Int, frames: Int) -> Int {
+  ((start * @pulse_period).floor_mod(line) + frames * @pulse_period) / line * @pixels_per_line
+}
+
+spec fn Drawer.finishes_in(self, pixels: Int, start: Int, frames: Int) -> Bool {
+  @pixels_in(start, frames - 1) < pixels <= @pixels_in(start, frames)
+}
+
 pub fn Drawer.pace(self, pixels: Int) -> Pace {
   require pixels > 0
   claim result.takes_time()
+
+  // Whenever it starts, the pace gives just the frames that drawing line by line would take.
+  claim every start: Size { @finishes_in(pixels, start, @need(result, start)) }
 
   // The time is `lines * line`, which is divided in two steps so that it can't overflow.
   lines = pixels.ceil_div(@pixels_per_line)
@@ -45,6 +57,7 @@ pub fn Drawer.pace(self, pixels: Int) -> Pace {
   frames = lines / @pulse_period * line + rest.ceil_div(@pulse_period)
   spare = rest.round_up(@pulse_period) - rest
   short = @pulse_period - spare
+  prove short == lines * line - (frames - 1) * @pulse_period and 0 < short <= @pulse_period
   (fewest_lines, most_lines) = if short < line {
     (lines, lines)
   } else {
@@ -54,12 +67,18 @@ pub fn Drawer.pace(self, pixels: Int) -> Pace {
   // A blanked console aims at most patience + 1 scenes ahead, and each lasts at most as many
   // frames. So past this, it makes no difference how slow it is.
   is_hopeless = frames - 1 > (@patience + 1) * (@patience + 1)
-  Pace {
+  pace = Pace {
     frames,
     short,
     least: (fewest_lines - 1) * @pixels_per_line + 1,
     most: if is_hopeless { Int.max_value() } else { most_lines * @pixels_per_line },
   }
+
+  prove every start: Size { @finishes_in(pixels, start, @need(pace, start)) } by {
+    finishes_on_time(self, pixels, lines, pace, start)
+  }
+
+  pace
 }
 
 // The frames for a drawing that starts this many pulses after the console was switched on.
@@ -77,4 +96,17 @@ pub fn Drawer.frames_needed(self, pace: Pace, pulses: Size) -> Int {
   if pace.is_sure() { return pace.frames }
   into_line = pulses % line * (@pulse_period % line) % line
   pace.frames - Int(into_line >= pace.short)
+}
+
+proof fn finishes_on_time(drawer: Drawer, pixels: Int, lines: Int, pace: Pace, start: Size) {
+  require pixels > 0, lines == pixels.ceil_div(drawer.pixels_per_line), pace.takes_time()
+  require pace.short == lines * line - (pace.frames - 1) * drawer.pulse_period
+  require 0 < pace.short <= drawer.pulse_period
+  claim drawer.finishes_in(pixels, start, drawer.need(pace, start))
+
+  (into_line, frames) = ((start * drawer.pulse_period).floor_mod(line), drawer.need(pace, start))
+  prove frames == pace.frames - if into_line >= pace.short { 1 } else { 0 }
+  prove (into_line + frames * drawer.pulse_period) / line >= lines
+  prove (into_line + (frames - 1) * drawer.pulse_period) / line <= lines - 1
+  prove (lines - 1) * drawer.pixels_per_line < pixels <= lines * drawer.pixels_per_line
 }
