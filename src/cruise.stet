@@ -112,6 +112,7 @@ pub fn Cruise.of(wall: Wall, forecast: Forecast) -> Cruise? {
       and every i, seat in cruise.standing().seats {
         member = wall.signal.members[i]
         (seat.is_lit, seat.drawing, seat.lead) == (member.is_lit(), member.drawing, member.lead)
+          and (seat.is_lit or seat.started == wall.drawing_started(i))
       }
   }
 
@@ -217,6 +218,7 @@ pub fn Cruise.finish(edit self, pulse: Int, edit timing: Timing) {
 
 // Moves on by one scene, unless that begins after `pulse`.
 fn Cruise.step(edit self, pulse: Int, edit timing: Timing) -> Bool {
+  proved require @forecast.scene == @scene + 1
   spec was = (old self).standing()
   spec needs = (old self).needs()
 
@@ -297,7 +299,7 @@ fn Cruise.step(edit self, pulse: Int, edit timing: Timing) -> Bool {
 
 // Moves on over scenes that all last as long and light or blank no screen, if any such are next.
 fn Cruise.jump(edit self, pulse: Int, edit timing: Timing) -> Bool {
-  proved require @begun <= pulse and @scene < @forecast.next_turn
+  proved require @begun <= pulse and @forecast.scene == @scene + 1 and @scene < @forecast.next_turn
   spec was = (old self).standing()
 
   // It ends up where going scene by scene would, and passes neither the pulse nor a change of pace.

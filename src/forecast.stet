@@ -28,7 +28,7 @@ pub type Forecast {
   // The paces in `scene`, which all hold until just before `next_turn`.
   pub readonly paces: List<Pace>,
   pub readonly next_turn: Int = 0,
-  scene: Int = 0,
+  pub readonly scene: Int = 0,
 
   outlook: Frozen<Outlook>,
   workload: Workload,
@@ -85,7 +85,7 @@ pub fn Forecast.covers(self, scene: Int) -> Bool {
 // works out any parts that are missing.
 pub fn Forecast.advance(edit self, scene: Int, on_slow: fn(Int)) {
   require scene >= @scene
-  claim scene < @next_turn
+  claim @scene == scene and scene < @next_turn
 
   @scene = scene
   while @next_turn <= scene {
