@@ -119,6 +119,9 @@ pub fn Wall.next_frame(edit self, pixels_for: fn(Int, Area, Int) -> Int) {
 
 // The pulse at which a console began the scene that it's drawing, which may be the latest.
 pub fn Wall.drawing_started(self, console: Int) -> Int {
+  require 0 <= console < @machines.size
+  claim never panics
+
   machine = @machines[console]
   if machine.drawing == @signal.members[console].drawing { machine.started } else { @pulses }
 }
