@@ -145,7 +145,6 @@ pub fn Beam.run_to_pulse(edit self) -> Int {
 
   var time_left = @raster.pulse_period(@error)
   lines = (@position % line + time_left) / line
-  proof if was.has_locked() { aims_at_the_next_pulse(was) }
   while time_left > 0 {
     invariant time_left >= 0 and (@position + time_left) % line == (was.position + period) % line
     invariant @pll.guess(@position + time_left, period) == was.guess()
@@ -247,12 +246,3 @@ pub fn Beam.learned_error(self) -> Int {
 // Whether the limit is more than the lines that the crystal gains or loses in a frame. If it isn't,
 // the loop has nothing left to pull the beam into step with.
 pub fn Beam.can_lock(self) -> Bool { @drift().abs() < @limit * line }
-
-// A locked beam is never so far out that the loop would take the other way around.
-proof fn aims_at_the_next_pulse(beam: Beam) {
-  require beam.has_locked()
-  claim (lead_lines * line - beam.wait() + beam.drift() + beam.guess().pulse).abs()
-    < beam.pll.period / 2
-
-  prove 10 * beam.drift().abs() <= beam.raster.total_lines() * line
-}

@@ -169,7 +169,6 @@ pub fn Cruise.advance(edit self, pulse: Int, edit timing: Timing) {
       parallel.Limits { items: parts_ahead },
       total: false,
       add: (_, part) => {
-        invariant @is_built_like(old self)
         invariant if (old self).is_noted_in(old timing) { @is_noted_in(timing) }
 
         @forecast.add(part)
@@ -324,9 +323,7 @@ fn Cruise.jump(edit self, pulse: Int, edit timing: Timing) -> Bool {
 
   var count = @forecast.next_turn - @scene - 1
   if i128(count) * i128(frames) > pulse - @begun { count = (pulse - @begun) / frames }
-  spec most = count
   for at, console in @busy {
-    invariant 0 <= count <= most
     invariant every i in @busy[..at] {
       is_steady(was.seats[i], was, @forecast.paces[i], frames, count)
     }
@@ -339,10 +336,8 @@ fn Cruise.jump(edit self, pulse: Int, edit timing: Timing) -> Bool {
 
   if count == 0 { return false }
 
-  prove count * frames <= pulse - @begun
   proof steady_scenes(was, @forecast, frames, count)
   for at, console in @busy {
-    invariant @members.size == old @members.size
     invariant every i, member in @members {
       if @busy[..at].has(i) {
         member.seat(@scene + count, @begun + count * frames)

@@ -72,24 +72,16 @@ pub simd fn find_changes(strip: [u8], edit changes: List<Change>) {
         prove not has_bit(differing, place - at)
       }
 
-      proof if was_empty { same_ink(changes, strip, done, x) }
       proof if was_empty { new_ink(changes, strip, x, change(x, strip[x])) }
       spec done = x + 1
       changes.push(change(x, strip[x]))
       differing = masks.clear_first_set_bit(differing)
     }
 
-    prove every place in done..at + 64 { strip[place] == strip[place - 1] } by {
-      prove not has_bit(differing, place - at)
-    }
-
-    proof if was_empty { same_ink(changes, strip, done, at + 64) }
     at += 64
   }
 
   for x in at..strip.size {
-    invariant if was_empty { marks(changes, strip[..x]) }
-
     if strip[x] != strip[x - 1] { changes.push(change(x, strip[x])) }
   }
 }
@@ -179,7 +171,6 @@ pub fn Compressor.finish(edit self, edit out: List<u8>) {
   @written[@next_code] = @matched
   @next_code += 1
   @pack_written(edit out)
-  proof fits_its_width(@end_code(), @next_code)
   @bits.put([u16(@end_code())], code_bits(@next_code), edit out)
   @bits.finish(edit out)
   @ink = none
@@ -203,15 +194,6 @@ fn Compressor.empty_dictionary(edit self) {
 
   @slots.fill(0)
   for ink in 0..@clear_code() {
-    invariant every i in 0..ink {
-      @solids[i].start == i * first_room
-        and @solids[i].length == 1
-        and @solids[i].room == first_room - 1
-        and @solid_codes[i * first_room + 1] == i
-    }
-
-    invariant every i in @clear_code()..256 { @solids[i].room == 0 }
-
     @solids[ink] = Solid {
       start: u16(ink * first_room),
       length: 1,
@@ -317,7 +299,6 @@ inline fn Compressor.add_solid(edit self, ink: u8, pixels: Int, edit out: List<u
     var tip = @solid_codes[Int(start) + length]
     while left > length and length < room and next <= code_count {
       invariant left > 0 and tip < next and @next_code <= next and 1 <= length <= room
-      invariant @has_sound_tables() and @only_has_codes_below(next)
       invariant every at in start + 1..start + length + 1 { code_at(@solid_codes, at) < next }
 
       @written[next] = tip

@@ -141,7 +141,6 @@ fn errors_of(beam: Beam) -> List<i16>? {
     invariant errors.size == pulse
     invariant pll.guess(beam.position + period, period) == guess_at(beam, pulse - 1)
     invariant every i in 1..pulse { errors[i] == guess_at(beam, i - 1).pulse }
-    invariant every error in errors { -largest_error <= error <= largest_error }
 
     error = pll.next_pulse - (beam.position + period)
     if error.abs() > largest_error { return none }
@@ -164,10 +163,7 @@ fn stretch_range(beam: Beam, errors: [i16]) -> StretchRange? {
   claim if result is some(range) { range.suits(beam) and range.covers(beam, errors) }
 
   var least = Int.max_value(), most = Int.min_value(), before = errors[errors.size - 1]
-  for at, error in errors {
-    invariant before == error_before(errors, at)
-    invariant every i in 0..at { least <= gain_at(beam, errors, i) <= most }
-
+  for error in errors {
     gain = beam.drift() + error - before
     (least, most, before) = (min(least, gain), max(most, gain), error)
   }
@@ -219,9 +215,7 @@ inline fn Orbit.visit_waits(self, from: Size, count: Size, visit: fn(Size, Waits
   errors = @errors[from % @lap..]
   (first, stride) = (u32(@phase_at(from)), u32(lanes * @step % line))
   var phases = [u32(0); lanes]
-  prove every k in 0..lanes { @phase_of(from + k) == (first + @offsets[k]) % line } by {
-    later_phase(self, from, k)
-  }
+  prove every k in 0..lanes { @phase_of(from + k) == (first + @offsets[k]) % line }
 
   for k in 0..lanes { phases[k] = add_phases(first, @offsets[k]) }
   for done in 0..count by lanes {
@@ -239,12 +233,6 @@ inline fn Orbit.visit_waits(self, from: Size, count: Size, visit: fn(Size, Waits
       if done + k < count { waits[k] == @wait_at(from + done + k) }
     } by {
       wait_in_row(self, from, done + k)
-    }
-
-    prove every k in 0..lanes {
-      @phase_of(from + done + lanes + k) == (@phase_of(from + done + k) + stride) % line
-    } by {
-      later_phase(self, from + done + k, lanes)
     }
 
     visit(done, waits)
@@ -291,6 +279,7 @@ pub simd fn Orbit.worst_skew(self, from: Size, count: Size) -> Int {
   var shortest = [i32.max_value(); lanes], longest = [i32(0); lanes]
   spec var seen = 0
   @visit_waits(from, count, (done, waits) => {
+    // Each lane has the extremes of the pulses that have gone through it.
     invariant @has_extremes(from, min(seen, count), shortest, longest)
 
     prove seen == done and done < count
@@ -302,8 +291,6 @@ pub simd fn Orbit.worst_skew(self, from: Size, count: Size) -> Int {
 
   var least = i32.max_value(), most: i32 = 0
   for k in 0..lanes {
-    invariant least == i32.max_value() or any j in 0..k { least == shortest[j] }
-    invariant most == 0 or any j in 0..k { most == longest[j] }
     invariant every j in 0..k { least <= shortest[j] and longest[j] <= most }
 
     (least, most) = (min(least, shortest[k]), max(most, longest[k]))

@@ -67,18 +67,12 @@ pub fn Drawer.pace(self, pixels: Int) -> Pace {
   // A blanked console aims at most patience + 1 scenes ahead, and each lasts at most as many
   // frames. So past this, it makes no difference how slow it is.
   is_hopeless = frames - 1 > (@patience + 1) * (@patience + 1)
-  pace = Pace {
+  Pace {
     frames,
     short,
     least: (fewest_lines - 1) * @pixels_per_line + 1,
     most: if is_hopeless { Int.max_value() } else { most_lines * @pixels_per_line },
   }
-
-  prove every start: Size { @finishes_in(pixels, start, @need(pace, start)) } by {
-    finishes_on_time(self, pixels, lines, pace, start)
-  }
-
-  pace
 }
 
 // The frames for a drawing that starts this many pulses after the console was switched on.
@@ -96,17 +90,4 @@ pub fn Drawer.frames_needed(self, pace: Pace, pulses: Size) -> Int {
   if pace.is_sure() { return pace.frames }
   into_line = pulses % line * (@pulse_period % line) % line
   pace.frames - Int(into_line >= pace.short)
-}
-
-proof fn finishes_on_time(drawer: Drawer, pixels: Int, lines: Int, pace: Pace, start: Size) {
-  require pixels > 0, lines == pixels.ceil_div(drawer.pixels_per_line), pace.takes_time()
-  require pace.short == lines * line - (pace.frames - 1) * drawer.pulse_period
-  require 0 < pace.short <= drawer.pulse_period
-  claim drawer.finishes_in(pixels, start, drawer.need(pace, start))
-
-  (into_line, frames) = ((start * drawer.pulse_period).floor_mod(line), drawer.need(pace, start))
-  prove frames == pace.frames - if into_line >= pace.short { 1 } else { 0 }
-  prove (into_line + frames * drawer.pulse_period) / line >= lines
-  prove (into_line + (frames - 1) * drawer.pulse_period) / line <= lines - 1
-  prove (lines - 1) * drawer.pixels_per_line < pixels <= lines * drawer.pixels_per_line
 }

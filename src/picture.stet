@@ -128,8 +128,8 @@ fn gaps_between(screens: [Area], stage: Stage) -> List<Layer> {
 
   from_left = screens.sorted_by(screen => screen.x)
   prove every screen in from_left { screens.has(screen) }
-  prove every screen in screens { from_left.has(screen) }
   for i in 1..levels.size {
+    // The wall is covered down to this level.
     invariant are_gaps(gaps, screens, stage.width, 0, levels[i - 1])
 
     (top, bottom) = (levels[i - 1], levels[i])
@@ -171,11 +171,6 @@ fn gaps_in_row(from_left: [Area], width: Size, top: Int, bottom: Int) -> List<La
     }
 
     if not (screen.y <= top < screen.y + screen.height) { continue }
-    prove left <= screen.x or left == screen.x + screen.width
-    prove every x in left..screen.x, y in top..bottom {
-      not any other in from_left { other.has(x, y) }
-    }
-
     if left < screen.x { gaps.push(patch(left, screen.x, top, bottom, gap_ink)) }
     left = screen.x + screen.width
   }
@@ -207,8 +202,6 @@ pub fn Scenery.scan<E>(self, shot: Shot, edit tracer: Tracer, add: fn([Change], 
   @stage.place(shot.scene, edit boxes)
   if @stencils is some(stencils) { tracer.load(@layers(stencils, shot, boxes)) }
   for top in 0..@stage.height by band_rows {
-    invariant @is_loaded(tracer, shot, boxes)
-
     rows = min(@stage.height - top, band_rows)
     @find_band(shot, boxes, top, rows, edit tracer, edit changes)
     add(changes, rows * @stage.width)
@@ -253,12 +246,7 @@ fn Scenery.layers(self, stencils: Stencils, shot: Shot, boxes: [Area]) -> List<L
         == paint.ink_at(@sprites(boxes)[..i], @background, x, y)
     }
 
-    layer = layer_in(box, @inks[i], stencils.shapes[i])
-    prove every x: Int, y: Int {
-      layer.covers(stencils.outlines, x, y) == @sprites(boxes)[i].covers(x, y)
-    }
-
-    layers.push(layer)
+    layers.push(layer_in(box, @inks[i], stencils.shapes[i]))
   }
 
   prove every x in 0..@stage.width, y in 0..@stage.height {
@@ -296,7 +284,6 @@ fn Scenery.paint_band(
   width = Int(@stage.width)
   var band = List.filled(rows * width, gap_ink), sprites = List<Sprite>()
   for i, screen in @screens {
-    invariant band.size == rows * width
     invariant every at, ink in band {
       (x, y) = (at % width, top + at / width)
       ink
@@ -307,14 +294,12 @@ fn Scenery.paint_band(
         }
     }
 
-    prove every at in 0..band.size { 0 <= at / width < rows }
     (from, to) = (max(screen.y, top), min(screen.y + screen.height, top + rows))
     if from >= to { continue }
 
     @find_sprites(boxes, Area { ..screen, y: from, height: to - from }, edit sprites)
     spec before = band
     for y in from..to {
-      invariant band.size == before.size
       invariant every at, ink in band {
         (x, row) = (at % width, top + at / width)
         ink
@@ -322,19 +307,11 @@ fn Scenery.paint_band(
       }
 
       start = (y - top) * width + screen.x
-      prove every at in 0..band.size {
-        (start <= at < start + screen.width)
-            == (top + at / width == y and screen.has(at % width, y))
-          and (top + at / width != y or at % width == screen.x + at - start)
-      } by {
-        in_row(at, width, y - top, screen.x, screen.width)
-      }
 
       @paint_line(shot, proof_only(boxes), sprites, i, y, edit band[start..start + screen.width])
     }
   }
 
-  prove band == @strip(shot, boxes, top, rows)
   changes.clear()
   lzw.find_changes(band, edit changes)
 }
@@ -346,8 +323,6 @@ fn Scenery.find_sprites(self, boxes: [Area], part: Area, edit sprites: List<Spri
 
   sprites.clear()
   for i, box in boxes {
-    invariant look_alike(sprites, @sprites(boxes)[..i], @background, part)
-
     if part.shared_pixels(box) > 0 {
       sprites.push(Sprite { form: @stage.shapes[i].form, box, ink: @inks[i] })
     }

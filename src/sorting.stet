@@ -95,8 +95,6 @@ inline fn exchange(edit rows: [Row; 256], pair: Pair, count: ProofOnly<Int>) {
   prove every k in 0..lanes {
     rows[pair.low][k] == min(a[k], b[k]) and rows[pair.high][k] == max(a[k], b[k])
   }
-
-  prove every i in 0..256 { i == pair.low or i == pair.high or rows[i] == (old rows)[i] }
 }
 
 inline fn count_sorted(rows: [Row; 256], count: Size) -> Row? {

@@ -146,7 +146,6 @@ pub simd fn Tracer.trace(
 
   spec strip = strip_of(@layers, outlines, @width, top, rows)
   prove every k in 0..rows { marks(lane(@edges, counts[k], k), row_of(strip, @width, k)) } by {
-    row_of_strip(@layers, outlines, @width, top, rows, k)
     sorted_edges(
       unsorted,
       edge_count,
@@ -178,7 +177,8 @@ inline fn Tracer.find_spans(edit self, outlines: Outlines, top: u16) -> Size? {
     var crossing = masks.bitmask_x64(i => (tops[i] < y + band_rows) & (bottoms[i] > y))
     spec var done = first
     while crossing != 0 {
-      invariant first <= done <= min(first + 64, @layers.size)
+      // The band looks like the layers before `done`, and the mask has those after it that cross
+      // it.
       invariant @is_fresh(count) and @has_spans_of(@layers[..done], outlines, top, count)
       invariant every k in 0..64 {
         if first + k < @layers.size {
@@ -189,9 +189,6 @@ inline fn Tracer.find_spans(edit self, outlines: Outlines, top: u16) -> Size? {
       if count >= max_layers { return none }
       index = first + masks.first_set_bit(crossing)
       layer = @layers[index]
-      prove every i in done..index { not @layers[i].crosses(top) } by {
-        prove not has_bit(crossing, i - first)
-      }
 
       proof skip_layers(self, outlines, top, count, done, index)
       crossing = masks.clear_first_set_bit(crossing)
@@ -204,9 +201,6 @@ inline fn Tracer.find_spans(edit self, outlines: Outlines, top: u16) -> Size? {
     }
 
     spec end = min(first + 64, @layers.size)
-    prove every i in done..end { not @layers[i].crosses(top) } by {
-      prove not has_bit(crossing, i - first)
-    }
 
     proof skip_layers(self, outlines, top, count, done, end)
   }
@@ -223,9 +217,6 @@ inline fn Tracer.set_spans(edit self, index: Size, layer: Layer, outlines: Outli
   (y, width) = (i32(top), i32(@width))
   at = Int(layer.outline.start) + Int(layer.outline.step) * (y - layer.top)
   insets = outlines.insets[at..at + lanes]
-  prove every k in 0..lanes {
-    insets[k] == outlines.inset(layer.outline, top + k - layer.top)
-  }
 
   var starts: Row = [0; lanes], widths: Row = [0; lanes]
   for k in 0..lanes {
@@ -258,8 +249,8 @@ inline fn Tracer.find_edges(edit self, layer_count: Size) -> Size? {
   spec fresh = old self
   var count: Size = 0
   for i in 0..layer_count {
-    invariant @has_had_turns(fresh, layer_count, i)
-    invariant every k in 0..lanes {
+    // The layers behind this one have had their turns, and their edges are listed.
+    invariant @has_had_turns(fresh, layer_count, i) and every k in 0..lanes {
       lists_edges(@edges, count, k, fresh.spans(layer_count, k), @width, i)
     }
 
@@ -322,9 +313,6 @@ inline fn Tracer.edges_of(
       }
 
       j = first + masks.first_set_bit(others)
-      prove every other in done..j { not fresh.is_near(i, other) } by {
-        prove not has_bit(others, other - first)
-      }
 
       proof skip_far_layers(fresh, layer_count, i, done, j, at_start, at_end)
       others = masks.clear_first_set_bit(others)
@@ -337,14 +325,9 @@ inline fn Tracer.edges_of(
       spec done = j + 1
     }
 
-    prove every other in done..end { not fresh.is_near(i, other) } by {
-      prove not has_bit(others, other - first)
-    }
-
     proof skip_far_layers(fresh, layer_count, i, done, end, at_start, at_end)
   }
 
-  prove fresh.has_seen(layer_count, i, layer_count, at_start, at_end)
   (to_changes(at_start, starts, widths, none), to_changes(at_end, ends, widths, @width))
 }
 

@@ -41,21 +41,12 @@ spec fn after(start: Standing, frames: Int, count: Int) -> Standing {
   }
 }
 
-proof fn next_remainder(n: Int, lead: Int) {
-  require n >= 0, lead >= 1
-  claim (n + 1) % lead == if n % lead + 1 == lead { 0 } else { n % lead + 1 }
-}
-
 proof fn steady_seat(seat: Seat, start: Standing, pace: Pace, frames: Int, count: Int, need: Int) {
   require 1 <= frames <= start.patience + 1, count >= 1, is_steady(seat, start, pace, frames, count)
   require need == pace.frames or (need == pace.frames - 1 and pace.short < line)
   claim seat_after(seat, start, frames, count - 1)
       .next(need, start.scene + count, start.begun + count * frames, start.patience)
     == seat_after(seat, start, frames, count)
-
-  if not seat.is_lit and seat.drawing < start.scene + count {
-    next_remainder(start.scene + count - 1 - seat.drawing, seat.lead)
-  }
 }
 
 proof fn steady_scenes(start: Standing, forecast: Forecast, frames: Int, count: Int) {
@@ -70,10 +61,6 @@ proof fn steady_scenes(start: Standing, forecast: Forecast, frames: Int, count: 
     steady_scenes(start, forecast, frames, count - 1)
     before = after(start, frames, count - 1)
     needs = needs_of(before, forecast)
-    prove every i, seat in before.seats {
-      seat.is_lit == start.seats[i].is_lit
-        and (not seat.is_lit or needs[i] == forecast.paces[i].frames)
-    }
 
     prove before.frames(needs) == frames
     prove every i, seat in start.seats {

@@ -30,17 +30,6 @@ spec fn Compressor.only_has_codes_below(self, next: Int) -> Bool {
     }
 }
 
-proof fn fits_its_width(code: Int, defined: NextCode) {
-  require 0 <= code < defined, code < code_count
-  claim code < 1 << code_bits(defined)
-}
-
-proof fn same_ink(changes: [Change], strip: [u8], from: Int, to: Int) {
-  require 0 < from <= to <= strip.size, marks(changes, strip[..from])
-  require every place in from..to { strip[place] == strip[place - 1] }
-  claim marks(changes, strip[..to])
-}
-
 proof fn new_ink(changes: [Change], strip: [u8], place: Int, next: Change) {
   require 0 < place < strip.size, marks(changes, strip[..place])
   require next == 256 * place + strip[place]

@@ -40,26 +40,9 @@ spec fn StretchRange.suits(self, beam: Beam) -> Bool {
     and beam.raster.blank_lines + @fewest > lead_lines
 }
 
-proof fn next_in_lap(pulse: Int, lap: Int) {
-  require pulse >= 0, lap >= 1
-  claim (pulse + 1) % lap == if pulse % lap + 1 == lap { 0 } else { pulse % lap + 1 }
-}
-
 proof fn stretch_is_in_range(orbit: Orbit, pulse: Int) {
   require pulse >= 0
   claim orbit.stretch.fewest <= orbit.lines_added(pulse, pulse + 1) <= orbit.stretch.most
-
-  next_in_lap(pulse, orbit.lap)
-  prove orbit.aim(pulse + 1) - orbit.aim(pulse)
-    == gain_at(orbit.beam, orbit.errors[..orbit.lap], (pulse + 1) % orbit.lap)
-}
-
-proof fn rounding_repeats(beam: Beam, lap: Int, pulse: Int) {
-  require lap > 0, lap % round == 0, pulse >= 0
-  claim time_of(beam, pulse + lap) % 1000 == time_of(beam, pulse) % 1000
-
-  prove time_of(beam, pulse + lap)
-    == time_of(beam, pulse) + 1000 * (lap / 1000 * beam.raster.pulse_period(beam.error))
 }
 
 proof fn next_lap(beam: Beam, lap: Int, pulse: Int) {
@@ -67,10 +50,7 @@ proof fn next_lap(beam: Beam, lap: Int, pulse: Int) {
   claim guess_at(beam, pulse + lap) == guess_at(beam, pulse)
   decreases pulse
 
-  if pulse > 0 {
-    next_lap(beam, lap, pulse - 1)
-    rounding_repeats(beam, lap, pulse)
-  }
+  if pulse > 0 { next_lap(beam, lap, pulse - 1) }
 }
 
 proof fn guesses_repeat(beam: Beam, lap: Int, pulse: Int) {
@@ -81,7 +61,6 @@ proof fn guesses_repeat(beam: Beam, lap: Int, pulse: Int) {
   if pulse >= lap {
     guesses_repeat(beam, lap, pulse - lap)
     next_lap(beam, lap, pulse - lap)
-    prove (pulse - lap) % lap == pulse % lap
   }
 }
 
@@ -101,7 +80,6 @@ proof fn next_pulse(orbit: Orbit, beam: Beam, pulse: Size) {
 
   stretch_is_in_range(orbit, pulse)
   guesses_repeat(orbit.beam, orbit.lap, pulse)
-  next_in_lap(pulse, orbit.lap)
   prove beam.guess().pulse == orbit.error_at(pulse + 1)
 }
 
@@ -121,19 +99,10 @@ proof fn adds_up(orbit: Orbit, pulse: Int) {
   }
 }
 
-// Of frames that each get `fewest` lines or one more, the largest gets more if any does.
-proof fn share_of(lines: Int, frames: Int, fewest: Int) {
-  require frames > 0, fewest >= 0, frames * fewest <= lines <= frames * (fewest + 1)
-  claim largest_share(lines, frames) == if lines > frames * fewest { fewest + 1 } else { fewest }
-}
-
 proof fn next_share(lines: Int, frames: Int, fewest: Int, more: Int) {
   require frames >= 0, fewest >= 0, frames * fewest <= lines <= frames * (fewest + 1)
   require fewest <= more <= fewest + 1
   claim largest_share(lines + more, frames + 1) == max(largest_share(lines, frames), more)
-
-  if frames > 0 { share_of(lines, frames, fewest) }
-  share_of(lines + more, frames + 1, fewest)
 }
 
 proof fn next_stretch(orbit: Orbit, pulse: Int) {
@@ -148,33 +117,16 @@ proof fn next_stretch(orbit: Orbit, pulse: Int) {
   stretch_is_in_range(orbit, pulse)
   fewest = orbit.stretch.fewest
   prove pulse * orbit.stretch.most <= pulse * (fewest + 1)
-  if fewest >= 0 {
-    next_share(net, pulse, fewest, stretch)
-  } else {
-    next_share(-net, pulse, -fewest - 1, -stretch)
-  }
+  if fewest < 0 { next_share(-net, pulse, -fewest - 1, -stretch) }
 }
 
 spec fn Orbit.phase_of(self, pulse: Int) -> Int { (@phase + pulse * @beam.drift()).floor_mod(line) }
-
-proof fn later_phase(orbit: Orbit, pulse: Int, later: Int) {
-  require later >= 0
-  claim orbit.phase_of(pulse + later) == (orbit.phase_of(pulse) + later * orbit.step % line) % line
-
-  whole_lines = orbit.beam.drift().floor_div(line)
-  prove later * orbit.beam.drift() == line * (later * whole_lines) + later * orbit.step
-}
 
 // The pulses of one round have their errors side by side.
 proof fn wait_in_row(orbit: Orbit, from: Int, later: Int) {
   require from >= 0, later >= 0, from % round + later < round
   claim from % orbit.lap + later < orbit.lap
   claim orbit.error_at(from + later) == orbit.errors[from % orbit.lap + later]
-
-  lap = orbit.lap
-  prove from == round * (from / lap * (lap / round)) + from % lap
-  prove from % lap % round == from % round
-  prove (from + later) % lap == from % lap + later
 }
 
 spec fn Orbit.has_wait(self, from: Int, count: Int, wait: Int) -> Bool {
@@ -195,8 +147,6 @@ proof fn worst_of_waits(orbit: Orbit, from: Size, count: Size, least: Int, most:
   claim every pulse in from..from + count { orbit.skew_at(pulse).abs() <= worst }
   claim any pulse in from..from + count { orbit.skew_at(pulse).abs() == worst }
 
-  prove is_centered(least) and is_centered(most)
-  skews_rise(orbit, least, most)
   prove every pulse in from..from + count {
     orbit.skew_for(least) <= orbit.skew_at(pulse) <= orbit.skew_for(most)
   } by {
@@ -254,10 +204,6 @@ proof fn next_extremes(
 
   prove every pulse in from + done..from + seen {
     shortest[pulse - from - done] <= orbit.wait_at(pulse) <= longest[pulse - from - done]
-  }
-
-  prove every k in 0..lanes {
-    if done + k < count { orbit.has_wait(from, seen, waits[k]) }
   }
 
   prove every k in 0..lanes {

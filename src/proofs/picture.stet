@@ -9,15 +9,6 @@ spec fn look_alike(some_sprites: [Sprite], others: [Sprite], background: u8, par
   }
 }
 
-// Which places of a strip are in a part of one of its rows.
-proof fn in_row(at: Int, width: Int, row: Int, left: Int, size: Int) {
-  require at >= 0, row >= 0, left >= 0, size > 0, left + size <= width
-
-  spec start = row * width + left
-  claim (start <= at < start + size) == (at / width == row and left <= at % width < left + size)
-  claim if at / width == row { at % width == left + at - start }
-}
-
 spec fn is_outline_of(shape: Shape, outline: Outline, outlines: Outlines) -> Bool {
   (outline.step == 0 or outline.start + shape.height <= outlines.size())
     and every row in 0..shape.height {
@@ -124,6 +115,4 @@ proof fn same_strip(
     top + rows <= scenery.stage.height
   claim tracer.strip_of(layers, outlines, scenery.stage.width, top, rows)
     == scenery.strip(shot, boxes, top, rows)
-
-  prove every at in 0..rows * scenery.stage.width { 0 <= at / scenery.stage.width < rows }
 }

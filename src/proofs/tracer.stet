@@ -76,35 +76,11 @@ proof fn only_those_in_sight(layers: [Layer], outlines: Outlines, width: Int, x:
   }
 }
 
-// Layers that don't cover a pixel make no difference to it.
-pub proof fn shows_through(
-  layers: [Layer],
-  outlines: Outlines,
-  x: Int,
-  y: Int,
-  from: Int,
-  to: Int,
-) {
-  require 0 <= from <= to <= layers.size,
-    every i in from..to { not layers[i].covers(outlines, x, y) }
-  claim front_ink(layers[..to], outlines, x, y) == front_ink(layers[..from], outlines, x, y)
-  decreases to
-
-  if from < to { shows_through(layers, outlines, x, y, from, to - 1) }
-}
-
 proof fn skip_layers(tracer: Tracer, outlines: Outlines, top: Int, count: Int, from: Int, to: Int) {
   require 0 <= from <= to <= tracer.layers.size,
     every i in from..to { not tracer.layers[i].crosses(top) }
   require tracer.has_spans_of(tracer.layers[..from], outlines, top, count)
   claim tracer.has_spans_of(tracer.layers[..to], outlines, top, count)
-
-  prove every k in 0..lanes, x in 0..tracer.width {
-    front_ink(tracer.layers[..to], outlines, x, top + k)
-      == front_ink(tracer.layers[..from], outlines, x, top + k)
-  } by {
-    shows_through(tracer.layers, outlines, x, top + k, from, to)
-  }
 }
 
 proof fn next_layer(
@@ -119,10 +95,6 @@ proof fn next_layer(
   require before.has_spans_of(before.layers[..index], outlines, top, count)
   require after.has_added(before, count, before.layers[index], outlines, top)
   claim after.has_spans_of(after.layers[..index + 1], outlines, top, count + 1)
-
-  prove every k in 0..lanes {
-    after.spans(count + 1, k) == before.spans(count, k) + [after.span(count, k)]
-  }
 }
 
 spec fn Span.touches(self, x: Int) -> Bool { @from < @to and @from <= x <= @to }
@@ -204,14 +176,6 @@ spec fn Tracer.has_seen(
 
 spec fn is_on(place: Int, from: Int, span: Int) -> Bool { (place - from).floor_mod(1 << 32) < span }
 
-proof fn untouched(spans: [Span], turn: Int, x: Int, from: Int, to: Int) {
-  require 0 <= from <= to <= spans.size, every i in from..to { not spans[i].touches(x) }
-  claim seen(spans, turn, x, to) == seen(spans, turn, x, from)
-  decreases to
-
-  if from < to { untouched(spans, turn, x, from, to - 1) }
-}
-
 proof fn skip_far_layers(
   fresh: Tracer,
   count: Int,
@@ -225,14 +189,6 @@ proof fn skip_far_layers(
   require fresh.has_seen(count, turn, from, at_start, at_end)
   require every i in from..to { not fresh.is_near(turn, i) }
   claim fresh.has_seen(count, turn, to, at_start, at_end)
-
-  prove every k in 0..lanes, x: Int {
-    if fresh.span(turn, k).touches(x) {
-      seen(fresh.spans(count, k), turn, x, to) == seen(fresh.spans(count, k), turn, x, from)
-    }
-  } by {
-    untouched(fresh.spans(count, k), turn, x, from, to)
-  }
 }
 
 proof fn next_neighbor(
@@ -258,11 +214,6 @@ proof fn next_neighbor(
   }
 
   claim fresh.has_seen(count, turn, j + 1, at_start, at_end)
-
-  prove every k in 0..lanes, x in 0..65_536 {
-    is_on(x, tracer.starts[j][k], tracer.widths[j][k])
-      == if j > turn { fresh.span(j, k).touches(x) } else { fresh.span(j, k).covers(x) }
-  }
 }
 
 proof fn next_edges(
@@ -312,16 +263,7 @@ proof fn change_has_edge(spans: [Span], x: Int, count: Int) {
 
   decreases count
 
-  if count > 0 and not spans[count - 1].touches(x) {
-    change_has_edge(spans, x, count - 1)
-  } else {
-    never_hidden_from_behind(spans, turn, x, count)
-  }
-}
-
-proof fn never_hidden_from_behind(spans: [Span], turn: Int, x: Int, count: Int) {
-  require count <= turn + 1
-  claim seen(spans, turn, x, count) != hidden
+  if count > 0 and not spans[count - 1].touches(x) { change_has_edge(spans, x, count - 1) }
 }
 
 proof fn nothing_before_the_row(spans: [Span]) {
@@ -339,26 +281,6 @@ spec fn row_of(strip: [u8], width: Int, k: Int) -> [u8] {
     strip[k * width..(k + 1) * width]
   } else {
     []
-  }
-}
-
-proof fn row_of_strip(
-  layers: [Layer],
-  outlines: Outlines,
-  width: Int,
-  top: Int,
-  rows: Int,
-  k: Int,
-) {
-  require width > 0, 0 <= k < rows
-
-  spec row = row_of(strip_of(layers, outlines, width, top, rows), width, k)
-  claim row.size == width
-  claim every x in 0..width { row[x] == (front_ink(layers, outlines, x, top + k) else 0) }
-
-  prove (k + 1) * width <= rows * width
-  prove every x in 0..width {
-    (k * width + x) / width == k and (k * width + x) % width == x
   }
 }
 
@@ -401,10 +323,7 @@ proof fn sorted_edges(
     }
   } by {
     change_has_edge(spans, x, spans.size)
-    prove edge(spans, row.size, last_touching(spans, x, spans.size), x) == 256 * x + row[x]
     prove lane_has(unsorted, had, k, u32(256 * x + row[x]))
-    prove lane_has(edges, count, k, u32(256 * x + row[x]))
-    prove changes.has(u32(256 * x + row[x]))
   }
 }
 
@@ -412,10 +331,6 @@ proof fn has_both_ends(changes: [Change], row: [u8]) {
   require row.size > 0, marks(changes, row)
   claim changes.size > 0 and changes[0] == row[0]
   claim ink_of(changes[changes.size - 1]) == row[row.size - 1]
-
-  prove changes.size > 0
-
-  lzw.marks_runs(changes, row, changes.size - 1, row.size - 1)
 }
 
 proof fn next_row(
@@ -431,17 +346,4 @@ proof fn next_row(
   require all.size == done.size + next.size - skipped, next.size > 0, all[..done.size] == done
   require every i in done.size..all.size { all[i] == next[i - done.size + skipped] + 256 * start }
   claim marks(all, strip)
-
-  has_both_ends(next, strip[start..])
-  prove every i in skipped..next.size {
-    place_of(all[done.size + i - skipped]) == start + place_of(next[i])
-  }
-
-  prove every place in start..strip.size {
-    if place == 0 or strip[place] != strip[place - 1] {
-      any each in all { place_of(each) == place }
-    }
-  } by {
-    prove any each in next { place_of(each) == place - start }
-  }
 }
