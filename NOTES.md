@@ -6,10 +6,10 @@
 - **Is a screen whose beam has drifted also "late"?** It can't change its picture together with the
   others, so it's blanked at once, with no patience, until its beam is back in step.
 - **Whose lines is "within a line" in?** A console can only count its own, so it's in step, and may
-  be lit, within one of those. The report's skews are in true lines, and a slow crystal's are longer.
-  So a slow screen that's still being pulled in can be lit with a skew of over 1: up to 1.01 at
-  -3,000 ppm, and 1.33 at -10%. Rule 6 is about where it settles, and holds in both kinds of line.
-  Keeping it blanked until it's within a true line would change when such screens are first lit.
+  be lit, within one of those. The report's skews are in true lines. So a screen that's still being
+  pulled in, or that can't lock, can be lit with a skew of over 1: up to 1.01 at -3,000 ppm, 1.33 at
+  -10% and 1.09 at +10%. Rule 6 is about where it settles, and holds in both kinds of line. Keeping
+  it blanked until it's within a true line would change when such screens are lit.
 - **May a jump cover more than one frame?** SPEC.md asks for "jumping between line events". That's
   how a run starts, and how it goes on if a beam never locks. Once each console's own loop has
   repeated itself exactly, the jumps take in many frames, with the same results.

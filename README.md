@@ -86,30 +86,59 @@ None of this changes a byte of the report or the GIF. test/shows/busy.json is a 
   many shapes to trace, and walls of over 256 screens, are *painted* line by line.
 
 ## What's proved
-The first three hold for the wall as it goes pulse by pulse. Most of a long run is cruised, and that
-the cruise gives the same results is only tested.
-- No frame is stretched past its screen's limit, or cut short enough to lose a visible line. A jump
-  of the beam skips and repeats nothing.
-- A console only counts as in step if its whole picture falls between one pulse and the next.
-- Given each console's word on whether it's in step and has finished drawing:
-  - Every lit screen has the same scene number, and none is lit out of step or with an unfinished
-    picture.
-  - The wall repeats a scene just when a lit screen needs more time and there's patience left.
-    Otherwise it moves on by exactly one.
-  - A lit screen that's in step is only blanked if it's still late when the patience runs out. A
-    blanked one that's in step is lit when the wall reaches a scene that it drew within the patience.
+The rules are numbered as in NOTES.md. Lemmas are in src/proofs/.
+
+**The beams** (rules 1, 6 and 7)
+- Each beam has its own console's crystal and limit from the show, for the whole run.
+- No frame is stretched past that limit, or cut short enough to lose a visible line. A jump of the
+  beam skips and repeats nothing.
+- A console only counts as in step if its whole picture falls between one pulse and the next. Its
+  skew is then at most 1⅓ true lines.
+- A beam that's in step, and whose limit covers its drift, stays in step for good. It's pulled in by
+  all that the limit has to spare, until it's within 0.53 of its own lines and less than one true line.
+  Once within a true line, it stays there too. That it gets into step at all is only tested.
+- A beam that has an orbit is where the formula says at every later pulse, in step and within its
+  limit. The formula gives the lines that it has added and dropped, its largest stretch, and its
+  worst skew in a span of up to 1,000 frames, which is less than a line.
+
+**The ready signal** (rules 2, 3, 4 and 7). These hold both pulse by pulse and while cruising, given
+how long each drawing takes.
+- Every lit screen has the same scene number, and none is lit out of step or with an unfinished
+  picture. Pulse by pulse, the signal hears each console's own beam and the pixels that it has left.
+- The wall repeats a scene just when a lit screen needs more time and there's patience left.
+  Otherwise it moves on by exactly one.
+- A lit screen that's in step is only blanked if it's still late when the patience runs out. A
+  blanked one that's in step is lit when the wall reaches a scene that it drew within the patience.
+- The cruise starts from the scene and the screens as they were. Each step of it leaves them just as
+  the signal would, pulse by pulse, and each jump just as those steps would (src/scenes.stet). The
+  report's tally has the same screens down as lit.
+- The frames that the cruise allows for some pixels are those that drawing them line by line takes.
+  That the forecast gives it the right pace for each scene is only tested.
+
+**The picture** (rule 5)
 - No two screens of an accepted show share a pixel.
-- A painted line is an exact window on one picture of the whole wall. Most lines are traced, and
-  that tracing gives the same pixels is only tested.
+- Traced or painted, each band of rows that goes to the compressor has just the wall's pixels. Every
+  lit screen is an exact window on one picture, a blanked one has the blanked ink, and the rest is gap.
+  That takes the shapes' places, outlines and inks as given.
+- Every code in the GIF is from 0 to 4,095, and fits the number of bits that it's written in. That
+  the codes read back as those pixels is only tested.
+
+## What's checked at run time
+- That a band's edges have been sorted. The sorting networks aren't proved, so this is checked on
+  every band, and one that failed would be painted.
+- That a loop has really repeated itself within its limit, before its beam gets an orbit.
+- Overflows, indexes and `require` lines that the compiler couldn't rule out.
 
 ## What's only tested
-- That the loop locks and stays within a line, whenever the limit is more than a frame's drift.
-- That jumping gives the same timing as scanning each line, against a plain version that does.
-- Each fast part against a plain one: the formula against its beam, the forecast against adding up each
-  scene, a whole run against going pulse by pulse, tracing against painting, and the compressor
-  against one that looks up every pixel. test/answers.sh pins two shows' reports and GIFs.
-- That the show's numbers reach each console, and each console's state reaches the ready signal.
-- How long drawing takes, and that a screen which can keep up always comes back in the end.
-- The shapes' outlines and motion, putting each screen's lines in their place, the GIF and the report.
-
-Overflows and indexes that the compiler couldn't rule out are checked at run time.
+- A whole run against a wall that scans every line (src/plain_wall.tests): the scenes, the lit
+  screens, the report's numbers and the GIF's pixels. That's what checks how the proved parts are put
+  together, and the report's counts, outages, spread, `learned` and worst skew over a whole run.
+- That the loop gets into step from anywhere, whenever the limit is more than a frame's drift.
+- That a screen which can keep up always comes back in the end.
+- The other fast parts against plain ones: the forecast against adding up each scene, a whole run
+  against going pulse by pulse, and the compressor against one that looks up every pixel.
+  test/answers.sh pins two shows' reports and GIFs.
+- That ordinary shows do get to cruise, and are traced. The proofs would allow the slow way every time.
+- That the number of cores makes no difference (rule 8). test/cores.sh compares 17 runs on 1, 2, 3,
+  4, 7 and 16 cores.
+- How much work a scene is, the shapes' outlines and motion, the palette, and the report's text.
