@@ -213,6 +213,8 @@ pub fn Beam.is_in_step(self) -> Bool {
       and @frame_end() - @position + @picture_end() <= @raster.pulse_period(@error)
   }
 
+  claim if @position >= @picture_end() and is_centered(@wait()) { result }
+
   wait = @frame_end() - @measured_position()
   @position >= @picture_end() and (wait - lead_lines * line).abs() <= tolerance_lines * line
 }
@@ -222,6 +224,8 @@ pub fn Beam.wait(self) -> Int { @frame_end() - @position }
 
 // For a beam that's in step at a pulse, how late its picture starts, in millionths of a true line.
 pub fn Beam.skew(self) -> Int {
+  claim result == @wait() * line / (line + @error) - lead_lines * line
+
   // In step is within one of the console's own lines, which a slow crystal makes longer.
   claim if @is_in_step() { 3 * result.abs() <= 4 * line }
 
@@ -230,6 +234,12 @@ pub fn Beam.skew(self) -> Int {
 
 pub fn Beam.skew_of(self, wait: Int) -> Int {
   claim if is_centered(wait) { result.abs() < line }
+
+  // The crystal counts `line + error` in each true line.
+  spec true_wait = result + lead_lines * line
+  claim if wait >= 0 {
+    true_wait * (line + @error) <= wait * line < (true_wait + 1) * (line + @error)
+  }
 
   wait * line / (line + @error) - lead_lines * line
 }
