@@ -52,6 +52,22 @@ test "the report lists outages, and says what limit a drifting console needs" wi
   })
 }
 
+test "the report asks for more blank lines if the limit that's needed would be refused"
+    with scenarios {
+  tall = pair.replace(`"height": 2`, `"height": 480`).replace("1000", "20000")
+  with_tool(() => {
+    write_file("tall.json", tall)
+    expect run_command("tall.json --for 10s").stdout.ends_with(
+      "left drifts 9.76 lines in a frame. To lock, it needs 11 blank_lines and a max_stretch of 10.\n"
+    )
+
+    mended = tall.replace(`"blank_lines": 8`, `"blank_lines": 11`)
+    write_file("tall.json", mended.replace("20000", `20000, "max_stretch": 10`))
+    printed = run_command("tall.json --for 10s").stdout
+    expect printed.contains("Outages  0") and not printed.contains("never")
+  })
+}
+
 test "a wall that's never lit still gets a report" with scenarios {
   with_tool(() => {
     write_file("dark.json", pair.replace(`"height": 2`, `"height": 500`).replace(": 4,", ": 400,"))
