@@ -36,6 +36,28 @@ pub fn Raster.has_time_for_picture(self, error: Ppm) -> Bool {
 // Whether a frame still has a blank line after it has dropped all that the limit allows.
 pub fn Raster.has_lines_to_drop(self, limit: Limit) -> Bool { limit < @blank_lines }
 
+// What a show needs for a crystal to lock.
+pub data Remedy { blank_lines: Int, limit: Int }
+
+// Whether a show may have this limit with these lines, and it's more than the crystal's drift.
+spec fn Raster.would_lock(self, error: Ppm, blank_lines: Int, limit: Int) -> Bool {
+  @blank_lines <= blank_lines <= max_lines
+    and limit < blank_lines
+    and (@visible_lines + blank_lines) * error.abs() < limit * line
+}
+
+pub fn Raster.remedy(self, error: Ppm) -> Remedy {
+  // The advice can be followed, and asks for no more than is needed.
+  claim @would_lock(error, result.blank_lines, result.limit)
+  claim every blank_lines: Int, limit: Int {
+    if @would_lock(error, blank_lines, limit) {
+      result.blank_lines <= blank_lines and result.limit <= limit
+    }
+  }
+
+  Remedy { blank_lines: @blank_lines, limit: @total_lines() * error.abs() / line + 1 }
+}
+
 // What a beam has done to its blank intervals so far.
 pub data Stretches { added: Int = 0, dropped: Int = 0, largest: Int = 0 }
 

@@ -103,9 +103,10 @@ fn advice(show: Show, crystals: [Crystal], timing: Timing) -> Text {
   for i, unit in show.consoles {
     if crystals[i].can_lock or timing.totals[i].blanked_out_of_step == 0 { continue }
     drift = show.screen.raster().total_lines() * unit.clock_error_ppm.abs()
+    remedy = show.screen.raster().remedy(unit.clock_error_ppm)
     name = printf.replace_control_chars(unit.name)
     advice.add("{name} drifts {in_lines(drift)} lines in a frame. ")
-    advice.add("To lock, it needs a max_stretch of {drift / line + 1} or more.\n")
+    advice.add("To lock, it needs a max_stretch of {remedy.limit} or more.\n")
   }
 
   advice
