@@ -69,7 +69,8 @@ ahead, and is lit when the wall gets there. A screen that's out of step is blank
 
 Under **Clocks**, `learned` is the loop's own estimate of the crystal's error, `most/limit` is the
 largest stretch of one frame beside its limit, and `worst skew` is how many lines early or late a lit
-picture started. **Pictures** counts frames. An **outage** is when a lit screen goes blank.
+picture started. **Pictures** counts frames. An **outage** is when a lit screen goes blank. The
+report ends with what each console needs that has been out of step and can't lock.
 
 ## How it goes fast
 None of this changes a byte of the report or the GIF. test/shows/busy.json is a large show to time.
@@ -100,6 +101,8 @@ The rules are numbered as in NOTES.md. Lemmas are in src/proofs/.
 - A beam that has an orbit is where the formula says at every later pulse, in step and within its
   limit. The formula gives the lines that it has added and dropped, its largest stretch, and its
   worst skew in a span of up to 1,000 frames, which is less than a line.
+- The `max_stretch` and `blank_lines` that are advised for a console are the least with which its
+  limit is both allowed and more than its drift.
 
 **The ready signal** (rules 2, 3, 4 and 7). These hold both pulse by pulse and while cruising, given
 how long each drawing takes.

@@ -39,8 +39,9 @@ pub fn Raster.has_lines_to_drop(self, limit: Limit) -> Bool { limit < @blank_lin
 // What a show needs for a crystal to lock.
 pub data Remedy { blank_lines: Int, limit: Int }
 
-// Whether a show may have this limit with these lines, and it's more than the crystal's drift.
-spec fn Raster.would_lock(self, error: Ppm, blank_lines: Int, limit: Int) -> Bool {
+// Whether a show may have that limit with those lines, and it's more than the crystal's drift.
+spec fn Raster.would_lock(self, error: Ppm, remedy: Remedy) -> Bool {
+  Remedy { blank_lines, limit } = remedy
   @blank_lines <= blank_lines <= max_lines
     and limit < blank_lines
     and (@visible_lines + blank_lines) * error.abs() < limit * line
@@ -48,14 +49,17 @@ spec fn Raster.would_lock(self, error: Ppm, blank_lines: Int, limit: Int) -> Boo
 
 pub fn Raster.remedy(self, error: Ppm) -> Remedy {
   // The advice can be followed, and asks for no more than is needed.
-  claim @would_lock(error, result.blank_lines, result.limit)
-  claim every blank_lines: Int, limit: Int {
-    if @would_lock(error, blank_lines, limit) {
-      result.blank_lines <= blank_lines and result.limit <= limit
+  claim @would_lock(error, result)
+  claim every other: Remedy {
+    if @would_lock(error, other) {
+      result.blank_lines <= other.blank_lines and result.limit <= other.limit
     }
   }
 
-  Remedy { blank_lines: @blank_lines, limit: @total_lines() * error.abs() / line + 1 }
+  // The drift has to be less than all the blank lines but one, and each of them adds to it.
+  fewest = (@visible_lines * error.abs() + line) / (line - error.abs()) + 1
+  blank_lines = max(@blank_lines, fewest)
+  Remedy { blank_lines, limit: (@visible_lines + blank_lines) * error.abs() / line + 1 }
 }
 
 // What a beam has done to its blank intervals so far.

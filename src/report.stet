@@ -1,7 +1,7 @@
 // The timing report, as text.
 import printf
 import unicode { Align, format_table }
-import ./beam { Stretches }
+import ./beam { Remedy, Stretches }
 import ./pll { line }
 import ./show { Show, Unit }
 import ./stage { PulseRate }
@@ -99,14 +99,20 @@ fn outage_table(show: Show, timing: Timing) -> Text {
 
 // Names the consoles whose limits are too small for their crystals.
 fn advice(show: Show, crystals: [Crystal], timing: Timing) -> Text {
+  raster = show.screen.raster()
   var advice = ""
   for i, unit in show.consoles {
     if crystals[i].can_lock or timing.totals[i].blanked_out_of_step == 0 { continue }
-    drift = show.screen.raster().total_lines() * unit.clock_error_ppm.abs()
-    remedy = show.screen.raster().remedy(unit.clock_error_ppm)
+    drift = raster.total_lines() * unit.clock_error_ppm.abs()
+    Remedy { blank_lines, limit } = raster.remedy(unit.clock_error_ppm)
+    needed = if blank_lines > raster.blank_lines {
+      "{blank_lines} blank_lines and a max_stretch of {limit}"
+    } else {
+      "a max_stretch of {limit} or more"
+    }
+
     name = printf.replace_control_chars(unit.name)
-    advice.add("{name} drifts {in_lines(drift)} lines in a frame. ")
-    advice.add("To lock, it needs a max_stretch of {remedy.limit} or more.\n")
+    advice.add("{name} drifts {in_lines(drift)} lines in a frame. To lock, it needs {needed}.\n")
   }
 
   advice
