@@ -1,6 +1,6 @@
 #!/bin/sh
-# Runs the built program on walls of very many screens. Each run has ten times the processor time
-# that it needs, and far less than it would take if that grew as the square of the screens.
+# Runs walls of very many screens, in each way that the program can go. A run has ten times the
+# processor time that it needs, and far less than if its time grew as the square of the screens.
 set -eu
 
 # Writes a wall of this many screens, in rows of 500. A shape sweeps over them, and blanks all that
@@ -26,8 +26,25 @@ expect_quick() {
   grep -qE -- "$line" out || { echo "$*: expected '$line', but got: $(head -5 out)"; exit 1; }
 }
 
+# Reading a show, and a first frame that's painted.
 make_wall 250000 > huge.json
-expect_quick '^Wall +250,000 screens, 2000 by 2000 ' huge.json --for 20ms
+expect_quick '^Wall +250,000 screens, 2000 by 2000 ' huge.json --for 20ms --out huge.gif
 
+# Cruising while the screens blank and come back together, with a film and every outage listed.
 make_wall 20000 > large.json
-expect_quick '^Outages +[0-9]{3},[0-9]{3}$' large.json --for 1m
+expect_quick '^Outages +599,600$' large.json --for 1m
+expect_quick '^The GIF has 30 frames' large.json --for 30s --every 50 --outages 999999 --out large.gif
+
+# Cruising while they hold the wall together, and while none of them can ever keep up.
+sed 's/"patience": 0/"patience": 1/' large.json > patient.json
+expect_quick '^Outages +0$' patient.json --for 1m
+sed 's/"pixels_per_line": 2/"pixels_per_line": 1/' large.json > hopeless.json
+expect_quick '^n19999 +never +0 +3,000 +0$' hopeless.json --for 1m
+
+# A wall that's too wide for the forecast's vectors.
+sed 's/"n0", "x": 0/"n0", "x": 9000/' large.json > wide.json
+expect_quick '^Wall +20,000 screens, 9004 by 160 ' wide.json --for 30s
+
+# Going pulse by pulse, with beams that can't lock.
+sed 's/"clock_error_ppm": 0/"clock_error_ppm": 3000, "max_stretch": 0/' large.json > stiff.json
+expect_quick '^n19999 drifts ' stiff.json --for 30s
