@@ -127,14 +127,54 @@ pub spec fn Show.has_no_overlap(self) -> Bool {
   }
 }
 
+// Which cell of a grid of whole screens a console's top left corner is in.
+fn Show.cell_of(self, unit: Unit) -> (Int, Int) {
+  (unit.x / @screen.width, unit.y / @screen.height)
+}
+
+// Two screens in one cell overlap, and two whose cells don't touch can't.
+proof fn overlaps_are_near(show: Show, a: Unit, b: Unit) {
+  spec (here, there) = (show.cell_of(a), show.cell_of(b))
+  claim here != there or not show.are_apart(a, b)
+  claim show.are_apart(a, b) or ((here.0 - there.0).abs() <= 1 and (here.1 - there.1).abs() <= 1)
+}
+
 fn Show.check_overlap(self) {
   claim succeeds == @has_no_overlap()
 
+  var cells = Map<(Int, Int), Unit>()
   for i, unit in @consoles {
-    for earlier in @consoles[..i] {
-      if @area_of(earlier).shared_pixels(@area_of(unit)) > 0 {
-        fail Mistake.overlap(earlier.name, unit.name)
+    // Each console so far has a cell to itself.
+    invariant every j in 0..i { cells.get(@cell_of(@consoles[j])) == @consoles[j] }
+    invariant every _, earlier in cells { @consoles[..i].has(earlier) }
+    invariant every k in 0..i {
+      every j in 0..k { @are_apart(@consoles[j], @consoles[k]) }
+    }
+
+    (column, row) = @cell_of(unit)
+    for x in column - 1..column + 2 {
+      invariant every across in column - 1..x, down in row - 1..row + 2 {
+        if cells.get((across, down)) is some(earlier) { @are_apart(earlier, unit) }
+      }
+
+      for y in row - 1..row + 2 {
+        invariant every down in row - 1..y {
+          if cells.get((x, down)) is some(earlier) { @are_apart(earlier, unit) }
+        }
+
+        earlier = cells.get((x, y)) else continue
+        if @area_of(earlier).shared_pixels(@area_of(unit)) > 0 {
+          fail Mistake.overlap(earlier.name, unit.name)
+        }
       }
     }
+
+    prove every j in 0..i {
+      @are_apart(@consoles[j], unit) and @cell_of(@consoles[j]) != (column, row)
+    } by {
+      overlaps_are_near(self, @consoles[j], unit)
+    }
+
+    cells[(column, row)] = unit
   }
 }

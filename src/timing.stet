@@ -73,6 +73,9 @@ pub fn Timing.record_until(edit self, frames: Size, edit lockstep: Lockstep) {
   claim @totals.size == old @totals.size
   claim every i, totals in @totals { totals.is_lit == (old @totals)[i].is_lit }
 
+  // Each screen that's switched in a frame asks for the same frames, and only the first adds any.
+  if frames == @frames { return }
+
   for console, edit totals in @totals {
     if totals.is_lit {
       totals.worst_skew = lockstep.worst_skew(console, @frames, frames, totals.worst_skew)
