@@ -158,3 +158,11 @@ test "a GIF that can't be saved exits with 3" with scenarios {
     expect result.exit_code == 3 and result.stdout == ""
   })
 }
+
+test "a kill, a power cut or a failing disk leaves the old GIF or the whole new one"
+    with scenarios {
+  with_tool(() => {
+    write_file("out.gif", "old")
+    scenarios.check_all_or_nothing("pair.json --for 1s -o out.gif")
+  })
+}
