@@ -10,6 +10,11 @@
   pulled in, or that can't lock, can be lit with a skew of over 1: up to 1.01 at -3,000 ppm, 1.33 at
   -10% and 1.09 at +10%. Rule 6 is about where it settles, and holds in both kinds of line. Keeping
   it blanked until it's within a true line would change when such screens are lit.
+- **Should a beam go the quicker way into step?** It goes the shorter way, and if that's against its
+  drift, it only gains what its limit has to spare. With 500 lines, a `max_stretch` of 1 and a head
+  start of 200, a screen at +1,999 ppm is dark for 2 h 12 min, and the report gives no advice. At
+  +2,000 ppm it's never lit. Going with the drift would take 3 s, but would change when such screens
+  are lit.
 - **May a jump cover more than one frame?** SPEC.md asks for "jumping between line events". That's
   how a run starts, and how it goes on if a beam never locks. Once each console's own loop has
   repeated itself exactly, the jumps take in many frames, with the same results.
@@ -22,8 +27,8 @@
 3. One slow screen can't freeze my wall. It's waited for only so long, and then it's blanked.
 4. A screen that keeps up is never blanked, and a blanked one comes back when it has caught up.
 5. A shape crosses a seam with no column shown twice and none lost.
-6. A screen whose limit covers its crystal's error gets within a line of the pulse, and stays there
-   for as long as the show runs. That holds both in its own lines and in true ones.
+6. A screen whose limit is more than its crystal's drift in a frame gets within a line of the pulse,
+   and stays there for as long as the show runs. That holds both in its own lines and in true ones.
 7. Jumping between line events, or over many frames, gives just what scanning every line would.
 8. The report and the GIF are the same on any number of cores.
 

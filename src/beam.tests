@@ -111,6 +111,37 @@ test "a limit that only just covers the drift is enough, even with the shortest 
   expect not Beam.new(raster, 10_000, 1, 0).can_lock()
 }
 
+fn frames_to_lock(take beam: Beam, most: Int) -> Int? {
+  for frame in 0..most {
+    _ = beam.run_to_pulse()
+    if beam.is_in_step() { return frame }
+  }
+
+  none
+}
+
+test "the loop goes the shorter way around, even if its limit has little or nothing to spare" {
+  // A frame has 500 lines, so these drift by a line, or by 0.995 of one.
+  raster = Raster { visible_lines: 480, blank_lines: 20 }
+  expect frames_to_lock(Beam.new(raster, 2000, 1, 5), 50_000) is none
+  expect frames_to_lock(Beam.new(raster, 1990, 1, 200), 50_000) == 39_799
+  expect frames_to_lock(Beam.new(raster, 1990, 1, -200), 50_000) == 99
+}
+
+test "in a short frame it locks from every line, however large the limit is" {
+  raster = Raster { visible_lines: each(1, 2, 5, 16), blank_lines: each(4, 7, 12) }
+  total = raster.total_lines()
+  for limit in 1..raster.blank_lines {
+    most = min((limit * line - line / 10) / total, 100_000)
+    for error in [-most, -most / 2, -1, 0, 1, most / 2, most] {
+      if not raster.has_time_for_picture(error) { continue }
+      for head_start in 0..total {
+        expect frames_to_lock(Beam.new(raster, error, limit, head_start), 6 * total) is not none
+      }
+    }
+  }
+}
+
 test "a slow crystal can be lit a little over a true line out, until it has been pulled in" {
   (visible_lines, error, limit, head_start, hundredths) =
     each((480, -3697, 2, 400, 101), (8, -56_316, 1, 12, 111))
