@@ -15,6 +15,9 @@
   start of 200, a screen at +1,999 ppm is dark for 2 h 12 min, and the report gives no advice. At
   +2,000 ppm it's never lit. Going with the drift would take 3 s, but would change when such screens
   are lit.
+- **Can a shape wait far off the wall, to come in later?** Not if it wraps. Its start is counted
+  around its lap, so one that starts further out than the largest wrapping shape's size may be on
+  the wall in scene 0. Such a show could be refused instead, or the lap made longer for all shapes.
 - **May a jump cover more than one frame?** SPEC.md asks for "jumping between line events". That's
   how a run starts, and how it goes on if a beam never locks. Once each console's own loop has
   repeated itself exactly, the jumps take in many frames, with the same results.

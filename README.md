@@ -54,7 +54,7 @@ Numbers are whole. Positions are in pixels from the wall's top left, and sizes g
 | | `max_stretch` | 2 | Its limit: the most blank lines that it may add or drop in a frame |
 | | `head_start_lines` | 0 | How far ahead of its place the beam is when it's switched on |
 | a shape | `form` | | `rectangle`, `ellipse`, `diamond` or `triangle`. Later shapes are in front |
-| | `color`, `x`, `y`, `width`, `height` | | The box is where it is in scene 0 |
+| | `color`, `x`, `y`, `width`, `height` | | The box is where it is in scene 0, unless it wraps and starts far off the wall (see NOTES.md) |
 | | `speed_x`, `speed_y` | 0 | Pixels a second, while the wall isn't waiting |
 | | `edge` | `wrap` | Or `bounce` |
 

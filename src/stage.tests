@@ -16,6 +16,11 @@ test "a shape that wraps leaves the wall before it comes back" {
   expect columns(Shape { ..dot, speed_x: -10 }) == [1, 0, -1, -2, 4, 3, 2, 1, 0]
 }
 
+test "one that starts further out than the way around allows is already that far around" {
+  expect columns(Shape { ..dot, x: -4, speed_x: 10 }) == [3, 4, -2, -1, 0, 1, 2, 3, 4]
+  expect columns(Shape { ..dot, x: 8, speed_x: -10 }) == [1, 0, -1, -2, 4, 3, 2, 1, 0]
+}
+
 test "shapes with the same speed stay together as they wrap" (laps: u16) {
   small = Shape { ..dot, speed_x: 10, speed_y: -10 }
   stage = Stage.new(5, 5, 10, [small, Shape { ..small, x: 2, y: 1, width: 3, height: 3 }])
