@@ -18,6 +18,13 @@
 - **Can a shape wait far off the wall, to come in later?** Not if it wraps. Its start is counted
   around its lap, so one that starts further out than the largest wrapping shape's size may be on
   the wall in scene 0. Such a show could be refused instead, or the lap made longer for all shapes.
+- **Has a screen "caught up" once it has drawn a scene that the wall hasn't reached?** It stays
+  blanked until the wall gets there, which is up to `patience` + 1 scenes, however slow they are.
+  That's at most 16 frames by default, but can be minutes with a patience of 100. The wall could
+  skip ahead to it instead.
+- **Should Ctrl-C remove the part of a GIF that's been saved?** The old GIF is kept, but the part
+  stays beside it in a hidden file, `.NAME.….saving~`, until the next save to that name. It can be
+  gigabytes. Catching the signal to remove it made long films about a third slower to save.
 - **May a jump cover more than one frame?** SPEC.md asks for "jumping between line events". That's
   how a run starts, and how it goes on if a beam never locks. Once each console's own loop has
   repeated itself exactly, the jumps take in many frames, with the same results.
@@ -51,4 +58,6 @@
   other colors if it's filmed.
 - The GIF loops, and plays at most 50 frames a second, so a faster pulse looks slowed down.
 - The GIF ends early if the run does. It's refused if it would have no frame, or replace the show.
+- `--out` has to be a file or /dev/null, and not a pipe. Without it, `--from`, `--frames` and
+  `--every` do nothing.
 - To keep the arithmetic exact, a run is at most a century, and the pulse at most 1,000 Hz.

@@ -25,7 +25,7 @@ is over A2, the slowest console. If the wall has no patience, A2 is blanked inst
 | `--every N` | 1 | Film one frame in every N, for a time lapse |
 
 It exits with 1 for a mistake in the show, 2 for a wrong option or a file that can't be read, and 3
-if output can't be written.
+if the report or the GIF can't be written. A closed pipe ends it quietly, with 141.
 
 ## A show
 ```json
@@ -100,7 +100,7 @@ The rules are numbered as in NOTES.md. Lemmas are in src/proofs/.
   Once within a true line, it stays there too. That it gets into step at all is only tested.
 - A beam that has an orbit is where the formula says at every later pulse, in step and within its
   limit. The formula gives the lines that it has added and dropped, its largest stretch, and its
-  worst skew in a span of up to 1,000 frames, which is less than a line.
+  worst skew in any part of one of its rounds of 1,000 frames, which is less than a line.
 - The `max_stretch` and `blank_lines` that are advised for a console are the least with which its
   limit is both allowed and more than its drift.
 
@@ -116,13 +116,15 @@ how long each drawing takes.
   the signal would, pulse by pulse, and each jump just as those steps would (src/scenes.stet). The
   report's tally has the same screens down as lit.
 - The frames that the cruise allows for some pixels are those that drawing them line by line takes.
-  That the forecast gives it the right pace for each scene is only tested.
+  That it's given each console's own speed and crystal, and the right work for each scene, is only
+  tested. So is counting down a console's pixels, pulse by pulse.
 
 **The picture** (rule 5)
 - No two screens of an accepted show share a pixel.
-- Traced or painted, each band of rows that goes to the compressor has just the wall's pixels. Every
-  lit screen is an exact window on one picture, a blanked one has the blanked ink, and the rest is gap.
-  That takes the shapes' places, outlines and inks as given.
+- Traced or painted, each band of rows has just the wall's pixels. Every lit screen is an exact
+  window on one picture, a blanked one has the blanked ink, and the rest is gap. That takes the
+  screens, which of them are lit, and the shapes' places, outlines and inks as given. That every band
+  reaches the compressor, once and in order, is only tested.
 - Every code in the GIF is from 0 to 4,095, and fits the number of bits that it's written in. That
   the codes read back as those pixels is only tested.
 
@@ -144,4 +146,6 @@ how long each drawing takes.
 - That ordinary shows do get to cruise, and are traced. The proofs would allow the slow way every time.
 - That the number of cores makes no difference (rule 8). test/cores.sh compares 17 runs on 1, 2, 3,
   4, 7 and 16 cores.
+- That the time doesn't grow as the square of the screens (test/crowds.sh).
+- That a save which fails or is stopped leaves the old GIF as it was.
 - How much work a scene is, the shapes' outlines and motion, the palette, and the report's text.
