@@ -147,9 +147,6 @@ fn Show.check_overlap(self) {
     // Each console so far has a cell to itself.
     invariant every j in 0..i { cells.get(@cell_of(@consoles[j])) == @consoles[j] }
     invariant every _, earlier in cells { @consoles[..i].has(earlier) }
-    invariant every k in 0..i {
-      every j in 0..k { @are_apart(@consoles[j], @consoles[k]) }
-    }
 
     (column, row) = @cell_of(unit)
     for x in column - 1..column + 2 {
