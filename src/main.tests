@@ -68,6 +68,40 @@ test "the report asks for more blank lines if the limit that's needed would be r
   })
 }
 
+// Returns the report of screens that have 480 + 20 lines. Each console is its name, its crystal's
+// error, its limit and its head start.
+fn report_of_tall(consoles: [(Str, Int, Int, Int)], time: Str) -> Text {
+  units = List.filled_by(consoles.size, i => {
+    (name, error, limit, head_start) = consoles[i]
+    """
+      \{"name": "{name}", "x": {64 * i}, "y": 0, "clock_error_ppm": {error}, "pixels_per_line": 400,
+      "max_stretch": {limit}, "head_start_lines": {head_start}}
+      """
+  })
+
+  screen = `"screen": {"width": 64, "height": 480, "blank_lines": 20}`
+  write_file("tall.json", "\{{screen}, \"shapes\": [], \"consoles\": [{units.join(",")}]}")
+  run_command("tall.json --for {time}").stdout
+}
+
+test "a screen whose limit has little to spare is lit within seconds" with scenarios {
+  ending = """
+    console  error ppm  learned  lines added  dropped  most/limit  worst skew
+    a            +1999    +1999          350      150         1/1        0.25
+
+    Pictures
+    console    first lit  held the wall  blanked: late  out of step
+    a        0:00:03.000              0              0          150
+
+    """
+
+  with_tool(() => {
+    expect report_of_tall([("a", 1999, 1, 200)], "10s").ends_with(ending)
+    expect report_of_tall([("a", 1999, 1, 200)], "1h").ends_with(" 150\n")
+    expect report_of_tall([("a", 1900, 1, 200)], "2m").contains("a        0:00:03.0")
+  })
+}
+
 test "a wall that's never lit still gets a report" with scenarios {
   with_tool(() => {
     write_file("dark.json", pair.replace(`"height": 2`, `"height": 500`).replace(": 4,", ": 400,"))
