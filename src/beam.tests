@@ -186,3 +186,46 @@ test "on any raster, it locks as soon as what its limit has to spare allows" (
     expect beam.is_in_step() and beam.skew().abs() < line
   }
 }
+
+// The largest error that this limit is more than the drift of.
+fn Raster.most_error(self, limit: Limit) -> Int {
+  min((limit * line - 1) / @total_lines(), 100_000)
+}
+
+// Rule 6, for a beam that's switched on with this head start.
+fn check_locks_in_time(raster: Raster, error: Ppm, limit: Limit, head_start: Int) {
+  if not raster.has_time_for_picture(error) { return }
+  var beam = Beam.new(raster, error, limit, head_start)
+  expect beam.can_lock()
+  for _ in 0..raster.total_lines() / limit + 5 {
+    _ = beam.run_to_pulse()
+    if beam.is_in_step() { break }
+  }
+
+  for _ in 0..20 {
+    _ = beam.run_to_pulse()
+    expect beam.is_in_step()
+  }
+}
+
+test "a beam that can lock is in step within (lines / limit) + 5 frames, and stays there" (
+  raster: Raster,
+  limits: Size,
+  errors: Size,
+  head_start: Int,
+) {
+  // Small draws are the hard cases: a small limit, and an error that leaves it little to spare.
+  limit = 1 + limits % (raster.blank_lines - 1)
+  most = raster.most_error(limit)
+  check_locks_in_time(raster, each(-1, 1) * (most - errors % (most + 1)), limit, head_start)
+}
+
+test "so it is from every line, when its limit has as little to spare as it can" {
+  raster = Raster { visible_lines: each(1, 6, 40, 112), blank_lines: each(4, 14, 75) }
+  for limit in 1..min(raster.blank_lines, 13) {
+    for head_start in 0..raster.total_lines() {
+      check_locks_in_time(raster, raster.most_error(limit), limit, head_start)
+      check_locks_in_time(raster, -raster.most_error(limit), limit, head_start)
+    }
+  }
+}
