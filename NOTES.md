@@ -10,11 +10,6 @@
   pulled in, or that can't lock, can be lit with a skew of over 1: up to 1.01 at -3,000 ppm, 1.33 at
   -10% and 1.09 at +10%. Rule 6 is about where it settles, and holds in both kinds of line. Keeping
   it blanked until it's within a true line would change when such screens are lit.
-- **Should a beam go the quicker way into step?** It goes the shorter way, and if that's against its
-  drift, it only gains what its limit has to spare. With 500 lines, a `max_stretch` of 1 and a head
-  start of 200, a screen at +1,999 ppm is dark for 2 h 12 min, and the report gives no advice. At
-  +2,000 ppm it's never lit. Going with the drift would take 3 s, but would change when such screens
-  are lit.
 - **Can a shape wait far off the wall, to come in later?** Not if it wraps. Its start is counted
   around its lap, so one that starts further out than the largest wrapping shape's size may be on
   the wall in scene 0. Such a show could be refused instead, or the lap made longer for all shapes.
@@ -37,13 +32,20 @@
 3. One slow screen can't freeze my wall. It's waited for only so long, and then it's blanked.
 4. A screen that keeps up is never blanked, and a blanked one comes back when it has caught up.
 5. A shape crosses a seam with no column shown twice and none lost.
-6. A screen whose limit is more than its crystal's drift in a frame gets within a line of the pulse,
-   and stays there for as long as the show runs. That holds both in its own lines and in true ones.
+6. A screen whose limit is more than its crystal's drift in a frame is out of step for at most
+   (`height` + `blank_lines`) / `max_stretch` + 5 frames, from any head start, and then stays in step
+   for as long as the show runs. It settles within a line of the pulse, in true lines as in its own.
 7. Jumping between line events, or over many frames, gives just what scanning every line would.
 8. The report and the GIF are the same on any number of cores.
 
 ## Other rules
 - The consoles are switched on one pulse before frame 0, blanked, and drawing scene 0.
+- The quicker way into step is counted in whole frames of the console's own, and a tie goes the
+  shorter way. A way that gains nothing on the learned drift is never the quicker, even for a screen
+  that can't lock.
+- So that rule 6 holds, there's one exception to that. A console takes a last step that fits in one
+  frame's limit, unless its learned drift is 0.004 of a line or more over that limit. Any closer, and
+  its loop can't tell whether the limit has something to spare.
 - The pulse is exact, and a crystal's error doesn't change during a run.
 - The scenes go on while every screen is blanked, since nothing holds the ready signal.
 - A screen that needs more than `patience` + 1 frames for a scene stays blanked, so that it doesn't

@@ -62,6 +62,8 @@ Numbers are whole. Positions are in pixels from the wall's top left, and sizes g
 A console is *in step* if the pulse comes in its blank interval, 2 lines before its picture, give or
 take one. As each blank interval begins, its phase-locked loop (src/pll.stet) chooses how many lines
 to add or drop. The simulation jumps from there to the pulse and to the frame's end (src/beam.stet).
+A console that was in step at the latest pulse corrects the shorter way. Any other goes the quicker
+way, at its full limit and by the drift that its loop has learned, even if that's the long way round.
 
 At each pulse the wall moves to the next scene, unless a lit screen is still drawing it
 (src/ready.stet). When the patience runs out, that screen is blanked. It then draws a scene further
@@ -138,7 +140,8 @@ how long each drawing takes.
 - A whole run against a wall that scans every line (src/plain_wall.tests): the scenes, the lit
   screens, the report's numbers and the GIF's pixels. That's what checks how the proved parts are put
   together, and the report's counts, outages, spread, `learned` and worst skew over a whole run.
-- That the loop gets into step from anywhere, whenever the limit is more than a frame's drift.
+- That a beam goes the quicker way, and gets into step from anywhere within rule 6's frames, whenever
+  the limit is more than a frame's drift.
 - That a screen which can keep up always comes back in the end.
 - The other fast parts against plain ones: the forecast against adding up each scene, a whole run
   against going pulse by pulse, and the compressor against one that looks up every pixel.

@@ -169,6 +169,7 @@ pub fn Beam.run_to_pulse(edit self) -> Int {
       and (was.skew().abs() > line or @skew().abs() <= line)
   }
 
+  was_in_step = @is_in_step()
   var time_left = @raster.pulse_period(@error)
   lines = (@position % line + time_left) / line
   while time_left > 0 {
@@ -185,7 +186,7 @@ pub fn Beam.run_to_pulse(edit self) -> Int {
 
     decreases time_left
 
-    time_left -= @jump(time_left)
+    time_left -= @jump(time_left, was_in_step)
   }
 
   @pll.observe(@measured_position())
@@ -195,7 +196,7 @@ pub fn Beam.run_to_pulse(edit self) -> Int {
 
 // Only two lines of a frame have anything to decide: the last visible one and the last blank one.
 // This jumps to the end of the next of those, or by `time` if that's less, and returns how far.
-fn Beam.jump(edit self, time: Int) -> Int {
+fn Beam.jump(edit self, time: Int, was_in_step: Bool) -> Int {
   require time > 0
   claim 0 < result <= time
   claim @is_built_like(old self)
@@ -215,7 +216,13 @@ fn Beam.jump(edit self, time: Int) -> Int {
   }
 
   if is_in_picture {
-    @stretch = @pll.stretch((@raster.total_lines() - lead_lines) * line, @limit)
+    aim = (@raster.total_lines() - lead_lines) * line
+    @stretch = if was_in_step {
+      @pll.stretch(aim, @limit)
+    } else {
+      @pll.pull_in(aim, tolerance_lines * line, @limit)
+    }
+
     @stretches.record(@stretch)
     @position = event
   } else {
@@ -280,5 +287,5 @@ pub fn Beam.learned_error(self) -> Int {
 }
 
 // Whether the limit is more than the lines that the crystal gains or loses in a frame. If it isn't,
-// the loop has nothing left to pull the beam into step with.
+// the loop has nothing to spare to pull the beam in against its drift.
 pub fn Beam.can_lock(self) -> Bool { @drift().abs() < @limit * line }

@@ -1,3 +1,5 @@
+import ./plain_wall { choose_stretch }
+
 const small = Raster { visible_lines: 40, blank_lines: 10 }
 
 type SmallLimit = Int where 0 <= it <= 9
@@ -7,6 +9,8 @@ type SlowBeam { line_number: Int, into_line: Int = 0, blank_lines: Int = 10, pll
 
 // Returns how many lines ended before the next pulse.
 fn SlowBeam.run_to_pulse(edit self, error: Ppm, limit: Limit, edit blanks: List<Int>) -> Int {
+  thousandths = 1000 * (40 + @blank_lines - @line_number) - @into_line / 1000
+  was_in_step = @line_number >= 40 and 1000 <= thousandths <= 3000
   var lines = 0
   @into_line += 50 * (1_000_000 + error)
   while @into_line >= 1_000_000 {
@@ -14,7 +18,7 @@ fn SlowBeam.run_to_pulse(edit self, error: Ppm, limit: Limit, edit blanks: List<
     @line_number += 1
     lines += 1
     if @line_number == 40 {
-      @blank_lines = 10 + @pll.stretch(48_000_000, limit)
+      @blank_lines = 10 + choose_stretch(@pll, 50, limit, was_in_step)
       blanks.push(@blank_lines)
     } else if @line_number == 40 + @blank_lines {
       @pll.end_frame(@line_number * 1_000_000)
@@ -120,12 +124,31 @@ fn frames_to_lock(take beam: Beam, most: Int) -> Int? {
   none
 }
 
-test "the loop goes the shorter way around, even if its limit has little or nothing to spare" {
+test "the loop goes the quicker way around, if its limit has little or nothing to spare" {
   // A frame has 500 lines, so these drift by a line, or by 0.995 of one.
   raster = Raster { visible_lines: 480, blank_lines: 20 }
-  expect frames_to_lock(Beam.new(raster, 2000, 1, 5), 50_000) is none
-  expect frames_to_lock(Beam.new(raster, 1990, 1, 200), 50_000) == 39_799
+  expect frames_to_lock(Beam.new(raster, 2000, 1, 5), 50_000) == 247
+  expect frames_to_lock(Beam.new(raster, 1990, 1, 200), 50_000) == 150
   expect frames_to_lock(Beam.new(raster, 1990, 1, -200), 50_000) == 99
+
+  // Adding gains 0.05 of a line in a frame, and dropping 1.95. Adding 13 lines would take 260.
+  expect frames_to_lock(Beam.new(raster, 1900, 1, 13), 50_000) == 239
+  expect frames_to_lock(Beam.new(raster, 1900, 1, 14), 50_000) == 249
+}
+
+test "a beam takes its last step, though its loop has learned that the limit gains nothing" {
+  // The limit has 3 millionths of a line to spare, and the pulse is timed to a thousandth.
+  check_locks_in_time(Raster { visible_lines: 6, blank_lines: 75 }, -37_037, 3, -4)
+}
+
+test "a beam that can't lock holds on while it's in step, and then goes round with its drift" {
+  // It gains 1.1 lines in a frame. Its first frame drops a line, and leaves it 0.1 ahead.
+  var beam = Beam.new(small, 22_000, 1, -2)
+  _ = beam.run_to_pulse()
+  while beam.is_in_step() { _ = beam.run_to_pulse() }
+  expect beam.stretches == Stretches { added: 10, dropped: 1, largest: 1 }
+  while not beam.is_in_step() { _ = beam.run_to_pulse() }
+  expect beam.stretches == Stretches { added: 10, dropped: 25, largest: 1 }
 }
 
 test "in a short frame it locks from every line, however large the limit is" {
@@ -144,7 +167,7 @@ test "in a short frame it locks from every line, however large the limit is" {
 
 test "a slow crystal can be lit a little over a true line out, until it has been pulled in" {
   (visible_lines, error, limit, head_start, hundredths) =
-    each((480, -3697, 2, 400, 101), (8, -56_316, 1, 12, 111))
+    each((480, -3073, 2, -2, 101), (8, -46_875, 1, -3, 115))
   var beam = Beam.new(Raster { visible_lines, blank_lines: 8 }, error, limit, head_start)
   while not beam.is_in_step() { _ = beam.run_to_pulse() }
   expect (beam.skew() + 5000) / 10_000 == hundredths

@@ -102,6 +102,74 @@ test "a screen whose limit has little to spare is lit within seconds" with scena
   })
 }
 
+test "each screen goes whichever way is quicker for it" with scenarios {
+  printed = """
+    Wall     4 screens, 256 by 480 pixels in all
+    Run      0:00:10.000, 500 frames at 50 Hz
+    Scenes   500, and 0 frames spent waiting for the ready signal
+    Spread   lit screens started a picture at most 1.48 lines apart (59 us)
+    Outages  0
+
+    Clocks
+    console  error ppm  learned  lines added  dropped  most/limit  worst skew
+    slow         -3900    -3900          177      802         2/2        0.51
+    with         +1900    +1900          378      103         1/1        0.50
+    near         +1500    +1500          395        0         1/1        1.00
+    good           +40      +40          110        0         2/2        1.00
+
+    Pictures
+    console    first lit  held the wall  blanked: late  out of step
+    slow     0:00:01.780              0              0           89
+    with     0:00:02.020              0              0          101
+    near     0:00:01.500              0              0           75
+    good     0:00:00.980              0              0           49
+
+    """
+
+  consoles = [
+    ("slow", -3900, 2, -150),
+    ("with", 1900, 1, -200),
+    ("near", 1500, 1, 20),
+    ("good", 40, 2, 100),
+  ]
+
+  with_tool(() => { expect report_of_tall(consoles, "10s") == printed })
+}
+
+test "so does a screen that can't lock, which still gets its advice" with scenarios {
+  show = """
+    \{"screen": \{"width": 160, "height": 120, "blank_lines": 30}, "shapes": [], "consoles": [
+      \{"name": "weak", "x": 0, "y": 0, "clock_error_ppm": 6700, "pixels_per_line": 400,
+        "max_stretch": 1, "head_start_lines": 40},
+      \{"name": "stuck", "x": 160, "y": 0, "clock_error_ppm": 100, "pixels_per_line": 400,
+        "max_stretch": 0, "head_start_lines": 40}
+    ]}
+    """
+
+  ending = """
+    Outages  0
+
+    Clocks
+    console  error ppm  learned  lines added  dropped  most/limit  worst skew
+    weak         +6700    +6700           45       55         1/1        0.71
+    stuck         +100     +100            0        0         0/0           -
+
+    Pictures
+    console    first lit  held the wall  blanked: late  out of step
+    weak     0:00:01.080              0              0           54
+    stuck          never              0              0          100
+
+    weak drifts 1.00 lines in a frame. To lock, it needs a max_stretch of 2 or more.
+    stuck drifts 0.01 lines in a frame. To lock, it needs a max_stretch of 1 or more.
+
+    """
+
+  with_tool(() => {
+    write_file("weak.json", show)
+    expect run_command("weak.json --for 2s").stdout.ends_with(ending)
+  })
+}
+
 test "a wall that's never lit still gets a report" with scenarios {
   with_tool(() => {
     write_file("dark.json", pair.replace(`"height": 2`, `"height": 500`).replace(": 4,", ": 400,"))

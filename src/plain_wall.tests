@@ -1,5 +1,5 @@
 // A whole wall in which every console counts off every line, written from README.md. It shares only
-// the phase-locked loop and the shapes' motion with the real one.
+// the phase-locked loop and the shapes' motion with the real one, and finds its own way into step.
 import ./area { Area }
 import ./beam { Stretches }
 import ./pll { Pll }
@@ -9,12 +9,39 @@ import ./timing { Outage }
 
 const line = 1_000_000
 
+// The lines that a console adds to a frame of this many, or drops.
+pub fn choose_stretch(pll: Pll, lines: Int, limit: Size, was_in_step: Bool) -> Int {
+  aim = (lines - 2) * line
+  shorter = pll.stretch(aim, limit)
+  (drift, most) = (pll.period - lines * line, limit * line)
+  var to_add = (pll.next_pulse - aim).floor_mod(pll.period), to_drop = pll.period - to_add
+  if was_in_step or limit == 0 or to_add == 0 { return shorter }
+
+  // The last step is taken even if the limit seems a hair short of the drift.
+  if min(to_add, to_drop) <= most and drift.abs() < most + line / 250 { return shorter }
+
+  adding = min((to_add + line / 2) / line, limit)
+  dropping = max((line / 2 - to_drop).floor_div(line), -limit)
+  if drift >= most { return dropping }
+  if drift <= -most { return adding }
+
+  // The two ways race, a frame at a time.
+  loop {
+    (to_add, to_drop) = (to_add - most, to_drop - most)
+    if to_add <= line and to_drop <= line { return shorter }
+    if to_add <= line { return adding }
+    if to_drop <= line { return dropping }
+    (to_add, to_drop) = (to_add + drift, to_drop - drift)
+  }
+}
+
 pub data Toy {
   unit: Unit,
   pll: Pll,
   line_number: Int,
   into_line: Int = 0,
   blank_lines: Int,
+  was_in_step: Bool = false,
 
   is_lit: Bool = false,
   drawing: Int = 0,
@@ -34,7 +61,8 @@ fn Toy.end_line(edit self, screen: Screen) {
   @pixels_left -= @unit.pixels_per_line
   @line_number += 1
   if @line_number == screen.height {
-    stretch = @pll.stretch((screen.height + screen.blank_lines - 2) * line, @unit.max_stretch)
+    lines = screen.height + screen.blank_lines
+    stretch = choose_stretch(@pll, lines, @unit.max_stretch, @was_in_step)
     @blank_lines = screen.blank_lines + stretch
     if stretch > 0 { @stretches.added += stretch } else { @stretches.dropped -= stretch }
     @stretches.largest = max(@stretches.largest, stretch.abs())
@@ -45,6 +73,7 @@ fn Toy.end_line(edit self, screen: Screen) {
 }
 
 fn Toy.scan_to_pulse(edit self, screen: Screen) {
+  @was_in_step = @is_in_step(screen)
   if @pixels_left > 0 { @frames_spent += 1 }
   @into_line += (screen.height + screen.blank_lines) * (line + @unit.clock_error_ppm)
   while @into_line >= line {

@@ -14,6 +14,7 @@ const top_gear = 3
 type Gear = Int where 0 <= it <= top_gear
 
 pub type Pll {
+  nominal_period: Int,
   pub readonly period: Int,  // The time between two pulses, as far as the loop has learned it.
   pub readonly next_pulse: Int,
   gear: Gear = 0,
@@ -44,6 +45,9 @@ pub spec fn Guess.next(self, rounding: Int) -> Guess {
 // thousand.
 pub const largest_error = 30_000
 
+// Nor is the period that it has learned out by more than this.
+const largest_period_error = 4000
+
 // In top gear the two errors spiral inward, and never leave this hexagon.
 pub spec fn Guess.is_stable(self) -> Bool {
   match @gear {
@@ -52,7 +56,7 @@ pub spec fn Guess.is_stable(self) -> Bool {
     2 => @pulse.abs() <= 4000 and @period.abs() <= 1800
     else => @gear == top_gear
       and @pulse.abs() <= largest_error
-      and @period.abs() <= 4000
+      and @period.abs() <= largest_period_error
       and (8 * @period - @pulse).abs() <= largest_error
   }
 }
@@ -64,7 +68,7 @@ pub proof fn stays_stable(guess: Guess, rounding: Int) {
 
 // Starts a loop that has just seen its first pulse, and takes its crystal to be exact.
 pub fn Pll.new(nominal_period: Int, first_pulse: Int) -> Pll {
-  Pll { period: nominal_period, next_pulse: first_pulse + nominal_period }
+  Pll { nominal_period, period: nominal_period, next_pulse: first_pulse + nominal_period }
 }
 
 // Corrects the phase and the period by how far a pulse was from where the loop expected it.
@@ -78,18 +82,57 @@ pub fn Pll.observe(edit self, pulse: Int) {
 // Counts from the top of the next frame, now that one of this length has ended.
 pub fn Pll.end_frame(edit self, length: Int) { @next_pulse -= length }
 
-// Returns how many lines to add to this frame, or to drop if it's negative. `aim` is where the
-// pulse would fall if the frame needed neither.
+// Returns how many lines a beam that's in step adds to this frame, or drops if it's negative. `aim`
+// is where the pulse would fall if the frame needed neither.
 pub fn Pll.stretch(self, aim: Int, limit: Size) -> Int {
   claim -limit <= result <= limit
   claim if (@next_pulse - aim).abs() < @period / 2 {
     result == (@next_pulse - aim + line / 2).floor_div(line).clamp(-limit, limit)
   }
 
-  // Any pulse will do, so go the shorter way around.
-  half = @period / 2
-  error = (@next_pulse - aim + half).floor_mod(@period) - half
-
-  // What the limit or the rounding leaves over is still in the phase at the next frame.
-  (error + line / 2).floor_div(line).clamp(-limit, limit)
+  lines_for(@shorter_way(aim), limit)
 }
+
+// The same for a beam that's out of step, which goes the quicker way to within `tolerance`.
+pub fn Pll.pull_in(self, aim: Int, tolerance: Int, limit: Size) -> Int {
+  claim -limit <= result <= limit
+
+  // It never works against a drift that's sure to be more than its limit.
+  claim if @period > 0 {
+    result.sign() * (@period - @nominal_period) < limit * line + largest_period_error
+  }
+
+  shorter = @shorter_way(aim)
+  longer = shorter - shorter.sign() * @period
+
+  // A limit with very little to spare can seem to have none. If that stopped a beam from taking its
+  // last step, it could go round and round.
+  is_last_step = shorter.abs() <= limit * line and @gain(shorter, limit) > -largest_period_error
+  goes_round = not is_last_step and @is_quicker(longer, shorter, tolerance, limit)
+  lines_for(if goes_round { longer } else { shorter }, limit)
+}
+
+// A *way* is the time to add so that a pulse falls at the aim, or to drop if it's negative. Any
+// pulse will do, so there's one in each direction. Both take in this frame's drift.
+fn Pll.shorter_way(self, aim: Int) -> Int {
+  half = @period / 2
+  (@next_pulse - aim + half).floor_mod(@period) - half
+}
+
+// How much of a way a frame at the full limit makes up, after the drift that the loop has learned.
+fn Pll.gain(self, way: Int, limit: Size) -> Int {
+  limit * line - way.sign() * (@period - @nominal_period)
+}
+
+// Whether a way takes fewer such frames than its rival. One that gains nothing never does.
+fn Pll.is_quicker(self, way: Int, rival: Int, tolerance: Int, limit: Size) -> Bool {
+  (gain, rival_gain) = (@gain(way, limit), @gain(rival, limit))
+  if gain <= 0 or rival_gain <= 0 { return gain > 0 }
+
+  // This frame makes up the whole limit, and the last may leave the tolerance.
+  slack = limit * line + tolerance
+  max(way.abs() - slack, 0).ceil_div(gain) < max(rival.abs() - slack, 0).ceil_div(rival_gain)
+}
+
+// What the limit or the rounding leaves over is still in the phase at the next frame.
+fn lines_for(way: Int, limit: Size) -> Int { (way + line / 2).floor_div(line).clamp(-limit, limit) }

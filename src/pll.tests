@@ -19,6 +19,35 @@ test stretch_for {
   -970, 5 => 3
 }
 
+// The same for a beam that's out of step, whose loop has learned a drift, also in tenths of a line.
+fn pull_for(tenths: Int, drift: Int, limit: Size) -> Int {
+  period = nominal + drift * line / 10
+  pll = Pll { nominal_period: nominal, period, next_pulse: nominal + tenths * line / 10 }
+  pll.pull_in(nominal, line, limit)
+}
+
+test pull_for {
+  // With no drift, the shorter way is the quicker.
+  490, 0, 2    => 2
+  510, 0, 2    => -2
+
+  // Adding gains 1 line in a frame and dropping 3, so from 27 lines both take 25 frames.
+  270, 10, 2   => 2
+  271, 10, 2   => -2
+  -250, -10, 2 => -2
+  -290, -10, 2 => 2
+
+  // A way that gains nothing isn't taken, however short it is.
+  25, 20, 2    => -2
+  15, 21, 2    => -2
+  -15, -21, 2  => 2
+  -10, 21, 2   => -1
+  300, 10, 0   => 0
+
+  // But this limit might have a little to spare, so it takes the last step.
+  10, 20, 2    => 1
+}
+
 // Shows the loop pulses that are `period` apart, measured to a thousandth of a line.
 fn follow(edit pll: Pll, edit now: Int, period: Int, pulses: Int) {
   for _ in 0..pulses {
