@@ -170,6 +170,41 @@ test "so does a screen that can't lock, which still gets its advice" with scenar
   })
 }
 
+// Returns a show of these shapes on two screens of 160 by 120 pixels, which are side by side unless
+// they're stacked. A screen needs a second frame for a scene with much of a shape on it.
+fn show_of_balls(balls: [Str], is_stacked: Bool = false) -> Text {
+  unit = `"clock_error_ppm": 0, "pixels_per_line": 130`
+  second = if is_stacked { `"x": 0, "y": 120` } else { `"x": 160, "y": 0` }
+  shapes = balls.map(ball => "\{\"form\": \"ellipse\", \"color\": \"#ff8800\", {ball}}")
+  """
+    \{"screen": \{"width": 160, "height": 120, "blank_lines": 30}, "shapes": [{shapes.join(",")}],
+    "consoles": [\{"name": "a", "x": 0, "y": 0, {unit}}, \{"name": "b", {second}, {unit}}]}
+    """
+}
+
+// Returns the frames of a GIF in which such a shape can be seen.
+fn frames_with_ball(file: Str) -> List<Int> {
+  animation = gif_reader.decode(read_file_bytes(file) else panic("nothing was saved"))
+  List
+    .filled_by(animation.frames.size, i => i)
+    .filter(i => animation.frames[i].inks.any(ink => animation.palette[ink].red == 255))
+}
+
+const far_ball = `"x": -1000, "y": 30, "width": 60, "height": 60, "speed_x": 100`
+
+test "a shape that starts far off the wall is out of sight until it rolls in" with scenarios {
+  with_tool(() => {
+    write_file("far.json", show_of_balls([far_ball]))
+    printed = run_command("far.json --for 9s --every 50 -o out.gif").stdout
+    expect frames_with_ball("out.gif") == []
+    expect printed.contains("Scenes   450, and 0 frames")
+
+    // It touches the left edge after 9.4 seconds.
+    expect run_command("far.json --for 10s --from 9380ms --frames 4 -o out.gif").exit_code == 0
+    expect frames_with_ball("out.gif") == [2, 3]
+  })
+}
+
 test "a wall that's never lit still gets a report" with scenarios {
   with_tool(() => {
     write_file("dark.json", pair.replace(`"height": 2`, `"height": 500`).replace(": 4,", ": 400,"))
