@@ -71,9 +71,22 @@ pub spec fn Stage.has_boxes(self, boxes: [Area]) -> Bool {
   }
 }
 
+// Whether the wall looks as it would with the shape just where the show puts it.
+spec fn Stage.looks_as_put(self, shape: Shape, box: Area) -> Bool {
+  put = Area { x: shape.x, y: shape.y, width: shape.width, height: shape.height }
+  box == put or (@is_out_of_sight(box) and @is_out_of_sight(put))
+}
+
+spec fn Stage.is_out_of_sight(self, box: Area) -> Bool {
+  box.x + box.width <= 0 or box.x >= @width or box.y + box.height <= 0 or box.y >= @height
+}
+
 // Replaces `boxes` with the bounding box of each shape in this scene.
 pub fn Stage.place(self, scene: Int, edit boxes: List<Area>) {
   claim @has_boxes(boxes)
+  claim every i, shape in @shapes {
+    if scene == 0 and @has_room_for(shape) { @looks_as_put(shape, boxes[i]) }
+  }
 
   boxes.clear()
   for shape in @shapes {
