@@ -10,9 +10,6 @@
   pulled in, or that can't lock, can be lit with a skew of over 1: up to 1.01 at -3,000 ppm, 1.33 at
   -10% and 1.09 at +10%. Rule 6 is about where it settles, and holds in both kinds of line. Keeping
   it blanked until it's within a true line would change when such screens are lit.
-- **Can a shape wait far off the wall, to come in later?** Not if it wraps. Its start is counted
-  around its lap, so one that starts further out than the largest wrapping shape's size may be on
-  the wall in scene 0. Such a show could be refused instead, or the lap made longer for all shapes.
 - **Has a screen "caught up" once it has drawn a scene that the wall hasn't reached?** It stays
   blanked until the wall gets there, which is up to `patience` + 1 scenes, however slow they are.
   That's at most 16 frames by default, but can be minutes with a patience of 100. The wall could
@@ -37,6 +34,7 @@
    for as long as the show runs. It settles within a line of the pulse, in true lines as in its own.
 7. Jumping between line events, or over many frames, gives just what scanning every line would.
 8. The report and the GIF are the same on any number of cores.
+9. In scene 0, the wall looks as it would with every shape just where the show puts it.
 
 ## Other rules
 - The consoles are switched on one pulse before frame 0, blanked, and drawing scene 0.
@@ -54,8 +52,9 @@
 - A show is refused if it has an unknown field or no console, two consoles have one name, a
   `max_stretch` could drop every blank line, a crystal is too slow to scan a picture between two
   pulses, or a shape starts outside the edges that it bounces between.
-- Shapes that wrap all do so around the wall plus the size of the largest of them that moves that
-  way, so shapes with the same speed stay together.
+- The shapes that wrap and have a `speed_x` share one lap, so those with the same speed stay together.
+  It's the wall's width, plus the largest of their widths, of how far a left side starts left of the
+  wall, and of how far a right side starts right of it. The same goes for down the wall.
 - A blanked screen is black in the GIF, and the wall between screens is gray. A show can have 254
   other colors if it's filmed.
 - The GIF loops, and plays at most 50 frames a second, so a faster pulse looks slowed down.

@@ -54,7 +54,7 @@ Numbers are whole. Positions are in pixels from the wall's top left, and sizes g
 | | `max_stretch` | 2 | Its limit: the most blank lines that it may add or drop in a frame |
 | | `head_start_lines` | 0 | How far ahead of its place the beam is when it's switched on |
 | a shape | `form` | | `rectangle`, `ellipse`, `diamond` or `triangle`. Later shapes are in front |
-| | `color`, `x`, `y`, `width`, `height` | | The box is where it is in scene 0, unless it wraps and starts far off the wall (see NOTES.md) |
+| | `color`, `x`, `y`, `width`, `height` | | The box is where it is in scene 0. One that wraps can start far off the wall, to come in later, which makes the lap longer for all (see NOTES.md) |
 | | `speed_x`, `speed_y` | 0 | Pixels a second, while the wall isn't waiting |
 | | `edge` | `wrap` | Or `bounce` |
 
@@ -121,7 +121,9 @@ how long each drawing takes.
   That it's given each console's own speed and crystal, and the right work for each scene, is only
   tested. So is counting down a console's pixels, pulse by pulse.
 
-**The picture** (rule 5)
+**The picture** (rules 5 and 9)
+- In scene 0, each shape's box is where the show puts it, or else both places are off the wall. That
+  the GIF and the report's work are given those boxes is only tested.
 - No two screens of an accepted show share a pixel.
 - Traced or painted, each band of rows has just the wall's pixels. Every lit screen is an exact
   window on one picture, a blanked one has the blanked ink, and the rest is gap. That takes the

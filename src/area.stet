@@ -4,8 +4,8 @@ pub const max_extent = 32_767
 
 pub type Extent = Int where 1 <= it <= max_extent
 
-// This has room for a shape that has left the largest wall by either side.
-pub type Coordinate = Int where -2 * max_extent <= it <= 2 * max_extent
+// This has room for the largest wall, and left of it or above it, for the longest lap of a shape.
+pub type Coordinate = Int where -3 * max_extent <= it <= 2 * max_extent
 
 pub data Area { x: Coordinate, y: Coordinate, width: Extent, height: Extent }
 

@@ -205,6 +205,39 @@ test "a shape that starts far off the wall is out of sight until it rolls in" wi
   })
 }
 
+// Returns how many scenes such a show gets through, and how long each screen holds the wall.
+fn scenes_and_holds(show: Str, time: Str) -> Text {
+  write_file("far.json", show)
+  rows = run_command("far.json --for {time}").stdout.lines().map(row => copy row)
+  "{rows[2].words().list()[1]} {rows[13].words().list()[2]} {rows[14].words().list()[2]}"
+}
+
+test "the wall waits for such shapes where the longer lap puts them" with scenarios {
+  stacked = [
+    `"x": 50, "y": 700, "width": 60, "height": 60, "speed_y": -100`,
+    `"x": 20, "y": 100, "width": 20, "height": 20, "speed_y": 50`,
+  ]
+
+  // These make the lap no longer, since the last doesn't move across the wall.
+  near = [
+    `"x": -60, "y": 30, "width": 60, "height": 60, "speed_x": 100`,
+    `"x": 350, "y": 30, "width": 30, "height": 60, "speed_x": -40`,
+    `"x": -5000, "y": 30, "width": 60, "height": 60, "speed_y": 10`,
+  ]
+
+  furthest = [
+    `"x": 65534, "y": 30, "width": 32767, "height": 60, "speed_x": -32767`,
+    `"x": -65534, "y": 30, "width": 60, "height": 60, "speed_x": 20000`,
+  ]
+
+  with_tool(() => {
+    expect scenes_and_holds(show_of_balls([far_ball]), "60s") == "2,445, 315 315"
+    expect scenes_and_holds(show_of_balls(stacked, true), "40s") == "1,338, 281 473"
+    expect scenes_and_holds(show_of_balls(near), "30s") == "751, 537 620"
+    expect scenes_and_holds(show_of_balls(furthest), "40s") == "1,497, 501 500"
+  })
+}
+
 test "a wall that's never lit still gets a report" with scenarios {
   with_tool(() => {
     write_file("dark.json", pair.replace(`"height": 2`, `"height": 500`).replace(": 4,", ": 400,"))

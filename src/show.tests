@@ -52,5 +52,7 @@ test "a misspelled name or a number that's out of range is refused" {
     ..,
   }
 
+  expect parse(pair.replace(`"x": 1`, `"x": ` + each("-65534", "65534"))) succeeds
+  expect parse(pair.replace(`"x": 1`, `"x": -65535`)) fails json.Error { path: "shapes[0].x", .. }
   expect parse(pair.replace("#ff0000", "red")) fails json.Error { path: "shapes[0].color", .. }
 }

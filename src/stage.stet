@@ -7,6 +7,12 @@ import ./color { Color }
 pub type PulseRate = Int where 1 <= it <= 1000  // In pulses a second.
 pub type WallExtent = Int where 1 <= it <= 2 * max_extent
 
+// Where a show may put a shape.
+pub type Start = Int where -2 * max_extent <= it <= 2 * max_extent
+
+// The part of a lap that's off the wall.
+pub type Margin = Int where 1 <= it <= 3 * max_extent
+
 // In pixels a second, while the wall shows a new scene at every pulse.
 pub type Speed = Int where -max_extent <= it <= max_extent
 
@@ -20,8 +26,8 @@ pub type Edge =
 pub data Shape is Json {
   form: Form,
   color: Color,
-  x: Coordinate,
-  y: Coordinate,
+  x: Start,
+  y: Start,
   width: Extent,
   height: Extent,
   speed_x: Speed = 0,
@@ -37,8 +43,18 @@ pub type Stage {
 
   // The room out of sight for shapes that wrap. It's the same for all of them, so that the parts of
   // a figure come around together.
-  margin_x: Extent,
-  margin_y: Extent,
+  margin_x: Margin,
+  margin_y: Margin,
+}
+  claim every shape in @shapes {
+    shape.edge != :wrap
+      or ((shape.speed_x == 0 or @margin_x >= margin_for(shape.x, shape.width, @width))
+        and (shape.speed_y == 0 or @margin_y >= margin_for(shape.y, shape.height, @height)))
+  }
+
+// The room that a shape needs to go all the way out, and to start as far out as it's put.
+fn margin_for(start: Start, size: Extent, wall: WallExtent) -> Margin {
+  max(size, max(-start, start + size - wall))
 }
 
 pub fn Stage.new(
@@ -47,11 +63,16 @@ pub fn Stage.new(
   rate: PulseRate,
   take shapes: List<Shape>,
 ) -> Stage {
-  var margin_x: Extent = 1, margin_y: Extent = 1
+  var margin_x: Margin = 1, margin_y: Margin = 1
   for shape in shapes {
     if shape.edge != :wrap { continue }
-    if shape.speed_x != 0 { margin_x = max(margin_x, shape.width) }
-    if shape.speed_y != 0 { margin_y = max(margin_y, shape.height) }
+    if shape.speed_x != 0 {
+      margin_x = max(margin_x, margin_for(shape.x, shape.width, width))
+    }
+
+    if shape.speed_y != 0 {
+      margin_y = max(margin_y, margin_for(shape.y, shape.height, height))
+    }
   }
 
   Stage { width, height, rate, shapes, margin_x, margin_y }
@@ -97,12 +118,12 @@ pub fn Stage.place(self, scene: Int, edit boxes: List<Area>) {
 
 // A shape's motion across or down the wall.
 pub data Axis {
-  start: Coordinate,
+  start: Start,
   size: Extent,
   speed: Speed,
   edge: Edge,
   wall: WallExtent,
-  margin: Extent,
+  margin: Margin,
   rate: PulseRate,
 }
 

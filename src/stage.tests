@@ -16,9 +16,56 @@ test "a shape that wraps leaves the wall before it comes back" {
   expect columns(Shape { ..dot, speed_x: -10 }) == [1, 0, -1, -2, 4, 3, 2, 1, 0]
 }
 
-test "one that starts further out than the way around allows is already that far around" {
-  expect columns(Shape { ..dot, x: -4, speed_x: 10 }) == [3, 4, -2, -1, 0, 1, 2, 3, 4]
-  expect columns(Shape { ..dot, x: 8, speed_x: -10 }) == [1, 0, -1, -2, 4, 3, 2, 1, 0]
+test "one that starts further out has a longer lap, and comes in when it gets to the wall" {
+  expect columns(Shape { ..dot, x: -4, speed_x: 20 }) == [-4, -2, 0, 2, 4, -3, -1, 1, 3]
+
+  // The lap is 10, so this is at 8, 6, 4 and so on.
+  expect columns(Shape { ..dot, x: 8, speed_x: -20 }) == [-2, -4, 4, 2, 0, -2, -4, 4, 2]
+}
+
+// The lap along one side of the wall, from the start and size of each shape that wraps that way.
+fn lap_of(wall: Int, boxes: [(Int, Int)]) -> Int {
+  rooms = boxes.flat_map(((start, size)) => copy [size, -start, start + size - wall][..])
+  wall + (rooms.max() else 0)
+}
+
+// Whether a shape is a whole number of laps from where it has traveled to, in the lap that ends at
+// the wall's far edge.
+fn is_on_lap(position: Int, traveled: Int, wall: Int, lap: Int) -> Bool {
+  (position - traveled) % lap == 0 and wall - lap <= position < wall
+}
+
+test "the shapes that wrap share the lap that the furthest or largest of them needs" (
+  width: WallExtent,
+  height: WallExtent,
+  shapes: List<Shape>,
+  scene: u32,
+) {
+  wrapping = shapes.filter(shape => shape.edge == :wrap)
+  across = wrapping.filter(shape => shape.speed_x != 0)
+  down = wrapping.filter(shape => shape.speed_y != 0)
+  lap_x = lap_of(width, across.map(shape => (Int(shape.x), Int(shape.width))))
+  lap_y = lap_of(height, down.map(shape => (Int(shape.y), Int(shape.height))))
+
+  var boxes = List<Area>()
+  Stage.new(width, height, 1, shapes).place(scene, edit boxes)
+  for i, shape in shapes {
+    if shape.edge != :wrap { continue }
+    (x, y) = (shape.x + shape.speed_x * Int(scene), shape.y + shape.speed_y * Int(scene))
+    expect if shape.speed_x == 0 { boxes[i].x == x } else { is_on_lap(boxes[i].x, x, width, lap_x) }
+    expect if shape.speed_y == 0 {
+      boxes[i].y == y
+    } else {
+      is_on_lap(boxes[i].y, y, height, lap_y)
+    }
+  }
+}
+
+test "the longest lap has room for every place on it" {
+  largest = Shape { ..dot, x: 65_534, width: 32_767, speed_x: -32_767 }
+  var boxes = List<Area>()
+  Stage.new(1, 1, 1, [largest, Shape { ..dot, x: 1, speed_x: 1 }]).place(0, edit boxes)
+  expect boxes.map(box => box.x) == [-32_767, -98_300]
 }
 
 test "shapes with the same speed stay together as they wrap" (laps: u16) {

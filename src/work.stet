@@ -5,7 +5,7 @@
 import ./area { Area, max_extent }
 import ./stage { Stage }
 
-type Edge = i32 where -2 * max_extent <= it <= 3 * max_extent
+type Edge = i32 where -3 * max_extent <= it <= 3 * max_extent
 
 pub type Workload {
   stage: Stage,
