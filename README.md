@@ -81,9 +81,11 @@ None of this changes a byte of the report or the GIF. test/shows/busy.json is a 
   every loop has settled into a cycle, which takes some hundreds or thousands of frames. After that it
   *cruises* (src/cruise.stet), jumping from one change in a console's drawing time to the next. If
   a beam never settles, as when its limit is too small, the whole run goes pulse by pulse, and a
-  day takes about two seconds.
+  day takes two or three seconds.
 - **Drawing times are forecast** on all cores, a second of scenes at a time (src/forecast.stet and
-  src/traffic.stet).
+  src/traffic.stet). If a lap has over 8,191 pixels off the wall, and a shape on it goes at thousands
+  of pixels a second, or at less with a slow pulse, they're added up scene by scene, and a day takes
+  a few seconds.
 - **Frames are traced,** not painted: only the edges of shapes are found (src/tracer.stet), and the
   GIF is compressed a run of pixels at a time (src/lzw.stet), several frames at once. Rows with too
   many shapes to trace, and walls of over 256 screens, are *painted* line by line.

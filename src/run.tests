@@ -1,6 +1,8 @@
+import ./color { black }
 import ./plain_wall { PlainWall }
 import ./show { Unit }
 import ./shows { any_show }
+import ./stage { Shape }
 import ./work { Workload }
 
 // The plain version steps through every pulse, and adds up every scene's work shape by shape.
@@ -115,6 +117,14 @@ test "it matches that wall in many shows, both cruising and not" {
   }
 
   expect 20 < cruised < 55
+}
+
+test "it matches that wall when a shape starts far off it" {
+  plan = any_show(each(1..9))
+  far = Shape { form: :diamond, color: black, x: 0, y: 0, width: 9, height: 9 }
+  distance = each(300, 9000, 65_534)
+  shapes = [Shape { ..far, x: -distance, speed_x: 60 }, Shape { ..far, y: distance, speed_y: -60 }]
+  _ = check_every_line(Show { ..plan, shapes: plan.shapes + shapes }, 2500, 7)
 }
 
 test "it matches that wall in a real show, with and without patience" {

@@ -17,6 +17,9 @@ const group = 32
 // With no period or screen longer than this, every sum of two positions fits in 16 bits.
 const longest = 16_383
 
+// A lap with more than this off the wall is too long for that, so the vectors leave some of it out.
+const longest_margin = longest / 2
+
 // A shape's motion across or down the wall. Its *phase* runs around from 0 to `period`. Its
 // position is that far from `origin`, unless it bounces, when the second half is the way back.
 data Cycle { period: Int, origin: Int, bounces: Bool = false }
@@ -27,14 +30,35 @@ fn cycle_of(axis: Axis) -> Cycle {
   }
 
   match axis.edge {
-    :wrap => Cycle { period: axis.wall + axis.margin, origin: -axis.margin }
+    :wrap => {
+      margin = min(axis.margin, longest_margin)
+      Cycle { period: axis.wall + margin, origin: -margin }
+    }
     :bounce => Cycle { period: 2 * (axis.wall - axis.size), origin: 0, bounces: true }
   }
 }
 
 fn Cycle.is_still(self) -> Bool { @period == 1 }
 
-// The same in 16 bits. The phase is folded to `min(phase, mirror - phase)`, and the shape touches a
+fn has_long_lap(axis: Axis) -> Bool {
+  axis.edge == :wrap and axis.speed != 0 and axis.margin > longest_margin
+}
+
+// A shape's phase as a beat of this many seconds starts.
+fn phase_at(axis: Axis, scene: Size, seconds: Size) -> Int {
+  if has_long_lap(axis) {
+    // What's left out starts a stride beyond the wall's far edge. A shape that's in it is put at
+    // that place, from which it can't reach the wall in this beat either.
+    phase = axis.position(scene) + axis.margin
+    left_out = axis.margin - longest_margin
+    return min(phase, max(phase - left_out, axis.speed.abs() * seconds))
+  }
+
+  Cycle { period, origin, .. } = cycle_of(axis)
+  (axis.start - origin + axis.travel(scene)).floor_mod(period)
+}
+
+// A cycle in 16 bits. The phase is folded to `min(phase, mirror - phase)`, and the shape touches a
 // screen at 0 from when that's `enters` until it's `span` more. `most` of it fits on a screen.
 data Motion { period: u16, mirror: u16, enters: i16, span: i16, most: i16 }
 
@@ -43,6 +67,7 @@ type Track {
   screen_size: i16,
   axes: List<Axis> = [],
   motions: List<Motion> = [],
+  has_long_lap: Bool = false,
 
   // For each block of a beat and each shape, how far its phase has gone in each scene.
   steps: List<List<[u16; lanes]>>,
@@ -111,11 +136,17 @@ pub fn Traffic.new(stage: Stage, screens: [Area]) -> Traffic? {
   Traffic { beat, seconds, across, down, screens: placed }
 }
 
-// Returns false if the shape is too large or too far away.
+// Returns false if the shape is too large, too far away, or too fast for its lap to be shortened.
 fn Track.add(edit self, axis: Axis, seconds: Size) -> Bool {
   cycle = cycle_of(axis)
   Cycle { period, origin, bounces } = cycle
   if period > longest or axis.size > longest / 2 or origin.abs() > longest / 2 { return false }
+
+  stride = if cycle.is_still() { 0 } else { axis.speed * seconds }
+  if has_long_lap(axis) {
+    if axis.size + 2 * stride.abs() > longest_margin { return false }
+    @has_long_lap = true
+  }
 
   mirror = if bounces { u16(period) } else { u16.max_value() }
   @axes.push(axis)
@@ -133,7 +164,6 @@ fn Track.add(edit self, axis: Axis, seconds: Size) -> Bool {
     @steps[first / lanes].push(steps)
   }
 
-  stride = if cycle.is_still() { 0 } else { axis.speed * seconds }
   @periods.push(u16(period))
   @mirrors.push(mirror)
   @strides.push(u16(stride.floor_mod(period)))
@@ -169,19 +199,15 @@ type Spread {
   bounds: List<i16>,  // For each strip, the most of each shape that's on it at any time.
 }
 
-pub type Beat { across: Spread, down: Spread }
+pub type Beat { scene: Size, across: Spread, down: Spread }
 
 pub fn Traffic.beat_at(self, number: Size) -> Beat {
   scene = number * @beat
-  Beat { across: @across.spread_at(scene), down: @down.spread_at(scene) }
+  Beat { scene, across: @across.spread_at(scene, @seconds), down: @down.spread_at(scene, @seconds) }
 }
 
-fn Track.spread_at(self, scene: Size) -> Spread {
-  var phases = @axes.map(axis => {
-    Cycle { period, origin, .. } = cycle_of(axis)
-    u16((axis.start - origin + axis.travel(scene)).floor_mod(period))
-  })
-
+fn Track.spread_at(self, scene: Size, seconds: Size) -> Spread {
+  var phases = @axes.map(axis => u16(phase_at(axis, scene, seconds)))
   phases.grow_to(@periods.size, 0)
   var spread = Spread { phases, bounds: List.filled(@strips.size * @periods.size, i16(0)) }
   @move(edit spread, false)
@@ -189,8 +215,14 @@ fn Track.spread_at(self, scene: Size) -> Spread {
 }
 
 pub fn Traffic.next_beat(self, edit beat: Beat) {
-  @across.move(edit beat.across, true)
-  @down.move(edit beat.down, true)
+  beat.scene += @beat
+  @across.move_to(beat.scene, @seconds, edit beat.across)
+  @down.move_to(beat.scene, @seconds, edit beat.down)
+}
+
+// The phases on a lap that's been shortened only hold for one beat.
+inline fn Track.move_to(self, scene: Size, seconds: Size, edit spread: Spread) {
+  if @has_long_lap { spread = @spread_at(scene, seconds) } else { @move(edit spread, true) }
 }
 
 // Adds two phases. The difference wraps around to a large number unless it's the answer.

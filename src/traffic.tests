@@ -3,10 +3,10 @@ import ./shows { any_show }
 import ./stage { Shape }
 import ./work { Workload }
 
-fn check(stage: Stage, screens: [Area], first_beat: Size) {
+fn check(stage: Stage, screens: [Area], first_beat: Size, beats: Size = 3) {
   traffic = Traffic.new(stage, screens) else panic("the show is small enough")
   var beat = traffic.beat_at(first_beat), plain = Workload.new(stage)
-  for number in first_beat..first_beat + 3 {
+  for number in first_beat..first_beat + beats {
     for i, screen in screens {
       most = traffic.most_moving_work(beat, i)
       for first in 0..traffic.beat by lanes {
@@ -49,6 +49,37 @@ test "the largest numbers that it takes fit in its lanes" {
   check(Stage.new(8191, 8191, 50, copy shapes[..]), screens, 1)
 }
 
+type Far = Int where 8000 <= it <= 65_534
+type Side = Int where 1 <= it <= 2000
+type Stride = Int where -3000 <= it <= 3000
+
+test "so it is all the way around a lap that's too long for the lanes" (
+  far: Far,
+  side: Side,
+  size: Side,
+  speed: Stride,
+) {
+  screens = [Area { x: 0, y: 0, width: side, height: side }]
+  shape = Shape { ..dot, width: size, height: size }
+  shapes = [
+    Shape { ..shape, x: -far, speed_x: 3000 },
+    Shape { ..shape, y: far, speed_y: -3000 },
+    Shape { ..shape, speed_x: speed },
+    Shape { ..shape, speed_y: speed },
+    Shape { ..shape, x: side - 1, speed_x: speed, speed_y: speed },
+  ]
+
+  check(Stage.new(side, side, 50, copy shapes[..]), screens, 0, 50)
+}
+
+test "the fastest shapes that it takes on such a lap come and go at the right time" {
+  screens = [Area { x: 0, y: 0, width: 8191, height: 1 }]
+  (rate, speed) = each((1000, 4095), (1, 63))
+  shapes = List.filled_by(40, i => Shape { ..dot, x: -(8192 << (i % 3)) + i, speed_x: speed })
+  backward = shapes.map(shape => Shape { ..shape, speed_x: -speed })
+  check(Stage.new(8191, 1, rate, shapes + backward), screens, 0, 25)
+}
+
 test "anything larger is refused" {
   screens = [Area { x: 0, y: 0, width: 8191, height: 8191 }]
   moving = Shape { ..dot, speed_x: 1 }
@@ -56,5 +87,7 @@ test "anything larger is refused" {
   expect Traffic.new(Stage.new(8192, 8191, 50, []), screens) is none
   expect Traffic.new(Stage.new(8191, 8191, 50, [Shape { ..moving, y: -8192 }]), screens) is none
   expect Traffic.new(Stage.new(8191, 8191, 50, [Shape { ..moving, height: 8192 }]), screens) is none
+  racing = Shape { ..dot, x: -8192, speed_x: 4096 }
+  expect Traffic.new(Stage.new(8191, 8191, 50, [racing]), screens) is none
   expect Traffic.new(Stage.new(8191, 8191, 50, List.filled(33, large)), screens) is none
 }
