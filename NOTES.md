@@ -1,25 +1,10 @@
 # Notes
 
 ## Open questions
-- **How long does a screen have to "stay late" before it's blanked?** SPEC.md doesn't say. The show
-  sets it as `patience`, which is 3 frames unless it's given.
-- **Is a screen whose beam has drifted also "late"?** It can't change its picture together with the
-  others, so it's blanked at once, with no patience, until its beam is back in step.
-- **Whose lines is "within a line" in?** A console can only count its own, so it's in step, and may
-  be lit, within one of those. The report's skews are in true lines. So a screen that's still being
-  pulled in, or that can't lock, can be lit with a skew of over 1: up to 1.01 at -3,000 ppm, 1.33 at
-  -10% and 1.09 at +10%. Rule 6 is about where it settles, and holds in both kinds of line. Keeping
-  it blanked until it's within a true line would change when such screens are lit.
-- **Has a screen "caught up" once it has drawn a scene that the wall hasn't reached?** It stays
-  blanked until the wall gets there, which is up to `patience` + 1 scenes, however slow they are.
-  That's at most 16 frames by default, but can be minutes with a patience of 100. The wall could
-  skip ahead to it instead.
-- **Should Ctrl-C remove the part of a GIF that's been saved?** The old GIF is kept, but the part
-  stays beside it in a hidden file, `.NAME.….saving~`, until the next save to that name. It can be
-  gigabytes. Catching the signal to remove it made long films about a third slower to save.
-- **May a jump cover more than one frame?** SPEC.md asks for "jumping between line events". That's
-  how a run starts, and how it goes on if a beam never locks. Once each console's own loop has
-  repeated itself exactly, the jumps take in many frames, with the same results.
+- **May a console take its last step by a way that seems to gain nothing?** The ticket says that such
+  a way is never the quicker. But a limit with almost nothing to spare can seem to gain nothing, and
+  that screen would go round again and break rule 6. So it may, as the rule below says. That also
+  covers a screen that can't lock, if its drift is within about 0.004 of a line of its limit.
 
 ## Rules that must always hold
 1. Every line of my picture is scanned in every frame. Only blank lines are added or dropped, and
@@ -44,10 +29,14 @@
 - So that rule 6 holds, there's one exception to that. A console takes a last step that fits in one
   frame's limit, unless its learned drift is 0.004 of a line or more over that limit. Any closer, and
   its loop can't tell whether the limit has something to spare.
+- In step is counted in a console's own lines, and the report's skews in true ones. So a screen that's
+  still being pulled in, or that can't lock, may be lit with a skew of up to 1.33.
 - The pulse is exact, and a crystal's error doesn't change during a run.
 - The scenes go on while every screen is blanked, since nothing holds the ready signal.
 - A screen that needs more than `patience` + 1 frames for a scene stays blanked, so that it doesn't
   stall the wall again and again. Any other slows the whole wall to its own pace.
+- A screen that has drawn ahead stays blanked until the wall gets there, however long that takes. The
+  wall never skips a scene.
 - A blanked frame counts as "out of step" if the beam was, and otherwise as "late".
 - A show is refused if it has an unknown field or no console, two consoles have one name, a
   `max_stretch` could drop every blank line, a crystal is too slow to scan a picture between two
@@ -59,6 +48,8 @@
   other colors if it's filmed.
 - The GIF loops, and plays at most 50 frames a second, so a faster pulse looks slowed down.
 - The GIF ends early if the run does. It's refused if it would have no frame, or replace the show.
+- Ctrl-C keeps the old GIF, but may leave the part that was saved in a hidden file beside it,
+  `.NAME.….saving~`, until the next save to that name.
 - `--out` has to be a file or /dev/null, and not a pipe. Without it, `--from`, `--frames` and
   `--every` do nothing.
 - To keep the arithmetic exact, a run is at most a century, and the pulse at most 1,000 Hz.

@@ -102,6 +102,8 @@ The rules are numbered as in NOTES.md. Lemmas are in src/proofs/.
 - A beam that's in step, and whose limit covers its drift, stays in step for good. It's pulled in by
   all that the limit has to spare, until it's within 0.53 of its own lines and less than one true line.
   Once within a true line, it stays there too. That it gets into step at all is only tested.
+- A loop that's pulling a beam in never adds or drops lines against a learned drift that's 0.004 of a
+  line or more over its limit.
 - A beam that has an orbit is where the formula says at every later pulse, in step and within its
   limit. The formula gives the lines that it has added and dropped, its largest stretch, and its
   worst skew in any part of one of its rounds of 1,000 frames, which is less than a line.
