@@ -1,10 +1,7 @@
 # Notes
 
 ## Open questions
-- **May a console take its last step by a way that seems to gain nothing?** The ticket says that such
-  a way is never the quicker. But a limit with almost nothing to spare can seem to gain nothing, and
-  that screen would go round again and break rule 6. So it may, as the rule below says. That also
-  covers a screen that can't lock, if its drift is within about 0.004 of a line of its limit.
+None.
 
 ## Rules that must always hold
 1. Every line of my picture is scanned in every frame. Only blank lines are added or dropped, and
@@ -20,6 +17,13 @@
 7. Jumping between line events, or over many frames, gives just what scanning every line would.
 8. The report and the GIF are the same on any number of cores.
 9. In scene 0, the wall looks as it would with every shape just where the show puts it.
+10. After its last mishap, a screen whose limit is more than its drift is in step within
+    (`height` + `blank_lines`) / `max_stretch` + 300 frames, and stays so.
+11. A mishap changes no earlier frame, and never moves another console's beam.
+12. A show with no mishaps has the report and the GIF that it had before there were any.
+
+These give way only for a console that has a mishap. With its power cut, it scans nothing (rule 1)
+and is blanked (rule 4). Any mishap may put it out of step (rule 6), and then rule 10 holds.
 
 ## Other rules
 - The consoles are switched on one pulse before frame 0, blanked, and drawing scene 0.
@@ -31,16 +35,27 @@
   its loop can't tell whether the limit has something to spare.
 - In step is counted in a console's own lines, and the report's skews in true ones. So a screen that's
   still being pulled in, or that can't lock, may be lit with a skew of up to 1.33.
-- The pulse is exact, and a crystal's error doesn't change during a run.
+- The pulse is exact, and only a `warm_up` changes a crystal's error.
+- A console that doesn't hear the pulse still chooses between the shorter and the quicker way by
+  whether it's really in step.
+- Two cuts that follow each other are still two: the console is switched on at the last pulse of the
+  first, and runs up to the next. Two `lost_pulse`s that follow each other are as one.
+- A skew is in true lines by its own frame's error, which is the one that the picture is scanned with.
 - The scenes go on while every screen is blanked, since nothing holds the ready signal.
 - A screen that needs more than `patience` + 1 frames for a scene stays blanked, so that it doesn't
   stall the wall again and again. Any other slows the whole wall to its own pace.
 - A screen that has drawn ahead stays blanked until the wall gets there, however long that takes. The
   wall never skips a scene.
-- A blanked frame counts as "out of step" if the beam was, and otherwise as "late".
+- A blanked frame counts as "power cut" if a cut covers it, or else as "out of step" if the beam was,
+  and otherwise as "late".
+- The largest error that the advice goes by may be the one that the crystal started with, even if a
+  `warm_up` covers frame 0. Errors that it would only reach after the run's last frame don't count.
 - A show is refused if it has an unknown field or no console, two consoles have one name, a
   `max_stretch` could drop every blank line, a crystal is too slow to scan a picture between two
   pulses, or a shape starts outside the edges that it bounces between.
+- A mishap's times are from 0s to 876000h, in whole microseconds. One that lies past the run's end is
+  checked like any other. Of several that share frames, the refusal names the first in the list that
+  shares one with an earlier mishap.
 - The shapes that wrap and have a `speed_x` share one lap, so those with the same speed stay together.
   It's the wall's width, plus the largest of their widths, of how far a left side starts left of the
   wall, and of how far a right side starts right of it. The same goes for down the wall.
