@@ -10,15 +10,11 @@ import ./reel { Reel }
 import ./report
 import ./run { Run }
 import ./show { Show }
-import ./stage { PulseRate }
-
-// A century keeps the distance that the fastest shape travels within an Int.
-const longest_run = 100 * 365 * 24h
+import ./times { Time, frames_before }
 
 // A core is given this many different frames at a time.
 const takes_per_job = 4
 
-type Time = Duration where 0s <= it <= longest_run, "must be from 0s to 876000h"
 type Count = Int where it >= 1
 
 // Simulates a wall of consoles that stay in step by stretching their blank intervals, and prints a
@@ -42,9 +38,6 @@ Options is cli.Cli {
   frames as "--frames N"
   interval as "--every N"
 }
-
-// How many frames start before this time, which is also the number of the first that doesn't.
-fn frames_before(time: Time, rate: PulseRate) -> Int { (time.micros() * rate).ceil_div(1_000_000) }
 
 fn start(plan: Show, options: Options) -> Run {
   Run.new(plan, frames_before(options.length, plan.pulse_hz), options.outages)

@@ -336,3 +336,78 @@ test "a kill, a power cut or a failing disk leaves the old GIF or the whole new 
     scenarios.check_all_or_nothing("pair.json --for 1s -o out.gif")
   })
 }
+
+// Returns a mishap as a show lists it. `more` is any other fields.
+fn mishap(console: Str, kind: Str, from: Str, until: Str, more: Str = "") -> Text {
+  """
+    \{"console": "{console}", "kind": "{kind}", "from": "{from}", "until": "{until}"{more}}
+    """
+}
+
+fn warm_up(console: Str, from: Str, until: Str, error: Int) -> Text {
+  mishap(console, "warm_up", from, until, ", \"clock_error_ppm\": {error}")
+}
+
+fn with_mishaps(show: Str, mishaps: [Text]) -> Text {
+  show.replace(`"shapes"`, "\"mishaps\": [{mishaps.join(",")}], \"shapes\"")
+}
+
+test "a mishap that's wrong in itself is refused by its place in the list" with scenarios {
+  // A frame has 1,000 lines, and the picture needs 995 of them.
+  tall = pair.replace(`"height": 2`, `"height": 992`)
+  fine = warm_up("right", "2s", "3s", -5000)
+  wrong = [
+    mishap("left", "power_cut", "1001ms", "1020ms"),
+    mishap("left", "power_cut", "2s", "2s"),
+    mishap("left", "power_cut", "2h", "1h"),
+    mishap("middle", "power_cut", "1s", "2s"),
+    mishap("left", "flood", "1s", "2s"),
+    mishap("left", "lost_pulse", "-1s", "2s"),
+    mishap("left", "lost_pulse", "1s", "2"),
+    mishap("left", "lost_pulse", "1s", "876001h"),
+    mishap("left", "lost_pulse", "1s", "2s", `, "clock_error_ppm": 5`),
+    mishap("left", "power_cut", "1s", "2s", `, "clock_error_ppm": 5`),
+    mishap("left", "power_cut", "1s", "2s", `, "clock_error_ppm": null`),
+    mishap("left", "power_cut", "1s", "2s", `, "why": "mice"`),
+    mishap("left", "power_cut", "1s", "2s", `, "from": "1s"`),
+    mishap("left", "warm_up", "1s", "2s"),
+    warm_up("left", "1s", "2s", 100_001),
+    warm_up("left", "9h", "10h", -5001),
+    `{"console": "left", "kind": "power_cut", "from": 1, "until": "2s"}`,
+    `{"console": "left", "kind": "power_cut", "from": "1s"}`,
+    `{"console": "left", "from": "1s", "until": "2s"}`,
+    `{"kind": "power_cut", "from": "1s", "until": "2s"}`,
+    "null",
+  ]
+
+  with_tool(() => {
+    write_file("show.json", with_mishaps(tall, [fine]))
+    expect run_command("show.json --for 10s").exit_code == 0
+    for entry in wrong {
+      write_file("show.json", with_mishaps(tall, [fine, entry]))
+      result = run_command("show.json --for 10s")
+      expect result.exit_code == 1 and result.stdout == "" and result.stderr.contains("mishaps[1]")
+    }
+  })
+}
+
+test "of two mishaps that can't share a frame, the later in the list is refused" with scenarios {
+  mishaps = [
+    mishap("left", "lost_pulse", "5s", "8s"),
+    warm_up("left", "1s", "9s", 90),
+    mishap("right", "power_cut", "4s", "6s"),
+  ]
+
+  with_tool(() => {
+    write_file("show.json", with_mishaps(pair, mishaps + [mishap("left", "power_cut", "2s", "5s")]))
+    expect run_command("show.json --for 10s").exit_code == 0
+
+    for clash in [mishap("left", "power_cut", "2s", "5001ms"), warm_up("left", "0s", "2s", 5)] {
+      write_file("show.json", with_mishaps(pair, mishaps + [clash]))
+      expect run_command("show.json --for 10s") == CommandResult {
+        exit_code: 1,
+        stderr: "wall: show.json: mishaps[3] shares a frame with an earlier mishap of its console, which is only allowed if just one is a warm_up\n",
+      }
+    }
+  })
+}

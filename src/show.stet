@@ -3,6 +3,7 @@ import json { Json }
 import ./area { Area, Extent, max_extent }
 import ./beam { Beam, BlankLines, Limit, Ppm, Raster }
 import ./color { Color, black }
+import ./mishap { Mishap, first_clash }
 import ./ready { Patience }
 import ./stage { PulseRate, Shape, Stage }
 
@@ -30,6 +31,7 @@ pub data Show is Json {
   pulse_hz: PulseRate = 50,
   patience: Patience = 3,
   background: Color = Color { red: 0x10, green: 0x18, blue: 0x40 },
+  mishaps: List<Mishap> = [],
 }
 
 pub fn Screen.raster(self) -> Raster {
@@ -75,6 +77,16 @@ pub type Mistake =
   | limit_too_large(Text)
   | crystal_too_slow(Text)
   | no_room_to_bounce(Int)
+  | bad_mishap(Int, Flaw)
+
+pub table Flaw     | text: LogLine {
+  unknown_console  | "is for a console that the show doesn't have"
+  no_frame         | "covers no frame, since no pulse comes at or after its from and before its until"
+  missing_error    | "is a warm_up, so it needs a clock_error_ppm"
+  stray_error      | "can't have a clock_error_ppm, since it isn't a warm_up"
+  crystal_too_slow | "makes its console too slow to scan a picture between two pulses, unless there are more blank_lines"
+  clash            | "shares a frame with an earlier mishap of its console, which is only allowed if just one is a warm_up"
+}
 
 pub Mistake is Shown {
   fn text(self) -> LogLine {
@@ -86,6 +98,7 @@ pub Mistake is Shown {
       :limit_too_large(name) => "console {name} needs a max_stretch that's less than blank_lines"
       :crystal_too_slow(name) => "console {name} is too slow to scan a picture between two pulses, unless there are more blank_lines"
       :no_room_to_bounce(index) => "shapes[{index}] bounces, so it has to start inside the wall"
+      :bad_mishap(index, flaw) => "mishaps[{index}] {flaw.text}"
     }
   }
 }
@@ -114,7 +127,27 @@ pub fn parse(source: [u8]) -> Show {
   }
 
   show.check_overlap()
+  for index, mishap in show.mishaps {
+    if show.flaw_in(mishap, names) is some(flaw) { fail Mistake.bad_mishap(index, flaw) }
+  }
+
+  if first_clash(show.mishaps, show.pulse_hz) is some(index) {
+    fail Mistake.bad_mishap(index, :clash)
+  }
+
   show
+}
+
+fn Show.flaw_in(self, mishap: Mishap, names: Set<Text>) -> Flaw? {
+  if not names.has(mishap.console) { return :unknown_console }
+  span = mishap.span(@pulse_hz)
+  if span.first >= span.end { return :no_frame }
+  match (mishap.kind, mishap.clock_error_ppm) {
+    (:warm_up, none) => :missing_error
+    (:warm_up, some(error)) if not @screen.raster().has_time_for_picture(error) => :crystal_too_slow
+    (:power_cut | :lost_pulse, some(_)) => :stray_error
+    else => none
+  }
 }
 
 spec fn Show.are_apart(self, a: Unit, b: Unit) -> Bool {
