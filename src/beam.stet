@@ -103,6 +103,13 @@ pub fn Beam.new(raster: Raster, error: Ppm, limit: Limit, head_start: Int) -> Be
   Beam { raster, error, limit, position, pll: Pll.new(total * line, position) }
 }
 
+// Switches it on again at a pulse, with nothing left of before but its totals.
+pub fn Beam.restart(edit self, head_start: Int) {
+  claim @is_tracking() and @is_built_like(old self) and @stretches == old @stretches
+
+  self = Beam { ..Beam.new(@raster, @error, @limit, head_start), stretches: @stretches }
+}
+
 pub spec fn Beam.is_built_like(self, other: Beam) -> Bool {
   @raster == other.raster and @error == other.error and @limit == other.limit
 }

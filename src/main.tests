@@ -411,3 +411,131 @@ test "of two mishaps that can't share a frame, the later in the list is refused"
     }
   })
 }
+
+const no_shapes = `"shapes": []`
+const with_ball = `"shapes": [{"form": "ellipse", "color": "#ff8800", "x": 20, "y": 30, "width": 60, "height": 60, "speed_x": 100}]`
+
+// Returns a show of screens of 160 by 120 pixels in a row. Each console is its name, its crystal's
+// error, its drawing speed and any other fields.
+fn row_of(consoles: [(Str, Int, Int, Str)], rest: Str) -> Text {
+  units = List.filled_by(consoles.size, i => {
+    (name, error, speed, more) = consoles[i]
+    """
+      \{"name": "{name}", "x": {160 * i}, "y": 0, "clock_error_ppm": {error},
+      "pixels_per_line": {speed}{more}}
+      """
+  })
+
+  screen = `"screen": {"width": 160, "height": 120, "blank_lines": 30}`
+  "\{{screen}, \"consoles\": [{units.join(",")}], {rest}}"
+}
+
+fn expect_report(show: Str, mishaps: [Text], time: Str, printed: Str) {
+  with_tool(() => {
+    write_file("show.json", with_mishaps(show, mishaps))
+    expect run_command("show.json --for {time}") == CommandResult { stdout: printed }
+  })
+}
+
+test "a console whose power is cut is blanked, holds nothing up, and then starts afresh"
+    with scenarios {
+  consoles = [("left", 80, 900, `, "head_start_lines": 40`), ("right", -250, 140, "")]
+
+  mishaps = [mishap("right", "power_cut", "12s", "14s"), mishap("left", "power_cut", "5s", "7s")]
+
+  printed = """
+    Wall     2 screens, 320 by 120 pixels in all
+    Run      0:00:20.000, 1,000 frames at 50 Hz
+    Scenes   760, and 240 frames spent waiting for the ready signal
+    Spread   lit screens started a picture at most 0.94 lines apart (125 us)
+    Outages  2
+
+    Clocks
+    console  error ppm  learned  lines added  dropped  most/limit  worst skew
+    left           +80      +80           91        0         2/2        0.50
+    right         -250     -250            0       34         1/2        0.50
+
+    Pictures
+    console    first lit  held the wall  blanked: late  out of step  power cut
+    left     0:00:00.380              0              1           38        100
+    right    0:00:00.000            240              0            0        100
+
+    Outages
+    console   blanked at      back at  cause
+    left     0:00:05.000  0:00:07.400  power cut
+    right    0:00:12.000  0:00:14.000  power cut
+
+    """
+
+  expect_report(row_of(consoles, with_ball), mishaps, "20s", printed)
+}
+
+test "a cut may begin the run or outlast it, last one frame, or come during an outage"
+    with scenarios {
+  consoles = [
+    ("late", 30, 900, `, "head_start_lines": 11`),
+    ("blip", -45, 900, ""),
+    ("slow", 210, 140, ""),
+    ("dead", -300, 900, ""),
+  ]
+
+  mishaps = [
+    mishap("late", "power_cut", "0s", "3s"),
+    mishap("blip", "power_cut", "1010ms", "1020ms"),
+    mishap("slow", "power_cut", "3500ms", "6s"),
+    mishap("dead", "power_cut", "8s", "1h"),
+    mishap("blip", "lost_pulse", "10s", "20s"),
+  ]
+
+  printed = """
+    Wall     4 screens, 640 by 120 pixels in all
+    Run      0:00:10.000, 600 frames at 60 Hz
+    Scenes   600, and 0 frames spent waiting for the ready signal
+    Spread   lit screens started a picture at most 0.98 lines apart (109 us)
+    Outages  4
+
+    Clocks
+    console  error ppm  learned  lines added  dropped  most/limit  worst skew
+    late           +30      +30           15        0         2/2        0.50
+    blip           -45      -45            0        4         1/2        0.50
+    slow          +210     +210           15        0         1/2        0.50
+    dead          -300        -            0       22         1/2        0.50
+
+    Pictures
+    console    first lit  held the wall  blanked: late  out of step  power cut
+    late     0:00:03.083              0              0            5        180
+    blip     0:00:00.000              0              0            0          1
+    slow     0:00:00.000              0             64            0        150
+    dead     0:00:00.000              0              0            0        120
+
+    Outages
+    console   blanked at      back at  cause
+    blip     0:00:01.016  0:00:01.033  power cut
+    slow     0:00:02.716  0:00:06.000  late
+    dead     0:00:08.000      not yet  power cut
+    slow     0:00:09.716      not yet  late
+
+    """
+
+  expect_report(
+    row_of(consoles, with_ball + `, "pulse_hz": 60, "patience": 0`),
+    mishaps,
+    "10s",
+    printed,
+  )
+}
+
+test "an empty list of mishaps changes nothing" with scenarios {
+  with_tool(() => {
+    write_file("show.json", with_mishaps(pair, []))
+    expect run_command("show.json --for 1m") == run_command("pair.json --for 1m")
+  })
+}
+
+test "a screen is black in the GIF while its power is cut" with scenarios {
+  with_tool(() => {
+    write_file("pair.json", with_mishaps(pair, [mishap("left", "power_cut", "20ms", "60ms")]))
+    expect bar_positions("--for 1s --frames 5") == [1, 4, 4, 4, 5]
+    expect bar_positions("--for 1s --frames 1 --from 220ms") == [1]
+  })
+}

@@ -2,6 +2,7 @@
 // the phase-locked loop and the shapes' motion with the real one, and finds its own way into step.
 import ./area { Area }
 import ./beam { Stretches }
+import ./mishap { Kind, Mishap }
 import ./pll { Pll }
 import ./show { Screen, Show, Unit }
 import ./stage { Stage }
@@ -42,6 +43,8 @@ pub data Toy {
   into_line: Int = 0,
   blank_lines: Int,
   was_in_step: Bool = false,
+  is_on: Bool = true,
+  is_cut: Bool = false,  // In this frame.
 
   is_lit: Bool = false,
   drawing: Int = 0,
@@ -55,6 +58,16 @@ pub data Toy {
   held_wall: Int = 0,
   blanked_late: Int = 0,
   blanked_out_of_step: Int = 0,
+  blanked_power_cut: Int = 0,
+}
+
+// Switches it on, to draw a scene that has this much work.
+fn Toy.switch_on(edit self, screen: Screen, scene: Int, pixels: Int) {
+  lines = screen.height + screen.blank_lines
+  (@line_number, @into_line) = ((@unit.head_start_lines - 2).floor_mod(lines), 0)
+  @pll = Pll.new(lines * line, @line_number * line)
+  (@is_on, @blank_lines) = (true, screen.blank_lines)
+  (@drawing, @pixels_left, @frames_spent, @lead) = (scene, pixels, 0, 1)
 }
 
 fn Toy.end_line(edit self, screen: Screen) {
@@ -132,12 +145,30 @@ pub fn PlainWall.new(show: Show) -> PlainWall {
   PlainWall { show, stage, toys }
 }
 
+// A frame's pulse comes `frame / pulse_hz` seconds in.
+fn covers(show: Show, mishap: Mishap, frame: Int) -> Bool {
+  mishap.from.at.micros() * show.pulse_hz
+    <= frame * 1_000_000
+    < mishap.until.at.micros() * show.pulse_hz
+}
+
+fn mishap_at(show: Show, unit: Unit, kind: Kind, frame: Int) -> read Mishap? {
+  show.mishaps.first_where(mishap => {
+    mishap.kind == kind and covers(show, mishap, frame) and mishap.console == unit.name
+  })
+}
+
 pub fn PlainWall.next_frame(edit self) {
   screen = @show.screen
   @frame += 1
-  for edit toy in @toys { toy.scan_to_pulse(screen) }
+  for edit toy in @toys {
+    if toy.is_on { toy.scan_to_pulse(screen) }
+    toy.is_cut = mishap_at(@show, toy.unit, :power_cut, @frame) is not none
+    if toy.is_cut { toy.is_on = false }
+  }
 
-  holds = @toys.map(toy => toy.is_lit and toy.is_in_step(screen) and toy.pixels_left > 0)
+  holds =
+    @toys.map(toy => toy.is_lit and toy.is_on and toy.is_in_step(screen) and toy.pixels_left > 0)
   if holds.has(true) and @waited < @show.patience {
     @waited += 1
     for i, edit toy in @toys { toy.held_wall += Int(holds[i]) }
@@ -157,6 +188,15 @@ pub fn PlainWall.next_frame(edit self) {
 
 fn PlainWall.choose_picture(edit self, console: Int) {
   edit toy = @toys[console]
+  if mishap_at(@show, toy.unit, :power_cut, @frame) is some(cut) {
+    toy.is_lit = false
+    if not covers(@show, cut, @frame + 1) {
+      toy.switch_on(@show.screen, @scene + 1, work(@stage, @show.screen, toy.unit, @scene + 1))
+    }
+
+    return
+  }
+
   if not toy.is_in_step(@show.screen) { toy.is_lit = false }
   if toy.drawing != @scene { return }
 
@@ -175,6 +215,11 @@ fn PlainWall.count_frame(edit self, console: Int, was_lit: Bool) {
     toy.worst_skew = max(toy.worst_skew, toy.skew(@show.screen).abs())
     if not was_lit and @outages.find_last_where(outage => outage.console == console) is some(at) {
       @outages[at].until = @frame
+    }
+  } else if toy.is_cut {
+    toy.blanked_power_cut += 1
+    if was_lit {
+      @outages.push(Outage { console, cause: :power_cut, from: @frame })
     }
   } else if toy.is_in_step(@show.screen) {
     toy.blanked_late += 1

@@ -7,7 +7,10 @@
 pub type Patience = Int where 0 <= it <= 1 << 30
 
 // What a console knows about itself at a pulse.
-pub data Status { is_in_step: Bool, has_drawn: Bool }
+pub data Status { is_in_step: Bool, has_drawn: Bool, has_power: Bool = true }
+  where has_power or not is_in_step
+
+pub const no_power = Status { is_in_step: false, has_drawn: false, has_power: false }
 
 // One console's part in the signal.
 pub type Member {
@@ -25,6 +28,12 @@ pub fn Member.holds_wire(self, status: Status) -> Bool {
 
 // `scene` is the one that the wall shows from this pulse on.
 fn Member.follow(edit self, status: Status, scene: Int, patience: Patience) {
+  // Whenever the power comes back, it starts afresh on the next scene.
+  if not status.has_power {
+    self = Member { drawing: scene + 1 }
+    return
+  }
+
   if not status.has_drawn { @overdue += 1 }
   if not status.is_in_step { @shown = none }
   if @drawing > scene { return }
@@ -46,6 +55,10 @@ fn Member.follow(edit self, status: Status, scene: Int, patience: Patience) {
 }
 
 spec fn Member.has_followed(self, was: Member, status: Status, scene: Int, patience: Int) -> Bool {
+  if not status.has_power {
+    return @drawing == scene + 1 and @lead == 1 and @overdue == 0
+  }
+
   if was.drawing > scene {
     missed = if status.has_drawn { 0 } else { 1 }
     return @drawing == was.drawing and @lead == was.lead and @overdue == was.overdue + missed
@@ -128,7 +141,7 @@ pub fn Signal.pulse(edit self, statuses: [Status]) {
   }
 
   // A console keeps to its drawing until the wall gets there, and counts the pulses that it misses.
-  // Then it starts another, twice as far ahead if it hadn't finished.
+  // Then it starts another, twice as far ahead if it hadn't finished. A power cut forgets all that.
   claim every i in 0..statuses.size {
     @members[i].has_followed((old @members)[i], statuses[i], @scene, @patience)
   }

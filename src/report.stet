@@ -7,8 +7,8 @@ import ./show { Show, Unit }
 import ./stage { PulseRate }
 import ./timing { Outage, Timing }
 
-// What a console's loop has made of its crystal.
-pub data Crystal { learned_error: Int, stretches: Stretches, can_lock: Bool }
+// What a console's loop has made of its crystal. One that has no power has learned nothing.
+pub data Crystal { learned_error: Int?, stretches: Stretches, can_lock: Bool }
 
 pub data Outcome { scenes: Int, crystals: List<Crystal>, timing: Timing }
 
@@ -50,7 +50,7 @@ fn clock_table(show: Show, crystals: [Crystal], timing: Timing) -> Text {
     rows.push([
       unit.name,
       signed(unit.clock_error_ppm),
-      signed(crystal.learned_error),
+      crystal.learned_error.map(error => signed(error)) else "-",
       crystal.stretches.added.with_commas(),
       crystal.stretches.dropped.with_commas(),
       "{crystal.stretches.largest}/{unit.max_stretch}",
@@ -63,7 +63,7 @@ fn clock_table(show: Show, crystals: [Crystal], timing: Timing) -> Text {
 
 fn picture_table(show: Show, timing: Timing) -> Text {
   var rows: List<List<Text>> = [
-    ["console", "first lit", "held the wall", "blanked: late", "out of step"],
+    ["console", "first lit", "held the wall", "blanked: late", "out of step", "power cut"],
   ]
 
   for i, totals in timing.totals {
@@ -73,7 +73,12 @@ fn picture_table(show: Show, timing: Timing) -> Text {
       totals.held_wall.with_commas(),
       totals.blanked_late.with_commas(),
       totals.blanked_out_of_step.with_commas(),
+      totals.blanked_power_cut.with_commas(),
     ])
+  }
+
+  if show.mishaps.is_empty() {
+    for edit row in rows { _ = row.pop() }
   }
 
   numbers_table(rows)

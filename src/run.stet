@@ -54,7 +54,8 @@ fn Run.advance(edit self, frames: Int) {
     @timing.record(@wall)
 
     // An orbit takes as long to find as some hundreds of frames do to run.
-    if @next_try <= @wall.pulses < @length - orbit.round and @wall.signal.waited == 0 {
+    is_due = @show.mishaps.is_empty() and @next_try <= @wall.pulses < @length - orbit.round
+    if is_due and @wall.signal.waited == 0 {
       @cruise = Cruise.of(@wall, @forecast)
       @next_try = 2 * @wall.pulses
     }
@@ -91,10 +92,13 @@ pub fn Run.finish(take self) -> Outcome {
 }
 
 fn outcome_of(wall: Wall, timing: Timing) -> Outcome {
-  crystals = wall.machines.map(machine => Crystal {
-    learned_error: machine.beam.learned_error(),
-    stretches: machine.beam.stretches,
-    can_lock: machine.beam.can_lock(),
+  crystals = wall.machines.map(machine => {
+    has_power = machine.schedule.cut_at(wall.pulses - 1) is none
+    Crystal {
+      learned_error: if has_power { machine.beam.learned_error() } else { none },
+      stretches: machine.beam.stretches,
+      can_lock: machine.beam.can_lock(),
+    }
   })
 
   Outcome { scenes: wall.signal.scene + 1, crystals, timing }

@@ -1,7 +1,7 @@
 import ./color { black }
 import ./plain_wall { PlainWall }
 import ./show { Unit }
-import ./shows { any_show }
+import ./shows { any_show, with_any_mishaps }
 import ./stage { Shape }
 import ./work { Workload }
 
@@ -96,10 +96,12 @@ fn check_every_line(plan: Show, length: Int, interval: Int) -> Bool {
   for i, toy in plain.toys {
     totals = timing.totals[i]
     expect crystals[i].stretches == toy.stretches
-    expect crystals[i].learned_error == (2 * toy.pll.period + lines) / (2 * lines) - 1_000_000
+    learned = (2 * toy.pll.period + lines) / (2 * lines) - 1_000_000
+    expect crystals[i].learned_error == if toy.is_cut { none } else { learned }
     expect totals.first_lit == toy.first_lit and totals.worst_skew == toy.worst_skew
     expect totals.held_wall == toy.held_wall and totals.blanked_late == toy.blanked_late
     expect totals.blanked_out_of_step == toy.blanked_out_of_step
+    expect totals.blanked_power_cut == toy.blanked_power_cut
   }
 
   cruised
@@ -130,4 +132,8 @@ test "it matches that wall when a shape starts far off it" {
 test "it matches that wall in a real show, with and without patience" {
   set_time_limit(120s)
   expect check_every_line(Show { ..show.parse(dusk), patience: each(0, 3) }, 3000, 7)
+}
+
+test "it matches that wall through mishaps that crowd each other" (seed: u16, interval: Interval) {
+  _ = check_every_line(with_any_mishaps(any_show(seed), seed, 12, 400), 400, interval)
 }

@@ -5,6 +5,7 @@ import ./beam { Beam, BlankLines, Limit, Ppm, Raster }
 import ./color { Color, black }
 import ./mishap { Mishap, first_clash }
 import ./ready { Patience }
+import ./schedule { Schedule }
 import ./stage { PulseRate, Shape, Stage }
 
 pub type Name = Text where not it.is_blank(), "can't be blank"
@@ -52,6 +53,13 @@ pub spec fn Show.has_beam(self, unit: Unit, beam: Beam) -> Bool {
     and beam.raster.blank_lines == @screen.blank_lines
     and beam.error == unit.clock_error_ppm
     and beam.limit == unit.max_stretch
+}
+
+// Each console's own mishaps.
+pub fn Show.schedules(self) -> List<Schedule> {
+  var by_name = Map<Text, List<Mishap>>()
+  for mishap in @mishaps { by_name.get_or_insert(mishap.console, []).push(mishap) }
+  @consoles.map(unit => Schedule.new(by_name.get(unit.name) else [], @pulse_hz))
 }
 
 // The wall reaches from the origin to the far edges of the screens.

@@ -1,8 +1,10 @@
 // Makes small shows for the tests, with consoles that are close to being late.
 import random { Rng }
 import ./color { Color }
+import ./mishap { Kind, Mishap, first_clash }
 import ./show { Screen, Show, Unit }
 import ./stage { Form, Shape }
+import ./times { Cue }
 
 fn pick(edit rng: Rng, choices: [Int]) -> Int { choices[rng.below(choices.size)] }
 
@@ -66,4 +68,26 @@ fn any_shape(edit rng: Rng, wall_width: Int, wall_height: Int) -> Shape {
     speed_y: within(edit rng, pick(edit rng, [0, 0, 3, 20, 100])),
     edge: if bounces { :bounce } else { :wrap },
   }
+}
+
+// Adds up to `count` mishaps that start within some frames. Many start just as another ends.
+pub fn with_any_mishaps(show: Show, seed: Int, count: Int, frames: Int) -> Show {
+  var rng = random.new(seed), mishaps = List<Mishap>(), end = 0, console = 0
+  for _ in 0..count {
+    follows_on = rng.below(4) == 0
+    if not follows_on { console = rng.below(show.consoles.size) }
+    first = if follows_on { end } else { rng.below(frames) }
+    end = first + 1 + rng.below(pick(edit rng, [1, 3, 30, 300]))
+    mishaps.push(Mishap {
+      console: show.consoles[console].name,
+      kind: :power_cut,
+      from: Cue { at: first * 1s / show.pulse_hz },
+      until: Cue { at: end * 1s / show.pulse_hz },
+      clock_error_ppm: none,
+    })
+
+    if first_clash(mishaps, show.pulse_hz) is not none { _ = mishaps.pop() }
+  }
+
+  Show { ..show, mishaps }
 }

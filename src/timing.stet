@@ -5,6 +5,7 @@ import ./wall { Wall }
 pub table Cause | text: Str {
   late          | "late"
   out_of_step   | "out of step"
+  power_cut     | "power cut"
 }
 
 // A time when a screen that had been lit was blanked. `until` is the frame in which it came back.
@@ -17,6 +18,7 @@ pub data Totals {
   held_wall: Int = 0,
   blanked_late: Int = 0,
   blanked_out_of_step: Int = 0,
+  blanked_power_cut: Int = 0,
   is_lit: Bool = false,
   open_outage: Int? = none,  // While it is blanked, which of the kept outages that is.
 }
@@ -45,7 +47,14 @@ pub fn Timing.record(edit self, wall: Wall) {
   var earliest = Int.max_value(), latest = Int.min_value()
   for console, member in wall.signal.members {
     status = wall.statuses[console]
-    cause: Cause = if status.is_in_step { :late } else { :out_of_step }
+    cause: Cause = if status.is_in_step {
+      :late
+    } else if status.has_power {
+      :out_of_step
+    } else {
+      :power_cut
+    }
+
     if member.is_lit() != @totals[console].is_lit { @switch(console, cause) }
 
     edit totals = @totals[console]
@@ -59,6 +68,7 @@ pub fn Timing.record(edit self, wall: Wall) {
       match cause {
         :late => totals.blanked_late += 1
         :out_of_step => totals.blanked_out_of_step += 1
+        :power_cut => totals.blanked_power_cut += 1
       }
     }
   }

@@ -4,27 +4,43 @@
 // jump through its own line events up to the next pulse, and there's no need for a queue of events.
 import ./area { Area }
 import ./beam { Beam }
-import ./ready { Signal, Status }
+import ./ready { Signal, Status, no_power }
+import ./schedule { Schedule }
 import ./show { DrawingSpeed, Show }
 
 pub type Machine {
   pub readonly screen: Area,
   pub readonly beam: Beam,
+  pub readonly schedule: Schedule,
+  head_start: Int,
   pixels_per_line: DrawingSpeed,
   drawing: Int = -1,  // The scene that `pixels_left` is for.
   pixels_left: Int = 0,
   started: Int = 0,  // The pulse at which it began that scene.
 }
 
-spec fn Machine.status(self) -> Status {
+spec fn Machine.status(self, frame: Int) -> Status {
+  if @schedule.cut_at(frame) is not none { return no_power }
   Status { is_in_step: @beam.is_in_step(), has_drawn: @pixels_left == 0 }
 }
 
-// Runs until the next pulse. A console draws its share of pixels in each line, visible or blank.
-fn Machine.run_to_pulse(edit self) -> Status {
-  claim result == @status() and @beam.is_built_like(old @beam)
+// Runs until this frame's pulse. A console draws its share of pixels in each line, visible or
+// blank.
+fn Machine.run_to_pulse(edit self, frame: Int) -> Status {
+  claim result == @status(frame) and @beam.is_built_like(old @beam)
   claim if (old @beam).is_tracking() { @beam.is_tracking() }
-  claim self == Machine { ..old self, beam: @beam, pixels_left: @pixels_left }
+  claim self == Machine { ..old self, beam: @beam, drawing: @drawing, pixels_left: @pixels_left }
+  claim @drawing == old @drawing or not result.has_power
+
+  if @schedule.cut_at(frame) is some(cut) {
+    if frame == cut.first { _ = @beam.run_to_pulse() }
+    if frame == cut.end - 1 {
+      @beam.restart(@head_start)
+      @drawing = -1
+    }
+
+    return no_power
+  }
 
   lines = @beam.run_to_pulse()
   @pixels_left = max(@pixels_left - lines * @pixels_per_line, 0)
@@ -53,6 +69,7 @@ pub spec fn Wall.is_built_for(self, show: Show) -> Bool {
     and every i, unit in show.consoles {
       show.has_beam(unit, @machines[i].beam)
         and @machines[i].pixels_per_line == unit.pixels_per_line
+        and @machines[i].head_start == unit.head_start_lines
         and @machines[i].screen == show.area_of(unit)
     }
 }
@@ -62,11 +79,17 @@ pub fn Wall.new(show: Show) -> Wall {
   claim result.is_built_for(show)
 
   raster = show.screen.raster()
+  schedules = show.schedules()
   Wall {
-    machines: show.consoles.map(unit => Machine {
-      screen: show.area_of(unit),
-      beam: Beam.new(raster, unit.clock_error_ppm, unit.max_stretch, unit.head_start_lines),
-      pixels_per_line: unit.pixels_per_line,
+    machines: List.filled_by(show.consoles.size, i => {
+      unit = show.consoles[i]
+      Machine {
+        screen: show.area_of(unit),
+        beam: Beam.new(raster, unit.clock_error_ppm, unit.max_stretch, unit.head_start_lines),
+        schedule: schedules[i],
+        head_start: unit.head_start_lines,
+        pixels_per_line: unit.pixels_per_line,
+      }
     }),
     signal: Signal.new(show.consoles.size, show.patience),
   }
@@ -80,8 +103,10 @@ pub fn Wall.next_frame(edit self, pixels_for: fn(Int, Area, Int) -> Int) {
   }
 
   // The signal hears each console's own state, about the scene that it was told to draw.
-  claim @statuses == @machines.map(machine => machine.status())
-  claim every i, machine in @machines { machine.drawing == (old @signal).members[i].drawing }
+  claim @statuses == @machines.map(machine => machine.status(old @pulses))
+  claim every i, machine in @machines {
+    if @statuses[i].has_power { machine.drawing == (old @signal).members[i].drawing }
+  }
 
   // A lit screen only changes to a picture of which its console has drawn every pixel.
   claim every i, member in @signal.members {
@@ -91,12 +116,12 @@ pub fn Wall.next_frame(edit self, pixels_for: fn(Int, Area, Int) -> Int) {
   }
 
   // The wall only waits for a lit console that has pixels left, and that's all that blanks one
-  // whose beam is in step, once the patience has run out.
+  // that has power and is in step, once the patience has run out.
   claim (@signal.scene == old @signal.scene)
     == (old @signal.waited < @signal.patience
-      and any i in 0..@machines.size { (old @signal).members[i].holds_wire(@machines[i].status()) })
+      and any i in 0..@machines.size { (old @signal).members[i].holds_wire(@statuses[i]) })
   claim every i, machine in @machines {
-    if (old @signal).members[i].is_lit() and machine.beam.is_in_step() {
+    if (old @signal).members[i].is_lit() and @statuses[i].is_in_step {
       @signal.members[i].is_lit()
         == (machine.pixels_left == 0 or old @signal.waited < @signal.patience)
     }
@@ -110,7 +135,7 @@ pub fn Wall.next_frame(edit self, pixels_for: fn(Int, Area, Int) -> Int) {
       machine.pixels_left = pixels_for(i, machine.screen, scene)
     }
 
-    @statuses.push(machine.run_to_pulse())
+    @statuses.push(machine.run_to_pulse(@pulses))
   }
 
   @signal.pulse(@statuses)

@@ -1,0 +1,34 @@
+// One console's mishaps, arranged so that it's quick to ask about any frame.
+import ./mishap { Mishap, Span }
+import ./stage { PulseRate }
+
+// The frames that one kind of mishap covers.
+type Spans { in_order: List<Span> = [] }
+
+fn Spans.add(edit self, span: Span) {
+  require span.first < span.end, (@in_order.last()?.end else 0) <= span.first
+
+  @in_order.push(span)
+}
+
+// How many are over before this frame.
+fn Spans.ended_by(self, frame: Int) -> Size { @in_order.partition_point(span => span.end <= frame) }
+
+fn Spans.covering(self, frame: Int) -> Span? {
+  span = try @in_order.get(@ended_by(frame))
+  if span.first <= frame { span } else { none }
+}
+
+pub type Schedule { cuts: Spans = Spans {} }
+
+// Takes mishaps that don't clash, in any order.
+pub fn Schedule.new(mishaps: [Mishap], rate: PulseRate) -> Schedule {
+  var schedule = Schedule {}
+  for mishap in mishaps.sorted_by(mishap => mishap.from.at) {
+    if mishap.kind is :power_cut { schedule.cuts.add(mishap.span(rate)) }
+  }
+
+  schedule
+}
+
+pub fn Schedule.cut_at(self, frame: Int) -> Span? { @cuts.covering(frame) }
