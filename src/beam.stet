@@ -142,7 +142,7 @@ pub spec fn is_centered(wait: Int) -> Bool {
 }
 
 // Runs until the next pulse, and returns how many lines ended on the way.
-pub fn Beam.run_to_pulse(edit self) -> Int {
+pub fn Beam.run_to_pulse(edit self, is_heard: Bool = true) -> Int {
   claim terminates
   claim @is_built_like(old self)
   spec was = old self
@@ -153,8 +153,11 @@ pub fn Beam.run_to_pulse(edit self) -> Int {
 
   // The loop's errors depend on nothing but the rounding, and stay small for good.
   claim @position % line == (was.position + period) % line
-  claim @guess() == was.guess().next(@position % cycle)
-  claim if was.is_tracking() { @is_tracking() }
+  claim if is_heard { @guess() == was.guess().next(@position % cycle) }
+  claim if is_heard and was.is_tracking() { @is_tracking() }
+
+  // A pulse that isn't heard teaches it nothing.
+  claim if not is_heard { @pll.period == was.pll.period }
 
   // A locked beam scans one whole picture, and is in the next blank interval at the next pulse.
   spec is_regular = was.has_locked() and was.next_wait() > 0
@@ -167,7 +170,7 @@ pub fn Beam.run_to_pulse(edit self) -> Int {
   // If its limit covers its drift, it stays in step. It gains on the pulse by all that the limit
   // has to spare until it's centered, and so never leaves a true line of it once it's there.
   spec spare = was.limit * line - was.drift().abs()
-  claim if was.has_locked() and spare >= 0 {
+  claim if is_heard and was.has_locked() and spare >= 0 {
     @has_locked()
       and (is_centered(@wait())
         or (not is_centered(was.wait())
@@ -196,7 +199,7 @@ pub fn Beam.run_to_pulse(edit self) -> Int {
     time_left -= @jump(time_left, was_in_step)
   }
 
-  @pll.observe(@measured_position())
+  if is_heard { @pll.observe(@measured_position()) } else { @pll.coast() }
   proof if was.is_tracking() { pll.stays_stable(was.guess(), @position % cycle) }
   lines
 }

@@ -539,3 +539,49 @@ test "a screen is black in the GIF while its power is cut" with scenarios {
     expect bar_positions("--for 1s --frames 1 --from 220ms") == [1]
   })
 }
+
+test "a console that loses the pulse stays lit until it really drifts out" with scenarios {
+  consoles = [("left", 87, 900, ""), ("middle", -133, 900, ""), ("right", 243, 900, "")]
+
+  mishaps = [
+    mishap("left", "lost_pulse", "1m", "1m5s"),
+    mishap("middle", "lost_pulse", "1m", "11m"),
+  ]
+
+  printed = """
+    Wall     3 screens, 480 by 120 pixels in all
+    Run      0:15:00.000, 45,000 frames at 50 Hz
+    Scenes   45,000, and 0 frames spent waiting for the ready signal
+    Spread   lit screens started a picture at most 1.49 lines apart (198 us)
+    Outages  64
+
+    Clocks
+    console  error ppm  learned  lines added  dropped  most/limit  worst skew
+    left           +87      +87          587        0         1/2        0.50
+    middle        -133     -133            1      899         1/2        1.00
+    right         +243     +243        1,640        0         1/2        0.50
+
+    Pictures
+    console    first lit  held the wall  blanked: late  out of step  power cut
+    left     0:00:00.000              0              0            0          0
+    middle   0:00:00.000              0              0          133          0
+    right    0:00:00.000              0              0            0          0
+
+    Outages
+    console   blanked at      back at  cause
+    middle   0:09:52.460  0:09:52.480  out of step
+    middle   0:09:53.460  0:09:53.480  out of step
+    middle   0:09:54.460  0:09:54.480  out of step
+    middle   0:09:55.460  0:09:55.480  out of step
+    middle   0:10:00.480  0:10:00.500  out of step
+    middle   0:10:01.480  0:10:01.500  out of step
+    middle   0:10:02.480  0:10:02.500  out of step
+    middle   0:10:03.480  0:10:03.500  out of step
+    middle   0:10:04.480  0:10:04.500  out of step
+    middle   0:10:05.480  0:10:05.500  out of step
+    and 54 more
+
+    """
+
+  expect_report(row_of(consoles, no_shapes), mishaps, "15m", printed)
+}

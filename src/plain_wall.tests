@@ -85,7 +85,7 @@ fn Toy.end_line(edit self, screen: Screen) {
   }
 }
 
-fn Toy.scan_to_pulse(edit self, screen: Screen) {
+fn Toy.scan_to_pulse(edit self, screen: Screen, is_heard: Bool) {
   @was_in_step = @is_in_step(screen)
   if @pixels_left > 0 { @frames_spent += 1 }
   @into_line += (screen.height + screen.blank_lines) * (line + @unit.clock_error_ppm)
@@ -94,7 +94,7 @@ fn Toy.scan_to_pulse(edit self, screen: Screen) {
     @end_line(screen)
   }
 
-  @pll.observe(@line_number * line + @into_line / 1000 * 1000)
+  if is_heard { @pll.observe(@line_number * line + @into_line / 1000 * 1000) } else { @pll.coast() }
 }
 
 fn Toy.lines_to_picture(self, screen: Screen) -> Int { screen.height + @blank_lines - @line_number }
@@ -162,7 +162,8 @@ pub fn PlainWall.next_frame(edit self) {
   screen = @show.screen
   @frame += 1
   for edit toy in @toys {
-    if toy.is_on { toy.scan_to_pulse(screen) }
+    is_heard = mishap_at(@show, toy.unit, :lost_pulse, @frame) is none
+    if toy.is_on { toy.scan_to_pulse(screen, is_heard) }
     toy.is_cut = mishap_at(@show, toy.unit, :power_cut, @frame) is not none
     if toy.is_cut { toy.is_on = false }
   }

@@ -11,7 +11,10 @@ pub const line = 1_000_000
 // gain, this many times, so that the rounding in single measurements averages out.
 const top_gear = 3
 
-type Gear = Int where 0 <= it <= top_gear
+// A loop that has missed the latest pulse is in this gear, where it only looks for the phase.
+const neutral = -1
+
+type Gear = Int where neutral <= it <= top_gear
 
 pub type Pll {
   nominal_period: Int,
@@ -31,6 +34,7 @@ pub spec fn Pll.guess(self, true_pulse: Int, true_period: Int) -> Guess {
 pub spec fn Guess.next(self, rounding: Int) -> Guess {
   miss = -rounding - @pulse
   (to_phase, to_period) = match @gear {
+    -1 => (miss, 0)
     0 => (miss, miss)
     1 => (miss.floor_div(2), miss.floor_div(4))
     2 => (miss.floor_div(4), miss.floor_div(16))
@@ -51,7 +55,7 @@ const largest_period_error = 4000
 // In top gear the two errors spiral inward, and never leave this hexagon.
 pub spec fn Guess.is_stable(self) -> Bool {
   match @gear {
-    0 => @pulse == @period
+    0 => 0 <= @period - @pulse < 1000
     1 => @pulse.abs() <= 2000 and @period.abs() <= 1000
     2 => @pulse.abs() <= 4000 and @period.abs() <= 1800
     else => @gear == top_gear
@@ -74,9 +78,24 @@ pub fn Pll.new(nominal_period: Int, first_pulse: Int) -> Pll {
 // Corrects the phase and the period by how far a pulse was from where the loop expected it.
 pub fn Pll.observe(edit self, pulse: Int) {
   miss = pulse - @next_pulse
-  @period += miss >> (2 * @gear)
-  @next_pulse += (miss >> @gear) + @period
+  if @gear == neutral {
+    @next_pulse = pulse + @period
+  } else {
+    @period += miss >> (2 * @gear)
+    @next_pulse += (miss >> @gear) + @period
+  }
+
   @gear = min(@gear + 1, top_gear)
+}
+
+// Takes a pulse that it didn't hear to have come just when it was expected.
+pub fn Pll.coast(edit self) {
+  // It learns nothing, and goes on expecting pulses a whole number of periods from that one.
+  claim @period == old @period and (@next_pulse - old @next_pulse).floor_mod(@period) == 0
+
+  // Any pulse will do to aim at, and a near one keeps the time small however far the beam strays.
+  @next_pulse = @next_pulse.floor_mod(@period) + @period
+  @gear = neutral
 }
 
 // Counts from the top of the next frame, now that one of this length has ended.

@@ -82,3 +82,36 @@ test "a line that was added isn't asked for again" {
   pll.end_frame(nominal + 2 * line)
   expect pll.stretch(nominal, 2) == 1
 }
+
+test "after a lost pulse, the first that it hears only sets the phase" (before: Ppm, after: Ppm) {
+  var pll = Pll.new(nominal, 0), now = 0
+  follow(edit pll, edit now, 100 * (line + before), 50)
+  learned = pll.period
+  pll.coast()
+  pll.observe(7 * line)
+  expect pll.period == learned and pll.next_pulse == 7 * line + learned
+
+  // From there it's just like a new loop.
+  var fresh = Pll.new(nominal, 7 * line)
+  for pulse in 1..20 {
+    time = (7 * line + pulse * 100 * (line + after)) / 1000 * 1000
+    pll.observe(time)
+    fresh.observe(time)
+    expect pll == fresh
+  }
+}
+
+test "a loop that hears nothing stretches as if each pulse came when it was expected" (ppm: Ppm) {
+  var deaf = Pll.new(nominal, 0), now = 0
+  follow(edit deaf, edit now, 100 * (line + ppm), 50)
+  var hearing = copy deaf
+  for _ in 0..200 {
+    deaf.coast()
+    hearing.observe(hearing.next_pulse)
+    expect deaf.stretch(nominal, 20) == hearing.stretch(nominal, 20)
+    expect deaf.pull_in(nominal, line, 20) == hearing.pull_in(nominal, line, 20)
+    expect 0 < deaf.next_pulse < 3 * nominal
+    deaf.end_frame(nominal)
+    hearing.end_frame(nominal)
+  }
+}

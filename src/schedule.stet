@@ -19,16 +19,27 @@ fn Spans.covering(self, frame: Int) -> Span? {
   if span.first <= frame { span } else { none }
 }
 
-pub type Schedule { cuts: Spans = Spans {} }
+pub type Schedule { cuts: Spans = Spans {}, lost_pulses: Spans = Spans {} }
 
 // Takes mishaps that don't clash, in any order.
 pub fn Schedule.new(mishaps: [Mishap], rate: PulseRate) -> Schedule {
   var schedule = Schedule {}
   for mishap in mishaps.sorted_by(mishap => mishap.from.at) {
-    if mishap.kind is :power_cut { schedule.cuts.add(mishap.span(rate)) }
+    span = mishap.span(rate)
+    match mishap.kind {
+      :power_cut => schedule.cuts.add(span)
+      :lost_pulse => schedule.lost_pulses.add(span)
+      :warm_up => {}
+    }
   }
 
   schedule
 }
 
 pub fn Schedule.cut_at(self, frame: Int) -> Span? { @cuts.covering(frame) }
+
+pub fn Schedule.loses_pulse(self, frame: Int) -> Bool { @lost_pulses.covering(frame) is not none }
+
+pub spec fn Schedule.is_empty(self) -> Bool {
+  @cuts.in_order.is_empty() and @lost_pulses.in_order.is_empty()
+}

@@ -80,7 +80,7 @@ pub fn with_any_mishaps(show: Show, seed: Int, count: Int, frames: Int) -> Show 
     end = first + 1 + rng.below(pick(edit rng, [1, 3, 30, 300]))
     mishaps.push(Mishap {
       console: show.consoles[console].name,
-      kind: :power_cut,
+      kind: Kind.all[rng.below(2)],
       from: Cue { at: first * 1s / show.pulse_hz },
       until: Cue { at: end * 1s / show.pulse_hz },
       clock_error_ppm: none,

@@ -28,7 +28,7 @@ spec fn Machine.status(self, frame: Int) -> Status {
 // blank.
 fn Machine.run_to_pulse(edit self, frame: Int) -> Status {
   claim result == @status(frame) and @beam.is_built_like(old @beam)
-  claim if (old @beam).is_tracking() { @beam.is_tracking() }
+  claim if (old @beam).is_tracking() and not @schedule.loses_pulse(frame) { @beam.is_tracking() }
   claim self == Machine { ..old self, beam: @beam, drawing: @drawing, pixels_left: @pixels_left }
   claim @drawing == old @drawing or not result.has_power
 
@@ -42,7 +42,7 @@ fn Machine.run_to_pulse(edit self, frame: Int) -> Status {
     return no_power
   }
 
-  lines = @beam.run_to_pulse()
+  lines = @beam.run_to_pulse(is_heard: not @schedule.loses_pulse(frame))
   @pixels_left = max(@pixels_left - lines * @pixels_per_line, 0)
   Status { is_in_step: @beam.is_in_step(), has_drawn: @pixels_left == 0 }
 }
@@ -55,7 +55,11 @@ pub type Wall {
 }
   claim @machines.size == @signal.members.size
   claim every machine in @machines { machine.started <= @pulses }
-  claim every machine in @machines { machine.beam.is_tracking() }
+
+  // Only a mishap can throw a loop off.
+  claim every machine in @machines {
+    if machine.schedule.is_empty() { machine.beam.is_tracking() }
+  }
 
   // A screen is only lit while its own beam is in step.
   claim every i, member in @signal.members {
