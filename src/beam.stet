@@ -80,6 +80,7 @@ fn Stretches.record(edit self, stretch: Int) {
 pub type Beam {
   pub readonly raster: Raster,
   pub readonly error: Ppm,
+  pub readonly worst_error: Ppm,  // The largest that the crystal has had, fast or slow.
   pub readonly limit: Limit,
   pub readonly position: Int,  // The time since the top of this frame.
   stretch: Int = 0,  // The lines added to the latest blank interval, or dropped if it's negative.
@@ -100,14 +101,25 @@ pub fn Beam.new(raster: Raster, error: Ppm, limit: Limit, head_start: Int) -> Be
 
   total = raster.total_lines()
   position = (head_start.floor_mod(total) - lead_lines).floor_mod(total) * line
-  Beam { raster, error, limit, position, pll: Pll.new(total * line, position) }
+  Beam { raster, error, worst_error: error, limit, position, pll: Pll.new(total * line, position) }
 }
 
 // Switches it on again at a pulse, with nothing left of before but its totals.
 pub fn Beam.restart(edit self, head_start: Int) {
   claim @is_tracking() and @is_built_like(old self) and @stretches == old @stretches
 
-  self = Beam { ..Beam.new(@raster, @error, @limit, head_start), stretches: @stretches }
+  fresh = Beam.new(@raster, @error, @limit, head_start)
+  self = Beam { ..fresh, worst_error: @worst_error, stretches: @stretches }
+}
+
+// Gives the crystal this error from the pulse that the beam is at. The loop isn't told.
+pub fn Beam.warm_to(edit self, error: Ppm) {
+  require @raster.has_time_for_picture(error)
+  claim self == Beam { ..old self, error, worst_error: @worst_error }
+  claim @worst_error.abs() == max((old @worst_error).abs(), error.abs())
+
+  @error = error
+  if error.abs() > @worst_error.abs() { @worst_error = error }
 }
 
 pub spec fn Beam.is_built_like(self, other: Beam) -> Bool {
@@ -296,6 +308,6 @@ pub fn Beam.learned_error(self) -> Int {
   (@pll.period + total / 2) / total - line
 }
 
-// Whether the limit is more than the lines that the crystal gains or loses in a frame. If it isn't,
-// the loop has nothing to spare to pull the beam in against its drift.
-pub fn Beam.can_lock(self) -> Bool { @drift().abs() < @limit * line }
+// Whether the limit is more than the lines that the crystal gains or loses in a frame, at its
+// worst. If it isn't, the loop has nothing to spare to pull the beam in against its drift.
+pub fn Beam.can_lock(self) -> Bool { @raster.total_lines() * @worst_error.abs() < @limit * line }

@@ -31,7 +31,6 @@ pub type Forecast {
   pub readonly scene: Int = 0,
 
   outlook: Frozen<Outlook>,
-  workload: Workload,
   turns: Deque<Turn> = Deque(),
   beats_done: Size = 0,
   scenes_needed: Int,
@@ -70,7 +69,6 @@ pub fn Forecast.new(show: Show, scenes_needed: Int) -> Forecast {
     drawers,
     paces,
     outlook: Frozen.of(Outlook { watched, traffic, workload, beat }),
-    workload,
     scenes_needed,
     next_turn: if watched.is_empty() { Int.max_value() } else { 0 },
   }
@@ -121,13 +119,9 @@ pub fn Forecast.frames_needed(self, console: Int, started: Size) -> Int {
   @drawers[console].frames_needed(@paces[console], started)
 }
 
-// Returns work that takes a console just as long as this scene does.
-pub fn Forecast.pixels_for(edit self, console: Int, screen: Area, scene: Int) -> Int {
-  if @scene <= scene < @next_turn {
-    @paces[console].least
-  } else {
-    @workload.pixels_for(screen, scene)
-  }
+// Returns work that takes a console just as long as this scene does, if its pace there is known.
+pub fn Forecast.like_work(self, console: Int, scene: Int) -> Int? {
+  if @scene <= scene < @next_turn { @paces[console].least } else { none }
 }
 
 // The making of one part, which any core can do.

@@ -585,3 +585,109 @@ test "a console that loses the pulse stays lit until it really drifts out" with 
 
   expect_report(row_of(consoles, no_shapes), mishaps, "15m", printed)
 }
+
+test "a crystal warms up evenly, and the advice goes by its largest error" with scenarios {
+  consoles = [("left", 40, 900, ""), ("right", 6000, 900, `, "max_stretch": 1`)]
+
+  mishaps = [
+    warm_up("left", "0s", "1m", -95),
+    warm_up("right", "30s", "50s", 6100),
+    warm_up("right", "10s", "20s", 7000),
+  ]
+
+  printed = """
+    Wall     2 screens, 320 by 120 pixels in all
+    Run      0:01:30.000, 4,500 frames at 50 Hz
+    Scenes   4,500, and 0 frames spent waiting for the ready signal
+    Spread   lit screens started a picture at most 1.49 lines apart (198 us)
+    Outages  9
+
+    Clocks
+    console  error ppm  learned  lines added  dropped  most/limit  worst skew
+    left           -95      -95            3       37         1/2        0.50
+    right        +6100    +6100        3,584      659         1/1        1.01
+
+    Pictures
+    console    first lit  held the wall  blanked: late  out of step  power cut
+    left     0:00:00.000              0              0            0          0
+    right    0:00:00.000              0              0          651          0
+
+    Outages
+    console   blanked at      back at  cause
+    right    0:00:18.060  0:00:19.520  out of step
+    right    0:00:19.820  0:00:21.260  out of step
+    right    0:00:21.820  0:00:23.260  out of step
+    right    0:00:23.820  0:00:25.260  out of step
+    right    0:00:25.820  0:00:27.260  out of step
+    right    0:00:27.820  0:00:29.260  out of step
+    right    0:00:29.820  0:00:31.260  out of step
+    right    0:00:31.580  0:00:33.040  out of step
+    right    0:00:34.220  0:00:35.680  out of step
+
+    right drifts 1.05 lines in a frame. To lock, it needs a max_stretch of 2 or more.
+
+    """
+
+  expect_report(row_of(consoles, no_shapes), mishaps, "90s", printed)
+}
+
+test "a crystal warms up through a lost pulse or a cut, in one frame, or past the run's end"
+    with scenarios {
+  consoles = [
+    ("left", 100, 900, ""),
+    ("middle", -60, 900, `, "head_start_lines": -9`),
+    ("right", 0, 900, ""),
+  ]
+
+  mishaps = [
+    warm_up("left", "10s", "40s", 160),
+    mishap("left", "lost_pulse", "15s", "45s"),
+    mishap("middle", "power_cut", "20s", "30s"),
+    warm_up("middle", "25s", "1m35s", -131),
+    warm_up("right", "50s", "50020ms", 4000),
+  ]
+
+  printed = """
+    Wall     3 screens, 480 by 120 pixels in all
+    Run      0:01:00.000, 3,000 frames at 50 Hz
+    Scenes   3,000, and 0 frames spent waiting for the ready signal
+    Spread   lit screens started a picture at most 1.48 lines apart (197 us)
+    Outages  9
+
+    Clocks
+    console  error ppm  learned  lines added  dropped  most/limit  worst skew
+    left          +160     +160           61        0         2/2        1.00
+    middle         -95      -95            0       45         2/2        0.50
+    right        +4000    +4000          299        0         1/2        1.00
+
+    Pictures
+    console    first lit  held the wall  blanked: late  out of step  power cut
+    left     0:00:00.000              0              0          941          0
+    middle   0:00:00.080              0              0            8        500
+    right    0:00:00.000              0              0           19          0
+
+    Outages
+    console   blanked at      back at  cause
+    middle   0:00:20.000  0:00:30.080  power cut
+    left     0:00:23.560  0:00:23.640  out of step
+    left     0:00:24.600  0:00:24.860  out of step
+    left     0:00:25.620  0:00:26.080  out of step
+    left     0:00:26.640  0:00:27.320  out of step
+    left     0:00:27.640  0:00:28.540  out of step
+    left     0:00:28.620  0:00:45.060  out of step
+    right    0:00:50.040  0:00:50.400  out of step
+    right    0:00:50.440  0:00:50.460  out of step
+
+    """
+
+  expect_report(row_of(consoles, with_ball), mishaps, "1m", printed)
+}
+
+test "the advice leaves out an error that the crystal only reaches after the run" with scenarios {
+  stiff = pair.replace(`"x": 4`, `"x": 4, "max_stretch": 0`)
+  with_tool(() => {
+    write_file("show.json", with_mishaps(stiff, [warm_up("right", "0s", "20s", 18_000)]))
+    expect run_command("show.json --for 10s").stdout.contains("right drifts 0.08 lines")
+    expect run_command("show.json --for 30s").stdout.contains("right drifts 0.18 lines")
+  })
+}

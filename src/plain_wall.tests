@@ -38,6 +38,10 @@ pub fn choose_stretch(pll: Pll, lines: Int, limit: Size, was_in_step: Bool) -> I
 
 pub data Toy {
   unit: Unit,
+  error: Int,
+  worst_error: Int,
+  warmed_frames: Int = 0,
+  error_before_warming: Int = 0,
   pll: Pll,
   line_number: Int,
   into_line: Int = 0,
@@ -88,7 +92,7 @@ fn Toy.end_line(edit self, screen: Screen) {
 fn Toy.scan_to_pulse(edit self, screen: Screen, is_heard: Bool) {
   @was_in_step = @is_in_step(screen)
   if @pixels_left > 0 { @frames_spent += 1 }
-  @into_line += (screen.height + screen.blank_lines) * (line + @unit.clock_error_ppm)
+  @into_line += (screen.height + screen.blank_lines) * (line + @error)
   while @into_line >= line {
     @into_line -= line
     @end_line(screen)
@@ -105,7 +109,7 @@ fn Toy.is_in_step(self, screen: Screen) -> Bool {
 }
 
 fn Toy.skew(self, screen: Screen) -> Int {
-  (@lines_to_picture(screen) * line - @into_line) * line / (line + @unit.clock_error_ppm) - 2 * line
+  (@lines_to_picture(screen) * line - @into_line) * line / (line + @error) - 2 * line
 }
 
 fn work(stage: Stage, screen: Screen, unit: Unit, scene: Int) -> Int {
@@ -135,6 +139,8 @@ pub fn PlainWall.new(show: Show) -> PlainWall {
     line_number = (unit.head_start_lines - 2).floor_mod(lines)
     Toy {
       unit,
+      error: unit.clock_error_ppm,
+      worst_error: unit.clock_error_ppm.abs(),
       pll: Pll.new(lines * line, line_number * line),
       line_number,
       blank_lines: show.screen.blank_lines,
@@ -158,12 +164,26 @@ fn mishap_at(show: Show, unit: Unit, kind: Kind, frame: Int) -> read Mishap? {
   })
 }
 
+fn Toy.warm(edit self, show: Show, warm_up: Mishap, frame: Int) {
+  if not covers(show, warm_up, frame - 1) { (@error_before_warming, @warmed_frames) = (@error, 0) }
+  @warmed_frames += 1
+  frames_left = (1 << 42).partition_point(later => covers(show, warm_up, frame + 1 + later))
+  way = (warm_up.clock_error_ppm else panic("it has no error")) - @error_before_warming
+  gone = way.abs() * @warmed_frames / (@warmed_frames + frames_left)
+  @error = @error_before_warming + way.sign() * gone
+  @worst_error = max(@worst_error, @error.abs())
+}
+
 pub fn PlainWall.next_frame(edit self) {
   screen = @show.screen
   @frame += 1
   for edit toy in @toys {
     is_heard = mishap_at(@show, toy.unit, :lost_pulse, @frame) is none
     if toy.is_on { toy.scan_to_pulse(screen, is_heard) }
+    if mishap_at(@show, toy.unit, :warm_up, @frame) is some(warm_up) {
+      toy.warm(@show, warm_up, @frame)
+    }
+
     toy.is_cut = mishap_at(@show, toy.unit, :power_cut, @frame) is not none
     if toy.is_cut { toy.is_on = false }
   }

@@ -1,14 +1,30 @@
 // The timing report, as text.
 import printf
 import unicode { Align, format_table }
-import ./beam { Remedy, Stretches }
+import ./beam { Beam, Ppm, Remedy, Stretches }
 import ./pll { line }
 import ./show { Show, Unit }
 import ./stage { PulseRate }
 import ./timing { Outage, Timing }
 
 // What a console's loop has made of its crystal. One that has no power has learned nothing.
-pub data Crystal { learned_error: Int?, stretches: Stretches, can_lock: Bool }
+pub data Crystal {
+  error: Ppm,
+  worst_error: Ppm,
+  learned_error: Int?,
+  stretches: Stretches,
+  can_lock: Bool,
+}
+
+pub fn Crystal.of(beam: Beam) -> Crystal {
+  Crystal {
+    error: beam.error,
+    worst_error: beam.worst_error,
+    learned_error: beam.learned_error(),
+    stretches: beam.stretches,
+    can_lock: beam.can_lock(),
+  }
+}
 
 pub data Outcome { scenes: Int, crystals: List<Crystal>, timing: Timing }
 
@@ -49,7 +65,7 @@ fn clock_table(show: Show, crystals: [Crystal], timing: Timing) -> Text {
     totals = timing.totals[i]
     rows.push([
       unit.name,
-      signed(unit.clock_error_ppm),
+      signed(crystal.error),
       crystal.learned_error.map(error => signed(error)) else "-",
       crystal.stretches.added.with_commas(),
       crystal.stretches.dropped.with_commas(),
@@ -108,8 +124,8 @@ fn advice(show: Show, crystals: [Crystal], timing: Timing) -> Text {
   var advice = ""
   for i, unit in show.consoles {
     if crystals[i].can_lock or timing.totals[i].blanked_out_of_step == 0 { continue }
-    drift = raster.total_lines() * unit.clock_error_ppm.abs()
-    Remedy { blank_lines, limit } = raster.remedy(unit.clock_error_ppm)
+    drift = raster.total_lines() * crystals[i].worst_error.abs()
+    Remedy { blank_lines, limit } = raster.remedy(crystals[i].worst_error)
     needed = if blank_lines > raster.blank_lines {
       "{blank_lines} blank_lines and a max_stretch of {limit}"
     } else {

@@ -9,6 +9,7 @@ import ./report { Crystal, Outcome }
 import ./show { Show }
 import ./timing { Timing }
 import ./wall { Wall }
+import ./work { Workload }
 
 // Few loops settle sooner than this. After each try the wall waits twice as long for the next.
 const first_try = 256
@@ -16,7 +17,11 @@ const first_try = 256
 pub type Run {
   show: Show,
   pub readonly length: Int,
-  forecast: Forecast,  // The cruise goes on with a copy of its own.
+  workload: Workload,
+
+  // A forecast is for crystals that don't change. The cruise goes on with a copy of its own.
+  forecast: Forecast?,
+
   timing: Timing,
   wall: Wall,
   cruise: Cruise? = none,
@@ -40,7 +45,8 @@ pub fn Run.new(show: Show, length: Int, outages_to_keep: Size) -> Run {
   Run {
     show,
     length,
-    forecast: Forecast.new(show, length),
+    workload: Workload.new(show.stage()),
+    forecast: if show.mishaps.is_empty() { Forecast.new(show, length) } else { none },
     timing: Timing.new(show.consoles.size, outages_to_keep),
     wall: Wall.new(show),
   }
@@ -49,14 +55,20 @@ pub fn Run.new(show: Show, length: Int, outages_to_keep: Size) -> Run {
 // Runs until this many frames have started.
 fn Run.advance(edit self, frames: Int) {
   while @cruise is none and @wall.pulses < frames {
-    @forecast.advance(@wall.signal.scene + 1, _ => {})
-    @wall.next_frame((console, screen, scene) => @forecast.pixels_for(console, screen, scene))
+    if edit @forecast is some(forecast) {
+      forecast.advance(@wall.signal.scene + 1, _ => {})
+    }
+
+    @wall.next_frame((console, screen, scene) => {
+      @forecast?.like_work(console, scene) else @workload.pixels_for(screen, scene)
+    })
+
     @timing.record(@wall)
 
     // An orbit takes as long to find as some hundreds of frames do to run.
-    is_due = @show.mishaps.is_empty() and @next_try <= @wall.pulses < @length - orbit.round
-    if is_due and @wall.signal.waited == 0 {
-      @cruise = Cruise.of(@wall, @forecast)
+    is_due = @next_try <= @wall.pulses < @length - orbit.round
+    if is_due and @wall.signal.waited == 0 and @forecast is some(forecast) {
+      @cruise = Cruise.of(@wall, forecast)
       @next_try = 2 * @wall.pulses
     }
   }
@@ -83,9 +95,9 @@ pub fn Run.finish(take self) -> Outcome {
   cruise.finish(@length, edit @timing)
   pulse = @length - 1 - cruise.lockstep.first_frame
   crystals = cruise.lockstep.orbits.map(orbit => Crystal {
+    ..Crystal.of(orbit.beam),
     learned_error: orbit.learned_error_at(pulse),
     stretches: orbit.stretches_at(pulse),
-    can_lock: orbit.beam.can_lock(),
   })
 
   Outcome { scenes: cruise.scene + 1, crystals, timing: @timing }
@@ -93,12 +105,9 @@ pub fn Run.finish(take self) -> Outcome {
 
 fn outcome_of(wall: Wall, timing: Timing) -> Outcome {
   crystals = wall.machines.map(machine => {
-    has_power = machine.schedule.cut_at(wall.pulses - 1) is none
-    Crystal {
-      learned_error: if has_power { machine.beam.learned_error() } else { none },
-      stretches: machine.beam.stretches,
-      can_lock: machine.beam.can_lock(),
-    }
+    var crystal = Crystal.of(machine.beam)
+    if machine.schedule.cut_at(wall.pulses - 1) is not none { crystal.learned_error = none }
+    crystal
   })
 
   Outcome { scenes: wall.signal.scene + 1, crystals, timing }

@@ -1,4 +1,5 @@
 // One console's mishaps, arranged so that it's quick to ask about any frame.
+import ./beam { Ppm }
 import ./mishap { Mishap, Span }
 import ./stage { PulseRate }
 
@@ -19,17 +20,26 @@ fn Spans.covering(self, frame: Int) -> Span? {
   if span.first <= frame { span } else { none }
 }
 
-pub type Schedule { cuts: Spans = Spans {}, lost_pulses: Spans = Spans {} }
+pub type Schedule {
+  cuts: Spans = Spans {},
+  lost_pulses: Spans = Spans {},
+  warm_ups: Spans = Spans {},
+  errors: List<Ppm>,  // The crystal's at the start, and after each warm-up.
+}
+  claim @errors.size == @warm_ups.in_order.size + 1
 
 // Takes mishaps that don't clash, in any order.
-pub fn Schedule.new(mishaps: [Mishap], rate: PulseRate) -> Schedule {
-  var schedule = Schedule {}
+pub fn Schedule.new(error: Ppm, mishaps: [Mishap], rate: PulseRate) -> Schedule {
+  var schedule = Schedule { errors: [error] }
   for mishap in mishaps.sorted_by(mishap => mishap.from.at) {
     span = mishap.span(rate)
     match mishap.kind {
       :power_cut => schedule.cuts.add(span)
       :lost_pulse => schedule.lost_pulses.add(span)
-      :warm_up => {}
+      :warm_up => {
+        schedule.warm_ups.add(span)
+        schedule.errors.push(mishap.clock_error_ppm else panic("a warm-up has an error"))
+      }
     }
   }
 
@@ -40,6 +50,37 @@ pub fn Schedule.cut_at(self, frame: Int) -> Span? { @cuts.covering(frame) }
 
 pub fn Schedule.loses_pulse(self, frame: Int) -> Bool { @lost_pulses.covering(frame) is not none }
 
+// The crystal's error from this frame's pulse to the next.
+pub fn Schedule.error_at(self, frame: Int) -> Ppm {
+  done = @warm_ups.ended_by(frame)
+  some(span) = @warm_ups.covering(frame) else return @errors[done]
+  part_way(@errors[done], @errors[done + 1], frame - span.first + 1, span.end - span.first)
+}
+
+// The error in the kth of a warm-up's n frames.
+fn part_way(from: Ppm, to: Ppm, k: Int, n: Int) -> Ppm {
+  require 0 < k <= n
+
+  // It never overshoots or goes the wrong way, and it gets there.
+  claim min(from, to) <= result <= max(from, to) and (k < n or result == to)
+
+  // It has gone k/n of the way, or less than one part per million short of that.
+  claim (result - from).abs() * n <= (to - from).abs() * k < ((result - from).abs() + 1) * n
+
+  from + (to - from) * k / n
+}
+
+test part_way {
+  10, 20, 1, 3  => 13
+  10, 20, 2, 3  => 16
+  10, 20, 3, 3  => 20
+  20, 10, 1, 3  => 17
+  -60, 60, 1, 7 => -43
+  60, -60, 4, 7 => -8
+  5, -100, 1, 1 => -100
+  -100_000, 100_000, 3_153_599_999_999, 3_153_600_000_000 => 99_999
+}
+
 pub spec fn Schedule.is_empty(self) -> Bool {
-  @cuts.in_order.is_empty() and @lost_pulses.in_order.is_empty()
+  @cuts.in_order.is_empty() and @lost_pulses.in_order.is_empty() and @warm_ups.in_order.is_empty()
 }

@@ -59,7 +59,9 @@ pub spec fn Show.has_beam(self, unit: Unit, beam: Beam) -> Bool {
 pub fn Show.schedules(self) -> List<Schedule> {
   var by_name = Map<Text, List<Mishap>>()
   for mishap in @mishaps { by_name.get_or_insert(mishap.console, []).push(mishap) }
-  @consoles.map(unit => Schedule.new(by_name.get(unit.name) else [], @pulse_hz))
+  @consoles.map(
+    unit => Schedule.new(unit.clock_error_ppm, by_name.get(unit.name) else [], @pulse_hz)
+  )
 }
 
 // The wall reaches from the origin to the far edges of the screens.

@@ -78,12 +78,15 @@ pub fn with_any_mishaps(show: Show, seed: Int, count: Int, frames: Int) -> Show 
     if not follows_on { console = rng.below(show.consoles.size) }
     first = if follows_on { end } else { rng.below(frames) }
     end = first + 1 + rng.below(pick(edit rng, [1, 3, 30, 300]))
+    kind = Kind.all[rng.below(3)]
+    error = within(edit rng, pick(edit rng, [0, 300, 3000, 3000, 30_000, 100_000]))
+    if not show.screen.raster().has_time_for_picture(error) { continue }
     mishaps.push(Mishap {
       console: show.consoles[console].name,
-      kind: Kind.all[rng.below(2)],
+      kind,
       from: Cue { at: first * 1s / show.pulse_hz },
       until: Cue { at: end * 1s / show.pulse_hz },
-      clock_error_ppm: none,
+      clock_error_ppm: if kind is :warm_up { error } else { none },
     })
 
     if first_clash(mishaps, show.pulse_hz) is not none { _ = mishaps.pop() }

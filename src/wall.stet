@@ -32,18 +32,19 @@ fn Machine.run_to_pulse(edit self, frame: Int) -> Status {
   claim self == Machine { ..old self, beam: @beam, drawing: @drawing, pixels_left: @pixels_left }
   claim @drawing == old @drawing or not result.has_power
 
-  if @schedule.cut_at(frame) is some(cut) {
-    if frame == cut.first { _ = @beam.run_to_pulse() }
-    if frame == cut.end - 1 {
-      @beam.restart(@head_start)
-      @drawing = -1
-    }
-
-    return no_power
+  cut = @schedule.cut_at(frame)
+  if cut is none or cut?.first == frame {
+    lines = @beam.run_to_pulse(is_heard: not @schedule.loses_pulse(frame))
+    @pixels_left = max(@pixels_left - lines * @pixels_per_line, 0)
   }
 
-  lines = @beam.run_to_pulse(is_heard: not @schedule.loses_pulse(frame))
-  @pixels_left = max(@pixels_left - lines * @pixels_per_line, 0)
+  @beam.warm_to(@schedule.error_at(frame))
+  if cut?.end == frame + 1 {
+    @beam.restart(@head_start)
+    @drawing = -1
+  }
+
+  if cut is not none { return no_power }
   Status { is_in_step: @beam.is_in_step(), has_drawn: @pixels_left == 0 }
 }
 
