@@ -8,6 +8,7 @@ import ./area { Area }
 import ./pace { Drawer, Pace }
 import ./show { Show }
 import ./traffic { Beat, Traffic, lanes }
+import ./wall { Wall }
 import ./work { Workload }
 
 // A part has at most this many beats, and fewer if it has many consoles to follow.
@@ -32,17 +33,27 @@ pub type Forecast {
 
   outlook: Frozen<Outlook>,
   turns: Deque<Turn> = Deque(),
-  beats_done: Size = 0,
+  beats_done: Size,
   scenes_needed: Int,
 }
   claim @paces.size == @drawers.size
   claim every pace in @paces { pace.takes_time() }
 
-type Outlook { watched: List<Watched>, traffic: Traffic?, workload: Workload, beat: Size }
+type Outlook {
+  watched: List<Watched>,
+  traffic: Traffic?,
+  workload: Workload,
+  beat: Size,
+  first_beat: Size,
+}
 
-// Starts a forecast, which won't work far ahead of `scenes_needed`.
-pub fn Forecast.new(show: Show, scenes_needed: Int) -> Forecast {
-  drawers = show.consoles.map(unit => Drawer.new(show, unit))
+// Starts a forecast at the wall's next scene. It holds until the next mishap, and won't work far
+// ahead of what these frames could need.
+pub fn Forecast.new(show: Show, wall: Wall, frames: Int) -> Forecast {
+  drawers = List.filled_by(show.consoles.size, i => {
+    Drawer.new(wall.machines[i].beam, wall.pulses, show.consoles[i].pixels_per_line, show.patience)
+  })
+
   paces = drawers.map(drawer => drawer.pace(1))
 
   (width, height) = (show.screen.width, show.screen.height)
@@ -65,11 +76,14 @@ pub fn Forecast.new(show: Show, scenes_needed: Int) -> Forecast {
 
   beat = traffic?.beat else lanes
   workload = Workload.new(stage)
+  scene = wall.signal.scene + 1
+  first_beat = scene / beat
   Forecast {
     drawers,
     paces,
-    outlook: Frozen.of(Outlook { watched, traffic, workload, beat }),
-    scenes_needed,
+    outlook: Frozen.of(Outlook { watched, traffic, workload, beat, first_beat }),
+    beats_done: first_beat,
+    scenes_needed: scene + frames,
     next_turn: if watched.is_empty() { Int.max_value() } else { 0 },
   }
 }
@@ -119,9 +133,11 @@ pub fn Forecast.frames_needed(self, console: Int, started: Size) -> Int {
   @drawers[console].frames_needed(@paces[console], started)
 }
 
-// Returns work that takes a console just as long as this scene does, if its pace there is known.
-pub fn Forecast.like_work(self, console: Int, scene: Int) -> Int? {
-  if @scene <= scene < @next_turn { @paces[console].least } else { none }
+// Returns work that takes a console just as long as this scene does, if its pace there is known
+// and it will be done within the frames that are left before a mishap.
+pub fn Forecast.like_work(self, console: Int, scene: Int, calm_frames: Int) -> Int? {
+  pace = @paces[console]
+  if @scene <= scene < @next_turn and pace.frames <= calm_frames { pace.least } else { none }
 }
 
 // The making of one part, which any core can do.
@@ -135,7 +151,7 @@ pub fn Forecast.next_job(self) -> Job {
 fn Job.end(self) -> Size {
   longest = (most_console_beats / @outlook.watched.size).clamp(1, most_beats)
   needed = @scenes_needed.ceil_div(@outlook.beat) - @first
-  @first + min(@first / 4, needed).clamp(1, longest)
+  @first + min((@first - @outlook.first_beat) / 4, needed).clamp(1, longest)
 }
 
 pub fn Job.first_scene(self) -> Int { @first * @outlook.beat }

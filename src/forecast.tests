@@ -2,7 +2,7 @@ import ./show { Unit }
 import ./shows { any_show }
 
 fn check(show: Show, scenes: Int) {
-  var forecast = Forecast.new(show, scenes), plain = Workload.new(show.stage())
+  var forecast = Forecast.new(show, Wall.new(show), scenes), plain = Workload.new(show.stage())
   for scene in 0..scenes {
     (before, promised) = (copy forecast.paces, forecast.next_turn)
     var named = List<Int>()

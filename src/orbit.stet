@@ -97,10 +97,13 @@ pub proof fn keeps_the_rules(orbit: Orbit, pulse: Size) {
 
 // Returns none unless the beam, which is at a pulse, is sure to follow the formula from now on.
 pub fn Orbit.of(beam: Beam) -> Orbit? {
-  proved require beam.is_tracking()
   claim if result is some(orbit) { orbit.beam == beam }
 
-  if not beam.is_in_step() { return none }
+  period = beam.raster.pulse_period(beam.error)
+  if not (beam.is_in_step() and beam.pll.has_settled(beam.position + period, period)) {
+    return none
+  }
+
   var errors = try errors_of(beam), offsets = [u32(0); lanes]
   (lap, step) = (errors.size, beam.drift().floor_mod(line))
   phase = (beam.position + longest_wait) % line

@@ -2,9 +2,10 @@
 //
 // That doesn't depend on its blank intervals, since it draws in every line and a frame is a whole
 // number of lines. It only depends on how far into a line the beam is when the drawing starts.
+import ./beam { Beam }
 import ./pll { line }
 import ./ready { Patience }
-import ./show { DrawingSpeed, Show, Unit }
+import ./show { DrawingSpeed }
 
 pub data Pace {
   // The console is done after this many frames, or one sooner if it starts `short` or more into a
@@ -25,19 +26,44 @@ pub spec fn Pace.takes_time(self) -> Bool { @frames > 1 or (@frames == 1 and @sh
 
 type PulsePeriod = Int where it > line
 
-pub type Drawer { pulse_period: PulsePeriod, pixels_per_line: DrawingSpeed, patience: Patience }
+type Phase = Int where 0 <= it < line
 
-pub fn Drawer.new(show: Show, unit: Unit) -> Drawer {
-  Drawer {
-    pulse_period: show.screen.raster().pulse_period(unit.clock_error_ppm),
-    pixels_per_line: unit.pixels_per_line,
-    patience: show.patience,
-  }
+// A console between two mishaps. Pulses are counted from when the wall was switched on, and `phase`
+// is how far into a line the beam would have been then, if it had always run as it does now.
+pub type Drawer {
+  pulse_period: PulsePeriod,
+  phase: Phase = 0,
+  pixels_per_line: DrawingSpeed,
+  patience: Patience,
+}
+
+// Takes the console's beam as it is at this pulse.
+pub fn Drawer.new(
+  beam: Beam,
+  pulses: Size,
+  pixels_per_line: DrawingSpeed,
+  patience: Patience,
+) -> Drawer {
+  claim result.into_line_at(pulses) == beam.position % line
+
+  pulse_period = beam.raster.pulse_period(beam.error)
+  phase = (beam.position - pulses % line * (pulse_period % line)).floor_mod(line)
+  Drawer { pulse_period, phase, pixels_per_line, patience }
+}
+
+pub spec fn Drawer.into_line_at(self, pulses: Int) -> Int {
+  (@phase + pulses * @pulse_period).floor_mod(line)
+}
+
+fn Drawer.into_line(self, pulses: Size) -> Phase {
+  claim result == @into_line_at(pulses)
+
+  (@phase + pulses % line * (@pulse_period % line)) % line
 }
 
 // The pixels that it draws in some frames, one share for each line that ends in them.
 spec fn Drawer.pixels_in(self, start: Int, frames: Int) -> Int {
-  ((start * @pulse_period).floor_mod(line) + frames * @pulse_period) / line * @pixels_per_line
+  (@into_line_at(start) + frames * @pulse_period) / line * @pixels_per_line
 }
 
 spec fn Drawer.finishes_in(self, pixels: Int, start: Int, frames: Int) -> Bool {
@@ -75,19 +101,18 @@ pub fn Drawer.pace(self, pixels: Int) -> Pace {
   }
 }
 
-// The frames for a drawing that starts this many pulses after the console was switched on.
+// The frames for a drawing that starts this many pulses after the wall was switched on.
 pub spec fn Drawer.need(self, pace: Pace, pulses: Int) -> Int {
   opaque
 
   claim result == pace.frames or (result == pace.frames - 1 and pace.short < line)
 
-  pace.frames - if (pulses * @pulse_period).floor_mod(line) >= pace.short { 1 } else { 0 }
+  pace.frames - if @into_line_at(pulses) >= pace.short { 1 } else { 0 }
 }
 
 pub fn Drawer.frames_needed(self, pace: Pace, pulses: Size) -> Int {
   claim result == @need(pace, pulses)
 
   if pace.is_sure() { return pace.frames }
-  into_line = pulses % line * (@pulse_period % line) % line
-  pace.frames - Int(into_line >= pace.short)
+  pace.frames - Int(@into_line(pulses) >= pace.short)
 }

@@ -70,6 +70,16 @@ pub proof fn stays_stable(guess: Guess, rounding: Int) {
   claim guess.next(rounding).is_stable()
 }
 
+// Whether a loop is in top gear and inside that hexagon. After a mishap, it may not be.
+pub fn Pll.has_settled(self, true_pulse: Int, true_period: Int) -> Bool {
+  claim result == (@gear == top_gear and @guess(true_pulse, true_period).is_stable())
+
+  (pulse, period) = (@next_pulse - true_pulse, @period - true_period)
+  @gear == top_gear
+    and max(pulse.abs(), (8 * period - pulse).abs()) <= largest_error
+    and period.abs() <= largest_period_error
+}
+
 // Starts a loop that has just seen its first pulse, and takes its crystal to be exact.
 pub fn Pll.new(nominal_period: Int, first_pulse: Int) -> Pll {
   Pll { nominal_period, period: nominal_period, next_pulse: first_pulse + nominal_period }

@@ -1,6 +1,7 @@
 // One run of a show, from its first frame to its report.
 //
-// The wall goes pulse by pulse until its beams have all locked for good, and then cruises.
+// The wall goes pulse by pulse until its beams have all locked for good, and then cruises. It
+// settles again after a mishap.
 import ./cruise { Cruise }
 import ./forecast { Forecast }
 import ./orbit
@@ -19,13 +20,17 @@ pub type Run {
   pub readonly length: Int,
   workload: Workload,
 
-  // A forecast is for crystals that don't change. The cruise goes on with a copy of its own.
+  // A mishap ends it, until the next try. The cruise goes on with a copy of its own.
   forecast: Forecast?,
 
   timing: Timing,
   wall: Wall,
   cruise: Cruise? = none,
   next_try: Int = first_try,
+
+  // No mishap covers the frames from the one to just before the other.
+  calm_since: Int = 0,
+  next_mishap: Int,
 }
   claim @timing.totals.size == @wall.signal.members.size
 
@@ -42,38 +47,56 @@ pub type Run {
 
 // Starts a run of this many frames.
 pub fn Run.new(show: Show, length: Int, outages_to_keep: Size) -> Run {
+  wall = Wall.new(show)
+  next_mishap = wall.next_mishap()
   Run {
     show,
     length,
     workload: Workload.new(show.stage()),
-    forecast: if show.mishaps.is_empty() { Forecast.new(show, length) } else { none },
+    forecast: Forecast.new(show, wall, min(length, next_mishap)),
     timing: Timing.new(show.consoles.size, outages_to_keep),
-    wall: Wall.new(show),
+    wall,
+    next_mishap,
   }
 }
 
 // Runs until this many frames have started.
 fn Run.advance(edit self, frames: Int) {
-  while @cruise is none and @wall.pulses < frames {
-    if edit @forecast is some(forecast) {
-      forecast.advance(@wall.signal.scene + 1, _ => {})
-    }
+  while @cruise is none and @wall.pulses < frames { @step() }
+  if edit @cruise is some(cruise) { cruise.advance(frames, edit @timing) }
+}
 
-    @wall.next_frame((console, screen, scene) => {
-      @forecast?.like_work(console, scene) else @workload.pixels_for(screen, scene)
-    })
-
-    @timing.record(@wall)
-
-    // An orbit takes as long to find as some hundreds of frames do to run.
-    is_due = @next_try <= @wall.pulses < @length - orbit.round
-    if is_due and @wall.signal.waited == 0 and @forecast is some(forecast) {
-      @cruise = Cruise.of(@wall, forecast)
-      @next_try = 2 * @wall.pulses
-    }
+// Goes on by one pulse.
+fn Run.step(edit self) {
+  if edit @forecast is some(forecast) {
+    forecast.advance(@wall.signal.scene + 1, _ => {})
   }
 
-  if edit @cruise is some(cruise) { cruise.advance(frames, edit @timing) }
+  calm_frames = @next_mishap - @wall.pulses
+  @wall.next_frame((console, screen, scene) => {
+    @forecast?.like_work(console, scene, calm_frames) else @workload.pixels_for(screen, scene)
+  })
+
+  @timing.record(@wall)
+  if calm_frames == 0 {
+    (@calm_since, @next_mishap) = (@wall.pulses, @wall.next_mishap())
+    (@forecast, @next_try) = (none, @wall.pulses + first_try)
+  }
+
+  // An orbit takes as long to find as some hundreds of frames do to run.
+  is_due = @next_mishap >= @length and @next_try <= @wall.pulses < @length - orbit.round
+  if is_due and @wall.signal.waited == 0 { @try_to_cruise() }
+}
+
+fn Run.try_to_cruise(edit self) {
+  @next_try = 2 * @wall.pulses - @calm_since
+  forecast =
+    @forecast.take() else Forecast.new(@show, @wall, min(@length, @next_mishap) - @wall.pulses)
+
+  // A pace says nothing about a drawing that was begun before a crystal changed.
+  if @wall.oldest_drawing_started() >= @calm_since { @cruise = Cruise.of(@wall, forecast) }
+
+  @forecast = forecast
 }
 
 // Runs to a frame that's no earlier than the last one, and returns what the screens show in it.

@@ -139,3 +139,14 @@ test "it matches that wall in a real show, with and without patience" {
 test "it matches that wall through mishaps that crowd each other" (seed: u16, interval: Interval) {
   _ = check_every_line(with_any_mishaps(any_show(seed), seed, 12, 400), 400, interval)
 }
+
+test "after mishaps it gets to cruise again, and still matches that wall" {
+  set_time_limit(120s)
+  var cruised = 0
+  for seed in 300..380 {
+    plan = with_any_mishaps(any_show(seed), seed, 1 + seed % 5, 300)
+    cruised += Int(check_every_line(plan, 3000 + seed, 1 + 41 * (seed % 4)))
+  }
+
+  expect cruised > 25
+}

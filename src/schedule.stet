@@ -3,6 +3,8 @@ import ./beam { Ppm }
 import ./mishap { Mishap, Span }
 import ./stage { PulseRate }
 
+pub const never_covered = Int.max_value()
+
 // The frames that one kind of mishap covers.
 type Spans { in_order: List<Span> = [] }
 
@@ -18,6 +20,12 @@ fn Spans.ended_by(self, frame: Int) -> Size { @in_order.partition_point(span => 
 fn Spans.covering(self, frame: Int) -> Span? {
   span = try @in_order.get(@ended_by(frame))
   if span.first <= frame { span } else { none }
+}
+
+// The first that's covered from this frame on, or else `never_covered`.
+fn Spans.next_covered(self, frame: Int) -> Int {
+  span = @in_order.get(@ended_by(frame)) else return never_covered
+  max(span.first, frame)
 }
 
 pub type Schedule {
@@ -79,6 +87,14 @@ test part_way {
   60, -60, 4, 7 => -8
   5, -100, 1, 1 => -100
   -100_000, 100_000, 3_153_599_999_999, 3_153_600_000_000 => 99_999
+}
+
+// The first frame from this one on that any mishap covers.
+pub fn Schedule.next_mishap(self, frame: Int) -> Int {
+  min(
+    min(@cuts.next_covered(frame), @lost_pulses.next_covered(frame)),
+    @warm_ups.next_covered(frame),
+  )
 }
 
 pub spec fn Schedule.is_empty(self) -> Bool {

@@ -5,7 +5,7 @@
 import ./area { Area }
 import ./beam { Beam }
 import ./ready { Signal, Status, no_power }
-import ./schedule { Schedule }
+import ./schedule { Schedule, never_covered }
 import ./show { DrawingSpeed, Show }
 
 pub type Machine {
@@ -154,4 +154,17 @@ pub fn Wall.drawing_started(self, console: Int) -> Int {
 
   machine = @machines[console]
   if machine.drawing == @signal.members[console].drawing { machine.started } else { @pulses }
+}
+
+pub fn Wall.oldest_drawing_started(self) -> Int {
+  var oldest = @pulses
+  for console in 0..@machines.size { oldest = min(oldest, @drawing_started(console)) }
+  oldest
+}
+
+// The first frame still to come that a mishap covers.
+pub fn Wall.next_mishap(self) -> Int {
+  var first = never_covered
+  for machine in @machines { first = min(first, machine.schedule.next_mishap(@pulses)) }
+  first
 }
