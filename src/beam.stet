@@ -122,6 +122,18 @@ pub fn Beam.warm_to(edit self, error: Ppm) {
   if error.abs() > @worst_error.abs() { @worst_error = error }
 }
 
+// For a beam that's in step, puts it at another pulse at which its loop is out by just as much.
+pub fn Beam.move_to(edit self, wait: Int, stretch: Int, stretches: Stretches) {
+  require stretch.abs() <= @limit, 0 <= stretches.largest <= @limit
+  require 0 < wait <= (@raster.blank_lines + stretch) * line
+  claim @wait() == wait and @position >= @picture_end() and @stretches == stretches
+  claim @guess() == (old self).guess() and @is_built_like(old self)
+
+  position = (@raster.total_lines() + stretch) * line - wait
+  @pll.end_frame(@position - position)
+  (@position, @stretch, @stretches) = (position, stretch, stretches)
+}
+
 pub spec fn Beam.is_built_like(self, other: Beam) -> Bool {
   @raster == other.raster and @error == other.error and @limit == other.limit
 }

@@ -1,20 +1,22 @@
-// The wall once every beam has locked for good, a scene or many scenes at a time.
+// The wall while every beam is locked, a scene or many scenes at a time.
 //
-// No screen is out of step any more, so the ready signal only depends on how many frames each
-// drawing takes. It's proved to follow src/scenes.stet, which has the signal's rules for that case.
-// While no pace changes, the scenes are usually all alike, and the wall jumps over them.
+// No screen is out of step until the next mishap, so the ready signal only depends on how many
+// frames each drawing takes. It's proved to follow src/scenes.stet, which has the signal's rules
+// for that case. While no pace changes, the scenes are usually all alike, and the wall jumps over
+// them.
 part proofs/cruise
 
 import parallel
+import ./area { Area }
 import ./forecast { Forecast, Part }
 import ./lockstep { Lockstep }
 import ./orbit { Orbit }
 import ./pace { Pace }
 import ./pll { line }
-import ./ready { Patience }
+import ./ready { Patience, Signal }
 import ./scenes { Seat, Standing }
 import ./timing { Timing }
-import ./wall { Wall }
+import ./wall { Progress, Wall }
 
 // Other cores only help with the forecast if there are this many frames to go.
 const least_shared_frames = 10_000
@@ -213,6 +215,44 @@ pub fn Cruise.finish(edit self, pulse: Int, edit timing: Timing) {
   }
 
   timing.record_until(pulse, edit @lockstep)
+}
+
+// Hands back to the wall that it took over from, as of when the latest scene began. `pixels_for`
+// gives the work for a screen and a scene.
+pub fn Cruise.hand_back(
+  edit self,
+  edit wall: Wall,
+  edit timing: Timing,
+  pixels_for: fn(Area, Int) -> Int,
+) {
+  timing.record_until(@begun, edit @lockstep)
+  var members = List<ready.Member>(), progress = List<Progress>()
+  for console, member in @members {
+    (scene, started) = if member.is_lit {
+      (@scene + 1, @begun)
+    } else {
+      (member.drawing, member.started)
+    }
+
+    (drawer, spent) = (@forecast.drawers[console], @begun - started)
+    pixels = pixels_for(wall.machines[console].screen, scene)
+    progress.push(Progress {
+      beam: @lockstep.orbits[console].jump_to(@begun - 1 - @lockstep.first_frame),
+      started,
+      pixels_left: drawer.pixels_left(pixels, started, spent),
+    })
+
+    members.push(
+      if member.is_lit {
+        ready.Member.lit(@scene)
+      } else {
+        overdue = min(drawer.frames_needed(drawer.pace(pixels), started) - 1, spent)
+        ready.Member.blanked(scene, member.lead, overdue)
+      }
+    )
+  }
+
+  wall.resume(@begun, Signal.resume(members, @scene, @patience), progress)
 }
 
 // Moves on by one scene, unless that begins after `pulse`.

@@ -691,3 +691,56 @@ test "the advice leaves out an error that the crystal only reaches after the run
     expect run_command("show.json --for 30s").stdout.contains("right drifts 0.18 lines")
   })
 }
+
+test "a month with a few mishaps" with scenarios {
+  consoles = [
+    ("A", 42, 900, ""),
+    ("B", -87, 140, `, "head_start_lines": 12`),
+    ("C", 305, 900, `, "max_stretch": 3, "head_start_lines": 60`),
+  ]
+
+  mishaps = [
+    warm_up("A", "0s", "30m", 61),
+    mishap("C", "power_cut", "100h", "100h20s"),
+    mishap("B", "lost_pulse", "250h", "250h10s"),
+    mishap("B", "power_cut", "400h", "400h1m"),
+    warm_up("A", "600h", "600h10m", 17),
+    mishap("A", "lost_pulse", "600h1m", "600h2m"),
+    mishap("C", "power_cut", "719h", "719h5s"),
+  ]
+
+  printed = """
+    Wall     3 screens, 480 by 120 pixels in all
+    Run      720:00:00.000, 129,600,000 frames at 50 Hz
+    Scenes   100,239,962, and 29,360,038 frames spent waiting for the ready signal
+    Spread   lit screens started a picture at most 1.46 lines apart (194 us)
+    Outages  9
+
+    Clocks
+    console  error ppm  learned  lines added    dropped  most/limit  worst skew
+    A              +17      +17    1,043,247          1         1/2        1.00
+    B              -87      -87           24  1,691,241         2/2        0.51
+    C             +305     +305    5,929,323          0         3/3        0.92
+
+    Pictures
+    console    first lit  held the wall  blanked: late  out of step  power cut
+    A        0:00:00.000              0              1          159          0
+    B        0:00:00.100     29,360,038              0           10      3,000
+    C        0:00:00.380              0              1           57      1,250
+
+    Outages
+    console     blanked at        back at  cause
+    C        100:00:00.000  100:00:20.380  power cut
+    B        400:00:00.000  400:01:00.100  power cut
+    A        600:01:46.380  600:01:46.500  out of step
+    A        600:01:48.720  600:01:48.980  out of step
+    A        600:01:51.060  600:01:51.480  out of step
+    A        600:01:53.400  600:01:54.020  out of step
+    A        600:01:55.720  600:01:56.520  out of step
+    A        600:01:58.060  600:01:59.040  out of step
+    C        719:00:00.000  719:00:05.400  power cut
+
+    """
+
+  expect_report(row_of(consoles, with_ball), mishaps, "720h", printed)
+}

@@ -335,11 +335,28 @@ pub fn Orbit.stretches_at(self, pulse: Size) -> Stretches {
 
 pub fn Orbit.learned_error_at(self, pulse: Size) -> Int { @beam_at(pulse % @lap).learned_error() }
 
+// The beam at a pulse, however far off. Its loop is the same in every lap, and the formula has the
+// rest.
+pub fn Orbit.jump_to(self, pulse: Size) -> Beam {
+  claim result.is_built_like(@beam) and result.has_locked()
+  claim @describes(result, pulse) and @has_stretched(result.stretches, pulse)
+
+  var beam = @beam_at(pulse % @lap)
+  if pulse >= @lap {
+    wait = @wait(pulse)
+    stretch = (beam.drift() + wait - @wait(pulse - 1)) / line
+    proof guesses_repeat(@beam, @lap, pulse)
+    beam.move_to(wait, stretch, @stretches_at(pulse))
+  }
+
+  beam
+}
+
 // Runs the beam itself to this pulse.
 fn Orbit.beam_at(self, pulse: Size) -> Beam {
   // However long it runs, it's in step, and just where the formula says.
   claim result.is_in_step() and result.wait() == @wait_at(pulse)
-  claim @has_stretched(result.stretches, pulse)
+  claim @describes(result, pulse) and @has_stretched(result.stretches, pulse)
 
   var beam = @beam
   for done in 0..pulse {

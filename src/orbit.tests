@@ -27,6 +27,7 @@ fn check(take beam: Beam, orbit: Orbit, rounds: Int) {
       expect beam.is_in_step() and skews[k] == skew
       expect orbit.stretches_at(start + k) == beam.stretches
       (earliest, latest) = (min(earliest, skew), max(latest, skew))
+      if k == 0 or k == 7 { expect orbit.jump_to(start + k) == beam }
       if k == 7 {
         expect orbit.learned_error_at(start + k) == beam.learned_error()
       }

@@ -116,3 +116,13 @@ pub fn Drawer.frames_needed(self, pace: Pace, pulses: Size) -> Int {
   if pace.is_sure() { return pace.frames }
   pace.frames - Int(@into_line(pulses) >= pace.short)
 }
+
+// What's left of some work that was started at one pulse, at a later one.
+pub fn Drawer.pixels_left(self, pixels: Int, started: Size, frames: Size) -> Int {
+  claim result == max(pixels - @pixels_in(started, frames), 0)
+
+  // The time is split into whole lines and the rest, so that the longest run can't overflow.
+  rest = @into_line(started) + frames * (@pulse_period % line)
+  lines = frames * (@pulse_period / line) + rest / line
+  if lines >= pixels.ceil_div(@pixels_per_line) { 0 } else { pixels - lines * @pixels_per_line }
+}

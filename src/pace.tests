@@ -23,6 +23,7 @@ test "a pace gives the frames that a beam takes, for all the work in its range" 
     for _ in 0..start { _ = beam.run_to_pulse() }
     while left > 0 {
       (left, frames) = (left - speed * beam.run_to_pulse(), frames + 1)
+      expect console.pixels_left(work, start, frames) == max(left, 0)
     }
 
     expect console.frames_needed(pace, start) == frames

@@ -20,6 +20,13 @@ pub type Member {
   pub readonly overdue: Int = 0,    // How many pulses have found that scene unfinished.
 }
 
+// A console as a scene begins, for a signal that's picked up there.
+pub fn Member.lit(scene: Int) -> Member { Member { shown: scene, drawing: scene + 1 } }
+
+pub fn Member.blanked(drawing: Int, lead: Int, overdue: Int) -> Member {
+  Member { drawing, lead, overdue }
+}
+
 pub fn Member.is_lit(self) -> Bool { @shown is not none }
 
 pub fn Member.holds_wire(self, status: Status) -> Bool {
@@ -96,6 +103,18 @@ pub fn Signal.new(consoles: Size, patience: Patience) -> Signal {
   claim result.members.size == consoles and result.patience == patience
 
   Signal { members: List.filled(consoles, Member {}), patience }
+}
+
+// Picks the signal up as a scene begins.
+pub fn Signal.resume(take members: List<Member>, scene: Int, patience: Patience) -> Signal {
+  proved require every member in members {
+    member == Member.lit(scene)
+      or (not member.is_lit()
+        and 1 <= member.lead <= patience + 1
+        and scene < member.drawing <= scene + member.lead)
+  }
+
+  Signal { members, scene, patience }
 }
 
 pub fn Signal.pulse(edit self, statuses: [Status]) {

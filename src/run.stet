@@ -1,7 +1,7 @@
 // One run of a show, from its first frame to its report.
 //
-// The wall goes pulse by pulse until its beams have all locked for good, and then cruises. It
-// settles again after a mishap.
+// The wall goes pulse by pulse until its beams have all locked, and then cruises until the next
+// mishap. It goes through that pulse by pulse, and so on.
 import ./cruise { Cruise }
 import ./forecast { Forecast }
 import ./orbit
@@ -62,8 +62,19 @@ pub fn Run.new(show: Show, length: Int, outages_to_keep: Size) -> Run {
 
 // Runs until this many frames have started.
 fn Run.advance(edit self, frames: Int) {
-  while @cruise is none and @wall.pulses < frames { @step() }
-  if edit @cruise is some(cruise) { cruise.advance(frames, edit @timing) }
+  loop {
+    while @cruise is none and @wall.pulses < frames { @step() }
+    some(cruise) = edit @cruise else return
+    cruise.advance(min(frames, @next_mishap), edit @timing)
+    if frames <= @next_mishap { return }
+
+    cruise.hand_back(
+      edit @wall,
+      edit @timing,
+      (screen, scene) => @workload.pixels_for(screen, scene),
+    )
+    (@cruise, @forecast) = (none, none)
+  }
 }
 
 // Goes on by one pulse.
@@ -84,7 +95,7 @@ fn Run.step(edit self) {
   }
 
   // An orbit takes as long to find as some hundreds of frames do to run.
-  is_due = @next_mishap >= @length and @next_try <= @wall.pulses < @length - orbit.round
+  is_due = @next_try <= @wall.pulses < min(@length, @next_mishap) - orbit.round
   if is_due and @wall.signal.waited == 0 { @try_to_cruise() }
 }
 

@@ -150,3 +150,32 @@ test "after mishaps it gets to cruise again, and still matches that wall" {
 
   expect cruised > 25
 }
+
+test "it matches that wall when mishaps interrupt the cruise" (seed: u16, interval: Interval) {
+  set_time_limit(120s)
+  _ = check_every_line(with_any_mishaps(any_show(seed), seed, 3, 7000), 7000, interval)
+}
+
+// Returns how many times a run starts to cruise.
+fn cruises(plan: Show, length: Int) -> Int {
+  var run = Run.new(plan, length, 0), count = 0, was_cruising = false
+  for frame in 0..length {
+    _ = run.shot_at(frame)
+    count += Int(run.cruise is not none and not was_cruising)
+    was_cruising = run.cruise is not none
+  }
+
+  count
+}
+
+test "it gives what every pulse does in many shows that stop and start cruising" {
+  set_time_limit(120s)
+  var restarted = 0
+  for seed in 400..520 {
+    plan = with_any_mishaps(any_show(seed), seed, 6, 20_000)
+    _ = check(plan, 22_000, 1 + 997 * (seed % 4))
+    restarted += Int(cruises(plan, 22_000) > 2)
+  }
+
+  expect restarted > 30
+}

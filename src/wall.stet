@@ -147,6 +147,31 @@ pub fn Wall.next_frame(edit self, pixels_for: fn(Int, Area, Int) -> Int) {
   @pulses += 1
 }
 
+// A console at a later pulse, with the pulse at which it began its drawing.
+pub data Progress { beam: Beam, started: Int, pixels_left: Int }
+
+// Picks up at a later pulse, which something quicker has got to.
+pub fn Wall.resume(edit self, pulses: Int, take signal: Signal, progress: [Progress]) {
+  proved require signal.patience == @signal.patience
+  proved require progress.size == @machines.size and signal.members.size == @machines.size
+  proved require every i, each in progress {
+    each.beam.is_built_like(@machines[i].beam) and each.beam.has_locked() and each.started <= pulses
+  }
+
+  claim @pulses == pulses and @signal == signal
+  claim every show: Show {
+    if (old self).is_built_for(show) { @is_built_for(show) }
+  }
+
+  for i, edit machine in @machines {
+    Progress { beam, started, pixels_left } = progress[i]
+    (machine.beam, machine.drawing) = (beam, signal.members[i].drawing)
+    (machine.started, machine.pixels_left) = (started, pixels_left)
+  }
+
+  (@pulses, @signal, @statuses) = (pulses, signal, [])
+}
+
 // The pulse at which a console began the scene that it's drawing, which may be the latest.
 pub fn Wall.drawing_started(self, console: Int) -> Int {
   require 0 <= console < @machines.size
