@@ -144,8 +144,10 @@ pub fn Pll.pull_in(self, aim: Int, tolerance: Int, limit: Size) -> Int {
 // A *way* is the time to add so that a pulse falls at the aim, or to drop if it's negative. Any
 // pulse will do, so there's one in each direction. Both take in this frame's drift.
 fn Pll.shorter_way(self, aim: Int) -> Int {
-  half = @period / 2
-  (@next_pulse - aim + half).floor_mod(@period) - half
+  (way, half) = (@next_pulse - aim, @period / 2)
+
+  // It's nearly always the next pulse, which saves a division.
+  if -half < way < half { way } else { (way + half).floor_mod(@period) - half }
 }
 
 // How much of a way a frame at the full limit makes up, after the drift that the loop has learned.

@@ -12,6 +12,7 @@ pub type Machine {
   pub readonly screen: Area,
   pub readonly beam: Beam,
   pub readonly schedule: Schedule,
+  next_mishap: Int,  // The first frame still to come that it covers.
   head_start: Int,
   pixels_per_line: DrawingSpeed,
   drawing: Int = -1,  // The scene that `pixels_left` is for.
@@ -24,18 +25,30 @@ spec fn Machine.status(self, frame: Int) -> Status {
   Status { is_in_step: @beam.is_in_step(), has_drawn: @pixels_left == 0 }
 }
 
-// Runs until this frame's pulse. A console draws its share of pixels in each line, visible or
-// blank.
+// Runs until this frame's pulse.
 fn Machine.run_to_pulse(edit self, frame: Int) -> Status {
   claim result == @status(frame) and @beam.is_built_like(old @beam)
   claim if (old @beam).is_tracking() and not @schedule.loses_pulse(frame) { @beam.is_tracking() }
-  claim self == Machine { ..old self, beam: @beam, drawing: @drawing, pixels_left: @pixels_left }
+  claim self == Machine {
+    ..old self,
+    beam: @beam,
+    next_mishap: @next_mishap,
+    drawing: @drawing,
+    pixels_left: @pixels_left,
+  }
+
   claim @drawing == old @drawing or not result.has_power
 
+  if frame < @next_mishap { @scan_and_draw(is_heard: true) } else { @run_in_mishap(frame) }
+}
+
+fn Machine.run_in_mishap(edit self, frame: Int) -> Status {
   cut = @schedule.cut_at(frame)
-  if cut is none or cut?.first == frame {
-    lines = @beam.run_to_pulse(is_heard: not @schedule.loses_pulse(frame))
-    @pixels_left = max(@pixels_left - lines * @pixels_per_line, 0)
+  var status = no_power
+  if cut is none {
+    status = @scan_and_draw(is_heard: not @schedule.loses_pulse(frame))
+  } else if cut?.first == frame {
+    _ = @beam.run_to_pulse()
   }
 
   @beam.warm_to(@schedule.error_at(frame))
@@ -44,7 +57,14 @@ fn Machine.run_to_pulse(edit self, frame: Int) -> Status {
     @drawing = -1
   }
 
-  if cut is not none { return no_power }
+  @next_mishap = @schedule.next_mishap(frame + 1)
+  status
+}
+
+// A console draws its share of pixels in each line, visible or blank.
+inline fn Machine.scan_and_draw(edit self, is_heard: Bool) -> Status {
+  lines = @beam.run_to_pulse(is_heard)
+  @pixels_left = max(@pixels_left - lines * @pixels_per_line, 0)
   Status { is_in_step: @beam.is_in_step(), has_drawn: @pixels_left == 0 }
 }
 
@@ -92,6 +112,7 @@ pub fn Wall.new(show: Show) -> Wall {
         screen: show.area_of(unit),
         beam: Beam.new(raster, unit.clock_error_ppm, unit.max_stretch, unit.head_start_lines),
         schedule: schedules[i],
+        next_mishap: schedules[i].next_mishap(0),
         head_start: unit.head_start_lines,
         pixels_per_line: unit.pixels_per_line,
       }
@@ -190,6 +211,6 @@ pub fn Wall.oldest_drawing_started(self) -> Int {
 // The first frame still to come that a mishap covers.
 pub fn Wall.next_mishap(self) -> Int {
   var first = never_covered
-  for machine in @machines { first = min(first, machine.schedule.next_mishap(@pulses)) }
+  for machine in @machines { first = min(first, machine.next_mishap) }
   first
 }
