@@ -1,7 +1,11 @@
-import ./beam { Ppm }
+import random
+import ./beam { Ppm, Raster }
 import ./color { black }
+import ./mishap { Kind, Mishap }
 import ./show { Screen, Unit }
+import ./shows { any_show, with_any_mishaps }
 import ./stage { Shape }
+import ./times { Cue }
 import ./work { Workload }
 
 // A row of screens of 10 by 10 pixels, whose frames have 20 lines.
@@ -85,4 +89,92 @@ test "in true time, every lit picture lies between its own two pulses" (
       }
     }
   }
+}
+
+test "a mishap changes no earlier frame, and never moves another console's beam" (seed: u16) {
+  show = with_any_mishaps(any_show(seed), seed, 8, 300)
+  [mishap, ..] = show.mishaps else return
+  var wall = Wall.new(show), spared = Wall.new(Show { ..show, mishaps: show.mishaps[1..] })
+  var work = Workload.new(show.stage())
+  for frame in 0..900 {
+    wall.next_frame((_, screen, scene) => work.pixels_for(screen, scene))
+    spared.next_frame((_, screen, scene) => work.pixels_for(screen, scene))
+    is_earlier = frame < mishap.span(show.pulse_hz).first
+    if is_earlier { expect wall.signal == spared.signal }
+    for i, unit in show.consoles {
+      if is_earlier or unit.name != mishap.console {
+        expect wall.machines[i].beam == spared.machines[i].beam
+      }
+    }
+  }
+}
+
+fn during(kind: Kind, first: Int, end: Int, clock_error_ppm: Ppm? = none) -> Mishap {
+  (from, until) = (Cue { at: first * 20ms }, Cue { at: end * 20ms })
+  Mishap { console: quick.name, kind, from, until, clock_error_ppm }
+}
+
+// Rule 10, for a console whose limit is more than the drift that its mishaps leave it with.
+fn check_recovers(raster: Raster, unit: Unit, mishaps: List<Mishap>) {
+  screen = Screen { width: 1, height: raster.visible_lines, blank_lines: raster.blank_lines }
+  var wall = Wall.new(Show { screen, consoles: [unit], shapes: [], mishaps })
+  end = mishaps.map(mishap => mishap.span(50).end).max() else 0
+  for _ in 0..end + raster.total_lines() / unit.max_stretch + 300 {
+    wall.next_frame((_, _, _) => 1)
+  }
+
+  // A beam that's in step with a loop that has settled is proved to stay in step.
+  beam = wall.machines[0].beam
+  period = raster.pulse_period(beam.error)
+  expect beam.drift().abs() < unit.max_stretch * 1_000_000
+  expect beam.is_in_step() and beam.pll.has_settled(beam.position + period, period)
+  expect wall.signal.members[0].is_lit()
+}
+
+// The nearest to this error that a console could have.
+fn Raster.allowed(self, error: Int) -> Ppm {
+  slowest = ((3 + @visible_lines) * 1_000_000).ceil_div(@total_lines()) - 1_000_000
+  error.clamp(max(slowest, -100_000), 100_000)
+}
+
+test "after its last mishap, a screen that can lock is in step within (lines / limit) + 300 frames" {
+  set_time_limit(120s)
+  var rng = random.new(each(0..8))
+  for _ in 0..1500 {
+    size = [8, 40, 40, 500, 500, 32_763][rng.below(6)]
+    raster = Raster { visible_lines: 1 + rng.below(size), blank_lines: 4 + rng.below(size) }
+    limit = 1 + rng.below(min([1, 3, size][rng.below(3)], raster.blank_lines - 1))
+
+    // The crystal may start anywhere, and often ends with as little to spare as it can.
+    most = (limit * 1_000_000 - 1) / raster.total_lines()
+    last =
+      raster.allowed((most - rng.below([1, 3, most + 1][rng.below(3)])) * (2 * rng.below(2) - 1))
+    first = raster.allowed([last, -last, rng.below(200_001) - 100_000][rng.below(3)])
+
+    start = rng.below(40)
+    mishaps = [
+      during(:warm_up, start, start + 1 + rng.below([1, 10, 100][rng.below(3)]), last),
+      during(Kind.all[rng.below(2)], rng.below(20), 20 + rng.below([20, 300][rng.below(2)])),
+    ]
+
+    unit = Unit {
+      ..quick,
+      clock_error_ppm: first,
+      max_stretch: limit,
+      head_start_lines: rng.below(size),
+    }
+
+    check_recovers(raster, unit, mishaps[..1 + rng.below(2)])
+  }
+}
+
+test "so it is when the largest frame's crystal goes from one extreme to the other at once" {
+  raster = Raster { visible_lines: 32_767, blank_lines: 32_767 }
+  error = each(-100_000, 100_000)
+  unit = Unit { ..quick, clock_error_ppm: -error, max_stretch: each(6554, 32_766) }
+  check_recovers(raster, unit, [during(:warm_up, 50, 51, error)])
+
+  // It swings back and forth in time with its own loop.
+  swings = List.filled_by(21, i => during(:warm_up, 26 * i, 26 * i + 1, error * (1 - i % 2 * 2)))
+  check_recovers(raster, unit, swings)
 }
