@@ -1,8 +1,10 @@
 import ./color { black }
+import ./mishap { Mishap }
 import ./plain_wall { PlainWall }
-import ./show { Unit }
+import ./show { Screen, Unit }
 import ./shows { any_show, with_any_mishaps }
 import ./stage { Shape }
+import ./times { Cue }
 import ./work { Workload }
 
 // The plain version steps through every pulse, and adds up every scene's work shape by shape.
@@ -178,4 +180,25 @@ test "it gives what every pulse does in many shows that stop and start cruising"
   }
 
   expect restarted > 30
+}
+
+// A console that draws 24 pixels in a frame, until its crystal slows a little in this one.
+fn slowing_show(width: Int, patience: Int, frame: Int) -> Show {
+  (from, until) = (Cue { at: frame * 20ms }, Cue { at: (frame + 1) * 20ms })
+  Show {
+    screen: Screen { width, height: 20, blank_lines: 4 },
+    consoles: [Unit { name: "a", x: 0, y: 0, clock_error_ppm: 0, pixels_per_line: 1 }],
+    shapes: [],
+    patience,
+    mishaps: [Mishap { console: "a", kind: :warm_up, from, until, clock_error_ppm: -1000 }],
+  }
+}
+
+test "a drawing that only just fitted is late if the crystal slows part way through it" {
+  _ = check_every_line(slowing_show(6, 9, each(40..46)), 100, 1)
+}
+
+test "a long drawing keeps what it gained before the crystal slowed" {
+  // It has 512 frames from frame 510, which wouldn't be enough if they were all at the later speed.
+  expect check_every_line(slowing_show(614, 600, each(720..724)), 4000, 1)
 }
