@@ -15,6 +15,7 @@ import ./pace { Pace }
 import ./pll { line }
 import ./ready { Patience, Signal }
 import ./scenes { Seat, Standing }
+import ./show { Show }
 import ./timing { Timing }
 import ./wall { Progress, Wall }
 
@@ -35,7 +36,7 @@ data Member {
 pub type Cruise {
   pub readonly lockstep: Lockstep,
   pub readonly scene: Int,
-  begun: Int,  // When that scene was first shown.
+  pub readonly begun: Int,  // When that scene was first shown.
   pub readonly patience: Patience,
   members: List<Member>,
   forecast: Forecast,
@@ -96,7 +97,18 @@ spec fn are_noted(members: [Member], timing: Timing) -> Bool {
 }
 
 pub spec fn Cruise.is_built_like(self, other: Cruise) -> Bool {
-  @patience == other.patience and @lockstep.orbits == other.lockstep.orbits
+  @patience == other.patience
+    and @lockstep.orbits == other.lockstep.orbits
+    and @members.size == other.members.size
+}
+
+// Whether it has this wall's patience and beams, and is no further back.
+pub spec fn Cruise.took_over_from(self, wall: Wall) -> Bool {
+  @patience == wall.signal.patience
+    and wall.pulses <= @begun
+    and @members.size == wall.machines.size
+    and @lockstep.orbits.size == wall.machines.size
+    and every i, orbit in @lockstep.orbits { orbit.beam == wall.machines[i].beam }
 }
 
 spec fn Cruise.needs(self) -> [Int] { needs_of(@standing(), @forecast) }
@@ -151,7 +163,7 @@ pub fn Cruise.is_lit(self, console: Int) -> Bool { @members[console].is_lit }
 // Moves on to the scene that's shown from this pulse.
 pub fn Cruise.advance(edit self, pulse: Int, edit timing: Timing) {
   // However slow a screen is, the scene at any pulse began no longer ago than the patience.
-  claim pulse - @begun <= @patience
+  claim pulse - @begun <= @patience and old @begun <= @begun <= max(old @begun, pulse)
   claim @is_built_like(old self)
   claim if (old self).is_noted_in(old timing) { @is_noted_in(timing) }
 
@@ -189,7 +201,7 @@ fn Cruise.follow(edit self, pulse: Int, edit timing: Timing, may_work: Bool) -> 
   claim if result { pulse - @begun <= @patience }
   claim if may_work { result }
   claim @is_built_like(old self)
-  claim if old @begun <= pulse { @begun <= pulse }
+  claim old @begun <= @begun <= max(old @begun, pulse)
   claim if (old self).is_noted_in(old timing) { @is_noted_in(timing) }
 
   while @begun < pulse {
@@ -225,6 +237,24 @@ pub fn Cruise.hand_back(
   edit timing: Timing,
   pixels_for: fn(Area, Int) -> Int,
 ) {
+  proved require @took_over_from(wall) and wall.is_calm_until(@begun)
+  claim timing.totals.size == old timing.totals.size
+    and wall.machines.size == old wall.machines.size
+  claim every show: Show {
+    if (old wall).is_built_for(show) { wall.is_built_for(show) }
+  }
+
+  claim every frame: Int {
+    if (old wall).is_calm_until(frame) and @begun <= frame { wall.is_calm_until(frame) }
+  }
+
+  // The scene and every screen carry on as they were.
+  claim (wall.signal.scene, wall.pulses) == (@scene, @begun)
+  claim every i, seat in @standing().seats {
+    member = wall.signal.members[i]
+    (seat.is_lit, seat.drawing, seat.lead) == (member.is_lit(), member.drawing, member.lead)
+  }
+
   timing.record_until(@begun, edit @lockstep)
   var members = List<ready.Member>(), progress = List<Progress>()
   for console, member in @members {

@@ -2,7 +2,7 @@
 import json { Json }
 import ./beam { Ppm }
 import ./stage { PulseRate }
-import ./times { Cue, frames_before }
+import ./times { Cue, Frames, frames_before }
 
 pub type Kind = power_cut | lost_pulse | warm_up
 
@@ -11,7 +11,7 @@ pub data Mishap { console: Text, kind: Kind, from: Cue, until: Cue, clock_error_
 pub Mishap is Json { null_is_none = false }
 
 // The frames from `first` to just before `end`.
-pub data Span { first: Size, end: Size }
+pub data Span { first: Frames, end: Frames }
 
 // The frames whose pulses come at or after `from`, and before `until`.
 pub fn Mishap.span(self, rate: PulseRate) -> Span {

@@ -36,11 +36,11 @@ pub type Run {
 
   // The show's numbers reach the wall and the cruise, and stay as they are.
   claim @wall.is_built_for(@show)
-  claim if @cruise is some(cruise) {
-    cruise.patience == @show.patience
-      and cruise.lockstep.orbits.size == @show.consoles.size
-      and every i, orbit in cruise.lockstep.orbits { @show.has_beam(@show.consoles[i], orbit.beam) }
-  }
+  claim if @cruise is some(cruise) { cruise.took_over_from(@wall) }
+
+  // The cruise never gets as far as a mishap.
+  claim @wall.is_calm_until(@next_mishap)
+  claim if @cruise is some(cruise) { cruise.begun <= @next_mishap }
 
   // The screens that the report has down as lit are the ones that the cruise has lit.
   claim if @cruise is some(cruise) { cruise.is_noted_in(@timing) }
@@ -79,6 +79,8 @@ fn Run.advance(edit self, frames: Int) {
 
 // Goes on by one pulse.
 fn Run.step(edit self) {
+  proved require @cruise is none
+
   if edit @forecast is some(forecast) {
     forecast.advance(@wall.signal.scene + 1, _ => {})
   }
@@ -100,6 +102,10 @@ fn Run.step(edit self) {
 }
 
 fn Run.try_to_cruise(edit self) {
+  proved require every i, member in @wall.signal.members {
+    @timing.totals[i].is_lit == member.is_lit()
+  }
+
   @next_try = 2 * @wall.pulses - @calm_since
   forecast =
     @forecast.take() else Forecast.new(@show, @wall, min(@length, @next_mishap) - @wall.pulses)

@@ -2,11 +2,20 @@
 import ./beam { Ppm }
 import ./mishap { Mishap, Span }
 import ./stage { PulseRate }
+import ./times { Frames }
 
 pub const never_covered = Int.max_value()
 
 // The frames that one kind of mishap covers.
 type Spans { in_order: List<Span> = [] }
+  claim every span in @in_order { span.first < span.end }
+  claim every j in 0..@in_order.size {
+    every i in 0..j { @in_order[i].end <= @in_order[j].first }
+  }
+
+spec fn Spans.covers(self, frame: Int) -> Bool {
+  any span in @in_order { span.first <= frame < span.end }
+}
 
 fn Spans.add(edit self, span: Span) {
   require span.first < span.end, (@in_order.last()?.end else 0) <= span.first
@@ -15,15 +24,25 @@ fn Spans.add(edit self, span: Span) {
 }
 
 // How many are over before this frame.
-fn Spans.ended_by(self, frame: Int) -> Size { @in_order.partition_point(span => span.end <= frame) }
+fn Spans.ended_by(self, frame: Int) -> Size {
+  claim result <= @in_order.size
+  claim every i, span in @in_order { (i < result) == (span.end <= frame) }
+
+  @in_order.partition_point(span => span.end <= frame)
+}
 
 fn Spans.covering(self, frame: Int) -> Span? {
+  claim (result is not none) == @covers(frame)
+
   span = try @in_order.get(@ended_by(frame))
   if span.first <= frame { span } else { none }
 }
 
 // The first that's covered from this frame on, or else `never_covered`.
 fn Spans.next_covered(self, frame: Int) -> Int {
+  claim frame <= result and (result == never_covered or @covers(result))
+  claim every earlier in frame..result { not @covers(earlier) }
+
   span = @in_order.get(@ended_by(frame)) else return never_covered
   max(span.first, frame)
 }
@@ -38,6 +57,8 @@ pub type Schedule {
 
 // Takes mishaps that don't clash, in any order.
 pub fn Schedule.new(error: Ppm, mishaps: [Mishap], rate: PulseRate) -> Schedule {
+  claim result.first_error() == error and (result.is_empty() or not mishaps.is_empty())
+
   var schedule = Schedule { errors: [error] }
   for mishap in mishaps.sorted_by(mishap => mishap.from.at) {
     span = mishap.span(rate)
@@ -60,13 +81,16 @@ pub fn Schedule.loses_pulse(self, frame: Int) -> Bool { @lost_pulses.covering(fr
 
 // The crystal's error from this frame's pulse to the next.
 pub fn Schedule.error_at(self, frame: Int) -> Ppm {
+  claim never panics
+  claim if frame < 0 or @is_empty() { result == @first_error() }
+
   done = @warm_ups.ended_by(frame)
   some(span) = @warm_ups.covering(frame) else return @errors[done]
   part_way(@errors[done], @errors[done + 1], frame - span.first + 1, span.end - span.first)
 }
 
 // The error in the kth of a warm-up's n frames.
-fn part_way(from: Ppm, to: Ppm, k: Int, n: Int) -> Ppm {
+fn part_way(from: Ppm, to: Ppm, k: Frames, n: Frames) -> Ppm {
   require 0 < k <= n
 
   // It never overshoots or goes the wrong way, and it gets there.
@@ -96,6 +120,16 @@ pub fn Schedule.next_mishap(self, frame: Int) -> Int {
     @warm_ups.next_covered(frame),
   )
 }
+
+// Until then the console has power and hears the pulse, and its crystal stays as it was.
+pub proof fn stays_calm(schedule: Schedule, from: Int, to: Int) {
+  require 0 <= from <= to <= schedule.next_mishap(from)
+  claim schedule.next_mishap(to) == schedule.next_mishap(from)
+  claim schedule.error_at(to - 1) == schedule.error_at(from - 1)
+  claim from == to or (schedule.cut_at(to - 1) is none and not schedule.loses_pulse(to - 1))
+}
+
+pub spec fn Schedule.first_error(self) -> Int { @errors[0] }
 
 pub spec fn Schedule.is_empty(self) -> Bool {
   @cuts.in_order.is_empty() and @lost_pulses.in_order.is_empty() and @warm_ups.in_order.is_empty()

@@ -47,18 +47,33 @@ pub fn Show.area_of(self, unit: Unit) -> Area {
   Area { x: unit.x, y: unit.y, width: @screen.width, height: @screen.height }
 }
 
-// Whether a beam has the screen's lines, and this console's crystal and limit.
+// Whether a beam has the screen's lines, and this console's limit.
 pub spec fn Show.has_beam(self, unit: Unit, beam: Beam) -> Bool {
   beam.raster.visible_lines == @screen.height
     and beam.raster.blank_lines == @screen.blank_lines
-    and beam.error == unit.clock_error_ppm
     and beam.limit == unit.max_stretch
+}
+
+// Whether a schedule starts with this console's crystal, and is empty if no mishap names it.
+pub spec fn Show.has_schedule(self, unit: Unit, schedule: Schedule) -> Bool {
+  schedule.first_error() == unit.clock_error_ppm
+    and (schedule.is_empty() or any mishap in @mishaps { mishap.console == unit.name })
 }
 
 // Each console's own mishaps.
 pub fn Show.schedules(self) -> List<Schedule> {
+  claim result.size == @consoles.size
+  claim every i, unit in @consoles { @has_schedule(unit, result[i]) }
+
   var by_name = Map<Text, List<Mishap>>()
-  for mishap in @mishaps { by_name.get_or_insert(mishap.console, []).push(mishap) }
+  for mishap in @mishaps {
+    invariant every name, _ in by_name {
+      any named in @mishaps { named.console == name }
+    }
+
+    by_name.get_or_insert(mishap.console, []).push(mishap)
+  }
+
   @consoles.map(
     unit => Schedule.new(unit.clock_error_ppm, by_name.get(unit.name) else [], @pulse_hz)
   )

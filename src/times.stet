@@ -8,8 +8,11 @@ const longest_run = 100 * 365 * 24h
 
 pub type Time = Duration where 0s <= it <= longest_run, "must be from 0s to 876000h"
 
+// A century has this many at the fastest pulse.
+pub type Frames = Int where 0 <= it <= 100 * 365 * 24 * 3600 * 1000
+
 // How many frames start before this time, which is also the number of the first that doesn't.
-pub fn frames_before(moment: Time, rate: PulseRate) -> Size {
+pub fn frames_before(moment: Time, rate: PulseRate) -> Frames {
   (moment.micros() * rate).ceil_div(1_000_000)
 }
 

@@ -5,7 +5,7 @@
 import ./area { Area }
 import ./beam { Beam }
 import ./ready { Signal, Status, no_power }
-import ./schedule { Schedule, never_covered }
+import ./schedule { Schedule, never_covered, stays_calm }
 import ./show { DrawingSpeed, Show }
 
 pub type Machine {
@@ -25,10 +25,20 @@ spec fn Machine.status(self, frame: Int) -> Status {
   Status { is_in_step: @beam.is_in_step(), has_drawn: @pixels_left == 0 }
 }
 
+// Whether it's as its schedule says, once this many frames have started.
+spec fn Machine.is_on_schedule(self, frames: Int) -> Bool {
+  @beam.error == @schedule.error_at(frames - 1)
+    and @next_mishap == @schedule.next_mishap(frames)
+    // Only a mishap can throw a loop off.
+    and (@beam.is_tracking() or not @schedule.is_empty())
+}
+
 // Runs until this frame's pulse.
-fn Machine.run_to_pulse(edit self, frame: Int) -> Status {
-  claim result == @status(frame) and @beam.is_built_like(old @beam)
-  claim if (old @beam).is_tracking() and not @schedule.loses_pulse(frame) { @beam.is_tracking() }
+fn Machine.run_to_pulse(edit self, frame: Size) -> Status {
+  proved require @is_on_schedule(frame)
+  claim result == @status(frame) and @is_on_schedule(frame + 1)
+  claim @beam.raster == old @beam.raster and @beam.limit == old @beam.limit
+  claim if frame < old @next_mishap { @next_mishap == old @next_mishap }
   claim self == Machine {
     ..old self,
     beam: @beam,
@@ -39,7 +49,10 @@ fn Machine.run_to_pulse(edit self, frame: Int) -> Status {
 
   claim @drawing == old @drawing or not result.has_power
 
-  if frame < @next_mishap { @scan_and_draw(is_heard: true) } else { @run_in_mishap(frame) }
+  if frame >= @next_mishap { return @run_in_mishap(frame) }
+
+  proof stays_calm(@schedule, frame, frame + 1)
+  @scan_and_draw(is_heard: true)
 }
 
 fn Machine.run_in_mishap(edit self, frame: Int) -> Status {
@@ -61,6 +74,17 @@ fn Machine.run_in_mishap(edit self, frame: Int) -> Status {
   status
 }
 
+// Whether it has gone on to this frame's pulse, when it was told to draw this scene.
+spec fn Machine.has_run(self, was: Machine, frame: Int, scene: Int) -> Bool {
+  @is_on_schedule(frame + 1)
+    and (@screen, @schedule, @head_start) == (was.screen, was.schedule, was.head_start)
+    and (@beam.raster, @beam.limit) == (was.beam.raster, was.beam.limit)
+    and @pixels_per_line == was.pixels_per_line
+    and @started <= frame
+    and (frame >= was.next_mishap or @next_mishap == was.next_mishap)
+    and (@drawing == scene or not @status(frame).has_power)
+}
+
 // A console draws its share of pixels in each line, visible or blank.
 inline fn Machine.scan_and_draw(edit self, is_heard: Bool) -> Status {
   lines = @beam.run_to_pulse(is_heard)
@@ -71,16 +95,12 @@ inline fn Machine.scan_and_draw(edit self, is_heard: Bool) -> Status {
 pub type Wall {
   pub readonly machines: List<Machine>,
   pub readonly signal: Signal,
-  pub readonly pulses: Int = 0,
+  pub readonly pulses: Size = 0,
   pub readonly statuses: List<Status> = [],  // As of the latest pulse.
 }
   claim @machines.size == @signal.members.size
   claim every machine in @machines { machine.started <= @pulses }
-
-  // Only a mishap can throw a loop off.
-  claim every machine in @machines {
-    if machine.schedule.is_empty() { machine.beam.is_tracking() }
-  }
+  claim every machine in @machines { machine.is_on_schedule(@pulses) }
 
   // A screen is only lit while its own beam is in step.
   claim every i, member in @signal.members {
@@ -93,10 +113,16 @@ pub spec fn Wall.is_built_for(self, show: Show) -> Bool {
     and @machines.size == show.consoles.size
     and every i, unit in show.consoles {
       show.has_beam(unit, @machines[i].beam)
+        and show.has_schedule(unit, @machines[i].schedule)
         and @machines[i].pixels_per_line == unit.pixels_per_line
         and @machines[i].head_start == unit.head_start_lines
         and @machines[i].screen == show.area_of(unit)
     }
+}
+
+// Whether no mishap covers a frame that's still to come before this one.
+pub spec fn Wall.is_calm_until(self, frame: Int) -> Bool {
+  @pulses <= frame and every machine in @machines { frame <= machine.next_mishap }
 }
 
 // Switches the consoles on, one pulse before the first frame.
@@ -128,6 +154,17 @@ pub fn Wall.next_frame(edit self, pixels_for: fn(Int, Area, Int) -> Int) {
     if (old self).is_built_for(show) { @is_built_for(show) }
   }
 
+  claim @pulses == old @pulses + 1
+  claim every frame: Int {
+    if (old self).is_calm_until(frame) and @pulses <= frame { @is_calm_until(frame) }
+  }
+
+  // A console whose power is cut is blanked. Any other is only blanked by the usual rules.
+  claim every i, machine in @machines {
+    @statuses[i].has_power == (machine.schedule.cut_at(old @pulses) is none)
+      and (@statuses[i].has_power or not @signal.members[i].is_lit())
+  }
+
   // The signal hears each console's own state, about the scene that it was told to draw.
   claim @statuses == @machines.map(machine => machine.status(old @pulses))
   claim every i, machine in @machines {
@@ -155,6 +192,16 @@ pub fn Wall.next_frame(edit self, pixels_for: fn(Int, Area, Int) -> Int) {
 
   @statuses.clear()
   for i, edit machine in @machines {
+    invariant @statuses.size == i
+    invariant every j, each in @machines {
+      if j < i {
+        each.has_run((old @machines)[j], @pulses, @signal.members[j].drawing)
+          and @statuses[j] == each.status(@pulses)
+      } else {
+        each == (old @machines)[j]
+      }
+    }
+
     scene = @signal.members[i].drawing
     if scene != machine.drawing {
       (machine.drawing, machine.started) = (scene, @pulses)
@@ -172,20 +219,25 @@ pub fn Wall.next_frame(edit self, pixels_for: fn(Int, Area, Int) -> Int) {
 pub data Progress { beam: Beam, started: Int, pixels_left: Int }
 
 // Picks up at a later pulse, which something quicker has got to.
-pub fn Wall.resume(edit self, pulses: Int, take signal: Signal, progress: [Progress]) {
-  proved require signal.patience == @signal.patience
+pub fn Wall.resume(edit self, pulses: Size, take signal: Signal, progress: [Progress]) {
+  proved require @is_calm_until(pulses) and signal.patience == @signal.patience
   proved require progress.size == @machines.size and signal.members.size == @machines.size
   proved require every i, each in progress {
     each.beam.is_built_like(@machines[i].beam) and each.beam.has_locked() and each.started <= pulses
   }
 
   claim @pulses == pulses and @signal == signal
+  claim every frame: Int {
+    if (old self).is_calm_until(frame) and pulses <= frame { @is_calm_until(frame) }
+  }
+
   claim every show: Show {
     if (old self).is_built_for(show) { @is_built_for(show) }
   }
 
   for i, edit machine in @machines {
     Progress { beam, started, pixels_left } = progress[i]
+    proof stays_calm(machine.schedule, @pulses, pulses)
     (machine.beam, machine.drawing) = (beam, signal.members[i].drawing)
     (machine.started, machine.pixels_left) = (started, pixels_left)
   }
@@ -210,6 +262,8 @@ pub fn Wall.oldest_drawing_started(self) -> Int {
 
 // The first frame still to come that a mishap covers.
 pub fn Wall.next_mishap(self) -> Int {
+  claim @is_calm_until(result)
+
   var first = never_covered
   for machine in @machines { first = min(first, machine.next_mishap) }
   first
