@@ -360,6 +360,7 @@ fn Orbit.beam_at(self, pulse: Size) -> Beam {
 
   var beam = @beam
   for done in 0..pulse {
+    // The formula has held at each pulse so far.
     invariant @describes(beam, done) and @has_stretched(beam.stretches, done)
 
     proof next_pulse(self, beam, done)

@@ -170,6 +170,7 @@ inline fn Tracer.find_spans(edit self, outlines: Outlines, top: u16) -> Size? {
   y = i32(top)
   var count: Size = 0
   for first in 0..@tops.size by 64 {
+    // The spans so far are those of the layers before this group.
     invariant @is_fresh(count)
       and @has_spans_of(@layers[..min(first, @layers.size)], outlines, top, count)
 

@@ -151,6 +151,8 @@ proof fn worst_of_waits(orbit: Orbit, from: Size, count: Size, least: Int, most:
     orbit.skew_for(least) <= orbit.skew_at(pulse) <= orbit.skew_for(most)
   } by {
     skews_rise(orbit, least, orbit.wait_at(pulse))
+
+    // And likewise up to the longest wait.
     skews_rise(orbit, orbit.wait_at(pulse), most)
   }
 }
