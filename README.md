@@ -47,6 +47,7 @@ Numbers are whole. Positions are in pixels from the wall's top left, and sizes g
 | the show | `pulse_hz` | 50 | Pulses, and so frames, in a second |
 | | `patience` | 3 | How many frames in a row the wall waits for a late screen |
 | | `background` | `#101840` | |
+| | `mishaps` | none | What goes wrong, as below |
 | `screen` | `width`, `height`, `blank_lines` | | A frame has `height` visible lines, and then 4 or more blank ones |
 | a console | `name`, `x`, `y` | | Screens can't overlap. Shapes pass behind any gap between them |
 | | `clock_error_ppm` | | How many parts per million its crystal is fast, or slow if negative, up to 10% |
@@ -57,6 +58,24 @@ Numbers are whole. Positions are in pixels from the wall's top left, and sizes g
 | | `color`, `x`, `y`, `width`, `height` | | The box is where it is in scene 0. One that wraps can start far off the wall, to come in later, which makes the lap longer for all (see NOTES.md) |
 | | `speed_x`, `speed_y` | 0 | Pixels a second, while the wall isn't waiting |
 | | `edge` | `wrap` | Or `bounce` |
+
+### Mishaps
+To rehearse what goes wrong in a gallery, list some `mishaps`, in any order:
+```json
+"mishaps": [
+  {"console": "left", "kind": "power_cut", "from": "2h", "until": "2h20s"},
+  {"console": "right", "kind": "warm_up", "from": "0s", "until": "30m", "clock_error_ppm": -190}
+]
+```
+Times are written as for `--for`, and may lie past the run's end. A mishap covers the frames whose
+pulses come at or after `from` and before `until`, and has to cover at least one. Two mishaps of one
+console may share a frame only if just one is a `warm_up`. A refusal names `mishaps[N]`, from 0.
+
+| Kind | |
+|-|-|
+| `power_cut` | The console runs up to the first covered pulse. Then it's blanked, scans and draws nothing, and never holds the wall. At the last covered pulse it's switched on, with its head start and a loop that has learned nothing. It draws the scene after that frame's, and is lit by the usual rules |
+| `lost_pulse` | Its loop takes each covered pulse to have come just when expected, and goes on stretching. It still draws and follows the ready signal, and stays lit until it really drifts out. The first pulse that it hears again resets only the phase, and then it learns as quickly as when it's switched on |
+| `warm_up` | The crystal goes evenly to this `clock_error_ppm`, and keeps it, with or without power. In the kth of n covered frames it has gone k/n of the way, in whole ppm, rounded toward where it began. A frame's error holds from its pulse to the next. The loop isn't told |
 
 ## How it works, and what the report says
 A console is *in step* if the pulse comes in its blank interval, 2 lines before its picture, give or
@@ -72,7 +91,12 @@ ahead, and is lit when the wall gets there. A screen that's out of step is blank
 Under **Clocks**, `learned` is the loop's own estimate of the crystal's error, `most/limit` is the
 largest stretch of one frame beside its limit, and `worst skew` is how many lines early or late a lit
 picture started. **Pictures** counts frames. An **outage** is when a lit screen goes blank. The
-report ends with what each console needs that has been out of step and can't lock.
+report ends with what each console needs that has been out of step and can't lock, by the largest
+error that its crystal had in the run.
+
+`error ppm` and `learned` are as of the last frame, and `learned` is `-` if a power cut covers it.
+Totals carry on across a cut. With any mishap listed, Pictures has a column for the frames that cuts
+cover, which count there alone. An outage keeps the cause that it began with.
 
 ## How it goes fast
 None of this changes a byte of the report or the GIF. test/shows/busy.json is a large show to time.
@@ -82,6 +106,9 @@ None of this changes a byte of the report or the GIF. test/shows/busy.json is a 
   *cruises* (src/cruise.stet), jumping from one change in a console's drawing time to the next. If
   a beam never settles, as when its limit is too small, the whole run goes pulse by pulse, and a
   day takes two or three seconds.
+- **The wall cruises between mishaps** (src/run.stet). It goes through each one pulse by pulse, and
+  on until the loops have settled again. A month of the dusk example with a hundred one-minute
+  mishaps takes under two seconds. But a long mishap is slow: a day of one takes about nine.
 - **Drawing times are forecast** on all cores, a second of scenes at a time (src/forecast.stet and
   src/traffic.stet). If a lap has over 8,191 pixels off the wall, and a shape on it goes at thousands
   of pixels a second, or at less with a slow pulse, they're added up scene by scene, and a day takes
@@ -94,17 +121,19 @@ None of this changes a byte of the report or the GIF. test/shows/busy.json is a 
 The rules are numbered as in NOTES.md. Lemmas are in src/proofs/.
 
 **The beams** (rules 1, 6 and 7)
-- Each beam has its own console's crystal and limit from the show, for the whole run.
+- Each beam has its own console's limit from the show for the whole run, and starts with its crystal.
+  That crystal never changes if no mishap names the console.
 - No frame is stretched past that limit, or cut short enough to lose a visible line. A jump of the
   beam skips and repeats nothing.
 - A console only counts as in step if its whole picture falls between one pulse and the next. Its
   skew is then at most 1⅓ true lines.
-- A beam that's in step, and whose limit covers its drift, stays in step for good. It's pulled in by
-  all that the limit has to spare, until it's within 0.53 of its own lines and less than one true line.
-  Once within a true line, it stays there too. That it gets into step at all is only tested.
+- A beam that's in step, and whose limit covers its drift, stays in step until it has a mishap.
+  It's pulled in by all that the limit has to spare, until it's within 0.53 of its own lines and less
+  than one true line. Once within a true line, it stays there too. After a mishap, that holds again
+  once its loop has settled. That it settles, and that a beam gets into step at all, is only tested.
 - A loop that's pulling a beam in never adds or drops lines against a learned drift that's 0.004 of a
   line or more over its limit.
-- A beam that has an orbit is where the formula says at every later pulse, in step and within its
+- A beam that has an orbit is where the formula says at every later pulse up to a mishap, in step and within its
   limit. The formula gives the lines that it has added and dropped, its largest stretch, and its
   worst skew in any part of one of its rounds of 1,000 frames, which is less than a line.
 - The `max_stretch` and `blank_lines` that are advised for a console are the least with which its
@@ -116,14 +145,28 @@ how long each drawing takes.
   picture. Pulse by pulse, the signal hears each console's own beam and the pixels that it has left.
 - The wall repeats a scene just when a lit screen needs more time and there's patience left.
   Otherwise it moves on by exactly one.
-- A lit screen that's in step is only blanked if it's still late when the patience runs out. A
-  blanked one that's in step is lit when the wall reaches a scene that it drew within the patience.
+- A lit screen that has power and is in step is only blanked if it's still late when the patience runs
+  out. A blanked one that has power and is in step is lit when the wall reaches a scene that it drew
+  within the patience.
 - The cruise starts from the scene and the screens as they were. Each step of it leaves them just as
   the signal would, pulse by pulse, and each jump just as those steps would (src/scenes.stet). The
   report's tally has the same screens down as lit.
 - The frames that the cruise allows for some pixels are those that drawing them line by line takes.
   That it's given each console's own speed and crystal, and the right work for each scene, is only
   tested. So is counting down a console's pixels, pulse by pulse.
+
+**Mishaps.** These go by each console's *schedule* of them (src/schedule.stet). That it has just the
+show's mishaps, in the right frames, is only tested.
+- In just the frames that a cut covers, the signal hears that the console has no power. It's then
+  blanked, doesn't hold the wall, and is set to draw the next scene.
+- A pulse that isn't heard leaves the period that the loop has learned as it was.
+- In every frame, a crystal has the schedule's error. The kth of a warm-up's n steps is k/n of the
+  way, or less than 1 ppm short. It never overshoots, and the last step gets there. That each frame
+  is given the right step is only tested.
+- The cruise never reaches a frame that a mishap covers. It hands back the same scene, with the same
+  screens lit and the same scenes being drawn. The beam that an orbit gives for a later pulse is where
+  the formula says, with its loop and its totals. That the right pulse is asked for, and how far each
+  drawing has got, are only tested.
 
 **The picture** (rules 5 and 9)
 - In scene 0, each shape's box is where the show puts it, or else both places are off the wall. That
@@ -139,22 +182,26 @@ how long each drawing takes.
 ## What's checked at run time
 - That a band's edges have been sorted. The sorting networks aren't proved, so this is checked on
   every band, and one that failed would be painted.
-- That a loop has really repeated itself within its limit, before its beam gets an orbit.
+- That a loop has really settled and repeated itself within its limit, before its beam gets an orbit.
 - Overflows, indexes and `require` lines that the compiler couldn't rule out.
 
 ## What's only tested
 - A whole run against a wall that scans every line (src/plain_wall.tests): the scenes, the lit
   screens, the report's numbers and the GIF's pixels. That's what checks how the proved parts are put
-  together, and the report's counts, outages, spread, `learned` and worst skew over a whole run.
+  together, and the report's counts, outages, spread, `learned` and worst skew over a whole run. It has
+  mishaps too, and checks where a console stops and starts, and the error that the advice goes by.
 - That a beam goes the quicker way, and gets into step from anywhere within rule 6's frames, whenever
   the limit is more than a frame's drift.
+- That after its last mishap it's in step within rule 10's frames, and that a mishap changes no
+  earlier frame and no other console's beam (rule 11). Which mishaps are refused.
 - That a screen which can keep up always comes back in the end.
 - The other fast parts against plain ones: the forecast against adding up each scene, a whole run
   against going pulse by pulse, and the compressor against one that looks up every pixel.
-  test/answers.sh pins two shows' reports and GIFs.
+  test/answers.sh pins the reports and GIFs of two shows that have no mishaps (rule 12).
 - That ordinary shows do get to cruise, and are traced. The proofs would allow the slow way every time.
 - That the number of cores makes no difference (rule 8). test/cores.sh compares 17 runs on 1, 2, 3,
   4, 7 and 16 cores.
-- That the time doesn't grow as the square of the screens (test/crowds.sh).
+- That the time doesn't grow as the square of the screens (test/crowds.sh), and that a month with
+  a hundred mishaps stays quick (test/mishaps.sh).
 - That a save which fails or is stopped leaves the old GIF as it was.
 - How much work a scene is, the shapes' outlines and motion, the palette, and the report's text.
