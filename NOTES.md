@@ -1,7 +1,13 @@
 # Notes
 
 ## Open questions
-None.
+- **Should a screen get all of its slack, even if that tears its picture?** `slack_lines` was asked for
+  early and late alike. But scenes change at the pulse, and a picture starts only 2 lines after it. A
+  screen that's 2 lines early has begun its picture by then, and one that's late by about
+  `blank_lines` - 2 hasn't finished by the next pulse. Lit, either would change scene part way down, or
+  show another scene than its neighbors. That breaks rule 2, so for now it's blanked there, whatever its
+  slack. More `blank_lines` give more room on the late side. The early side would need pictures that
+  start longer after the pulse, which would move every beam (rule 13).
 
 ## Rules that must always hold
 1. Every line of my picture is scanned in every frame. Only blank lines are added or dropped, and
@@ -20,13 +26,22 @@ None.
 10. After its last mishap, a screen whose limit is more than its drift is in step within
     (`height` + `blank_lines`) / `max_stretch` + 300 frames, and stays so.
 11. A mishap changes no earlier frame, and never moves another console's beam.
-12. A show with no mishaps has the report and the GIF that it had before there were any.
+12. A show with no mishaps and no slack has the report and the GIF that it had before there were any.
+13. `slack_lines` never changes how a beam moves.
+14. A blanked screen is only lit once it's within one line.
+15. A show that leaves `slack_lines` out, or sets it to 1, has no slack. Its report and its GIF are as
+    they were before there was any.
 
 These give way only for a console that has a mishap. With its power cut, it scans nothing (rule 1)
 and is blanked (rule 4). Any mishap may put it out of step (rule 6), and then rule 10 holds.
 
 ## Other rules
 - The consoles are switched on one pulse before frame 0, blanked, and drawing scene 0.
+- A screen that was lit in the frame before is in step within `slack_lines`, early or late, whatever
+  put it out. Any other is only in step within one line, both for being lit and for how its frames count.
+- So that rule 2 holds, the slack ends where the pulse would come outside the blank interval, or the
+  picture would run past the next pulse, by that frame's error. The screen is then blanked as out of
+  step. A picture that starts just at the pulse has already begun, and one that ends just at it is over.
 - The quicker way into step is counted in whole frames of the console's own, and a tie goes the
   shorter way. A way that gains nothing on the learned drift is never the quicker, even for a screen
   that can't lock.
@@ -34,10 +49,11 @@ and is blanked (rule 4). Any mishap may put it out of step (rule 6), and then ru
   frame's limit, unless its learned drift is 0.004 of a line or more over that limit. Any closer, and
   its loop can't tell whether the limit has something to spare.
 - In step is counted in a console's own lines, and the report's skews in true ones. So a screen that's
-  still being pulled in, or that can't lock, may be lit with a skew of up to 1.33.
+  still being pulled in, or that can't lock, may be lit with a skew of up to 1.33. With slack, a slow
+  crystal's may likewise be more than `slack_lines`.
 - The pulse is exact, and only a `warm_up` changes a crystal's error.
 - A console that doesn't hear the pulse still chooses between the shorter and the quicker way by
-  whether it's really in step.
+  whether it's really within one line.
 - Two cuts that follow each other are still two: the console is switched on at the last pulse of the
   first, and runs up to the next. Two `lost_pulse`s that follow each other are as one.
 - A skew is in true lines by its own frame's error, which is the one that the picture is scanned with.
@@ -46,8 +62,10 @@ and is blanked (rule 4). Any mishap may put it out of step (rule 6), and then ru
   stall the wall again and again. Any other slows the whole wall to its own pace.
 - A screen that has drawn ahead stays blanked until the wall gets there, however long that takes. The
   wall never skips a scene.
-- A blanked frame counts as "power cut" if a cut covers it, or else as "out of step" if the beam was,
-  and otherwise as "late".
+- A blanked frame counts as "power cut" if a cut covers it, or else as "out of step" if the screen was,
+  and otherwise as "late". So if the patience runs out on a screen that's using its slack, the outage and
+  its first frame are late, and the next frames are out of step until it's within one line.
+- A console that can't lock gets no advice so long as its slack has kept it in step.
 - The largest error that the advice goes by may be the one that the crystal started with, even if a
   `warm_up` covers frame 0. Errors that it would only reach after the run's last frame don't count.
 - A show is refused if it has an unknown field or no console, two consoles have one name, a
