@@ -744,3 +744,22 @@ test "a month with a few mishaps" with scenarios {
 
   expect_report(row_of(consoles, with_ball), mishaps, "720h", printed)
 }
+
+fn with_slack(show: Str, slack: Str) -> Text {
+  show.replace(`"shapes"`, "\"slack_lines\": {slack}, \"shapes\"")
+}
+
+test "slack_lines is a whole number from 1 to 32,767" with scenarios {
+  with_tool(() => {
+    for slack in ["1", "32767"] {
+      write_file("show.json", with_slack(pair, slack))
+      expect run_command("show.json --for 1s").exit_code == 0
+    }
+
+    for slack in ["0", "-1", "32768", "99999999999999999999", "1.5", `"8"`, "null", "true", "[8]"] {
+      write_file("show.json", with_slack(pair, slack))
+      result = run_command("show.json --for 1s")
+      expect result.exit_code == 1 and result.stdout == "" and result.stderr.contains("slack_lines")
+    }
+  })
+}

@@ -2,7 +2,7 @@ const pair: Str = embed "../test/shows/pair.json"
 
 test "a show is read, with defaults for what it leaves out" {
   show = parse(pair)
-  expect show.pulse_hz == 50 and show.patience == 3
+  expect show.pulse_hz == 50 and show.patience == 3 and show.slack_lines == 1
   expect show.consoles[1]
     == Unit { name: "right", x: 4, y: 0, clock_error_ppm: -2000, pixels_per_line: 5 }
   expect show.consoles[1].max_stretch == 2 and show.shapes[0].edge == :wrap
