@@ -275,24 +275,46 @@ pub fn measured(time: Int) -> Int { time - time % cycle }
 
 fn Beam.measured_position(self) -> Int { measured(@position) }
 
-// Whether the console, at a pulse, may show the picture that it's about to scan.
-pub fn Beam.is_in_step(self) -> Bool {
-  // Scenes change at pulses, so the whole picture has to come between this pulse and the next.
-  claim if result {
-    @position >= @picture_end()
-      and @frame_end() - @position + @picture_end() <= @raster.pulse_period(@error)
-  }
+// Scenes change at pulses, so a lit picture has to come whole between this pulse and the next.
+pub spec fn Beam.is_between_pulses(self) -> Bool {
+  @position >= @picture_end()
+    and @frame_end() - @position + @picture_end() <= @raster.pulse_period(@error)
+}
 
+// Whether the beam, at a pulse, is in step with no slack. That's all that its loop goes by.
+pub fn Beam.is_in_step(self) -> Bool {
+  claim if result { @is_between_pulses() }
   claim if @position >= @picture_end() and is_centered(@wait()) { result }
 
-  wait = @frame_end() - @measured_position()
-  @position >= @picture_end() and (wait - lead_lines * line).abs() <= tolerance_lines * line
+  @position >= @picture_end() and @time_out() <= tolerance_lines * line
+}
+
+// Whether a console with this slack, at a pulse, may show the picture that it's about to scan.
+pub fn Beam.is_within(self, slack: Slack) -> Bool {
+  // No slack lets a scene change part way down a picture, and none is stricter than having none.
+  claim if result { @is_between_pulses() }
+  claim if @is_in_step() { result }
+  claim if slack == 1 { result == @is_in_step() }
+
+  // Otherwise it has all of its slack and no more, as nearly as its counter can tell.
+  spec out = (@wait() - lead_lines * line).abs()
+  claim if result { out < slack * line + cycle }
+  claim if @is_between_pulses() and out <= slack * line - cycle { result }
+
+  @position >= @picture_end()
+    and @time_out() <= slack * line
+    and @wait() + @picture_end() <= @raster.pulse_period(@error)
+}
+
+// For a beam that's in its blank interval at a pulse, how early or late its counter says it is.
+fn Beam.time_out(self) -> Int {
+  (@frame_end() - @measured_position() - lead_lines * line).abs()
 }
 
 // The time until this frame ends.
 pub fn Beam.wait(self) -> Int { @frame_end() - @position }
 
-// For a beam that's in step at a pulse, how late its picture starts, in millionths of a true line.
+// For a beam that may be lit at a pulse, how late its picture starts, in millionths of a true line.
 pub fn Beam.skew(self) -> Int {
   claim result == @wait() * line / (line + @error) - lead_lines * line
 

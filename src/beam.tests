@@ -252,3 +252,27 @@ test "so it is from every line, when its limit has as little to spare as it can"
     }
   }
 }
+
+// For how many frames a beam that may not stretch stays within the slack.
+fn frames_within(error: Ppm, slack: Slack) -> Int {
+  var beam = Beam.new(small, error, 0, 0), frames = 0
+  loop {
+    _ = beam.run_to_pulse()
+    if not beam.is_within(slack) { return frames }
+    frames += 1
+  }
+}
+
+// These crystals gain or lose a tenth of a line in each frame.
+test "a beam is within its slack up to just that many lines out" {
+  expect frames_within(each(-2000, 2000), 1) == 10
+  expect frames_within(-2000, 2) == 20 and frames_within(-2000, 7) == 70
+}
+
+test "no slack lets a picture begin before its pulse, or end after the next" {
+  // At 2 lines early, the picture has begun when the pulse comes.
+  expect frames_within(2000, each(2, 3, 32_767)) == 19
+
+  // At 7.9 lines late, it ends just as the next pulse comes.
+  expect frames_within(-2000, each(8, 9, 32_767)) == 79
+}
