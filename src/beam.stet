@@ -21,8 +21,6 @@ pub type Limit = Int where 0 <= it <= max_lines
 pub type Slack = Int where tolerance_lines <= it <= max_lines
 pub type Ppm = Int where -100_000 <= it <= 100_000
 
-pub const no_slack: Slack = tolerance_lines
-
 // A frame that isn't stretched. With an exact crystal, it lasts from one pulse to the next.
 pub data Raster { visible_lines: VisibleLines, blank_lines: BlankLines }
 

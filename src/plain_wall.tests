@@ -48,7 +48,10 @@ pub data Toy {
   blank_lines: Int,
   was_in_step: Bool = false,
   is_on: Bool = true,
-  is_cut: Bool = false,  // In this frame.
+
+  // In this frame.
+  is_cut: Bool = false,
+  is_in_step: Bool = false,
 
   is_lit: Bool = false,
   drawing: Int = 0,
@@ -90,7 +93,7 @@ fn Toy.end_line(edit self, screen: Screen) {
 }
 
 fn Toy.scan_to_pulse(edit self, screen: Screen, is_heard: Bool) {
-  @was_in_step = @is_in_step(screen)
+  @was_in_step = @is_within(screen, 1)
   if @pixels_left > 0 { @frames_spent += 1 }
   @into_line += (screen.height + screen.blank_lines) * (line + @error)
   while @into_line >= line {
@@ -103,9 +106,15 @@ fn Toy.scan_to_pulse(edit self, screen: Screen, is_heard: Bool) {
 
 fn Toy.lines_to_picture(self, screen: Screen) -> Int { screen.height + @blank_lines - @line_number }
 
-fn Toy.is_in_step(self, screen: Screen) -> Bool {
+fn Toy.is_within(self, screen: Screen, lines: Int) -> Bool {
   thousandths = 1000 * @lines_to_picture(screen) - @into_line / 1000
-  @line_number >= screen.height and 1000 <= thousandths <= 3000
+  @line_number >= screen.height and 2000 - 1000 * lines <= thousandths <= 2000 + 1000 * lines
+}
+
+// Whether the last line of its next picture ends by the next pulse.
+fn Toy.will_finish(self, screen: Screen) -> Bool {
+  lines_to_pulse = (@into_line + (screen.height + screen.blank_lines) * (line + @error)) / line
+  @lines_to_picture(screen) + screen.height <= lines_to_pulse
 }
 
 fn Toy.skew(self, screen: Screen) -> Int {
@@ -186,10 +195,14 @@ pub fn PlainWall.next_frame(edit self) {
 
     toy.is_cut = mishap_at(@show, toy.unit, :power_cut, @frame) is not none
     if toy.is_cut { toy.is_on = false }
+    toy.is_in_step = if toy.is_lit {
+      toy.is_within(screen, @show.slack_lines) and toy.will_finish(screen)
+    } else {
+      toy.is_within(screen, 1)
+    }
   }
 
-  holds =
-    @toys.map(toy => toy.is_lit and toy.is_on and toy.is_in_step(screen) and toy.pixels_left > 0)
+  holds = @toys.map(toy => toy.is_lit and toy.is_on and toy.is_in_step and toy.pixels_left > 0)
   if holds.has(true) and @waited < @show.patience {
     @waited += 1
     for i, edit toy in @toys { toy.held_wall += Int(holds[i]) }
@@ -218,11 +231,11 @@ fn PlainWall.choose_picture(edit self, console: Int) {
     return
   }
 
-  if not toy.is_in_step(@show.screen) { toy.is_lit = false }
+  if not toy.is_in_step { toy.is_lit = false }
   if toy.drawing != @scene { return }
 
   has_drawn = toy.pixels_left <= 0
-  toy.is_lit = toy.is_in_step(@show.screen) and has_drawn and toy.frames_spent <= @show.patience + 1
+  toy.is_lit = toy.is_in_step and has_drawn and toy.frames_spent <= @show.patience + 1
   if toy.is_lit { toy.lead = 1 }
   if not has_drawn { toy.lead = min(2 * toy.lead, @show.patience + 1) }
   (toy.drawing, toy.frames_spent) = (@scene + toy.lead, 0)
@@ -242,7 +255,7 @@ fn PlainWall.count_frame(edit self, console: Int, was_lit: Bool) {
     if was_lit {
       @outages.push(Outage { console, cause: :power_cut, from: @frame })
     }
-  } else if toy.is_in_step(@show.screen) {
+  } else if toy.is_in_step {
     toy.blanked_late += 1
     if was_lit {
       @outages.push(Outage { console, cause: :late, from: @frame })

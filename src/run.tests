@@ -2,7 +2,7 @@ import ./color { black }
 import ./mishap { Mishap }
 import ./plain_wall { PlainWall }
 import ./show { Screen, Unit }
-import ./shows { any_show, with_any_mishaps }
+import ./shows { any_show, with_any_mishaps, with_any_slack }
 import ./stage { Shape }
 import ./times { Cue }
 import ./work { Workload }
@@ -201,4 +201,25 @@ test "a drawing that only just fitted is late if the crystal slows part way thro
 test "a long drawing keeps what it gained before the crystal slowed" {
   // It has 512 frames from frame 510, which wouldn't be enough if they were all at the later speed.
   expect check_every_line(slowing_show(614, 600, each(720..724)), 4000, 1)
+}
+
+test "with slack, it matches the wall that scans every line" (seed: u16, interval: Interval) {
+  plan = with_any_mishaps(any_show(seed), seed, 12, 400)
+  _ = check_every_line(with_any_slack(plan, seed), 700, interval)
+}
+
+test "so it does in many shows, which cruise as they do with none" {
+  set_time_limit(120s)
+  var cruised = 0, used_slack = 0
+  for seed in 600..720 {
+    plan = with_any_mishaps(any_show(seed), seed, seed % 7, 3000)
+    slack = with_any_slack(plan, seed)
+    did_cruise = check_every_line(slack, 6000, 1 + 41 * (seed % 4))
+    expect did_cruise == check(plan, 6000, 1 + 41 * (seed % 4))
+    cruised += Int(did_cruise)
+    totals = Run.new(slack, 6000, 0).finish().timing.totals
+    used_slack += Int(totals.any(each => each.worst_skew > 1_400_000))
+  }
+
+  expect cruised > 25 and used_slack > 25
 }

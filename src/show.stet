@@ -1,7 +1,7 @@
 // The show file, which describes the consoles and the shapes in JSON.
 import json { Json }
 import ./area { Area, Extent, max_extent }
-import ./beam { Beam, BlankLines, Limit, Ppm, Raster, Slack, no_slack }
+import ./beam { Beam, BlankLines, Limit, Ppm, Raster, Slack }
 import ./color { Color, black }
 import ./mishap { Mishap, first_clash }
 import ./ready { Patience }
@@ -31,7 +31,7 @@ pub data Show is Json {
   shapes: List<Shape>,
   pulse_hz: PulseRate = 50,
   patience: Patience = 3,
-  slack_lines: Slack = no_slack,
+  slack_lines: Slack = 1,
   background: Color = Color { red: 0x10, green: 0x18, blue: 0x40 },
   mishaps: List<Mishap> = [],
 }

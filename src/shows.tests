@@ -94,3 +94,8 @@ pub fn with_any_mishaps(show: Show, seed: Int, count: Int, frames: Int) -> Show 
 
   Show { ..show, mishaps }
 }
+
+// The largest of these is more than any of the shows' frames has room for.
+pub fn with_any_slack(show: Show, seed: Int) -> Show {
+  Show { ..show, slack_lines: [2, 3, 5, 10, 32_767][seed % 5] }
+}

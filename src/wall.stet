@@ -3,8 +3,8 @@
 // The consoles only affect each other at a pulse, where they sample the ready signal. So each can
 // jump through its own line events up to the next pulse, and there's no need for a queue of events.
 import ./area { Area }
-import ./beam { Beam }
-import ./ready { Signal, Status, no_power }
+import ./beam { Beam, Slack }
+import ./ready { Member, Signal, Status, no_power }
 import ./schedule { Schedule, never_covered, stays_calm }
 import ./show { DrawingSpeed, Show }
 
@@ -20,10 +20,14 @@ pub type Machine {
   started: Int = 0,  // The pulse at which it began that scene.
 }
 
-spec fn Machine.status(self, frame: Int) -> Status {
-  if @schedule.cut_at(frame) is not none { return no_power }
-  Status { is_in_step: @beam.is_in_step(), has_drawn: @pixels_left == 0 }
+// At a pulse, with its part in the signal as it was in the frame before. Only a lit one has slack.
+inline fn Machine.status(self, has_power: Bool, member: Member, slack: Slack) -> Status {
+  if not has_power { return no_power }
+  is_in_step = @beam.is_in_step() or (member.is_lit() and @beam.is_within(slack))
+  Status { is_in_step, has_drawn: @pixels_left == 0 }
 }
+
+spec fn Machine.has_power(self, frame: Int) -> Bool { @schedule.cut_at(frame) is none }
 
 // Whether it's as its schedule says, once this many frames have started.
 spec fn Machine.is_on_schedule(self, frames: Int) -> Bool {
@@ -33,10 +37,10 @@ spec fn Machine.is_on_schedule(self, frames: Int) -> Bool {
     and (@beam.is_tracking() or not @schedule.is_empty())
 }
 
-// Runs until this frame's pulse.
-fn Machine.run_to_pulse(edit self, frame: Size) -> Status {
+// Runs until this frame's pulse, and returns whether it has power in that frame.
+fn Machine.run_to_pulse(edit self, frame: Size) -> Bool {
   proved require @is_on_schedule(frame)
-  claim result == @status(frame) and @is_on_schedule(frame + 1)
+  claim result == @has_power(frame) and @is_on_schedule(frame + 1)
   claim @beam.raster == old @beam.raster and @beam.limit == old @beam.limit
   claim if frame < old @next_mishap { @next_mishap == old @next_mishap }
   claim self == Machine {
@@ -47,19 +51,19 @@ fn Machine.run_to_pulse(edit self, frame: Size) -> Status {
     pixels_left: @pixels_left,
   }
 
-  claim @drawing == old @drawing or not result.has_power
+  claim @drawing == old @drawing or not result
 
   if frame >= @next_mishap { return @run_in_mishap(frame) }
 
   proof stays_calm(@schedule, frame, frame + 1)
   @scan_and_draw(is_heard: true)
+  true
 }
 
-fn Machine.run_in_mishap(edit self, frame: Int) -> Status {
+fn Machine.run_in_mishap(edit self, frame: Int) -> Bool {
   cut = @schedule.cut_at(frame)
-  var status = no_power
   if cut is none {
-    status = @scan_and_draw(is_heard: not @schedule.loses_pulse(frame))
+    @scan_and_draw(is_heard: not @schedule.loses_pulse(frame))
   } else if cut?.first == frame {
     _ = @beam.run_to_pulse()
   }
@@ -71,7 +75,7 @@ fn Machine.run_in_mishap(edit self, frame: Int) -> Status {
   }
 
   @next_mishap = @schedule.next_mishap(frame + 1)
-  status
+  cut is none
 }
 
 // Whether it has gone on to this frame's pulse, when it was told to draw this scene.
@@ -82,19 +86,19 @@ spec fn Machine.has_run(self, was: Machine, frame: Int, scene: Int) -> Bool {
     and @pixels_per_line == was.pixels_per_line
     and @started <= frame
     and (frame >= was.next_mishap or @next_mishap == was.next_mishap)
-    and (@drawing == scene or not @status(frame).has_power)
+    and (@drawing == scene or not @has_power(frame))
 }
 
 // A console draws its share of pixels in each line, visible or blank.
-inline fn Machine.scan_and_draw(edit self, is_heard: Bool) -> Status {
+inline fn Machine.scan_and_draw(edit self, is_heard: Bool) {
   lines = @beam.run_to_pulse(is_heard)
   @pixels_left = max(@pixels_left - lines * @pixels_per_line, 0)
-  Status { is_in_step: @beam.is_in_step(), has_drawn: @pixels_left == 0 }
 }
 
 pub type Wall {
   pub readonly machines: List<Machine>,
   pub readonly signal: Signal,
+  slack: Slack,
   pub readonly pulses: Size = 0,
   pub readonly statuses: List<Status> = [],  // As of the latest pulse.
 }
@@ -102,14 +106,15 @@ pub type Wall {
   claim every machine in @machines { machine.started <= @pulses }
   claim every machine in @machines { machine.is_on_schedule(@pulses) }
 
-  // A screen is only lit while its own beam is in step.
+  // A screen is only lit while its own beam is within the slack.
   claim every i, member in @signal.members {
-    if member.is_lit() { @machines[i].beam.is_in_step() }
+    if member.is_lit() { @machines[i].beam.is_within(@slack) }
   }
 
-// Whether the wall has the show's patience, and each console has its own numbers from the show.
+// Whether the wall has the show's patience and slack, and each console has its own numbers.
 pub spec fn Wall.is_built_for(self, show: Show) -> Bool {
   @signal.patience == show.patience
+    and @slack == show.slack_lines
     and @machines.size == show.consoles.size
     and every i, unit in show.consoles {
       show.has_beam(unit, @machines[i].beam)
@@ -144,6 +149,7 @@ pub fn Wall.new(show: Show) -> Wall {
       }
     }),
     signal: Signal.new(show.consoles.size, show.patience),
+    slack: show.slack_lines,
   }
 }
 
@@ -166,7 +172,11 @@ pub fn Wall.next_frame(edit self, pixels_for: fn(Int, Area, Int) -> Int) {
   }
 
   // The signal hears each console's own state, about the scene that it was told to draw.
-  claim @statuses == @machines.map(machine => machine.status(old @pulses))
+  claim every i, machine in @machines {
+    @statuses[i] == machine.status(machine.has_power(old @pulses), (old @signal).members[i], @slack)
+  }
+
+  claim @statuses.size == @machines.size
   claim every i, machine in @machines {
     if @statuses[i].has_power { machine.drawing == (old @signal).members[i].drawing }
   }
@@ -196,7 +206,7 @@ pub fn Wall.next_frame(edit self, pixels_for: fn(Int, Area, Int) -> Int) {
     invariant every j, each in @machines {
       if j < i {
         each.has_run((old @machines)[j], @pulses, @signal.members[j].drawing)
-          and @statuses[j] == each.status(@pulses)
+          and @statuses[j] == each.status(each.has_power(@pulses), @signal.members[j], @slack)
       } else {
         each == (old @machines)[j]
       }
@@ -208,7 +218,8 @@ pub fn Wall.next_frame(edit self, pixels_for: fn(Int, Area, Int) -> Int) {
       machine.pixels_left = pixels_for(i, machine.screen, scene)
     }
 
-    @statuses.push(machine.run_to_pulse(@pulses))
+    has_power = machine.run_to_pulse(@pulses)
+    @statuses.push(machine.status(has_power, @signal.members[i], @slack))
   }
 
   @signal.pulse(@statuses)

@@ -3,7 +3,7 @@ import ./beam { Ppm, Raster }
 import ./color { black }
 import ./mishap { Kind, Mishap }
 import ./show { Screen, Unit }
-import ./shows { any_show, with_any_mishaps }
+import ./shows { any_show, with_any_mishaps, with_any_slack }
 import ./stage { Shape }
 import ./times { Cue }
 import ./work { Workload }
@@ -177,4 +177,41 @@ test "so it is when the largest frame's crystal goes from one extreme to the oth
   // It swings back and forth in time with its own loop.
   swings = List.filled_by(21, i => during(:warm_up, 26 * i, 26 * i + 1, error * (1 - i % 2 * 2)))
   check_recovers(raster, unit, swings)
+}
+
+test "slack moves no beam, lights no screen that's over a line out, and tears no picture" (
+  seed: u16,
+) {
+  strict = with_any_mishaps(any_show(seed), seed, 8, 300)
+  var wall = Wall.new(with_any_slack(strict, seed)), strict_wall = Wall.new(strict)
+  var work = Workload.new(strict.stage())
+  for _ in 0..900 {
+    before = wall.signal.members
+    wall.next_frame((_, screen, scene) => work.pixels_for(screen, scene))
+    strict_wall.next_frame((_, screen, scene) => work.pixels_for(screen, scene))
+    for i, machine in wall.machines {
+      beam = machine.beam
+      expect beam == strict_wall.machines[i].beam
+      if not wall.signal.members[i].is_lit() { continue }
+      expect before[i].is_lit() or beam.is_in_step()
+
+      // In true lines from the pulse.
+      start = 2.0 + F64(beam.skew()) / 1e6
+      end = start + F64(strict.screen.height) / (1.0 + F64(beam.error) / 1e6)
+      expect beam.position >= strict.screen.height * 1_000_000
+      expect 0.0 <= start and end < F64(beam.raster.total_lines()) + 1e-9
+    }
+  }
+}
+
+test "whether a late picture ends in time goes by its own frame's error" {
+  // It's a line later in each frame, so frame 6's picture ends 19 lines after its pulse.
+  unit = Unit { ..quick, clock_error_ppm: -50_000, max_stretch: 0 }
+  show = Show { ..row_of([unit], [], 3), slack_lines: 99 }
+  expect frames(show, 9) == "0 1 2 3 4 5 6 - -"
+
+  // The next pulse comes after 19 of its lines, or after 18 or 20 if it changes in frame 6 or 7.
+  expect frames(Show { ..show, mishaps: [during(:warm_up, 6, 7, -100_000)] }, 9)
+    == "0 1 2 3 4 5 - - -"
+  expect frames(Show { ..show, mishaps: [during(:warm_up, 7, 8, 0)] }, 9) == "0 1 2 3 4 5 6 7 8"
 }
