@@ -4,7 +4,7 @@ import ./paint { Sprite }
 import ./plain_wall { PlainWall }
 import ./reel { Reel }
 import ./run { Run }
-import ./shows { any_show }
+import ./shows { any_show, with_any_mishaps, with_any_slack }
 import ./stage { Shape }
 
 const pair: Str = embed "../test/shows/pair.json"
@@ -113,12 +113,7 @@ fn plain_frame(wall: PlainWall) -> List<Color> {
 
 type Interval = Int where 1 <= it <= 200
 
-test "a film reads back as what a wall that scans every line shows" (
-  seed: u16,
-  first: u8,
-  interval: Interval,
-) {
-  plan = any_show(seed)
+fn check_film(plan: Show, first: Int, interval: Int) {
   film = Film.new(plan)
   var reel = Reel.new(Run.new(plan, 5000, 0), first, interval, 12), file = film.file_start()
   while reel.next_takes(4) is some(takes) {
@@ -134,4 +129,25 @@ test "a film reads back as what a wall that scans every line shows" (
     while wall.frame < first + i * interval { wall.next_frame() }
     expect frame.inks.map(ink => palette[ink]) == plain_frame(wall)
   }
+}
+
+test "a film reads back as what a wall that scans every line shows" (
+  seed: u16,
+  first: u8,
+  interval: Interval,
+) {
+  check_film(any_show(seed), first, interval)
+}
+
+test "so it does with slack" (seed: u16, first: u8, interval: Interval) {
+  plan = with_any_mishaps(any_show(seed), seed, 12, first + 12 * interval)
+  check_film(with_any_slack(plan, seed), first, interval)
+}
+
+test "a screen shows its picture within its slack, and is black past it" {
+  // The right screen is a line late in frame 49, and 3 in frame 149.
+  stiff = pair.replace(`"x": 4`, `"x": 4, "max_stretch": 0`)
+  is_black = rows(stiff.replace(`"shapes"`, `"slack_lines": 3, "shapes"`), 200)
+    .map(row => row.ends_with("____"))
+  expect is_black == List.filled_by(200, frame => frame >= 150)
 }
