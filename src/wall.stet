@@ -29,6 +29,12 @@ inline fn Machine.status(self, has_power: Bool, member: Member, slack: Slack) ->
 
 spec fn Machine.has_power(self, frame: Int) -> Bool { @schedule.cut_at(frame) is none }
 
+spec fn Machine.true_status(self, frame: Int, was_lit: Bool, slack: Slack) -> Status {
+  if not @has_power(frame) { return no_power }
+  is_in_step = if was_lit { @beam.is_within(slack) } else { @beam.is_in_step() }
+  Status { is_in_step, has_drawn: @pixels_left == 0 }
+}
+
 // Whether it's as its schedule says, once this many frames have started.
 spec fn Machine.is_on_schedule(self, frames: Int) -> Bool {
   @beam.error == @schedule.error_at(frames - 1)
@@ -111,6 +117,11 @@ pub type Wall {
     if member.is_lit() { @machines[i].beam.is_within(@slack) }
   }
 
+  // However much slack there is, no scene changes part way down a lit picture.
+  claim every i, member in @signal.members {
+    if member.is_lit() { @machines[i].beam.is_between_pulses() }
+  }
+
 // Whether the wall has the show's patience and slack, and each console has its own numbers.
 pub spec fn Wall.is_built_for(self, show: Show) -> Bool {
   @signal.patience == show.patience
@@ -167,18 +178,24 @@ pub fn Wall.next_frame(edit self, pixels_for: fn(Int, Area, Int) -> Int) {
 
   // A console whose power is cut is blanked. Any other is only blanked by the usual rules.
   claim every i, machine in @machines {
-    @statuses[i].has_power == (machine.schedule.cut_at(old @pulses) is none)
-      and (@statuses[i].has_power or not @signal.members[i].is_lit())
-  }
-
-  // The signal hears each console's own state, about the scene that it was told to draw.
-  claim every i, machine in @machines {
-    @statuses[i] == machine.status(machine.has_power(old @pulses), (old @signal).members[i], @slack)
+    @statuses[i] == machine.true_status(old @pulses, (old @signal).members[i].is_lit(), @slack)
   }
 
   claim @statuses.size == @machines.size
   claim every i, machine in @machines {
     if @statuses[i].has_power { machine.drawing == (old @signal).members[i].drawing }
+  }
+
+  // A blanked screen is only lit once it's within one line.
+  claim every i, member in @signal.members {
+    if member.is_lit() and not (old @signal).members[i].is_lit() { @machines[i].beam.is_in_step() }
+  }
+
+  // With a slack of 1, it makes no difference to being in step whether a screen was lit.
+  claim every i, machine in @machines {
+    if @slack == 1 and @statuses[i].has_power {
+      @statuses[i].is_in_step == machine.beam.is_in_step()
+    }
   }
 
   // A lit screen only changes to a picture of which its console has drawn every pixel.
@@ -206,7 +223,7 @@ pub fn Wall.next_frame(edit self, pixels_for: fn(Int, Area, Int) -> Int) {
     invariant every j, each in @machines {
       if j < i {
         each.has_run((old @machines)[j], @pulses, @signal.members[j].drawing)
-          and @statuses[j] == each.status(each.has_power(@pulses), @signal.members[j], @slack)
+          and @statuses[j] == each.true_status(@pulses, @signal.members[j].is_lit(), @slack)
       } else {
         each == (old @machines)[j]
       }
