@@ -35,6 +35,20 @@ spec fn Machine.true_status(self, frame: Int, was_lit: Bool, slack: Slack) -> St
   Status { is_in_step, has_drawn: @pixels_left == 0 }
 }
 
+// A beam at this frame's pulse, from how it was at the one before. Only claims use this.
+fn moved(take beam: Beam, schedule: Schedule, head_start: Int, frame: Int) -> Beam {
+  cut = schedule.cut_at(frame)
+  if cut is none {
+    _ = beam.run_to_pulse(not schedule.loses_pulse(frame))
+  } else if cut?.first == frame {
+    _ = beam.run_to_pulse()
+  }
+
+  if schedule.next_mishap(frame) == frame { beam.warm_to(schedule.error_at(frame)) }
+  if cut?.end == frame + 1 { beam.restart(head_start) }
+  beam
+}
+
 // Whether it's as its schedule says, once this many frames have started.
 spec fn Machine.is_on_schedule(self, frames: Int) -> Bool {
   @beam.error == @schedule.error_at(frames - 1)
@@ -58,6 +72,7 @@ fn Machine.run_to_pulse(edit self, frame: Size) -> Bool {
   }
 
   claim @drawing == old @drawing or not result
+  claim @beam == moved(old @beam, @schedule, @head_start, frame)
 
   if frame >= @next_mishap { return @run_in_mishap(frame) }
 
@@ -87,6 +102,7 @@ fn Machine.run_in_mishap(edit self, frame: Int) -> Bool {
 // Whether it has gone on to this frame's pulse, when it was told to draw this scene.
 spec fn Machine.has_run(self, was: Machine, frame: Int, scene: Int) -> Bool {
   @is_on_schedule(frame + 1)
+    and @beam == moved(was.beam, was.schedule, was.head_start, frame)
     and (@screen, @schedule, @head_start) == (was.screen, was.schedule, was.head_start)
     and (@beam.raster, @beam.limit) == (was.beam.raster, was.beam.limit)
     and @pixels_per_line == was.pixels_per_line
@@ -174,6 +190,11 @@ pub fn Wall.next_frame(edit self, pixels_for: fn(Int, Area, Int) -> Int) {
   claim @pulses == old @pulses + 1
   claim every frame: Int {
     if (old self).is_calm_until(frame) and @pulses <= frame { @is_calm_until(frame) }
+  }
+
+  // A beam goes by its own console's mishaps alone, and never by the slack or by what's lit.
+  claim every i, was in old @machines {
+    @machines[i].beam == moved(was.beam, was.schedule, was.head_start, old @pulses)
   }
 
   // A console whose power is cut is blanked. Any other is only blanked by the usual rules.
