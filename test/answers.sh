@@ -17,6 +17,13 @@ expect_sum film.gif '2372861971 4736892'
 "$PROGRAM" "$show" --for 24h > report
 expect_sum report '660619280 2091'
 
+# A slack of 1 is the same as none.
+show=no_slack.json
+sed 's/"patience"/"slack_lines": 1, "patience"/' "$here/../examples/dusk.json" > "$show"
+"$PROGRAM" "$show" --for 1h --from 59m --frames 600 --out film.gif > report
+expect_sum report '870796049 2084'
+expect_sum film.gif '2372861971 4736892'
+
 show=$here/shows/busy.json
 "$PROGRAM" "$show" --for 1h --from 59m --frames 600 --out film.gif > report
 expect_sum report '563519383 2549'

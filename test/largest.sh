@@ -36,3 +36,10 @@ expect_line '^Outages +0$'
 expect_line '^Wall +2 screens, 65534 by 65534 '
 expect_line '^Outages +0$'
 expect_line '^The GIF has 1 frame'
+
+# With the most slack and no stretch, the slow screen falls a tenth of a frame behind at each pulse.
+# It's lit until it's three tenths behind, which are 21,845 true lines. At four its picture wouldn't fit.
+sed 's/"patience"/"slack_lines": 32767, "patience"/; s/65536, "max_stretch": 32766/4294967296, "max_stretch": 0/' \
+  "$here/shows/largest.json" > slack.json
+"$PROGRAM" slack.json --for 1m > out
+expect_line '^slow +-100000 .* 0/0 +21844\.89$'

@@ -35,6 +35,10 @@ expect_quick() {
 make_show 100 25000 60 > month.json
 expect_quick '^A2 .* 9,000$' month.json --for 720h
 
+# It cruises with slack too.
+sed 's/"patience"/"slack_lines": 32767, "patience"/' month.json > slack.json
+expect_quick '^A2 .* 9,000$' slack.json --for 720h
+
 # The number of cores makes no difference to the report or the GIF.
 for cores in 1 3 4; do
   STET_CORES=$cores "$PROGRAM" month.json --for 72h --outages 1000 --every 125001 --out "film.$cores" > "report.$cores"
