@@ -46,6 +46,7 @@ Numbers are whole. Positions are in pixels from the wall's top left, and sizes g
 |-|-|-|-|
 | the show | `pulse_hz` | 50 | Pulses, and so frames, in a second |
 | | `patience` | 3 | How many frames in a row the wall waits for a late screen |
+| | `slack_lines` | 1 | How many lines early or late a lit screen may be before it's blanked, from 1 to 32,767. See [Slack](#slack) |
 | | `background` | `#101840` | |
 | | `mishaps` | none | What goes wrong, as below |
 | `screen` | `width`, `height`, `blank_lines` | | A frame has `height` visible lines, and then 4 or more blank ones |
@@ -77,12 +78,24 @@ console may share a frame only if just one is a `warm_up`. A refusal names `mish
 | `lost_pulse` | Its loop takes each covered pulse to have come just when expected, and goes on stretching. It still draws and follows the ready signal, and stays lit until it really drifts out. The first pulse that it hears again resets only the phase, and then it learns as quickly as when it's switched on |
 | `warm_up` | The crystal goes evenly to this `clock_error_ppm`, and keeps it, with or without power. In the kth of n covered frames it has gone k/n of the way, in whole ppm, rounded toward where it began. A frame's error holds from its pulse to the next. The loop isn't told |
 
+### Slack
+A screen that creeps past one line out blinks off and on. With `"slack_lines": 8`, one that's lit stays
+lit until it's more than 8 of its own lines out. Until then it's like any lit screen: it can hold the
+wall, and its skew counts in the report. Once it's blanked, for any cause, it has no slack until it's
+lit again, which takes being within one line. Slack never changes how a beam moves.
+
+**A screen can't always use all of its slack.** Scenes change at the pulse, so a lit picture has to lie
+whole between two pulses. Whatever its slack, a screen is blanked as out of step once it's 2 lines
+early, or late by about `blank_lines` - 2. NOTES.md has an open question about that.
+
 ## How it works, and what the report says
 A console is *in step* if the pulse comes in its blank interval, 2 lines before its picture, give or
-take one. As each blank interval begins, its phase-locked loop (src/pll.stet) chooses how many lines
-to add or drop. The simulation jumps from there to the pulse and to the frame's end (src/beam.stet).
-A console that was in step at the latest pulse corrects the shorter way. Any other goes the quicker
-way, at its full limit and by the drift that its loop has learned, even if that's the long way round.
+take one, or its slack if it was lit in the frame before. As each blank interval begins, its
+phase-locked loop (src/pll.stet) chooses how many lines to add or drop. The simulation jumps from there
+to the pulse and to the frame's end (src/beam.stet).
+A console that was within one line at the latest pulse corrects the shorter way. Any other, whatever
+its slack, goes the quicker way, at its full limit and by the drift that its loop has learned, even if
+that's the long way round.
 
 At each pulse the wall moves to the next scene, unless a lit screen is still drawing it
 (src/ready.stet). When the patience runs out, that screen is blanked. It then draws a scene further
@@ -125,9 +138,9 @@ The rules are numbered as in NOTES.md. Lemmas are in src/proofs/.
   That crystal never changes if no mishap names the console.
 - No frame is stretched past that limit, or cut short enough to lose a visible line. A jump of the
   beam skips and repeats nothing.
-- A console only counts as in step if its whole picture falls between one pulse and the next. Its
-  skew is then at most 1⅓ true lines.
-- A beam that's in step, and whose limit covers its drift, stays in step until it has a mishap.
+- A console only counts as in step if its whole picture falls between one pulse and the next. With
+  no slack, its skew is then at most 1⅓ true lines.
+- A beam that's within one line, and whose limit covers its drift, stays so until it has a mishap.
   It's pulled in by all that the limit has to spare, until it's within 0.53 of its own lines and less
   than one true line. Once within a true line, it stays there too. After a mishap, that holds again
   once its loop has settled. That it settles, and that a beam gets into step at all, is only tested.
@@ -168,6 +181,16 @@ show's mishaps, in the right frames, is only tested.
   the formula says, with its loop and its totals. That the right pulse is asked for, and how far each
   drawing has got, are only tested.
 
+**Slack** (rules 2, 13 and 14). These are for a wall that goes pulse by pulse. It only cruises while
+every beam is within one line.
+- The wall has the show's slack. A screen that has power and was lit in the frame before is in step
+  just when it's within that slack and its picture lies between two pulses. That's to within the
+  thousandth of a line that a console can measure.
+- Any other has no slack, and is only lit within one line. With a slack of 1, a lit one has none either.
+- Whatever the slack, every lit picture lies whole between its pulse and the next.
+- Where a beam goes next follows from the beam, its head start and its mishaps alone, and so never
+  from the slack.
+
 **The picture** (rules 5 and 9)
 - In scene 0, each shape's box is where the show puts it, or else both places are off the wall. That
   the GIF and the report's work are given those boxes is only tested.
@@ -189,16 +212,19 @@ show's mishaps, in the right frames, is only tested.
 - A whole run against a wall that scans every line (src/plain_wall.tests): the scenes, the lit
   screens, the report's numbers and the GIF's pixels. That's what checks how the proved parts are put
   together, and the report's counts, outages, spread, `learned` and worst skew over a whole run. It has
-  mishaps too, and checks where a console stops and starts, and the error that the advice goes by.
+  mishaps and slack too, and checks where a console stops and starts, and the error that the advice
+  goes by.
 - That a beam goes the quicker way, and gets into step from anywhere within rule 6's frames, whenever
   the limit is more than a frame's drift.
 - That after its last mishap it's in step within rule 10's frames, and that a mishap changes no
-  earlier frame and no other console's beam (rule 11). Which mishaps are refused.
+  earlier frame and no other console's beam (rule 11). Which mishaps and slacks are refused.
 - That a screen which can keep up always comes back in the end.
 - The other fast parts against plain ones: the forecast against adding up each scene, a whole run
   against going pulse by pulse, and the compressor against one that looks up every pixel.
-  test/answers.sh pins the reports and GIFs of two shows that have no mishaps (rule 12).
-- That ordinary shows do get to cruise, and are traced. The proofs would allow the slow way every time.
+  test/answers.sh pins the reports and GIFs of two shows that have no mishaps (rule 12), and of
+  one with a slack of 1 (rule 15).
+- That ordinary shows do get to cruise, with slack or without, and are traced. The proofs would allow
+  the slow way every time.
 - That the number of cores makes no difference (rule 8). test/cores.sh compares 17 runs on 1, 2, 3,
   4, 7 and 16 cores.
 - That the time doesn't grow as the square of the screens (test/crowds.sh), and that a month with
