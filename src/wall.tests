@@ -179,9 +179,7 @@ test "so it is when the largest frame's crystal goes from one extreme to the oth
   check_recovers(raster, unit, swings)
 }
 
-test "slack moves no beam, lights no screen that's over a line out, and tears no picture" (
-  seed: u16,
-) {
+test "slack moves no beam, is no help to a blanked screen, and tears no picture" (seed: u16) {
   strict = with_any_mishaps(any_show(seed), seed, 8, 300)
   var wall = Wall.new(with_any_slack(strict, seed)), strict_wall = Wall.new(strict)
   var work = Workload.new(strict.stage())
