@@ -131,7 +131,7 @@ None of this changes a byte of the report or the GIF. test/shows/busy.json is a 
   many shapes to trace, and walls of over 256 screens, are *painted* line by line.
 
 ## What's proved
-The rules are numbered as in NOTES.md. Lemmas are in src/proofs/.
+The rules are numbered as in NOTES.md, and just these parts of them are proved. Lemmas are in src/proofs/.
 
 **The beams** (rules 1, 6 and 7)
 - Each beam has its own console's limit from the show for the whole run, and starts with its crystal.
@@ -141,16 +141,17 @@ The rules are numbered as in NOTES.md. Lemmas are in src/proofs/.
 - A console only counts as in step if its whole picture falls between one pulse and the next. With
   no slack, its skew is then at most 1⅓ true lines.
 - A beam that's within one line, and whose limit covers its drift, stays so until it has a mishap.
-  It's pulled in by all that the limit has to spare, until it's within 0.53 of its own lines and less
+  It closes in by all that the limit has to spare, until it's within 0.53 of its own lines and less
   than one true line. Once within a true line, it stays there too. After a mishap, that holds again
-  once its loop has settled. That it settles, and that a beam gets into step at all, is only tested.
-- A loop that's pulling a beam in never adds or drops lines against a learned drift that's 0.004 of a
-  line or more over its limit.
-- A beam that has an orbit is where the formula says at every later pulse up to a mishap, in step and within its
-  limit. The formula gives the lines that it has added and dropped, its largest stretch, and its
-  worst skew in any part of one of its rounds of 1,000 frames, which is less than a line.
+  once its loop has settled. It isn't proved that a loop settles, or that a beam gets into step at all.
+- A console that's more than one line out doesn't fight a drift that it can't beat, which is one that
+  it has learned to be 0.004 of a line or more over its limit.
+- The formula for a locked beam, its *orbit*, says just where that beam is at every later pulse up to
+  a mishap. The beam is then in step, within its limit, and less than a line out. The formula also has
+  the right lines added and dropped, largest stretch, and worst skew within each round of 1,000 frames.
 - The `max_stretch` and `blank_lines` that are advised for a console are the least with which its
-  limit is both allowed and more than its drift.
+  limit is both allowed and more than its drift. Which consoles get advice, and for what error, is
+  only tested.
 
 **The ready signal** (rules 2, 3, 4 and 7). These hold both pulse by pulse and while cruising, given
 how long each drawing takes.
@@ -161,9 +162,9 @@ how long each drawing takes.
 - A lit screen that has power and is in step is only blanked if it's still late when the patience runs
   out. A blanked one that has power and is in step is lit when the wall reaches a scene that it drew
   within the patience.
-- The cruise starts from the scene and the screens as they were. Each step of it leaves them just as
-  the signal would, pulse by pulse, and each jump just as those steps would (src/scenes.stet). The
-  report's tally has the same screens down as lit.
+- Cruising starts from the scene and the screens as they were. Whether it moves on by one scene or by
+  many, it leaves them just as going pulse by pulse would (src/scenes.stet). The screens that it has
+  lit are the ones that the report counts as lit.
 - The frames that the cruise allows for some pixels are those that drawing them line by line takes.
   That it's given each console's own speed and crystal, and the right work for each scene, is only
   tested. So is counting down a console's pixels, pulse by pulse.
@@ -176,10 +177,10 @@ show's mishaps, in the right frames, is only tested.
 - In every frame, a crystal has the schedule's error. The kth of a warm-up's n steps is k/n of the
   way, or less than 1 ppm short. It never overshoots, and the last step gets there. That each frame
   is given the right step is only tested.
-- The cruise never reaches a frame that a mishap covers. It hands back the same scene, with the same
-  screens lit and the same scenes being drawn. The beam that an orbit gives for a later pulse is where
-  the formula says, with its loop and its totals. That the right pulse is asked for, and how far each
-  drawing has got, are only tested.
+- When the wall stops cruising for a mishap, it carries on from the same scene, with the same screens
+  lit and the same scenes being drawn. It skips no mishap as it does so. That it always stops in time,
+  even at the run's very end, is only tested. So is that each beam is picked up at the right pulse,
+  and each drawing as far on as it had got.
 
 **Slack** (rules 2, 13 and 14). These are for a wall that goes pulse by pulse. It only cruises while
 every beam is within one line.
@@ -195,10 +196,10 @@ every beam is within one line.
 - In scene 0, each shape's box is where the show puts it, or else both places are off the wall. That
   the GIF and the report's work are given those boxes is only tested.
 - No two screens of an accepted show share a pixel.
-- Traced or painted, each band of rows has just the wall's pixels. Every lit screen is an exact
-  window on one picture, a blanked one has the blanked ink, and the rest is gap. That takes the
-  screens, which of them are lit, and the shapes' places, outlines and inks as given. That every band
-  reaches the compressor, once and in order, is only tested.
+- Every lit screen is an exact window on one picture, so no column is shown twice or lost at a seam.
+  A blanked screen is all one color, and the wall between screens another. That's proved for each band
+  of rows, traced or painted, given the screens, which are lit, and the shapes' places, outlines and
+  colors. That every band reaches the GIF, once and in order, is only tested.
 - Every code in the GIF is from 0 to 4,095, and fits the number of bits that it's written in. That
   the codes read back as those pixels is only tested.
 
@@ -216,8 +217,10 @@ every beam is within one line.
   goes by.
 - That a beam goes the quicker way, and gets into step from anywhere within rule 6's frames, whenever
   the limit is more than a frame's drift.
-- That after its last mishap it's in step within rule 10's frames, and that a mishap changes no
-  earlier frame and no other console's beam (rule 11). Which mishaps and slacks are refused.
+- That after its last mishap it's in step within rule 10's frames. **This is known to fail** for a few
+  shows whose limit has almost nothing to spare (see REVIEWS.md).
+- That a mishap changes no earlier frame and no other console's beam (rule 11). Which mishaps and
+  slacks are refused.
 - That a screen which can keep up always comes back in the end.
 - The other fast parts against plain ones: the forecast against adding up each scene, a whole run
   against going pulse by pulse, and the compressor against one that looks up every pixel.
