@@ -56,3 +56,60 @@ README.md or NOTES.md names each of these, so I don't count them as bugs.
   100,000 mishaps. Every crystal within 400 ppm on ten screens: only ±1 ppm on one of 40 lines was slow.
 - `--out` as the show itself (by a link too), a link, a folder and a device, a full disk for the report,
   and two saves at once. Nothing panicked, and no old file was harmed.
+
+## 2027-01-07, at 03e2684: no wrong answer, and two shows that take minutes
+
+The code is as it was in the review above, whose bug is still there. Times are on four idle cores.
+
+### Bug: a wall of over 8,191 pixels takes hundreds of times as long
+Move one screen of the dusk example along the gallery, so that the wall is 8,192 pixels wide:
+
+    sed 's/"A4", "x": 492/"A4", "x": 8032/' examples/dusk.json > tmp/wide.json
+    tmp/wall tmp/wide.json --for 90d
+
+**The right answer:** the report in about a second. With 8031 in place of 8032 it takes 0.6 s. README.md
+says that a day of twelve screens takes 10 to 30 ms, and a wide wall isn't among its slow cases. Its
+8,191 is about the part of a lap that's off the wall, and this show has little of that.
+
+**What it did:** 117 s, with all four cores busy.
+
+More shapes make it worse. Put the twelve screens of test/shows/busy.json at an `x` of 0, 720, 1440 and
+so on, with a `y` of 0 for all but the last. Then 30 days take 174 s, against 0.3 s if they're 700 apart.
+A wall that's 8,192 high is slow too. Twelve screens of 720 by 480 in a row are already over the edge.
+
+### Bug: one crystal that locks well can make a run 400 times as long
+
+    sed 's/-4200/-6667/' examples/dusk.json > tmp/one-line.json
+    tmp/wall tmp/one-line.json --for 90d
+
+**The right answer:** the report in about a second, as with -6666, which takes 0.7 s. C4 drifts one line
+in a frame and has a limit of 2. It's lit from frame 2, with no outage and a worst skew of 0.52. README.md
+warns of a beam that never settles, but nothing that a user can see says that this is one.
+
+**What it did:** 274 s. And with dusk as it is, one `warm_up` of C4 to -6667, from 1h until 61m, makes a
+month take 72 s. README.md gives under two seconds for a month with a hundred one-minute mishaps.
+
+It's rare. On dusk's screen, only ±6667 were slow, of every crystal within 13,300 ppm. On eleven other
+screens, within 2,100 ppm, only ±1 was slow on 32 + 8 lines, and ±1 and ±2 on 16 + 8.
+
+### For the owner to decide
+1. **Following all of a report's advice can leave a screen blinking.** Each line is right by itself, but
+   the screens share `blank_lines`. Take 480 + 4 lines, with `a` at 20,000 ppm and `b` at 6,150, and both
+   limits 2. The report says that `a` needs 11 `blank_lines` and a `max_stretch` of 10, and `b` a
+   `max_stretch` of 3 or more. With 11, 10 and 3, `b` has 19 outages in a minute, and is dark for over
+   half of it. That run's report does then ask for 4.
+2. **A crystal that ages slowly is slow to rehearse.** A `warm_up` of dusk's A1 from 42 to 43 ppm, from 0s
+   until 876000h, takes 6.5 s for a day in which its error never changes. README.md names long mishaps.
+
+### What I tried
+- 5,100 GIFs of kinds that the last review doesn't list, read by Go's decoder and compared pixel by pixel
+  with a painter of my own: up to 900 screens, 20,000 shapes and a full palette, walls 65,534 wide or
+  high, and frames of over 16 million pixels. Which screens were dark came from the report. All matched.
+- Rules 6 and 10 on 7.4 million beams in the built program, with no model: frames of any size, jumps of
+  up to 200,000 ppm, and cuts and lost pulses beside warm-ups. None broke. The known bug is too rare for this.
+- 618 runs of 1.2 to 4 million frames, cruising, against the same show held to going pulse by pulse by a
+  `warm_up` that changes nothing. The reports and GIFs were the same.
+- Rules 12 and 15: 620 shows against builds from before mishaps and before slack. The same, byte for byte.
+- The time for a day of 400 likely walls of twelve screens, and the given cases, which all pass.
+- The show through a pipe, cut short, twice in one file and with a byte order mark. A GIF as the show.
+  `--out` as a hard link to the show, a dangling link and /dev/stdout. A closed standard output.
