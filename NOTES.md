@@ -1,14 +1,5 @@
 # Notes
 
-## Open questions
-- **Should a screen get all of its slack, even if that tears its picture?** `slack_lines` was asked for
-  early and late alike. But scenes change at the pulse, and a picture starts only 2 lines after it. A
-  screen that's 2 lines early has begun its picture by then, and one that's late by about
-  `blank_lines` - 2 hasn't finished by the next pulse. Lit, either would change scene part way down, or
-  show another scene than its neighbors. That breaks rule 2, so for now it's blanked there, whatever its
-  slack. More `blank_lines` give more room on the late side. The early side would need pictures that
-  start longer after the pulse, which would move every beam (rule 13).
-
 ## Rules that must always hold
 1. Every line of my picture is scanned in every frame. Only blank lines are added or dropped, and
    never more in one frame than that screen's limit.

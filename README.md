@@ -86,7 +86,7 @@ lit again, which takes being within one line. Slack never changes how a beam mov
 
 **A screen can't always use all of its slack.** Scenes change at the pulse, so a lit picture has to lie
 whole between two pulses. Whatever its slack, a screen is blanked as out of step once it's 2 lines
-early, or late by about `blank_lines` - 2. NOTES.md has an open question about that.
+early, or late by about `blank_lines` - 2.
 
 ## How it works, and what the report says
 A console is *in step* if the pulse comes in its blank interval, 2 lines before its picture, give or
