@@ -197,7 +197,12 @@ pub fn Wall.next_frame(edit self, pixels_for: fn(Int, Area, Int) -> Int) {
     @machines[i].beam == moved(was.beam, was.schedule, was.head_start, old @pulses)
   }
 
-  // A console whose power is cut is blanked. Any other is only blanked by the usual rules.
+  // A console whose power is cut isn't lit.
+  claim every i, machine in @machines {
+    if machine.schedule.cut_at(old @pulses) is not none { not @signal.members[i].is_lit() }
+  }
+
+  // The signal hears which those are, and each other console's own state.
   claim every i, machine in @machines {
     @statuses[i] == machine.true_status(old @pulses, (old @signal).members[i].is_lit(), @slack)
   }
