@@ -1008,3 +1008,82 @@ test "a screen that creeps early is blanked before its picture would tear, and d
     expect printed.contains("Outages  1\n") and printed.contains("1/1        1.99\n")
   })
 }
+
+// Gives such a row's screens another height, and other blank lines.
+fn with_lines(show: Str, height: Int, blank_lines: Int) -> Text {
+  show.replace(`120, "blank_lines": 30`, "{height}, \"blank_lines\": {blank_lines}")
+}
+
+fn limit_of(lines: Int) -> Text { ", \"max_stretch\": {lines}" }
+
+test "all the advice is for the most blank lines that any console needs" with scenarios {
+  printed = """
+    Wall     2 screens, 320 by 480 pixels in all
+    Run      0:00:00.200, 10 frames at 50 Hz
+    Scenes   10, and 0 frames spent waiting for the ready signal
+    Spread   lit screens started a picture at most 0.00 lines apart (0 us)
+    Outages  0
+
+    Clocks
+    console  error ppm  learned  lines added  dropped  most/limit  worst skew
+    a           +20000   +20000            0       18         2/2           -
+    b            +6150    +6150            0       18         2/2           -
+
+    Pictures
+    console  first lit  held the wall  blanked: late  out of step
+    a            never              0              0           10
+    b            never              0              0           10
+
+    a drifts 9.68 lines in a frame. To lock, it needs 11 blank_lines and a max_stretch of 10.
+    b drifts 2.98 lines in a frame. To lock, it needs 11 blank_lines and a max_stretch of 4.
+
+    """
+
+  show = with_lines(row_of([("a", 20_000, 900, ""), ("b", 6150, 900, "")], no_shapes), 480, 4)
+  with_tool(() => {
+    expect report_of(show, "--for 200ms") == printed
+
+    mended = row_of([("a", 20_000, 900, limit_of(10)), ("b", 6150, 900, limit_of(4))], no_shapes)
+    after = report_of(with_lines(mended, 480, 11), "--for 1m")
+    expect after.contains("Outages  0") and not after.contains("never")
+  })
+}
+
+test "a console that those lines would leave short is told so, in its turn" with scenarios {
+  printed = """
+    Wall     4 screens, 640 by 480 pixels in all
+    Run      0:00:00.200, 10 frames at 50 Hz
+    Scenes   10, and 0 frames spent waiting for the ready signal
+    Spread   lit screens started a picture at most 0.96 lines apart (39 us)
+    Outages  0
+
+    Clocks
+    console  error ppm  learned  lines added  dropped  most/limit  worst skew
+    c            +2050    +2050            9        0         1/1        0.99
+    d              +80      +80            0        0         0/2        0.39
+    a           +20000   +20000            0       18         2/2           -
+    e           +12000   +12000            0        0         0/0           -
+
+    Pictures
+    console    first lit  held the wall  blanked: late  out of step
+    c        0:00:00.000              0              0            0
+    d        0:00:00.000              0              0            0
+    a              never              0              0           10
+    e              never              0              0           10
+
+    With 11 blank_lines, c needs a max_stretch of 2.
+    a drifts 9.68 lines in a frame. To lock, it needs 11 blank_lines and a max_stretch of 10.
+    e drifts 5.81 lines in a frame. To lock, it needs 11 blank_lines and a max_stretch of 6.
+
+    """
+
+  consoles: List<(Str, Int, Int, Str)> = [
+    ("c", 2050, 900, `, "max_stretch": 1`),
+    ("d", 80, 900, ""),
+    ("a", 20_000, 900, ""),
+    ("e", 12_000, 900, `, "max_stretch": 0`),
+  ]
+
+  show = with_lines(row_of(consoles, no_shapes), 480, 4)
+  with_tool(() => { expect report_of(show, "--for 200ms") == printed })
+}
