@@ -105,7 +105,9 @@ Under **Clocks**, `learned` is the loop's own estimate of the crystal's error, `
 largest stretch of one frame beside its limit, and `worst skew` is how many lines early or late a lit
 picture started. **Pictures** counts frames. An **outage** is when a lit screen goes blank. The
 report ends with what each console needs that has been out of step and can't lock, by the largest
-error that its crystal had in the run.
+error that its crystal had in the run. The screens share their `blank_lines`, so all the advice is for
+the most that any of those consoles needs. If that's more than the show has, any other console whose
+limit wouldn't then be more than its drift is told what it needs too.
 
 `error ppm` and `learned` are as of the last frame, and `learned` is `-` if a power cut covers it.
 Totals carry on across a cut. With any mishap listed, Pictures has a column for the frames that cuts

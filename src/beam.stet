@@ -29,6 +29,9 @@ pub fn Raster.total_lines(self) -> Int { @visible_lines + @blank_lines }
 // The true time between two pulses, as a crystal with this error counts it.
 pub fn Raster.pulse_period(self, error: Ppm) -> Int { @total_lines() * (line + error) }
 
+// The time that it gains or loses in a frame.
+pub fn Raster.drift(self, error: Ppm) -> Int { @total_lines() * error.abs() }
+
 // Whether this crystal is fast enough to scan a whole picture between two pulses.
 pub fn Raster.has_time_for_picture(self, error: Ppm) -> Bool {
   (lead_lines + tolerance_lines + @visible_lines) * line <= @pulse_period(error)
@@ -342,7 +345,3 @@ pub fn Beam.learned_error(self) -> Int {
   total = @raster.total_lines()
   (@pll.period + total / 2) / total - line
 }
-
-// Whether the limit is more than the lines that the crystal gains or loses in a frame, at its
-// worst. If it isn't, the loop has nothing to spare to pull the beam in against its drift.
-pub fn Beam.can_lock(self) -> Bool { @raster.total_lines() * @worst_error.abs() < @limit * line }

@@ -4,6 +4,8 @@ const small = Raster { visible_lines: 40, blank_lines: 10 }
 
 type SmallLimit = Int where 0 <= it <= 9
 
+fn Beam.can_lock(self) -> Bool { @raster.drift(@error) < @limit * line }
+
 // A plain beam, which counts off every line. It shares only the loop with the real one.
 type SlowBeam { line_number: Int, into_line: Int = 0, blank_lines: Int = 10, pll: Pll }
 

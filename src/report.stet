@@ -1,20 +1,15 @@
 // The timing report, as text.
 import printf
 import unicode { Align, format_table }
-import ./beam { Beam, Ppm, Remedy, Stretches }
+import ./advice { Advice, Case, advise }
+import ./beam { Beam, Ppm, Stretches }
 import ./pll { line }
 import ./show { Show, Unit }
 import ./stage { PulseRate }
 import ./timing { Outage, Timing }
 
 // What a console's loop has made of its crystal. One that has no power has learned nothing.
-pub data Crystal {
-  error: Ppm,
-  worst_error: Ppm,
-  learned_error: Int?,
-  stretches: Stretches,
-  can_lock: Bool,
-}
+pub data Crystal { error: Ppm, worst_error: Ppm, learned_error: Int?, stretches: Stretches }
 
 pub fn Crystal.of(beam: Beam) -> Crystal {
   Crystal {
@@ -22,7 +17,6 @@ pub fn Crystal.of(beam: Beam) -> Crystal {
     worst_error: beam.worst_error,
     learned_error: beam.learned_error(),
     stretches: beam.stretches,
-    can_lock: beam.can_lock(),
   }
 }
 
@@ -35,7 +29,7 @@ pub fn text(show: Show, outcome: Outcome) -> Text {
     "Clocks\n" + clock_table(show, crystals, timing),
     "Pictures\n" + picture_table(show, timing),
     outage_table(show, timing),
-    advice(show, crystals, timing),
+    advice_lines(show, crystals, timing),
   ]
 
   sections.filter(section => not section.is_empty()).join("\n")
@@ -119,24 +113,35 @@ fn outage_table(show: Show, timing: Timing) -> Text {
 }
 
 // Names the consoles whose limits are too small for their crystals.
-fn advice(show: Show, crystals: [Crystal], timing: Timing) -> Text {
+fn advice_lines(show: Show, crystals: [Crystal], timing: Timing) -> Text {
   raster = show.screen.raster()
-  var advice = ""
-  for i, unit in show.consoles {
-    if crystals[i].can_lock or timing.totals[i].blanked_out_of_step == 0 { continue }
-    drift = raster.total_lines() * crystals[i].worst_error.abs()
-    Remedy { blank_lines, limit } = raster.remedy(crystals[i].worst_error)
+  cases = List.filled_by(crystals.size, i => Case {
+    error: crystals[i].worst_error,
+    limit: show.consoles[i].max_stretch,
+    was_out_of_step: timing.totals[i].blanked_out_of_step > 0,
+  })
+
+  Advice { blank_lines, limits } = advise(raster, cases)
+  var lines = ""
+  for i, case in cases {
+    limit = limits[i] else continue
+    name = printf.replace_control_chars(show.consoles[i].name)
+    if not case.falls_short(raster) {
+      lines.add("With {blank_lines} blank_lines, {name} needs a max_stretch of {limit}.\n")
+      continue
+    }
+
     needed = if blank_lines > raster.blank_lines {
       "{blank_lines} blank_lines and a max_stretch of {limit}"
     } else {
       "a max_stretch of {limit} or more"
     }
 
-    name = printf.replace_control_chars(unit.name)
-    advice.add("{name} drifts {in_lines(drift)} lines in a frame. To lock, it needs {needed}.\n")
+    drift = in_lines(raster.drift(case.error))
+    lines.add("{name} drifts {drift} lines in a frame. To lock, it needs {needed}.\n")
   }
 
-  advice
+  lines
 }
 
 // Lines up a column of names, and then columns of numbers.

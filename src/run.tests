@@ -99,7 +99,6 @@ fn check_every_line(plan: Show, length: Int, interval: Int) -> Bool {
     totals = timing.totals[i]
     expect crystals[i].stretches == toy.stretches
     expect crystals[i].error == toy.error and crystals[i].worst_error.abs() == toy.worst_error
-    expect crystals[i].can_lock == (lines * toy.worst_error < toy.unit.max_stretch * 1_000_000)
     learned = (2 * toy.pll.period + lines) / (2 * lines) - 1_000_000
     expect crystals[i].learned_error == if toy.is_cut { none } else { learned }
     expect totals.first_lit == toy.first_lit and totals.worst_skew == toy.worst_skew

@@ -1,0 +1,35 @@
+// What a show has to change for its consoles to lock.
+//
+// The screens share their blank lines, and each one that's added makes every crystal drift further
+// in a frame. So the advice is worked out for the whole wall at once.
+import ./beam { BlankLines, Limit, Ppm, Raster }
+import ./pll { line }
+
+// A console in a run, with the largest error that its crystal had.
+pub data Case { error: Ppm, limit: Limit, was_out_of_step: Bool }
+
+// Whether the limit is more than the drift. If not, the loop has nothing to pull the beam in with.
+fn Case.can_lock(self, raster: Raster) -> Bool { raster.drift(@error) < @limit * line }
+
+// Whether it needs advice for its own sake.
+pub fn Case.falls_short(self, raster: Raster) -> Bool { @was_out_of_step and not @can_lock(raster) }
+
+// The wall's blank lines, and a new limit for each console that needs one.
+pub data Advice { blank_lines: BlankLines, limits: List<Int?> }
+
+pub fn advise(raster: Raster, cases: [Case]) -> Advice {
+  var blank_lines = raster.blank_lines
+  for case in cases {
+    if case.falls_short(raster) {
+      blank_lines = max(blank_lines, raster.remedy(case.error).blank_lines)
+    }
+  }
+
+  mended = Raster { ..raster, blank_lines }
+  limits = cases.map(case => {
+    is_left_short = blank_lines > raster.blank_lines and not case.can_lock(mended)
+    if case.falls_short(raster) or is_left_short { mended.remedy(case.error).limit } else { none }
+  })
+
+  Advice { blank_lines, limits }
+}
