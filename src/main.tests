@@ -1087,3 +1087,95 @@ test "a console that those lines would leave short is told so, in its turn" with
   show = with_lines(row_of(consoles, no_shapes), 480, 4)
   with_tool(() => { expect report_of(show, "--for 200ms") == printed })
 }
+
+test "a console whose drift is over its limit gets advice while its slack still hides that"
+    with scenarios {
+  printed = """
+    Wall     1 screen, 160 by 120 pixels in all
+    Run      0:30:00.000, 90,000 frames at 50 Hz
+    Scenes   90,000, and 0 frames spent waiting for the ready signal
+    Spread   lit screens started a picture at most 0.00 lines apart (0 us)
+    Outages  0
+
+    Clocks
+    console  error ppm  learned  lines added  dropped  most/limit  worst skew
+    a               -1       -1            0        0         0/0       13.50
+
+    Pictures
+    console    first lit  held the wall  blanked: late  out of step
+    a        0:00:00.000              0              0            0
+
+    a drifts 0.00 lines in a frame. To lock, it needs a max_stretch of 1 or more.
+
+    """
+
+  show = with_slack(row_of([("a", -1, 900, limit_of(0))], no_shapes), "20")
+  with_tool(() => { expect report_of(show, "--for 30m") == printed })
+}
+
+test "so it does with no slack, but one whose drift just equals its limit has to go out of step"
+    with scenarios {
+  printed = """
+    Wall     4 screens, 640 by 170 pixels in all
+    Run      0:00:01.000, 50 frames at 50 Hz
+    Scenes   50, and 0 frames spent waiting for the ready signal
+    Spread   lit screens started a picture at most 1.49 lines apart (149 us)
+    Outages  0
+
+    Clocks
+    console  error ppm  learned  lines added  dropped  most/limit  worst skew
+    exact            0        0            0        0         0/0        0.00
+    creeps         -40      -40            0        0         0/0        0.40
+    even         +5000    +5000           49        0         1/1        1.00
+    fine           +80      +80            1        0         1/2        0.50
+
+    Pictures
+    console    first lit  held the wall  blanked: late  out of step
+    exact    0:00:00.000              0              0            0
+    creeps   0:00:00.000              0              0            0
+    even     0:00:00.000              0              0            0
+    fine     0:00:00.000              0              0            0
+
+    creeps drifts 0.01 lines in a frame. To lock, it needs a max_stretch of 1 or more.
+
+    """
+
+  consoles: List<(Str, Int, Int, Str)> = [
+    ("exact", 0, 900, `, "max_stretch": 0`),
+    ("creeps", -40, 900, `, "max_stretch": 0`),
+    ("even", 5000, 900, `, "max_stretch": 1`),
+    ("fine", 80, 900, ""),
+  ]
+
+  astray = row_of([("even", 5000, 900, `, "max_stretch": 1, "head_start_lines": 9`)], no_shapes)
+  with_tool(() => {
+    expect report_of(with_lines(row_of(consoles, no_shapes), 170, 30), "--for 1s") == printed
+    expect report_of(with_lines(astray, 170, 30), "--for 1s").ends_with(
+      "even drifts 1.00 lines in a frame. To lock, it needs a max_stretch of 2 or more.\n"
+    )
+  })
+}
+
+test "so it does for an error that has passed" with scenarios {
+  printed = """
+    Wall     1 screen, 160 by 120 pixels in all
+    Run      0:01:00.000, 3,000 frames at 50 Hz
+    Scenes   3,000, and 0 frames spent waiting for the ready signal
+    Spread   lit screens started a picture at most 0.00 lines apart (0 us)
+    Outages  0
+
+    Clocks
+    console  error ppm  learned  lines added  dropped  most/limit  worst skew
+    a                0        0            0        0         0/0        0.30
+
+    Pictures
+    console    first lit  held the wall  blanked: late  out of step  power cut
+    a        0:00:00.000              0              0            0          0
+
+    a drifts 0.01 lines in a frame. To lock, it needs a max_stretch of 1 or more.
+
+    """
+
+  mishaps = [warm_up("a", "1s", "2s", 40), warm_up("a", "2s", "3s", 0)]
+  expect_report(row_of([("a", 0, 900, limit_of(0))], no_shapes), mishaps, "1m", printed)
+}
