@@ -17,7 +17,21 @@ pub fn Case.falls_short(self, raster: Raster) -> Bool { @was_out_of_step and not
 // The wall's blank lines, and a new limit for each console that needs one.
 pub data Advice { blank_lines: BlankLines, limits: List<Int?> }
 
+// Whether the show is accepted with this advice followed, and the console's limit covers its drift.
+spec fn Advice.mends(self, raster: Raster, console: Int, case: Case) -> Bool {
+  require 0 <= console < @limits.size
+
+  limit = @limits[console] else case.limit
+  raster.blank_lines <= @blank_lines
+    and 0 <= limit < @blank_lines
+    and (raster.visible_lines + @blank_lines) * case.error.abs() <= limit * line
+}
+
 pub fn advise(raster: Raster, cases: [Case]) -> Advice {
+  require cases.all(case => raster.has_lines_to_drop(case.limit))
+  claim result.limits.size == cases.size
+  claim every console, case in cases { result.mends(raster, console, case) }
+
   var blank_lines = raster.blank_lines
   for case in cases {
     if case.falls_short(raster) {

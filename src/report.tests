@@ -31,9 +31,8 @@ fn any_row(seed: Int) -> Show {
   Show { screen, consoles, shapes: [] }
 }
 
-// Does all that a report's text says, and returns the consoles that it names.
-fn follow_advice(edit plan: Show, report: Str) -> Set<Text> {
-  var named = Set<Text>()
+// Does all that a report's text says.
+fn follow_advice(edit plan: Show, report: Str) {
   for sentence in report.lines().filter(each => each.contains(" needs ")) {
     words = sentence.words().map(word => Text(word.trim_suffix(".").trim_suffix(",")))
     number_at = words.map(word => word.to_int())
@@ -45,27 +44,19 @@ fn follow_advice(edit plan: Show, report: Str) -> Set<Text> {
     at = words.find("max_stretch") else panic("no limit")
     edit unit = plan.consoles.first_where(each => words.has(each.name)) else panic("no console")
     unit.max_stretch = number_at[at + 2] else panic("no number for the limit")
-    named.add(unit.name)
   }
-
-  named
-}
-
-fn is_within_limit(plan: Show, unit: Unit) -> Bool {
-  lines = plan.screen.height + plan.screen.blank_lines
-  lines * unit.clock_error_ppm.abs() <= unit.max_stretch * 1_000_000
 }
 
 test "with all of a report's advice followed, the show is accepted and its limits cover its drifts" {
   for seed in 0..3000 {
-    before = any_row(seed)
-    var plan = copy before
-    named = follow_advice(edit plan, text(before, Run.new(before, 1 + seed % 9, 0).finish()))
+    var plan = any_row(seed)
+    report = text(plan, Run.new(plan, 1 + seed % 9, 0).finish())
+    follow_advice(edit plan, report)
     expect show.parse(json.encode(plan)) succeeds
-    for i, unit in plan.consoles {
-      if named.has(unit.name) or is_within_limit(before, before.consoles[i]) {
-        expect is_within_limit(plan, unit)
-      }
+
+    lines = plan.screen.height + plan.screen.blank_lines
+    for unit in plan.consoles {
+      expect lines * unit.clock_error_ppm.abs() <= unit.max_stretch * 1_000_000
     }
   }
 }
