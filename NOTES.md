@@ -22,9 +22,12 @@
 14. A blanked screen is only lit once it's within one line.
 15. A show that leaves `slack_lines` out, or sets it to 1, has no slack. Its report and its GIF are as
     they were before there was any.
+16. If I follow all of a report's advice, the show is accepted, and no console's drift is more than
+    its limit.
 
-These give way only for a console that has a mishap. With its power cut, it scans nothing (rule 1)
+These give way for a console that has a mishap. With its power cut, it scans nothing (rule 1)
 and is blanked (rule 4). Any mishap may put it out of step (rule 6), and then rule 10 holds.
+Rules 12 and 15 also give way to the advice, which is as README.md has it.
 
 ## Other rules
 - The consoles are switched on one pulse before frame 0, blanked, and drawing scene 0.
@@ -56,7 +59,6 @@ and is blanked (rule 4). Any mishap may put it out of step (rule 6), and then ru
 - A blanked frame counts as "power cut" if a cut covers it, or else as "out of step" if the screen was,
   and otherwise as "late". So if the patience runs out on a screen that's using its slack, the outage and
   its first frame are late, and the next frames are out of step until it's within one line.
-- A console that can't lock gets no advice so long as its slack has kept it in step.
 - The largest error that the advice goes by may be the one that the crystal started with, even if a
   `warm_up` covers frame 0. Errors that it would only reach after the run's last frame don't count.
 - A show is refused if it has an unknown field or no console, two consoles have one name, a

@@ -104,10 +104,11 @@ ahead, and is lit when the wall gets there. A screen that's out of step is blank
 Under **Clocks**, `learned` is the loop's own estimate of the crystal's error, `most/limit` is the
 largest stretch of one frame beside its limit, and `worst skew` is how many lines early or late a lit
 picture started. **Pictures** counts frames. An **outage** is when a lit screen goes blank. The
-report ends with what each console needs that has been out of step and can't lock, by the largest
-error that its crystal had in the run. The screens share their `blank_lines`, so all the advice is for
-the most that any of those consoles needs. If that's more than the show has, any other console whose
-limit wouldn't then be more than its drift is told what it needs too.
+report ends with what each console needs whose drift is more than its limit, by the largest error that
+its crystal had in the run. One whose drift just equals its limit only gets that advice once it has been
+out of step. The screens share their `blank_lines`, so all the advice is for the most that any of those
+consoles needs. If that's more than the show has, any other console whose limit wouldn't then be more
+than its drift is told what it needs too.
 
 `error ppm` and `learned` are as of the last frame, and `learned` is `-` if a power cut covers it.
 Totals carry on across a cut. With any mishap listed, Pictures has a column for the frames that cuts
@@ -151,9 +152,13 @@ The rules are numbered as in NOTES.md, and just these parts of them are proved. 
 - The formula for a locked beam, its *orbit*, says just where that beam is at every later pulse up to
   a mishap. The beam is then in step, within its limit, and less than a line out. The formula also has
   the right lines added and dropped, largest stretch, and worst skew within each round of 1,000 frames.
-- The `max_stretch` and `blank_lines` that are advised for a console are the least with which its
-  limit is both allowed and more than its drift. Which consoles get advice, and for what error, is
-  only tested.
+
+**The advice** (rule 16), given each console's limit and largest error. That it's given those, and that
+the report's text says what it answers, is only tested.
+- With all of it followed, every limit is less than `blank_lines`, and no console's drift is more than
+  its limit. It never takes blank lines away.
+- It only names a console whose limit wouldn't be more than its drift, and names the least limit that
+  is. If it adds blank lines, they're the fewest with which one of the advised consoles can lock.
 
 **The ready signal** (rules 2, 3, 4 and 7). These hold both pulse by pulse and while cruising, given
 how long each drawing takes.

@@ -11,8 +11,11 @@ pub data Case { error: Ppm, limit: Limit, was_out_of_step: Bool }
 // Whether the limit is more than the drift. If not, the loop has nothing to pull the beam in with.
 fn Case.can_lock(self, raster: Raster) -> Bool { raster.drift(@error) < @limit * line }
 
-// Whether it needs advice for its own sake.
-pub fn Case.falls_short(self, raster: Raster) -> Bool { @was_out_of_step and not @can_lock(raster) }
+// Whether it needs advice for its own sake. A limit that just equals the drift holds a beam that's
+// in step, but can't bring one back.
+pub fn Case.falls_short(self, raster: Raster) -> Bool {
+  raster.drift(@error) > @limit * line or (@was_out_of_step and not @can_lock(raster))
+}
 
 // The wall's blank lines, and a new limit for each console that needs one.
 pub data Advice { blank_lines: BlankLines, limits: List<Int?> }
@@ -32,18 +35,55 @@ pub fn advise(raster: Raster, cases: [Case]) -> Advice {
   claim result.limits.size == cases.size
   claim every console, case in cases { result.mends(raster, console, case) }
 
+  // It asks for no more than is needed, and each limit that it names is enough to lock.
+  claim result.blank_lines == raster.blank_lines or any case in cases {
+    case.falls_short(raster) and result.blank_lines == raster.remedy(case.error).blank_lines
+  }
+
+  claim every console, case in cases {
+    drift = (raster.visible_lines + result.blank_lines) * case.error.abs()
+    if result.limits[console] is some(limit) {
+      case.limit * line <= drift and (limit - 1) * line <= drift < limit * line
+    }
+  }
+
   var blank_lines = raster.blank_lines
-  for case in cases {
+  for at, case in cases {
+    invariant every earlier in cases[..at] {
+      if earlier.falls_short(raster) { raster.remedy(earlier.error).blank_lines <= blank_lines }
+    }
+
     if case.falls_short(raster) {
       blank_lines = max(blank_lines, raster.remedy(case.error).blank_lines)
     }
   }
 
   mended = Raster { ..raster, blank_lines }
+  prove every case in cases {
+    if case.falls_short(raster) or blank_lines > raster.blank_lines {
+      mended.drift(case.error) < (blank_lines - 1) * line
+    }
+  } by {
+    spec enough = if case.falls_short(raster) {
+      raster.remedy(case.error).blank_lines
+    } else {
+      raster.blank_lines
+    }
+
+    more_lines_leave_room(raster.visible_lines, enough, blank_lines, case.error)
+  }
+
   limits = cases.map(case => {
     is_left_short = blank_lines > raster.blank_lines and not case.can_lock(mended)
     if case.falls_short(raster) or is_left_short { mended.remedy(case.error).limit } else { none }
   })
 
   Advice { blank_lines, limits }
+}
+
+// Each blank line that's added allows a line more of limit, and adds less than that to the drift.
+proof fn more_lines_leave_room(visible: Int, blank: Int, more: Int, error: Ppm) {
+  require blank <= more
+  claim (visible + more) * error.abs()
+    <= (visible + blank) * error.abs() + (more - blank) * line / 10
 }

@@ -901,7 +901,7 @@ test "a screen whose limit is too small has its slack too" with scenarios {
 
   with_tool(() => {
     expect report_of(show, "--for 25s") == printed
-    expect not report_of(show, "--for 600ms").contains("To lock")
+    expect report_of(show, "--for 600ms").contains("To lock")
   })
 }
 
