@@ -179,6 +179,18 @@ test "so it is when the largest frame's crystal goes from one extreme to the oth
   check_recovers(raster, unit, swings)
 }
 
+test "so it is when the pulse keeps coming in the picture, just as the beam gets round to it" {
+  (visible_lines, max_stretch, head_start_lines, clock_error_ppm, mishaps) = each(
+    (497, 3, 48, 3419, [during(:warm_up, 89, 90, 5988)].list()),
+    (497, 3, 360, 5993, [during(:warm_up, 38, 39, 5988)].list()),
+    (995, 6, 96, 5993, [during(:warm_up, 85, 86, 5988)].list()),
+    (227, 3, 133, 11_264, [during(:warm_up, 1, 2, 12_987), during(:lost_pulse, 2, 3)].list()),
+  )
+
+  unit = Unit { ..quick, clock_error_ppm, max_stretch, head_start_lines }
+  check_recovers(Raster { visible_lines, blank_lines: max_stretch + 1 }, unit, mishaps)
+}
+
 test "slack moves no beam, is no help to a blanked screen, and tears no picture" (seed: u16) {
   strict = with_any_mishaps(any_show(seed), seed, 8, 300)
   var wall = Wall.new(with_any_slack(strict, seed)), strict_wall = Wall.new(strict)
