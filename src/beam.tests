@@ -1,3 +1,4 @@
+import random { Rng }
 import ./plain_wall { choose_stretch }
 
 const small = Raster { visible_lines: 40, blank_lines: 10 }
@@ -251,6 +252,59 @@ test "so it is from every line, when its limit has as little to spare as it can"
     for head_start in 0..raster.total_lines() {
       check_locks_in_time(raster, raster.most_error(limit), limit, head_start)
       check_locks_in_time(raster, -raster.most_error(limit), limit, head_start)
+    }
+  }
+}
+
+// The beams of up to 1,000 lines whose limits have at most 3 millionths of a line to spare.
+fn tightest_beams(limit: Limit, blank_lines: BlankLines) -> List<Beam> {
+  var beams = List<Beam>()
+  for visible_lines in 1..1000 {
+    raster = Raster { visible_lines, blank_lines }
+    for error in [raster.most_error(limit), -raster.most_error(limit)] {
+      if limit * line - raster.drift(error) <= 3 and raster.has_time_for_picture(error) {
+        beams.push(Beam.new(raster, error, limit, 0))
+      }
+    }
+  }
+
+  beams
+}
+
+// Slows its crystal's drift for a frame, and lets the loop settle again, each time a bit
+// differently.
+fn Beam.wobble(edit self, edit rng: Rng) {
+  error = @error
+  @warm_to(error - error.sign() * rng.below(4))
+  _ = @run_to_pulse()
+  @warm_to(error)
+  for _ in 0..rng.below(200) { _ = @run_to_pulse() }
+}
+
+// Puts it further ahead, and leaves its loop out by just as much as it was.
+fn Beam.knock(edit self, time: Int) {
+  position = (@position + measured(time)).floor_mod(@frame_end())
+  @pll.end_frame(@position - position)
+  @position = position
+}
+
+test "wherever a mishap leaves it, a beam with next to nothing to spare is back in rule 10's frames" {
+  set_time_limit(120s)
+  var rng = random.new(10)
+  limit = each(1..8)
+  var beams = tightest_beams(limit, max(limit + each(1, 3), 4))
+  for edit settled in beams {
+    total = settled.raster.total_lines()
+    for _ in 0..3000 {
+      settled.wobble(edit rng)
+
+      // The loop's choices turn on whole and half lines, so most places are within a hair of one.
+      halves = rng.below([5, 9, 2 * total][rng.below(3)]) - 2
+      hair = [3000, 3000, line][rng.below(3)]
+      var beam = settled
+      beam.knock(beam.wait() - lead_lines * line + halves * line / 2 + rng.below(2 * hair) - hair)
+      if rng.below(2) == 0 { _ = beam.run_to_pulse(is_heard: false) }
+      expect frames_to_lock(beam, total / limit + 300) is not none
     }
   }
 }
