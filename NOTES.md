@@ -27,7 +27,8 @@
 
 These give way for a console that has a mishap. With its power cut, it scans nothing (rule 1)
 and is blanked (rule 4). Any mishap may put it out of step (rule 6), and then rule 10 holds.
-Rules 12 and 15 also give way to the advice, which is as README.md has it.
+Rules 12 and 15 also give way to the advice, which is as README.md has it, and to a console that's
+overdue.
 
 ## Other rules
 - The consoles are switched on one pulse before frame 0, blanked, and drawing scene 0.
@@ -42,6 +43,10 @@ Rules 12 and 15 also give way to the advice, which is as README.md has it.
 - So that rule 6 holds, there's one exception to that. A console takes a last step that fits in one
   frame's limit, unless its learned drift is 0.004 of a line or more over that limit. Any closer, and
   its loop can't tell whether the limit has something to spare.
+- So that rule 10 holds, a console is *overdue* once it has heard the pulse and been out of step for more
+  than (`height` + `blank_lines`) / (2 × `max_stretch`) + 100 frames in a row. If its learned drift is
+  then less than 0.004 of a line from its limit, it takes a last step of up to 0.97 of a line more than
+  that limit, and otherwise goes round with its drift.
 - In step is counted in a console's own lines, and the report's skews in true ones. So a screen that's
   still being pulled in, or that can't lock, may be lit with a skew of up to 1.33. With slack, a slow
   crystal's may likewise be more than `slack_lines`.

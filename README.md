@@ -95,7 +95,8 @@ phase-locked loop (src/pll.stet) chooses how many lines to add or drop. The simu
 to the pulse and to the frame's end (src/beam.stet).
 A console that was within one line at the latest pulse corrects the shorter way. Any other, whatever
 its slack, goes the quicker way, at its full limit and by the drift that its loop has learned, even if
-that's the long way round.
+that's the long way round. If that's taking far too long, it stops relying on a limit that's within a
+hair of its drift (see NOTES.md).
 
 At each pulse the wall moves to the next scene, unless a lit screen is still drawing it
 (src/ready.stet). When the patience runs out, that screen is blanked. It then draws a scene further
@@ -224,8 +225,7 @@ every beam is within one line.
   goes by.
 - That a beam goes the quicker way, and gets into step from anywhere within rule 6's frames, whenever
   the limit is more than a frame's drift.
-- That after its last mishap it's in step within rule 10's frames. **This is known to fail** for a few
-  shows whose limit has almost nothing to spare (see REVIEWS.md).
+- That after its last mishap it's in step within rule 10's frames, however little its limit has to spare.
 - That a mishap changes no earlier frame and no other console's beam (rule 11). Which mishaps and
   slacks are refused.
 - That a screen which can keep up always comes back in the end.

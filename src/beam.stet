@@ -13,6 +13,11 @@ const tolerance_lines = 1
 // A console's counter times the pulse to a thousandth of a line.
 const cycle = line / 1000
 
+// Going the quicker way takes at most lines / (2 * limit) frames, and rule 10 has time for two such
+// laps. A beam is overdue once it's been out of step for one, and for this many frames more. The
+// rest of the rule's 300 are for its loop to settle in.
+const grace_frames = 100
+
 pub const max_lines = 32_767
 
 pub type VisibleLines = Int where 1 <= it <= max_lines
@@ -89,6 +94,8 @@ pub type Beam {
   pub readonly position: Int,  // The time since the top of this frame.
   stretch: Int = 0,  // The lines added to the latest blank interval, or dropped if it's negative.
   pub readonly pll: Pll,
+  // How many in a row it has begun out of step, and ended by hearing the pulse.
+  frames_out: Int = 0,
   pub readonly stretches: Stretches = Stretches {},
 }
   // A frame is never stretched past the limit, and never cut so short that it loses a visible line.
@@ -227,6 +234,7 @@ pub fn Beam.run_to_pulse(edit self, is_heard: Bool = true) -> Int {
     time_left -= @jump(time_left, was_in_step)
   }
 
+  @frames_out = if is_heard and not was_in_step { @frames_out + 1 } else { 0 }
   if is_heard { @pll.observe(@measured_position()) } else { @pll.coast() }
   proof if was.is_tracking() { pll.stays_stable(was.guess(), @position % cycle) }
   lines
@@ -258,7 +266,8 @@ fn Beam.jump(edit self, time: Int, was_in_step: Bool) -> Int {
     @stretch = if was_in_step {
       @pll.stretch(aim, @limit)
     } else {
-      @pll.pull_in(aim, tolerance_lines * line, @limit)
+      is_overdue = 2 * @limit * (@frames_out - grace_frames) > @raster.total_lines()
+      @pll.pull_in(aim, tolerance_lines * line, @limit, is_overdue)
     }
 
     @stretches.record(@stretch)

@@ -8,7 +8,13 @@ type SmallLimit = Int where 0 <= it <= 9
 fn Beam.can_lock(self) -> Bool { @raster.drift(@error) < @limit * line }
 
 // A plain beam, which counts off every line. It shares only the loop with the real one.
-type SlowBeam { line_number: Int, into_line: Int = 0, blank_lines: Int = 10, pll: Pll }
+type SlowBeam {
+  line_number: Int,
+  into_line: Int = 0,
+  blank_lines: Int = 10,
+  frames_out: Int = 0,
+  pll: Pll,
+}
 
 // Returns how many lines ended before the next pulse.
 fn SlowBeam.run_to_pulse(edit self, error: Ppm, limit: Limit, edit blanks: List<Int>) -> Int {
@@ -21,7 +27,7 @@ fn SlowBeam.run_to_pulse(edit self, error: Ppm, limit: Limit, edit blanks: List<
     @line_number += 1
     lines += 1
     if @line_number == 40 {
-      @blank_lines = 10 + choose_stretch(@pll, 50, limit, was_in_step)
+      @blank_lines = 10 + choose_stretch(@pll, 50, limit, was_in_step, @frames_out)
       blanks.push(@blank_lines)
     } else if @line_number == 40 + @blank_lines {
       @pll.end_frame(@line_number * 1_000_000)
@@ -29,6 +35,7 @@ fn SlowBeam.run_to_pulse(edit self, error: Ppm, limit: Limit, edit blanks: List<
     }
   }
 
+  if was_in_step { @frames_out = 0 } else { @frames_out += 1 }
   @pll.observe(@line_number * 1_000_000 + @into_line / 1000 * 1000)
   lines
 }

@@ -11,7 +11,13 @@ import ./timing { Outage }
 const line = 1_000_000
 
 // The lines that a console adds to a frame of this many, or drops.
-pub fn choose_stretch(pll: Pll, lines: Int, limit: Size, was_in_step: Bool) -> Int {
+pub fn choose_stretch(
+  pll: Pll,
+  lines: Int,
+  limit: Size,
+  was_in_step: Bool,
+  frames_out: Int,
+) -> Int {
   aim = (lines - 2) * line
   shorter = pll.stretch(aim, limit)
   (drift, most) = (pll.period - lines * line, limit * line)
@@ -23,6 +29,13 @@ pub fn choose_stretch(pll: Pll, lines: Int, limit: Size, was_in_step: Bool) -> I
 
   adding = min((to_add + line / 2) / line, limit)
   dropping = max((line / 2 - to_drop).floor_div(line), -limit)
+
+  // After a lap and 100 frames, a limit that's within a hair of the drift only takes a last step.
+  if frames_out > lines / (2 * limit) + 100 and (drift.abs() - most).abs() < line / 250 {
+    if min(to_add, to_drop) <= most + 970_000 { return shorter }
+    return if drift > 0 { dropping } else { adding }
+  }
+
   if drift >= most { return dropping }
   if drift <= -most { return adding }
 
@@ -47,6 +60,7 @@ pub data Toy {
   into_line: Int = 0,
   blank_lines: Int,
   was_in_step: Bool = false,
+  frames_out: Int = 0,
   is_on: Bool = true,
 
   // In this frame.
@@ -73,7 +87,7 @@ fn Toy.switch_on(edit self, screen: Screen, scene: Int, pixels: Int) {
   lines = screen.height + screen.blank_lines
   (@line_number, @into_line) = ((@unit.head_start_lines - 2).floor_mod(lines), 0)
   @pll = Pll.new(lines * line, @line_number * line)
-  (@is_on, @blank_lines) = (true, screen.blank_lines)
+  (@is_on, @blank_lines, @frames_out) = (true, screen.blank_lines, 0)
   (@drawing, @pixels_left, @frames_spent, @lead) = (scene, pixels, 0, 1)
 }
 
@@ -82,7 +96,7 @@ fn Toy.end_line(edit self, screen: Screen) {
   @line_number += 1
   if @line_number == screen.height {
     lines = screen.height + screen.blank_lines
-    stretch = choose_stretch(@pll, lines, @unit.max_stretch, @was_in_step)
+    stretch = choose_stretch(@pll, lines, @unit.max_stretch, @was_in_step, @frames_out)
     @blank_lines = screen.blank_lines + stretch
     if stretch > 0 { @stretches.added += stretch } else { @stretches.dropped -= stretch }
     @stretches.largest = max(@stretches.largest, stretch.abs())
@@ -101,6 +115,7 @@ fn Toy.scan_to_pulse(edit self, screen: Screen, is_heard: Bool) {
     @end_line(screen)
   }
 
+  if @was_in_step or not is_heard { @frames_out = 0 } else { @frames_out += 1 }
   if is_heard { @pll.observe(@line_number * line + @into_line / 1000 * 1000) } else { @pll.coast() }
 }
 

@@ -123,7 +123,9 @@ pub fn Pll.stretch(self, aim: Int, limit: Size) -> Int {
 }
 
 // The same for a beam that's out of step, which goes the quicker way to within `tolerance`.
-pub fn Pll.pull_in(self, aim: Int, tolerance: Int, limit: Size) -> Int {
+// One that's overdue has been let down by a gain that its loop can't tell from none, and stops
+// going by that.
+pub fn Pll.pull_in(self, aim: Int, tolerance: Int, limit: Size, is_overdue: Bool = false) -> Int {
   claim -limit <= result <= limit
 
   // It never works against a drift that's sure to be more than its limit.
@@ -133,11 +135,17 @@ pub fn Pll.pull_in(self, aim: Int, tolerance: Int, limit: Size) -> Int {
 
   shorter = @shorter_way(aim)
   longer = shorter - shorter.sign() * @period
+  gain = @gain(shorter, limit)
 
   // A limit with very little to spare can seem to have none. If that stopped a beam from taking its
-  // last step, it could go round and round.
-  is_last_step = shorter.abs() <= limit * line and @gain(shorter, limit) > -largest_period_error
-  goes_round = not is_last_step and @is_quicker(longer, shorter, tolerance, limit)
+  // last step, it could go round and round. A lap can end half a line more than a limit past the
+  // aim, so an overdue beam takes any step that's sure to end within the tolerance.
+  reach = limit * line + if is_overdue { tolerance - largest_error } else { 0 }
+  is_last_step = shorter.abs() <= reach and gain > -largest_period_error
+
+  // It can also seem to have more than it does, and keep a beam creeping for ever so long.
+  may_creep = is_overdue and gain < largest_period_error
+  goes_round = not is_last_step and (may_creep or @is_quicker(longer, shorter, tolerance, limit))
   lines_for(if goes_round { longer } else { shorter }, limit)
 }
 

@@ -20,10 +20,10 @@ test stretch_for {
 }
 
 // The same for a beam that's out of step, whose loop has learned a drift, also in tenths of a line.
-fn pull_for(tenths: Int, drift: Int, limit: Size) -> Int {
+fn pull_for(tenths: Int, drift: Int, limit: Size, is_overdue: Bool = false) -> Int {
   period = nominal + drift * line / 10
   pll = Pll { nominal_period: nominal, period, next_pulse: nominal + tenths * line / 10 }
-  pll.pull_in(nominal, line, limit)
+  pll.pull_in(nominal, line, limit, is_overdue)
 }
 
 test pull_for {
@@ -46,6 +46,20 @@ test pull_for {
 
   // But this limit might have a little to spare, so it takes the last step.
   10, 20, 2    => 1
+}
+
+test "an overdue beam takes a longer last step, unless its drift is sure to be too much" {
+  expect pull_for(29, 20, 2, is_overdue: true) == 2
+    and pull_for(-29, -20, 2, is_overdue: true) == -2
+  expect pull_for(30, 20, 2, is_overdue: true) == -2 and pull_for(25, 21, 2, is_overdue: true) == -2
+}
+
+test "nor does it creep in on a gain that may be none" {
+  // It seems to gain 3 thousandths of a line in a frame, or 4, and to need one such frame more.
+  pll = Pll { nominal_period: nominal, period: nominal + 997_000, next_pulse: nominal + 2_002_000 }
+  expect pll.pull_in(nominal, line, 1) == 1
+    and pll.pull_in(nominal, line, 1, is_overdue: true) == -1
+  expect Pll { ..pll, period: nominal + 996_000 }.pull_in(nominal, line, 1, is_overdue: true) == 1
 }
 
 // Shows the loop pulses that are `period` apart, measured to a thousandth of a line.

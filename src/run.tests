@@ -202,6 +202,19 @@ test "a long drawing keeps what it gained before the crystal slowed" {
   expect check_every_line(slowing_show(614, 600, each(720..724)), 4000, 1)
 }
 
+test "it matches that wall when a beam is overdue" {
+  (from, until) = (Cue { at: 1780ms }, Cue { at: 1800ms })
+  unit = Unit { name: "a", x: 0, y: 0, clock_error_ppm: 3419, pixels_per_line: 900, max_stretch: 3 }
+  plan = Show {
+    screen: Screen { width: 160, height: 497, blank_lines: 4 },
+    consoles: [Unit { ..unit, head_start_lines: 48 }],
+    shapes: [],
+    mishaps: [Mishap { console: "a", kind: :warm_up, from, until, clock_error_ppm: 5988 }],
+  }
+
+  _ = check_every_line(plan, 600, 1)
+}
+
 test "with slack, it matches the wall that scans every line" (seed: u16, interval: Interval) {
   plan = with_any_mishaps(any_show(seed), seed, 12, 400)
   _ = check_every_line(with_any_slack(plan, seed), 700, interval)
