@@ -1,6 +1,7 @@
 import ./color { black }
+import ./show { Position }
 import ./shows { any_show }
-import ./stage { Shape }
+import ./stage { PulseRate, Shape }
 import ./work { Workload }
 
 fn check(stage: Stage, screens: [Area], first_beat: Size, beats: Size = 3) {
@@ -47,6 +48,24 @@ test "the largest numbers that it takes fit in its lanes" {
   ]
 
   check(Stage.new(8191, 8191, 50, copy shapes[..]), screens, 1)
+}
+
+test "it takes a wall of any size, with shapes of any size and speed anywhere" (
+  corner: (Position, Position),
+  side: Side,
+  rate: PulseRate,
+  shapes: [Shape; 4],
+  first_beat: u32,
+) {
+  (x, y) = corner
+  stage = Stage.new(x + side, y + side, rate, shapes.list())
+  screen = Area { x, y, width: side, height: side }
+  fitting = shapes.filter(shape => stage.has_room_for(shape))
+  check(
+    Stage.new(stage.width, stage.height, rate, fitting),
+    [screen, Area { ..screen, x: 0 }],
+    first_beat,
+  )
 }
 
 type Far = Int where 8000 <= it <= 65_534
