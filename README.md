@@ -127,9 +127,9 @@ None of this changes a byte of the report or the GIF. test/shows/busy.json is a 
   on until the loops have settled again. A month of the dusk example with a hundred one-minute
   mishaps takes under two seconds. But a long mishap is slow: a day of one takes about nine.
 - **Drawing times are forecast** on all cores, a second of scenes at a time (src/forecast.stet and
-  src/traffic.stet). If a lap has over 8,191 pixels off the wall, and a shape on it goes at thousands
-  of pixels a second, or at less with a slow pulse, they're added up scene by scene, and a day takes
-  a few seconds.
+  src/traffic.stet). A wall of over 8,191 pixels, or a lap or a moving shape that long, needs wider
+  numbers, and takes up to about twice as long. If the moving shapes could put over two billion pixels
+  on one screen, they're added up scene by scene, and a day takes a few seconds.
 - **Frames are traced,** not painted: only the edges of shapes are found (src/tracer.stet), and the
   GIF is compressed a run of pixels at a time (src/lzw.stet), several frames at once. Rows with too
   many shapes to trace, and walls of over 256 screens, are *painted* line by line.

@@ -5,9 +5,10 @@
 import masks
 import parallel { Step }
 import ./area { Area }
+import ./lane { Lane }
 import ./pace { Drawer, Pace }
 import ./show { Show }
-import ./traffic { Beat, Traffic, lanes }
+import ./traffic { AnyTraffic, Beat, Traffic, lanes }
 import ./wall { Wall }
 import ./work { Workload }
 
@@ -41,7 +42,7 @@ pub type Forecast {
 
 type Outlook {
   watched: List<Watched>,
-  traffic: Traffic?,
+  traffic: AnyTraffic?,
   workload: Workload,
   beat: Size,
   first_beat: Size,
@@ -71,10 +72,10 @@ pub fn Forecast.new(show: Show, wall: Wall, frames: Int) -> Forecast {
   traffic = if watched.is_empty() {
     none
   } else {
-    Traffic.new(stage, watched.map(each => each.screen))
+    AnyTraffic.of(stage, watched.map(each => each.screen))
   }
 
-  beat = traffic?.beat else lanes
+  beat = traffic?.beat() else lanes
   workload = Workload.new(stage)
   scene = wall.signal.scene + 1
   first_beat = scene / beat
@@ -173,27 +174,40 @@ pub Job is Step {
 fn Outlook.turns(self, first: Size, end: Size) -> List<Turn> {
   var paces = List.filled(@watched.size, Pace { frames: 0, short: 0, least: 1, most: 0 })
   var turns = List<Turn>()
-  if @traffic is some(traffic) {
-    var beat = traffic.beat_at(first)
-    for number in first..end {
-      before = turns.size
-      for i, watched in @watched {
-        follow(traffic, beat, number * @beat, i, watched, edit paces[i], edit turns)
-      }
-
-      if turns.size > before + 1 { turns[before..].sort_by(turn => turn.scene) }
-      traffic.next_beat(edit beat)
-    }
-  } else {
-    var workload = copy @workload
-    for scene in first * @beat..end * @beat {
-      for i, watched in @watched {
-        watched.note(scene, workload.pixels_for(watched.screen, scene), edit paces[i], edit turns)
+  match @traffic {
+    some(:narrow(traffic)) => @follow_beats(traffic, first, end, edit paces, edit turns)
+    some(:wide(traffic)) => @follow_beats(traffic, first, end, edit paces, edit turns)
+    none => {
+      var workload = copy @workload
+      for scene in first * @beat..end * @beat {
+        for i, watched in @watched {
+          watched.note(scene, workload.pixels_for(watched.screen, scene), edit paces[i], edit turns)
+        }
       }
     }
   }
 
   turns
+}
+
+fn Outlook.follow_beats<L: Lane>(
+  self,
+  traffic: Traffic<L>,
+  first: Size,
+  end: Size,
+  edit paces: List<Pace>,
+  edit turns: List<Turn>,
+) {
+  var beat = traffic.beat_at(first)
+  for number in first..end {
+    before = turns.size
+    for i, watched in @watched {
+      follow(traffic, beat, number * @beat, i, watched, edit paces[i], edit turns)
+    }
+
+    if turns.size > before + 1 { turns[before..].sort_by(turn => turn.scene) }
+    traffic.next_beat(edit beat)
+  }
 }
 
 fn Watched.note(self, scene: Int, pixels: Int, edit pace: Pace, edit turns: List<Turn>) {
@@ -203,9 +217,9 @@ fn Watched.note(self, scene: Int, pixels: Int, edit pace: Pace, edit turns: List
 }
 
 // Adds one console's turns in the beat that starts at `scene`.
-simd fn follow(
-  traffic: Traffic,
-  beat: Beat,
+simd fn follow<L: Lane>(
+  traffic: Traffic<L>,
+  beat: Beat<L>,
   scene: Int,
   index: Size,
   watched: Watched,

@@ -1,5 +1,7 @@
-import ./show { Unit }
+import ./color { black }
+import ./show { Screen, Unit }
 import ./shows { any_show }
+import ./stage { Shape }
 
 fn check(show: Show, scenes: Int) {
   var forecast = Forecast.new(show, Wall.new(show), scenes), plain = Workload.new(show.stage())
@@ -18,8 +20,22 @@ fn check(show: Show, scenes: Int) {
 
 test "each pace is right for its scene's work" (seed: u16) { check(any_show(seed), 700) }
 
-test "so it is over many parts, and on a wall that's too large for the vectors" {
+test "so it is over many parts, and on a wall that's too large for the narrow lanes" {
   show = any_show(each(1..5))
   far = Unit { ..show.consoles[0], name: "far", x: each(100, 20_000) }
   check(Show { ..show, consoles: show.consoles + [far] }, 20_000)
+}
+
+test "so it is when there's too much work for any vectors" {
+  side = 32_767
+  block = Shape { form: :rectangle, color: black, x: 0, y: 0, width: side, height: side }
+  unit = Unit { name: "a", x: 0, y: 0, clock_error_ppm: 70, pixels_per_line: 40_000 }
+  show = Show {
+    screen: Screen { width: side, height: side, blank_lines: 10 },
+    consoles: [unit, Unit { ..unit, name: "b", x: side }],
+    shapes: [300, -2000, 9000].map(speed_x => Shape { ..block, speed_x }),
+  }
+
+  expect Forecast.new(show, Wall.new(show), 1).outlook.traffic is none
+  check(show, 20_000)
 }

@@ -6,6 +6,7 @@
 // it.
 import masks
 import ./area { Area }
+import ./lane { Lane }
 import ./stage { Axis, Stage }
 
 // How many scenes are worked out at once.
@@ -13,12 +14,6 @@ pub const lanes = 64
 
 // The shapes are padded to a multiple of this.
 const group = 32
-
-// With no period or screen longer than this, every sum of two positions fits in 16 bits.
-const longest = 16_383
-
-// A lap with more than this off the wall is too long for that, so the vectors leave some of it out.
-const longest_margin = longest / 2
 
 // A shape's motion across or down the wall. Its *phase* runs around from 0 to `period`. Its
 // position is that far from `origin`, unless it bounces, when the second half is the way back.
@@ -30,83 +25,80 @@ fn cycle_of(axis: Axis) -> Cycle {
   }
 
   match axis.edge {
-    :wrap => {
-      margin = min(axis.margin, longest_margin)
-      Cycle { period: axis.wall + margin, origin: -margin }
-    }
+    :wrap => Cycle { period: axis.wall + axis.margin, origin: -axis.margin }
     :bounce => Cycle { period: 2 * (axis.wall - axis.size), origin: 0, bounces: true }
   }
 }
 
 fn Cycle.is_still(self) -> Bool { @period == 1 }
 
-fn has_long_lap(axis: Axis) -> Bool {
-  axis.edge == :wrap and axis.speed != 0 and axis.margin > longest_margin
-}
-
-// A shape's phase as a beat of this many seconds starts.
-fn phase_at(axis: Axis, scene: Size, seconds: Size) -> Int {
-  if has_long_lap(axis) {
-    // What's left out starts a stride beyond the wall's far edge. A shape that's in it is put at
-    // that place, from which it can't reach the wall in this beat either.
-    phase = axis.position(scene) + axis.margin
-    left_out = axis.margin - longest_margin
-    return min(phase, max(phase - left_out, axis.speed.abs() * seconds))
-  }
-
+fn phase_at(axis: Axis, scene: Size) -> Int {
   Cycle { period, origin, .. } = cycle_of(axis)
   (axis.start - origin + axis.travel(scene)).floor_mod(period)
 }
 
-// A cycle in 16 bits. The phase is folded to `min(phase, mirror - phase)`, and the shape touches a
+// A cycle in lanes. The phase is folded to `min(phase, mirror - phase)`, and the shape touches a
 // screen at 0 from when that's `enters` until it's `span` more. `most` of it fits on a screen.
-data Motion { period: u16, mirror: u16, enters: i16, span: i16, most: i16 }
+data Motion<L> { is_still: Bool, period: L, mirror: L, enters: L, span: L, most: L }
 
 // The motions along one axis, with a list for each field so that a vector can take many shapes.
-type Track {
-  screen_size: i16,
+type Track<L> {
+  screen_size: Int,
   axes: List<Axis> = [],
-  motions: List<Motion> = [],
-  has_long_lap: Bool = false,
+  motions: List<Motion<L>> = [],
 
   // For each block of a beat and each shape, how far its phase has gone in each scene.
-  steps: List<List<[u16; lanes]>>,
+  steps: List<List<[L; lanes]>>,
 
   // These are for the bounds, and are padded with shapes that have no size.
-  periods: List<u16> = [],
-  mirrors: List<u16> = [],
-  strides: List<u16> = [],   // How far it goes in a beat.
-  halfways: List<u16> = [],  // And in half of one.
-  centers: List<u16> = [],   // From a folded phase to where a screen that's centered on it starts.
-  circuits: List<u16> = [],  // The way around, for one that wraps.
-  reaches: List<u16> = [],   // From this far off, it doesn't touch the screen in the beat.
-  overlaps: List<u16> = [],  // The most of it that a screen can have.
+  periods: List<L> = [],
+  mirrors: List<L> = [],
+  strides: List<L> = [],   // How far it goes in a beat.
+  halfways: List<L> = [],  // And in half of one.
+  centers: List<L> = [],   // From a folded phase to where a screen that's centered on it starts.
+  circuits: List<L> = [],  // The way around, for one that wraps.
+  reaches: List<L> = [],   // From this far off, it doesn't touch the screen in the beat.
+  overlaps: List<L> = [],  // The most of it that a screen can have.
 
   // The different places that the screens start at.
-  strips: List<u16> = [],
+  strips: List<L> = [],
 }
 
-pub type Traffic {
+pub type Traffic<L> {
   pub readonly beat: Size,  // In scenes.
-  seconds: Size,
-  across: Track,
-  down: Track,
+  across: Track<L>,
+  down: Track<L>,
   screens: List<Screen>,
 }
 
 // `fixed` is the work of clearing it and of the shapes that stand still.
 data Screen { column: Size, row: Size, fixed: Int }
 
-// Returns none if the wall or the work is too large for the vectors' lanes.
-pub fn Traffic.new(stage: Stage, screens: [Area]) -> Traffic? {
+pub type AnyTraffic = narrow(Traffic<u16>) | wide(Traffic<u32>)
+
+// Uses the narrowest lanes that it can. Returns none if the work is too large for any.
+pub fn AnyTraffic.of(stage: Stage, screens: [Area]) -> AnyTraffic? {
+  if traffic_of<u16>(stage, screens) is some(traffic) { return :narrow(traffic) }
+  :wide(try traffic_of<u32>(stage, screens))
+}
+
+pub fn AnyTraffic.beat(self) -> Size {
+  match self {
+    :narrow(traffic) => traffic.beat
+    :wide(traffic) => traffic.beat
+  }
+}
+
+// Returns none if the wall, a shape or the work is too large for these lanes.
+fn traffic_of<L: Lane>(stage: Stage, screens: [Area]) -> Traffic<L>? {
   (width, height) = (screens[0].width, screens[0].height)
-  if max(stage.width, stage.height) > longest / 2 { return none }
+  if max(stage.width, stage.height) > longest<L>() / 2 { return none }
 
   seconds = max(lanes / stage.rate, 1)
   beat = seconds * stage.rate
-  steps = List.filled(beat.ceil_div(lanes), List<[u16; lanes]>())
-  var across = Track { screen_size: i16(width), steps }
-  var down = Track { screen_size: i16(height), steps }
+  steps = List.filled(beat.ceil_div(lanes), List<[L; lanes]>())
+  var across = Track<L> { screen_size: width, steps }
+  var down = Track<L> { screen_size: height, steps }
   var still = List<Area>(), most_work = 0
 
   // Shapes that move alike are kept together, so that the branches on that can be predicted.
@@ -124,112 +116,107 @@ pub fn Traffic.new(stage: Stage, screens: [Area]) -> Traffic? {
   across.pad()
   down.pad()
 
-  var placed = List<Screen>()
+  var placed = List<Screen>(), columns = Map<Int, Size>(), rows = Map<Int, Size>()
   for screen in screens {
     placed.push(Screen {
-      column: across.strip_at(u16(screen.x)),
-      row: down.strip_at(u16(screen.y)),
+      column: columns.get_or_insert_by(screen.x, () => across.add_strip(screen.x)),
+      row: rows.get_or_insert_by(screen.y, () => down.add_strip(screen.y)),
       fixed: width * height + still.sum(box => screen.shared_pixels(box)),
     })
   }
 
-  Traffic { beat, seconds, across, down, screens: placed }
+  Traffic { beat, across, down, screens: placed }
 }
 
-// Returns false if the shape is too large, too far away, or too fast for its lap to be shortened.
-fn Track.add(edit self, axis: Axis, seconds: Size) -> Bool {
+// With no period or screen longer than this, every sum of two positions fits in a lane.
+fn longest<L: Lane>() -> Int { L.most / 4 }
+
+// Returns false if the shape is too large or too far away.
+fn Track.add<L: Lane>(edit self, axis: Axis, seconds: Size) -> Bool {
   cycle = cycle_of(axis)
   Cycle { period, origin, bounces } = cycle
-  if period > longest or axis.size > longest / 2 or origin.abs() > longest / 2 { return false }
+  if max(period, 2 * max(axis.size, origin.abs())) > longest<L>() { return false }
 
   stride = if cycle.is_still() { 0 } else { axis.speed * seconds }
-  if has_long_lap(axis) {
-    if axis.size + 2 * stride.abs() > longest_margin { return false }
-    @has_long_lap = true
+  motion = Motion {
+    is_still: cycle.is_still(),
+    period: L.from_int(period),
+    mirror: L.from_int(if bounces { period } else { L.most }),
+    enters: L.from_int(-origin - axis.size),
+    span: L.from_int(@screen_size + axis.size),
+    most: L.from_int(min(axis.size, @screen_size)),
   }
 
-  mirror = if bounces { u16(period) } else { u16.max_value() }
   @axes.push(axis)
-  @motions.push(Motion {
-    period: u16(period),
-    mirror,
-    enters: i16(-origin - axis.size),
-    span: i16(@screen_size + axis.size),
-    most: i16(min(axis.size, @screen_size)),
-  })
-
+  @motions.push(motion)
   for first in 0..seconds * axis.rate by lanes {
-    var steps = [u16(0); lanes]
-    for k in 0..lanes { steps[k] = u16(axis.travel(first + k).floor_mod(period)) }
+    var steps = [L.from_int(0); lanes]
+    for k in 0..lanes {
+      steps[k] = L.from_int(axis.travel(first + k).floor_mod(period))
+    }
+
     @steps[first / lanes].push(steps)
   }
 
-  @periods.push(u16(period))
-  @mirrors.push(mirror)
-  @strides.push(u16(stride.floor_mod(period)))
-  @halfways.push(u16((stride / 2).floor_mod(period)))
-  @centers.push(u16.wrap(origin + (axis.size - @screen_size).floor_div(2)))
-  @circuits.push(if bounces or cycle.is_still() { u16.max_value() } else { u16(period) })
+  @periods.push(motion.period)
+  @mirrors.push(motion.mirror)
+  @strides.push(L.from_int(stride.floor_mod(period)))
+  @halfways.push(L.from_int((stride / 2).floor_mod(period)))
+  @centers.push(L.from_int(origin + (axis.size - @screen_size).floor_div(2)))
+  @circuits.push(L.from_int(if bounces or cycle.is_still() { L.most } else { period }))
   reach = (axis.size + @screen_size).ceil_div(2) + stride.abs().ceil_div(2)
-  @reaches.push(u16(min(reach, u16.max_value())))
-  @overlaps.push(u16(min(axis.size, @screen_size)))
+  @reaches.push(L.from_int(min(reach, L.most)))
+  @overlaps.push(motion.most)
   true
 }
 
-fn Track.pad(edit self) {
-  size = @motions.size.round_up(group)
-  @periods.grow_to(size, 1)
-  @mirrors.grow_to(size, 0)
-  @strides.grow_to(size, 0)
-  @halfways.grow_to(size, 0)
-  @centers.grow_to(size, 0)
-  @circuits.grow_to(size, 0)
-  @reaches.grow_to(size, 0)
-  @overlaps.grow_to(size, 0)
+fn Track.pad<L: Lane>(edit self) {
+  (size, zero) = (@motions.size.round_up(group), L.from_int(0))
+  @periods.grow_to(size, L.from_int(1))
+  @mirrors.grow_to(size, zero)
+  @strides.grow_to(size, zero)
+  @halfways.grow_to(size, zero)
+  @centers.grow_to(size, zero)
+  @circuits.grow_to(size, zero)
+  @reaches.grow_to(size, zero)
+  @overlaps.grow_to(size, zero)
 }
 
-fn Track.strip_at(edit self, start: u16) -> Size {
-  @strips.push_unique(start)
-  @strips.find(start) else panic("it has just been added")
+fn Track.add_strip<L: Lane>(edit self, start: Int) -> Size {
+  @strips.push(L.from_int(start))
+  @strips.size - 1
 }
 
 // The shapes along one axis in one beat.
-type Spread {
-  phases: List<u16>,  // As the beat starts.
+type Spread<L> {
+  phases: List<L>,    // As the beat starts.
   bounds: List<i16>,  // For each strip, the most of each shape that's on it at any time.
 }
 
-pub type Beat { scene: Size, across: Spread, down: Spread }
+pub type Beat<L> { across: Spread<L>, down: Spread<L> }
 
-pub fn Traffic.beat_at(self, number: Size) -> Beat {
-  scene = number * @beat
-  Beat { scene, across: @across.spread_at(scene, @seconds), down: @down.spread_at(scene, @seconds) }
+pub fn Traffic.beat_at<L: Lane>(self, number: Size) -> Beat<L> {
+  Beat { across: @across.spread_at(number * @beat), down: @down.spread_at(number * @beat) }
 }
 
-fn Track.spread_at(self, scene: Size, seconds: Size) -> Spread {
-  var phases = @axes.map(axis => u16(phase_at(axis, scene, seconds)))
-  phases.grow_to(@periods.size, 0)
+fn Track.spread_at<L: Lane>(self, scene: Size) -> Spread<L> {
+  var phases = @axes.map(axis => L.from_int(phase_at(axis, scene)))
+  phases.grow_to(@periods.size, L.from_int(0))
   var spread = Spread { phases, bounds: List.filled(@strips.size * @periods.size, i16(0)) }
   @move(edit spread, false)
   spread
 }
 
-pub fn Traffic.next_beat(self, edit beat: Beat) {
-  beat.scene += @beat
-  @across.move_to(beat.scene, @seconds, edit beat.across)
-  @down.move_to(beat.scene, @seconds, edit beat.down)
-}
-
-// The phases on a lap that's been shortened only hold for one beat.
-inline fn Track.move_to(self, scene: Size, seconds: Size, edit spread: Spread) {
-  if @has_long_lap { spread = @spread_at(scene, seconds) } else { @move(edit spread, true) }
+pub fn Traffic.next_beat<L: Lane>(self, edit beat: Beat<L>) {
+  @across.move(edit beat.across, true)
+  @down.move(edit beat.down, true)
 }
 
 // Adds two phases. The difference wraps around to a large number unless it's the answer.
-inline fn around(a: u16, b: u16, period: u16) -> u16 { min(a +% b, a +% b -% period) }
+inline fn around<L: Lane>(a: L, b: L, period: L) -> L { min(a.plus(b), a.plus(b).minus(period)) }
 
 // Moves on by a beat if that's asked for, and then works out the bounds.
-simd fn Track.move(self, edit spread: Spread, advances: Bool) {
+simd fn Track.move<L: Lane>(self, edit spread: Spread<L>, advances: Bool) {
   count = @periods.size
   for first in 0..count by group {
     edit phases = spread.phases[first..first + group]
@@ -241,18 +228,18 @@ simd fn Track.move(self, edit spread: Spread, advances: Bool) {
       for k in 0..group { phases[k] = around(phases[k], strides[k], periods[k]) }
     }
 
-    var middles = [u16(0); group]
+    var middles = [L.from_int(0); group]
     for k in 0..group {
       phase = around(phases[k], halfways[k], periods[k])
-      middles[k] = min(phase, mirrors[k] -% phase) +% centers[k]
+      middles[k] = min(phase, mirrors[k].minus(phase)).plus(centers[k])
     }
 
     for strip, start in @strips {
       var most = [i16(0); group]
       for k in 0..group {
-        direct = min(middles[k] -% start, start -% middles[k])
-        distance = min(direct, circuits[k] -% direct)
-        most[k] = i16.wrap(min(reaches[k].saturating_sub(distance), overlaps[k]))
+        direct = min(middles[k].minus(start), start.minus(middles[k]))
+        distance = min(direct, circuits[k].minus(direct))
+        most[k] = min(reaches[k].excess_over(distance), overlaps[k]).pixels()
       }
 
       at = strip * count + first
@@ -261,7 +248,7 @@ simd fn Track.move(self, edit spread: Spread, advances: Bool) {
   }
 }
 
-inline fn Traffic.bounds(self, beat: Beat, screen: Screen) -> ([i16], [i16]) {
+inline fn Traffic.bounds(self, beat: Beat<L>, screen: Screen) -> ([i16], [i16]) {
   count = @across.periods.size
   (beat.across.bounds.chunk(screen.column, count), beat.down.bounds.chunk(screen.row, count))
 }
@@ -270,21 +257,26 @@ inline fn Traffic.bounds(self, beat: Beat, screen: Screen) -> ([i16], [i16]) {
 pub fn Traffic.fixed_work(self, screen: Size) -> Int { @screens[screen].fixed }
 
 // A bound on the rest of its work, in any scene of the beat.
-pub simd fn Traffic.most_moving_work(self, beat: Beat, screen: Size) -> i32 {
+pub simd fn Traffic.most_moving_work(self, beat: Beat<L>, screen: Size) -> i32 {
   (columns, rows) = @bounds(beat, @screens[screen])
   heights = rows[..columns.size]
 
-  // `new` has checked that the sum fits.
+  // `traffic_of` has checked that the sum fits.
   var pixels: i32 = 0
   for i in 0..columns.size { pixels = pixels +% i32(columns[i]) * i32(heights[i]) }
   pixels
 }
 
 // The rest of its work in each scene of the beat from `block * lanes` on.
-pub simd fn Traffic.moving_work(self, beat: Beat, screen: Size, block: Size) -> [i32; lanes] {
+pub simd fn Traffic.moving_work<L: Lane>(
+  self,
+  beat: Beat<L>,
+  screen: Size,
+  block: Size,
+) -> [i32; lanes] {
   place = @screens[screen]
   (columns, rows) = @bounds(beat, place)
-  (left, top) = (i16(@across.strips[place.column]), i16(@down.strips[place.row]))
+  (left, top) = (@across.strips[place.column], @down.strips[place.row])
   count = @across.motions.size
   (x_motions, y_motions) = (@across.motions[..count], @down.motions[..count])
   (x_phases, y_phases) = (beat.across.phases[..count], beat.down.phases[..count])
@@ -332,19 +324,20 @@ inline fn add_pairs(edit sums: [i32; lanes / 2], x: [i16; lanes], y: [i16; lanes
 }
 
 // How much of a shape is on a strip in each scene. `add` has checked that these numbers fit.
-inline fn Motion.overlap(self, phase: u16, steps: [u16; lanes], start: i16) -> [i16; lanes] {
-  edge = start +% @enters
-  if @period == 1 { return [@overlap_at(0 -% edge); lanes] }
+inline fn Motion.overlap<L: Lane>(self, phase: L, steps: [L; lanes], start: L) -> [i16; lanes] {
+  edge = start.plus(@enters)
+  if @is_still { return [@overlap_at(L.from_int(0).minus(edge)); lanes] }
 
   var overlaps = [i16(0); lanes]
   for k in 0..lanes {
     now = around(phase, steps[k], @period)
-    overlaps[k] = @overlap_at(i16.wrap(min(now, @mirror -% now)) -% edge)
+    overlaps[k] = @overlap_at(min(now, @mirror.minus(now)).minus(edge))
   }
 
   overlaps
 }
 
-inline fn Motion.overlap_at(self, depth: i16) -> i16 {
-  max(min(min(depth, @span -% depth), @most), 0)
+// Before the shape gets to the strip, its depth has wrapped around to more than the span.
+inline fn Motion.overlap_at<L: Lane>(self, depth: L) -> i16 {
+  min(min(depth, @span.excess_over(depth)), @most).pixels()
 }

@@ -5,7 +5,21 @@ import ./stage { PulseRate, Shape }
 import ./work { Workload }
 
 fn check(stage: Stage, screens: [Area], first_beat: Size, beats: Size = 3) {
-  traffic = Traffic.new(stage, screens) else panic("the show is small enough")
+  // The wide lanes have to be right for the shows that the narrow ones take, too.
+  wide = traffic_of<u32>(stage, screens) else panic("the work is small enough")
+  check_lanes(wide, stage, screens, first_beat, beats)
+  if AnyTraffic.of(stage, screens) is some(:narrow(narrow)) {
+    check_lanes(narrow, stage, screens, first_beat, beats)
+  }
+}
+
+fn check_lanes<L: Lane>(
+  traffic: Traffic<L>,
+  stage: Stage,
+  screens: [Area],
+  first_beat: Size,
+  beats: Size,
+) {
   var beat = traffic.beat_at(first_beat), plain = Workload.new(stage)
   for number in first_beat..first_beat + beats {
     for i, screen in screens {
@@ -31,7 +45,7 @@ test "a beat's work is that of its scenes, and within its bound" (seed: u16, fir
 
 const dot = Shape { form: :rectangle, color: black, x: 0, y: 0, width: 1, height: 1 }
 
-test "the largest numbers that it takes fit in its lanes" {
+test "the largest numbers that the narrow lanes take fit in them" {
   side = each(1, 4000, 8191)
   screens = [
     Area { x: 0, y: 0, width: side, height: side },
@@ -72,7 +86,7 @@ type Far = Int where 8000 <= it <= 65_534
 type Side = Int where 1 <= it <= 2000
 type Stride = Int where -3000 <= it <= 3000
 
-test "so it is all the way around a lap that's too long for the lanes" (
+test "so it is all the way around a lap that's too long for the narrow lanes" (
   far: Far,
   side: Side,
   size: Side,
@@ -91,7 +105,7 @@ test "so it is all the way around a lap that's too long for the lanes" (
   check(Stage.new(side, side, 50, copy shapes[..]), screens, 0, 50)
 }
 
-test "the fastest shapes that it takes on such a lap come and go at the right time" {
+test "fast shapes on such a lap come and go at the right time" {
   screens = [Area { x: 0, y: 0, width: 8191, height: 1 }]
   (rate, speed) = each((1000, 4095), (1, 63))
   shapes = List.filled_by(40, i => Shape { ..dot, x: -(8192 << (i % 3)) + i, speed_x: speed })
@@ -99,14 +113,28 @@ test "the fastest shapes that it takes on such a lap come and go at the right ti
   check(Stage.new(8191, 1, rate, shapes + backward), screens, 0, 25)
 }
 
-test "anything larger is refused" {
+test "anything larger has the wide lanes, and only too much work is refused" {
   screens = [Area { x: 0, y: 0, width: 8191, height: 8191 }]
   moving = Shape { ..dot, speed_x: 1 }
   large = Shape { ..moving, width: 8191, height: 8191 }
-  expect Traffic.new(Stage.new(8192, 8191, 50, []), screens) is none
-  expect Traffic.new(Stage.new(8191, 8191, 50, [Shape { ..moving, y: -8192 }]), screens) is none
-  expect Traffic.new(Stage.new(8191, 8191, 50, [Shape { ..moving, height: 8192 }]), screens) is none
+  expect AnyTraffic.of(Stage.new(8191, 8191, 50, [large]), screens) is some(:narrow(_))
+  expect AnyTraffic.of(Stage.new(8192, 8191, 50, []), screens) is some(:wide(_))
   racing = Shape { ..dot, x: -8192, speed_x: 4096 }
-  expect Traffic.new(Stage.new(8191, 8191, 50, [racing]), screens) is none
-  expect Traffic.new(Stage.new(8191, 8191, 50, List.filled(33, large)), screens) is none
+  shape = each(Shape { ..moving, y: -8192 }, Shape { ..moving, height: 8192 }, racing)
+  expect AnyTraffic.of(Stage.new(8191, 8191, 50, [shape]), screens) is some(:wide(_))
+  expect AnyTraffic.of(Stage.new(8191, 8191, 50, List.filled(33, large)), screens) is none
+}
+
+test "the largest numbers of all fit in the wide lanes" {
+  side = each(1, 32_767)
+  screens = [
+    Area { x: 0, y: 0, width: side, height: side },
+    Area { x: 32_767, y: 32_767, width: side, height: side },
+  ]
+
+  (size, speed) = (each(1, 32_767), each(-32_767, 1, 32_767))
+  shape = Shape { ..dot, width: size, height: size, speed_x: speed, speed_y: speed }
+  far = each(-65_534, 65_534)
+  shapes = [Shape { ..shape, x: far, y: far }, Shape { ..shape, edge: :bounce }]
+  check(Stage.new(32_767 + side, 32_767 + side, each(1, 50), shapes.list()), screens, 0, 6)
 }

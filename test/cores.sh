@@ -51,7 +51,7 @@ done
 [ $with_outages -ge 6 ] || { echo "only $with_outages of the shows had an outage"; exit 1; }
 compare 4.json --for 2h --every 12001
 
-# One show is too wide for the forecast's vectors, and one too crowded to trace.
+# One show is too wide for the forecast's narrow lanes, and one too crowded to trace.
 make_show 13 9000 12
 compare 13.json --for 20m --from 10m --frames 30
 make_show 14 0 600

@@ -41,7 +41,7 @@ expect_quick '^Outages +0$' patient.json --for 1m
 sed 's/"pixels_per_line": 2/"pixels_per_line": 1/' large.json > hopeless.json
 expect_quick '^n19999 +never +0 +3,000 +0$' hopeless.json --for 1m
 
-# A wall that's too wide for the forecast's vectors.
+# A wall that's too wide for the forecast's narrow lanes.
 sed 's/"n0", "x": 0/"n0", "x": 9000/' large.json > wide.json
 expect_quick '^Wall +20,000 screens, 9004 by 160 ' wide.json --for 30s
 

@@ -6,7 +6,7 @@ set -eu
 here=$(dirname "$0")
 
 run_quickly() {
-  (ulimit -t 30 && exec "$PROGRAM" "$@" > out) || { echo "$*: failed, or took too long"; exit 1; }
+  (ulimit -t 10 && exec "$PROGRAM" "$@" > out) || { echo "$*: failed, or took too long"; exit 1; }
 }
 
 # Twelve screens of 720 by 480 in a row.
