@@ -2,7 +2,7 @@ import ./color { black }
 import ./mishap { Mishap }
 import ./plain_wall { PlainWall }
 import ./show { Screen, Unit }
-import ./shows { any_show, with_any_mishaps, with_any_slack }
+import ./shows { any_show, with_any_mishaps, with_any_slack, with_long_cuts }
 import ./stage { Shape }
 import ./times { Cue }
 import ./work { Workload }
@@ -234,4 +234,32 @@ test "so it does in many shows, which cruise as they do with none" {
   }
 
   expect cruised > 25 and used_slack > 25
+}
+
+fn is_cruising_at(plan: Show, frame: Int) -> Bool {
+  var run = Run.new(plan, frame + 1, 0)
+  _ = run.shot_at(frame)
+  run.cruise is not none
+}
+
+test "a wall that cruises with power does so through any long cuts" {
+  set_time_limit(120s)
+  for seed in 800..900 {
+    plan = any_show(seed)
+    if is_cruising_at(plan, 5999) {
+      expect is_cruising_at(with_long_cuts(plan, seed, 6000), 17_999)
+    }
+  }
+}
+
+test "it matches the wall that scans every line through long cuts, and other mishaps in them" {
+  set_time_limit(120s)
+  var cruised = 0
+  for seed in 900..980 {
+    plan = with_long_cuts(with_any_mishaps(any_show(seed), seed, seed % 4, 8000), seed, 1500)
+    length = [4500, 4501, 4499, 11_000, 11_000][seed % 5]
+    cruised += Int(check_every_line(with_any_slack(plan, seed), length, 1 + 499 * (seed % 3)))
+  }
+
+  expect cruised > 25
 }

@@ -95,6 +95,21 @@ pub fn with_any_mishaps(show: Show, seed: Int, count: Int, frames: Int) -> Show 
   Show { ..show, mishaps }
 }
 
+// Cuts some of the consoles, or all, from within `frames` of the start for 3 to 6 times as many.
+pub fn with_long_cuts(show: Show, seed: Int, frames: Int) -> Show {
+  var rng = random.new(seed), mishaps = copy show.mishaps
+  for i, unit in show.consoles {
+    if i != seed % show.consoles.size and rng.below(2) == 0 { continue }
+    first = rng.below(pick(edit rng, [1, frames, frames]))
+    end = first + 3 * frames + rng.below(pick(edit rng, [1, 3 * frames]))
+    (from, until) = (Cue { at: first * 1s / show.pulse_hz }, Cue { at: end * 1s / show.pulse_hz })
+    mishaps.push(Mishap { console: unit.name, kind: :power_cut, from, until, clock_error_ppm: none })
+    if first_clash(mishaps, show.pulse_hz) is not none { _ = mishaps.pop() }
+  }
+
+  Show { ..show, mishaps }
+}
+
 // The largest of these is more than any of the shows' frames has room for.
 pub fn with_any_slack(show: Show, seed: Int) -> Show {
   Show { ..show, slack_lines: [2, 3, 5, 10, 32_767][seed % 5] }
