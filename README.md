@@ -123,16 +123,19 @@ None of this changes a byte of the report or the GIF. test/shows/busy.json is a 
   *cruises* (src/cruise.stet), jumping from one change in a console's drawing time to the next. If
   a beam never settles, as when its limit is too small, the whole run goes pulse by pulse, and a
   day takes two or three seconds.
-- **The wall cruises between mishaps** (src/run.stet). It goes through each one pulse by pulse, and
-  on until the loops have settled again. A month of the dusk example with a hundred one-minute
-  mishaps takes under two seconds. But a long mishap is slow: a day of one takes about nine.
+- **The wall cruises between mishaps, and through power cuts** (src/run.stet). It goes pulse by pulse
+  through a warm-up, a lost pulse, and a cut's first and last frames, and on until the loops have settled
+  again. A month of the dusk example with a hundred one-minute mishaps takes under two seconds, and
+  ninety days with the wall off every night under one. But a long warm-up or lost pulse is slow: a day
+  of one takes about nine.
 - **Drawing times are forecast** on all cores, a second of scenes at a time (src/forecast.stet and
   src/traffic.stet). A wall of over 8,191 pixels, or a lap or a moving shape that long, needs wider
   numbers, and takes up to about twice as long. If the moving shapes could put over two billion pixels
   on one screen, they're added up scene by scene, and a day takes a few seconds.
 - **Frames are traced,** not painted: only the edges of shapes are found (src/tracer.stet), and the
   GIF is compressed a run of pixels at a time (src/lzw.stet), several frames at once. Rows with too
-  many shapes to trace, and walls of over 256 screens, are *painted* line by line.
+  many shapes to trace, and walls of over 256 screens, are *painted* line by line. A film's time and
+  size do grow with the wall, since every frame holds the gaps between the screens too.
 
 ## What's proved
 The rules are numbered as in NOTES.md, and just these parts of them are proved. Lemmas are in src/proofs/.
@@ -179,19 +182,20 @@ how long each drawing takes.
 
 **Mishaps.** These go by each console's *schedule* of them (src/schedule.stet). That it has just the
 show's mishaps, in the right frames, is only tested.
-- In just the frames that a cut covers, the signal hears that the console has no power. It's then
-  blanked, doesn't hold the wall, and is set to draw the next scene.
+- A console isn't lit in any frame that a cut covers, pulse by pulse or while cruising. Pulse by pulse,
+  the signal hears that it has no power in just those frames. It then doesn't hold the wall, and is set
+  to draw the next scene.
 - A pulse that isn't heard leaves the period that the loop has learned as it was.
 - In every frame, a crystal has the schedule's error. The kth of a warm-up's n steps is k/n of the
   way, or less than 1 ppm short. It never overshoots, and the last step gets there. That each frame
   is given the right step is only tested.
 - When the wall stops cruising for a mishap, it carries on from the same scene, with the same screens
-  lit and the same scenes being drawn. It skips no mishap as it does so. That it always stops in time,
-  even at the run's very end, is only tested. So is that each beam is picked up at the right pulse,
-  and each drawing as far on as it had got.
+  lit and the same scenes being drawn. It has skipped no frame of a warm-up or a lost pulse, and
+  neither end of a cut. That it always stops in time, even at the run's very end, is only tested. So is
+  that each beam is picked up at the right pulse, and each drawing as far on as it had got.
 
 **Slack** (rules 2, 13 and 14). These are for a wall that goes pulse by pulse. It only cruises while
-every beam is within one line.
+every beam that's on is within one line.
 - The wall has the show's slack. A screen that has power and was lit in the frame before is in step
   just when it's within that slack and its picture lies between two pulses. That's to within the
   thousandth of a line that a console can measure.
@@ -233,11 +237,12 @@ every beam is within one line.
   against going pulse by pulse, and the compressor against one that looks up every pixel.
   test/answers.sh pins the reports and GIFs of two shows that have no mishaps (rule 12), and of
   one with a slack of 1 (rule 15).
-- That ordinary shows do get to cruise, with slack or without, and are traced. The proofs would allow
-  the slow way every time.
+- That ordinary shows do get to cruise, with slack or without and through long cuts, and are traced.
+  The proofs would allow the slow way every time.
 - That the number of cores makes no difference (rule 8). test/cores.sh compares 17 runs on 1, 2, 3,
   4, 7 and 16 cores.
-- That the time doesn't grow as the square of the screens (test/crowds.sh), and that a month with
-  a hundred mishaps stays quick (test/mishaps.sh).
+- That the time doesn't grow as the square of the screens (test/crowds.sh). That long runs stay
+  quick with a hundred mishaps (test/mishaps.sh), with long cuts (test/nights.sh), and on a wide or high
+  wall (test/wide.sh).
 - That a save which fails or is stopped leaves the old GIF as it was.
 - How much work a scene is, the shapes' outlines and motion, the palette, and the report's text.

@@ -1,9 +1,9 @@
-// The wall while every beam is locked, a scene or many scenes at a time.
+// The wall while every console is locked or off, a scene or many scenes at a time.
 //
-// No screen is out of step until the next mishap, so the ready signal only depends on how many
-// frames each drawing takes. It's proved to follow src/scenes.stet, which has the signal's rules
-// for that case. While no pace changes, the scenes are usually all alike, and the wall jumps over
-// them.
+// No screen is out of step, or is switched on or off, until a mishap next does anything. So the
+// ready signal only depends on how many frames each drawing takes. It's proved to follow
+// src/scenes.stet, which has the signal's rules for that case. While no pace changes, the scenes
+// are usually all alike, and the wall jumps over them.
 part proofs/cruise
 
 import parallel
@@ -17,7 +17,7 @@ import ./ready { Patience, Signal }
 import ./scenes { Seat, Standing }
 import ./show { Show }
 import ./timing { Timing }
-import ./wall { Progress, Wall }
+import ./wall { Machine, Progress, Wall }
 
 // Other cores only help with the forecast if there are this many frames to go.
 const least_shared_frames = 10_000
@@ -26,8 +26,10 @@ const parts_ahead = 16
 // Times are in pulses since the consoles were switched on, so frame 0 starts at 1.
 data Member {
   is_lit: Bool,
+  is_off: Bool = false,
 
-  // While it's blanked, the scene that it's drawing, how far ahead that was and when it started.
+  // While it's on and blanked, the scene that it's drawing, how far ahead that was and when it
+  // started.
   drawing: Int,
   lead: Int,
   started: Int,
@@ -41,31 +43,39 @@ pub type Cruise {
   members: List<Member>,
   forecast: Forecast,
 
-  // The consoles that have ever been blanked or slow, in order. The others can be left out.
+  // The consoles that are on and have ever been blanked or slow, in order. The others can be left
+  // out.
   busy: List<Int>,
 }
-  claim @members.size == @forecast.paces.size
-  claim every console in @busy { 0 <= console < @members.size }
+  claim @members.size == @forecast.paces.size and @members.size == @lockstep.orbits.size
+  claim every console in @busy {
+    0 <= console < @members.size and not @members[console].is_off
+  }
   claim every j in 0..@busy.size {
     every i in 0..j { @busy[i] < @busy[j] }
   }
 
-  // A console is only left out if it's lit and draws a scene in one frame.
+  // A console that's off has no orbit, and is never lit.
   claim every console, member in @members {
-    @busy.has(console) or (member.is_lit and @forecast.paces[console].frames == 1)
+    member.is_off == (@lockstep.orbits[console] is none) and not (member.is_off and member.is_lit)
+  }
+
+  // A console is only left out if it's off, or is lit and draws a scene in one frame.
+  claim every console, member in @members {
+    @busy.has(console) or member.is_off or (member.is_lit and @forecast.paces[console].frames == 1)
   }
 
   // A blanked screen gets a chance to come back within one scene more than the patience.
   claim every member in @members { member.aims_ahead(@scene, @begun, @patience) }
 
 spec fn Member.aims_ahead(self, scene: Int, begun: Int, patience: Int) -> Bool {
-  if @is_lit { return @lead == 1 }
+  if @is_lit or @is_off { return @lead == 1 }
   1 <= @lead <= patience + 1 and scene < @drawing <= scene + @lead and @started <= begun
 }
 
 spec fn Member.seat(self, scene: Int, begun: Int) -> Seat {
-  if @is_lit {
-    return Seat { is_lit: true, drawing: scene + 1, lead: 1, started: begun }
+  if @is_lit or @is_off {
+    return Seat { is_lit: @is_lit, drawing: scene + 1, lead: 1, started: begun, is_off: @is_off }
   }
 
   Seat { is_lit: false, drawing: @drawing, lead: @lead, started: @started }
@@ -108,12 +118,20 @@ pub spec fn Cruise.took_over_from(self, wall: Wall) -> Bool {
     and wall.pulses <= @begun
     and @members.size == wall.machines.size
     and @lockstep.orbits.size == wall.machines.size
-    and every i, orbit in @lockstep.orbits { orbit.beam == wall.machines[i].beam }
+    and every i, orbit in @lockstep.orbits { is_orbit_of(orbit, wall.machines[i]) }
+}
+
+spec fn is_orbit_of(orbit: Orbit?, machine: Machine) -> Bool {
+  if orbit is some(found) {
+    not machine.is_off and found.beam == machine.beam
+  } else {
+    machine.is_off
+  }
 }
 
 spec fn Cruise.needs(self) -> [Int] { needs_of(@standing(), @forecast) }
 
-// Takes over from a wall that has just changed its scene, if its beams all have orbits.
+// Takes over from a wall that has just changed its scene, if each beam that's on has an orbit.
 pub fn Cruise.of(wall: Wall, forecast: Forecast) -> Cruise? {
   require wall.pulses > 0, wall.signal.waited == 0
   require forecast.paces.size == wall.signal.members.size
@@ -126,24 +144,26 @@ pub fn Cruise.of(wall: Wall, forecast: Forecast) -> Cruise? {
       and every i, seat in cruise.standing().seats {
         member = wall.signal.members[i]
         (seat.is_lit, seat.drawing, seat.lead) == (member.is_lit(), member.drawing, member.lead)
-          and (seat.is_lit or seat.started == wall.drawing_started(i))
+          and seat.is_off == wall.machines[i].is_off
+          and (seat.is_lit or seat.is_off or seat.started == wall.drawing_started(i))
       }
   }
 
-  claim if result is some(cruise) {
-    cruise.lockstep.orbits.map(orbit => orbit.beam) == wall.machines.map(machine => machine.beam)
-  }
+  claim if result is some(cruise) { cruise.took_over_from(wall) }
 
-  var orbits = List<Orbit>(), members = List<Member>(), busy = List<Int>()
+  var orbits = List<Orbit?>(), members = List<Member>(), busy = List<Int>()
   for console, member in wall.signal.members {
-    orbits.push(try Orbit.of(wall.machines[console].beam))
+    machine = wall.machines[console]
+    orbits.push(if machine.is_off { none } else { try Orbit.of(machine.beam) })
     members.push(Member {
       is_lit: member.is_lit(),
+      is_off: machine.is_off,
       drawing: member.drawing,
       lead: member.lead,
       started: wall.drawing_started(console),
     })
 
+    if machine.is_off { continue }
     if not member.is_lit() or forecast.paces[console].frames > 1 { busy.push(console) }
   }
 
@@ -208,7 +228,7 @@ fn Cruise.follow(edit self, pulse: Int, edit timing: Timing, may_work: Bool) -> 
     if not (may_work or @forecast.covers(@scene + 1)) { return false }
     @forecast.advance(@scene + 1, console => {
       at = @busy.partition_point(other => other < console)
-      if @busy.get(at) != console { @busy.insert(at, console) }
+      if @busy.get(at) != console and not @members[console].is_off { @busy.insert(at, console) }
     })
 
     if not (@jump(pulse, edit timing) or @step(pulse, edit timing)) { break }
@@ -256,8 +276,14 @@ pub fn Cruise.hand_back(
   }
 
   timing.record_until(@begun, edit @lockstep)
-  var members = List<ready.Member>(), progress = List<Progress>()
+  var members = List<ready.Member>(), progress = List<Progress?>()
   for console, member in @members {
+    orbit = @lockstep.orbits[console] else {
+      progress.push(none)
+      members.push(ready.Member.without_power(@scene))
+      continue
+    }
+
     (scene, started) = if member.is_lit {
       (@scene + 1, @begun)
     } else {
@@ -267,7 +293,7 @@ pub fn Cruise.hand_back(
     (drawer, spent) = (@forecast.drawers[console], @begun - started)
     pixels = pixels_for(wall.machines[console].screen, scene)
     progress.push(Progress {
-      beam: @lockstep.orbits[console].jump_to(@begun - 1 - @lockstep.first_frame),
+      beam: orbit.jump_to(@begun - 1 - @lockstep.first_frame),
       started,
       pixels_left: drawer.pixels_left(pixels, started, spent),
     })

@@ -48,8 +48,8 @@ type Outlook {
   first_beat: Size,
 }
 
-// Starts a forecast at the wall's next scene. It holds until the next mishap, and won't work far
-// ahead of what these frames could need.
+// Starts a forecast at the wall's next scene. It holds until a mishap next does anything, and won't
+// work far ahead of what these frames could need.
 pub fn Forecast.new(show: Show, wall: Wall, frames: Int) -> Forecast {
   drawers = List.filled_by(show.consoles.size, i => {
     Drawer.new(wall.machines[i].beam, wall.pulses, show.consoles[i].pixels_per_line, show.patience)
@@ -63,7 +63,7 @@ pub fn Forecast.new(show: Show, wall: Wall, frames: Int) -> Forecast {
   var watched = List<Watched>()
   for console, unit in show.consoles {
     quick = paces[console]
-    if most_work > quick.most {
+    if most_work > quick.most and not wall.machines[console].is_off {
       watched.push(Watched { console, screen: show.area_of(unit), drawer: drawers[console], quick })
     }
   }

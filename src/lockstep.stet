@@ -1,4 +1,4 @@
-// The skews of a wall whose beams all have orbits.
+// The skews of a wall whose beams all have orbits, apart from those that are off.
 //
 // The report only wants the worst that a lit screen had, so most frames needn't be looked at.
 // Either a record already stands at the most that the orbits allow, or the same frames have come
@@ -6,8 +6,8 @@
 import ./orbit { Orbit, Skews, lanes, round }
 
 pub type Lockstep {
-  pub readonly orbits: List<Orbit>,
-  pub readonly first_frame: Size,  // This starts at pulse 0 of the orbits.
+  pub readonly orbits: List<Orbit?>,  // A console that's off has none.
+  pub readonly first_frame: Size,     // This starts at pulse 0 of the orbits.
 
   widest: Int,  // No spread can be more than this.
   period: Int,  // The orbits all repeat together after this many pulses.
@@ -16,19 +16,21 @@ pub type Lockstep {
   spreads: List<i32?>,
 }
 
-pub fn Lockstep.new(take orbits: List<Orbit>, first_frame: Size) -> Lockstep {
+pub fn Lockstep.new(take orbits: List<Orbit?>, first_frame: Size) -> Lockstep {
   var period = round, earliest = Int.max_value(), latest = Int.min_value()
-  for orbit in orbits {
+  for each in orbits {
+    orbit = each else continue
     period = period / period.gcd(orbit.period) * orbit.period
     (earliest, latest) = (min(earliest, orbit.earliest), max(latest, orbit.latest))
   }
 
-  Lockstep { orbits, first_frame, widest: latest - earliest, period, spreads: [] }
+  widest = if earliest <= latest { latest - earliest } else { 0 }
+  Lockstep { orbits, first_frame, widest, period, spreads: [] }
 }
 
 // Returns the record, or a console's worst skew in these frames if that's more.
 pub fn Lockstep.worst_skew(self, console: Int, from: Size, to: Size, record: Int) -> Int {
-  orbit = @orbits[console]
+  orbit = @orbits[console] else panic("a lit screen has power")
   var worst = record, pulse = from - @first_frame
   end = min(to - @first_frame, pulse + orbit.period)
   while pulse < end and worst < max(-orbit.earliest, orbit.latest) {
@@ -75,8 +77,8 @@ fn Lockstep.spread(self, pulse: Size, count: Size, is_lit: fn(Int) -> Bool) -> i
   var earliest: Skews = [i32.max_value(); round + lanes]
   var latest: Skews = [i32.min_value(); round + lanes]
   var is_any_lit = false
-  for console, orbit in @orbits {
-    if is_lit(console) {
+  for console, each in @orbits {
+    if each is some(orbit) and is_lit(console) {
       orbit.widen(pulse, count, edit earliest, edit latest)
       is_any_lit = true
     }

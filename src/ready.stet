@@ -23,6 +23,8 @@ pub type Member {
 // A console as a scene begins, for a signal that's picked up there.
 pub fn Member.lit(scene: Int) -> Member { Member { shown: scene, drawing: scene + 1 } }
 
+pub fn Member.without_power(scene: Int) -> Member { Member { drawing: scene + 1 } }
+
 pub fn Member.blanked(drawing: Int, lead: Int, overdue: Int) -> Member {
   Member { drawing, lead, overdue }
 }
@@ -37,7 +39,7 @@ pub fn Member.holds_wire(self, status: Status) -> Bool {
 fn Member.follow(edit self, status: Status, scene: Int, patience: Patience) {
   // Whenever the power comes back, it starts afresh on the next scene.
   if not status.has_power {
-    self = Member { drawing: scene + 1 }
+    self = Member.without_power(scene)
     return
   }
 

@@ -1,12 +1,14 @@
 // One run of a show, from its first frame to its report.
 //
 // The wall goes pulse by pulse until its beams have all locked, and then cruises until the next
-// mishap. It goes through that pulse by pulse, and so on.
+// *event*, which is a frame in which a mishap does anything. It goes on from there pulse by pulse
+// until they have locked again, and so on. There's no event in the middle of a power cut.
 import ./cruise { Cruise }
 import ./forecast { Forecast }
 import ./orbit
 import ./picture { Shot }
 import ./report { Crystal, Outcome }
+import ./schedule { stays_calm }
 import ./show { Show }
 import ./timing { Timing }
 import ./wall { Wall }
@@ -20,7 +22,7 @@ pub type Run {
   pub readonly length: Int,
   workload: Workload,
 
-  // A mishap ends it, until the next try. The cruise goes on with a copy of its own.
+  // An event ends it, until the next try. The cruise goes on with a copy of its own.
   forecast: Forecast?,
 
   timing: Timing,
@@ -28,9 +30,9 @@ pub type Run {
   cruise: Cruise? = none,
   next_try: Int = first_try,
 
-  // No mishap covers the frames from the one to just before the other.
+  // There's no event in the frames from the one to just before the other.
   calm_since: Int = 0,
-  next_mishap: Int,
+  next_event: Int,
 }
   claim @timing.totals.size == @wall.signal.members.size
 
@@ -38,25 +40,37 @@ pub type Run {
   claim @wall.is_built_for(@show)
   claim if @cruise is some(cruise) { cruise.took_over_from(@wall) }
 
-  // The cruise never gets as far as a mishap.
-  claim @wall.is_calm_until(@next_mishap)
-  claim if @cruise is some(cruise) { cruise.begun <= @next_mishap }
+  // The cruise never gets as far as an event.
+  claim @wall.is_calm_until(@next_event)
+  claim if @cruise is some(cruise) { cruise.begun <= @next_event }
 
   // The screens that the report has down as lit are the ones that the cruise has lit.
   claim if @cruise is some(cruise) { cruise.is_noted_in(@timing) }
 
+// The cruise lights no console in any frame that its power is cut for.
+pub proof fn cuts_stay_dark(run: Run, console: Int, frame: Int) {
+  require 0 <= console < run.wall.machines.size, run.wall.pulses <= frame < run.next_event
+
+  spec schedule = run.wall.machines[console].schedule
+  claim if run.cruise is some(cruise) and schedule.cut_at(frame) is not none {
+    not cruise.is_lit(console)
+  }
+
+  stays_calm(schedule, run.wall.pulses, frame + 1)
+}
+
 // Starts a run of this many frames.
 pub fn Run.new(show: Show, length: Int, outages_to_keep: Size) -> Run {
   wall = Wall.new(show)
-  next_mishap = wall.next_mishap()
+  next_event = wall.next_event()
   Run {
     show,
     length,
     workload: Workload.new(show.stage()),
-    forecast: Forecast.new(show, wall, min(length, next_mishap)),
+    forecast: Forecast.new(show, wall, min(length, next_event)),
     timing: Timing.new(show.consoles.size, outages_to_keep),
     wall,
-    next_mishap,
+    next_event,
   }
 }
 
@@ -65,8 +79,8 @@ fn Run.advance(edit self, frames: Int) {
   loop {
     while @cruise is none and @wall.pulses < frames { @step() }
     some(cruise) = edit @cruise else return
-    cruise.advance(min(frames, @next_mishap), edit @timing)
-    if frames <= @next_mishap { return }
+    cruise.advance(min(frames, @next_event), edit @timing)
+    if frames <= @next_event { return }
 
     cruise.hand_back(
       edit @wall,
@@ -85,19 +99,19 @@ fn Run.step(edit self) {
     forecast.advance(@wall.signal.scene + 1, _ => {})
   }
 
-  calm_frames = @next_mishap - @wall.pulses
+  calm_frames = @next_event - @wall.pulses
   @wall.next_frame((console, screen, scene) => {
     @forecast?.like_work(console, scene, calm_frames) else @workload.pixels_for(screen, scene)
   })
 
   @timing.record(@wall)
   if calm_frames == 0 {
-    (@calm_since, @next_mishap) = (@wall.pulses, @wall.next_mishap())
+    (@calm_since, @next_event) = (@wall.pulses, @wall.next_event())
     (@forecast, @next_try) = (none, @wall.pulses + first_try)
   }
 
   // An orbit takes as long to find as some hundreds of frames do to run.
-  is_due = @next_try <= @wall.pulses < min(@length, @next_mishap) - orbit.round
+  is_due = @next_try <= @wall.pulses < min(@length, @next_event) - orbit.round
   if is_due and @wall.signal.waited == 0 { @try_to_cruise() }
 }
 
@@ -108,7 +122,7 @@ fn Run.try_to_cruise(edit self) {
 
   @next_try = 2 * @wall.pulses - @calm_since
   forecast =
-    @forecast.take() else Forecast.new(@show, @wall, min(@length, @next_mishap) - @wall.pulses)
+    @forecast.take() else Forecast.new(@show, @wall, min(@length, @next_event) - @wall.pulses)
 
   // A pace says nothing about a drawing that was begun before a crystal changed.
   if @wall.oldest_drawing_started() >= @calm_since { @cruise = Cruise.of(@wall, forecast) }
@@ -134,10 +148,14 @@ pub fn Run.finish(take self) -> Outcome {
   some(cruise) = edit @cruise else return outcome_of(@wall, @timing)
   cruise.finish(@length, edit @timing)
   pulse = @length - 1 - cruise.lockstep.first_frame
-  crystals = cruise.lockstep.orbits.map(orbit => Crystal {
-    ..Crystal.of(orbit.beam),
-    learned_error: orbit.learned_error_at(pulse),
-    stretches: orbit.stretches_at(pulse),
+  crystals = List.filled_by(@wall.machines.size, console => {
+    var crystal = Crystal { ..Crystal.of(@wall.machines[console].beam), learned_error: none }
+    if cruise.lockstep.orbits[console] is some(orbit) {
+      crystal.learned_error = orbit.learned_error_at(pulse)
+      crystal.stretches = orbit.stretches_at(pulse)
+    }
+
+    crystal
   })
 
   Outcome { scenes: cruise.scene + 1, crystals, timing: @timing }

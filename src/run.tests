@@ -247,7 +247,7 @@ test "a wall that cruises with power does so through any long cuts" {
   for seed in 800..900 {
     plan = any_show(seed)
     if is_cruising_at(plan, 5999) {
-      expect is_cruising_at(with_long_cuts(plan, seed, 6000), 17_999)
+      expect is_cruising_at(with_long_cuts(plan, seed, 6000), 17_000)
     }
   }
 }

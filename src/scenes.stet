@@ -1,13 +1,13 @@
-// The ready signal's rules in whole scenes, for a wall whose beams are all in step. Only proofs use
-// this. It's proved here to be what src/ready.stet does, and src/cruise.stet is proved to follow
-// it.
+// The ready signal's rules in whole scenes, for a wall whose consoles are all in step or off. Only
+// proofs use this. It's proved here to be what src/ready.stet does, and src/cruise.stet is proved
+// to follow it.
 //
 // Times are in pulses since the consoles were switched on. `needs` has the frames that each console
 // takes over the scene that it's drawing.
-import ./ready { Member, Signal, Status }
+import ./ready { Member, Signal, Status, no_power }
 
 // A console, the scene that it's drawing, how far ahead that was, and when it started on it.
-pub spec data Seat { is_lit: Bool, drawing: Int, lead: Int, started: Int }
+pub spec data Seat { is_lit: Bool, drawing: Int, lead: Int, started: Int, is_off: Bool = false }
 
 // The wall at the pulse where a scene begins.
 pub spec data Standing { scene: Int, begun: Int, patience: Int, seats: List<Seat> }
@@ -35,6 +35,10 @@ pub spec fn Standing.frames(self, needs: [Int]) -> Int {
 
 // A console once the wall has reached this scene.
 pub spec fn Seat.next(self, needed: Int, scene: Int, now: Int, patience: Int) -> Seat {
+  if @is_off {
+    return Seat { is_lit: false, drawing: scene + 1, lead: 1, started: now, is_off: true }
+  }
+
   if @drawing > scene { return self }
   has_drawn = needed <= now - @started
   is_lit = has_drawn and needed <= patience + 1
@@ -55,7 +59,7 @@ spec fn Seat.describes(self, member: Member, needed: Int, now: Int) -> Bool {
     and @drawing == member.drawing
     and @lead == member.lead
     and @started <= now
-    and member.overdue == min(needed - 1, now - @started)
+    and member.overdue == if @is_off { 0 } else { min(needed - 1, now - @started) }
 }
 
 // Whether this is how the signal stands, some frames into the scene.
@@ -69,6 +73,7 @@ spec fn Standing.describes(self, signal: Signal, needs: [Int], waited: Int) -> B
       needs[i] >= 1
         and seat.describes(signal.members[i], needs[i], @begun + waited)
         and (not seat.is_lit or seat.started == @begun)
+        and (not seat.is_off or signal.members[i] == Member.without_power(@scene))
     }
 }
 
@@ -77,11 +82,13 @@ pub fn pulse_through_scene(
   edit signal: Signal,
   begun: Int,
   started: [Int],
+  are_off: [Bool],
   needs: [Int],
   standing: ProofOnly<Standing>,
 ) -> Int {
   proved require standing.describes(signal, needs, 0) and begun == standing.begun
   proved require started == standing.seats.map(seat => seat.started)
+  proved require are_off == standing.seats.map(seat => seat.is_off)
 
   // The scene lasts as long as these rules say, and leaves every console as they say.
   claim result == standing.frames(needs)
@@ -93,7 +100,8 @@ pub fn pulse_through_scene(
 
     frames += 1
     signal.pulse(List.filled_by(needs.size, i => {
-      Status { is_in_step: true, has_drawn: begun + frames - started[i] >= needs[i] }
+      has_drawn = begun + frames - started[i] >= needs[i]
+      if are_off[i] { no_power } else { Status { is_in_step: true, has_drawn } }
     }))
 
     if signal.waited == 0 { return frames }

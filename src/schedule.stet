@@ -47,6 +47,14 @@ fn Spans.next_covered(self, frame: Int) -> Int {
   max(span.first, frame)
 }
 
+// The first from this frame on that begins or ends a span, or else `never_covered`.
+fn Spans.next_edge(self, frame: Int) -> Int {
+  claim frame <= result
+
+  span = @in_order.get(@ended_by(frame)) else return never_covered
+  if frame <= span.first { span.first } else { span.end - 1 }
+}
+
 pub type Schedule {
   cuts: Spans = Spans {},
   lost_pulses: Spans = Spans {},
@@ -113,20 +121,28 @@ test part_way {
   -100_000, 100_000, 3_153_599_999_999, 3_153_600_000_000 => 99_999
 }
 
-// The first frame from this one on that any mishap covers.
-pub fn Schedule.next_mishap(self, frame: Int) -> Int {
-  min(
-    min(@cuts.next_covered(frame), @lost_pulses.next_covered(frame)),
-    @warm_ups.next_covered(frame),
-  )
+// Whether the console has been switched off before this frame, and not yet on again.
+pub spec fn Schedule.is_off_before(self, frame: Int) -> Bool {
+  @cut_at(frame) is some(cut) and cut.first < frame
 }
 
-// Until then the console has power and hears the pulse, and its crystal stays as it was.
+// The first frame from this one on in which a mishap does anything to the console. A cut only does
+// in its first frame and its last.
+pub fn Schedule.next_event(self, frame: Int) -> Int {
+  min(min(@cuts.next_edge(frame), @lost_pulses.next_covered(frame)), @warm_ups.next_covered(frame))
+}
+
+// Until then it stays on or stays off, loses no pulse, and its crystal stays as it was.
 pub proof fn stays_calm(schedule: Schedule, from: Int, to: Int) {
-  require 0 <= from <= to <= schedule.next_mishap(from)
-  claim schedule.next_mishap(to) == schedule.next_mishap(from)
+  require 0 <= from <= to <= schedule.next_event(from)
+  claim schedule.next_event(to) == schedule.next_event(from)
   claim schedule.error_at(to - 1) == schedule.error_at(from - 1)
-  claim from == to or (schedule.cut_at(to - 1) is none and not schedule.loses_pulse(to - 1))
+  claim schedule.is_off_before(to) == schedule.is_off_before(from)
+  claim from == to or not schedule.loses_pulse(to - 1)
+  claim from == to or match schedule.cut_at(to - 1) {
+    some(cut) => schedule.is_off_before(from) and cut.first < from and to < cut.end
+    none => not schedule.is_off_before(from)
+  }
 }
 
 pub spec fn Schedule.first_error(self) -> Int { @errors[0] }

@@ -103,7 +103,14 @@ pub fn with_long_cuts(show: Show, seed: Int, frames: Int) -> Show {
     first = rng.below(pick(edit rng, [1, frames, frames]))
     end = first + 3 * frames + rng.below(pick(edit rng, [1, 3 * frames]))
     (from, until) = (Cue { at: first * 1s / show.pulse_hz }, Cue { at: end * 1s / show.pulse_hz })
-    mishaps.push(Mishap { console: unit.name, kind: :power_cut, from, until, clock_error_ppm: none })
+    mishaps.push(Mishap {
+      console: unit.name,
+      kind: :power_cut,
+      from,
+      until,
+      clock_error_ppm: none,
+    })
+
     if first_clash(mishaps, show.pulse_hz) is not none { _ = mishaps.pop() }
   }
 

@@ -77,8 +77,8 @@ pub fn Timing.record(edit self, wall: Wall) {
   @frames += 1
 }
 
-// Adds frames until there are this many. In all of them, every beam is in step and the same screens
-// are lit. The frames that they held the wall for are added separately.
+// Adds frames until there are this many. In all of them, every console is in step or off, and the
+// same screens are lit. The frames that they held the wall for are added separately.
 pub fn Timing.record_until(edit self, frames: Size, edit lockstep: Lockstep) {
   claim @totals.size == old @totals.size
   claim every i, totals in @totals { totals.is_lit == (old @totals)[i].is_lit }
@@ -89,6 +89,8 @@ pub fn Timing.record_until(edit self, frames: Size, edit lockstep: Lockstep) {
   for console, edit totals in @totals {
     if totals.is_lit {
       totals.worst_skew = lockstep.worst_skew(console, @frames, frames, totals.worst_skew)
+    } else if lockstep.orbits[console] is none {
+      totals.blanked_power_cut += frames - @frames
     } else {
       totals.blanked_late += frames - @frames
     }

@@ -12,7 +12,8 @@ pub type Machine {
   pub readonly screen: Area,
   pub readonly beam: Beam,
   pub readonly schedule: Schedule,
-  next_mishap: Int,  // The first frame still to come that it covers.
+  pub readonly is_off: Bool = false,  // From a cut's first pulse until its last.
+  next_event: Int,  // The first frame still to come in which a mishap does anything.
   head_start: Int,
   pixels_per_line: DrawingSpeed,
   drawing: Int = -1,  // The scene that `pixels_left` is for.
@@ -44,7 +45,7 @@ fn moved(take beam: Beam, schedule: Schedule, head_start: Int, frame: Int) -> Be
     _ = beam.run_to_pulse()
   }
 
-  if schedule.next_mishap(frame) == frame { beam.warm_to(schedule.error_at(frame)) }
+  if schedule.next_event(frame) == frame { beam.warm_to(schedule.error_at(frame)) }
   if cut?.end == frame + 1 { beam.restart(head_start) }
   beam
 }
@@ -52,7 +53,8 @@ fn moved(take beam: Beam, schedule: Schedule, head_start: Int, frame: Int) -> Be
 // Whether it's as its schedule says, once this many frames have started.
 spec fn Machine.is_on_schedule(self, frames: Int) -> Bool {
   @beam.error == @schedule.error_at(frames - 1)
-    and @next_mishap == @schedule.next_mishap(frames)
+    and @next_event == @schedule.next_event(frames)
+    and @is_off == @schedule.is_off_before(frames)
     // Only a mishap can throw a loop off.
     and (@beam.is_tracking() or not @schedule.is_empty())
 }
@@ -62,23 +64,25 @@ fn Machine.run_to_pulse(edit self, frame: Size) -> Bool {
   proved require @is_on_schedule(frame)
   claim result == @has_power(frame) and @is_on_schedule(frame + 1)
   claim @beam.raster == old @beam.raster and @beam.limit == old @beam.limit
-  claim if frame < old @next_mishap { @next_mishap == old @next_mishap }
+  claim if frame < old @next_event { @next_event == old @next_event }
   claim self == Machine {
     ..old self,
     beam: @beam,
-    next_mishap: @next_mishap,
+    is_off: @is_off,
+    next_event: @next_event,
     drawing: @drawing,
     pixels_left: @pixels_left,
   }
 
   claim @drawing == old @drawing or not result
+  claim not (@is_off and result)
   claim @beam == moved(old @beam, @schedule, @head_start, frame)
 
-  if frame >= @next_mishap { return @run_in_mishap(frame) }
+  if frame >= @next_event { return @run_in_mishap(frame) }
 
   proof stays_calm(@schedule, frame, frame + 1)
-  @scan_and_draw(is_heard: true)
-  true
+  if not @is_off { @scan_and_draw(is_heard: true) }
+  not @is_off
 }
 
 fn Machine.run_in_mishap(edit self, frame: Int) -> Bool {
@@ -87,15 +91,16 @@ fn Machine.run_in_mishap(edit self, frame: Int) -> Bool {
     @scan_and_draw(is_heard: not @schedule.loses_pulse(frame))
   } else if cut?.first == frame {
     _ = @beam.run_to_pulse()
+    @is_off = true
   }
 
   @beam.warm_to(@schedule.error_at(frame))
   if cut?.end == frame + 1 {
     @beam.restart(@head_start)
-    @drawing = -1
+    (@is_off, @drawing) = (false, -1)
   }
 
-  @next_mishap = @schedule.next_mishap(frame + 1)
+  @next_event = @schedule.next_event(frame + 1)
   cut is none
 }
 
@@ -107,8 +112,9 @@ spec fn Machine.has_run(self, was: Machine, frame: Int, scene: Int) -> Bool {
     and (@beam.raster, @beam.limit) == (was.beam.raster, was.beam.limit)
     and @pixels_per_line == was.pixels_per_line
     and @started <= frame
-    and (frame >= was.next_mishap or @next_mishap == was.next_mishap)
+    and (frame >= was.next_event or @next_event == was.next_event)
     and (@drawing == scene or not @has_power(frame))
+    and not (@is_off and @has_power(frame))
 }
 
 // A console draws its share of pixels in each line, visible or blank.
@@ -127,6 +133,11 @@ pub type Wall {
   claim @machines.size == @signal.members.size
   claim every machine in @machines { machine.started <= @pulses }
   claim every machine in @machines { machine.is_on_schedule(@pulses) }
+
+  // A console that's off is blanked, and set to draw the next scene.
+  claim every i, member in @signal.members {
+    if @machines[i].is_off { member == Member.without_power(@signal.scene) }
+  }
 
   // A screen is only lit while its own beam is within the slack.
   claim every i, member in @signal.members {
@@ -152,9 +163,9 @@ pub spec fn Wall.is_built_for(self, show: Show) -> Bool {
     }
 }
 
-// Whether no mishap covers a frame that's still to come before this one.
+// Whether no mishap does anything in a frame that's still to come before this one.
 pub spec fn Wall.is_calm_until(self, frame: Int) -> Bool {
-  @pulses <= frame and every machine in @machines { frame <= machine.next_mishap }
+  @pulses <= frame and every machine in @machines { frame <= machine.next_event }
 }
 
 // Switches the consoles on, one pulse before the first frame.
@@ -170,7 +181,7 @@ pub fn Wall.new(show: Show) -> Wall {
         screen: show.area_of(unit),
         beam: Beam.new(raster, unit.clock_error_ppm, unit.max_stretch, unit.head_start_lines),
         schedule: schedules[i],
-        next_mishap: schedules[i].next_mishap(0),
+        next_event: schedules[i].next_event(0),
         head_start: unit.head_start_lines,
         pixels_per_line: unit.pixels_per_line,
       }
@@ -272,12 +283,19 @@ pub fn Wall.next_frame(edit self, pixels_for: fn(Int, Area, Int) -> Int) {
 // A console at a later pulse, with the pulse at which it began its drawing.
 pub data Progress { beam: Beam, started: Int, pixels_left: Int }
 
-// Picks up at a later pulse, which something quicker has got to.
-pub fn Wall.resume(edit self, pulses: Size, take signal: Signal, progress: [Progress]) {
+// Picks up at a later pulse, which something quicker has got to. A console that's off has made no
+// progress.
+pub fn Wall.resume(edit self, pulses: Size, take signal: Signal, progress: [Progress?]) {
   proved require @is_calm_until(pulses) and signal.patience == @signal.patience
   proved require progress.size == @machines.size and signal.members.size == @machines.size
   proved require every i, each in progress {
-    each.beam.is_built_like(@machines[i].beam) and each.beam.has_locked() and each.started <= pulses
+    match each {
+      some(Progress { beam, started, .. }) => not @machines[i].is_off
+        and beam.is_built_like(@machines[i].beam)
+        and beam.has_locked()
+        and started <= pulses
+      none => @machines[i].is_off and signal.members[i] == Member.without_power(signal.scene)
+    }
   }
 
   claim @pulses == pulses and @signal == signal
@@ -290,8 +308,8 @@ pub fn Wall.resume(edit self, pulses: Size, take signal: Signal, progress: [Prog
   }
 
   for i, edit machine in @machines {
-    Progress { beam, started, pixels_left } = progress[i]
     proof stays_calm(machine.schedule, @pulses, pulses)
+    some(Progress { beam, started, pixels_left }) = progress[i] else continue
     (machine.beam, machine.drawing) = (beam, signal.members[i].drawing)
     (machine.started, machine.pixels_left) = (started, pixels_left)
   }
@@ -314,11 +332,11 @@ pub fn Wall.oldest_drawing_started(self) -> Int {
   oldest
 }
 
-// The first frame still to come that a mishap covers.
-pub fn Wall.next_mishap(self) -> Int {
+// The first frame still to come in which a mishap does anything.
+pub fn Wall.next_event(self) -> Int {
   claim @is_calm_until(result)
 
   var first = never_covered
-  for machine in @machines { first = min(first, machine.next_mishap) }
+  for machine in @machines { first = min(first, machine.next_event) }
   first
 }

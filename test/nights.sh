@@ -5,8 +5,11 @@ set -eu
 
 here=$(dirname "$0")
 
-run_quickly() {
-  (ulimit -t 30 && exec "$PROGRAM" "$@" > out) || { echo "$*: failed, or took too long"; exit 1; }
+# Takes the seconds that it may have, and then a show and its options.
+run_within() {
+  seconds=$1
+  shift
+  (ulimit -t "$seconds" && exec "$PROGRAM" "$@" > out) || { echo "$*: failed, or took too long"; exit 1; }
 }
 
 # Takes a show, a number of days and some consoles, and cuts those for the last 14 hours of each day.
@@ -24,7 +27,7 @@ with_nights() {
 }
 
 with_nights "$here/shows/trio.json" 60 'left middle right' > nights.json
-run_quickly nights.json --for 1440h
+run_within 5 nights.json --for 1440h
 diff - out <<'END'
 Wall     3 screens, 480 by 120 pixels in all
 Run      1440:00:00.000, 259,200,000 frames at 50 Hz
@@ -62,7 +65,7 @@ END
 # A month with one console dead.
 cut='{"console": "left", "kind": "power_cut", "from": "1h", "until": "876000h"}'
 sed "s/\"shapes\"/\"mishaps\": [$cut], \"shapes\"/" "$here/shows/trio.json" > dead.json
-run_quickly dead.json --for 720h
+run_within 5 dead.json --for 720h
 diff - out <<'END'
 Wall     3 screens, 480 by 120 pixels in all
 Run      720:00:00.000, 129,600,000 frames at 50 Hz
@@ -89,5 +92,5 @@ END
 
 # Ninety nights of the dusk example have 226,800,000 frames.
 with_nights "$here/../examples/dusk.json" 90 'A1 A2 A3 A4 B1 B2 B3 B4 C1 C2 C3 C4' > dusk.json
-run_quickly dusk.json --for 2160h
+run_within 15 dusk.json --for 2160h
 [ "$(grep -cE '^[A-C][1-4] .* 226,800,000$' out)" = 12 ] || { cat out; exit 1; }

@@ -5,6 +5,13 @@ spec fn keeps_up(pace: Pace, frames: Int) -> Bool { pace.short >= line and pace.
 
 // Whether a console stays lit or blanked, with the same lead, for `count` scenes of this length.
 spec fn is_steady(seat: Seat, start: Standing, pace: Pace, frames: Int, count: Int) -> Bool {
+  if seat.is_off {
+    return not seat.is_lit
+      and seat.lead == 1
+      and seat.drawing == start.scene + 1
+      and seat.started == start.begun
+  }
+
   if seat.is_lit {
     return keeps_up(pace, frames)
       and seat == Seat { is_lit: true, drawing: start.scene + 1, lead: 1, started: start.begun }
@@ -19,7 +26,7 @@ spec fn is_steady(seat: Seat, start: Standing, pace: Pace, frames: Int, count: I
 // Such a console after those scenes. A blanked one starts again every `lead` scenes.
 spec fn seat_after(seat: Seat, start: Standing, frames: Int, count: Int) -> Seat {
   scene = start.scene + count
-  if seat.is_lit {
+  if seat.is_lit or seat.is_off {
     return Seat { ..seat, drawing: scene + 1, started: start.begun + count * frames }
   }
 
