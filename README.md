@@ -157,8 +157,8 @@ The rules are numbered as in NOTES.md, and just these parts of them are proved. 
   a mishap. The beam is then in step, within its limit, and less than a line out. The formula also has
   the right lines added and dropped, largest stretch, and worst skew within each round of 1,000 frames.
 
-**The advice** (rule 16), given each console's limit and largest error. That it's given those, and that
-the report's text says what it answers, is only tested.
+**The advice** (rule 16), given each console's limit and largest error. That it's given those, that the
+report's text says what it answers, and when a drift that just equals its limit gets advice, are only tested.
 - With all of it followed, every limit is less than `blank_lines`, and no console's drift is more than
   its limit. It never takes blank lines away.
 - It only names a console whose limit wouldn't be more than its drift, and names the least limit that

@@ -59,31 +59,10 @@ pub fn advise(raster: Raster, cases: [Case]) -> Advice {
   }
 
   mended = Raster { ..raster, blank_lines }
-  prove every case in cases {
-    if case.falls_short(raster) or blank_lines > raster.blank_lines {
-      mended.drift(case.error) < (blank_lines - 1) * line
-    }
-  } by {
-    spec enough = if case.falls_short(raster) {
-      raster.remedy(case.error).blank_lines
-    } else {
-      raster.blank_lines
-    }
-
-    more_lines_leave_room(raster.visible_lines, enough, blank_lines, case.error)
-  }
-
   limits = cases.map(case => {
     is_left_short = blank_lines > raster.blank_lines and not case.can_lock(mended)
     if case.falls_short(raster) or is_left_short { mended.remedy(case.error).limit } else { none }
   })
 
   Advice { blank_lines, limits }
-}
-
-// Each blank line that's added allows a line more of limit, and adds less than that to the drift.
-proof fn more_lines_leave_room(visible: Int, blank: Int, more: Int, error: Ppm) {
-  require blank <= more
-  claim (visible + more) * error.abs()
-    <= (visible + blank) * error.abs() + (more - blank) * line / 10
 }

@@ -143,9 +143,9 @@ pub fn Pll.pull_in(self, aim: Int, tolerance: Int, limit: Size, is_overdue: Bool
   reach = limit * line + if is_overdue { tolerance - largest_error } else { 0 }
   is_last_step = shorter.abs() <= reach and gain > -largest_period_error
 
-  // It can also seem to have more than it does, and keep a beam creeping for ever so long.
-  may_creep = is_overdue and gain < largest_period_error
-  goes_round = not is_last_step and (may_creep or @is_quicker(longer, shorter, tolerance, limit))
+  // It can also seem to have more than it does, and keep a beam creeping in for a thousand frames.
+  is_in_doubt = is_overdue and gain < largest_period_error
+  goes_round = not is_last_step and (is_in_doubt or @is_quicker(longer, shorter, tolerance, limit))
   lines_for(if goes_round { longer } else { shorter }, limit)
 }
 
