@@ -323,7 +323,7 @@ fn Cruise.step(edit self, pulse: Int, edit timing: Timing) -> Bool {
 
   // The wall moves on by one scene, and has waited for no longer than the patience.
   claim if result {
-    @scene == old @scene + 1 and 1 <= @begun - old @begun <= @patience + 1
+    @scene == old @scene + 1 and 1 <= @begun - old @begun <= @patience + 1 and @begun <= pulse
   }
 
   // No screen shows a picture that it hasn't finished, and one that keeps up is never blanked.
@@ -399,7 +399,9 @@ fn Cruise.jump(edit self, pulse: Int, edit timing: Timing) -> Bool {
 
   // It ends up where going scene by scene would, and passes neither the pulse nor a change of pace.
   claim @standing() == later(was, @forecast, @scene - old @scene)
-  claim @begun <= pulse and @scene < @forecast.next_turn and result == (@scene > old @scene)
+  claim old @begun <= @begun <= pulse
+    and @scene < @forecast.next_turn
+    and result == (@scene > old @scene)
   claim if not result { identical(self, old self) }
   claim every i, member in @members { member.is_lit == was.seats[i].is_lit }
   claim if (old self).is_noted_in(old timing) { @is_noted_in(timing) }
