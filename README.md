@@ -157,7 +157,7 @@ The rules are numbered as in NOTES.md, and just these parts of them are proved. 
   a mishap. The beam is then in step, within its limit, and less than a line out. The formula also has
   the right lines added and dropped, largest stretch, and worst skew within each round of 1,000 frames.
 
-**The advice** (rule 16), given each console's limit and largest error. That it's given those, that the
+**The advice** (rule 14), given each console's limit and largest error. That it's given those, that the
 report's text says what it answers, and when a drift that just equals its limit gets advice, are only tested.
 - With all of it followed, every limit is less than `blank_lines`, and no console's drift is more than
   its limit. It never takes blank lines away.
@@ -194,7 +194,7 @@ show's mishaps, in the right frames, is only tested.
   neither end of a cut. That it always stops in time, even at the run's very end, is only tested. So is
   that each beam is picked up at the right pulse, and each drawing as far on as it had got.
 
-**Slack** (rules 2, 13 and 14). These are for a wall that goes pulse by pulse. It only cruises while
+**Slack** (rules 2, 12 and 13). These are for a wall that goes pulse by pulse. It only cruises while
 every beam that's on is within one line.
 - The wall has the show's slack. A screen that has power and was lit in the frame before is in step
   just when it's within that slack and its picture lies between two pulses. That's to within the
@@ -235,8 +235,8 @@ every beam that's on is within one line.
 - That a screen which can keep up always comes back in the end.
 - The other fast parts against plain ones: the forecast against adding up each scene, a whole run
   against going pulse by pulse, and the compressor against one that looks up every pixel.
-  test/answers.sh pins the reports and GIFs of two shows that have no mishaps (rule 12), and of
-  one with a slack of 1 (rule 15).
+  test/answers.sh pins the reports and GIFs of two shows that have no mishaps, and of
+  one with a slack of 1.
 - That ordinary shows do get to cruise, with slack or without and through long cuts, and are traced.
   The proofs would allow the slow way every time.
 - That the number of cores makes no difference (rule 8). test/cores.sh compares 17 runs on 1, 2, 3,
