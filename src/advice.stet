@@ -9,12 +9,12 @@ import ./pll { line }
 pub data Case { error: Ppm, limit: Limit, was_out_of_step: Bool }
 
 // Whether the limit is more than the drift. If not, the loop has nothing to pull the beam in with.
-fn Case.can_lock(self, raster: Raster) -> Bool { raster.drift(@error) < @limit * line }
+fn Case.can_lock(self, raster: Raster) -> Bool { raster.drift_size(@error) < @limit * line }
 
 // Whether it needs advice for its own sake. A limit that just equals the drift holds a beam that's
 // in step, but can't bring one back.
 pub fn Case.falls_short(self, raster: Raster) -> Bool {
-  raster.drift(@error) > @limit * line or (@was_out_of_step and not @can_lock(raster))
+  raster.drift_size(@error) > @limit * line or (@was_out_of_step and not @can_lock(raster))
 }
 
 // The wall's blank lines, and a new limit for each console that needs one.

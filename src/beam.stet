@@ -3,7 +3,7 @@
 // Time is kept by the console's own crystal, in millionths of a line. A crystal that's off by some
 // parts per million sees exactly that many more of them for each line between two pulses, so the
 // drift has no rounding error to build up.
-import ./pll { Guess, Pll, largest_error, line }
+import ./pll { Guess, Pll, largest_phase_error, line }
 
 // A beam is in step if its picture starts this many lines after the pulse, give or take the
 // tolerance. Adding whole lines can bring it within half a line.
@@ -34,8 +34,8 @@ pub fn Raster.total_lines(self) -> Int { @visible_lines + @blank_lines }
 // The true time between two pulses, as a crystal with this error counts it.
 pub fn Raster.pulse_period(self, error: Ppm) -> Int { @total_lines() * (line + error) }
 
-// The time that it gains or loses in a frame.
-pub fn Raster.drift(self, error: Ppm) -> Int { @total_lines() * error.abs() }
+// The time that it gains or loses in a frame, with no sign.
+pub fn Raster.drift_size(self, error: Ppm) -> Int { @total_lines() * error.abs() }
 
 // Whether this crystal is fast enough to scan a whole picture between two pulses.
 pub fn Raster.has_time_for_picture(self, error: Ppm) -> Bool {
@@ -173,7 +173,7 @@ pub spec fn Beam.next_wait(self) -> Int { @wait() + @next_stretch() * line - @dr
 
 // Whether a wait is as near to `lead_lines` as adding whole lines is sure to bring it.
 pub spec fn is_centered(wait: Int) -> Bool {
-  (wait - lead_lines * line).abs() <= line / 2 + largest_error
+  (wait - lead_lines * line).abs() <= line / 2 + largest_phase_error
 }
 
 // Runs until the next pulse, and returns how many lines ended on the way.
@@ -346,7 +346,7 @@ pub fn Beam.skew_of(self, wait: Int) -> Int {
   wait * line / (line + @error) - lead_lines * line
 }
 
-// The time that the crystal gains in a frame.
+// The time that the crystal gains in a frame, or loses if it's negative.
 pub fn Beam.drift(self) -> Int { @raster.total_lines() * @error }
 
 // The crystal's error as the loop has learned it, to the nearest part per million.

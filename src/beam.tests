@@ -5,7 +5,7 @@ const small = Raster { visible_lines: 40, blank_lines: 10 }
 
 type SmallLimit = Int where 0 <= it <= 9
 
-fn Beam.can_lock(self) -> Bool { @raster.drift(@error) < @limit * line }
+fn Beam.can_lock(self) -> Bool { @raster.drift_size(@error) < @limit * line }
 
 // A plain beam, which counts off every line. It shares only the loop with the real one.
 type SlowBeam {
@@ -269,7 +269,7 @@ fn tightest_beams(limit: Limit, blank_lines: BlankLines) -> List<Beam> {
   for visible_lines in 1..1000 {
     raster = Raster { visible_lines, blank_lines }
     for error in [raster.most_error(limit), -raster.most_error(limit)] {
-      if limit * line - raster.drift(error) <= 3 and raster.has_time_for_picture(error) {
+      if limit * line - raster.drift_size(error) <= 3 and raster.has_time_for_picture(error) {
         beams.push(Beam.new(raster, error, limit, 0))
       }
     }

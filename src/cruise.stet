@@ -13,7 +13,7 @@ import ./lockstep { Lockstep }
 import ./orbit { Orbit }
 import ./pace { Pace }
 import ./pll { line }
-import ./ready { Patience, Signal }
+import ./ready { Member, Patience, Signal }
 import ./scenes { Seat, Standing }
 import ./show { Show }
 import ./timing { Timing }
@@ -23,8 +23,9 @@ import ./wall { Machine, Progress, Wall }
 const least_shared_frames = 10_000
 const parts_ahead = 16
 
-// Times are in pulses since the consoles were switched on, so frame 0 starts at 1.
-data Member {
+// A console as the cruise keeps it. Times are in pulses since the consoles were switched on, so
+// frame 0 starts at 1.
+data Passenger {
   is_lit: Bool,
   is_off: Bool = false,
 
@@ -40,40 +41,43 @@ pub type Cruise {
   pub readonly scene: Int,
   pub readonly begun: Int,  // When that scene was first shown.
   pub readonly patience: Patience,
-  members: List<Member>,
+  passengers: List<Passenger>,
   forecast: Forecast,
 
   // The consoles that are on and have ever been blanked or slow, in order. The others can be left
   // out.
   busy: List<Int>,
 }
-  claim @members.size == @forecast.paces.size and @members.size == @lockstep.orbits.size
+  claim @passengers.size == @forecast.paces.size and @passengers.size == @lockstep.orbits.size
   claim every console in @busy {
-    0 <= console < @members.size and not @members[console].is_off
+    0 <= console < @passengers.size and not @passengers[console].is_off
   }
   claim every j in 0..@busy.size {
     every i in 0..j { @busy[i] < @busy[j] }
   }
 
   // A console that's off has no orbit, and is never lit.
-  claim every console, member in @members {
-    member.is_off == (@lockstep.orbits[console] is none) and not (member.is_off and member.is_lit)
+  claim every console, passenger in @passengers {
+    passenger.is_off == (@lockstep.orbits[console] is none)
+      and not (passenger.is_off and passenger.is_lit)
   }
 
   // A console is only left out if it's off, or is lit and draws a scene in one frame.
-  claim every console, member in @members {
-    @busy.has(console) or member.is_off or (member.is_lit and @forecast.paces[console].frames == 1)
+  claim every console, passenger in @passengers {
+    @busy.has(console)
+      or passenger.is_off
+      or (passenger.is_lit and @forecast.paces[console].frames == 1)
   }
 
   // A blanked screen gets a chance to come back within one scene more than the patience.
-  claim every member in @members { member.aims_ahead(@scene, @begun, @patience) }
+  claim every passenger in @passengers { passenger.aims_ahead(@scene, @begun, @patience) }
 
-spec fn Member.aims_ahead(self, scene: Int, begun: Int, patience: Int) -> Bool {
+spec fn Passenger.aims_ahead(self, scene: Int, begun: Int, patience: Int) -> Bool {
   if @is_lit or @is_off { return @lead == 1 }
   1 <= @lead <= patience + 1 and scene < @drawing <= scene + @lead and @started <= begun
 }
 
-spec fn Member.seat(self, scene: Int, begun: Int) -> Seat {
+spec fn Passenger.seat(self, scene: Int, begun: Int) -> Seat {
   if @is_lit or @is_off {
     return Seat { is_lit: @is_lit, drawing: scene + 1, lead: 1, started: begun, is_off: @is_off }
   }
@@ -82,7 +86,7 @@ spec fn Member.seat(self, scene: Int, begun: Int) -> Seat {
 }
 
 spec fn Cruise.standing(self) -> Standing {
-  seats = @members.map(member => member.seat(@scene, @begun))
+  seats = @passengers.map(passenger => passenger.seat(@scene, @begun))
   Standing { scene: @scene, begun: @begun, patience: @patience, seats }
 }
 
@@ -99,24 +103,24 @@ spec fn later(standing: Standing, forecast: Forecast, count: Int) -> Standing {
 }
 
 // Whether the report has just these screens down as lit.
-pub spec fn Cruise.is_noted_in(self, timing: Timing) -> Bool { are_noted(@members, timing) }
+pub spec fn Cruise.is_noted_in(self, timing: Timing) -> Bool { are_noted(@passengers, timing) }
 
-spec fn are_noted(members: [Member], timing: Timing) -> Bool {
-  timing.totals.size == members.size
-    and every i, member in members { timing.totals[i].is_lit == member.is_lit }
+spec fn are_noted(passengers: [Passenger], timing: Timing) -> Bool {
+  timing.totals.size == passengers.size
+    and every i, passenger in passengers { timing.totals[i].is_lit == passenger.is_lit }
 }
 
 pub spec fn Cruise.is_built_like(self, other: Cruise) -> Bool {
   @patience == other.patience
     and @lockstep.orbits == other.lockstep.orbits
-    and @members.size == other.members.size
+    and @passengers.size == other.passengers.size
 }
 
 // Whether it has this wall's patience and beams, and is no further back.
 pub spec fn Cruise.took_over_from(self, wall: Wall) -> Bool {
   @patience == wall.signal.patience
     and wall.pulses <= @begun
-    and @members.size == wall.machines.size
+    and @passengers.size == wall.machines.size
     and @lockstep.orbits.size == wall.machines.size
     and every i, orbit in @lockstep.orbits { is_orbit_of(orbit, wall.machines[i]) }
 }
@@ -140,7 +144,7 @@ pub fn Cruise.of(wall: Wall, forecast: Forecast) -> Cruise? {
   claim if result is some(cruise) {
     (cruise.scene, cruise.begun) == (wall.signal.scene, wall.pulses)
       and cruise.patience == wall.signal.patience
-      and cruise.members.size == wall.signal.members.size
+      and cruise.passengers.size == wall.signal.members.size
       and every i, seat in cruise.standing().seats {
         member = wall.signal.members[i]
         (seat.is_lit, seat.drawing, seat.lead) == (member.is_lit(), member.drawing, member.lead)
@@ -151,11 +155,11 @@ pub fn Cruise.of(wall: Wall, forecast: Forecast) -> Cruise? {
 
   claim if result is some(cruise) { cruise.took_over_from(wall) }
 
-  var orbits = List<Orbit?>(), members = List<Member>(), busy = List<Int>()
+  var orbits = List<Orbit?>(), passengers = List<Passenger>(), busy = List<Int>()
   for console, member in wall.signal.members {
     machine = wall.machines[console]
     orbits.push(if machine.is_off { none } else { try Orbit.of(machine.beam) })
-    members.push(Member {
+    passengers.push(Passenger {
       is_lit: member.is_lit(),
       is_off: machine.is_off,
       drawing: member.drawing,
@@ -172,13 +176,13 @@ pub fn Cruise.of(wall: Wall, forecast: Forecast) -> Cruise? {
     scene: wall.signal.scene,
     begun: wall.pulses,
     patience: wall.signal.patience,
-    members,
+    passengers,
     forecast,
     busy,
   }
 }
 
-pub fn Cruise.is_lit(self, console: Int) -> Bool { @members[console].is_lit }
+pub fn Cruise.is_lit(self, console: Int) -> Bool { @passengers[console].is_lit }
 
 // Moves on to the scene that's shown from this pulse.
 pub fn Cruise.advance(edit self, pulse: Int, edit timing: Timing) {
@@ -228,7 +232,7 @@ fn Cruise.follow(edit self, pulse: Int, edit timing: Timing, may_work: Bool) -> 
     if not (may_work or @forecast.covers(@scene + 1)) { return false }
     @forecast.advance(@scene + 1, console => {
       at = @busy.partition_point(other => other < console)
-      if @busy.get(at) != console and not @members[console].is_off { @busy.insert(at, console) }
+      if @busy.get(at) != console and not @passengers[console].is_off { @busy.insert(at, console) }
     })
 
     if not (@jump(pulse, edit timing) or @step(pulse, edit timing)) { break }
@@ -241,7 +245,7 @@ fn Cruise.follow(edit self, pulse: Int, edit timing: Timing, may_work: Bool) -> 
 pub fn Cruise.finish(edit self, pulse: Int, edit timing: Timing) {
   @advance(pulse, edit timing)
   for console in @busy {
-    if @members[console].is_lit {
+    if @passengers[console].is_lit {
       timing.add_held(console, min(@forecast.frames_needed(console, @begun) - 1, pulse - @begun))
     }
   }
@@ -276,18 +280,18 @@ pub fn Cruise.hand_back(
   }
 
   timing.record_until(@begun, edit @lockstep)
-  var members = List<ready.Member>(), progress = List<Progress?>()
-  for console, member in @members {
+  var members = List<Member>(), progress = List<Progress?>()
+  for console, passenger in @passengers {
     orbit = @lockstep.orbits[console] else {
       progress.push(none)
-      members.push(ready.Member.without_power(@scene))
+      members.push(Member.without_power(@scene))
       continue
     }
 
-    (scene, started) = if member.is_lit {
+    (scene, started) = if passenger.is_lit {
       (@scene + 1, @begun)
     } else {
-      (member.drawing, member.started)
+      (passenger.drawing, passenger.started)
     }
 
     (drawer, spent) = (@forecast.drawers[console], @begun - started)
@@ -299,11 +303,11 @@ pub fn Cruise.hand_back(
     })
 
     members.push(
-      if member.is_lit {
-        ready.Member.lit(@scene)
+      if passenger.is_lit {
+        Member.lit(@scene)
       } else {
         overdue = min(drawer.frames_needed(drawer.pace(pixels), started) - 1, spent)
-        ready.Member.blanked(scene, member.lead, overdue)
+        Member.blanked(scene, passenger.lead, overdue)
       }
     )
   }
@@ -329,8 +333,8 @@ fn Cruise.step(edit self, pulse: Int, edit timing: Timing) -> Bool {
   // No screen shows a picture that it hasn't finished, and one that keeps up is never blanked.
   claim if result {
     every i, seat in was.seats {
-      (not @members[i].is_lit or (seat.drawing == @scene and seat.started + needs[i] <= @begun))
-        and (not seat.is_lit or @members[i].is_lit == (needs[i] <= @patience + 1))
+      (not @passengers[i].is_lit or (seat.drawing == @scene and seat.started + needs[i] <= @begun))
+        and (not seat.is_lit or @passengers[i].is_lit == (needs[i] <= @patience + 1))
     }
   }
 
@@ -344,7 +348,7 @@ fn Cruise.step(edit self, pulse: Int, edit timing: Timing) -> Bool {
       if was.seats[i].is_lit { needs[i] <= frames }
     }
 
-    if @members[console].is_lit {
+    if @passengers[console].is_lit {
       frames = max(frames, @forecast.frames_needed(console, @begun))
     }
   }
@@ -354,25 +358,25 @@ fn Cruise.step(edit self, pulse: Int, edit timing: Timing) -> Bool {
   if now > pulse { return false }
 
   for at, console in @busy {
-    invariant @members.size == old @members.size
-    invariant if (old self).is_noted_in(old timing) { are_noted(@members, timing) }
-    invariant every i, member in @members {
+    invariant @passengers.size == old @passengers.size
+    invariant if (old self).is_noted_in(old timing) { are_noted(@passengers, timing) }
+    invariant every i, passenger in @passengers {
       if @busy[..at].has(i) {
-        member.seat(@scene + 1, now) == was.seats[i].next(needs[i], @scene + 1, now, @patience)
-          and member.aims_ahead(@scene + 1, now, @patience)
+        passenger.seat(@scene + 1, now) == was.seats[i].next(needs[i], @scene + 1, now, @patience)
+          and passenger.aims_ahead(@scene + 1, now, @patience)
       } else {
-        member == (old @members)[i]
+        passenger == (old @passengers)[i]
       }
     }
 
-    member = @members[console]
-    if not member.is_lit and member.drawing > @scene + 1 { continue }
+    passenger = @passengers[console]
+    if not passenger.is_lit and passenger.drawing > @scene + 1 { continue }
 
-    started = if member.is_lit { @begun } else { member.started }
+    started = if passenger.is_lit { @begun } else { passenger.started }
     (needed, spent) = (@forecast.frames_needed(console, started), now - started)
     is_lit = needed <= min(spent, longest)
-    if member.is_lit { timing.add_held(console, min(needed, longest) - 1) }
-    if is_lit != member.is_lit {
+    if passenger.is_lit { timing.add_held(console, min(needed, longest) - 1) }
+    if is_lit != passenger.is_lit {
       timing.record_until(now - 1, edit @lockstep)
       timing.switch(console, :late)
     }
@@ -380,12 +384,12 @@ fn Cruise.step(edit self, pulse: Int, edit timing: Timing) -> Bool {
     lead = if is_lit {
       1
     } else if needed > spent {
-      min(2 * member.lead, longest)
+      min(2 * passenger.lead, longest)
     } else {
-      member.lead
+      passenger.lead
     }
 
-    @members[console] = Member { is_lit, drawing: @scene + 1 + lead, lead, started: now }
+    @passengers[console] = Passenger { is_lit, drawing: @scene + 1 + lead, lead, started: now }
   }
 
   (@scene, @begun) = (@scene + 1, now)
@@ -403,17 +407,19 @@ fn Cruise.jump(edit self, pulse: Int, edit timing: Timing) -> Bool {
     and @scene < @forecast.next_turn
     and result == (@scene > old @scene)
   claim if not result { identical(self, old self) }
-  claim every i, member in @members { member.is_lit == was.seats[i].is_lit }
+  claim every i, passenger in @passengers { passenger.is_lit == was.seats[i].is_lit }
   claim if (old self).is_noted_in(old timing) { @is_noted_in(timing) }
 
   var frames = 1
   for at, console in @busy {
-    invariant 1 <= frames <= min(@patience + 1, scenes.slowest(was.seats, @needs(), @members.size))
+    invariant 1
+      <= frames
+      <= min(@patience + 1, scenes.slowest(was.seats, @needs(), @passengers.size))
     invariant every i in @busy[..at] {
-      if @members[i].is_lit { keeps_up(@forecast.paces[i], frames) }
+      if @passengers[i].is_lit { keeps_up(@forecast.paces[i], frames) }
     }
 
-    if not @members[console].is_lit { continue }
+    if not @passengers[console].is_lit { continue }
     pace = @forecast.paces[console]
     if not pace.is_sure() or pace.frames > @patience + 1 { return false }
     frames = max(frames, pace.frames)
@@ -426,9 +432,9 @@ fn Cruise.jump(edit self, pulse: Int, edit timing: Timing) -> Bool {
       is_steady(was.seats[i], was, @forecast.paces[i], frames, count)
     }
 
-    member = @members[console]
-    if not (member.is_lit or @is_stuck(console, frames)) {
-      count = min(count, member.drawing - @scene - 1)
+    passenger = @passengers[console]
+    if not (passenger.is_lit or @is_stuck(console, frames)) {
+      count = min(count, passenger.drawing - @scene - 1)
     }
   }
 
@@ -436,23 +442,23 @@ fn Cruise.jump(edit self, pulse: Int, edit timing: Timing) -> Bool {
 
   proof steady_scenes(was, @forecast, frames, count)
   for at, console in @busy {
-    invariant every i, member in @members {
+    invariant every i, passenger in @passengers {
       if @busy[..at].has(i) {
-        member.seat(@scene + count, @begun + count * frames)
+        passenger.seat(@scene + count, @begun + count * frames)
             == seat_after(was.seats[i], was, frames, count)
-          and member.aims_ahead(@scene + count, @begun + count * frames, @patience)
+          and passenger.aims_ahead(@scene + count, @begun + count * frames, @patience)
       } else {
-        member == (old @members)[i]
+        passenger == (old @passengers)[i]
       }
     }
 
-    edit member = @members[console]
-    if member.is_lit {
+    edit passenger = @passengers[console]
+    if passenger.is_lit {
       timing.add_held(console, count * (@forecast.paces[console].frames - 1))
-    } else if member.drawing <= @scene + count {
-      last_try = @scene + count - (@scene + count - member.drawing) % member.lead
-      member.drawing = last_try + member.lead
-      member.started = @begun + (last_try - @scene) * frames
+    } else if passenger.drawing <= @scene + count {
+      last_try = @scene + count - (@scene + count - passenger.drawing) % passenger.lead
+      passenger.drawing = last_try + passenger.lead
+      passenger.started = @begun + (last_try - @scene) * frames
     }
   }
 
@@ -463,7 +469,7 @@ fn Cruise.jump(edit self, pulse: Int, edit timing: Timing) -> Bool {
 // Whether a blanked console would stay so and keep its lead, if every scene lasted this many
 // frames.
 fn Cruise.is_stuck(self, console: Int, frames: Int) -> Bool {
-  Member { drawing, lead, started, .. } = @members[console]
+  Passenger { drawing, lead, started, .. } = @passengers[console]
   pace = @forecast.paces[console]
   pace.fewest_frames() > @patience + 1
     and (lead == @patience + 1

@@ -50,9 +50,10 @@ fn ink_for(color: Color, edit palette: List<Color>) -> u8 {
 pub data Take { first_frame: Int, frames: Int, shot: Shot }
 
 // Some takes' compressed pictures, end to end.
-pub type Prints { pictures: List<u8> = [], cuts: List<Cut> = [] }
+pub type Prints { pictures: List<u8> = [], clips: List<Clip> = [] }
 
-data Cut { first_frame: Int, frames: Int, start: Size, end: Size }
+// A take's frames, and where its picture lies among the others.
+data Clip { first_frame: Int, frames: Int, start: Size, end: Size }
 
 // Whether a frame is small enough to be kept whole, so that several can be made at once.
 pub fn Film.has_small_frames(self) -> Bool { Int(@format.width) * @format.height <= 1 << 24 }
@@ -65,17 +66,17 @@ pub fn Film.develop(self, takes: [Take]) -> Prints {
   for Take { first_frame, frames, shot } in takes {
     start = prints.pictures.size
     @shoot(shot, edit camera, edit prints.pictures, (edit _) => {})
-    prints.cuts.push(Cut { first_frame, frames, start, end: prints.pictures.size })
+    prints.clips.push(Clip { first_frame, frames, start, end: prints.pictures.size })
   }
 
   prints
 }
 
 pub fn Film.write_prints<E>(self, prints: Prints, write: fn([u8]) fails E) {
-  for cut in prints.cuts {
-    for frame in cut.first_frame..cut.first_frame + cut.frames {
+  for clip in prints.clips {
+    for frame in clip.first_frame..clip.first_frame + clip.frames {
       write(@frame_start(frame))
-      write(prints.pictures[cut.start..cut.end])
+      write(prints.pictures[clip.start..clip.end])
     }
   }
 }

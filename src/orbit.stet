@@ -7,7 +7,7 @@
 part proofs/orbit
 
 import ./beam { Beam, Stretches, is_centered, lead_lines, measured }
-import ./pll { Guess, largest_error, line }
+import ./pll { Guess, largest_phase_error, line }
 
 // The rounding repeats after this many pulses, and the errors within a few such rounds.
 pub const round = 1000
@@ -39,7 +39,7 @@ pub type Orbit {
   pub readonly latest: Int = 0,
 }
   claim @lap > 0 and @lap % round == 0 and @errors.size == @lap + lanes
-  claim every error in @errors { -largest_error <= error <= largest_error }
+  claim every error in @errors { -largest_phase_error <= error <= largest_phase_error }
   claim 0 <= @phase < line and @step == @beam.drift().floor_mod(line)
   claim every k in 0..lanes { @offsets[k] == k * @step % line }
   claim @beam.has_locked() and @beam.wait() == @wait_at(0)
@@ -135,7 +135,7 @@ fn errors_of(beam: Beam) -> List<i16>? {
     is_lap(beam, errors)
       and errors.size % round == 0
       and beam.guess().gear > 0
-      and every error in errors { -largest_error <= error <= largest_error }
+      and every error in errors { -largest_phase_error <= error <= largest_phase_error }
   }
 
   var pll = beam.pll, errors: List<i16> = [0]
@@ -146,7 +146,7 @@ fn errors_of(beam: Beam) -> List<i16>? {
     invariant every i in 1..pulse { errors[i] == guess_at(beam, i - 1).pulse }
 
     error = pll.next_pulse - (beam.position + period)
-    if error.abs() > largest_error { return none }
+    if error.abs() > largest_phase_error { return none }
     errors.push(i16(error))
     pll.observe(measured(beam.position + pulse * period) - (pulse - 1) * period)
     pll.end_frame(period)

@@ -34,13 +34,13 @@ fn painted(scenery: Scenery, shot: Shot) -> List<u8> {
   inks
 }
 
-// Each screen is somewhere in its own cell of a grid, whose cells are `slack` larger than it.
-fn check(seed: Int, columns: Int, screen_count: Size, side: Int, slack: Int, shape_count: Size) {
+// Each screen is somewhere in its own cell of a grid, whose cells are `spacing` larger than it.
+fn check(seed: Int, columns: Int, screen_count: Size, side: Int, spacing: Int, shape_count: Size) {
   var rng = random.new(seed), screens = List<Area>(), shapes = List<Shape>(), inks = List<u8>()
   var is_lit = List<Bool>(), width = 1, height = 1
   for i in reverse 0..screen_count {
-    x = i % columns * (side + slack) + rng.below(slack + 1)
-    y = i / columns * (side + slack) + rng.below(slack + 1)
+    x = i % columns * (side + spacing) + rng.below(spacing + 1)
+    y = i / columns * (side + spacing) + rng.below(spacing + 1)
     screens.push(Area { x, y, width: side, height: side })
     is_lit.push(rng.below(4) > 0)
     (width, height) = (max(width, x + side), max(height, y + side))
@@ -66,16 +66,16 @@ fn check(seed: Int, columns: Int, screen_count: Size, side: Int, slack: Int, sha
 }
 
 type Few = Int where 1 <= it <= 20
-type Slack = Int where 0 <= it <= 3
+type Spacing = Int where 0 <= it <= 3
 
 test "a frame is what each screen would paint by itself" (
   seed: u16,
   screens: Few,
   side: Few,
-  slack: Slack,
+  spacing: Spacing,
   shapes: u8,
 ) {
-  check(seed, 4, screens, side, slack, shapes / 4)
+  check(seed, 4, screens, side, spacing, shapes / 4)
 }
 
 test "so it is with too many screens or shapes to trace" {

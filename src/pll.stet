@@ -45,9 +45,9 @@ pub spec fn Guess.next(self, rounding: Int) -> Guess {
   Guess { pulse: @pulse + to_phase + period, period, gear: min(@gear + 1, top_gear) }
 }
 
-// Once a loop has timed one period, it's never out by more than this. Real errors are a few
-// thousand.
-pub const largest_error = 30_000
+// Once a loop has timed one period, it never expects a pulse further than this from when it comes.
+// Real errors are a few thousand.
+pub const largest_phase_error = 30_000
 
 // Nor is the period that it has learned out by more than this.
 const largest_period_error = 4000
@@ -59,9 +59,9 @@ pub spec fn Guess.is_stable(self) -> Bool {
     1 => @pulse.abs() <= 2000 and @period.abs() <= 1000
     2 => @pulse.abs() <= 4000 and @period.abs() <= 1800
     else => @gear == top_gear
-      and @pulse.abs() <= largest_error
+      and @pulse.abs() <= largest_phase_error
       and @period.abs() <= largest_period_error
-      and (8 * @period - @pulse).abs() <= largest_error
+      and (8 * @period - @pulse).abs() <= largest_phase_error
   }
 }
 
@@ -76,7 +76,7 @@ pub fn Pll.has_settled(self, true_pulse: Int, true_period: Int) -> Bool {
 
   (pulse, period) = (@next_pulse - true_pulse, @period - true_period)
   @gear == top_gear
-    and max(pulse.abs(), (8 * period - pulse).abs()) <= largest_error
+    and max(pulse.abs(), (8 * period - pulse).abs()) <= largest_phase_error
     and period.abs() <= largest_period_error
 }
 
@@ -140,7 +140,7 @@ pub fn Pll.pull_in(self, aim: Int, tolerance: Int, limit: Size, is_overdue: Bool
   // A limit with very little to spare can seem to have none. If that stopped a beam from taking its
   // last step, it could go round and round. A lap can end half a line more than a limit past the
   // aim, so an overdue beam takes any step that's sure to end within the tolerance.
-  reach = limit * line + if is_overdue { tolerance - largest_error } else { 0 }
+  reach = limit * line + if is_overdue { tolerance - largest_phase_error } else { 0 }
   is_last_step = shorter.abs() <= reach and gain > -largest_period_error
 
   // It can also seem to have more than it does, and keep a beam creeping in for a thousand frames.
@@ -169,8 +169,9 @@ fn Pll.is_quicker(self, way: Int, rival: Int, tolerance: Int, limit: Size) -> Bo
   if gain <= 0 or rival_gain <= 0 { return gain > 0 }
 
   // This frame makes up the whole limit, and the last may leave the tolerance.
-  slack = limit * line + tolerance
-  max(way.abs() - slack, 0).ceil_div(gain) < max(rival.abs() - slack, 0).ceil_div(rival_gain)
+  allowance = limit * line + tolerance
+  max(way.abs() - allowance, 0).ceil_div(gain)
+    < max(rival.abs() - allowance, 0).ceil_div(rival_gain)
 }
 
 // What the limit or the rounding leaves over is still in the phase at the next frame.

@@ -137,7 +137,7 @@ fn advice_lines(show: Show, crystals: [Crystal], timing: Timing) -> Text {
       "a max_stretch of {limit} or more"
     }
 
-    drift = in_lines(raster.drift(case.error))
+    drift = in_lines(raster.drift_size(case.error))
     lines.add("{name} drifts {drift} lines in a frame. To lock, it needs {needed}.\n")
   }
 

@@ -4,7 +4,8 @@ import ./mishap { Mishap, Span }
 import ./stage { PulseRate }
 import ./times { Frames }
 
-pub const never_covered = Int.max_value()
+// Stands in for the frame of the next event when there is none, and is later than any real frame.
+pub const no_further_event = Int.max_value()
 
 // The frames that one kind of mishap covers.
 type Spans { in_order: List<Span> = [] }
@@ -38,20 +39,20 @@ fn Spans.covering(self, frame: Int) -> Span? {
   if span.first <= frame { span } else { none }
 }
 
-// The first that's covered from this frame on, or else `never_covered`.
+// The first that's covered from this frame on, or else `no_further_event`.
 fn Spans.next_covered(self, frame: Int) -> Int {
-  claim frame <= result and (result == never_covered or @covers(result))
+  claim frame <= result and (result == no_further_event or @covers(result))
   claim every earlier in frame..result { not @covers(earlier) }
 
-  span = @in_order.get(@ended_by(frame)) else return never_covered
+  span = @in_order.get(@ended_by(frame)) else return no_further_event
   max(span.first, frame)
 }
 
-// The first from this frame on that begins or ends a span, or else `never_covered`.
+// The first from this frame on that begins or ends a span, or else `no_further_event`.
 fn Spans.next_edge(self, frame: Int) -> Int {
   claim frame <= result
 
-  span = @in_order.get(@ended_by(frame)) else return never_covered
+  span = @in_order.get(@ended_by(frame)) else return no_further_event
   if frame <= span.first { span.first } else { span.end - 1 }
 }
 

@@ -5,7 +5,7 @@
 import ./area { Area }
 import ./beam { Beam, Slack }
 import ./ready { Member, Signal, Status, no_power }
-import ./schedule { Schedule, never_covered, stays_calm }
+import ./schedule { Schedule, no_further_event, stays_calm }
 import ./show { DrawingSpeed, Show }
 
 pub type Machine {
@@ -78,14 +78,16 @@ fn Machine.run_to_pulse(edit self, frame: Size) -> Bool {
   claim not (@is_off and result)
   claim @beam == moved(old @beam, @schedule, @head_start, frame)
 
-  if frame >= @next_event { return @run_in_mishap(frame) }
+  if frame >= @next_event { return @run_to_event(frame) }
 
   proof stays_calm(@schedule, frame, frame + 1)
   if not @is_off { @scan_and_draw(is_heard: true) }
   not @is_off
 }
 
-fn Machine.run_in_mishap(edit self, frame: Int) -> Bool {
+// The same for an *event*, which is a frame in which a mishap does anything. There is none in the
+// middle of a cut.
+fn Machine.run_to_event(edit self, frame: Int) -> Bool {
   cut = @schedule.cut_at(frame)
   if cut is none {
     @scan_and_draw(is_heard: not @schedule.loses_pulse(frame))
@@ -336,7 +338,7 @@ pub fn Wall.oldest_drawing_started(self) -> Int {
 pub fn Wall.next_event(self) -> Int {
   claim @is_calm_until(result)
 
-  var first = never_covered
+  var first = no_further_event
   for machine in @machines { first = min(first, machine.next_event) }
   first
 }
