@@ -45,32 +45,6 @@ pub fn Raster.has_time_for_picture(self, error: Ppm) -> Bool {
 // Whether a frame still has a blank line after it has dropped all that the limit allows.
 pub fn Raster.has_lines_to_drop(self, limit: Limit) -> Bool { limit < @blank_lines }
 
-// What a show needs for a crystal to lock.
-pub data Remedy { blank_lines: Int, limit: Int }
-
-// Whether a show may have that limit with those lines, and it's more than the crystal's drift.
-spec fn Raster.would_lock(self, error: Ppm, remedy: Remedy) -> Bool {
-  Remedy { blank_lines, limit } = remedy
-  @blank_lines <= blank_lines <= max_lines
-    and limit < blank_lines
-    and (@visible_lines + blank_lines) * error.abs() < limit * line
-}
-
-pub fn Raster.remedy(self, error: Ppm) -> Remedy {
-  // The advice can be followed, and asks for no more than is needed.
-  claim @would_lock(error, result)
-  claim every other: Remedy {
-    if @would_lock(error, other) {
-      result.blank_lines <= other.blank_lines and result.limit <= other.limit
-    }
-  }
-
-  // The drift has to be less than all the blank lines but one, and each of them adds to it.
-  fewest = (@visible_lines * error.abs() + line) / (line - error.abs()) + 1
-  blank_lines = max(@blank_lines, fewest)
-  Remedy { blank_lines, limit: (@visible_lines + blank_lines) * error.abs() / line + 1 }
-}
-
 // What a beam has done to its blank intervals so far.
 pub data Stretches { added: Int = 0, dropped: Int = 0, largest: Int = 0 }
 

@@ -1,7 +1,7 @@
 // The timing report, as text.
 import printf
 import unicode { Align, format_table }
-import ./advice { Advice, Case, advise }
+import ./advice { Advice, Case, NewLimit, advise }
 import ./beam { Beam, Ppm, Stretches }
 import ./pll { line }
 import ./show { Show, Unit }
@@ -121,24 +121,25 @@ fn advice_lines(show: Show, crystals: [Crystal], timing: Timing) -> Text {
     was_out_of_step: timing.totals[i].blanked_out_of_step > 0,
   })
 
-  Advice { blank_lines, limits } = advise(raster, cases)
+  Advice { blank_lines, new_limits } = advise(raster, cases)
   var lines = ""
-  for i, case in cases {
-    limit = limits[i] else continue
+  for i, new_limit in new_limits {
+    some(NewLimit { limit, reason }) = new_limit else continue
     name = printf.replace_control_chars(show.consoles[i].name)
-    if not case.falls_short(raster) {
-      lines.add("With {blank_lines} blank_lines, {name} needs a max_stretch of {limit}.\n")
-      continue
-    }
+    match reason {
+      :falls_short => {
+        needed = if blank_lines > raster.blank_lines {
+          "{blank_lines} blank_lines and a max_stretch of {limit}"
+        } else {
+          "a max_stretch of {limit} or more"
+        }
 
-    needed = if blank_lines > raster.blank_lines {
-      "{blank_lines} blank_lines and a max_stretch of {limit}"
-    } else {
-      "a max_stretch of {limit} or more"
+        drift = in_lines(raster.drift_size(cases[i].error))
+        lines.add("{name} drifts {drift} lines in a frame. To lock, it needs {needed}.\n")
+      }
+      :left_short =>
+        lines.add("With {blank_lines} blank_lines, {name} needs a max_stretch of {limit}.\n")
     }
-
-    drift = in_lines(raster.drift_size(case.error))
-    lines.add("{name} drifts {drift} lines in a frame. To lock, it needs {needed}.\n")
   }
 
   lines
