@@ -236,14 +236,7 @@ fn Beam.jump(edit self, time: Int, was_in_step: Bool) -> Int {
   }
 
   if is_in_picture {
-    aim = (@raster.total_lines() - lead_lines) * line
-    @stretch = if was_in_step {
-      @pll.stretch(aim, @limit)
-    } else {
-      is_overdue = 2 * @limit * (@frames_out - grace_frames) > @raster.total_lines()
-      @pll.pull_in(aim, tolerance_lines * line, @limit, is_overdue)
-    }
-
+    @stretch = @choose_stretch(was_in_step)
     @stretches.record(@stretch)
     @position = event
   } else {
@@ -252,6 +245,25 @@ fn Beam.jump(edit self, time: Int, was_in_step: Bool) -> Int {
   }
 
   distance
+}
+
+// The lines to add to the blank interval that's beginning, or to drop if it's negative.
+fn Beam.choose_stretch(self, was_in_step: Bool) -> Int {
+  (aim, tolerance) = ((@raster.total_lines() - lead_lines) * line, tolerance_lines * line)
+  if was_in_step {
+    @pll.stretch(aim, @limit)
+  } else if @is_overdue() {
+    @pll.pull_in_overdue(aim, tolerance, @limit)
+  } else {
+    @pll.pull_in(aim, tolerance, @limit)
+  }
+}
+
+// Whether it has been out of step for longer than a lap and the grace. Each frame of a lap makes up
+// the limit and a drift that's about as much. A beam that may not stretch is never overdue.
+fn Beam.is_overdue(self) -> Bool {
+  lines_per_frame = 2 * @limit
+  (@frames_out - grace_frames) * lines_per_frame > @raster.total_lines()
 }
 
 // A time as the console's counter reads it.

@@ -122,31 +122,37 @@ pub fn Pll.stretch(self, aim: Int, limit: Size) -> Int {
   lines_for(@shorter_way(aim), limit)
 }
 
-// The same for a beam that's out of step, which goes the quicker way to within `tolerance`.
-// One that's overdue has been let down by a gain that its loop can't tell from none, and stops
-// going by that.
-pub fn Pll.pull_in(self, aim: Int, tolerance: Int, limit: Size, is_overdue: Bool = false) -> Int {
+// The same for a beam that's out of step. It takes its last step if it can, and otherwise goes the
+// quicker way to within `tolerance`.
+pub fn Pll.pull_in(self, aim: Int, tolerance: Int, limit: Size) -> Int {
   claim -limit <= result <= limit
-
-  // It never works against a drift that's sure to be more than its limit.
-  claim if @period > 0 {
-    result.sign() * (@period - @nominal_period) < limit * line + largest_period_error
-  }
+  claim not @fights_drift(result, limit)
 
   shorter = @shorter_way(aim)
-  longer = shorter - shorter.sign() * @period
-  gain = @gain(shorter, limit)
+  if @is_last_step(shorter, limit) { return lines_for(shorter, limit) }
+  longer = @other_way(shorter)
+  lines_for(if @is_quicker(longer, shorter, tolerance, limit) { longer } else { shorter }, limit)
+}
 
-  // A limit with very little to spare can seem to have none. If that stopped a beam from taking its
-  // last step, it could go round and round. A lap can end half a line more than a limit past the
-  // aim, so an overdue beam takes any step that's sure to end within the tolerance.
-  reach = limit * line + if is_overdue { tolerance - largest_phase_error } else { 0 }
-  is_last_step = shorter.abs() <= reach and gain > -largest_period_error
+// The same for one that's overdue. A gain that's in doubt can keep a beam creeping in for a
+// thousand frames, so this one stops going by it, and goes round with its drift.
+pub fn Pll.pull_in_overdue(self, aim: Int, tolerance: Int, limit: Size) -> Int {
+  claim -limit <= result <= limit
+  claim not @fights_drift(result, limit)
 
-  // It can also seem to have more than it does, and keep a beam creeping in for a thousand frames.
-  is_in_doubt = is_overdue and gain < largest_period_error
-  goes_round = not is_last_step and (is_in_doubt or @is_quicker(longer, shorter, tolerance, limit))
-  lines_for(if goes_round { longer } else { shorter }, limit)
+  shorter = @shorter_way(aim)
+  if not @is_gain_in_doubt(shorter, limit) { return @pull_in(aim, tolerance, limit) }
+
+  // A lap can end half a line more than a limit past the aim. So that the beam doesn't go round
+  // again, its last step is any that's sure to end within the tolerance.
+  is_within_reach = shorter.abs() <= limit * line + tolerance - largest_phase_error
+  lines_for(if is_within_reach { shorter } else { @other_way(shorter) }, limit)
+}
+
+// Whether a stretch works against a drift that's sure to be more than the limit.
+spec fn Pll.fights_drift(self, stretch: Int, limit: Int) -> Bool {
+  @period > 0
+    and stretch.sign() * (@period - @nominal_period) >= limit * line + largest_period_error
 }
 
 // A *way* is the time to add so that a pulse falls at the aim, or to drop if it's negative. Any
@@ -158,12 +164,26 @@ fn Pll.shorter_way(self, aim: Int) -> Int {
   if -half < way < half { way } else { (way + half).floor_mod(@period) - half }
 }
 
+fn Pll.other_way(self, way: Int) -> Int { way - way.sign() * @period }
+
 // How much of a way a frame at the full limit makes up, after the drift that the loop has learned.
 fn Pll.gain(self, way: Int, limit: Size) -> Int {
   limit * line - way.sign() * (@period - @nominal_period)
 }
 
-// Whether a way takes fewer such frames than its rival. One that gains nothing never does.
+// Whether the loop can't tell a way's gain from none.
+fn Pll.is_gain_in_doubt(self, way: Int, limit: Size) -> Bool {
+  @gain(way, limit).abs() < largest_period_error
+}
+
+// Whether one frame can go the whole way, and isn't sure to lose ground. A limit with very little
+// to spare can seem to have none, and a beam that stopped short for that could go round and round.
+fn Pll.is_last_step(self, way: Int, limit: Size) -> Bool {
+  way.abs() <= limit * line and @gain(way, limit) > -largest_period_error
+}
+
+// Whether a way takes fewer frames at the full limit than its rival. One that gains nothing
+// never does.
 fn Pll.is_quicker(self, way: Int, rival: Int, tolerance: Int, limit: Size) -> Bool {
   (gain, rival_gain) = (@gain(way, limit), @gain(rival, limit))
   if gain <= 0 or rival_gain <= 0 { return gain > 0 }

@@ -19,11 +19,15 @@ test stretch_for {
   -970, 5 => 3
 }
 
-// The same for a beam that's out of step, whose loop has learned a drift, also in tenths of a line.
-fn pull_for(tenths: Int, drift: Int, limit: Size, is_overdue: Bool = false) -> Int {
+// A loop that expects such a pulse, and has learned a drift, also in tenths of a line.
+fn drifting(tenths: Int, drift: Int) -> Pll {
   period = nominal + drift * line / 10
-  pll = Pll { nominal_period: nominal, period, next_pulse: nominal + tenths * line / 10 }
-  pll.pull_in(nominal, line, limit, is_overdue)
+  Pll { nominal_period: nominal, period, next_pulse: nominal + tenths * line / 10 }
+}
+
+// Its stretch for a beam that's out of step.
+fn pull_for(tenths: Int, drift: Int, limit: Size) -> Int {
+  drifting(tenths, drift).pull_in(nominal, line, limit)
 }
 
 test pull_for {
@@ -49,17 +53,17 @@ test pull_for {
 }
 
 test "an overdue beam takes a longer last step, unless its drift is sure to be too much" {
-  expect pull_for(29, 20, 2, is_overdue: true) == 2
-    and pull_for(-29, -20, 2, is_overdue: true) == -2
-  expect pull_for(30, 20, 2, is_overdue: true) == -2 and pull_for(25, 21, 2, is_overdue: true) == -2
+  expect drifting(29, 20).pull_in_overdue(nominal, line, 2) == 2
+  expect drifting(-29, -20).pull_in_overdue(nominal, line, 2) == -2
+  expect drifting(30, 20).pull_in_overdue(nominal, line, 2) == -2
+  expect drifting(25, 21).pull_in_overdue(nominal, line, 2) == -2
 }
 
-test "nor does it creep in on a gain that may be none" {
+test "an overdue beam doesn't creep in on a gain that may be none" {
   // It seems to gain 3 thousandths of a line in a frame, or 4, and to need one such frame more.
   pll = Pll { nominal_period: nominal, period: nominal + 997_000, next_pulse: nominal + 2_002_000 }
-  expect pll.pull_in(nominal, line, 1) == 1
-    and pll.pull_in(nominal, line, 1, is_overdue: true) == -1
-  expect Pll { ..pll, period: nominal + 996_000 }.pull_in(nominal, line, 1, is_overdue: true) == 1
+  expect pll.pull_in(nominal, line, 1) == 1 and pll.pull_in_overdue(nominal, line, 1) == -1
+  expect Pll { ..pll, period: nominal + 996_000 }.pull_in_overdue(nominal, line, 1) == 1
 }
 
 // Shows the loop pulses that are `period` apart, measured to a thousandth of a line.
