@@ -127,9 +127,9 @@ pub spec fn Cruise.took_over_from(self, wall: Wall) -> Bool {
 
 spec fn is_orbit_of(orbit: Orbit?, machine: Machine) -> Bool {
   if orbit is some(found) {
-    not machine.is_off and found.beam == machine.beam
+    machine.power is :on and found.beam == machine.beam
   } else {
-    machine.is_off
+    machine.power is :off
   }
 }
 
@@ -148,7 +148,7 @@ pub fn Cruise.of(wall: Wall, forecast: Forecast) -> Cruise? {
       and every i, seat in cruise.standing().seats {
         member = wall.signal.members[i]
         (seat.is_lit, seat.drawing, seat.lead) == (member.is_lit(), member.drawing, member.lead)
-          and seat.is_off == wall.machines[i].is_off
+          and seat.is_off == (wall.machines[i].power is :off)
           and (seat.is_lit or seat.is_off or seat.started == wall.drawing_started(i))
       }
   }
@@ -158,16 +158,17 @@ pub fn Cruise.of(wall: Wall, forecast: Forecast) -> Cruise? {
   var orbits = List<Orbit?>(), passengers = List<Passenger>(), busy = List<Int>()
   for console, member in wall.signal.members {
     machine = wall.machines[console]
-    orbits.push(if machine.is_off { none } else { try Orbit.of(machine.beam) })
+    if machine.power is :starting { return none }
+    orbits.push(if machine.power is :off { none } else { try Orbit.of(machine.beam) })
     passengers.push(Passenger {
       is_lit: member.is_lit(),
-      is_off: machine.is_off,
+      is_off: machine.power is :off,
       drawing: member.drawing,
       lead: member.lead,
       started: wall.drawing_started(console),
     })
 
-    if machine.is_off { continue }
+    if machine.power is :off { continue }
     if not member.is_lit() or forecast.paces[console].frames > 1 { busy.push(console) }
   }
 

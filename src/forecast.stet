@@ -63,7 +63,7 @@ pub fn Forecast.new(show: Show, wall: Wall, frames: Int) -> Forecast {
   var watched = List<Watched>()
   for console, unit in show.consoles {
     quick = paces[console]
-    if most_work > quick.most and not wall.machines[console].is_off {
+    if most_work > quick.most and wall.machines[console].power is not :off {
       watched.push(Watched { console, screen: show.area_of(unit), drawer: drawers[console], quick })
     }
   }

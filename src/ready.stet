@@ -2,15 +2,17 @@
 //
 // The consoles share one wire. A lit console holds it low while it's still drawing the next scene,
 // and at each pulse they all sample it. If it's high, the wall moves on by one scene.
+import ./power { Power }
 
 // How many frames in a row the wall will repeat a scene for a late console.
 pub type Patience = Int where 0 <= it <= 1 << 30
 
 // What a console knows about itself at a pulse.
-pub data Status { is_in_step: Bool, has_drawn: Bool, has_power: Bool = true }
-  where has_power or not is_in_step
+pub data Status { is_in_step: Bool, has_drawn: Bool, power: Power = :on }
+  where not (power.is_cut() and is_in_step)
 
-pub const no_power = Status { is_in_step: false, has_drawn: false, has_power: false }
+// In a frame that a cut covers.
+pub fn Status.cut(power: Power) -> Status { Status { is_in_step: false, has_drawn: false, power } }
 
 // One console's part in the signal.
 pub type Member {
@@ -38,7 +40,7 @@ pub fn Member.holds_wire(self, status: Status) -> Bool {
 // `scene` is the one that the wall shows from this pulse on.
 fn Member.follow(edit self, status: Status, scene: Int, patience: Patience) {
   // Whenever the power comes back, it starts afresh on the next scene.
-  if not status.has_power {
+  if status.power.is_cut() {
     self = Member.without_power(scene)
     return
   }
@@ -64,7 +66,7 @@ fn Member.follow(edit self, status: Status, scene: Int, patience: Patience) {
 }
 
 spec fn Member.has_followed(self, was: Member, status: Status, scene: Int, patience: Int) -> Bool {
-  if not status.has_power {
+  if status.power.is_cut() {
     return @drawing == scene + 1 and @lead == 1 and @overdue == 0
   }
 

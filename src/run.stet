@@ -164,7 +164,7 @@ pub fn Run.finish(take self) -> Outcome {
 fn outcome_of(wall: Wall, timing: Timing) -> Outcome {
   crystals = wall.machines.map(machine => {
     var crystal = Crystal.of(machine.beam)
-    if machine.schedule.cut_at(wall.pulses - 1) is not none { crystal.learned_error = none }
+    if machine.power.is_cut() { crystal.learned_error = none }
     crystal
   })
 

@@ -4,7 +4,7 @@
 //
 // Times are in pulses since the consoles were switched on. `needs` has the frames that each console
 // takes over the scene that it's drawing.
-import ./ready { Member, Signal, Status, no_power }
+import ./ready { Member, Signal, Status }
 
 // A console, the scene that it's drawing, how far ahead that was, and when it started on it.
 pub spec data Seat { is_lit: Bool, drawing: Int, lead: Int, started: Int, is_off: Bool = false }
@@ -101,7 +101,7 @@ pub fn pulse_through_scene(
     frames += 1
     signal.pulse(List.filled_by(needs.size, i => {
       has_drawn = begun + frames - started[i] >= needs[i]
-      if are_off[i] { no_power } else { Status { is_in_step: true, has_drawn } }
+      if are_off[i] { Status.cut(:off) } else { Status { is_in_step: true, has_drawn } }
     }))
 
     if signal.waited == 0 { return frames }

@@ -1,6 +1,7 @@
 // One console's mishaps, arranged so that it's quick to ask about any frame.
 import ./beam { Ppm }
 import ./mishap { Mishap, Span }
+import ./power { Power }
 import ./stage { PulseRate }
 import ./times { Frames }
 
@@ -122,9 +123,9 @@ test part_way {
   -100_000, 100_000, 3_153_599_999_999, 3_153_600_000_000 => 99_999
 }
 
-// Whether the console has been switched off before this frame, and not yet on again.
-pub spec fn Schedule.is_off_before(self, frame: Int) -> Bool {
-  @cut_at(frame) is some(cut) and cut.first < frame
+pub spec fn Schedule.power_in(self, frame: Int) -> Power {
+  some(cut) = @cut_at(frame) else return :on
+  if frame + 1 < cut.end { :off } else { :starting }
 }
 
 // The first frame from this one on in which a mishap does anything to the console. A cut only does
@@ -138,12 +139,11 @@ pub proof fn stays_calm(schedule: Schedule, from: Int, to: Int) {
   require 0 <= from <= to <= schedule.next_event(from)
   claim schedule.next_event(to) == schedule.next_event(from)
   claim schedule.error_at(to - 1) == schedule.error_at(from - 1)
-  claim schedule.is_off_before(to) == schedule.is_off_before(from)
   claim from == to or not schedule.loses_pulse(to - 1)
-  claim from == to or match schedule.cut_at(to - 1) {
-    some(cut) => schedule.is_off_before(from) and cut.first < from and to < cut.end
-    none => not schedule.is_off_before(from)
-  }
+
+  spec was_off = schedule.power_in(from - 1) is :off
+  claim from == to or schedule.power_in(to - 1) == if was_off { Power.off } else { :on }
+  claim if from < to and schedule.cut_at(to - 1) is some(cut) { cut.first < from }
 }
 
 pub spec fn Schedule.first_error(self) -> Int { @errors[0] }

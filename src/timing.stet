@@ -49,7 +49,7 @@ pub fn Timing.record(edit self, wall: Wall) {
     status = wall.statuses[console]
     cause: Cause = if status.is_in_step {
       :late
-    } else if status.has_power {
+    } else if status.power is :on {
       :out_of_step
     } else {
       :power_cut

@@ -4,7 +4,8 @@
 // jump through its own line events up to the next pulse, and there's no need for a queue of events.
 import ./area { Area }
 import ./beam { Beam, Slack }
-import ./ready { Member, Signal, Status, no_power }
+import ./power { Power }
+import ./ready { Member, Signal, Status }
 import ./schedule { Schedule, no_further_event, stays_calm }
 import ./show { DrawingSpeed, Show }
 
@@ -12,26 +13,24 @@ pub type Machine {
   pub readonly screen: Area,
   pub readonly beam: Beam,
   pub readonly schedule: Schedule,
-  pub readonly is_off: Bool = false,  // From a cut's first pulse until its last.
+  pub readonly power: Power = :on,  // In the latest frame.
   next_event: Int,  // The first frame still to come in which a mishap does anything.
   head_start: Int,
   pixels_per_line: DrawingSpeed,
-  drawing: Int = -1,  // The scene that `pixels_left` is for.
+  drawing: Int? = none,  // The scene that `pixels_left` is for, once it has begun one.
   pixels_left: Int = 0,
   started: Int = 0,  // The pulse at which it began that scene.
 }
 
 // At a pulse, with its part in the signal as it was in the frame before. Only a lit one has slack.
-inline fn Machine.status(self, has_power: Bool, member: Member, slack: Slack) -> Status {
-  if not has_power { return no_power }
+inline fn Machine.status(self, member: Member, slack: Slack) -> Status {
+  if @power.is_cut() { return Status.cut(@power) }
   is_in_step = @beam.is_in_step() or (member.is_lit() and @beam.is_within(slack))
   Status { is_in_step, has_drawn: @pixels_left == 0 }
 }
 
-spec fn Machine.has_power(self, frame: Int) -> Bool { @schedule.cut_at(frame) is none }
-
 spec fn Machine.true_status(self, frame: Int, was_lit: Bool, slack: Slack) -> Status {
-  if not @has_power(frame) { return no_power }
+  if @schedule.cut_at(frame) is not none { return Status.cut(@schedule.power_in(frame)) }
   is_in_step = if was_lit { @beam.is_within(slack) } else { @beam.is_in_step() }
   Status { is_in_step, has_drawn: @pixels_left == 0 }
 }
@@ -54,56 +53,59 @@ fn moved(take beam: Beam, schedule: Schedule, head_start: Int, frame: Int) -> Be
 spec fn Machine.is_on_schedule(self, frames: Int) -> Bool {
   @beam.error == @schedule.error_at(frames - 1)
     and @next_event == @schedule.next_event(frames)
-    and @is_off == @schedule.is_off_before(frames)
+    and @power == @schedule.power_in(frames - 1)
     // Only a mishap can throw a loop off.
     and (@beam.is_tracking() or not @schedule.is_empty())
 }
 
-// Runs until this frame's pulse, and returns whether it has power in that frame.
-fn Machine.run_to_pulse(edit self, frame: Size) -> Bool {
+// Runs until this frame's pulse.
+fn Machine.run_to_pulse(edit self, frame: Size) {
   proved require @is_on_schedule(frame)
-  claim result == @has_power(frame) and @is_on_schedule(frame + 1)
+  claim @is_on_schedule(frame + 1)
   claim @beam.raster == old @beam.raster and @beam.limit == old @beam.limit
   claim if frame < old @next_event { @next_event == old @next_event }
   claim self == Machine {
     ..old self,
     beam: @beam,
-    is_off: @is_off,
+    power: @power,
     next_event: @next_event,
     drawing: @drawing,
     pixels_left: @pixels_left,
   }
 
-  claim @drawing == old @drawing or not result
-  claim not (@is_off and result)
+  claim @drawing == old @drawing or @power.is_cut()
   claim @beam == moved(old @beam, @schedule, @head_start, frame)
 
   if frame >= @next_event { return @run_to_event(frame) }
 
   proof stays_calm(@schedule, frame, frame + 1)
-  if not @is_off { @scan_and_draw(is_heard: true) }
-  not @is_off
+  if @power is :off { return }
+  @power = :on
+  @scan_and_draw(is_heard: true)
 }
 
 // The same for an *event*, which is a frame in which a mishap does anything. There is none in the
 // middle of a cut.
-fn Machine.run_to_event(edit self, frame: Int) -> Bool {
+fn Machine.run_to_event(edit self, frame: Int) {
   cut = @schedule.cut_at(frame)
   if cut is none {
+    @power = :on
     @scan_and_draw(is_heard: not @schedule.loses_pulse(frame))
   } else if cut?.first == frame {
     _ = @beam.run_to_pulse()
-    @is_off = true
+    @power = :off
   }
 
   @beam.warm_to(@schedule.error_at(frame))
-  if cut?.end == frame + 1 {
-    @beam.restart(@head_start)
-    (@is_off, @drawing) = (false, -1)
-  }
-
+  if cut?.end == frame + 1 { @switch_on() }
   @next_event = @schedule.next_event(frame + 1)
-  cut is none
+}
+
+// The cut has lost what it had drawn. So it starts afresh, even if the wall has been waiting and
+// asks for the same scene as before.
+fn Machine.switch_on(edit self) {
+  @beam.restart(@head_start)
+  (@power, @drawing) = (:starting, none)
 }
 
 // Whether it has gone on to this frame's pulse, when it was told to draw this scene.
@@ -115,8 +117,7 @@ spec fn Machine.has_run(self, was: Machine, frame: Int, scene: Int) -> Bool {
     and @pixels_per_line == was.pixels_per_line
     and @started <= frame
     and (frame >= was.next_event or @next_event == was.next_event)
-    and (@drawing == scene or not @has_power(frame))
-    and not (@is_off and @has_power(frame))
+    and (@drawing == scene or @power.is_cut())
 }
 
 // A console draws its share of pixels in each line, visible or blank.
@@ -138,7 +139,7 @@ pub type Wall {
 
   // A console that's off is blanked, and set to draw the next scene.
   claim every i, member in @signal.members {
-    if @machines[i].is_off { member == Member.without_power(@signal.scene) }
+    if @machines[i].power is :off { member == Member.without_power(@signal.scene) }
   }
 
   // A screen is only lit while its own beam is within the slack.
@@ -222,7 +223,7 @@ pub fn Wall.next_frame(edit self, pixels_for: fn(Int, Area, Int) -> Int) {
 
   claim @statuses.size == @machines.size
   claim every i, machine in @machines {
-    if @statuses[i].has_power { machine.drawing == (old @signal).members[i].drawing }
+    if @statuses[i].power is :on { machine.drawing == (old @signal).members[i].drawing }
   }
 
   // A blanked screen is only lit once it's within one line.
@@ -232,7 +233,7 @@ pub fn Wall.next_frame(edit self, pixels_for: fn(Int, Area, Int) -> Int) {
 
   // With a slack of 1, it makes no difference to being in step whether a screen was lit.
   claim every i, machine in @machines {
-    if @slack == 1 and @statuses[i].has_power {
+    if @slack == 1 and @statuses[i].power is :on {
       @statuses[i].is_in_step == machine.beam.is_in_step()
     }
   }
@@ -274,8 +275,8 @@ pub fn Wall.next_frame(edit self, pixels_for: fn(Int, Area, Int) -> Int) {
       machine.pixels_left = pixels_for(i, machine.screen, scene)
     }
 
-    has_power = machine.run_to_pulse(@pulses)
-    @statuses.push(machine.status(has_power, @signal.members[i], @slack))
+    machine.run_to_pulse(@pulses)
+    @statuses.push(machine.status(@signal.members[i], @slack))
   }
 
   @signal.pulse(@statuses)
@@ -292,11 +293,11 @@ pub fn Wall.resume(edit self, pulses: Size, take signal: Signal, progress: [Prog
   proved require progress.size == @machines.size and signal.members.size == @machines.size
   proved require every i, each in progress {
     match each {
-      some(Progress { beam, started, .. }) => not @machines[i].is_off
+      some(Progress { beam, started, .. }) => @machines[i].power is :on
         and beam.is_built_like(@machines[i].beam)
         and beam.has_locked()
         and started <= pulses
-      none => @machines[i].is_off and signal.members[i] == Member.without_power(signal.scene)
+      none => @machines[i].power is :off and signal.members[i] == Member.without_power(signal.scene)
     }
   }
 
