@@ -124,7 +124,7 @@ pub fn Pll.stretch(self, aim: Int, limit: Size) -> Int {
 
 // The same for a beam that's out of step. It takes its last step if it can, and otherwise goes the
 // quicker way to within `tolerance`.
-pub fn Pll.pull_in(self, aim: Int, tolerance: Int, limit: Size) -> Int {
+pub inline fn Pll.pull_in(self, aim: Int, tolerance: Int, limit: Size) -> Int {
   claim -limit <= result <= limit
   claim not @fights_drift(result, limit)
 
@@ -184,7 +184,7 @@ fn Pll.is_last_step(self, way: Int, limit: Size) -> Bool {
 
 // Whether a way takes fewer frames at the full limit than its rival. One that gains nothing
 // never does.
-fn Pll.is_quicker(self, way: Int, rival: Int, tolerance: Int, limit: Size) -> Bool {
+inline fn Pll.is_quicker(self, way: Int, rival: Int, tolerance: Int, limit: Size) -> Bool {
   (gain, rival_gain) = (@gain(way, limit), @gain(rival, limit))
   if gain <= 0 or rival_gain <= 0 { return gain > 0 }
 
