@@ -9,10 +9,11 @@ part proofs/cruise
 import parallel
 import ./area { Area }
 import ./forecast { Forecast, Part }
-import ./lockstep { Lockstep }
+import ./lockstep { Course, Lockstep }
 import ./orbit { Orbit }
 import ./pace { Pace }
 import ./pll { line }
+import ./power { Power }
 import ./ready { Member, Patience, Signal }
 import ./scenes { Seat, Standing }
 import ./show { Show }
@@ -27,7 +28,6 @@ const parts_ahead = 16
 // frame 0 starts at 1.
 data Passenger {
   is_lit: Bool,
-  is_off: Bool = false,
 
   // While it's on and blanked, the scene that it's drawing, how far ahead that was and when it
   // started.
@@ -48,45 +48,48 @@ pub type Cruise {
   // out.
   busy: List<Int>,
 }
-  claim @passengers.size == @forecast.paces.size and @passengers.size == @lockstep.orbits.size
+  claim @passengers.size == @forecast.paces.size and @passengers.size == @lockstep.courses.size
   claim every console in @busy {
-    0 <= console < @passengers.size and not @passengers[console].is_off
+    0 <= console < @passengers.size and @lockstep.power(console) is :on
   }
   claim every j in 0..@busy.size {
     every i in 0..j { @busy[i] < @busy[j] }
   }
 
-  // A console that's off has no orbit, and is never lit.
+  // A console that's off is never lit.
   claim every console, passenger in @passengers {
-    passenger.is_off == (@lockstep.orbits[console] is none)
-      and not (passenger.is_off and passenger.is_lit)
+    if @lockstep.power(console) is :off { not passenger.is_lit }
   }
 
   // A console is only left out if it's off, or is lit and draws a scene in one frame.
   claim every console, passenger in @passengers {
     @busy.has(console)
-      or passenger.is_off
+      or @lockstep.power(console) is :off
       or (passenger.is_lit and @forecast.paces[console].frames == 1)
   }
 
   // A blanked screen gets a chance to come back within one scene more than the patience.
-  claim every passenger in @passengers { passenger.aims_ahead(@scene, @begun, @patience) }
+  claim every console, passenger in @passengers {
+    passenger.aims_ahead(@lockstep.power(console), @scene, @begun, @patience)
+  }
 
-spec fn Passenger.aims_ahead(self, scene: Int, begun: Int, patience: Int) -> Bool {
-  if @is_lit or @is_off { return @lead == 1 }
+spec fn Passenger.aims_ahead(self, power: Power, scene: Int, begun: Int, patience: Int) -> Bool {
+  if @is_lit or power is :off { return @lead == 1 }
   1 <= @lead <= patience + 1 and scene < @drawing <= scene + @lead and @started <= begun
 }
 
-spec fn Passenger.seat(self, scene: Int, begun: Int) -> Seat {
-  if @is_lit or @is_off {
-    return Seat { is_lit: @is_lit, drawing: scene + 1, lead: 1, started: begun, is_off: @is_off }
+spec fn Passenger.seat(self, power: Power, scene: Int, begun: Int) -> Seat {
+  is_off = power is :off
+  if @is_lit or is_off {
+    return Seat { is_lit: @is_lit, drawing: scene + 1, lead: 1, started: begun, is_off }
   }
 
   Seat { is_lit: false, drawing: @drawing, lead: @lead, started: @started }
 }
 
 spec fn Cruise.standing(self) -> Standing {
-  seats = @passengers.map(passenger => passenger.seat(@scene, @begun))
+  seats = range_list(0, @passengers.size)
+    .map(i => @passengers[i].seat(@lockstep.power(i), @scene, @begun))
   Standing { scene: @scene, begun: @begun, patience: @patience, seats }
 }
 
@@ -112,7 +115,7 @@ spec fn are_noted(passengers: [Passenger], timing: Timing) -> Bool {
 
 pub spec fn Cruise.is_built_like(self, other: Cruise) -> Bool {
   @patience == other.patience
-    and @lockstep.orbits == other.lockstep.orbits
+    and @lockstep.courses == other.lockstep.courses
     and @passengers.size == other.passengers.size
 }
 
@@ -121,15 +124,14 @@ pub spec fn Cruise.took_over_from(self, wall: Wall) -> Bool {
   @patience == wall.signal.patience
     and wall.pulses <= @begun
     and @passengers.size == wall.machines.size
-    and @lockstep.orbits.size == wall.machines.size
-    and every i, orbit in @lockstep.orbits { is_orbit_of(orbit, wall.machines[i]) }
+    and @lockstep.courses.size == wall.machines.size
+    and every i, course in @lockstep.courses { is_course_of(course, wall.machines[i]) }
 }
 
-spec fn is_orbit_of(orbit: Orbit?, machine: Machine) -> Bool {
-  if orbit is some(found) {
-    machine.power is :on and found.beam == machine.beam
-  } else {
-    machine.power is :off
+spec fn is_course_of(course: Course, machine: Machine) -> Bool {
+  match course {
+    :on(orbit) => machine.power is :on and orbit.beam == machine.beam
+    :off(beam) => machine.power is :off and beam == machine.beam
   }
 }
 
@@ -155,14 +157,12 @@ pub fn Cruise.of(wall: Wall, forecast: Forecast) -> Cruise? {
 
   claim if result is some(cruise) { cruise.took_over_from(wall) }
 
-  var orbits = List<Orbit?>(), passengers = List<Passenger>(), busy = List<Int>()
+  var courses = List<Course>(), passengers = List<Passenger>(), busy = List<Int>()
   for console, member in wall.signal.members {
     machine = wall.machines[console]
-    if machine.power is :starting { return none }
-    orbits.push(if machine.power is :off { none } else { try Orbit.of(machine.beam) })
+    courses.push(try course_of(machine))
     passengers.push(Passenger {
       is_lit: member.is_lit(),
-      is_off: machine.power is :off,
       drawing: member.drawing,
       lead: member.lead,
       started: wall.drawing_started(console),
@@ -173,13 +173,22 @@ pub fn Cruise.of(wall: Wall, forecast: Forecast) -> Cruise? {
   }
 
   Cruise {
-    lockstep: Lockstep.new(orbits, wall.pulses - 1),
+    lockstep: Lockstep.new(courses, wall.pulses - 1),
     scene: wall.signal.scene,
     begun: wall.pulses,
     patience: wall.signal.patience,
     passengers,
     forecast,
     busy,
+  }
+}
+
+// Returns none if it has yet to settle into one.
+fn course_of(machine: Machine) -> Course? {
+  match machine.power {
+    :on => :on(try Orbit.of(machine.beam))
+    :off => :off(machine.beam)
+    :starting => none
   }
 }
 
@@ -233,7 +242,7 @@ fn Cruise.follow(edit self, pulse: Int, edit timing: Timing, may_work: Bool) -> 
     if not (may_work or @forecast.covers(@scene + 1)) { return false }
     @forecast.advance(@scene + 1, console => {
       at = @busy.partition_point(other => other < console)
-      if @busy.get(at) != console and not @passengers[console].is_off { @busy.insert(at, console) }
+      if @busy.get(at) != console and @lockstep.power(console) is :on { @busy.insert(at, console) }
     })
 
     if not (@jump(pulse, edit timing) or @step(pulse, edit timing)) { break }
@@ -281,15 +290,11 @@ pub fn Cruise.hand_back(
   }
 
   timing.record_until(@begun, edit @lockstep)
-  var members = List<Member>(), progress = List<Progress?>()
+  var members = List<Member>(), progress = List<Progress>()
   for console, passenger in @passengers {
-    orbit = @lockstep.orbits[console] else {
-      progress.push(none)
-      members.push(Member.without_power(@scene))
-      continue
-    }
-
-    (scene, started) = if passenger.is_lit {
+    // A console that's off is set to draw the next scene, just as a lit one is.
+    is_off = @lockstep.power(console) is :off
+    (scene, started) = if passenger.is_lit or is_off {
       (@scene + 1, @begun)
     } else {
       (passenger.drawing, passenger.started)
@@ -298,13 +303,15 @@ pub fn Cruise.hand_back(
     (drawer, spent) = (@forecast.drawers[console], @begun - started)
     pixels = pixels_for(wall.machines[console].screen, scene)
     progress.push(Progress {
-      beam: orbit.jump_to(@begun - 1 - @lockstep.first_frame),
+      beam: @lockstep.beam_in(console, @begun - 1),
       started,
       pixels_left: drawer.pixels_left(pixels, started, spent),
     })
 
     members.push(
-      if passenger.is_lit {
+      if is_off {
+        Member.without_power(@scene)
+      } else if passenger.is_lit {
         Member.lit(@scene)
       } else {
         overdue = min(drawer.frames_needed(drawer.pace(pixels), started) - 1, spent)
@@ -363,8 +370,9 @@ fn Cruise.step(edit self, pulse: Int, edit timing: Timing) -> Bool {
     invariant if (old self).is_noted_in(old timing) { are_noted(@passengers, timing) }
     invariant every i, passenger in @passengers {
       if @busy[..at].has(i) {
-        passenger.seat(@scene + 1, now) == was.seats[i].next(needs[i], @scene + 1, now, @patience)
-          and passenger.aims_ahead(@scene + 1, now, @patience)
+        passenger.seat(@lockstep.power(i), @scene + 1, now)
+            == was.seats[i].next(needs[i], @scene + 1, now, @patience)
+          and passenger.aims_ahead(@lockstep.power(i), @scene + 1, now, @patience)
       } else {
         passenger == (old @passengers)[i]
       }
@@ -445,9 +453,14 @@ fn Cruise.jump(edit self, pulse: Int, edit timing: Timing) -> Bool {
   for at, console in @busy {
     invariant every i, passenger in @passengers {
       if @busy[..at].has(i) {
-        passenger.seat(@scene + count, @begun + count * frames)
+        passenger.seat(@lockstep.power(i), @scene + count, @begun + count * frames)
             == seat_after(was.seats[i], was, frames, count)
-          and passenger.aims_ahead(@scene + count, @begun + count * frames, @patience)
+          and passenger.aims_ahead(
+            @lockstep.power(i),
+            @scene + count,
+            @begun + count * frames,
+            @patience,
+          )
       } else {
         passenger == (old @passengers)[i]
       }

@@ -3,11 +3,18 @@
 // The report only wants the worst that a lit screen had, so most frames needn't be looked at.
 // Either a record already stands at the most that the orbits allow, or the same frames have come
 // around before and were no worse with every screen lit.
+import ./beam { Beam }
 import ./orbit { Orbit, Skews, lanes, round }
+import ./power { Power }
+
+// What a console's beam does until the next event.
+pub type Course =
+  | on(Orbit)
+  | off(Beam)  // It stays as it was when its power was cut.
 
 pub type Lockstep {
-  pub readonly orbits: List<Orbit?>,  // A console that's off has none.
-  pub readonly first_frame: Size,     // This starts at pulse 0 of the orbits.
+  pub readonly courses: List<Course>,
+  first_frame: Size,  // This starts at pulse 0 of the orbits.
 
   widest: Int,  // No spread can be more than this.
   period: Int,  // The orbits all repeat together after this many pulses.
@@ -16,21 +23,41 @@ pub type Lockstep {
   spreads: List<i32?>,
 }
 
-pub fn Lockstep.new(take orbits: List<Orbit?>, first_frame: Size) -> Lockstep {
+pub fn Lockstep.new(take courses: List<Course>, first_frame: Size) -> Lockstep {
+  claim result.courses == old courses
+
   var period = round, earliest = Int.max_value(), latest = Int.min_value()
-  for each in orbits {
-    orbit = each else continue
+  for course in courses {
+    :on(orbit) = course else continue
     period = period / period.gcd(orbit.period) * orbit.period
     (earliest, latest) = (min(earliest, orbit.earliest), max(latest, orbit.latest))
   }
 
   widest = if earliest <= latest { latest - earliest } else { 0 }
-  Lockstep { orbits, first_frame, widest, period, spreads: [] }
+  Lockstep { courses, first_frame, widest, period, spreads: [] }
+}
+
+pub fn Lockstep.power(self, console: Int) -> Power {
+  require 0 <= console < @courses.size
+  claim never panics
+
+  match @courses[console] {
+    :on(_) => :on
+    :off(_) => :off
+  }
+}
+
+// A console's beam at this frame's pulse.
+pub fn Lockstep.beam_in(self, console: Int, frame: Size) -> Beam {
+  match @courses[console] {
+    :on(orbit) => orbit.jump_to(frame - @first_frame)
+    :off(beam) => beam
+  }
 }
 
 // Returns the record, or a console's worst skew in these frames if that's more.
 pub fn Lockstep.worst_skew(self, console: Int, from: Size, to: Size, record: Int) -> Int {
-  orbit = @orbits[console] else panic("a lit screen has power")
+  :on(orbit) = @courses[console] else panic("a lit screen has power")
   var worst = record, pulse = from - @first_frame
   end = min(to - @first_frame, pulse + orbit.period)
   while pulse < end and worst < max(-orbit.earliest, orbit.latest) {
@@ -77,8 +104,8 @@ fn Lockstep.spread(self, pulse: Size, count: Size, is_lit: fn(Int) -> Bool) -> i
   var earliest: Skews = [i32.max_value(); round + lanes]
   var latest: Skews = [i32.min_value(); round + lanes]
   var is_any_lit = false
-  for console, each in @orbits {
-    if each is some(orbit) and is_lit(console) {
+  for console, course in @courses {
+    if course is :on(orbit) and is_lit(console) {
       orbit.widen(pulse, count, edit earliest, edit latest)
       is_any_lit = true
     }

@@ -333,8 +333,6 @@ pub fn Orbit.stretches_at(self, pulse: Size) -> Stretches {
   }
 }
 
-pub fn Orbit.learned_error_at(self, pulse: Size) -> Int { @beam_at(pulse % @lap).learned_error() }
-
 // The beam at a pulse, however far off. Its loop is the same in every lap, and the formula has the
 // rest.
 pub fn Orbit.jump_to(self, pulse: Size) -> Beam {

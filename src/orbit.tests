@@ -21,17 +21,12 @@ fn check(take beam: Beam, orbit: Orbit, rounds: Int) {
   var earliest = Int.max_value(), latest = Int.min_value()
   for start in 0..rounds * round by round {
     skews = skews_of(orbit, start, 300) + skews_of(orbit, start + 300, round - 300)
-    expect orbit.learned_error_at(start) == beam.learned_error()
     for k in 0..round {
       skew = beam.skew()
       expect beam.is_in_step() and skews[k] == skew
       expect orbit.stretches_at(start + k) == beam.stretches
       (earliest, latest) = (min(earliest, skew), max(latest, skew))
       if k == 0 or k == 7 { expect orbit.jump_to(start + k) == beam }
-      if k == 7 {
-        expect orbit.learned_error_at(start + k) == beam.learned_error()
-      }
-
       _ = beam.run_to_pulse()
     }
 

@@ -4,18 +4,20 @@ import unicode { Align, format_table }
 import ./advice { Advice, Case, NewLimit, advise }
 import ./beam { Beam, Ppm, Stretches }
 import ./pll { line }
+import ./power { Power }
 import ./show { Show, Unit }
 import ./stage { PulseRate }
 import ./timing { Outage, Timing }
 
-// What a console's loop has made of its crystal. One that has no power has learned nothing.
+// What a console's loop has made of its crystal.
 pub data Crystal { error: Ppm, worst_error: Ppm, learned_error: Int?, stretches: Stretches }
 
-pub fn Crystal.of(beam: Beam) -> Crystal {
+// Takes a console as it is in the run's last frame. If a cut covers that, it has learned nothing.
+pub fn Crystal.of(beam: Beam, power: Power) -> Crystal {
   Crystal {
     error: beam.error,
     worst_error: beam.worst_error,
-    learned_error: beam.learned_error(),
+    learned_error: if power.is_cut() { none } else { beam.learned_error() },
     stretches: beam.stretches,
   }
 }

@@ -147,26 +147,14 @@ pub fn Run.finish(take self) -> Outcome {
   @advance(@length)
   some(cruise) = edit @cruise else return outcome_of(@wall, @timing)
   cruise.finish(@length, edit @timing)
-  pulse = @length - 1 - cruise.lockstep.first_frame
   crystals = List.filled_by(@wall.machines.size, console => {
-    var crystal = Crystal { ..Crystal.of(@wall.machines[console].beam), learned_error: none }
-    if cruise.lockstep.orbits[console] is some(orbit) {
-      crystal.learned_error = orbit.learned_error_at(pulse)
-      crystal.stretches = orbit.stretches_at(pulse)
-    }
-
-    crystal
+    Crystal.of(cruise.lockstep.beam_in(console, @length - 1), cruise.lockstep.power(console))
   })
 
   Outcome { scenes: cruise.scene + 1, crystals, timing: @timing }
 }
 
 fn outcome_of(wall: Wall, timing: Timing) -> Outcome {
-  crystals = wall.machines.map(machine => {
-    var crystal = Crystal.of(machine.beam)
-    if machine.power.is_cut() { crystal.learned_error = none }
-    crystal
-  })
-
+  crystals = wall.machines.map(machine => Crystal.of(machine.beam, machine.power))
   Outcome { scenes: wall.signal.scene + 1, crystals, timing }
 }

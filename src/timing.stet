@@ -1,11 +1,17 @@
 // What happened in a run, added up as it goes in a fixed amount of memory.
 import ./lockstep { Lockstep }
+import ./power { Power }
 import ./wall { Wall }
 
 pub table Cause | text: Str {
   late          | "late"
   out_of_step   | "out of step"
   power_cut     | "power cut"
+}
+
+// What a blanked frame is put down to.
+fn Cause.of(power: Power, is_in_step: Bool) -> Cause {
+  if power.is_cut() { :power_cut } else if is_in_step { :late } else { :out_of_step }
 }
 
 // A time when a screen that had been lit was blanked. `until` is the frame in which it came back.
@@ -21,6 +27,14 @@ pub data Totals {
   blanked_power_cut: Int = 0,
   is_lit: Bool = false,
   open_outage: Int? = none,  // While it is blanked, which of the kept outages that is.
+}
+
+fn Totals.add_blanked(edit self, cause: Cause, frames: Int) {
+  match cause {
+    :late => @blanked_late += frames
+    :out_of_step => @blanked_out_of_step += frames
+    :power_cut => @blanked_power_cut += frames
+  }
 }
 
 pub type Timing {
@@ -47,14 +61,7 @@ pub fn Timing.record(edit self, wall: Wall) {
   var earliest = Int.max_value(), latest = Int.min_value()
   for console, member in wall.signal.members {
     status = wall.statuses[console]
-    cause: Cause = if status.is_in_step {
-      :late
-    } else if status.power is :on {
-      :out_of_step
-    } else {
-      :power_cut
-    }
-
+    cause = Cause.of(status.power, status.is_in_step)
     if member.is_lit() != @totals[console].is_lit { @switch(console, cause) }
 
     edit totals = @totals[console]
@@ -65,11 +72,7 @@ pub fn Timing.record(edit self, wall: Wall) {
       totals.worst_skew = max(totals.worst_skew, skew.abs())
       if wall.signal.waited > 0 and member.holds_wire(status) { totals.held_wall += 1 }
     } else {
-      match cause {
-        :late => totals.blanked_late += 1
-        :out_of_step => totals.blanked_out_of_step += 1
-        :power_cut => totals.blanked_power_cut += 1
-      }
+      totals.add_blanked(cause, 1)
     }
   }
 
@@ -89,10 +92,8 @@ pub fn Timing.record_until(edit self, frames: Size, edit lockstep: Lockstep) {
   for console, edit totals in @totals {
     if totals.is_lit {
       totals.worst_skew = lockstep.worst_skew(console, @frames, frames, totals.worst_skew)
-    } else if lockstep.orbits[console] is none {
-      totals.blanked_power_cut += frames - @frames
     } else {
-      totals.blanked_late += frames - @frames
+      totals.add_blanked(Cause.of(lockstep.power(console), is_in_step: true), frames - @frames)
     }
   }
 

@@ -286,18 +286,16 @@ pub fn Wall.next_frame(edit self, pixels_for: fn(Int, Area, Int) -> Int) {
 // A console at a later pulse, with the pulse at which it began its drawing.
 pub data Progress { beam: Beam, started: Int, pixels_left: Int }
 
-// Picks up at a later pulse, which something quicker has got to. A console that's off has made no
-// progress.
-pub fn Wall.resume(edit self, pulses: Size, take signal: Signal, progress: [Progress?]) {
+// Picks up at a later pulse, which something quicker has got to.
+pub fn Wall.resume(edit self, pulses: Size, take signal: Signal, progress: [Progress]) {
   proved require @is_calm_until(pulses) and signal.patience == @signal.patience
   proved require progress.size == @machines.size and signal.members.size == @machines.size
   proved require every i, each in progress {
-    match each {
-      some(Progress { beam, started, .. }) => @machines[i].power is :on
-        and beam.is_built_like(@machines[i].beam)
-        and beam.has_locked()
-        and started <= pulses
-      none => @machines[i].power is :off and signal.members[i] == Member.without_power(signal.scene)
+    machine = @machines[i]
+    each.started <= pulses and match machine.power {
+      :on => each.beam.is_built_like(machine.beam) and each.beam.has_locked()
+      :off => each.beam == machine.beam and signal.members[i] == Member.without_power(signal.scene)
+      :starting => false
     }
   }
 
@@ -312,7 +310,7 @@ pub fn Wall.resume(edit self, pulses: Size, take signal: Signal, progress: [Prog
 
   for i, edit machine in @machines {
     proof stays_calm(machine.schedule, @pulses, pulses)
-    some(Progress { beam, started, pixels_left }) = progress[i] else continue
+    Progress { beam, started, pixels_left } = progress[i]
     (machine.beam, machine.drawing) = (beam, signal.members[i].drawing)
     (machine.started, machine.pixels_left) = (started, pixels_left)
   }
