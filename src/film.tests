@@ -4,10 +4,10 @@ import ./paint { Sprite }
 import ./plain_wall { PlainWall }
 import ./reel { Reel }
 import ./run { Run }
-import ./shows { any_show, with_any_mishaps, with_any_slack }
+import ./shows {
+  any_show, pair, pair_with_slow_right, pair_with_stiff_right, with_any_mishaps, with_any_slack,
+}
 import ./stage { Shape }
-
-const pair: Str = embed "../test/shows/pair.json"
 
 fn film_of(plan: Show, frames: Int) -> Animation {
   film = Film.new(plan)
@@ -32,40 +32,40 @@ table symbol(color: Str) -> Text {
 }
 
 // Returns one row of each frame.
-fn rows(source: Str, frames: Int, y: Int = 0) -> List<Text> {
-  Animation { width, palette, frames: shots, .. } = film_of(show.parse(source), frames)
+fn rows(plan: Show, frames: Int, y: Int = 0) -> List<Text> {
+  Animation { width, palette, frames: shots, .. } = film_of(plan, frames)
   shots.map(shot => {
     shot.inks[y * width..(y + 1) * width].map(ink => symbol("{palette[ink]}")).join("")
   })
 }
 
 test "a shape keeps its width as it crosses a seam" {
-  expect rows(pair, 5) == [".###....", "..###...", "...###..", "....###.", ".....###"]
-  expect rows(pair, 1, y: 1) == ["........"]
+  expect rows(pair(), 5) == [".###....", "..###...", "...###..", "....###.", ".....###"]
+  expect rows(pair(), 1, y: 1) == ["........"]
 }
 
 test "a shape passes behind a gap between screens" {
-  expect rows(pair.replace(`"x": 4`, `"x": 5`), 4)
-    == [".###|....", "..##|....", "...#|#...", "....|##.."]
+  var apart = pair()
+  apart.consoles[1].x = 5
+  expect rows(apart, 4) == [".###|....", "..##|....", "...#|#...", "....|##.."]
 }
 
 test "a screen that's lower down shows its own part of the picture" {
-  lower =
-    pair.replace(`"x": 4, "y": 0`, `"x": 4, "y": 1`).replace(`"x": 1, "y": 0`, `"x": 2, "y": 1`)
+  var lower = pair()
+  (lower.consoles[1].y, lower.shapes[0].x, lower.shapes[0].y) = (1, 2, 1)
   expect rows(lower, 1, y: 0) == ["....||||"]
   expect rows(lower, 1, y: 1) == ["..###..."]
   expect rows(lower, 1, y: 2) == ["||||...."]
 }
 
 test "a late screen holds the picture, or is black if the wall won't wait" {
-  slow = pair.replace(`"pixels_per_line": 5`, `"pixels_per_line": 1`).replace("-2000", "0")
-  expect rows(slow, 5)[2..] == ["...###..", "...###..", "....###."]
-  expect rows(slow.replace(`"shapes"`, `"patience": 0, "shapes"`), 6)[2..]
+  expect rows(pair_with_slow_right(), 5)[2..] == ["...###..", "...###..", "....###."]
+  expect rows(pair_with_slow_right(patience: 0), 6)[2..]
     == ["...###..", "....____", "....____", "......##"]
 }
 
 fn delays(rate: PulseRate) -> List<Int> {
-  film_of(Show { ..show.parse(pair), pulse_hz: rate }, 3).frames.map(frame => frame.delay)
+  film_of(Show { ..pair(), pulse_hz: rate }, 3).frames.map(frame => frame.delay)
 }
 
 test "the animation keeps time, up to 50 frames a second" {
@@ -75,7 +75,8 @@ test "the animation keeps time, up to 50 frames a second" {
 
 test "the palette holds 254 of the show's colors" {
   // The left screen has to be quick enough to draw all of these shapes, or it would be blanked.
-  plan = show.parse(pair.replace(`"pixels_per_line": 9`, `"pixels_per_line": 900`))
+  var plan = pair()
+  plan.consoles[0].pixels_per_line = 900
   shapes = List.filled_by(254, i => {
     Shape { ..plan.shapes[0], color: Color { red: u8(i), green: 9, blue: 9 } }
   })
@@ -146,8 +147,7 @@ test "so it does with slack" (seed: u16, first: u8, interval: Interval) {
 
 test "a screen shows its picture within its slack, and is black past it" {
   // The right screen is a line late in frame 49, and 3 in frame 149.
-  stiff = pair.replace(`"x": 4`, `"x": 4, "max_stretch": 0`)
-  is_black = rows(stiff.replace(`"shapes"`, `"slack_lines": 3, "shapes"`), 200)
-    .map(row => row.ends_with("____"))
+  is_black =
+    rows(Show { ..pair_with_stiff_right(), slack_lines: 3 }, 200).map(row => row.ends_with("____"))
   expect is_black == List.filled_by(200, frame => frame >= 150)
 }

@@ -1,4 +1,5 @@
 // These tests run the real main on a simulated machine.
+import json
 import server/scenarios { CommandResult, read_file, read_file_bytes, run_command, write_file }
 import ./gif_reader
 
@@ -6,6 +7,25 @@ const pair: Str = embed "../test/shows/pair.json"
 
 fn with_tool(scene: fn()) {
   scenarios.run(main, autostart: false, files: [("pair.json", pair)], scene)
+}
+
+// Runs a scene on a machine that has this text as show.json.
+pub fn with_show_file(source: Str, scene: fn()) {
+  scenarios.run(main, autostart: false, files: [("show.json", source)], scene)
+}
+
+// Runs the command on a show's text, which may be one that it refuses.
+pub fn result_of(source: Str, options: Str) -> CommandResult {
+  var result = CommandResult {}
+  with_show_file(source, () => { result = run_command("show.json {options}") })
+  result
+}
+
+// Returns what the command prints for a show that it has to accept.
+pub fn report_of(plan: Show, options: Str) -> Text {
+  result = result_of(json.encode(plan), options)
+  expect result.exit_code == 0 and result.stderr == ""
+  result.stdout
 }
 
 // In 500 frames of 10 lines, 1,000 parts per million come to 5 lines.
@@ -31,40 +51,6 @@ test "the report of a wall that stays in step" with scenarios {
 
   with_tool(() => {
     expect run_command("pair.json --for 10s") == CommandResult { stdout: printed }
-  })
-}
-
-test "the report lists outages, and says what limit a drifting console needs" with scenarios {
-  ending = """
-    Outages
-    console   blanked at      back at  cause
-    right    0:00:01.000  0:00:08.980  out of step
-    and 1 more
-
-    right drifts 0.02 lines in a frame. To lock, it needs a max_stretch of 1 or more.
-
-    """
-
-  with_tool(() => {
-    write_file("stiff.json", pair.replace(`"x": 4`, `"x": 4, "max_stretch": 0`))
-    expect run_command("stiff.json --for 12s --outages 1").stdout.ends_with(ending)
-    expect run_command("stiff.json --for 2s").stdout.contains("0:00:01.000  not yet  out of step")
-  })
-}
-
-test "the report asks for more blank lines if the limit that's needed would be refused"
-    with scenarios {
-  tall = pair.replace(`"height": 2`, `"height": 480`).replace("1000", "20000")
-  with_tool(() => {
-    write_file("tall.json", tall)
-    expect run_command("tall.json --for 10s").stdout.ends_with(
-      "left drifts 9.76 lines in a frame. To lock, it needs 11 blank_lines and a max_stretch of 10.\n"
-    )
-
-    mended = tall.replace(`"blank_lines": 8`, `"blank_lines": 11`)
-    write_file("tall.json", mended.replace("20000", `20000, "max_stretch": 10`))
-    printed = run_command("tall.json --for 10s").stdout
-    expect printed.contains("Outages  0") and not printed.contains("never")
   })
 }
 
@@ -683,15 +669,6 @@ test "a crystal warms up through a lost pulse or a cut, in one frame, or past th
   expect_report(row_of(consoles, with_ball), mishaps, "1m", printed)
 }
 
-test "the advice leaves out an error that the crystal only reaches after the run" with scenarios {
-  stiff = pair.replace(`"x": 4`, `"x": 4, "max_stretch": 0`)
-  with_tool(() => {
-    write_file("show.json", with_mishaps(stiff, [warm_up("right", "0s", "20s", 18_000)]))
-    expect run_command("show.json --for 10s").stdout.contains("right drifts 0.08 lines")
-    expect run_command("show.json --for 30s").stdout.contains("right drifts 0.18 lines")
-  })
-}
-
 test "a month with a few mishaps" with scenarios {
   consoles = [
     ("A", 42, 900, ""),
@@ -771,7 +748,7 @@ fn warming_show(slack: Str, error: Int, until: Str) -> Text {
   with_slack(with_mishaps(row_of(consoles, no_shapes), mishaps), slack)
 }
 
-fn report_of(show: Str, options: Str) -> Text {
+fn report_of_json(show: Str, options: Str) -> Text {
   write_file("show.json", show)
   result = run_command("show.json {options}")
   expect result.exit_code == 0 and result.stderr == ""
@@ -806,7 +783,7 @@ test "with a slack of 1, a screen blinks as it creeps past one line out" with sc
     """
 
   with_tool(() => {
-    expect report_of(warming_show("1", 46, "20m"), "--for 25m --outages 3") == printed
+    expect report_of_json(warming_show("1", 46, "20m"), "--for 25m --outages 3") == printed
   })
 }
 
@@ -835,7 +812,7 @@ test "with more, it's blanked once, until it's back within one line" with scenar
     """
 
   with_tool(() => {
-    expect report_of(warming_show("8", 46, "20m"), "--for 25m") == printed
+    expect report_of_json(warming_show("8", 46, "20m"), "--for 25m") == printed
   })
 }
 
@@ -860,7 +837,7 @@ test "it's never blanked if the pulse comes back before its slack runs out" with
     """
 
   with_tool(() => {
-    expect report_of(warming_show("8", 46, "15m"), "--for 25m") == printed
+    expect report_of_json(warming_show("8", 46, "15m"), "--for 25m") == printed
   })
 }
 
@@ -900,8 +877,8 @@ test "a screen whose limit is too small has its slack too" with scenarios {
     """
 
   with_tool(() => {
-    expect report_of(show, "--for 25s") == printed
-    expect report_of(show, "--for 600ms").contains("To lock")
+    expect report_of_json(show, "--for 25s") == printed
+    expect report_of_json(show, "--for 600ms").contains("To lock")
   })
 }
 
@@ -1003,179 +980,8 @@ test "a screen that's switched on gets no slack, and a month with slack still cr
 test "a screen that creeps early is blanked before its picture would tear, and doesn't blink"
     with scenarios {
   with_tool(() => {
-    expect report_of(warming_show("1", 86, "20m"), "--for 25m").contains("more\n")
-    printed = report_of(warming_show("8", 86, "20m"), "--for 25m")
+    expect report_of_json(warming_show("1", 86, "20m"), "--for 25m").contains("more\n")
+    printed = report_of_json(warming_show("8", 86, "20m"), "--for 25m")
     expect printed.contains("Outages  1\n") and printed.contains("1/1        1.99\n")
   })
-}
-
-// Gives such a row's screens another height, and other blank lines.
-fn with_lines(show: Str, height: Int, blank_lines: Int) -> Text {
-  show.replace(`120, "blank_lines": 30`, "{height}, \"blank_lines\": {blank_lines}")
-}
-
-fn limit_of(lines: Int) -> Text { ", \"max_stretch\": {lines}" }
-
-test "all the advice is for the most blank lines that any console needs" with scenarios {
-  printed = """
-    Wall     2 screens, 320 by 480 pixels in all
-    Run      0:00:00.200, 10 frames at 50 Hz
-    Scenes   10, and 0 frames spent waiting for the ready signal
-    Spread   lit screens started a picture at most 0.00 lines apart (0 us)
-    Outages  0
-
-    Clocks
-    console  error ppm  learned  lines added  dropped  most/limit  worst skew
-    a           +20000   +20000            0       18         2/2           -
-    b            +6150    +6150            0       18         2/2           -
-
-    Pictures
-    console  first lit  held the wall  blanked: late  out of step
-    a            never              0              0           10
-    b            never              0              0           10
-
-    a drifts 9.68 lines in a frame. To lock, it needs 11 blank_lines and a max_stretch of 10.
-    b drifts 2.98 lines in a frame. To lock, it needs 11 blank_lines and a max_stretch of 4.
-
-    """
-
-  show = with_lines(row_of([("a", 20_000, 900, ""), ("b", 6150, 900, "")], no_shapes), 480, 4)
-  with_tool(() => {
-    expect report_of(show, "--for 200ms") == printed
-
-    mended = row_of([("a", 20_000, 900, limit_of(10)), ("b", 6150, 900, limit_of(4))], no_shapes)
-    after = report_of(with_lines(mended, 480, 11), "--for 1m")
-    expect after.contains("Outages  0") and not after.contains("never")
-  })
-}
-
-test "a console that those lines would leave short is told so, in its turn" with scenarios {
-  printed = """
-    Wall     4 screens, 640 by 480 pixels in all
-    Run      0:00:00.200, 10 frames at 50 Hz
-    Scenes   10, and 0 frames spent waiting for the ready signal
-    Spread   lit screens started a picture at most 0.96 lines apart (39 us)
-    Outages  0
-
-    Clocks
-    console  error ppm  learned  lines added  dropped  most/limit  worst skew
-    c            +2050    +2050            9        0         1/1        0.99
-    d              +80      +80            0        0         0/2        0.39
-    a           +20000   +20000            0       18         2/2           -
-    e           +12000   +12000            0        0         0/0           -
-
-    Pictures
-    console    first lit  held the wall  blanked: late  out of step
-    c        0:00:00.000              0              0            0
-    d        0:00:00.000              0              0            0
-    a              never              0              0           10
-    e              never              0              0           10
-
-    With 11 blank_lines, c needs a max_stretch of 2.
-    a drifts 9.68 lines in a frame. To lock, it needs 11 blank_lines and a max_stretch of 10.
-    e drifts 5.81 lines in a frame. To lock, it needs 11 blank_lines and a max_stretch of 6.
-
-    """
-
-  consoles: List<(Str, Int, Int, Str)> = [
-    ("c", 2050, 900, `, "max_stretch": 1`),
-    ("d", 80, 900, ""),
-    ("a", 20_000, 900, ""),
-    ("e", 12_000, 900, `, "max_stretch": 0`),
-  ]
-
-  show = with_lines(row_of(consoles, no_shapes), 480, 4)
-  with_tool(() => { expect report_of(show, "--for 200ms") == printed })
-}
-
-test "a console whose drift is over its limit gets advice while its slack still hides that"
-    with scenarios {
-  printed = """
-    Wall     1 screen, 160 by 120 pixels in all
-    Run      0:30:00.000, 90,000 frames at 50 Hz
-    Scenes   90,000, and 0 frames spent waiting for the ready signal
-    Spread   lit screens started a picture at most 0.00 lines apart (0 us)
-    Outages  0
-
-    Clocks
-    console  error ppm  learned  lines added  dropped  most/limit  worst skew
-    a               -1       -1            0        0         0/0       13.50
-
-    Pictures
-    console    first lit  held the wall  blanked: late  out of step
-    a        0:00:00.000              0              0            0
-
-    a drifts 0.00 lines in a frame. To lock, it needs a max_stretch of 1 or more.
-
-    """
-
-  show = with_slack(row_of([("a", -1, 900, limit_of(0))], no_shapes), "20")
-  with_tool(() => { expect report_of(show, "--for 30m") == printed })
-}
-
-test "so it does with no slack, but one whose drift just equals its limit has to go out of step"
-    with scenarios {
-  printed = """
-    Wall     4 screens, 640 by 170 pixels in all
-    Run      0:00:01.000, 50 frames at 50 Hz
-    Scenes   50, and 0 frames spent waiting for the ready signal
-    Spread   lit screens started a picture at most 1.49 lines apart (149 us)
-    Outages  0
-
-    Clocks
-    console  error ppm  learned  lines added  dropped  most/limit  worst skew
-    exact            0        0            0        0         0/0        0.00
-    creeps         -40      -40            0        0         0/0        0.40
-    even         +5000    +5000           49        0         1/1        1.00
-    fine           +80      +80            1        0         1/2        0.50
-
-    Pictures
-    console    first lit  held the wall  blanked: late  out of step
-    exact    0:00:00.000              0              0            0
-    creeps   0:00:00.000              0              0            0
-    even     0:00:00.000              0              0            0
-    fine     0:00:00.000              0              0            0
-
-    creeps drifts 0.01 lines in a frame. To lock, it needs a max_stretch of 1 or more.
-
-    """
-
-  consoles: List<(Str, Int, Int, Str)> = [
-    ("exact", 0, 900, `, "max_stretch": 0`),
-    ("creeps", -40, 900, `, "max_stretch": 0`),
-    ("even", 5000, 900, `, "max_stretch": 1`),
-    ("fine", 80, 900, ""),
-  ]
-
-  astray = row_of([("even", 5000, 900, `, "max_stretch": 1, "head_start_lines": 9`)], no_shapes)
-  with_tool(() => {
-    expect report_of(with_lines(row_of(consoles, no_shapes), 170, 30), "--for 1s") == printed
-    expect report_of(with_lines(astray, 170, 30), "--for 1s").ends_with(
-      "even drifts 1.00 lines in a frame. To lock, it needs a max_stretch of 2 or more.\n"
-    )
-  })
-}
-
-test "so it does for an error that has passed" with scenarios {
-  printed = """
-    Wall     1 screen, 160 by 120 pixels in all
-    Run      0:01:00.000, 3,000 frames at 50 Hz
-    Scenes   3,000, and 0 frames spent waiting for the ready signal
-    Spread   lit screens started a picture at most 0.00 lines apart (0 us)
-    Outages  0
-
-    Clocks
-    console  error ppm  learned  lines added  dropped  most/limit  worst skew
-    a                0        0            0        0         0/0        0.30
-
-    Pictures
-    console    first lit  held the wall  blanked: late  out of step  power cut
-    a        0:00:00.000              0              0            0          0
-
-    a drifts 0.01 lines in a frame. To lock, it needs a max_stretch of 1 or more.
-
-    """
-
-  mishaps = [warm_up("a", "1s", "2s", 40), warm_up("a", "2s", "3s", 0)]
-  expect_report(row_of([("a", 0, 900, limit_of(0))], no_shapes), mishaps, "1m", printed)
 }

@@ -1,16 +1,12 @@
+import ./shows { during }
+
 type Frame = Int where 0 <= it <= 60
 type Length = Int where 1 <= it <= 12
 data Sketch { is_left: Bool, kind: Kind, first: Frame, length: Length }
 
 // At 50 Hz.
 fn Sketch.mishap(self) -> Mishap {
-  Mishap {
-    console: if @is_left { "left" } else { "right" },
-    kind: @kind,
-    from: Cue { at: @first * 20ms },
-    until: Cue { at: (@first + @length) * 20ms },
-    clock_error_ppm: none,
-  }
+  during(if @is_left { "left" } else { "right" }, @kind, @first, @first + @length)
 }
 
 fn Sketch.covers(self, frame: Int) -> Bool { @first <= frame < @first + @length }

@@ -1,10 +1,10 @@
 import ./color { black }
-import ./mishap { Mishap }
 import ./plain_wall { PlainWall }
 import ./show { Screen, Unit }
-import ./shows { any_show, with_any_mishaps, with_any_slack, with_long_cuts }
+import ./shows {
+  any_show, during, row_of, unit_of, with_any_mishaps, with_any_slack, with_long_cuts,
+}
 import ./stage { Shape }
-import ./times { Cue }
 import ./work { Workload }
 
 // The plain version steps through every pulse, and adds up every scene's work shape by shape.
@@ -183,14 +183,9 @@ test "it gives what every pulse does in many shows that stop and start cruising"
 
 // A console that draws 24 pixels in a frame, until its crystal slows a little in this one.
 fn slowing_show(width: Int, patience: Int, frame: Int) -> Show {
-  (from, until) = (Cue { at: frame * 20ms }, Cue { at: (frame + 1) * 20ms })
-  Show {
-    screen: Screen { width, height: 20, blank_lines: 4 },
-    consoles: [Unit { name: "a", x: 0, y: 0, clock_error_ppm: 0, pixels_per_line: 1 }],
-    shapes: [],
-    patience,
-    mishaps: [Mishap { console: "a", kind: :warm_up, from, until, clock_error_ppm: -1000 }],
-  }
+  screen = Screen { width, height: 20, blank_lines: 4 }
+  mishaps = [during("a", :warm_up, frame, frame + 1, -1000)]
+  Show { ..row_of([unit_of("a", 0, speed: 1)], screen), patience, mishaps }
 }
 
 test "a drawing that only just fitted is late if the crystal slows part way through it" {
@@ -203,15 +198,9 @@ test "a long drawing keeps what it gained before the crystal slowed" {
 }
 
 test "it matches that wall when a beam is overdue" {
-  (from, until) = (Cue { at: 1780ms }, Cue { at: 1800ms })
-  unit = Unit { name: "a", x: 0, y: 0, clock_error_ppm: 3419, pixels_per_line: 900, max_stretch: 3 }
-  plan = Show {
-    screen: Screen { width: 160, height: 497, blank_lines: 4 },
-    consoles: [Unit { ..unit, head_start_lines: 48 }],
-    shapes: [],
-    mishaps: [Mishap { console: "a", kind: :warm_up, from, until, clock_error_ppm: 5988 }],
-  }
-
+  screen = Screen { width: 160, height: 497, blank_lines: 4 }
+  unit = unit_of("a", 3419, limit: 3, head_start: 48)
+  plan = row_of([unit], screen, mishaps: [during("a", :warm_up, 89, 90, 5988)])
   _ = check_every_line(plan, 600, 1)
 }
 

@@ -1,15 +1,96 @@
-// Makes small shows for the tests, with consoles that are close to being late.
+// The shows that tests share: first those that are written out, and then those that are drawn.
 import random { Rng }
+import ./beam { Limit, Ppm }
 import ./color { Color }
 import ./mishap { Kind, Mishap, first_clash }
-import ./show { Screen, Show, Unit }
-import ./stage { Form, Shape }
-import ./times { Cue }
+import ./show { DrawingSpeed, Screen, Show, Unit }
+import ./stage { Form, PulseRate, Shape }
+import ./times { Cue, Time }
+
+pub const pair_json: Str = embed "../test/shows/pair.json"
+
+// Two screens of 4 by 2 pixels, whose frames have 10 lines. A red bar moves a pixel in each scene.
+pub fn pair() -> Show { show.parse(pair_json) }
+
+// The right screen can clear its 8 pixels in a frame, but needs two if all of the bar is on it.
+pub fn pair_with_slow_right(patience: Int = 3) -> Show {
+  var plan = Show { ..pair(), patience }
+  (plan.consoles[1].pixels_per_line, plan.consoles[1].clock_error_ppm) = (1, 0)
+  plan
+}
+
+// The right screen may not stretch, and loses a fiftieth of a line in each frame.
+pub fn pair_with_stiff_right() -> Show {
+  var plan = pair()
+  plan.consoles[1].max_stretch = 0
+  plan
+}
+
+pub const usual_screen = Screen { width: 160, height: 120, blank_lines: 30 }
+
+// A console for `row_of` to place. At a speed of 900 it's never late.
+pub fn unit_of(
+  name: Str,
+  error: Ppm,
+  speed: DrawingSpeed = 900,
+  limit: Limit = 2,
+  head_start: Int = 0,
+) -> Unit {
+  Unit {
+    name,
+    x: 0,
+    y: 0,
+    clock_error_ppm: error,
+    pixels_per_line: speed,
+    max_stretch: limit,
+    head_start_lines: head_start,
+  }
+}
+
+// Puts these consoles side by side.
+pub fn row_of(
+  units: [Unit],
+  screen: Screen = usual_screen,
+  shapes: [Shape] = [],
+  mishaps: [Mishap] = [],
+) -> Show {
+  consoles = List.filled_by(units.size, i => Unit { ..units[i], x: screen.width * i })
+  Show { screen, consoles, shapes: copy shapes, mishaps: copy mishaps }
+}
+
+fn mishap_of(console: Str, kind: Kind, from: Time, until: Time, error: Ppm? = none) -> Mishap {
+  Mishap { console, kind, from: Cue { at: from }, until: Cue { at: until }, clock_error_ppm: error }
+}
+
+pub fn power_cut(console: Str, from: Time, until: Time) -> Mishap {
+  mishap_of(console, :power_cut, from, until)
+}
+
+pub fn lost_pulse(console: Str, from: Time, until: Time) -> Mishap {
+  mishap_of(console, :lost_pulse, from, until)
+}
+
+pub fn warm_up(console: Str, from: Time, until: Time, error: Ppm) -> Mishap {
+  mishap_of(console, :warm_up, from, until, error)
+}
+
+// A mishap that covers the frames from `first` to just before `end`.
+pub fn during(
+  console: Str,
+  kind: Kind,
+  first: Int,
+  end: Int,
+  error: Ppm? = none,
+  rate: PulseRate = 50,
+) -> Mishap {
+  mishap_of(console, kind, first * 1s / rate, end * 1s / rate, error)
+}
 
 fn pick(edit rng: Rng, choices: [Int]) -> Int { choices[rng.below(choices.size)] }
 
 fn within(edit rng: Rng, limit: Int) -> Int { rng.below(2 * limit + 1) - limit }
 
+// A small show, with consoles that are close to being late.
 pub fn any_show(seed: Int) -> Show {
   var rng = random.new(seed)
   screen = Screen {
@@ -81,14 +162,8 @@ pub fn with_any_mishaps(show: Show, seed: Int, count: Int, frames: Int) -> Show 
     kind = Kind.all[rng.below(3)]
     error = within(edit rng, pick(edit rng, [0, 300, 3000, 3000, 30_000, 100_000]))
     if not show.screen.raster().has_time_for_picture(error) { continue }
-    mishaps.push(Mishap {
-      console: show.consoles[console].name,
-      kind,
-      from: Cue { at: first * 1s / show.pulse_hz },
-      until: Cue { at: end * 1s / show.pulse_hz },
-      clock_error_ppm: if kind is :warm_up { error } else { none },
-    })
-
+    warms_to: Ppm? = if kind is :warm_up { error } else { none }
+    mishaps.push(during(show.consoles[console].name, kind, first, end, warms_to, show.pulse_hz))
     if first_clash(mishaps, show.pulse_hz) is not none { _ = mishaps.pop() }
   }
 
@@ -102,15 +177,7 @@ pub fn with_long_cuts(show: Show, seed: Int, frames: Int) -> Show {
     if i != seed % show.consoles.size and rng.below(2) == 0 { continue }
     first = rng.below(pick(edit rng, [1, frames, frames]))
     end = first + 3 * frames + rng.below(pick(edit rng, [1, 3 * frames]))
-    (from, until) = (Cue { at: first * 1s / show.pulse_hz }, Cue { at: end * 1s / show.pulse_hz })
-    mishaps.push(Mishap {
-      console: unit.name,
-      kind: :power_cut,
-      from,
-      until,
-      clock_error_ppm: none,
-    })
-
+    mishaps.push(during(unit.name, :power_cut, first, end, rate: show.pulse_hz))
     if first_clash(mishaps, show.pulse_hz) is not none { _ = mishaps.pop() }
   }
 

@@ -3,19 +3,13 @@ import ./beam { Ppm, Raster }
 import ./color { black }
 import ./mishap { Kind, Mishap }
 import ./show { Screen, Unit }
-import ./shows { any_show, with_any_mishaps, with_any_slack }
+import ./shows { any_show, during, row_of, with_any_mishaps, with_any_slack }
 import ./stage { Shape }
-import ./times { Cue }
 import ./work { Workload }
 
 // A row of screens of 10 by 10 pixels, whose frames have 20 lines.
-fn row_of(units: [Unit], shapes: [Shape], patience: Int) -> Show {
-  Show {
-    screen: Screen { width: 10, height: 10, blank_lines: 10 },
-    consoles: List.filled_by(units.size, i => Unit { ..units[i], x: 10 * i }),
-    shapes: copy shapes,
-    patience,
-  }
+fn small_row(units: [Unit], shapes: [Shape], patience: Int) -> Show {
+  Show { ..row_of(units, Screen { width: 10, height: 10, blank_lines: 10 }, shapes), patience }
 }
 
 const quick = Unit { name: "a", x: 0, y: 0, clock_error_ppm: 0, pixels_per_line: 100 }
@@ -45,18 +39,18 @@ fn frames(show: Show, count: Size) -> Text {
 test "the wall waits while a shape is over a slow screen" {
   // In one frame, this one can clear its screen and draw nothing more.
   slow = Unit { ..quick, pixels_per_line: 5 }
-  expect frames(row_of([quick, slow], [block], 1), 9) == "0/0 0/0 1/1 1/1 2/2 2/2 3/3 4/4 5/5"
+  expect frames(small_row([quick, slow], [block], 1), 9) == "0/0 0/0 1/1 1/1 2/2 2/2 3/3 4/4 5/5"
 }
 
 test "with too little patience, it's blanked until the shape has gone by" {
   slow = Unit { ..quick, pixels_per_line: 5 }
-  expect frames(row_of([quick, slow], [block], 0), 6) == "0/0 1/- 2/- 3/- 4/4 5/5"
+  expect frames(small_row([quick, slow], [block], 0), 6) == "0/0 1/- 2/- 3/- 4/4 5/5"
 }
 
 test "a screen stays blanked until its beam has been pulled into step" {
   // It may add 2 lines in each frame, and is in step when it's within one.
   early = Unit { ..quick, head_start_lines: 7 }
-  expect frames(row_of([quick, early], [], 3), 5) == "0/- 1/- 2/2 3/3 4/4"
+  expect frames(small_row([quick, early], [], 3), 5) == "0/- 1/- 2/2 3/3 4/4"
 }
 
 type Speed = Int where 1 <= it <= 12
@@ -76,7 +70,7 @@ test "in true time, every lit picture lies between its own two pulses" (
     head_start_lines: each.head_start,
   })
 
-  show = row_of([quick] + units, [block], patience)
+  show = small_row([quick] + units, [block], patience)
   var wall = Wall.new(show), work = Workload.new(show.stage())
   for _ in 0..150 {
     wall.next_frame((_, screen, scene) => work.pixels_for(screen, scene))
@@ -107,11 +101,6 @@ test "a mishap changes no earlier frame, and never moves another console's beam"
       }
     }
   }
-}
-
-fn during(kind: Kind, first: Int, end: Int, clock_error_ppm: Ppm? = none) -> Mishap {
-  (from, until) = (Cue { at: first * 20ms }, Cue { at: end * 20ms })
-  Mishap { console: quick.name, kind, from, until, clock_error_ppm }
 }
 
 // Rule 10, for a console whose limit is more than the drift that its mishaps leave it with.
@@ -153,8 +142,8 @@ test "after its last mishap, a screen that can lock is in step within (lines / l
 
     start = rng.below(40)
     mishaps = [
-      during(:warm_up, start, start + 1 + rng.below([1, 10, 100][rng.below(3)]), last),
-      during(Kind.all[rng.below(2)], rng.below(20), 20 + rng.below([20, 300][rng.below(2)])),
+      during("a", :warm_up, start, start + 1 + rng.below([1, 10, 100][rng.below(3)]), last),
+      during("a", Kind.all[rng.below(2)], rng.below(20), 20 + rng.below([20, 300][rng.below(2)])),
     ]
 
     unit = Unit {
@@ -172,19 +161,26 @@ test "so it is when the largest frame's crystal goes from one extreme to the oth
   raster = Raster { visible_lines: 32_767, blank_lines: 32_767 }
   error = each(-100_000, 100_000)
   unit = Unit { ..quick, clock_error_ppm: -error, max_stretch: each(6554, 32_766) }
-  check_recovers(raster, unit, [during(:warm_up, 50, 51, error)])
+  check_recovers(raster, unit, [during("a", :warm_up, 50, 51, error)])
 
   // It swings back and forth in time with its own loop.
-  swings = List.filled_by(21, i => during(:warm_up, 26 * i, 26 * i + 1, error * (1 - i % 2 * 2)))
+  swings =
+    List.filled_by(21, i => during("a", :warm_up, 26 * i, 26 * i + 1, error * (1 - i % 2 * 2)))
   check_recovers(raster, unit, swings)
 }
 
 test "so it is when the pulse keeps coming in the picture, just as the beam gets round to it" {
   (visible_lines, max_stretch, head_start_lines, clock_error_ppm, mishaps) = each(
-    (497, 3, 48, 3419, [during(:warm_up, 89, 90, 5988)].list()),
-    (497, 3, 360, 5993, [during(:warm_up, 38, 39, 5988)].list()),
-    (995, 6, 96, 5993, [during(:warm_up, 85, 86, 5988)].list()),
-    (227, 3, 133, 11_264, [during(:warm_up, 1, 2, 12_987), during(:lost_pulse, 2, 3)].list()),
+    (497, 3, 48, 3419, [during("a", :warm_up, 89, 90, 5988)].list()),
+    (497, 3, 360, 5993, [during("a", :warm_up, 38, 39, 5988)].list()),
+    (995, 6, 96, 5993, [during("a", :warm_up, 85, 86, 5988)].list()),
+    (
+      227,
+      3,
+      133,
+      11_264,
+      [during("a", :warm_up, 1, 2, 12_987), during("a", :lost_pulse, 2, 3)].list(),
+    ),
   )
 
   unit = Unit { ..quick, clock_error_ppm, max_stretch, head_start_lines }
@@ -217,11 +213,12 @@ test "slack moves no beam, is no help to a blanked screen, and tears no picture"
 test "whether a late picture ends in time goes by its own frame's error" {
   // It's a line later in each frame, so frame 6's picture ends 19 lines after its pulse.
   unit = Unit { ..quick, clock_error_ppm: -50_000, max_stretch: 0 }
-  show = Show { ..row_of([unit], [], 3), slack_lines: 99 }
+  show = Show { ..small_row([unit], [], 3), slack_lines: 99 }
   expect frames(show, 9) == "0 1 2 3 4 5 6 - -"
 
   // The next pulse comes after 19 of its lines, or after 18 or 20 if it changes in frame 6 or 7.
-  expect frames(Show { ..show, mishaps: [during(:warm_up, 6, 7, -100_000)] }, 9)
+  expect frames(Show { ..show, mishaps: [during("a", :warm_up, 6, 7, -100_000)] }, 9)
     == "0 1 2 3 4 5 - - -"
-  expect frames(Show { ..show, mishaps: [during(:warm_up, 7, 8, 0)] }, 9) == "0 1 2 3 4 5 6 7 8"
+  expect frames(Show { ..show, mishaps: [during("a", :warm_up, 7, 8, 0)] }, 9)
+    == "0 1 2 3 4 5 6 7 8"
 }
