@@ -28,6 +28,20 @@ pub fn report_of(plan: Show, options: Str) -> Text {
   result.stdout
 }
 
+pub data Filmed { report: Text, gif: List<u8> }
+
+// The same as `report_of`, with the GIF that `--out` saves.
+pub fn filmed(plan: Show, options: Str) -> Filmed {
+  var saved: Filmed? = none
+  with_show_file(json.encode(plan), () => {
+    result = run_command("show.json -o out.gif {options}")
+    expect result.exit_code == 0 and result.stderr == ""
+    saved = read_file_bytes("out.gif").map(file => Filmed { report: result.stdout, gif: file })
+  })
+
+  saved else panic("nothing was saved")
+}
+
 // In 500 frames of 10 lines, 1,000 parts per million come to 5 lines.
 test "the report of a wall that stays in step" with scenarios {
   printed = """
@@ -51,185 +65,6 @@ test "the report of a wall that stays in step" with scenarios {
 
   with_tool(() => {
     expect run_command("pair.json --for 10s") == CommandResult { stdout: printed }
-  })
-}
-
-// Returns the report of screens that have 480 + 20 lines. Each console is its name, its crystal's
-// error, its limit and its head start.
-fn report_of_tall(consoles: [(Str, Int, Int, Int)], time: Str) -> Text {
-  units = List.filled_by(consoles.size, i => {
-    (name, error, limit, head_start) = consoles[i]
-    """
-      \{"name": "{name}", "x": {64 * i}, "y": 0, "clock_error_ppm": {error}, "pixels_per_line": 400,
-      "max_stretch": {limit}, "head_start_lines": {head_start}}
-      """
-  })
-
-  screen = `"screen": {"width": 64, "height": 480, "blank_lines": 20}`
-  write_file("tall.json", "\{{screen}, \"shapes\": [], \"consoles\": [{units.join(",")}]}")
-  run_command("tall.json --for {time}").stdout
-}
-
-test "a screen whose limit has little to spare is lit within seconds" with scenarios {
-  ending = """
-    console  error ppm  learned  lines added  dropped  most/limit  worst skew
-    a            +1999    +1999          350      150         1/1        0.25
-
-    Pictures
-    console    first lit  held the wall  blanked: late  out of step
-    a        0:00:03.000              0              0          150
-
-    """
-
-  with_tool(() => {
-    expect report_of_tall([("a", 1999, 1, 200)], "10s").ends_with(ending)
-    expect report_of_tall([("a", 1999, 1, 200)], "1h").ends_with(" 150\n")
-    expect report_of_tall([("a", 1900, 1, 200)], "2m").contains("a        0:00:03.0")
-  })
-}
-
-test "each screen goes whichever way is quicker for it" with scenarios {
-  printed = """
-    Wall     4 screens, 256 by 480 pixels in all
-    Run      0:00:10.000, 500 frames at 50 Hz
-    Scenes   500, and 0 frames spent waiting for the ready signal
-    Spread   lit screens started a picture at most 1.48 lines apart (59 us)
-    Outages  0
-
-    Clocks
-    console  error ppm  learned  lines added  dropped  most/limit  worst skew
-    slow         -3900    -3900          177      802         2/2        0.51
-    with         +1900    +1900          378      103         1/1        0.50
-    near         +1500    +1500          395        0         1/1        1.00
-    good           +40      +40          110        0         2/2        1.00
-
-    Pictures
-    console    first lit  held the wall  blanked: late  out of step
-    slow     0:00:01.780              0              0           89
-    with     0:00:02.020              0              0          101
-    near     0:00:01.500              0              0           75
-    good     0:00:00.980              0              0           49
-
-    """
-
-  consoles = [
-    ("slow", -3900, 2, -150),
-    ("with", 1900, 1, -200),
-    ("near", 1500, 1, 20),
-    ("good", 40, 2, 100),
-  ]
-
-  with_tool(() => { expect report_of_tall(consoles, "10s") == printed })
-}
-
-test "so does a screen that can't lock, which still gets its advice" with scenarios {
-  show = """
-    \{"screen": \{"width": 160, "height": 120, "blank_lines": 30}, "shapes": [], "consoles": [
-      \{"name": "weak", "x": 0, "y": 0, "clock_error_ppm": 6700, "pixels_per_line": 400,
-        "max_stretch": 1, "head_start_lines": 40},
-      \{"name": "stuck", "x": 160, "y": 0, "clock_error_ppm": 100, "pixels_per_line": 400,
-        "max_stretch": 0, "head_start_lines": 40}
-    ]}
-    """
-
-  ending = """
-    Outages  0
-
-    Clocks
-    console  error ppm  learned  lines added  dropped  most/limit  worst skew
-    weak         +6700    +6700           45       55         1/1        0.71
-    stuck         +100     +100            0        0         0/0           -
-
-    Pictures
-    console    first lit  held the wall  blanked: late  out of step
-    weak     0:00:01.080              0              0           54
-    stuck          never              0              0          100
-
-    weak drifts 1.00 lines in a frame. To lock, it needs a max_stretch of 2 or more.
-    stuck drifts 0.01 lines in a frame. To lock, it needs a max_stretch of 1 or more.
-
-    """
-
-  with_tool(() => {
-    write_file("weak.json", show)
-    expect run_command("weak.json --for 2s").stdout.ends_with(ending)
-  })
-}
-
-// Returns a show of these shapes on two screens of 160 by 120 pixels, which are side by side unless
-// they're stacked. A screen needs a second frame for a scene with much of a shape on it.
-fn show_of_balls(balls: [Str], is_stacked: Bool = false) -> Text {
-  unit = `"clock_error_ppm": 0, "pixels_per_line": 130`
-  second = if is_stacked { `"x": 0, "y": 120` } else { `"x": 160, "y": 0` }
-  shapes = balls.map(ball => "\{\"form\": \"ellipse\", \"color\": \"#ff8800\", {ball}}")
-  """
-    \{"screen": \{"width": 160, "height": 120, "blank_lines": 30}, "shapes": [{shapes.join(",")}],
-    "consoles": [\{"name": "a", "x": 0, "y": 0, {unit}}, \{"name": "b", {second}, {unit}}]}
-    """
-}
-
-// Returns the frames of a GIF in which such a shape can be seen.
-fn frames_with_ball(file: Str) -> List<Int> {
-  animation = gif_reader.decode(read_file_bytes(file) else panic("nothing was saved"))
-  List
-    .filled_by(animation.frames.size, i => i)
-    .filter(i => animation.frames[i].inks.any(ink => animation.palette[ink].red == 255))
-}
-
-const far_ball = `"x": -1000, "y": 30, "width": 60, "height": 60, "speed_x": 100`
-
-test "a shape that starts far off the wall is out of sight until it rolls in" with scenarios {
-  with_tool(() => {
-    write_file("far.json", show_of_balls([far_ball]))
-    printed = run_command("far.json --for 9s --every 50 -o out.gif").stdout
-    expect frames_with_ball("out.gif") == []
-    expect printed.contains("Scenes   450, and 0 frames")
-
-    // It touches the left edge after 9.4 seconds.
-    expect run_command("far.json --for 10s --from 9380ms --frames 4 -o out.gif").exit_code == 0
-    expect frames_with_ball("out.gif") == [2, 3]
-  })
-}
-
-// Returns how many scenes such a show gets through, and how long each screen holds the wall.
-fn scenes_and_holds(show: Str, time: Str) -> Text {
-  write_file("far.json", show)
-  rows = run_command("far.json --for {time}").stdout.lines().map(row => copy row)
-  "{rows[2].words().list()[1]} {rows[13].words().list()[2]} {rows[14].words().list()[2]}"
-}
-
-test "the wall waits for such shapes where the longer lap puts them" with scenarios {
-  stacked = [
-    `"x": 50, "y": 700, "width": 60, "height": 60, "speed_y": -100`,
-    `"x": 20, "y": 100, "width": 20, "height": 20, "speed_y": 50`,
-  ]
-
-  // These make the lap no longer, since the last doesn't move across the wall.
-  near = [
-    `"x": -60, "y": 30, "width": 60, "height": 60, "speed_x": 100`,
-    `"x": 350, "y": 30, "width": 30, "height": 60, "speed_x": -40`,
-    `"x": -5000, "y": 30, "width": 60, "height": 60, "speed_y": 10`,
-  ]
-
-  furthest = [
-    `"x": 65534, "y": 30, "width": 32767, "height": 60, "speed_x": -32767`,
-    `"x": -65534, "y": 30, "width": 60, "height": 60, "speed_x": 20000`,
-  ]
-
-  with_tool(() => {
-    expect scenes_and_holds(show_of_balls([far_ball]), "60s") == "2,445, 315 315"
-    expect scenes_and_holds(show_of_balls(stacked, true), "40s") == "1,338, 281 473"
-    expect scenes_and_holds(show_of_balls(near), "30s") == "751, 537 620"
-    expect scenes_and_holds(show_of_balls(furthest), "40s") == "1,497, 501 500"
-  })
-}
-
-test "a wall that's never lit still gets a report" with scenarios {
-  with_tool(() => {
-    write_file("dark.json", pair.replace(`"height": 2`, `"height": 500`).replace(": 4,", ": 400,"))
-    printed = run_command("dark.json --for 1us").stdout
-    expect printed.contains("1 frame at 50 Hz") and printed.count("never") == 2
-    expect printed.contains("at most 0.00 lines apart")
   })
 }
 

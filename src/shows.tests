@@ -28,6 +28,19 @@ pub fn pair_with_stiff_right() -> Show {
 
 pub const usual_screen = Screen { width: 160, height: 120, blank_lines: 30 }
 
+pub const orange = Color { red: 0xff, green: 0x88, blue: 0 }
+
+// It rolls along a row of those screens.
+pub const ball = Shape {
+  form: :ellipse,
+  color: orange,
+  x: 20,
+  y: 30,
+  width: 60,
+  height: 60,
+  speed_x: 100,
+}
+
 // A console for `row_of` to place. At a speed of 900 it's never late.
 pub fn unit_of(
   name: Str,
