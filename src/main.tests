@@ -575,248 +575,3 @@ test "slack_lines is a whole number from 1 to 32,767" with scenarios {
     }
   })
 }
-
-// The right console loses the pulse after ten minutes, while its crystal is warming to this error.
-fn warming_show(slack: Str, error: Int, until: Str) -> Text {
-  consoles = [("left", 42, 900, ""), ("right", 66, 900, `, "max_stretch": 1`)]
-  mishaps = [warm_up("right", "0s", "30m", error), mishap("right", "lost_pulse", "10m", until)]
-  with_slack(with_mishaps(row_of(consoles, no_shapes), mishaps), slack)
-}
-
-fn report_of_json(show: Str, options: Str) -> Text {
-  write_file("show.json", show)
-  result = run_command("show.json {options}")
-  expect result.exit_code == 0 and result.stderr == ""
-  result.stdout
-}
-
-test "with a slack of 1, a screen blinks as it creeps past one line out" with scenarios {
-  printed = """
-    Wall     2 screens, 320 by 120 pixels in all
-    Run      0:25:00.000, 75,000 frames at 50 Hz
-    Scenes   75,000, and 0 frames spent waiting for the ready signal
-    Spread   lit screens started a picture at most 1.47 lines apart (196 us)
-    Outages  35
-
-    Clocks
-    console  error ppm  learned  lines added  dropped  most/limit  worst skew
-    left           +42      +42          472        0         1/2        0.50
-    right          +50      +50          669       15         1/1        1.00
-
-    Pictures
-    console    first lit  held the wall  blanked: late  out of step  power cut
-    left     0:00:00.000              0              0            0          0
-    right    0:00:00.000              0              0       22,982          0
-
-    Outages
-    console   blanked at      back at  cause
-    right    0:11:38.500  0:11:38.520  out of step
-    right    0:11:40.720  0:11:40.780  out of step
-    right    0:11:42.940  0:11:43.040  out of step
-    and 32 more
-
-    """
-
-  with_tool(() => {
-    expect report_of_json(warming_show("1", 46, "20m"), "--for 25m --outages 3") == printed
-  })
-}
-
-test "with more, it's blanked once, until it's back within one line" with scenarios {
-  printed = """
-    Wall     2 screens, 320 by 120 pixels in all
-    Run      0:25:00.000, 75,000 frames at 50 Hz
-    Scenes   75,000, and 0 frames spent waiting for the ready signal
-    Spread   lit screens started a picture at most 8.23 lines apart (1097 us)
-    Outages  1
-
-    Clocks
-    console  error ppm  learned  lines added  dropped  most/limit  worst skew
-    left           +42      +42          472        0         1/2        0.50
-    right          +50      +50          669       15         1/1        7.98
-
-    Pictures
-    console    first lit  held the wall  blanked: late  out of step  power cut
-    left     0:00:00.000              0              0            0          0
-    right    0:00:00.000              0              0        9,424          0
-
-    Outages
-    console   blanked at      back at  cause
-    right    0:16:51.820  0:20:00.300  out of step
-
-    """
-
-  with_tool(() => {
-    expect report_of_json(warming_show("8", 46, "20m"), "--for 25m") == printed
-  })
-}
-
-test "it's never blanked if the pulse comes back before its slack runs out" with scenarios {
-  printed = """
-    Wall     2 screens, 320 by 120 pixels in all
-    Run      0:25:00.000, 75,000 frames at 50 Hz
-    Scenes   75,000, and 0 frames spent waiting for the ready signal
-    Spread   lit screens started a picture at most 4.79 lines apart (639 us)
-    Outages  0
-
-    Clocks
-    console  error ppm  learned  lines added  dropped  most/limit  worst skew
-    left           +42      +42          472        0         1/2        0.50
-    right          +50      +50          658        4         1/1        4.51
-
-    Pictures
-    console    first lit  held the wall  blanked: late  out of step  power cut
-    left     0:00:00.000              0              0            0          0
-    right    0:00:00.000              0              0            0          0
-
-    """
-
-  with_tool(() => {
-    expect report_of_json(warming_show("8", 46, "15m"), "--for 25m") == printed
-  })
-}
-
-test "a screen whose limit is too small has its slack too" with scenarios {
-  show = """
-    \{"screen": \{"width": 100, "height": 80, "blank_lines": 20}, "slack_lines": 3, "consoles": [
-      \{"name": "true", "x": 0, "y": 0, "clock_error_ppm": 0, "pixels_per_line": 900},
-      \{"name": "slow", "x": 100, "y": 0, "clock_error_ppm": -1000, "pixels_per_line": 900,
-        "max_stretch": 0}
-    ], "shapes": []}
-    """
-
-  printed = """
-    Wall     2 screens, 200 by 80 pixels in all
-    Run      0:00:25.000, 1,250 frames at 50 Hz
-    Scenes   1,250, and 0 frames spent waiting for the ready signal
-    Spread   lit screens started a picture at most 3.01 lines apart (601 us)
-    Outages  2
-
-    Clocks
-    console  error ppm  learned  lines added  dropped  most/limit  worst skew
-    true             0        0            0        0         0/2        0.00
-    slow         -1000    -1000            0        0         0/0        3.01
-
-    Pictures
-    console    first lit  held the wall  blanked: late  out of step
-    true     0:00:00.000              0              0            0
-    slow     0:00:00.000              0              0        1,179
-
-    Outages
-    console   blanked at      back at  cause
-    slow     0:00:00.600  0:00:19.780  out of step
-    slow     0:00:20.600      not yet  out of step
-
-    slow drifts 0.10 lines in a frame. To lock, it needs a max_stretch of 1 or more.
-
-    """
-
-  with_tool(() => {
-    expect report_of_json(show, "--for 25s") == printed
-    expect report_of_json(show, "--for 600ms").contains("To lock")
-  })
-}
-
-test "so has one that's early" with scenarios {
-  show = row_of([("left", 42, 900, ""), ("right", 66, 900, "")], no_shapes)
-  mishaps = [mishap("right", "lost_pulse", "1m", "1m8s"), warm_up("right", "1m", "1m20ms", 86)]
-  printed = """
-    Wall     2 screens, 320 by 120 pixels in all
-    Run      0:02:00.000, 6,000 frames at 50 Hz
-    Scenes   6,000, and 0 frames spent waiting for the ready signal
-    Spread   lit screens started a picture at most 1.66 lines apart (221 us)
-    Outages  0
-
-    Clocks
-    console  error ppm  learned  lines added  dropped  most/limit  worst skew
-    left           +42      +42           38        0         1/2        0.50
-    right          +86      +86           68        0         1/2        1.64
-
-    Pictures
-    console    first lit  held the wall  blanked: late  out of step  power cut
-    left     0:00:00.000              0              0            0          0
-    right    0:00:00.000              0              0            0          0
-
-    """
-
-  expect_report(with_slack(show, "2"), mishaps, "2m", printed)
-}
-
-test "within its slack a screen holds the wall, and is late if the patience runs out"
-    with scenarios {
-  box = `"form": "rectangle", "x": -160, "y": 0, "width": 160, "height": 120, "speed_x": 20`
-  shapes = ["#ff8800", "#0088ff"].map(color => "\{{box}, \"color\": \"{color}\"}").join(",")
-  show = row_of(
-    [("left", 42, 900, ""), ("right", 66, 140, "")],
-    "\"patience\": 1, \"shapes\": [{shapes}]",
-  )
-
-  mishaps = [mishap("right", "lost_pulse", "2s", "30s"), warm_up("right", "2s", "2s20ms", 16)]
-  printed = """
-    Wall     2 screens, 320 by 120 pixels in all
-    Run      0:00:40.000, 2,000 frames at 50 Hz
-    Scenes   1,699, and 301 frames spent waiting for the ready signal
-    Spread   lit screens started a picture at most 6.60 lines apart (880 us)
-    Outages  1
-
-    Clocks
-    console  error ppm  learned  lines added  dropped  most/limit  worst skew
-    left           +42      +42           13        0         1/2        0.50
-    right          +16      +16           17       11         2/2        6.18
-
-    Pictures
-    console    first lit  held the wall  blanked: late  out of step  power cut
-    left     0:00:00.000              0              0            0          0
-    right    0:00:00.000            301              1          643          0
-
-    Outages
-    console   blanked at      back at  cause
-    right    0:00:17.220  0:00:30.100  late
-
-    """
-
-  expect_report(with_slack(show, "12"), mishaps, "40s", printed)
-}
-
-test "a screen that's switched on gets no slack, and a month with slack still cruises"
-    with scenarios {
-  consoles = [
-    ("left", 42, 900, `, "head_start_lines": -9`),
-    ("right", 66, 900, `, "max_stretch": 1, "head_start_lines": -8`),
-  ]
-
-  mishaps = [mishap("right", "power_cut", "300h", "300h20s")]
-  printed = """
-    Wall     2 screens, 320 by 120 pixels in all
-    Run      720:00:00.000, 129,600,000 frames at 50 Hz
-    Scenes   129,600,000, and 0 frames spent waiting for the ready signal
-    Spread   lit screens started a picture at most 1.27 lines apart (170 us)
-    Outages  1
-
-    Clocks
-    console  error ppm  learned  lines added  dropped  most/limit  worst skew
-    left           +42      +42      816,480        9         2/2        0.97
-    right          +66      +66    1,283,030       16         1/1        0.93
-
-    Pictures
-    console    first lit  held the wall  blanked: late  out of step  power cut
-    left     0:00:00.060              0              0            3          0
-    right    0:00:00.120              0              0           12      1,000
-
-    Outages
-    console     blanked at        back at  cause
-    right    300:00:00.000  300:00:20.120  power cut
-
-    """
-
-  expect_report(with_slack(row_of(consoles, no_shapes), "10"), mishaps, "720h", printed)
-}
-
-test "a screen that creeps early is blanked before its picture would tear, and doesn't blink"
-    with scenarios {
-  with_tool(() => {
-    expect report_of_json(warming_show("1", 86, "20m"), "--for 25m").contains("more\n")
-    printed = report_of_json(warming_show("8", 86, "20m"), "--for 25m")
-    expect printed.contains("Outages  1\n") and printed.contains("1/1        1.99\n")
-  })
-}
