@@ -161,7 +161,7 @@ test "a beam that can't lock holds on while it's in step, and then goes round wi
   expect beam.stretches == Stretches { added: 10, dropped: 25, largest: 1 }
 }
 
-test "in a short frame it locks from every line, however large the limit is" {
+test "in a short frame a beam locks from every line, however large the limit is" {
   raster = Raster { visible_lines: each(1, 2, 5, 16), blank_lines: each(4, 7, 12) }
   total = raster.total_lines()
   for limit in 1..raster.blank_lines {
@@ -194,7 +194,7 @@ type Visible = Int where 1 <= it <= 600
 type Blank = Int where 4 <= it <= 70
 type Spare = Int where 0 <= it <= 2
 
-test "on any raster, it locks as soon as what its limit has to spare allows" (
+test "on any raster, a beam locks as soon as what its limit has to spare allows" (
   visible_lines: Visible,
   blank_lines: Blank,
   error: Ppm,
@@ -253,7 +253,7 @@ test "a beam that can lock is in step within (lines / limit) + 5 frames, and sta
   check_locks_in_time(raster, each(-1, 1) * (most - errors % (most + 1)), limit, head_start)
 }
 
-test "so it is from every line, when its limit has as little to spare as it can" {
+test "a beam whose limit has as little to spare as it can is in step in time from every line" {
   raster = Raster { visible_lines: each(1, 6, 40, 112), blank_lines: each(4, 14, 75) }
   for limit in 1..min(raster.blank_lines, 13) {
     for head_start in 0..raster.total_lines() {

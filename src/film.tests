@@ -140,7 +140,11 @@ test "a film reads back as what a wall that scans every line shows" (
   check_film(any_show(seed), first, interval)
 }
 
-test "so it does with slack" (seed: u16, first: u8, interval: Interval) {
+test "a film with slack reads back as what a wall that scans every line shows" (
+  seed: u16,
+  first: u8,
+  interval: Interval,
+) {
   plan = with_any_mishaps(any_show(seed), seed, 12, first + 12 * interval)
   check_film(with_any_slack(plan, seed), first, interval)
 }

@@ -20,13 +20,13 @@ fn check(show: Show, scenes: Int) {
 
 test "each pace is right for its scene's work" (seed: u16) { check(any_show(seed), 700) }
 
-test "so it is over many parts, and on a wall that's too large for the narrow lanes" {
+test "each pace is right over many parts, and on a wall that's too large for the narrow lanes" {
   show = any_show(each(1..5))
   far = Unit { ..show.consoles[0], name: "far", x: each(100, 20_000) }
   check(Show { ..show, consoles: show.consoles + [far] }, 20_000)
 }
 
-test "so it is when there's too much work for any vectors" {
+test "each pace is right when there's too much work for any vectors" {
   side = 32_767
   block = Shape { form: :rectangle, color: black, x: 0, y: 0, width: side, height: side }
   unit = Unit { name: "a", x: 0, y: 0, clock_error_ppm: 70, pixels_per_line: 40_000 }

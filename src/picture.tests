@@ -78,7 +78,7 @@ test "a frame is what each screen would paint by itself" (
   check(seed, 4, screens, side, spacing, shapes / 4)
 }
 
-test "so it is with too many screens or shapes to trace" {
+test "a frame with too many screens or shapes to trace is what each screen would paint" {
   (columns, screens, side, shapes) = each((20, 300, 3, 20), (4, 12, 20, 700), (9, 9, 40, 400))
   check(1, columns, screens, side, each(0, 2), shapes)
 }

@@ -76,7 +76,7 @@ fn follow(edit pll: Pll, edit now: Int, period: Int, pulses: Int) {
 
 type Ppm = Int where -100_000 <= it <= 100_000
 
-test "it learns a crystal's error to within one part in a million" (ppm: Ppm) {
+test "a loop learns a crystal's error to within one part in a million" (ppm: Ppm) {
   period = 100 * (line + ppm)
   var pll = Pll.new(nominal, 0), now = 0
   follow(edit pll, edit now, period, 200)
@@ -84,7 +84,7 @@ test "it learns a crystal's error to within one part in a million" (ppm: Ppm) {
   expect (pll.next_pulse - (now + period)).abs() <= line / 500
 }
 
-test "it follows a crystal that changes after it has locked" (before: Ppm, after: Ppm) {
+test "a loop follows a crystal that changes after it has locked" (before: Ppm, after: Ppm) {
   var pll = Pll.new(nominal, 0), now = 0
   follow(edit pll, edit now, 100 * (line + before), 50)
   period = 100 * (line + after)
@@ -101,7 +101,10 @@ test "a line that was added isn't asked for again" {
   expect pll.stretch(nominal, 2) == 1
 }
 
-test "after a lost pulse, the first that it hears only sets the phase" (before: Ppm, after: Ppm) {
+test "after a lost pulse, the first that a loop hears only sets the phase" (
+  before: Ppm,
+  after: Ppm,
+) {
   var pll = Pll.new(nominal, 0), now = 0
   follow(edit pll, edit now, 100 * (line + before), 50)
   learned = pll.period

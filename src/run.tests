@@ -44,7 +44,7 @@ test "a run gives what stepping through every pulse does" (seed: u16, interval: 
   _ = check(any_show(seed), 3000 + Int(end), interval)
 }
 
-test "so it does for many shows, most of which cruise" {
+test "a run matches stepping through every pulse in many shows, most of which cruise" {
   set_time_limit(120s)
   var cruised = 0
   for seed in 0..150 {
@@ -54,7 +54,7 @@ test "so it does for many shows, most of which cruise" {
   expect cruised > 75
 }
 
-test "so it does in long stretches that are forecast ahead, with skews that repeat many times" {
+test "a run matches stepping through every pulse when it's forecast far ahead and its skews repeat" {
   set_time_limit(120s)
   seed = each(0..24)
   plan = any_show(seed)
@@ -71,7 +71,7 @@ test "so it does in long stretches that are forecast ahead, with skews that repe
 const dusk: Str = embed "../examples/dusk.json"
 const busy: Str = embed "../test/shows/busy.json"
 
-test "so it does for real shows, past the time when their skews repeat" {
+test "a run matches stepping through every pulse in real shows, past when their skews repeat" {
   set_time_limit(120s)
   plan = Show { ..show.parse(each(dusk, busy)), patience: each(0, 3) }
   expect check(plan, 25_000, 997)
@@ -114,7 +114,7 @@ test "a run gives what a wall that scans every line does" (seed: u16, interval: 
   _ = check_every_line(any_show(seed), 2500 + Int(end), interval)
 }
 
-test "it matches that wall in many shows, both cruising and not" {
+test "a run matches a wall that scans every line in many shows, both cruising and not" {
   set_time_limit(120s)
   var cruised = 0
   for seed in 200..260 {
@@ -124,7 +124,7 @@ test "it matches that wall in many shows, both cruising and not" {
   expect 20 < cruised < 55
 }
 
-test "it matches that wall when a shape starts far off it" {
+test "a run matches a wall that scans every line when a shape starts far off it" {
   plan = any_show(each(1..9))
   far = Shape { form: :diamond, color: black, x: 0, y: 0, width: 9, height: 9 }
   distance = each(300, 9000, 65_534)
@@ -132,16 +132,19 @@ test "it matches that wall when a shape starts far off it" {
   _ = check_every_line(Show { ..plan, shapes: plan.shapes + shapes }, 2500, 7)
 }
 
-test "it matches that wall in a real show, with and without patience" {
+test "a run matches a wall that scans every line in a real show, with and without patience" {
   set_time_limit(120s)
   expect check_every_line(Show { ..show.parse(dusk), patience: each(0, 3) }, 3000, 7)
 }
 
-test "it matches that wall through mishaps that crowd each other" (seed: u16, interval: Interval) {
+test "a run matches a wall that scans every line through mishaps that crowd each other" (
+  seed: u16,
+  interval: Interval,
+) {
   _ = check_every_line(with_any_mishaps(any_show(seed), seed, 12, 400), 400, interval)
 }
 
-test "after mishaps it gets to cruise again, and still matches that wall" {
+test "after mishaps a run gets to cruise again, and still matches a wall that scans every line" {
   set_time_limit(120s)
   var cruised = 0
   for seed in 300..380 {
@@ -152,7 +155,10 @@ test "after mishaps it gets to cruise again, and still matches that wall" {
   expect cruised > 25
 }
 
-test "it matches that wall when mishaps interrupt the cruise" (seed: u16, interval: Interval) {
+test "a run matches a wall that scans every line when mishaps interrupt the cruise" (
+  seed: u16,
+  interval: Interval,
+) {
   set_time_limit(120s)
   _ = check_every_line(with_any_mishaps(any_show(seed), seed, 3, 7000), 7000, interval)
 }
@@ -169,7 +175,7 @@ fn cruises(plan: Show, length: Int) -> Int {
   count
 }
 
-test "it gives what every pulse does in many shows that stop and start cruising" {
+test "a run matches stepping through every pulse in many shows that stop and start cruising" {
   set_time_limit(120s)
   var restarted = 0
   for seed in 400..520 {
@@ -197,19 +203,19 @@ test "a long drawing keeps what it gained before the crystal slowed" {
   expect check_every_line(slowing_show(614, 600, each(720..724)), 4000, 1)
 }
 
-test "it matches that wall when a beam is overdue" {
+test "a run matches a wall that scans every line when a beam is overdue" {
   screen = Screen { width: 160, height: 497, blank_lines: 4 }
   unit = unit_of("a", 3419, limit: 3, head_start: 48)
   plan = row_of([unit], screen, mishaps: [during("a", :warm_up, 89, 90, 5988)])
   _ = check_every_line(plan, 600, 1)
 }
 
-test "with slack, it matches the wall that scans every line" (seed: u16, interval: Interval) {
+test "with slack, a run matches a wall that scans every line" (seed: u16, interval: Interval) {
   plan = with_any_mishaps(any_show(seed), seed, 12, 400)
   _ = check_every_line(with_any_slack(plan, seed), 700, interval)
 }
 
-test "so it does in many shows, which cruise as they do with none" {
+test "many shows with slack match a wall that scans every line, and cruise as they do with none" {
   set_time_limit(120s)
   var cruised = 0, used_slack = 0
   for seed in 600..720 {
@@ -241,7 +247,7 @@ test "a wall that cruises with power does so through any long cuts" {
   }
 }
 
-test "it matches the wall that scans every line through long cuts, and other mishaps in them" {
+test "a run matches a wall that scans every line through long cuts, and other mishaps in them" {
   set_time_limit(120s)
   var cruised = 0
   for seed in 900..980 {

@@ -16,7 +16,7 @@ test "a shape that wraps leaves the wall before it comes back" {
   expect columns(Shape { ..dot, speed_x: -10 }) == [1, 0, -1, -2, 4, 3, 2, 1, 0]
 }
 
-test "one that starts further out has a longer lap, and comes in when it gets to the wall" {
+test "a shape that starts further out has a longer lap, and comes in when it gets to the wall" {
   expect columns(Shape { ..dot, x: -4, speed_x: 20 }) == [-4, -2, 0, 2, 4, -3, -1, 1, 3]
 
   // The lap is 10, so this is at 8, 6, 4 and so on.

@@ -72,7 +72,7 @@ test "tracing gives the pixels that painting does" (seed: u16, count: Count, wid
   expect traced(sprites, width) == painted(sprites, width)
 }
 
-test "so it does with many layers, and on the widest wall" {
+test "tracing gives the pixels that painting does with many layers, and on the widest wall" {
   (count, width, largest) = each((130, u16(20), 60), (40, u16(65_524), 32_767))
   sprites = scatter(each(1..4), count, width, largest)
   expect traced(sprites, width) == painted(sprites, width)

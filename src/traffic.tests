@@ -64,7 +64,7 @@ test "the largest numbers that the narrow lanes take fit in them" {
   check(Stage.new(8191, 8191, 50, copy shapes[..]), screens, 1)
 }
 
-test "it takes a wall of any size, with shapes of any size and speed anywhere" (
+test "traffic takes a wall of any size, with shapes of any size and speed anywhere" (
   corner: (Position, Position),
   side: Side,
   rate: PulseRate,
@@ -86,7 +86,7 @@ type Far = Int where 8000 <= it <= 65_534
 type Side = Int where 1 <= it <= 2000
 type Stride = Int where -3000 <= it <= 3000
 
-test "so it is all the way around a lap that's too long for the narrow lanes" (
+test "a beat's work is right all the way around a lap that's too long for the narrow lanes" (
   far: Far,
   side: Side,
   size: Side,
@@ -105,7 +105,7 @@ test "so it is all the way around a lap that's too long for the narrow lanes" (
   check(Stage.new(side, side, 50, copy shapes[..]), screens, 0, 50)
 }
 
-test "fast shapes on such a lap come and go at the right time" {
+test "fast shapes on a lap that's too long for the narrow lanes come and go at the right time" {
   screens = [Area { x: 0, y: 0, width: 8191, height: 1 }]
   (rate, speed) = each((1000, 4095), (1, 63))
   shapes = List.filled_by(40, i => Shape { ..dot, x: -(8192 << (i % 3)) + i, speed_x: speed })
@@ -113,7 +113,7 @@ test "fast shapes on such a lap come and go at the right time" {
   check(Stage.new(8191, 1, rate, shapes + backward), screens, 0, 25)
 }
 
-test "anything larger has the wide lanes, and only too much work is refused" {
+test "what's too large for the narrow lanes has the wide ones, and only too much work is refused" {
   screens = [Area { x: 0, y: 0, width: 8191, height: 8191 }]
   moving = Shape { ..dot, speed_x: 1 }
   large = Shape { ..moving, width: 8191, height: 8191 }

@@ -42,7 +42,7 @@ test "the wall waits while a shape is over a slow screen" {
   expect frames(small_row([quick, slow], [block], 1), 9) == "0/0 0/0 1/1 1/1 2/2 2/2 3/3 4/4 5/5"
 }
 
-test "with too little patience, it's blanked until the shape has gone by" {
+test "with too little patience, a slow screen is blanked until the shape has gone by" {
   slow = Unit { ..quick, pixels_per_line: 5 }
   expect frames(small_row([quick, slow], [block], 0), 6) == "0/0 1/- 2/- 3/- 4/4 5/5"
 }
@@ -157,7 +157,7 @@ test "after its last mishap, a screen that can lock is in step within (lines / l
   }
 }
 
-test "so it is when the largest frame's crystal goes from one extreme to the other at once" {
+test "a screen is back in time when the largest frame's crystal jumps between the extremes" {
   raster = Raster { visible_lines: 32_767, blank_lines: 32_767 }
   error = each(-100_000, 100_000)
   unit = Unit { ..quick, clock_error_ppm: -error, max_stretch: each(6554, 32_766) }
@@ -169,7 +169,7 @@ test "so it is when the largest frame's crystal goes from one extreme to the oth
   check_recovers(raster, unit, swings)
 }
 
-test "so it is when the pulse keeps coming in the picture, just as the beam gets round to it" {
+test "a screen is back in time when the pulse keeps coming in its picture as the beam gets round" {
   (visible_lines, max_stretch, head_start_lines, clock_error_ppm, mishaps) = each(
     (497, 3, 48, 3419, [during("a", :warm_up, 89, 90, 5988)].list()),
     (497, 3, 360, 5993, [during("a", :warm_up, 38, 39, 5988)].list()),
