@@ -106,6 +106,35 @@ test "a console that another's blank lines would leave short is told so, in its 
   expect report_of(row_of(units, tight_screen), "--for 200ms") == printed
 }
 
+test "an exact crystal that may not stretch is named if the blank lines change" with scenarios {
+  printed = """
+    Wall     3 screens, 480 by 480 pixels in all
+    Run      0:00:01.000, 50 frames at 50 Hz
+    Scenes   50, and 0 frames spent waiting for the ready signal
+    Spread   lit screens started a picture at most 0.50 lines apart (21 us)
+    Outages  0
+
+    Clocks
+    console  error ppm  learned  lines added  dropped  most/limit  worst skew
+    exact            0        0            0        0         0/0        0.00
+    a           +20000   +20000            0      100         2/2           -
+    fine           +80      +80            2        0         1/2        0.50
+
+    Pictures
+    console    first lit  held the wall  blanked: late  out of step
+    exact    0:00:00.000              0              0            0
+    a              never              0              0           50
+    fine     0:00:00.000              0              0            0
+
+    With 11 blank_lines, exact needs a max_stretch of 1.
+    a drifts 9.68 lines in a frame. To lock, it needs 11 blank_lines and a max_stretch of 10.
+
+    """
+
+  units = [unit_of("exact", 0, limit: 0), unit_of("a", 20_000), unit_of("fine", 80)]
+  expect report_of(row_of(units, tight_screen), "--for 1s") == printed
+}
+
 test "a console whose drift is over its limit gets advice while its slack still hides that"
     with scenarios {
   printed = """

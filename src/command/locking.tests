@@ -1,8 +1,8 @@
-// How screens get into step after they're switched on.
+// How screens get into step after they're switched on, or have been put out.
 import server/scenarios
 import ../main { report_of }
 import ../show { Screen }
-import ../shows { pair, row_of, unit_of }
+import ../shows { pair, row_of, unit_of, warm_up }
 
 // A frame has 500 lines, so 2,000 parts per million come to a line.
 const tall_screen = Screen { width: 64, height: 480, blank_lines: 20 }
@@ -93,4 +93,64 @@ test "a wall that's never lit still gets a report" with scenarios {
   printed = report_of(dark, "--for 1us")
   expect printed.contains("1 frame at 50 Hz") and printed.count("never") == 2
   expect printed.contains("at most 0.00 lines apart")
+}
+
+test "a screen that's overdue after a warm-up is back within seconds" with scenarios {
+  printed = """
+    Wall     1 screen, 160 by 497 pixels in all
+    Run      0:01:00.000, 3,000 frames at 50 Hz
+    Scenes   3,000, and 0 frames spent waiting for the ready signal
+    Spread   lit screens started a picture at most 0.00 lines apart (0 us)
+    Outages  1
+
+    Clocks
+    console  error ppm  learned  lines added  dropped  most/limit  worst skew
+    a            +5988    +5988        8,182      753         3/3        0.50
+
+    Pictures
+    console    first lit  held the wall  blanked: late  out of step  power cut
+    a        0:00:00.720              0              0          303          0
+
+    Outages
+    console   blanked at      back at  cause
+    a        0:00:01.800  0:00:07.140  out of step
+
+    """
+
+  screen = Screen { width: 160, height: 497, blank_lines: 4 }
+  unit = unit_of("a", 3419, limit: 3, head_start: 48)
+  plan = row_of([unit], screen, mishaps: [warm_up("a", 1780ms, 1800ms, 5988)])
+  expect report_of(plan, "--for 1m") == printed
+}
+
+test "an overdue screen whose drift is a hair over its limit comes round again and again"
+    with scenarios {
+  printed = """
+    Wall     1 screen, 160 by 587 pixels in all
+    Run      0:01:00.000, 3,000 frames at 50 Hz
+    Scenes   3,000, and 0 frames spent waiting for the ready signal
+    Spread   lit screens started a picture at most 0.00 lines apart (0 us)
+    Outages  3
+
+    Clocks
+    console  error ppm  learned  lines added  dropped  most/limit  worst skew
+    a            +5078    +5078        7,464    1,551         3/3        1.01
+
+    Pictures
+    console    first lit  held the wall  blanked: late  out of step
+    a        0:00:04.360              0              0          512
+
+    Outages
+    console   blanked at      back at  cause
+    a        0:00:18.220  0:00:20.180  out of step
+    a        0:00:36.440  0:00:38.400  out of step
+    a        0:00:54.660  0:00:56.620  out of step
+
+    a drifts 3.00 lines in a frame. To lock, it needs 5 blank_lines and a max_stretch of 4.
+
+    """
+
+  screen = Screen { width: 160, height: 587, blank_lines: 4 }
+  plan = row_of([unit_of("a", 5078, limit: 3, head_start: 456)], screen)
+  expect report_of(plan, "--for 1m") == printed
 }

@@ -3,6 +3,7 @@ import server/scenarios
 import ../main { report_of }
 import ../show { Show }
 import ../shows { ball, lost_pulse, power_cut, row_of, unit_of, warm_up }
+import ../stage { Shape }
 
 test "a console whose power is cut is blanked, holds nothing up, and then starts afresh"
     with scenarios {
@@ -84,6 +85,107 @@ test "a cut may begin the run or outlast it, last one frame, or come during an o
 
   plan = Show { ..row_of(units, shapes: [ball], mishaps: mishaps), pulse_hz: 60, patience: 0 }
   expect report_of(plan, "--for 10s") == printed
+}
+
+test "a console has learned nothing if any frame of a cut is the run's last" with scenarios {
+  printed = """
+    Wall     5 screens, 800 by 120 pixels in all
+    Run      1:00:00.000, 180,000 frames at 50 Hz
+    Scenes   152,091, and 27,909 frames spent waiting for the ready signal
+    Spread   lit screens started a picture at most 1.00 lines apart (133 us)
+    Outages  4
+
+    Clocks
+    console  error ppm  learned  lines added  dropped  most/limit  worst skew
+    last           +80        -          360        0         1/2        0.50
+    mid           -250        -            0    2,250         1/2        0.50
+    back           +19      +13          257        0         1/2        0.50
+    first         +130        -        3,510        0         1/2        0.50
+    slow           -60      -60            0    1,620         1/2        0.50
+
+    Pictures
+    console    first lit  held the wall  blanked: late  out of step  power cut
+    last     0:00:00.000              0              0            0    150,000
+    mid      0:00:00.000              0              0            0    120,000
+    back     0:00:00.000              0              0            0     89,999
+    first    0:00:00.000              0              0            0          1
+    slow     0:00:00.000         27,909              0            0          0
+
+    Outages
+    console   blanked at      back at  cause
+    last     0:10:00.000      not yet  power cut
+    mid      0:20:00.000      not yet  power cut
+    back     0:30:00.000  0:59:59.980  power cut
+    first    0:59:59.980      not yet  power cut
+
+    """
+
+  units = [
+    unit_of("last", 80),
+    unit_of("mid", -250),
+    unit_of("back", 19),
+    unit_of("first", 130),
+    unit_of("slow", -60, speed: 140),
+  ]
+
+  mishaps = [
+    power_cut("last", 10m, 1h),
+    power_cut("mid", 20m, 2h),
+    power_cut("back", 30m, 1h - 20ms),
+    power_cut("first", 1h - 20ms, 2h),
+  ]
+
+  expect report_of(row_of(units, shapes: [ball], mishaps: mishaps), "--for 1h") == printed
+}
+
+test "a wide wall goes through two cuts in a row, and ends with a console still off"
+    with scenarios {
+  printed = """
+    Wall     3 screens, 9160 by 120 pixels in all
+    Run      6:00:00.000, 1,080,000 frames at 50 Hz
+    Scenes   979,025, and 100,975 frames spent waiting for the ready signal
+    Spread   lit screens started a picture at most 0.99 lines apart (132 us)
+    Outages  4
+
+    Clocks
+    console  error ppm  learned  lines added  dropped  most/limit  worst skew
+    a              -95      -95        2,242    2,565         2/2        0.50
+    b             -250     -250            0   40,500         1/2        0.50
+    far            +42        -          567        0         1/2        0.50
+
+    Pictures
+    console    first lit  held the wall  blanked: late  out of step  power cut
+    a        0:00:00.400              0              1           38    720,000
+    b        0:00:00.000         42,616              0            0          0
+    far      0:00:00.100         59,722            417            0    990,000
+
+    Outages
+    console   blanked at      back at  cause
+    far      0:00:15.700  0:00:19.820  late
+    far      0:15:35.480  0:15:39.600  late
+    far      0:30:00.000      not yet  power cut
+    a        1:00:00.000  5:00:00.380  power cut
+
+    """
+
+  units = [
+    unit_of("a", 80, head_start: 40),
+    unit_of("b", -250, speed: 140),
+    unit_of("far", 42, speed: 60),
+  ]
+
+  box = Shape { ..ball, form: :rectangle, x: 8800, y: 0, width: 120, height: 100, speed_x: 30 }
+  mishaps = [
+    power_cut("a", 1h, 3h),
+    power_cut("a", 3h, 5h),
+    warm_up("a", 2h, 2h + 1m, -95),
+    lost_pulse("b", 4h, 4h + 30s),
+    power_cut("far", 30m, 7h),
+  ]
+
+  var plan = Show { ..row_of(units, shapes: [ball, box], mishaps: mishaps), patience: 2 }
+  plan.consoles[2].x = 9000
+  expect report_of(plan, "--for 6h --outages 12") == printed
 }
 
 test "a console that loses the pulse stays lit until it really drifts out" with scenarios {

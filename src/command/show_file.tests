@@ -4,7 +4,7 @@ import json
 import server/scenarios { CommandResult }
 import ../main { result_of }
 import ../show { Show }
-import ../shows { lost_pulse, pair, pair_json, power_cut, warm_up }
+import ../shows { lost_pulse, pair, pair_json, power_cut, row_of, unit_of, warm_up }
 
 // Adds a field to a show's text. Its value is JSON too.
 fn with_field(source: Str, name: Str, value: Str) -> Text {
@@ -21,6 +21,13 @@ test "a mistake in the show exits with 1, and says where it is" with scenarios {
     exit_code: 1,
     stderr: "wall: show.json: \"shapes[0].color\": must be a color such as #ff8800\n",
   }
+}
+
+test "screens that share one pixel at a corner are refused" with scenarios {
+  var plan = row_of([unit_of("a", 80), unit_of("b", -250)])
+  (plan.consoles[1].x, plan.consoles[1].y) = (159, 119)
+  result = result_of(json.encode(plan), "")
+  expect result.exit_code == 1 and result.stdout == "" and result.stderr.contains("overlap")
 }
 
 test "slack_lines is a whole number from 1 to 32,767" with scenarios {
