@@ -3,6 +3,9 @@
 # processor time that it needs, and far less than if its time grew as the square of the screens.
 set -eu
 
+here=$(dirname "$0")
+. "$here/helpers.sh"
+
 # Writes a wall of this many screens, in rows of 500. A shape sweeps over them, and blanks all that
 # it touches.
 make_wall() {
@@ -18,33 +21,32 @@ make_wall() {
   }'
 }
 
-# Takes a line that the report has to have, and then a show and its options.
-expect_quick() {
-  line=$1
-  shift
-  (ulimit -t 30 && exec "$PROGRAM" "$@" > out) || { echo "$*: failed, or took too long"; exit 1; }
-  grep -qE -- "$line" out || { echo "$*: expected '$line', but got: $(head -5 out)"; exit 1; }
-}
-
 # Reading a show, and a first frame that's painted.
 make_wall 250000 > huge.json
-expect_quick '^Wall +250,000 screens, 2000 by 2000 ' huge.json --for 20ms --out huge.gif
+run_within 30 huge.json --for 20ms --out huge.gif
+expect_line '^Wall +250,000 screens, 2000 by 2000 '
 
 # Cruising while the screens blank and come back together, with a film and every outage listed.
 make_wall 20000 > large.json
-expect_quick '^Outages +599,600$' large.json --for 1m
-expect_quick '^The GIF has 30 frames' large.json --for 30s --every 50 --outages 999999 --out large.gif
+run_within 30 large.json --for 1m
+expect_line '^Outages +599,600$'
+run_within 30 large.json --for 30s --every 50 --outages 999999 --out large.gif
+expect_line '^The GIF has 30 frames'
 
 # Cruising while they hold the wall together, and while none of them can ever keep up.
 sed 's/"patience": 0/"patience": 1/' large.json > patient.json
-expect_quick '^Outages +0$' patient.json --for 1m
+run_within 30 patient.json --for 1m
+expect_line '^Outages +0$'
 sed 's/"pixels_per_line": 2/"pixels_per_line": 1/' large.json > hopeless.json
-expect_quick '^n19999 +never +0 +3,000 +0$' hopeless.json --for 1m
+run_within 30 hopeless.json --for 1m
+expect_line '^n19999 +never +0 +3,000 +0$'
 
 # A wall that's too wide for the forecast's narrow lanes.
 sed 's/"n0", "x": 0/"n0", "x": 9000/' large.json > wide.json
-expect_quick '^Wall +20,000 screens, 9004 by 160 ' wide.json --for 30s
+run_within 30 wide.json --for 30s
+expect_line '^Wall +20,000 screens, 9004 by 160 '
 
 # Going pulse by pulse, with beams that can't lock.
 sed 's/"clock_error_ppm": 0/"clock_error_ppm": 3000, "max_stretch": 0/' large.json > stiff.json
-expect_quick '^n19999 drifts ' stiff.json --for 30s
+run_within 30 stiff.json --for 30s
+expect_line '^n19999 drifts '

@@ -3,10 +3,7 @@
 set -eu
 
 here=$(dirname "$0")
-
-expect_line() {
-  grep -qE -- "$1" out || { echo "expected '$1', but got: $(head -50 out)"; exit 1; }
-}
+. "$here/helpers.sh"
 
 # In 8 hours there are 216 million lines, so A1's 42 parts per million come to 9,072 of them. Each
 # screen has to be within a line of the pulse, with no outage.

@@ -4,13 +4,13 @@
 set -eu
 
 here=$(dirname "$0")
+. "$here/helpers.sh"
 
 # Writes the dusk example with this many mishaps, one in every so many seconds, each lasting so
 # many. They take turns through the kinds and the consoles, and the latest is listed first.
 make_show() {
   awk -v count="$1" -v every="$2" -v lasts="$3" 'BEGIN {
     split("power_cut lost_pulse warm_up", kinds)
-    print "{\"mishaps\": ["
     for (i = count; i > 0; i--) {
       console = int(i / 3) % 12
       printf "{\"console\": \"%c%d\", ", 65 + int(console / 4), 1 + console % 4
@@ -18,26 +18,18 @@ make_show() {
       if (i % 3 == 2) printf "\"clock_error_ppm\": %d, ", i * 37 % 601 - 300
       printf "\"from\": \"%ds\", \"until\": \"%ds\"}%s\n", i * every, i * every + lasts, (i > 1 ? "," : "")
     }
-    print "],"
-  }'
-  tail -n +2 "$here/../examples/dusk.json"
-}
-
-# Takes a line that the report has to have, and then a show and its options.
-expect_quick() {
-  line=$1
-  shift
-  (ulimit -t 20 && exec "$PROGRAM" "$@" > out) || { echo "$*: failed, or took too long"; exit 1; }
-  grep -qE -- "$line" out || { echo "$*: expected '$line', but got: $(head -40 out)"; exit 1; }
+  }' | with_mishaps "$here/../examples/dusk.json"
 }
 
 # A month with a hundred mishaps of a minute each. Three of them are cuts of A2, which holds the wall.
 make_show 100 25000 60 > month.json
-expect_quick '^A2 .* 9,000$' month.json --for 720h
+run_within 20 month.json --for 720h
+expect_line '^A2 .* 9,000$'
 
 # It cruises with slack too.
 sed 's/"patience"/"slack_lines": 32767, "patience"/' month.json > slack.json
-expect_quick '^A2 .* 9,000$' slack.json --for 720h
+run_within 20 slack.json --for 720h
+expect_line '^A2 .* 9,000$'
 
 # The number of cores makes no difference to the report or the GIF.
 for cores in 1 3 4; do
@@ -48,4 +40,5 @@ done
 
 # The time to read them doesn't grow as their square.
 make_show 300000 2 1 > crowded.json
-expect_quick '^A2 .* 2,500$' crowded.json --for 1h
+run_within 20 crowded.json --for 1h
+expect_line '^A2 .* 2,500$'

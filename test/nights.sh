@@ -4,26 +4,17 @@
 set -eu
 
 here=$(dirname "$0")
-
-# Takes the seconds that it may have, and then a show and its options.
-run_within() {
-  seconds=$1
-  shift
-  (ulimit -t "$seconds" && exec "$PROGRAM" "$@" > out) || { echo "$*: failed, or took too long"; exit 1; }
-}
+. "$here/helpers.sh"
 
 # Takes a show, a number of days and some consoles, and cuts those for the last 14 hours of each day.
 with_nights() {
   awk -v days="$2" -v names="$3" 'BEGIN {
     count = split(names, consoles)
-    print "{\"mishaps\": ["
     for (day = 0; day < days; day++) for (i = 1; i <= count; i++) {
       printf "%s{\"console\": \"%s\", \"kind\": \"power_cut\", ", (day || i > 1 ? "," : ""), consoles[i]
       printf "\"from\": \"%dh\", \"until\": \"%dh\"}\n", 24 * day + 10, 24 * day + 24
     }
-    print "],"
-  }'
-  tail -n +2 "$1"
+  }' | with_mishaps "$1"
 }
 
 with_nights "$here/shows/trio.json" 60 'left middle right' > nights.json
@@ -64,7 +55,7 @@ END
 
 # A month with one console dead.
 cut='{"console": "left", "kind": "power_cut", "from": "1h", "until": "876000h"}'
-sed "s/\"shapes\"/\"mishaps\": [$cut], \"shapes\"/" "$here/shows/trio.json" > dead.json
+echo "$cut" | with_mishaps "$here/shows/trio.json" > dead.json
 run_within 5 dead.json --for 720h
 diff - out <<'END'
 Wall     3 screens, 480 by 120 pixels in all

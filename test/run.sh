@@ -2,6 +2,9 @@
 # Tests the output and exit codes of the built program, $PROGRAM. It runs in an empty folder.
 set -eu
 
+here=$(dirname "$0")
+. "$here/helpers.sh"
+
 # Runs a command, saves what it prints in the files out and err, and checks its exit code.
 expect_exit() {
   expected_code=$1
@@ -14,20 +17,14 @@ expect_exit() {
   fi
 }
 
-expect_text() {
-  grep -qF -- "$2" "$1" || { echo "expected '$2' in $1, but got: $(cat "$1")"; exit 1; }
-}
-
-here=$(dirname "$0")
-
 expect_exit 0 "$PROGRAM" "$here/shows/pair.json"
-expect_text out '180,000 frames at 50 Hz'
+expect_line '180,000 frames at 50 Hz'
 
 expect_exit 2 "$PROGRAM" missing
-expect_text err 'no such file or folder'
+expect_line 'no such file or folder' err
 
 expect_exit 0 "$PROGRAM" --help
-expect_text out usage
+expect_line usage
 
 expect_exit 0 "$PROGRAM" "$here/shows/pair.json" --for 1s --out /dev/null
-expect_text out 'The GIF has 50 frames'
+expect_line 'The GIF has 50 frames'

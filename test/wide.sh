@@ -4,13 +4,10 @@
 set -eu
 
 here=$(dirname "$0")
-
-run_quickly() {
-  (ulimit -t 10 && exec "$PROGRAM" "$@" > out) || { echo "$*: failed, or took too long"; exit 1; }
-}
+. "$here/helpers.sh"
 
 # Twelve screens of 720 by 480 in a row.
-run_quickly "$here/shows/row.json" --for 2160h
+run_within 10 "$here/shows/row.json" --for 2160h
 diff - out <<'END'
 Wall     12 screens, 8640 by 480 pixels in all
 Run      2160:00:00.000, 388,800,000 frames at 50 Hz
@@ -52,6 +49,6 @@ END
 # The dusk example, with one screen moved along the gallery or down it.
 for place in '8032, "y": 0' '32767, "y": 0' '492, "y": 8072' '32767, "y": 32767'; do
   sed "s/\"A4\", \"x\": 492, \"y\": 0/\"A4\", \"x\": $place/" "$here/../examples/dusk.json" > far.json
-  run_quickly far.json --for 720h
-  grep -qE '^Wall .* (8192|32927|32887) ' out || { echo "$place: $(head -1 out)"; exit 1; }
+  run_within 10 far.json --for 720h
+  expect_line '^Wall .* (8192|32927|32887) '
 done
