@@ -73,9 +73,8 @@ These are the ones that neither SPEC.md nor README.md gives.
 - In step is counted in a console's own lines, but a skew is in true ones, by the error that its
   picture is scanned with. So a screen that's still being pulled in, or that can't lock, may be lit with
   a skew of up to 1.33. With slack, a slow crystal's may likewise be more than `slack_lines`.
-- A blanked frame counts as "power cut" if a cut covers it, or else as "out of step" if the screen was,
-  and otherwise as "late". So if the patience runs out on a screen that's using its slack, the outage and
-  its first frame are late, and the next frames are out of step until it's within one line.
+- If the patience runs out on a screen that's using its slack, the outage and its first frame count as
+  late, and the next frames as out of step until it's within one line.
 - The largest error that the advice goes by may be the one that the crystal started with, even if a
   `warm_up` covers frame 0. Errors that it would only reach after the run's last frame don't count.
 

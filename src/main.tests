@@ -71,3 +71,11 @@ test "a missing file or a wrong option exits with 2" with scenarios {
     expect run_command("--help").stdout.contains("usage")
   })
 }
+
+const readme: Str = embed "../README.md"
+const three: Str = embed "../examples/three.json"
+
+test "README.md shows its example as it is, with the report that it prints" with scenarios {
+  result = result_of(three, "--for 1m")
+  expect readme.contains("```json\n{three}```") and readme.contains("```text\n{result.stdout}```")
+}
