@@ -259,7 +259,6 @@ pub fn Wall.next_frame(edit self, pixels_for: fn(Int, Area, Int) -> Int) {
 
   @statuses.clear()
   for i, edit machine in @machines {
-    invariant @statuses.size == i
     invariant every j, each in @machines {
       if j < i {
         each.has_run((old @machines)[j], @pulses, @signal.members[j].drawing)

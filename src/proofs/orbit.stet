@@ -150,6 +150,7 @@ proof fn worst_of_waits(orbit: Orbit, from: Size, count: Size, least: Int, most:
   prove every pulse in from..from + count {
     orbit.skew_for(least) <= orbit.skew_at(pulse) <= orbit.skew_for(most)
   } by {
+    // A skew rises with its wait, from the shortest to this one.
     skews_rise(orbit, least, orbit.wait_at(pulse))
 
     // And likewise up to the longest wait.
